@@ -1,0 +1,14 @@
+# Notes
+
+## Open questions about the spec
+- **Is a symbol with a few very long runs "common"?** A genome's gaps of N can be a fifth of it. Here it's kept aside as runs unless it's about half of the data or more. A caller who needs a certain alphabet can give one.
+- **Can marks be of several kinds?** Here a position is either marked or not.
+- **Do marks affect comparisons or windows?** Here they don't. Only symbols do.
+
+## Rules that must always hold
+1. Every symbol and every mark reads back exactly as I gave it, however rare it is.
+2. Slicing, joining, reversing and mapping give what they would on the unpacked data, and each mark stays with its symbol.
+3. A count of symbols or mismatches is what I'd get by going symbol by symbol, at any alignment and whichever symbols each side packs.
+4. An exception never passes for the filler beneath it.
+5. Each window is either given to me with the right number or reported as skipped, and it's skipped only if it contains an exception.
+6. A range outside the sequence is refused, and changes nothing.
