@@ -1,0 +1,106 @@
+// A list of small numbers, packed into words. It knows nothing of symbols or exceptions.
+import ./word { Lanes, Width, code_in, first_lanes, lanes_in, with_constant }
+
+// The last word is never full, so it may be empty, and its unused lanes are zero. A full word can
+// therefore always be read together with the one after it.
+pub type Codes { pub readonly width: Width, pub readonly size: Size, words: List<u64> }
+
+// In a table of codes, this stands for a byte that has none. Its low byte is the filler, 0.
+pub const no_code: u16 = 0x100
+
+pub fn Codes.new(width: Width) -> Codes { Codes { width, size: 0, words: [0] } }
+
+pub fn Codes.get(self, at: Size) -> u8 {
+  require at < @size
+
+  lanes = lanes_in(@width)
+  code_in(@words[at / lanes], at % lanes, @width)
+}
+
+pub fn Codes.memory_size(self) -> Size { @words.size * 8 }
+
+// Makes room for `count` more codes.
+pub fn Codes.reserve(edit self, count: Size) {
+  @words.reserve((@size + count) / lanes_in(@width) + 1 - @words.size)
+}
+
+// Appends the code of each byte, or 0 if it has none. It calls `on_missing` with the start and end
+// of each word's worth of `data` that has such a byte, in order.
+pub fn Codes.encode(edit self, data: [u8], code_of: [u16; 256], on_missing: fn(Size, Size)) {
+  @reserve(data.size)
+  with_constant(@width, width => {
+    lanes = lanes_in(width)
+    var at = min(data.size, @free_lanes())
+    (head, is_head_missing) = encode_word(data[..at], code_of, width)
+    @push(head, at)
+    if is_head_missing { on_missing(0, at) }
+
+    while at + lanes <= data.size {
+      (word, is_missing) = encode_word(data[at..at + lanes], code_of, width)
+      @words[@words.size - 1] = word
+      @words.push(0)
+      @size += lanes
+      if is_missing { on_missing(at, at + lanes) }
+      at += lanes
+    }
+
+    (tail, is_tail_missing) = encode_word(data[at..], code_of, width)
+    @push(tail, data.size - at)
+    if is_tail_missing { on_missing(at, data.size) }
+  })
+}
+
+// Fills `out` with the symbols for the codes from `start` on.
+pub fn Codes.decode(self, start: Size, symbol_of: [u8; 256], edit out: [u8]) {
+  require start + out.size <= @size
+
+  with_constant(@width, width => {
+    lanes = lanes_in(width)
+    var at = 0
+    while at + lanes <= out.size {
+      decode_word(@read(start + at, lanes, width), symbol_of, width, edit out[at..at + lanes])
+      at += lanes
+    }
+
+    decode_word(@read(start + at, out.size - at, width), symbol_of, width, edit out[at..])
+  })
+}
+
+// Returns the word for some bytes, and whether any of them has no code.
+inline fn encode_word(data: [u8], code_of: [u16; 256], width: Width) -> (u64, Bool) {
+  var word = u64(0), seen = u16(0)
+  for lane, byte in data {
+    code = code_of[byte]
+    word |= u64(code & 0xff) <<% (lane * width)
+    seen |= code
+  }
+
+  (word, seen >= no_code)
+}
+
+inline fn decode_word(word: u64, symbol_of: [u8; 256], width: Width, edit out: [u8]) {
+  for lane in 0..out.size { out[lane] = symbol_of[code_in(word, lane, width)] }
+}
+
+// Returns `count` codes from any position as one word. The width is passed so that it can be a
+// constant.
+inline fn Codes.read(self, start: Size, count: Lanes, width: Width) -> u64 {
+  lanes = lanes_in(width)
+  (index, lane) = (start / lanes, start % lanes)
+  var word = @words[index] >> (lane * width)
+  if lane + count > lanes { word |= @words[index + 1] <<% ((lanes - lane) * width) }
+  word & first_lanes(count, width)
+}
+
+fn Codes.free_lanes(self) -> Lanes { lanes_in(@width) - @size % lanes_in(@width) }
+
+// Appends the first `count` lanes of a word whose other lanes are zero. They have to fit in the
+// last word.
+fn Codes.push(edit self, word: u64, count: Lanes) {
+  require count <= @free_lanes()
+
+  free = @free_lanes()
+  @words[@words.size - 1] |= word << ((lanes_in(@width) - free) * @width)
+  if count == free { @words.push(0) }
+  @size += count
+}

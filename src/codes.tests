@@ -1,0 +1,42 @@
+// The table in which each byte that fits the width is its own code.
+fn own_codes(width: Width) -> [u16; 256] {
+  var code_of = [no_code; 256]
+  for byte in 0..1 << width { code_of[byte] = u16(byte) }
+  code_of
+}
+
+fn Codes.list(self, start: Size, end: Size) -> List<u8> {
+  var symbol_of = [u8(0); 256], out = List.filled(end - start, u8(0))
+  for code in 0..256 { symbol_of[code] = u8(code) }
+  @decode(start, symbol_of, edit out)
+  out
+}
+
+test "the layout, worked by hand" {
+  var codes = Codes.new(3)
+  codes.encode(List.filled(20, u8(0)) + [7, 1, 2], own_codes(3), (_, _) => panic("all have codes"))
+  expect codes.words == [7 << 60, 0b010_001]
+}
+
+test "codes read back at every width, wherever they're appended or read from" {
+  width = each(1..=8)
+  data = List.filled_by(150, i => u8((i * i + i / 3) % (1 << width)))
+  for split in 0..=data.size {
+    var codes = Codes.new(width)
+    for part in [data[..split], data[split..]] {
+      codes.encode(part, own_codes(width), (_, _) => panic("all have codes"))
+    }
+
+    expect codes.list(0, split) == data[..split] and codes.list(split, 150) == data[split..]
+    expect List.filled_by(codes.size, at => codes.get(at)) == data
+    expect codes.words.size == 150 / lanes_in(width) + 1
+  }
+}
+
+test "a byte with no code is stored as 0, and its word is reported" {
+  var data = List.filled(100, u8(3)), codes = Codes.new(2), reported = List<(Int, Int)>()
+  for at in [0, 70, 99] { data[at] = 255 }
+  codes.encode(data, own_codes(2), (start, end) => reported.push((start, end)))
+  expect reported == [(0, 32), (64, 96), (96, 100)]
+  expect codes.list(0, 100) == data.map(byte => if byte == 255 { u8(0) } else { byte })
+}

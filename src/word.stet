@@ -1,0 +1,61 @@
+// Arithmetic on one word of codes.
+//
+// A word is divided into lanes of `width` bits, with the first lane in the lowest bits. A lane
+// never spans two words, so up to four bits at the top are left over, and those are always zero.
+
+// The bits in a code.
+pub type Width = Int where 1 <= it <= 8
+
+// A number of lanes in one word.
+pub type Lanes = Int where 0 <= it <= 64
+
+pub table lanes_in(width: Width) -> Lanes {
+  1 => 64
+  2 => 32
+  3 => 21
+  4 => 16
+  5 => 12
+  6 => 10
+  7 => 9
+  8 => 8
+}
+
+// The word that has a 1 in each lane.
+table ones(width: Width) -> u64 {
+  1 => 0xffff_ffff_ffff_ffff
+  2 => 0x5555_5555_5555_5555
+  3 => 0x1249_2492_4924_9249
+  4 => 0x1111_1111_1111_1111
+  5 => 0x0084_2108_4210_8421
+  6 => 0x0041_0410_4104_1041
+  7 => 0x0102_0408_1020_4081
+  8 => 0x0101_0101_0101_0101
+}
+
+// Returns the mask of the first `count` lanes.
+pub inline fn first_lanes(count: Lanes, width: Width) -> u64 {
+  require count * width <= 64
+
+  if count == 0 { 0 } else { u64.max_value() >> (64 - count * width) }
+}
+
+pub inline fn code_in(word: u64, lane: Lanes, width: Width) -> u8 {
+  require lane * width < 64
+
+  u8((word >> (lane * width)) & first_lanes(1, width))
+}
+
+// Calls `work` with the width as a constant, so that an inlined loop over lanes is compiled once
+// for each width, and unrolled.
+pub inline fn with_constant(width: Width, work: fn(Width)) {
+  match width {
+    1 => work(1)
+    2 => work(2)
+    3 => work(3)
+    4 => work(4)
+    5 => work(5)
+    6 => work(6)
+    7 => work(7)
+    8 => work(8)
+  }
+}
