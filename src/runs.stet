@@ -1,0 +1,45 @@
+// A sparse layer over a sequence: some positions have a symbol, and most have none.
+
+// The positions from `start` up to but not including `end`, which all hold one symbol.
+pub data Run { start: Size, end: Size, symbol: u8 }
+
+// The runs are in order, none is empty, and two that touch have different symbols. So there's only
+// one way to store a layer.
+pub type Runs { pub readonly list: List<Run> = [] }
+
+pub const bytes_per_run = 24
+
+pub fn Runs.new() -> Runs { Runs {} }
+
+pub fn Runs.get(self, at: Size) -> u8? {
+  run = try @list.get(@first_ending_after(at))
+  if run.start <= at { run.symbol } else { none }
+}
+
+// Returns the runs that have a position in the range. The first and last may reach outside it.
+pub fn Runs.overlapping(self, start: Size, end: Size) -> [Run] {
+  if start >= end { return @list[..0] }
+  later = @list[@first_ending_after(start)..]
+  later[..later.partition_point(run => run.start < end)]
+}
+
+// Returns the part of a run that's in a range that it overlaps.
+pub fn Run.within(self, start: Size, end: Size) -> Run {
+  Run { start: max(@start, start), end: min(@end, end), symbol: @symbol }
+}
+
+pub fn Runs.memory_size(self) -> Size { @list.size * bytes_per_run }
+
+// Adds a run that comes after all the others.
+pub fn Runs.push(edit self, run: Run) {
+  require run.start < run.end
+  require @list.is_empty() or @list[@list.size - 1].end <= run.start
+
+  if edit @list.last() is some(last) and last.end == run.start and last.symbol == run.symbol {
+    last.end = run.end
+  } else {
+    @list.push(run)
+  }
+}
+
+fn Runs.first_ending_after(self, at: Size) -> Size { @list.partition_point(run => run.end <= at) }

@@ -1,0 +1,56 @@
+// Inputs for the tests, and the plain versions that the package is compared with. These work on
+// bytes, one at a time, and call nothing of the package's to get an answer.
+import random
+import smallseq { Alphabet, Run, Sequence }
+
+// Makes data that's mostly from an alphabet of any width, with single exceptions and runs of them.
+// Alphabets are drawn from few symbols, so that two of them overlap, and one's exceptions are often
+// in the other.
+pub fn sample(edit rng: random.Rng, width: Int) -> (List<u8>, Alphabet) {
+  pool = List.filled_by(min((1 << width) + 2, 256), i => u8(i))
+  least = if width == 1 { 0 } else { (1 << (width - 1)) + 1 }
+  symbols = rng.sample(pool, least + rng.below((1 << width) - least + 1))
+  (sample_data(edit rng, symbols), Alphabet.of(symbols))
+}
+
+pub fn sample_data(edit rng: random.Rng, common: [u8]) -> List<u8> {
+  size = rng.below([3, 70, 300, 300][rng.below(4)])
+  rarity = [0.0, 0.01, 0.05, 0.5][rng.below(4)]
+  var data = List<u8>()
+  while data.size < size {
+    if not rng.chance(rarity) and rng.choice(common) is some(symbol) {
+      data.push(symbol)
+    } else {
+      data.grow_by(1 + rng.below([1, 4, 80][rng.below(3)]), [u8(0), 1, 2, 255][rng.below(4)])
+    }
+  }
+
+  data
+}
+
+pub fn sample_range(edit rng: random.Rng, size: Size) -> (Size, Size) {
+  (a, b) = (rng.below(size + 1), rng.below(size + 1))
+  (min(a, b), max(a, b))
+}
+
+pub fn plain_exceptions(data: [u8], common: [u8]) -> List<Run> {
+  var runs = List<Run>()
+  for at, symbol in data {
+    if common.has(symbol) { continue }
+    if at > 0 and data[at - 1] == symbol {
+      runs[runs.size - 1].end += 1
+    } else {
+      runs.push(Run { start: at, end: at + 1, symbol })
+    }
+  }
+
+  runs
+}
+
+// Checks each way of reading a sequence's symbols.
+pub fn expect_symbols(sequence: Sequence, data: [u8]) {
+  expect sequence.size() == data.size
+  expect sequence.unpack() == data
+  for at in -1..=data.size { expect sequence.get(at) == data.get(at) }
+  expect sequence.exception_runs() == plain_exceptions(data, sequence.alphabet.symbols)
+}

@@ -1,0 +1,36 @@
+import random
+import smallseq { Alphabet, OutOfRange, Run, Sequence, pack_with }
+import ./model { expect_symbols, sample, sample_range }
+
+test "rare symbols are kept as runs" {
+  sequence = pack_with("ACNNNRGTN", Alphabet.dna())
+  expect sequence.unpack() == "ACNNNRGTN".bytes
+  expect sequence.exception_runs() == [
+    Run { start: 2, end: 5, symbol: 'N' },
+    Run { start: 5, end: 6, symbol: 'R' },
+    Run { start: 8, end: 9, symbol: 'N' },
+  ]
+}
+
+test "any bytes read back, with any alphabet" (data: List<u8>, symbols: List<u8>) {
+  expect_symbols(pack_with(data, Alphabet.of(symbols)), data)
+}
+
+test "data that's packed in pieces reads back, whole or by ranges" (seed: u32) {
+  var rng = random.new(seed)
+  for width in 1..=8 {
+    (data, alphabet) = sample(edit rng, width)
+    (start, end) = sample_range(edit rng, data.size)
+    var sequence = Sequence.new(alphabet)
+    for piece in [data[..start], data[start..end], data[end..]] { sequence.extend(piece) }
+    expect sequence.alphabet.width == width
+    expect_symbols(sequence, data)
+    expect sequence.unpack_range(start, end) == data[start..end]
+  }
+}
+
+test "a range outside the sequence is refused" {
+  (start, end) = each((-1, 2), (3, 2), (0, 5), (5, 5), (Int.min_value(), Int.max_value()))
+  sequence = pack_with("ACGT", Alphabet.dna())
+  expect sequence.unpack_range(start, end) fails OutOfRange { start, end, size: 4 }
+}
