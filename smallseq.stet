@@ -10,6 +10,7 @@ pub module
 import ./src/alphabet as alphabets { code_table, symbol_table }
 import ./src/codes { Codes, no_code }
 import ./src/runs { Runs }
+import ./src/survey { Survey }
 import ./src/word
 
 pub type Width = word.Width
@@ -25,6 +26,17 @@ pub data OutOfRange { start: Int, end: Int, size: Size }
 
 OutOfRange is Shown {
   fn text(self) -> Text { "{@start}..{@end} isn't a range within {@size} symbols" }
+}
+
+// Packs data with the alphabet that suits it best.
+pub fn pack(data: [u8]) -> Sequence { pack_with(data, choose_alphabet(data)) }
+
+// Returns the alphabet that pack would use. A symbol is left out if its runs cost less than a wider
+// code would, so in short data even a rare symbol may be packed.
+pub fn choose_alphabet(data: [u8]) -> Alphabet {
+  var survey = Survey.new()
+  survey.add(data)
+  survey.best_alphabet()
 }
 
 // Packs data with an alphabet of your choice. Symbols outside it become exceptions.

@@ -1,0 +1,50 @@
+import random
+import smallseq { Alphabet, choose_alphabet, pack, pack_with }
+import ./model { expect_symbols, sample_data }
+
+test "any bytes read back" (data: List<u8>) { expect_symbols(pack(data), data) }
+
+test "every byte reads back, however rare" {
+  data = concat(["ACGT".repeat(20_000), List.filled_by(256, i => u8(i))])
+  sequence = pack(data)
+  expect sequence.alphabet == Alphabet.dna()
+  expect sequence.unpack() == data
+}
+
+test "a long gap is one run, even if it outnumbers each base" {
+  sequence = pack("ACGT".repeat(1000) + "N".repeat(2000) + "R")
+  expect sequence.alphabet == Alphabet.dna()
+  expect sequence.exception_runs().size == 2
+  expect sequence.memory_size() == (6001 / 32 + 1) * 8 + 2 * 24
+}
+
+test "the levels of a slow signal are all packed" {
+  signal = List.filled_by(4000, i => u8(i / 1000))
+  expect choose_alphabet(signal) == Alphabet.of([0, 1, 2, 3])
+}
+
+test "symbols that are all common are all packed" {
+  count = each(0, 1, 2, 3, 5, 8, 9, 20, 64, 65, 256)
+  symbols = List.filled_by(count, i => u8(i))
+  expect choose_alphabet(symbols.repeat(20)).symbols == symbols
+}
+
+fn cost(data: [u8], alphabet: Alphabet) -> Int {
+  exception_count = data.count(symbol => not alphabet.symbols.has(symbol))
+  pack_with(data, alphabet).memory_size() * 8 + exception_count * 2
+}
+
+test "no other alphabet costs less" (seed: u32) {
+  var rng = random.new(seed)
+  data = sample_data(edit rng, "ab")
+  least = cost(data, choose_alphabet(data))
+  symbols: List<u8> = [0, 1, 2, 'a', 'b', 255]
+  for subset in 0..64 {
+    var chosen = List<u8>()
+    for i, symbol in symbols {
+      if (subset >> i) & 1 == 1 { chosen.push(symbol) }
+    }
+
+    expect cost(data, Alphabet.of(chosen)) >= least
+  }
+}
