@@ -7,6 +7,8 @@
 
 pub module
 
+part src/marks
+
 import ./src/alphabet as alphabets { code_table, symbol_table }
 import ./src/codes { Codes, no_code }
 import ./src/runs { Runs }
@@ -18,8 +20,14 @@ pub type Width = word.Width
 pub type Alphabet = alphabets.Alphabet
 pub type Run = runs.Run
 
+// Work that needs plain bytes takes this many at a time, so that they stay in the cache.
+const block_size = 16_384
+
 // An exception's symbol is never in the alphabet.
-pub type Sequence { pub readonly alphabet: Alphabet, codes: Codes, exceptions: Runs }
+pub type Sequence { pub readonly alphabet: Alphabet, codes: Codes, exceptions: Runs, marks: Runs }
+
+// The positions from `start` up to but not including `end`.
+pub data Stretch { start: Int, end: Int }
 
 // A range that's backward, or doesn't lie within a sequence of this size.
 pub data OutOfRange { start: Int, end: Int, size: Size }
@@ -48,7 +56,7 @@ pub fn pack_with(data: [u8], alphabet: Alphabet) -> Sequence {
 
 // Returns an empty sequence.
 pub fn Sequence.new(take alphabet: Alphabet) -> Sequence {
-  Sequence { codes: Codes.new(alphabet.width), exceptions: Runs.new(), alphabet }
+  Sequence { codes: Codes.new(alphabet.width), exceptions: Runs.new(), marks: Runs.new(), alphabet }
 }
 
 // Packs more data onto the end, so that a large input can be read in pieces. The alphabet stays as
@@ -71,7 +79,9 @@ pub fn Sequence.extend(edit self, data: [u8]) {
 pub fn Sequence.size(self) -> Size { @codes.size }
 
 // The bytes that the packed words and the runs take, without any spare capacity.
-pub fn Sequence.memory_size(self) -> Size { @codes.memory_size() + @exceptions.memory_size() }
+pub fn Sequence.memory_size(self) -> Size {
+  @codes.memory_size() + @exceptions.memory_size() + @marks.memory_size()
+}
 
 // Returns the symbol at a position, or none if that's outside the sequence.
 pub fn Sequence.get(self, at: Int) -> u8? {

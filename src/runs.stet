@@ -42,4 +42,18 @@ pub fn Runs.push(edit self, run: Run) {
   }
 }
 
+// Gives every position in a range one symbol, or none.
+pub fn Runs.overwrite(edit self, start: Size, end: Size, symbol: u8?) {
+  if start >= end { return }
+
+  // Runs that only touch the range are rebuilt too, since they may merge with it.
+  low = @list.partition_point(run => run.end < start)
+  high = @list.partition_point(run => run.start <= end)
+  var patch = Runs.new()
+  if low < high and @list[low].start < start { patch.push(Run { ..@list[low], end: start }) }
+  if symbol is some(value) { patch.push(Run { start, end, symbol: value }) }
+  if low < high and @list[high - 1].end > end { patch.push(Run { ..@list[high - 1], start: end }) }
+  @list.replace_range(low, high, take patch.list)
+}
+
 fn Runs.first_ending_after(self, at: Size) -> Size { @list.partition_point(run => run.end <= at) }

@@ -1,7 +1,7 @@
 // Inputs for the tests, and the plain versions that the package is compared with. These work on
 // bytes, one at a time, and call nothing of the package's to get an answer.
 import random
-import smallseq { Alphabet, Run, Sequence }
+import smallseq { Alphabet, Run, Sequence, Stretch }
 
 // Makes data that's mostly from an alphabet of any width, with single exceptions and runs of them.
 // Alphabets are drawn from few symbols, so that two of them overlap, and one's exceptions are often
@@ -53,4 +53,24 @@ pub fn expect_symbols(sequence: Sequence, data: [u8]) {
   expect sequence.unpack() == data
   for at in -1..=data.size { expect sequence.get(at) == data.get(at) }
   expect sequence.exception_runs() == plain_exceptions(data, sequence.alphabet.symbols)
+}
+
+pub fn plain_stretches(flags: [Bool]) -> List<Stretch> {
+  var stretches = List<Stretch>()
+  for at, is_set in flags {
+    if not is_set { continue }
+    if at > 0 and flags[at - 1] {
+      stretches[stretches.size - 1].end += 1
+    } else {
+      stretches.push(Stretch { start: at, end: at + 1 })
+    }
+  }
+
+  stretches
+}
+
+// Checks each way of reading a sequence's marks.
+pub fn expect_marks(sequence: Sequence, flags: [Bool]) {
+  for at in -1..=flags.size { expect sequence.is_marked(at) == (flags.get(at) == true) }
+  expect sequence.marked_stretches() == plain_stretches(flags)
 }
