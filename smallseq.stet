@@ -7,7 +7,7 @@
 
 pub module
 
-part src/marks
+part src/marks, src/rearranging
 
 import ./src/alphabet as alphabets { code_table, symbol_table }
 import ./src/codes { Codes, no_code }
@@ -108,11 +108,25 @@ fn Sequence.check_range(self, start: Int, end: Int) fails OutOfRange {
 
 fn Sequence.symbols_in(self, start: Size, end: Size) -> List<u8> {
   var out = List.filled(end - start, u8(0))
+  @unpack_into(start, edit out)
+  out
+}
+
+// Calls `visit` with all of the symbols, a block at a time.
+fn Sequence.each_block(self, visit: fn([u8])) {
+  var buffer = List.filled(min(@size(), block_size), u8(0))
+  for start in 0..@size() by block_size {
+    buffer.truncate(@size() - start)
+    @unpack_into(start, edit buffer)
+    visit(buffer)
+  }
+}
+
+fn Sequence.unpack_into(self, start: Size, edit out: [u8]) {
+  end = start + out.size
   @codes.decode(start, symbol_table(@alphabet), edit out)
   for whole in @exceptions.overlapping(start, end) {
     run = whole.within(start, end)
     out[run.start - start..run.end - start].fill(run.symbol)
   }
-
-  out
 }

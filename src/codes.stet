@@ -1,5 +1,5 @@
 // A list of small numbers, packed into words. It knows nothing of symbols or exceptions.
-import ./word { Lanes, Width, code_in, first_lanes, lanes_in, with_constant }
+import ./word { Lanes, Width, code_in, first_lanes, lanes_in, splice, with_constant }
 
 // The last word is never full, so it may be empty, and its unused lanes are zero. A full word can
 // therefore always be read together with the one after it.
@@ -64,6 +64,41 @@ pub fn Codes.decode(self, start: Size, symbol_of: [u8; 256], edit out: [u8]) {
 
     decode_word(@read(start + at, out.size - at, width), symbol_of, width, edit out[at..])
   })
+}
+
+// Appends a range of other codes.
+pub simd fn Codes.append(edit self, source: Codes, start: Size, end: Size) {
+  require source.width == @width, start <= end <= source.size
+
+  @reserve(end - start)
+  width = @width
+  head = min(end - start, @free_lanes())
+  @push(source.read(start, head, width), head)
+  if start + head == end { return }
+
+  // The last word is empty now, so whole words can be stored from there on.
+  span = source.span(start + head, end)
+  first = @words.size - 1
+  @words.grow_by(span.count, 0)
+  for i, edit word in @words[first..first + span.count] { word = span.word(i, width) }
+  @words[first + span.count] = span.tail
+  @size += end - start - head
+}
+
+// A range of codes as `count` full words, and then a tail of fewer lanes than a word has. Each full
+// word is spliced from two stored ones, by shifts that are the same for the whole range.
+type Span { words: [u64], skipped: Lanes, count: Size, tail: u64, tail_lanes: Lanes }
+  where words.size == count + 1
+
+inline fn Codes.span(self, start: Size, end: Size) -> Span {
+  lanes = lanes_in(@width)
+  (first, count, tail_lanes) = (start / lanes, (end - start) / lanes, (end - start) % lanes)
+  tail = @read(end - tail_lanes, tail_lanes, @width)
+  Span { words: @words[first..first + count + 1], skipped: start % lanes, count, tail, tail_lanes }
+}
+
+inline fn Span.word(self, index: Size, width: Width) -> u64 {
+  splice(@words[index], @words[index + 1], @skipped, width)
 }
 
 // Returns the word for some bytes, and whether any of them has no code.

@@ -20,7 +20,7 @@ test "the layout, worked by hand" {
 
 test "codes read back at every width, wherever they're appended or read from" {
   width = each(1..=8)
-  data = List.filled_by(150, i => u8((i * i + i / 3) % (1 << width)))
+  data = varied(150, width)
   for split in 0..=data.size {
     var codes = Codes.new(width)
     for part in [data[..split], data[split..]] {
@@ -39,4 +39,30 @@ test "a byte with no code is stored as 0, and its word is reported" {
   codes.encode(data, own_codes(2), (start, end) => reported.push((start, end)))
   expect reported == [(0, 32), (64, 96), (96, 100)]
   expect codes.list(0, 100) == data.map(byte => if byte == 255 { u8(0) } else { byte })
+}
+
+fn codes_of(data: [u8], width: Width) -> Codes {
+  var codes = Codes.new(width)
+  codes.encode(data, own_codes(width), (_, _) => panic("all have codes"))
+  codes
+}
+
+fn varied(size: Size, width: Width) -> List<u8> {
+  List.filled_by(size, i => u8((i * i + i / 3) % (1 << width)))
+}
+
+test "appending gives the words that packing would, at every pair of alignments" {
+  width = each(1..=8)
+  lanes = lanes_in(width)
+  data = varied(3 * lanes + 1, width)
+  source = codes_of(data, width)
+  for size in 0..=lanes {
+    for start in 0..=lanes {
+      for end in [start, start + 1, start + lanes, data.size] {
+        var codes = codes_of(data[..size], width)
+        codes.append(source, start, end)
+        expect codes == codes_of(data[..size] + data[start..end], width)
+      }
+    }
+  }
 }

@@ -42,6 +42,14 @@ pub fn Runs.push(edit self, run: Run) {
   }
 }
 
+// Adds a range of another layer, moved so that it starts at `to`.
+pub fn Runs.append(edit self, source: Runs, start: Size, end: Size, to: Size) {
+  for whole in source.overlapping(start, end) {
+    run = whole.within(start, end)
+    @push(Run { start: run.start - start + to, end: run.end - start + to, symbol: run.symbol })
+  }
+}
+
 // Gives every position in a range one symbol, or none.
 pub fn Runs.overwrite(edit self, start: Size, end: Size, symbol: u8?) {
   if start >= end { return }

@@ -45,6 +45,16 @@ pub inline fn code_in(word: u64, lane: Lanes, width: Width) -> u8 {
   u8((word >> (lane * width)) & first_lanes(1, width))
 }
 
+// Returns a word's worth of lanes that starts `skipped` lanes into `low`, and goes on into `high`.
+pub inline fn splice(low: u64, high: u64, skipped: Lanes, width: Width) -> u64 {
+  require skipped < lanes_in(width)
+
+  // The left shift is in two steps because it can come to 64.
+  kept_bits = (lanes_in(width) - skipped) * width
+  spliced = (low >> (skipped * width)) | ((high <<% 1) <<% (kept_bits - 1))
+  spliced & first_lanes(lanes_in(width), width)
+}
+
 // Calls `work` with the width as a constant, so that an inlined loop over lanes is compiled once
 // for each width, and unrolled.
 pub inline fn with_constant(width: Width, work: fn(Width)) {

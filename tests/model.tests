@@ -1,7 +1,7 @@
 // Inputs for the tests, and the plain versions that the package is compared with. These work on
 // bytes, one at a time, and call nothing of the package's to get an answer.
 import random
-import smallseq { Alphabet, Run, Sequence, Stretch }
+import smallseq { Alphabet, Run, Sequence, Stretch, pack_with }
 
 // Makes data that's mostly from an alphabet of any width, with single exceptions and runs of them.
 // Alphabets are drawn from few symbols, so that two of them overlap, and one's exceptions are often
@@ -73,4 +73,38 @@ pub fn plain_stretches(flags: [Bool]) -> List<Stretch> {
 pub fn expect_marks(sequence: Sequence, flags: [Bool]) {
   for at in -1..=flags.size { expect sequence.is_marked(at) == (flags.get(at) == true) }
   expect sequence.marked_stretches() == plain_stretches(flags)
+}
+
+// A sequence beside the plain symbols and marks that it should hold.
+pub data Pair { sequence: Sequence, data: List<u8>, flags: List<Bool> }
+
+pub fn marked_pair(edit rng: random.Rng, data: [u8], alphabet: Alphabet) -> Pair {
+  var sequence = pack_with(data, alphabet), flags = List.filled(data.size, false)
+  for _ in 0..rng.below(4) {
+    (start, end) = sample_range(edit rng, data.size)
+    sequence.mark(start, end)
+    flags[start..end].fill(true)
+  }
+
+  Pair { sequence, data, flags }
+}
+
+pub fn sample_pair(edit rng: random.Rng, width: Int) -> Pair {
+  (data, alphabet) = sample(edit rng, width)
+  marked_pair(edit rng, data, alphabet)
+}
+
+// Another pair, which is as likely as not to have the same alphabet.
+pub fn partner(edit rng: random.Rng, alphabet: Alphabet) -> Pair {
+  if rng.chance(0.5) {
+    return sample_pair(edit rng, rng.below(min(alphabet.width + 1, 8)) + 1)
+  }
+
+  data = sample_data(edit rng, alphabet.symbols)
+  marked_pair(edit rng, data, alphabet)
+}
+
+pub fn expect_holds(sequence: Sequence, data: [u8], flags: [Bool]) {
+  expect_symbols(sequence, data)
+  expect_marks(sequence, flags)
 }

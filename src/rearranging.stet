@@ -1,0 +1,58 @@
+// Makes sequences out of others, by moving whole words and runs. Each mark stays with its symbol.
+part of smallseq
+
+// Returns a copy of a range, with the same alphabet.
+pub fn Sequence.slice(self, start: Int, end: Int) -> Sequence fails OutOfRange {
+  @check_range(start, end)
+  var slice = Sequence.new(@alphabet)
+  slice.append_packed(self, start, end)
+  slice
+}
+
+// Joins sequences end to end. If they share an alphabet, the result has it too. Otherwise it has
+// the one that suits the whole, since one part's alphabet could make exceptions of all of another.
+pub fn join(parts: [Sequence]) -> Sequence {
+  var joined = Sequence.new(alphabet_to_join(parts))
+  joined.codes.reserve(parts.sum(part => part.size()))
+  for part in parts { joined.append(part) }
+  joined
+}
+
+// Adds another sequence to the end. The alphabet stays as it is, so if the other's differs, its
+// symbols are packed again.
+pub fn Sequence.append(edit self, other: Sequence) {
+  if other.alphabet == @alphabet {
+    @append_packed(other, 0, other.size())
+  } else {
+    @marks.append(other.marks, 0, other.size(), @size())
+    other.each_block(block => @extend(block))
+  }
+}
+
+// Returns the same symbols and marks, packed with another alphabet.
+pub fn Sequence.repacked(self, alphabet: Alphabet) -> Sequence {
+  var repacked = Sequence.new(alphabet)
+  repacked.append(self)
+  repacked
+}
+
+fn Sequence.append_packed(edit self, source: Sequence, start: Size, end: Size) {
+  require source.alphabet == @alphabet
+
+  offset = @size()
+  @codes.append(source.codes, start, end)
+  @exceptions.append(source.exceptions, start, end, offset)
+  @marks.append(source.marks, start, end, offset)
+}
+
+// An empty part has no say, unless they're all empty.
+fn alphabet_to_join(parts: [Sequence]) -> Alphabet {
+  first = parts.first_where(part => part.size() > 0) else parts.first() else return Alphabet.of([])
+  if parts.all(part => part.size() == 0 or part.alphabet == first.alphabet) {
+    return first.alphabet
+  }
+
+  var survey = Survey.new()
+  for part in parts { part.each_block(block => survey.add(block)) }
+  survey.best_alphabet()
+}
