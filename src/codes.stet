@@ -1,5 +1,5 @@
 // A list of small numbers, packed into words. It knows nothing of symbols or exceptions.
-import ./word { Lanes, Width, code_in, first_lanes, lanes_in, splice, with_constant }
+import ./word { Lanes, Width, code_in, first_lanes, lanes_in, reverse_lanes, splice, with_constant }
 
 // The last word is never full, so it may be empty, and its unused lanes are zero. A full word can
 // therefore always be read together with the one after it.
@@ -83,6 +83,25 @@ pub simd fn Codes.append(edit self, source: Codes, start: Size, end: Size) {
   for i, edit word in @words[first..first + span.count] { word = span.word(i, width) }
   @words[first + span.count] = span.tail
   @size += end - start - head
+}
+
+pub simd fn Codes.reversed(self) -> Codes {
+  // The codes that don't fill a word are taken from the start, since they'll end up last.
+  lanes = lanes_in(@width)
+  extra = @size % lanes
+  span = @span(extra, @size)
+  var words = List.filled(span.count + 1, u64(0))
+  with_constant(@width, width => {
+    for i in 0..span.count {
+      words[span.count - 1 - i] = reverse_lanes(span.word(i, width), width)
+    }
+  })
+
+  if extra > 0 {
+    words[span.count] = reverse_lanes(@read(0, extra, @width), @width) >> ((lanes - extra) * @width)
+  }
+
+  Codes { width: @width, size: @size, words }
 }
 
 // A range of codes as `count` full words, and then a tail of fewer lanes than a word has. Each full

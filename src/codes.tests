@@ -66,3 +66,11 @@ test "appending gives the words that packing would, at every pair of alignments"
     }
   }
 }
+
+test "reversing gives the words that packing would, at every size" {
+  width = each(1..=8)
+  for size in 0..=130 {
+    data = varied(size, width)
+    expect codes_of(data, width).reversed() == codes_of(data.reversed(), width)
+  }
+}

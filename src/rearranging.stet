@@ -36,6 +36,15 @@ pub fn Sequence.repacked(self, alphabet: Alphabet) -> Sequence {
   repacked
 }
 
+pub fn Sequence.reversed(self) -> Sequence {
+  Sequence {
+    alphabet: @alphabet,
+    codes: @codes.reversed(),
+    exceptions: @exceptions.reversed(@size()),
+    marks: @marks.reversed(@size()),
+  }
+}
+
 fn Sequence.append_packed(edit self, source: Sequence, start: Size, end: Size) {
   require source.alphabet == @alphabet
 

@@ -50,6 +50,17 @@ pub fn Runs.append(edit self, source: Runs, start: Size, end: Size, to: Size) {
   }
 }
 
+// Returns the layer as it would be if a sequence of this size were reversed.
+pub fn Runs.reversed(self, size: Size) -> Runs {
+  var reversed = Runs.new()
+  reversed.list.reserve(@list.size)
+  for run in reverse @list {
+    reversed.push(Run { start: size - run.end, end: size - run.start, symbol: run.symbol })
+  }
+
+  reversed
+}
+
 // Gives every position in a range one symbol, or none.
 pub fn Runs.overwrite(edit self, start: Size, end: Size, symbol: u8?) {
   if start >= end { return }

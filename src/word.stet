@@ -55,6 +55,18 @@ pub inline fn splice(low: u64, high: u64, skipped: Lanes, width: Width) -> u64 {
   spliced & first_lanes(lanes_in(width), width)
 }
 
+// Returns the word with its lanes in the opposite order.
+pub inline fn reverse_lanes(word: u64, width: Width) -> u64 {
+  // Reversing the bits puts the lanes in order, but leaves each of them backward.
+  mirrored = word.reverse_bits() >> (64 - lanes_in(width) * width)
+  var reversed = u64(0)
+  for bit in 0..width {
+    reversed |= ((mirrored >> bit) & ones(width)) <<% (width - 1 - bit)
+  }
+
+  reversed
+}
+
 // Calls `work` with the width as a constant, so that an inlined loop over lanes is compiled once
 // for each width, and unrolled.
 pub inline fn with_constant(width: Width, work: fn(Width)) {

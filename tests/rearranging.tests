@@ -49,3 +49,9 @@ test "empty parts don't change the alphabet" {
 test "a slice outside the sequence is refused" {
   expect pack("ACGT").slice(2, 5) fails OutOfRange { start: 2, end: 5, size: 4 }
 }
+
+test "reversing takes exceptions and marks along" (seed: u32) {
+  var rng = random.new(seed)
+  pair = sample_pair(edit rng, 1 + rng.below(8))
+  expect_holds(pair.sequence.reversed(), pair.data.reversed(), pair.flags.reversed())
+}
