@@ -11,6 +11,7 @@ part src/marks, src/rearranging
 
 import ./src/alphabet as alphabets { code_table, symbol_table }
 import ./src/codes { Codes, no_code }
+import ./src/opposites as opposite_tables
 import ./src/runs { Runs }
 import ./src/survey { Survey }
 import ./src/word
@@ -18,6 +19,8 @@ import ./src/word
 pub type Width = word.Width
 
 pub type Alphabet = alphabets.Alphabet
+pub type Opposites = opposite_tables.Opposites
+pub type ConflictingPairs = opposite_tables.ConflictingPairs
 pub type Run = runs.Run
 
 // Work that needs plain bytes takes this many at a time, so that they stay in the cache.

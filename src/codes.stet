@@ -1,5 +1,7 @@
 // A list of small numbers, packed into words. It knows nothing of symbols or exceptions.
-import ./word { Lanes, Width, code_in, first_lanes, lanes_in, reverse_lanes, splice, with_constant }
+import ./word {
+  Lanes, Width, code_in, first_lanes, lanes_in, repeated, reverse_lanes, splice, with_constant,
+}
 
 // The last word is never full, so it may be empty, and its unused lanes are zero. A full word can
 // therefore always be read together with the one after it.
@@ -102,6 +104,59 @@ pub simd fn Codes.reversed(self) -> Codes {
   }
 
   Codes { width: @width, size: @size, words }
+}
+
+// Replaces each code with its entry in a table, which has to have one for it.
+pub simd fn Codes.translate(edit self, table: [u8]) {
+  flipped_bits = table.first() else return
+  if every code, entry in table { entry == u8(code) ^ flipped_bits } {
+    // This is the usual case. It covers DNA's complement, and negating a signal's levels.
+    pattern = repeated(flipped_bits, @width)
+    for edit word in @words { word ^= pattern }
+  } else {
+    with_constant(@width, width => translate_words(edit @words, table, width))
+  }
+
+  @words[@words.size - 1] &= first_lanes(@size % lanes_in(@width), @width)
+}
+
+// Sets a range of codes to 0.
+pub fn Codes.clear(edit self, start: Size, end: Size) {
+  require start <= end <= @size
+
+  lanes = lanes_in(@width)
+  (first, last) = (start / lanes, end / lanes)
+  (before, after) = (first_lanes(start % lanes, @width), ~first_lanes(end % lanes, @width))
+  if first == last {
+    @words[first] &= before | after
+  } else {
+    @words[first] &= before
+    @words[first + 1..last].fill(0)
+    @words[last] &= after
+  }
+}
+
+// Looks up as many lanes at once as fit in a byte.
+inline fn translate_words(edit words: [u64], table: [u8], width: Width) {
+  group_lanes = 8 / width
+  group_width = group_lanes * width
+  var group_table = [u8(0); 256]
+  for group in 0..1 << group_width {
+    for lane in 0..group_lanes {
+      // A group with a code that the table lacks is never looked up.
+      entry = table.get(code_in(u64(group), lane, width)) else break
+      group_table[group] |= entry << (lane * width)
+    }
+  }
+
+  for edit word in words {
+    var translated = u64(0)
+    for group in 0..lanes_in(width).ceil_div(group_lanes) {
+      translated |= u64(group_table[code_in(word, group, group_width)]) <<% (group * group_width)
+    }
+
+    word = translated & first_lanes(lanes_in(width), width)
+  }
 }
 
 // A range of codes as `count` full words, and then a tail of fewer lanes than a word has. Each full

@@ -74,3 +74,15 @@ test "reversing gives the words that packing would, at every size" {
     expect codes_of(data, width).reversed() == codes_of(data.reversed(), width)
   }
 }
+
+test "translating gives the words that packing would, by a flip of bits or by any other table" {
+  (width, size) = (each(1..=8), each(0, 1, 64, 150))
+  count = 1 << width
+  data = varied(size, width)
+  for step in [1, count - 1, 3] {
+    table = List.filled_by(count, code => u8((code * step + count - 1) % count))
+    var codes = codes_of(data, width)
+    codes.translate(table)
+    expect codes == codes_of(data.map(code => table[code]), width)
+  }
+}

@@ -45,6 +45,26 @@ pub fn Sequence.reversed(self) -> Sequence {
   }
 }
 
+// Replaces each symbol with its opposite. The result's alphabet is the opposites of this one's, so
+// it's the same alphabet if that has both halves of each pair.
+pub fn Sequence.mapped(take self, opposites: Opposites) -> Sequence {
+  Sequence { alphabet, codes, exceptions, marks } = take self
+  symbols = alphabet.symbols.map(symbol => opposites.get(symbol))
+  new_alphabet = Alphabet.of(symbols)
+  code_of = code_table(new_alphabet)
+  var new_codes = codes
+  new_codes.translate(symbols.map(symbol => u8(code_of[symbol])))
+
+  // The filler was translated with the rest.
+  for run in exceptions.list { new_codes.clear(run.start, run.end) }
+  Sequence {
+    alphabet: new_alphabet,
+    codes: new_codes,
+    exceptions: exceptions.mapped(symbol => opposites.get(symbol)),
+    marks,
+  }
+}
+
 fn Sequence.append_packed(edit self, source: Sequence, start: Size, end: Size) {
   require source.alphabet == @alphabet
 

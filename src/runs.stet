@@ -61,6 +61,13 @@ pub fn Runs.reversed(self, size: Size) -> Runs {
   reversed
 }
 
+pub fn Runs.mapped(self, new_symbol: fn(u8) -> u8) -> Runs {
+  var mapped = Runs.new()
+  mapped.list.reserve(@list.size)
+  for run in @list { mapped.push(Run { ..run, symbol: new_symbol(run.symbol) }) }
+  mapped
+}
+
 // Gives every position in a range one symbol, or none.
 pub fn Runs.overwrite(edit self, start: Size, end: Size, symbol: u8?) {
   if start >= end { return }

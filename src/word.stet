@@ -39,6 +39,13 @@ pub inline fn first_lanes(count: Lanes, width: Width) -> u64 {
   if count == 0 { 0 } else { u64.max_value() >> (64 - count * width) }
 }
 
+// Returns the word that has a code in each lane.
+pub inline fn repeated(code: u8, width: Width) -> u64 {
+  require Int(code) < 1 << width
+
+  ones(width) * u64(code)
+}
+
 pub inline fn code_in(word: u64, lane: Lanes, width: Width) -> u8 {
   require lane * width < 64
 

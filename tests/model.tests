@@ -1,7 +1,7 @@
 // Inputs for the tests, and the plain versions that the package is compared with. These work on
 // bytes, one at a time, and call nothing of the package's to get an answer.
 import random
-import smallseq { Alphabet, Run, Sequence, Stretch, pack_with }
+import smallseq { Alphabet, Opposites, Run, Sequence, Stretch, pack_with }
 
 // Makes data that's mostly from an alphabet of any width, with single exceptions and runs of them.
 // Alphabets are drawn from few symbols, so that two of them overlap, and one's exceptions are often
@@ -107,4 +107,17 @@ pub fn partner(edit rng: random.Rng, alphabet: Alphabet) -> Pair {
 pub fn expect_holds(sequence: Sequence, data: [u8], flags: [Bool]) {
   expect_symbols(sequence, data)
   expect_marks(sequence, flags)
+}
+
+// Pairs up the lowest bytes at random, and returns the table beside a plain list of each opposite.
+pub fn sample_opposites(edit rng: random.Rng, width: Int) -> (Opposites, List<u8>) {
+  var pool = List.filled_by(min((1 << width) + 2, 256), i => u8(i))
+  rng.shuffle(edit pool)
+  var pairs = List<(u8, u8)>(), plain = List.filled_by(256, i => u8(i))
+  for i in 0..rng.below(pool.size / 2 + 1) {
+    pairs.push((pool[2 * i], pool[2 * i + 1]))
+    plain.swap(pool[2 * i], pool[2 * i + 1])
+  }
+
+  (Opposites.of(pairs), plain)
 }

@@ -1,0 +1,34 @@
+// A table that gives each symbol's opposite, such as a base's complement or a move's undoing.
+
+// A symbol is the opposite of its opposite, so no two symbols have the same one.
+pub type Opposites { opposite_of: [u8; 256] }
+
+// The pairs gave this symbol two different opposites.
+pub data ConflictingPairs { symbol: u8 }
+
+ConflictingPairs is Shown {
+  fn text(self) -> Text { "the symbol {@symbol} has two different opposites" }
+}
+
+// Each pair works both ways. A symbol that's in no pair is its own opposite.
+pub fn Opposites.of(pairs: [(u8, u8)]) -> Opposites fails ConflictingPairs {
+  var opposite_of = [u8(0); 256], is_paired = [false; 256]
+  for symbol in 0..256 { opposite_of[symbol] = u8(symbol) }
+  for (a, b) in pairs {
+    if is_paired[a] and opposite_of[a] != b { fail ConflictingPairs { symbol: a } }
+    if is_paired[b] and opposite_of[b] != a { fail ConflictingPairs { symbol: b } }
+    (opposite_of[a], is_paired[a]) = (b, true)
+    (opposite_of[b], is_paired[b]) = (a, true)
+  }
+
+  Opposites { opposite_of }
+}
+
+// The complements of the bases and of IUPAC's codes for uncertain ones, in both cases.
+pub fn Opposites.dna() -> Opposites {
+  var pairs = List<(u8, u8)>()
+  for pair in "AT CG RY KM BV DH at cg ry km bv dh".words() { pairs.push((pair[0], pair[1])) }
+  Opposites.of(pairs) catch _ { panic("no symbol is listed twice") }
+}
+
+pub fn Opposites.get(self, symbol: u8) -> u8 { @opposite_of[symbol] }
