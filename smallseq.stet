@@ -1,13 +1,13 @@
 // A sequence of bytes that's packed at a few bits for each symbol.
 //
 // The symbols in its alphabet are stored as codes. Any other is an exception, which is kept aside
-// in a run, and has the filler code 0 beneath it.
+// in a run, and has a filler code beneath it.
 //
 // Positions count from 0, and a range goes from `start` up to but not including `end`.
 
 pub module
 
-part src/marks, src/rearranging
+part src/counting, src/marks, src/rearranging
 
 import ./src/alphabet as alphabets { code_table, symbol_table }
 import ./src/codes { Codes, no_code }
@@ -22,6 +22,9 @@ pub type Alphabet = alphabets.Alphabet
 pub type Opposites = opposite_tables.Opposites
 pub type ConflictingPairs = opposite_tables.ConflictingPairs
 pub type Run = runs.Run
+
+// The code beneath each exception.
+const filler: u8 = 0
 
 // Work that needs plain bytes takes this many at a time, so that they stay in the cache.
 const block_size = 16_384

@@ -1,6 +1,7 @@
 // A list of small numbers, packed into words. It knows nothing of symbols or exceptions.
 import ./word {
-  Lanes, Width, code_in, first_lanes, lanes_in, repeated, reverse_lanes, splice, with_constant,
+  Lanes, Width, code_in, first_lanes, lanes_in, nonzero_lanes, repeated, reverse_lanes, splice,
+  with_constant,
 }
 
 // The last word is never full, so it may be empty, and its unused lanes are zero. A full word can
@@ -134,6 +135,37 @@ pub fn Codes.clear(edit self, start: Size, end: Size) {
     @words[first + 1..last].fill(0)
     @words[last] &= after
   }
+}
+
+// Returns how often a code occurs in a range.
+pub simd fn Codes.count(self, code: u8, start: Size, end: Size) -> Size {
+  require start <= end <= @size
+
+  width = @width
+  span = @span(start, end)
+  pattern = repeated(code, width)
+  tail = (span.tail ^ pattern) & first_lanes(span.tail_lanes, width)
+  var others = nonzero_lanes(tail, width).count_ones()
+  for i in 0..span.count {
+    others += nonzero_lanes(span.word(i, width) ^ pattern, width).count_ones()
+  }
+
+  end - start - others
+}
+
+// Adds how often each code occurs in a range to its entry in `counts`.
+pub fn Codes.tally(self, start: Size, end: Size, edit counts: [Int; 256]) {
+  require start <= end <= @size
+
+  span = @span(start, end)
+  with_constant(@width, width => {
+    for i in 0..span.count {
+      word = span.word(i, width)
+      for lane in 0..lanes_in(width) { counts[code_in(word, lane, width)] += 1 }
+    }
+  })
+
+  for lane in 0..span.tail_lanes { counts[code_in(span.tail, lane, @width)] += 1 }
 }
 
 // Looks up as many lanes at once as fit in a byte.

@@ -23,6 +23,8 @@ pub fn Runs.overlapping(self, start: Size, end: Size) -> [Run] {
   later[..later.partition_point(run => run.start < end)]
 }
 
+pub fn Run.size(self) -> Size { @end - @start }
+
 // Returns the part of a run that's in a range that it overlaps.
 pub fn Run.within(self, start: Size, end: Size) -> Run {
   Run { start: max(@start, start), end: min(@end, end), symbol: @symbol }

@@ -62,6 +62,14 @@ pub inline fn splice(low: u64, high: u64, skipped: Lanes, width: Width) -> u64 {
   spliced & first_lanes(lanes_in(width), width)
 }
 
+// Returns a word with one bit set for each lane that isn't zero, which is that lane's top bit.
+pub inline fn nonzero_lanes(word: u64, width: Width) -> u64 {
+  // Adding ones to a lane's lower bits carries into its top bit if any was set, and never further.
+  tops = ones(width) << (width - 1)
+  lower_bits = tops - ones(width)
+  (((word & lower_bits) +% lower_bits) | word) & tops
+}
+
 // Returns the word with its lanes in the opposite order.
 pub inline fn reverse_lanes(word: u64, width: Width) -> u64 {
   // Reversing the bits puts the lanes in order, but leaves each of them backward.
