@@ -7,7 +7,7 @@
 
 pub module
 
-part src/counting, src/marks, src/rearranging
+part src/comparing, src/counting, src/marks, src/rearranging
 
 import ./src/alphabet as alphabets { code_table, symbol_table }
 import ./src/codes { Codes, no_code }

@@ -153,6 +153,27 @@ pub simd fn Codes.count(self, code: u8, start: Size, end: Size) -> Size {
   end - start - others
 }
 
+// Returns how many codes differ between two ranges of one size.
+pub simd fn Codes.mismatches(
+  self,
+  start: Size,
+  other: Codes,
+  other_start: Size,
+  size: Size,
+) -> Size {
+  require other.width == @width, start + size <= @size, other_start + size <= other.size
+
+  width = @width
+  ours = @span(start, start + size)
+  theirs = other.span(other_start, other_start + size)
+  var count = nonzero_lanes(ours.tail ^ theirs.tail, width).count_ones()
+  for i in 0..ours.count {
+    count += nonzero_lanes(ours.word(i, width) ^ theirs.word(i, width), width).count_ones()
+  }
+
+  count
+}
+
 // Adds how often each code occurs in a range to its entry in `counts`.
 pub fn Codes.tally(self, start: Size, end: Size, edit counts: [Int; 256]) {
   require start <= end <= @size

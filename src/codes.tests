@@ -86,3 +86,19 @@ test "translating gives the words that packing would, by a flip of bits or by an
     expect codes == codes_of(data.map(code => table[code]), width)
   }
 }
+
+test "mismatches are counted at every pair of alignments" {
+  width = each(1..=8)
+  lanes = lanes_in(width)
+  data = varied(3 * lanes + 1, width)
+  codes = codes_of(data, width)
+  for a in 0..=lanes {
+    for b in 0..=lanes {
+      for size in [0, 1, lanes, 2 * lanes + 1] {
+        var expected = 0
+        for i in 0..size { expected += Int(data[a + i] != data[b + i]) }
+        expect codes.mismatches(a, codes, b, size) == expected
+      }
+    }
+  }
+}

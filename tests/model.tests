@@ -121,3 +121,13 @@ pub fn sample_opposites(edit rng: random.Rng, width: Int) -> (Opposites, List<u8
 
   (Opposites.of(pairs), plain)
 }
+
+pub fn plain_mismatches(a: [u8], b: [u8]) -> Int {
+  expect a.size == b.size
+  var count = 0
+  for i, symbol in a {
+    if symbol != b[i] { count += 1 }
+  }
+
+  count
+}

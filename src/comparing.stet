@@ -1,0 +1,88 @@
+// Compares ranges of two sequences.
+part of smallseq
+
+// Two sequences are equal if they have the same symbols and marks, whatever their alphabets.
+pub Sequence is Equal {
+  fn equals(self, other: Sequence) -> Bool {
+    if @size() != other.size() or @marks != other.marks { return false }
+    if @alphabet != other.alphabet { return @unpacked_mismatches(0, other, 0, @size()) == 0 }
+    @exceptions == other.exceptions and @codes == other.codes
+  }
+}
+
+// Counts the places where a range differs from the one of the same size at `other_start` in another
+// sequence, or in this one. Marks are ignored, and an exception matches only the same symbol.
+//
+// It's fastest if the two have the same alphabet. Otherwise it unpacks them, a block at a time.
+pub fn Sequence.mismatches(self, start: Int, end: Int, other: Sequence, other_start: Int) -> Size
+    fails OutOfRange {
+  @check_range(start, end)
+  size = end - start
+
+  // An end that would overflow is out of range, and so is the largest Int.
+  other.check_range(other_start, other_start.saturating_add(size))
+  if @alphabet == other.alphabet {
+    @packed_mismatches(start, other, other_start, size)
+  } else {
+    @unpacked_mismatches(start, other, other_start, size)
+  }
+}
+
+// Splits the ranges wherever a run of either starts or ends. Codes are compared only where neither
+// side has an exception, so the filler is never looked at.
+fn Sequence.packed_mismatches(
+  self,
+  start: Size,
+  other: Sequence,
+  other_start: Size,
+  size: Size,
+) -> Size {
+  var ours = @exceptions.cursor(start, start + size)
+  var theirs = other.exceptions.cursor(other_start, other_start + size)
+  var done = 0, count = 0
+  while done < size {
+    decreases size - done
+
+    (our_symbol, our_size) = ours.ahead(start + done)
+    (their_symbol, their_size) = theirs.ahead(other_start + done)
+    step = min(our_size, their_size)
+    if our_symbol != their_symbol {
+      // If only one side has an exception, the other's symbol is in the alphabet, and so differs.
+      count += step
+    } else if our_symbol is none {
+      count += @codes.mismatches(start + done, other.codes, other_start + done, step)
+    }
+
+    done += step
+  }
+
+  count
+}
+
+fn Sequence.unpacked_mismatches(
+  self,
+  start: Size,
+  other: Sequence,
+  other_start: Size,
+  size: Size,
+) -> Size {
+  var ours = List.filled(min(size, block_size), u8(0)), theirs = List.filled(ours.size, u8(0))
+  var count = 0
+  for done in 0..size by block_size {
+    ours.truncate(size - done)
+    theirs.truncate(size - done)
+    @unpack_into(start + done, edit ours)
+    other.unpack_into(other_start + done, edit theirs)
+    count += differing_bytes(ours, theirs)
+  }
+
+  count
+}
+
+simd fn differing_bytes(a: [u8], b: [u8]) -> Size {
+  require a.size == b.size
+
+  var count = 0
+  for i, byte in a { count += Int(byte != b[i]) }
+  count
+}
