@@ -7,14 +7,14 @@
 
 pub module
 
-part src/comparing, src/counting, src/marks, src/rearranging
+part src/comparing, src/counting, src/marks, src/rearranging, src/windows
 
 import ./src/alphabet as alphabets { code_table, symbol_table }
-import ./src/codes { Codes, no_code }
+import ./src/codes { Codes, Reader, no_code }
 import ./src/opposites as opposite_tables
 import ./src/runs { Runs }
 import ./src/survey { Survey }
-import ./src/word
+import ./src/word { first_lanes }
 
 pub type Width = word.Width
 

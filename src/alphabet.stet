@@ -1,6 +1,6 @@
 // The symbols that a sequence packs, and the code of each.
 import ./codes { no_code }
-import ./word { Width, lanes_in }
+import ./word { Width, code_in, first_lanes, lanes_in }
 
 // A symbol's code is its rank in the alphabet. So two alphabets with the same symbols are equal,
 // and the numbers of windows sort as their text does.
@@ -23,6 +23,25 @@ pub fn Alphabet.code(self, symbol: u8) -> u8? { u8(try @symbols.find(symbol)) }
 
 // The most symbols that a window can have and still fit in a u64.
 pub fn Alphabet.max_window_size(self) -> Size { lanes_in(@width) }
+
+// Returns the number of the window with these symbols, or none if no window has them.
+pub fn Alphabet.window_number(self, symbols: [u8]) -> u64? {
+  if not (1 <= symbols.size <= @max_window_size()) { return none }
+  var number = u64(0)
+  for symbol in symbols { number = (number << @width) | u64(try @code(symbol)) }
+  number
+}
+
+// Returns the symbols of a window, or none if no window of that size has that number.
+pub fn Alphabet.window_symbols(self, number: u64, size: Int) -> List<u8>? {
+  if not (1 <= size <= @max_window_size()) or number > first_lanes(size, @width) { return none }
+  var symbols = List<u8>()
+  for lane in reverse 0..size {
+    symbols.push(try @symbols.get(code_in(number, lane, @width)))
+  }
+
+  symbols
+}
 
 // Returns the code of every byte, which is no_code for those outside the alphabet.
 pub fn code_table(alphabet: Alphabet) -> [u16; 256] {

@@ -212,6 +212,35 @@ inline fn translate_words(edit words: [u64], table: [u8], width: Width) {
   }
 }
 
+// Reads codes one after another, with no division.
+pub type Reader { pub readonly width: Width, word: u64, unread: Lanes, later_words: [u64] }
+
+pub inline fn Codes.reader(self, start: Size) -> Reader {
+  require start <= @size
+
+  lanes = lanes_in(@width)
+  (index, lane) = (start / lanes, start % lanes)
+  Reader {
+    width: @width,
+    word: @words[index] >> (lane * @width),
+    unread: lanes - lane,
+    later_words: @words[index + 1..],
+  }
+}
+
+// The caller has to know that there's another code.
+pub inline fn Reader.next(edit self) -> u8 {
+  if @unread == 0 {
+    (@word, @unread) = (@later_words[0], lanes_in(@width))
+    @later_words = @later_words[1..]
+  }
+
+  code = code_in(@word, 0, @width)
+  @word >>= @width
+  @unread -= 1
+  code
+}
+
 // A range of codes as `count` full words, and then a tail of fewer lanes than a word has. Each full
 // word is spliced from two stored ones, by shifts that are the same for the whole range.
 type Span { words: [u64], skipped: Lanes, count: Size, tail: u64, tail_lanes: Lanes }

@@ -1,7 +1,7 @@
 // Inputs for the tests, and the plain versions that the package is compared with. These work on
 // bytes, one at a time, and call nothing of the package's to get an answer.
 import random
-import smallseq { Alphabet, Opposites, Run, Sequence, Stretch, pack_with }
+import smallseq { Alphabet, Opposites, Run, Sequence, Stretch, Window, pack_with }
 
 // Makes data that's mostly from an alphabet of any width, with single exceptions and runs of them.
 // Alphabets are drawn from few symbols, so that two of them overlap, and one's exceptions are often
@@ -130,4 +130,24 @@ pub fn plain_mismatches(a: [u8], b: [u8]) -> Int {
   }
 
   count
+}
+
+// The symbols that are packed have to be in order.
+pub fn plain_windows(data: [u8], packed: [u8], size: Int, start: Int, end: Int) -> List<Window> {
+  var base = u64(2), windows = List<Window>()
+  while base < u64(packed.size) { base *= 2 }
+  for at in start..=end - size {
+    digits = data[at..at + size].filter_map(symbol => packed.find(symbol))
+    if digits.size == size {
+      var number = u64(0)
+      for digit in digits { number = number * base + u64(digit) }
+      windows.push(:number(at, number))
+    } else if windows.last() is some(:skipped(first, _)) {
+      windows[windows.size - 1] = :skipped(first, at + 1)
+    } else {
+      windows.push(:skipped(at, at + 1))
+    }
+  }
+
+  windows
 }
