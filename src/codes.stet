@@ -1,6 +1,6 @@
 // A list of small numbers, packed into words. It knows nothing of symbols or exceptions.
 import ./word {
-  Lanes, Width, code_in, first_lanes, lanes_in, nonzero_lanes, repeated, reverse_lanes, splice,
+  Lanes, Splicer, Width, code_in, count_nonzero, first_lanes, lanes_in, repeated, reverse_lanes,
   with_constant,
 }
 
@@ -74,16 +74,15 @@ pub simd fn Codes.append(edit self, source: Codes, start: Size, end: Size) {
   require source.width == @width, start <= end <= source.size
 
   @reserve(end - start)
-  width = @width
   head = min(end - start, @free_lanes())
-  @push(source.read(start, head, width), head)
+  @push(source.read(start, head, @width), head)
   if start + head == end { return }
 
   // The last word is empty now, so whole words can be stored from there on.
   span = source.span(start + head, end)
   first = @words.size - 1
   @words.grow_by(span.count, 0)
-  for i, edit word in @words[first..first + span.count] { word = span.word(i, width) }
+  for i, edit word in @words[first..first + span.count] { word = span.word(i) }
   @words[first + span.count] = span.tail
   @size += end - start - head
 }
@@ -96,7 +95,7 @@ pub simd fn Codes.reversed(self) -> Codes {
   var words = List.filled(span.count + 1, u64(0))
   with_constant(@width, width => {
     for i in 0..span.count {
-      words[span.count - 1 - i] = reverse_lanes(span.word(i, width), width)
+      words[span.count - 1 - i] = reverse_lanes(span.word(i), width)
     }
   })
 
@@ -141,16 +140,11 @@ pub fn Codes.clear(edit self, start: Size, end: Size) {
 pub simd fn Codes.count(self, code: u8, start: Size, end: Size) -> Size {
   require start <= end <= @size
 
-  width = @width
   span = @span(start, end)
-  pattern = repeated(code, width)
-  tail = (span.tail ^ pattern) & first_lanes(span.tail_lanes, width)
-  var others = nonzero_lanes(tail, width).count_ones()
-  for i in 0..span.count {
-    others += nonzero_lanes(span.word(i, width) ^ pattern, width).count_ones()
-  }
-
-  end - start - others
+  pattern = repeated(code, @width)
+  tail = (span.tail ^ pattern) & first_lanes(span.tail_lanes, @width)
+  others = count_nonzero_in(span.count, @width, i => span.word(i) ^ pattern)
+  end - start - others - count_nonzero(tail, @width)
 }
 
 // Returns how many codes differ between two ranges of one size.
@@ -163,15 +157,29 @@ pub simd fn Codes.mismatches(
 ) -> Size {
   require other.width == @width, start + size <= @size, other_start + size <= other.size
 
-  width = @width
   ours = @span(start, start + size)
   theirs = other.span(other_start, other_start + size)
-  var count = nonzero_lanes(ours.tail ^ theirs.tail, width).count_ones()
-  for i in 0..ours.count {
-    count += nonzero_lanes(ours.word(i, width) ^ theirs.word(i, width), width).count_ones()
-  }
+  in_words = count_nonzero_in(ours.count, @width, i => ours.word(i) ^ theirs.word(i))
+  in_words + count_nonzero(ours.tail ^ theirs.tail, @width)
+}
 
-  count
+// Counts the lanes that aren't zero in a series of words, a vector of them at a time.
+inline fn count_nonzero_in(word_count: Size, width: Width, word_at: fn(Size) -> u64) -> Int {
+  var total = 0, at: Size = 0
+  with_constant(width, constant => {
+    var sums = [0; 4]
+    while at + 4 <= word_count {
+      var row = [u64(0); 4]
+      for k in 0..4 { row[k] = word_at(at + k) }
+      for k in 0..4 { sums[k] += count_nonzero(row[k], constant) }
+      at += 4
+    }
+
+    total = sums.sum()
+    for i in at..word_count { total += count_nonzero(word_at(i), constant) }
+  })
+
+  total
 }
 
 // Adds how often each code occurs in a range to its entry in `counts`.
@@ -181,7 +189,7 @@ pub fn Codes.tally(self, start: Size, end: Size, edit counts: [Int; 256]) {
   span = @span(start, end)
   with_constant(@width, width => {
     for i in 0..span.count {
-      word = span.word(i, width)
+      word = span.word(i)
       for lane in 0..lanes_in(width) { counts[code_in(word, lane, width)] += 1 }
     }
   })
@@ -243,18 +251,28 @@ pub inline fn Reader.next(edit self) -> u8 {
 
 // A range of codes as `count` full words, and then a tail of fewer lanes than a word has. Each full
 // word is spliced from two stored ones, by shifts that are the same for the whole range.
-type Span { words: [u64], skipped: Lanes, count: Size, tail: u64, tail_lanes: Lanes }
+type Span { words: [u64], splicer: Splicer, count: Size, tail: u64, tail_lanes: Lanes }
   where words.size == count + 1
 
 inline fn Codes.span(self, start: Size, end: Size) -> Span {
+  require start <= end <= @size
+
   lanes = lanes_in(@width)
   (first, count, tail_lanes) = (start / lanes, (end - start) / lanes, (end - start) % lanes)
   tail = @read(end - tail_lanes, tail_lanes, @width)
-  Span { words: @words[first..first + count + 1], skipped: start % lanes, count, tail, tail_lanes }
+  Span {
+    words: @words[first..first + count + 1],
+    splicer: Splicer(start % lanes, @width),
+    count,
+    tail,
+    tail_lanes,
+  }
 }
 
-inline fn Span.word(self, index: Size, width: Width) -> u64 {
-  splice(@words[index], @words[index + 1], @skipped, width)
+inline fn Span.word(self, index: Size) -> u64 {
+  require index < @count
+
+  @splicer.splice(@words[index], @words[index + 1])
 }
 
 // Returns the word for some bytes, and whether any of them has no code.

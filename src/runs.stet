@@ -88,7 +88,7 @@ pub fn Runs.overwrite(edit self, start: Size, end: Size, symbol: u8?) {
 pub type Cursor { rest: [Run], end: Size }
 
 pub fn Runs.cursor(self, start: Size, end: Size) -> Cursor {
-  Cursor { rest: @overlapping(start, end), end }
+  Cursor { rest: @list[@first_ending_after(start)..], end }
 }
 
 // Returns what a position has, and for how many positions in the range that goes on. Each call's
@@ -96,7 +96,11 @@ pub fn Runs.cursor(self, start: Size, end: Size) -> Cursor {
 pub inline fn Cursor.ahead(edit self, at: Size) -> (u8?, Size) {
   while not @rest.is_empty() and @rest[0].end <= at { @rest = @rest[1..] }
   run = @rest.first() else return (none, @end - at)
-  if at < run.start { (none, run.start - at) } else { (run.symbol, min(run.end, @end) - at) }
+  if at < run.start {
+    (none, min(run.start, @end) - at)
+  } else {
+    (run.symbol, min(run.end, @end) - at)
+  }
 }
 
 fn Runs.first_ending_after(self, at: Size) -> Size { @list.partition_point(run => run.end <= at) }

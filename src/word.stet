@@ -52,22 +52,39 @@ pub inline fn code_in(word: u64, lane: Lanes, width: Width) -> u8 {
   u8((word >> (lane * width)) & first_lanes(1, width))
 }
 
-// Returns a word's worth of lanes that starts `skipped` lanes into `low`, and goes on into `high`.
-pub inline fn splice(low: u64, high: u64, skipped: Lanes, width: Width) -> u64 {
+type Shift = Int where 0 <= it < 64
+
+// The shifts that take a word's worth of lanes from two neighboring words. They're worked out once,
+// so that a loop over words has no branches, and is vectorized.
+pub type Splicer { down: Shift, up: Shift, mask: u64 }
+
+pub inline fn Splicer.new(skipped: Lanes, width: Width) -> Splicer {
   require skipped < lanes_in(width)
 
+  lanes = lanes_in(width)
+  Splicer {
+    down: skipped * width,
+    up: (lanes - skipped) * width - 1,
+    mask: first_lanes(lanes, width),
+  }
+}
+
+// Returns the lanes of `low` after the skipped ones, and then as many of `high` as fit.
+pub inline fn Splicer.splice(self, low: u64, high: u64) -> u64 {
   // The left shift is in two steps because it can come to 64.
-  kept_bits = (lanes_in(width) - skipped) * width
-  spliced = (low >> (skipped * width)) | ((high <<% 1) <<% (kept_bits - 1))
-  spliced & first_lanes(lanes_in(width), width)
+  ((low >> @down) | ((high <<% 1) <<% @up)) & @mask
 }
 
 // Returns a word with one bit set for each lane that isn't zero, which is that lane's top bit.
-pub inline fn nonzero_lanes(word: u64, width: Width) -> u64 {
+inline fn nonzero_lanes(word: u64, width: Width) -> u64 {
   // Adding ones to a lane's lower bits carries into its top bit if any was set, and never further.
   tops = ones(width) << (width - 1)
   lower_bits = tops - ones(width)
   (((word & lower_bits) +% lower_bits) | word) & tops
+}
+
+pub inline fn count_nonzero(word: u64, width: Width) -> Lanes {
+  nonzero_lanes(word, width).count_ones()
 }
 
 // Returns the word with its lanes in the opposite order.
