@@ -2,6 +2,7 @@
 
 // A symbol is the opposite of its opposite, so no two symbols have the same one.
 pub type Opposites { opposite_of: [u8; 256] }
+  claim every symbol in 0..256 { @opposite_of[@opposite_of[symbol]] == symbol }
 
 // The pairs gave this symbol two different opposites.
 pub data ConflictingPairs { symbol: u8 }
@@ -12,9 +13,24 @@ ConflictingPairs is Shown {
 
 // Each pair works both ways. A symbol that's in no pair is its own opposite.
 pub fn Opposites.of(pairs: [(u8, u8)]) -> Opposites fails ConflictingPairs {
+  claim if succeeds {
+    every (a, b) in pairs { result.get(a) == b and result.get(b) == a }
+  }
+
   var opposite_of = [u8(0); 256], is_paired = [false; 256]
-  for symbol in 0..256 { opposite_of[symbol] = u8(symbol) }
-  for (a, b) in pairs {
+  for symbol in 0..256 {
+    invariant every done in 0..symbol { opposite_of[done] == done }
+
+    opposite_of[symbol] = u8(symbol)
+  }
+
+  for at, (a, b) in pairs {
+    invariant every s in 0..256 {
+      opposite_of[opposite_of[s]] == s and (is_paired[s] or opposite_of[s] == s)
+    }
+
+    invariant every (x, y) in pairs[..at] { is_paired[x] and is_paired[y] and opposite_of[x] == y }
+
     if is_paired[a] and opposite_of[a] != b { fail ConflictingPairs { symbol: a } }
     if is_paired[b] and opposite_of[b] != a { fail ConflictingPairs { symbol: b } }
     (opposite_of[a], is_paired[a]) = (b, true)

@@ -6,18 +6,38 @@ pub data Run { start: Size, end: Size, symbol: u8 }
 // The runs are in order, none is empty, and two that touch have different symbols. So there's only
 // one way to store a layer.
 pub type Runs { pub readonly list: List<Run> = [] }
+  claim every run in @list { run.start < run.end }
+  claim every j in 0..@list.size {
+    every i in 0..j { @list[i].end <= @list[j].start }
+  }
+  claim every i in 1..@list.size {
+    @list[i - 1].end < @list[i].start or @list[i - 1].symbol != @list[i].symbol
+  }
 
 pub const bytes_per_run = 24
 
 pub fn Runs.new() -> Runs { Runs {} }
 
 pub fn Runs.get(self, at: Size) -> u8? {
+  claim every run in @list {
+    if run.start <= at < run.end { result == run.symbol }
+  }
+
+  claim if result is not none {
+    any run in @list { run.start <= at < run.end }
+  }
+
   run = try @list.get(@first_ending_after(at))
   if run.start <= at { run.symbol } else { none }
 }
 
 // Returns the runs that have a position in the range. The first and last may reach outside it.
 pub fn Runs.overlapping(self, start: Size, end: Size) -> [Run] {
+  claim every run in result { max(run.start, start) < min(run.end, end) and @list.has(run) }
+  claim every run in @list {
+    if max(run.start, start) < min(run.end, end) { result.has(run) }
+  }
+
   if start >= end { return @list[..0] }
   later = @list[@first_ending_after(start)..]
   later[..later.partition_point(run => run.start < end)]
@@ -36,6 +56,10 @@ pub fn Runs.memory_size(self) -> Size { @list.size * bytes_per_run }
 pub fn Runs.push(edit self, run: Run) {
   require run.start < run.end
   require @list.is_empty() or @list[@list.size - 1].end <= run.start
+
+  claim every at: Size {
+    @get(at) == if run.start <= at < run.end { run.symbol } else { (old self).get(at) }
+  }
 
   if edit @list.last() is some(last) and last.end == run.start and last.symbol == run.symbol {
     last.end = run.end
@@ -72,6 +96,10 @@ pub fn Runs.mapped(self, new_symbol: fn(u8) -> u8) -> Runs {
 
 // Gives every position in a range one symbol, or none.
 pub fn Runs.overwrite(edit self, start: Size, end: Size, symbol: u8?) {
+  claim every at: Size {
+    @get(at) == if start <= at < end { symbol } else { (old self).get(at) }
+  }
+
   if start >= end { return }
 
   // Runs that only touch the range are rebuilt too, since they may merge with it.

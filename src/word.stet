@@ -43,6 +43,10 @@ pub inline fn first_lanes(count: Lanes, width: Width) -> u64 {
 pub inline fn repeated(code: u8, width: Width) -> u64 {
   require Int(code) < 1 << width
 
+  claim every lane in 0..64 {
+    if lane < lanes_in(width) { lane_of(result, lane, width) == u64(code) }
+  }
+
   ones(width) * u64(code)
 }
 
@@ -77,6 +81,10 @@ pub inline fn Splicer.splice(self, low: u64, high: u64) -> u64 {
 
 // Returns a word with one bit set for each lane that isn't zero, which is that lane's top bit.
 inline fn nonzero_lanes(word: u64, width: Width) -> u64 {
+  claim every bit in 0..64 {
+    is_set(result, bit) == (bit % width == width - 1 and lane_of(word, bit / width, width) != 0)
+  }
+
   // Adding ones to a lane's lower bits carries into its top bit if any was set, and never further.
   tops = ones(width) << (width - 1)
   lower_bits = tops - ones(width)
@@ -89,6 +97,12 @@ pub inline fn count_nonzero(word: u64, width: Width) -> Lanes {
 
 // Returns the word with its lanes in the opposite order.
 pub inline fn reverse_lanes(word: u64, width: Width) -> u64 {
+  claim every lane in 0..64 {
+    if lane < lanes_in(width) {
+      lane_of(result, lane, width) == lane_of(word, lanes_in(width) - 1 - lane, width)
+    }
+  }
+
   // Reversing the bits puts the lanes in order, but leaves each of them backward.
   mirrored = word.reverse_bits() >> (64 - lanes_in(width) * width)
   var reversed = u64(0)
@@ -112,4 +126,24 @@ pub inline fn with_constant(width: Width, work: fn(Width)) {
     7 => work(7)
     8 => work(8)
   }
+}
+
+// The claims above are written in these terms.
+
+spec fn lane_of(word: u64, lane: Int, width: Width) -> u64 {
+  if 0 <= lane * width < 64 { (word >> (lane * width)) & ((u64(1) << width) - 1) } else { 0 }
+}
+
+spec fn is_set(word: u64, bit: Int) -> Bool { 0 <= bit < 64 and (word >> bit) & 1 == 1 }
+
+pub proof fn splicing_shifts_lanes(low: u64, high: u64, skipped: Lanes, lane: Lanes, width: Width) {
+  require skipped < lanes_in(width), lane < lanes_in(width)
+  require low <= first_lanes(lanes_in(width), width)
+
+  claim lane_of(Splicer(skipped, width).splice(low, high), lane, width)
+    == if skipped + lane < lanes_in(width) {
+      lane_of(low, skipped + lane, width)
+    } else {
+      lane_of(high, skipped + lane - lanes_in(width), width)
+    }
 }
