@@ -91,6 +91,11 @@ pub fn Sequence.memory_size(self) -> Size {
 
 // Returns the symbol at a position, or none if that's outside the sequence.
 pub fn Sequence.get(self, at: Int) -> u8? {
+  // An exception is never read as the filler beneath it.
+  claim every run in @exception_runs() {
+    if run.start <= at < min(run.end, @size()) { result == run.symbol }
+  }
+
   if not (0 <= at < @size()) { return none }
   @exceptions.get(at) else @alphabet.symbols[@codes.get(at)]
 }
@@ -102,6 +107,8 @@ pub fn Sequence.exception_runs(self) -> [Run] { @exceptions.list }
 pub fn Sequence.unpack(self) -> List<u8> { @symbols_in(0, @size()) }
 
 pub fn Sequence.unpack_range(self, start: Int, end: Int) -> List<u8> fails OutOfRange {
+  claim succeeds == (0 <= start <= end <= @size())
+
   @check_range(start, end)
   @symbols_in(start, end)
 }

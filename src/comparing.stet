@@ -16,6 +16,9 @@ pub Sequence is Equal {
 // It's fastest if the two have the same alphabet. Otherwise it unpacks them, a block at a time.
 pub fn Sequence.mismatches(self, start: Int, end: Int, other: Sequence, other_start: Int) -> Size
     fails OutOfRange {
+  claim succeeds
+    == (0 <= start <= end <= @size() and 0 <= other_start <= other.size() - (end - start))
+
   @check_range(start, end)
   size = end - start
 

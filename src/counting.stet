@@ -7,6 +7,8 @@ const max_width_for_passes = 4
 pub fn Sequence.count(self, symbol: u8) -> Size { @count_between(symbol, 0, @size()) }
 
 pub fn Sequence.count_in(self, symbol: u8, start: Int, end: Int) -> Size fails OutOfRange {
+  claim succeeds == (0 <= start <= end <= @size())
+
   @check_range(start, end)
   @count_between(symbol, start, end)
 }
@@ -14,6 +16,8 @@ pub fn Sequence.count_in(self, symbol: u8, start: Int, end: Int) -> Size fails O
 // Returns how often each symbol occurs in a range, with the symbols in order. Those that don't
 // occur are left out.
 pub fn Sequence.counts_in(self, start: Int, end: Int) -> Map<u8, Int> fails OutOfRange {
+  claim succeeds == (0 <= start <= end <= @size())
+
   @check_range(start, end)
   var by_code = [0; 256], by_symbol = [0; 256]
   if @alphabet.width <= max_width_for_passes {

@@ -7,17 +7,34 @@ const marked: u8 = 1
 // Marks a range. This moves the marks that come after it, so for many ranges that aren't in order,
 // use mark_all.
 pub fn Sequence.mark(edit self, start: Int, end: Int) fails OutOfRange {
+  claim succeeds == (0 <= start <= end <= @size())
+  claim every at: Int {
+    @is_marked(at) == ((old self).is_marked(at) or (succeeds and start <= at < end))
+  }
+
+  claim identical(self, Sequence { ..old self, marks: @marks })
+
   @check_range(start, end)
   @marks.overwrite(start, end, marked)
 }
 
 pub fn Sequence.unmark(edit self, start: Int, end: Int) fails OutOfRange {
+  claim succeeds == (0 <= start <= end <= @size())
+  claim every at: Int {
+    @is_marked(at) == ((old self).is_marked(at) and not (succeeds and start <= at < end))
+  }
+
+  claim identical(self, Sequence { ..old self, marks: @marks })
+
   @check_range(start, end)
   @marks.overwrite(start, end, none)
 }
 
 // Marks stretches that may overlap and be in any order. If one is out of range, none is marked.
 pub fn Sequence.mark_all(edit self, stretches: [Stretch]) fails OutOfRange {
+  claim succeeds == stretches.all(stretch => 0 <= stretch.start <= stretch.end <= @size())
+  claim if fails { identical(self, old self) }
+
   for stretch in stretches { @check_range(stretch.start, stretch.end) }
   var all = @marked_stretches()
   all.extend(stretches)

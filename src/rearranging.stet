@@ -3,6 +3,8 @@ part of smallseq
 
 // Returns a copy of a range, with the same alphabet.
 pub fn Sequence.slice(self, start: Int, end: Int) -> Sequence fails OutOfRange {
+  claim succeeds == (0 <= start <= end <= @size())
+
   @check_range(start, end)
   var slice = Sequence.new(@alphabet)
   slice.append_packed(self, start, end)

@@ -47,6 +47,8 @@ pub fn Run.size(self) -> Size { @end - @start }
 
 // Returns the part of a run that's in a range that it overlaps.
 pub fn Run.within(self, start: Size, end: Size) -> Run {
+  require max(@start, start) < min(@end, end)
+
   Run { start: max(@start, start), end: min(@end, end), symbol: @symbol }
 }
 
@@ -70,7 +72,33 @@ pub fn Runs.push(edit self, run: Run) {
 
 // Adds a range of another layer, moved so that it starts at `to`.
 pub fn Runs.append(edit self, source: Runs, start: Size, end: Size, to: Size) {
-  for whole in source.overlapping(start, end) {
+  require @list.is_empty() or @list[@list.size - 1].end <= to
+
+  claim every at: Size {
+    @get(at)
+      == if to <= at < to + end - start { source.get(at - to + start) } else { (old self).get(at) }
+  }
+
+  runs = source.overlapping(start, end)
+  for done, whole in runs {
+    invariant every at: Size {
+      if at < to or at >= to + end - start { @get(at) == (old self).get(at) }
+    }
+
+    invariant every at: Size {
+      if to <= at < to + end - start and @get(at) is not none {
+        @get(at) == source.get(at - to + start)
+      }
+    }
+
+    invariant every added in runs[..done] {
+      every at: Size {
+        if to <= at < to + end - start and added.start <= at - to + start < added.end {
+          @get(at) == added.symbol
+        }
+      }
+    }
+
     run = whole.within(start, end)
     @push(Run { start: run.start - start + to, end: run.end - start + to, symbol: run.symbol })
   }
@@ -78,6 +106,10 @@ pub fn Runs.append(edit self, source: Runs, start: Size, end: Size, to: Size) {
 
 // Returns the layer as it would be if a sequence of this size were reversed.
 pub fn Runs.reversed(self, size: Size) -> Runs {
+  claim every at: Size {
+    if at < size { result.get(size - 1 - at) == @get(at) }
+  }
+
   var reversed = Runs.new()
   reversed.list.reserve(@list.size)
   for run in reverse @list {

@@ -37,6 +37,8 @@ pub fn Sequence.windows(self, size: Int) -> Windows fails BadWindowSize {
 // Returns the windows that lie wholly within a range. Their positions are in the whole sequence.
 pub fn Sequence.windows_in(self, size: Int, start: Int, end: Int) -> Windows
     fails BadWindowSize | OutOfRange {
+  claim succeeds == (0 <= start <= end <= @size() and 1 <= size <= @alphabet.max_window_size())
+
   @check_range(start, end)
   @windows_between(size, start, end)
 }
