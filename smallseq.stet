@@ -29,7 +29,8 @@ const filler: u8 = 0
 // Work that needs plain bytes takes this many at a time, so that they stay in the cache.
 const block_size = 16_384
 
-// An exception's symbol is never in the alphabet.
+// An exception's symbol is never in the alphabet, and the code beneath it is always the filler.
+// Counting and comparing rely on both.
 pub type Sequence { pub readonly alphabet: Alphabet, codes: Codes, exceptions: Runs, marks: Runs }
 
 // The positions from `start` up to but not including `end`.

@@ -5,6 +5,8 @@ import ./word { Width, code_in, first_lanes, lanes_in }
 // A symbol's code is its rank in the alphabet. So two alphabets with the same symbols are equal,
 // and the numbers of windows sort as their text does.
 pub type Alphabet { pub readonly symbols: List<u8>, pub readonly width: Width }
+  claim every i in 1..@symbols.size { @symbols[i - 1] < @symbols[i] }
+  claim @symbols.size <= 1 << @width and (@width == 1 or @symbols.size > 1 << (@width - 1))
 
 pub Alphabet is Equal
 

@@ -108,6 +108,8 @@ pub simd fn Codes.reversed(self) -> Codes {
 
 // Replaces each code with its entry in a table, which has to have one for it.
 pub simd fn Codes.translate(edit self, table: [u8]) {
+  require table.size <= 1 << @width, every entry in table { Int(entry) < 1 << @width }
+
   flipped_bits = table.first() else return
   if every code, entry in table { entry == u8(code) ^ flipped_bits } {
     // This is the usual case. It covers DNA's complement, and negating a signal's levels.
@@ -306,7 +308,7 @@ fn Codes.free_lanes(self) -> Lanes { lanes_in(@width) - @size % lanes_in(@width)
 // Appends the first `count` lanes of a word whose other lanes are zero. They have to fit in the
 // last word.
 fn Codes.push(edit self, word: u64, count: Lanes) {
-  require count <= @free_lanes()
+  require count <= @free_lanes(), word <= first_lanes(count, @width)
 
   free = @free_lanes()
   @words[@words.size - 1] |= word << ((lanes_in(@width) - free) * @width)

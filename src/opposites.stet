@@ -13,6 +13,10 @@ ConflictingPairs is Shown {
 
 // Each pair works both ways. A symbol that's in no pair is its own opposite.
 pub fn Opposites.of(pairs: [(u8, u8)]) -> Opposites fails ConflictingPairs {
+  claim succeeds == every (a, b) in pairs {
+    every (x, y) in pairs { (a == x) == (b == y) and (a == y) == (b == x) }
+  }
+
   claim if succeeds {
     every (a, b) in pairs { result.get(a) == b and result.get(b) == a }
   }

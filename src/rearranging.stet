@@ -55,6 +55,8 @@ pub fn Sequence.mapped(take self, opposites: Opposites) -> Sequence {
   new_alphabet = Alphabet.of(symbols)
   code_of = code_table(new_alphabet)
   var new_codes = codes
+
+  // allow(slow-guard): The check reads only the table, which is as long as the alphabet.
   new_codes.translate(symbols.map(symbol => u8(code_of[symbol])))
 
   // The filler was translated with the rest.

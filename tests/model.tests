@@ -53,6 +53,11 @@ pub fn expect_symbols(sequence: Sequence, data: [u8]) {
   expect sequence.unpack() == data
   for at in -1..=data.size { expect sequence.get(at) == data.get(at) }
   expect sequence.exception_runs() == plain_exceptions(data, sequence.alphabet.symbols)
+
+  // This would be wrong if an operation left anything but the filler beneath an exception.
+  var counts = Map<u8, Int>()
+  for symbol in data { counts.increment(symbol) }
+  expect sequence.counts_in(0, data.size) == counts
 }
 
 pub fn plain_stretches(flags: [Bool]) -> List<Stretch> {
