@@ -22,11 +22,7 @@ pub fn Opposites.of(pairs: [(u8, u8)]) -> Opposites fails ConflictingPairs {
   }
 
   var opposite_of = [u8(0); 256], is_paired = [false; 256]
-  for symbol in 0..256 {
-    invariant every done in 0..symbol { opposite_of[done] == done }
-
-    opposite_of[symbol] = u8(symbol)
-  }
+  for symbol in 0..256 { opposite_of[symbol] = u8(symbol) }
 
   for at, (a, b) in pairs {
     invariant every s in 0..256 {
