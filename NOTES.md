@@ -12,3 +12,13 @@
 4. An exception never passes for the filler beneath it.
 5. Each window is either given to me with the right number or reported as skipped, and it's skipped only if it contains an exception.
 6. A range outside the sequence is refused, and changes nothing.
+
+## Other rules
+- If the chosen width has codes to spare, they go to rare symbols, which then aren't exceptions. A tie goes to the narrower width, and then to the lower byte.
+- `join` keeps the alphabet that its nonempty parts share, and otherwise chooses one for the whole. `extend` and `append` never change the alphabet.
+- `mapped` gives the alphabet of the opposites, so an exception stays an exception. A symbol that's in no pair is its own opposite. `Opposites.dna()` has IUPAC's codes in both cases, and leaves U alone.
+- Equal exceptions match, so N matches N.
+- A slice is a copy of the packed words, and not a view.
+- Outside the sequence, `get` returns none and `is_marked` returns false.
+- A range that's shorter than the window size has no windows, and nothing is reported as skipped.
+- `unpack_lowercasing_marks` can show a mark only on A to Z.
