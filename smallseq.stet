@@ -9,12 +9,13 @@ pub module
 
 part src/comparing, src/counting, src/marks, src/rearranging, src/windows
 
+import hint
 import ./src/alphabet as alphabets { code_table, symbol_table }
-import ./src/codes { Codes, Reader, no_code }
+import ./src/codes { Codes, no_code }
 import ./src/opposites as opposite_tables
 import ./src/runs { Runs }
 import ./src/survey { Survey }
-import ./src/word { first_lanes }
+import ./src/word
 
 pub type Width = word.Width
 

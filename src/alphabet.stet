@@ -1,6 +1,6 @@
 // The symbols that a sequence packs, and the code of each.
 import ./codes { no_code }
-import ./word { Width, code_in, first_lanes, lanes_in }
+import ./word { Width, code_in, last_lanes, lanes_in }
 
 // A symbol's code is its rank in the alphabet. So two alphabets with the same symbols are equal,
 // and the numbers of windows sort as their text does.
@@ -36,9 +36,9 @@ pub fn Alphabet.window_number(self, symbols: [u8]) -> u64? {
 
 // Returns the symbols of a window, or none if no window of that size has that number.
 pub fn Alphabet.window_symbols(self, number: u64, size: Int) -> List<u8>? {
-  if not (1 <= size <= @max_window_size()) or number > first_lanes(size, @width) { return none }
+  if not (1 <= size <= @max_window_size()) or number > last_lanes(size, @width) { return none }
   var symbols = List<u8>()
-  for lane in reverse 0..size {
+  for lane in @max_window_size() - size..@max_window_size() {
     symbols.push(try @symbols.get(code_in(number, lane, @width)))
   }
 

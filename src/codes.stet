@@ -1,7 +1,7 @@
 // A list of small numbers, packed into words. It knows nothing of symbols or exceptions.
 import ./word {
-  Lanes, Splicer, Width, code_in, count_nonzero, first_lanes, lanes_in, repeated, reverse_lanes,
-  with_constant,
+  Lanes, Splicer, Width, all_lanes, code_in, count_nonzero, first_lanes, lanes_in, last_lanes,
+  locate, repeated, reverse_lanes, with_constant,
 }
 
 // The last word is never full, so it may be empty, and its unused lanes are zero. A full word can
@@ -16,8 +16,8 @@ pub fn Codes.new(width: Width) -> Codes { Codes { width, size: 0, words: [0] } }
 pub fn Codes.get(self, at: Size) -> u8 {
   require at < @size
 
-  lanes = lanes_in(@width)
-  code_in(@words[at / lanes], at % lanes, @width)
+  (index, lane) = locate(at, @width)
+  code_in(@words[index], lane, @width)
 }
 
 pub fn Codes.memory_size(self) -> Size { @words.size * 8 }
@@ -61,11 +61,11 @@ pub fn Codes.decode(self, start: Size, symbol_of: [u8; 256], edit out: [u8]) {
     lanes = lanes_in(width)
     var at = 0
     while at + lanes <= out.size {
-      decode_word(@read(start + at, lanes, width), symbol_of, width, edit out[at..at + lanes])
+      decode_word(@word_at(start + at, width), symbol_of, width, edit out[at..at + lanes])
       at += lanes
     }
 
-    decode_word(@read(start + at, out.size - at, width), symbol_of, width, edit out[at..])
+    decode_word(@word_at(start + at, width), symbol_of, width, edit out[at..])
   })
 }
 
@@ -75,7 +75,7 @@ pub simd fn Codes.append(edit self, source: Codes, start: Size, end: Size) {
 
   @reserve(end - start)
   head = min(end - start, @free_lanes())
-  @push(source.read(start, head, @width), head)
+  @push(source.word_at(start, @width) & first_lanes(head, @width), head)
   if start + head == end { return }
 
   // The last word is empty now, so whole words can be stored from there on.
@@ -100,7 +100,7 @@ pub simd fn Codes.reversed(self) -> Codes {
   })
 
   if extra > 0 {
-    words[span.count] = reverse_lanes(@read(0, extra, @width), @width) >> ((lanes - extra) * @width)
+    words[span.count] = reverse_lanes(@words[0] >> ((lanes - extra) * @width), @width)
   }
 
   Codes { width: @width, size: @size, words }
@@ -207,7 +207,7 @@ inline fn translate_words(edit words: [u64], table: [u8], width: Width) {
   for group in 0..1 << group_width {
     for lane in 0..group_lanes {
       // A group with a code that the table lacks is never looked up.
-      entry = table.get(code_in(u64(group), lane, width)) else break
+      entry = table.get((group >> (lane * width)) & ((1 << width) - 1)) else break
       group_table[group] |= entry << (lane * width)
     }
   }
@@ -215,40 +215,54 @@ inline fn translate_words(edit words: [u64], table: [u8], width: Width) {
   for edit word in words {
     var translated = u64(0)
     for group in 0..lanes_in(width).ceil_div(group_lanes) {
-      translated |= u64(group_table[code_in(word, group, group_width)]) <<% (group * group_width)
+      codes = (word >> (group * group_width)) & last_lanes(group_lanes, width)
+      translated |= u64(group_table[Int(codes)]) <<% (group * group_width)
     }
 
-    word = translated & first_lanes(lanes_in(width), width)
+    word = translated & all_lanes(width)
   }
 }
 
-// Reads codes one after another, with no division.
-pub type Reader { pub readonly width: Width, word: u64, unread: Lanes, later_words: [u64] }
+// About this many windows are worked out at a time. More would be wasted on a caller who stops
+// early.
+const window_batch = 512
 
-pub inline fn Codes.reader(self, start: Size) -> Reader {
-  require start <= @size
+// Replaces `numbers` with those of the windows from `start` on: at least one, and up to `limit`.
+pub simd fn Codes.windows(self, start: Size, limit: Size, size: Size, edit numbers: List<u64>) {
+  // These shifts are vectorized better if they aren't constants.
+  var ups = [0; 8], downs = [0; 8]
+  for k in 0..8 { ups[k] = k * @width }
+  for k in 0..8 { downs[k] = (7 - k) * @width }
 
-  lanes = lanes_in(@width)
-  (index, lane) = (start / lanes, start % lanes)
-  Reader {
-    width: @width,
-    word: @words[index] >> (lane * @width),
-    unread: lanes - lane,
-    later_words: @words[index + 1..],
-  }
-}
+  with_constant(@width, width => {
+    lanes = lanes_in(width)
+    mask = last_lanes(size, width)
 
-// The caller has to know that there's another code.
-pub inline fn Reader.next(edit self) -> u8 {
-  if @unread == 0 {
-    (@word, @unread) = (@later_words[0], lanes_in(@width))
-    @later_words = @later_words[1..]
-  }
+    // Each window ends in `ends`, and starts there or in the word's worth of codes before it.
+    var before = @word_at(start, width) >> ((lanes - size) * width)
+    (first, skipped) = locate(start + size - 1, width)
+    splicer = Splicer(skipped, width)
+    word_count = min(limit, window_batch).ceil_div(lanes)
+    numbers.grow_to(word_count * lanes, 0)
+    for i, word in @words[first..first + word_count] {
+      ends = splicer.splice(word, @words.get(first + i + 1) else 0)
+      var highs = [u64(0); 8], lows = [u64(0); 8]
+      for k in 0..8 { highs[k] = before <<% ups[k] }
+      for k in 0..8 { lows[k] = ends >> downs[k] }
+      edit out = numbers[i * lanes..(i + 1) * lanes]
+      for group in 0..lanes.ceil_div(8) {
+        lane = min(8 * group, lanes - 8)
+        for k in 0..8 {
+          out[lane + k] =
+            ((highs[k] <<% (lane * width)) | (lows[k] >> ((lanes - 8 - lane) * width))) & mask
+        }
+      }
 
-  code = code_in(@word, 0, @width)
-  @word >>= @width
-  @unread -= 1
-  code
+      before = ends <<% width
+    }
+  })
+
+  numbers.truncate(limit)
 }
 
 // A range of codes as `count` full words, and then a tail of fewer lanes than a word has. Each full
@@ -261,7 +275,7 @@ inline fn Codes.span(self, start: Size, end: Size) -> Span {
 
   lanes = lanes_in(@width)
   (first, count, tail_lanes) = (start / lanes, (end - start) / lanes, (end - start) % lanes)
-  tail = @read(end - tail_lanes, tail_lanes, @width)
+  tail = @word_at(end - tail_lanes, @width) & first_lanes(tail_lanes, @width)
   Span {
     words: @words[first..first + count + 1],
     splicer: Splicer(start % lanes, @width),
@@ -282,7 +296,7 @@ inline fn encode_word(data: [u8], code_of: [u16; 256], width: Width) -> (u64, Bo
   var word = u64(0), seen = u16(0)
   for lane, byte in data {
     code = code_of[byte]
-    word |= u64(code & 0xff) <<% (lane * width)
+    word |= u64(code & 0xff) <<% ((lanes_in(width) - 1 - lane) * width)
     seen |= code
   }
 
@@ -293,14 +307,11 @@ inline fn decode_word(word: u64, symbol_of: [u8; 256], width: Width, edit out: [
   for lane in 0..out.size { out[lane] = symbol_of[code_in(word, lane, width)] }
 }
 
-// Returns `count` codes from any position as one word. The width is passed so that it can be a
-// constant.
-inline fn Codes.read(self, start: Size, count: Lanes, width: Width) -> u64 {
-  lanes = lanes_in(width)
-  (index, lane) = (start / lanes, start % lanes)
-  var word = @words[index] >> (lane * width)
-  if lane + count > lanes { word |= @words[index + 1] <<% ((lanes - lane) * width) }
-  word & first_lanes(count, width)
+// Returns a word's worth of codes from any position, with zeros for those past the end. The width
+// is passed so that it can be a constant.
+inline fn Codes.word_at(self, start: Size, width: Width) -> u64 {
+  (index, lane) = locate(start, width)
+  Splicer(lane, width).splice(@words[index], @words.get(index + 1) else 0)
 }
 
 fn Codes.free_lanes(self) -> Lanes { lanes_in(@width) - @size % lanes_in(@width) }
@@ -308,10 +319,10 @@ fn Codes.free_lanes(self) -> Lanes { lanes_in(@width) - @size % lanes_in(@width)
 // Appends the first `count` lanes of a word whose other lanes are zero. They have to fit in the
 // last word.
 fn Codes.push(edit self, word: u64, count: Lanes) {
-  require count <= @free_lanes(), word <= first_lanes(count, @width)
+  require count <= @free_lanes(), word & ~first_lanes(count, @width) == 0
 
   free = @free_lanes()
-  @words[@words.size - 1] |= word << ((lanes_in(@width) - free) * @width)
+  @words[@words.size - 1] |= word >> ((lanes_in(@width) - free) * @width)
   if count == free { @words.push(0) }
   @size += count
 }

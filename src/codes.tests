@@ -15,7 +15,7 @@ fn Codes.list(self, start: Size, end: Size) -> List<u8> {
 test "the layout, worked by hand" {
   var codes = Codes.new(3)
   codes.encode(List.filled(20, u8(0)) + [7, 1, 2], own_codes(3), (_, _) => panic("all have codes"))
-  expect codes.words == [7 << 60, 0b010_001]
+  expect codes.words == [7, 0b001_010 << 57]
 }
 
 test "codes read back at every width, wherever they're appended or read from" {

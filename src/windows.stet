@@ -20,13 +20,11 @@ BadWindowSize is Shown {
 pub type Windows {
   codes: read Codes,
   size: Size,
-  mask: u64,
-  at: Size,           // Where the next window starts.
-  stop: Size,         // No window starts here or later.
-  clear_until: Size,  // The windows from `at` up to here are known to have no exception.
-  runs: [Run],        // The exceptions that haven't been passed.
-  number: u64,        // While the way is clear, this ends with all but the next window's last code.
-  reader: Reader,     // And this is at that code.
+  stop: Size,          // No window starts here or later.
+  runs: [Run],         // The exceptions that haven't been passed.
+  numbers: List<u64>,  // The current batch.
+  first: Size,         // Where its first window starts.
+  given: Size,         // How many of it have been returned.
 }
 
 // Returns every window of `size` symbols.
@@ -45,16 +43,27 @@ pub fn Sequence.windows_in(self, size: Int, start: Int, end: Int) -> Windows
 
 pub Windows is Iterator {
   inline fn next(edit self) -> Window? {
-    if @at >= @clear_until {
-      if @at >= @stop { return none }
-      first = @at
-      @pass_exceptions()
-      if @at > first { return :skipped(first, @at) }
+    // This is compiled into the caller's loop, so it only hands out a number that's ready.
+    (first, given) = (@first, @given)
+    if given < @numbers.size {
+      @given = given + 1
+      return :number(first + given, @numbers[given])
     }
 
-    @shift_in()
-    @at += 1
-    :number(@at - 1, @number & @mask)
+    hint.cold_path()
+    start = first + given
+    if start >= @stop { return none }
+    clear_from = @pass_exceptions(start)
+    if clear_from > start {
+      @numbers.clear()
+      (@first, @given) = (clear_from, 0)
+      return :skipped(start, clear_from)
+    }
+
+    clear_until = if @runs.first() is some(run) { run.start - @size + 1 } else { @stop }
+    @codes.windows(start, clear_until - start, @size, edit @numbers)
+    (@first, @given) = (start, 1)
+    :number(start, @numbers[0])
   }
 }
 
@@ -62,32 +71,25 @@ fn Sequence.windows_between(self, size: Int, start: Size, end: Size) -> Windows
     fails BadWindowSize {
   max_size = @alphabet.max_window_size()
   if not (1 <= size <= max_size) { fail BadWindowSize { size, max_size } }
+  stop = max(end - size + 1, start)
   Windows {
     codes: @codes,
     size,
-    mask: first_lanes(size, @alphabet.width),
-    at: start,
-    stop: max(end - size + 1, 0),
-    clear_until: start,
+    stop,
     runs: @exceptions.overlapping(start, end),
-    number: 0,
-    reader: @codes.reader(start),
+    numbers: [],
+    first: start,
+    given: 0,
   }
 }
 
-// Moves to the first window from here on that has no exception, or else to the stop.
-inline fn Windows.pass_exceptions(edit self) {
-  while not @runs.is_empty() and @runs[0].start < @at + @size {
-    @at = min(@runs[0].end, @stop)
+// Returns where the first window from `start` on that has no exception starts, or else the stop.
+inline fn Windows.pass_exceptions(edit self, start: Size) -> Size {
+  var at = start
+  while not @runs.is_empty() and @runs[0].start < at + @size {
+    at = min(@runs[0].end, @stop)
     @runs = @runs[1..]
   }
 
-  if @at == @stop { return }
-  @clear_until = if @runs.first() is some(run) { run.start - @size + 1 } else { @stop }
-  @reader = @codes.reader(@at)
-  for _ in 1..@size { @shift_in() }
-}
-
-inline fn Windows.shift_in(edit self) {
-  @number = (@number <<% @reader.width) | u64(@reader.next())
+  at
 }

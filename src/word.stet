@@ -1,7 +1,8 @@
 // Arithmetic on one word of codes.
 //
-// A word is divided into lanes of `width` bits, with the first lane in the lowest bits. A lane
-// never spans two words, so up to four bits at the top are left over, and those are always zero.
+// A word is divided into lanes of `width` bits, with the first lane highest, as in a window's
+// number. A lane never spans two words, so up to four bits at the top are left over, and those are
+// always zero.
 
 // The bits in a code.
 pub type Width = Int where 1 <= it <= 8
@@ -9,34 +10,62 @@ pub type Width = Int where 1 <= it <= 8
 // A number of lanes in one word.
 pub type Lanes = Int where 0 <= it <= 64
 
-pub table lanes_in(width: Width) -> Lanes {
-  1 => 64
-  2 => 32
-  3 => 21
-  4 => 16
-  5 => 12
-  6 => 10
-  7 => 9
-  8 => 8
+pub inline fn lanes_in(width: Width) -> Lanes {
+  claim result == 64 / width
+
+  lanes_by_width[width - 1]
 }
 
 // The word that has a 1 in each lane.
-table ones(width: Width) -> u64 {
-  1 => 0xffff_ffff_ffff_ffff
-  2 => 0x5555_5555_5555_5555
-  3 => 0x1249_2492_4924_9249
-  4 => 0x1111_1111_1111_1111
-  5 => 0x0084_2108_4210_8421
-  6 => 0x0041_0410_4104_1041
-  7 => 0x0102_0408_1020_4081
-  8 => 0x0101_0101_0101_0101
+inline fn ones(width: Width) -> u64 { ones_by_width[width - 1] }
+
+// These are arrays, since a `table` of words would be compiled to a jump.
+const lanes_by_width: [Lanes; 8] = [64, 32, 21, 16, 12, 10, 9, 8]
+
+const ones_by_width: [u64; 8] = [
+  0xffff_ffff_ffff_ffff,
+  0x5555_5555_5555_5555,
+  0x1249_2492_4924_9249,
+  0x1111_1111_1111_1111,
+  0x0084_2108_4210_8421,
+  0x0041_0410_4104_1041,
+  0x0102_0408_1020_4081,
+  0x0101_0101_0101_0101,
+]
+
+// 2^64 divided by the lanes in a word, rounded up.
+const reciprocals: [u64; 8] = [
+  0x0400_0000_0000_0000,
+  0x0800_0000_0000_0000,
+  0x0c30_c30c_30c3_0c31,
+  0x1000_0000_0000_0000,
+  0x1555_5555_5555_5556,
+  0x1999_9999_9999_999a,
+  0x1c71_c71c_71c7_1c72,
+  0x2000_0000_0000_0000,
+]
+
+// Returns the word and the lane that hold a position. It multiplies, since dividing by a width
+// that isn't a constant would take longer than all the rest of a short comparison.
+pub inline fn locate(at: Size, width: Width) -> (Size, Lanes) {
+  index = Int(u64(at).mul_high(reciprocals[width - 1]))
+  (index, at - index * lanes_in(width))
 }
 
-// Returns the mask of the first `count` lanes.
-pub inline fn first_lanes(count: Lanes, width: Width) -> u64 {
+// Returns the mask of the last `count` lanes.
+pub inline fn last_lanes(count: Lanes, width: Width) -> u64 {
   require count * width <= 64
 
   if count == 0 { 0 } else { u64.max_value() >> (64 - count * width) }
+}
+
+pub inline fn all_lanes(width: Width) -> u64 { u64.max_value() >> (64 - lanes_in(width) * width) }
+
+// Returns the mask of the first `count` lanes.
+pub inline fn first_lanes(count: Lanes, width: Width) -> u64 {
+  require count <= lanes_in(width)
+
+  all_lanes(width) ^ last_lanes(lanes_in(width) - count, width)
 }
 
 // Returns the word that has a code in each lane.
@@ -51,38 +80,38 @@ pub inline fn repeated(code: u8, width: Width) -> u64 {
 }
 
 pub inline fn code_in(word: u64, lane: Lanes, width: Width) -> u8 {
-  require lane * width < 64
+  require lane < lanes_in(width)
 
-  u8((word >> (lane * width)) & first_lanes(1, width))
+  u8((word >> ((lanes_in(width) - 1 - lane) * width)) & last_lanes(1, width))
 }
 
 type Shift = Int where 0 <= it < 64
 
 // The shifts that take a word's worth of lanes from two neighboring words. They're worked out once,
 // so that a loop over words has no branches, and is vectorized.
-pub type Splicer { down: Shift, up: Shift, mask: u64 }
+pub type Splicer { up: Shift, down: Shift, mask: u64 }
 
 pub inline fn Splicer.new(skipped: Lanes, width: Width) -> Splicer {
   require skipped < lanes_in(width)
 
-  lanes = lanes_in(width)
   Splicer {
-    down: skipped * width,
-    up: (lanes - skipped) * width - 1,
-    mask: first_lanes(lanes, width),
+    up: skipped * width,
+    down: (lanes_in(width) - skipped) * width - 1,
+    mask: all_lanes(width),
   }
 }
 
-// Returns the lanes of `low` after the skipped ones, and then as many of `high` as fit.
-pub inline fn Splicer.splice(self, low: u64, high: u64) -> u64 {
-  // The left shift is in two steps because it can come to 64.
-  ((low >> @down) | ((high <<% 1) <<% @up)) & @mask
+// Returns the lanes of `first` after the skipped ones, and then as many of `second` as fit.
+pub inline fn Splicer.splice(self, first: u64, second: u64) -> u64 {
+  // The right shift is in two steps because it can come to 64.
+  ((first <<% @up) | ((second >> 1) >> @down)) & @mask
 }
 
 // Returns a word with one bit set for each lane that isn't zero, which is that lane's top bit.
 inline fn nonzero_lanes(word: u64, width: Width) -> u64 {
   claim every bit in 0..64 {
-    is_set(result, bit) == (bit % width == width - 1 and lane_of(word, bit / width, width) != 0)
+    is_set(result, bit)
+      == (bit % width == width - 1 and lane_of(word, lanes_in(width) - 1 - bit / width, width) != 0)
   }
 
   // Adding ones to a lane's lower bits carries into its top bit if any was set, and never further.
@@ -131,19 +160,26 @@ pub inline fn with_constant(width: Width, work: fn(Width)) {
 // The claims above are written in these terms.
 
 spec fn lane_of(word: u64, lane: Int, width: Width) -> u64 {
-  if 0 <= lane * width < 64 { (word >> (lane * width)) & ((u64(1) << width) - 1) } else { 0 }
+  if not (0 <= lane < lanes_in(width)) { return 0 }
+  (word >> ((lanes_in(width) - 1 - lane) * width)) & ((u64(1) << width) - 1)
 }
 
 spec fn is_set(word: u64, bit: Int) -> Bool { 0 <= bit < 64 and (word >> bit) & 1 == 1 }
 
-pub proof fn splicing_shifts_lanes(low: u64, high: u64, skipped: Lanes, lane: Lanes, width: Width) {
+pub proof fn splicing_shifts_lanes(
+  first: u64,
+  second: u64,
+  skipped: Lanes,
+  lane: Lanes,
+  width: Width,
+) {
   require skipped < lanes_in(width), lane < lanes_in(width)
-  require low <= first_lanes(lanes_in(width), width)
+  require second <= all_lanes(width)
 
-  claim lane_of(Splicer(skipped, width).splice(low, high), lane, width)
+  claim lane_of(Splicer(skipped, width).splice(first, second), lane, width)
     == if skipped + lane < lanes_in(width) {
-      lane_of(low, skipped + lane, width)
+      lane_of(first, skipped + lane, width)
     } else {
-      lane_of(high, skipped + lane - lanes_in(width), width)
+      lane_of(second, skipped + lane - lanes_in(width), width)
     }
 }

@@ -45,6 +45,19 @@ test "windows agree with going symbol by symbol" (seed: u32) {
   }
 }
 
+test "windows carry on from one batch of numbers to the next" {
+  (width, start) = (each(1..=8), each(0, 1, 13))
+  var rng = random.new(width)
+  symbols = List.filled_by(min(1 << width, 255), i => u8(i))
+  var data = List.filled_by(1300, _ => u8(rng.below(symbols.size)))
+  data[900] = 255
+  sequence = pack_with(data, Alphabet.of(symbols))
+  for size in [1, sequence.alphabet.max_window_size()] {
+    expect sequence.windows_in(size, start, 1300).list()
+      == plain_windows(data, symbols, size, start, 1300)
+  }
+}
+
 test "a bad size or range is refused" {
   sequence = pack_with("ACGT", Alphabet.dna())
   size = each(-1, 0, 33, Int.max_value())
