@@ -12,6 +12,7 @@ part src/comparing, src/counting, src/marks, src/rearranging, src/windows
 import hint
 import ./src/alphabet as alphabets { code_table, symbol_table }
 import ./src/codes { Codes, no_code }
+import ./src/edges { Edges }
 import ./src/opposites as opposite_tables
 import ./src/runs { Runs }
 import ./src/survey { Survey }
@@ -32,7 +33,7 @@ const block_size = 16_384
 
 // An exception's symbol is never in the alphabet, and the code beneath it is always the filler.
 // Counting and comparing rely on both.
-pub type Sequence { pub readonly alphabet: Alphabet, codes: Codes, exceptions: Runs, marks: Runs }
+pub type Sequence { pub readonly alphabet: Alphabet, codes: Codes, exceptions: Runs, marks: Edges }
 
 // The positions from `start` up to but not including `end`.
 pub data Stretch { start: Int, end: Int }
@@ -64,12 +65,23 @@ pub fn pack_with(data: [u8], alphabet: Alphabet) -> Sequence {
 
 // Returns an empty sequence.
 pub fn Sequence.new(take alphabet: Alphabet) -> Sequence {
-  Sequence { codes: Codes.new(alphabet.width), exceptions: Runs.new(), marks: Runs.new(), alphabet }
+  Sequence {
+    codes: Codes.new(alphabet.width),
+    exceptions: Runs.new(),
+    marks: Edges.new(),
+    alphabet,
+  }
 }
 
 // Packs more data onto the end, so that a large input can be read in pieces. The alphabet stays as
 // it is.
 pub fn Sequence.extend(edit self, data: [u8]) {
+  offset = @size()
+  if data.size > 0 { @marks.continue_as(offset, false) }
+  @extend_symbols(data)
+}
+
+fn Sequence.extend_symbols(edit self, data: [u8]) {
   offset = @size()
   code_of = code_table(@alphabet)
   @codes.encode(data, code_of, (start, end) => {
@@ -86,7 +98,7 @@ pub fn Sequence.extend(edit self, data: [u8]) {
 
 pub fn Sequence.size(self) -> Size { @codes.size }
 
-// The bytes that the packed words and the runs take, without any spare capacity.
+// The bytes that the packed words, the exceptions and the marks take, without any spare capacity.
 pub fn Sequence.memory_size(self) -> Size {
   @codes.memory_size() + @exceptions.memory_size() + @marks.memory_size()
 }

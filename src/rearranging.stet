@@ -27,7 +27,7 @@ pub fn Sequence.append(edit self, other: Sequence) {
     @append_packed(other, 0, other.size())
   } else {
     @marks.append(other.marks, 0, other.size(), @size())
-    other.each_block(block => @extend(block))
+    other.each_block(block => @extend_symbols(block))
   }
 }
 

@@ -1,11 +1,12 @@
 // A sparse layer over a sequence: some positions have a symbol, and most have none.
+import ./directory { Directory, block_of }
 
 // The positions from `start` up to but not including `end`, which all hold one symbol.
 pub data Run { start: Size, end: Size, symbol: u8 }
 
 // The runs are in order, none is empty, and two that touch have different symbols. So there's only
-// one way to store a layer.
-pub type Runs { pub readonly list: List<Run> = [] }
+// one way to store a layer. The directory goes by the last position of each.
+pub type Runs { pub readonly list: List<Run> = [], directory: Directory = Directory.new() }
   claim every run in @list { run.start < run.end }
   claim every j in 0..@list.size {
     every i in 0..j { @list[i].end <= @list[j].start }
@@ -16,7 +17,7 @@ pub type Runs { pub readonly list: List<Run> = [] }
 
 pub const bytes_per_run = 24
 
-pub fn Runs.new() -> Runs { Runs {} }
+pub inline fn Runs.new() -> Runs { Runs {} }
 
 pub fn Runs.get(self, at: Size) -> u8? {
   claim every run in @list {
@@ -39,8 +40,9 @@ pub fn Runs.overlapping(self, start: Size, end: Size) -> [Run] {
   }
 
   if start >= end { return @list[..0] }
-  later = @list[@first_ending_after(start)..]
-  later[..later.partition_point(run => run.start < end)]
+  var last = @first_ending_after(end)
+  if last < @list.size and @list[last].start < end { last += 1 }
+  @list[@first_ending_after(start)..last]
 }
 
 pub fn Run.size(self) -> Size { @end - @start }
@@ -52,7 +54,7 @@ pub fn Run.within(self, start: Size, end: Size) -> Run {
   Run { start: max(@start, start), end: min(@end, end), symbol: @symbol }
 }
 
-pub fn Runs.memory_size(self) -> Size { @list.size * bytes_per_run }
+pub fn Runs.memory_size(self) -> Size { @list.size * bytes_per_run + @directory.memory_size() }
 
 // Adds a run that comes after all the others.
 pub fn Runs.push(edit self, run: Run) {
@@ -68,6 +70,8 @@ pub fn Runs.push(edit self, run: Run) {
   } else {
     @list.push(run)
   }
+
+  @directory.reach(run.end - 1, @list.size - 1)
 }
 
 // Adds a range of another layer, moved so that it starts at `to`.
@@ -126,24 +130,6 @@ pub fn Runs.mapped(self, new_symbol: fn(u8) -> u8) -> Runs {
   mapped
 }
 
-// Gives every position in a range one symbol, or none.
-pub fn Runs.overwrite(edit self, start: Size, end: Size, symbol: u8?) {
-  claim every at: Size {
-    @get(at) == if start <= at < end { symbol } else { (old self).get(at) }
-  }
-
-  if start >= end { return }
-
-  // Runs that only touch the range are rebuilt too, since they may merge with it.
-  low = @list.partition_point(run => run.end < start)
-  high = @list.partition_point(run => run.start <= end)
-  var patch = Runs.new()
-  if low < high and @list[low].start < start { patch.push(Run { ..@list[low], end: start }) }
-  if symbol is some(value) { patch.push(Run { start, end, symbol: value }) }
-  if low < high and @list[high - 1].end > end { patch.push(Run { ..@list[high - 1], start: end }) }
-  @list.replace_range(low, high, take patch.list)
-}
-
 // Goes forward through a range of a layer.
 pub type Cursor { rest: [Run], end: Size }
 
@@ -163,4 +149,7 @@ pub inline fn Cursor.ahead(edit self, at: Size) -> (u8?, Size) {
   }
 }
 
-fn Runs.first_ending_after(self, at: Size) -> Size { @list.partition_point(run => run.end <= at) }
+inline fn Runs.first_ending_after(self, at: Size) -> Size {
+  (low, high) = @directory.items_in(block_of(at), @list.size)
+  low + @list[low..high].partition_point(run => run.end <= at)
+}

@@ -23,7 +23,9 @@ fn main() {
   size = whole.size()
   last = size - piece_size
   check(size == piece_size * copies and last > 1 << 32, "size")
-  check(whole.memory_size() < size / 4 + 48 * copies + 16, "memory")
+
+  // Each copy has a run and a mark, and each of the two layers has 8 bytes for 65,536 symbols.
+  check(whole.memory_size() < size / 4 + 28 * copies + size / 4096 + 16, "memory")
   check(whole.unpack_range(last, size) == piece and whole.slice(last, size) == packed, "last piece")
   check(whole.get(last + 500) == 'N' and whole.is_marked(last + 1000), "last runs")
   check(whole.count('A') == piece.count(symbol => symbol == 'A') * copies, "count")

@@ -1,0 +1,62 @@
+// Sequences that are long enough to have several blocks in their directories.
+import random
+import smallseq { Alphabet, Sequence, join, pack_with }
+import ./model { plain_exceptions, plain_stretches }
+
+const block = 65_536
+const size = 4 * block
+
+// Most of these are at or beside the start of a block.
+fn sample_position(edit rng: random.Rng) -> Size {
+  if rng.chance(0.2) { return rng.below(size + 1) }
+  (rng.below(5) * block + rng.below(5) - 2).clamp(0, size)
+}
+
+fn sample_stretch(edit rng: random.Rng) -> (Size, Size) {
+  start = sample_position(edit rng)
+  end = if rng.chance(0.5) { min(start + rng.below(4), size) } else { sample_position(edit rng) }
+  (min(start, end), max(start, end))
+}
+
+fn marked_plainly(data: [u8], flags: [Bool]) -> Sequence {
+  var sequence = Sequence.new(Alphabet.dna())
+  sequence.extend_marking_lowercase(List.filled_by(data.size, i => if flags[i] {
+    data[i].lower_ascii()
+  } else {
+    data[i]
+  }))
+
+  sequence
+}
+
+test "marks and exceptions are found on both sides of each block's start" {
+  var rng = random.new(each(0..12))
+  var data = List.filled(size, u8('C')), flags = List.filled(size, false)
+  for _ in 0..4 {
+    (start, end) = sample_stretch(edit rng)
+    data[start..end].fill("NRA"[rng.below(3)])
+  }
+
+  var sequence = pack_with(data, Alphabet.dna())
+  for _ in 0..8 {
+    (start, end) = sample_stretch(edit rng)
+    is_marked = rng.chance(0.6)
+    if is_marked { sequence.mark(start, end) } else { sequence.unmark(start, end) }
+    flags[start..end].fill(is_marked)
+  }
+
+  expect sequence.marked_stretches() == plain_stretches(flags)
+  expect sequence.exception_runs() == plain_exceptions(data, "ACGT")
+  for _ in 0..200 {
+    at = sample_position(edit rng)
+    expect sequence.get(at) == data.get(at) and sequence.is_marked(at) == (flags.get(at) == true)
+  }
+
+  // Equality compares the directories too.
+  expect sequence == marked_plainly(data, flags)
+  expect sequence.reversed() == marked_plainly(data.reversed(), flags.reversed())
+  (start, end) = sample_stretch(edit rng)
+  middle = sequence.slice(start, end)
+  expect middle == marked_plainly(data[start..end], flags[start..end])
+  expect join([sequence.slice(0, start), middle, sequence.slice(end, size)]) == sequence
+}
