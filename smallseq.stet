@@ -7,16 +7,18 @@
 
 pub module
 
-part src/comparing, src/counting, src/marks, src/rearranging, src/windows
+part src/comparing, src/counting, src/marks, src/packing, src/rearranging, src/windows
 
 import hint
-import ./src/alphabet as alphabets { code_table, symbol_table }
-import ./src/codes { Codes, no_code }
+import parallel
+import ./src/alphabet as alphabets { symbol_table }
+import ./src/codes { Codes, job_size }
 import ./src/edges { Edges }
 import ./src/opposites as opposite_tables
+import ./src/rows { Lookup, Writer, capitalize, row_at, row_size }
 import ./src/runs { Runs }
 import ./src/survey { Survey }
-import ./src/word
+import ./src/word { lanes_in, with_constant }
 
 pub type Width = word.Width
 
@@ -58,15 +60,17 @@ pub fn choose_alphabet(data: [u8]) -> Alphabet {
 
 // Packs data with an alphabet of your choice. Symbols outside it become exceptions.
 pub fn pack_with(data: [u8], alphabet: Alphabet) -> Sequence {
-  var sequence = Sequence.new(alphabet)
-  sequence.extend(data)
+  var sequence = Sequence.of_fillers(alphabet, data.size)
+  sequence.store(0, data, :kept)
   sequence
 }
 
 // Returns an empty sequence.
-pub fn Sequence.new(take alphabet: Alphabet) -> Sequence {
+pub fn Sequence.new(take alphabet: Alphabet) -> Sequence { Sequence.of_fillers(alphabet, 0) }
+
+inline fn Sequence.of_fillers(take alphabet: Alphabet, size: Size) -> Sequence {
   Sequence {
-    codes: Codes.new(alphabet.width),
+    codes: Codes.zeros(alphabet.width, size),
     exceptions: Runs.new(),
     marks: Edges.new(),
     alphabet,
@@ -75,26 +79,7 @@ pub fn Sequence.new(take alphabet: Alphabet) -> Sequence {
 
 // Packs more data onto the end, so that a large input can be read in pieces. The alphabet stays as
 // it is.
-pub fn Sequence.extend(edit self, data: [u8]) {
-  offset = @size()
-  if data.size > 0 { @marks.continue_as(offset, false) }
-  @extend_symbols(data)
-}
-
-fn Sequence.extend_symbols(edit self, data: [u8]) {
-  offset = @size()
-  code_of = code_table(@alphabet)
-  @codes.encode(data, code_of, (start, end) => {
-    var at = start
-    while at < end {
-      (first, symbol) = (at, data[at])
-      at += 1
-      if code_of[symbol] != no_code { continue }
-      while at < end and data[at] == symbol { at += 1 }
-      @exceptions.push(Run { start: offset + first, end: offset + at, symbol })
-    }
-  })
-}
+pub fn Sequence.extend(edit self, data: [u8]) { @extend_with(data, :kept) }
 
 pub fn Sequence.size(self) -> Size { @codes.size }
 

@@ -1,5 +1,4 @@
 // The symbols that a sequence packs, and the code of each.
-import ./codes { no_code }
 import ./word { Width, code_in, last_lanes, lanes_in }
 
 // A symbol's code is its rank in the alphabet. So two alphabets with the same symbols are equal,
@@ -43,13 +42,6 @@ pub fn Alphabet.window_symbols(self, number: u64, size: Int) -> List<u8>? {
   }
 
   symbols
-}
-
-// Returns the code of every byte, which is no_code for those outside the alphabet.
-pub fn code_table(alphabet: Alphabet) -> [u16; 256] {
-  var code_of = [no_code; 256]
-  for code, symbol in alphabet.symbols { code_of[symbol] = u16(code) }
-  code_of
 }
 
 // Returns the symbols, padded so that any byte is an index.

@@ -8,10 +8,13 @@ import ./word {
 // therefore always be read together with the one after it.
 pub type Codes { pub readonly width: Width, pub readonly size: Size, words: List<u64> }
 
-// In a table of codes, this stands for a byte that has none. Its low byte is the filler, 0.
-pub const no_code: u16 = 0x100
+// Work on many codes is shared among the cores, in jobs of about this many.
+pub const job_size = 1 << 20
 
-pub fn Codes.new(width: Width) -> Codes { Codes { width, size: 0, words: [0] } }
+// Returns `size` codes that are all 0.
+pub inline fn Codes.zeros(width: Width, size: Size) -> Codes {
+  Codes { width, size, words: List.filled(locate(size, width).0 + 1, 0) }
+}
 
 pub fn Codes.get(self, at: Size) -> u8 {
   require at < @size
@@ -27,31 +30,18 @@ pub fn Codes.reserve(edit self, count: Size) {
   @words.reserve((@size + count) / lanes_in(@width) + 1 - @words.size)
 }
 
-// Appends the code of each byte, or 0 if it has none. It calls `on_missing` with the start and end
-// of each word's worth of `data` that has such a byte, in order.
-pub fn Codes.encode(edit self, data: [u8], code_of: [u16; 256], on_missing: fn(Size, Size)) {
-  @reserve(data.size)
-  with_constant(@width, width => {
-    lanes = lanes_in(width)
-    var at = min(data.size, @free_lanes())
-    (head, is_head_missing) = encode_word(data[..at], code_of, width)
-    @push(head, at)
-    if is_head_missing { on_missing(0, at) }
+// Appends `count` codes that are all 0.
+pub inline fn Codes.grow(edit self, count: Size) {
+  @size += count
+  word_count = locate(@size, @width).0 + 1
 
-    while at + lanes <= data.size {
-      (word, is_missing) = encode_word(data[at..at + lanes], code_of, width)
-      @words[@words.size - 1] = word
-      @words.push(0)
-      @size += lanes
-      if is_missing { on_missing(at, at + lanes) }
-      at += lanes
-    }
-
-    (tail, is_tail_missing) = encode_word(data[at..], code_of, width)
-    @push(tail, data.size - at)
-    if is_tail_missing { on_missing(at, data.size) }
-  })
+  // A few pushes take less time than a call that fills memory.
+  if word_count > @words.size + 4 { @words.grow_to(word_count, 0) }
+  while @words.size < word_count { @words.push(0) }
 }
+
+// Lends the words from one on, for a caller that fills in zeros. Unused lanes have to stay zero.
+pub inline fn Codes.words_from(self, index: Size) -> edit [u64] { @words[index..] }
 
 // Fills `out` with the symbols for the codes from `start` on.
 pub fn Codes.decode(self, start: Size, symbol_of: [u8; 256], edit out: [u8]) {
@@ -289,18 +279,6 @@ inline fn Span.word(self, index: Size) -> u64 {
   require index < @count
 
   @splicer.splice(@words[index], @words[index + 1])
-}
-
-// Returns the word for some bytes, and whether any of them has no code.
-inline fn encode_word(data: [u8], code_of: [u16; 256], width: Width) -> (u64, Bool) {
-  var word = u64(0), seen = u16(0)
-  for lane, byte in data {
-    code = code_of[byte]
-    word |= u64(code & 0xff) <<% ((lanes_in(width) - 1 - lane) * width)
-    seen |= code
-  }
-
-  (word, seen >= no_code)
 }
 
 inline fn decode_word(word: u64, symbol_of: [u8; 256], width: Width, edit out: [u8]) {

@@ -1,8 +1,12 @@
-// The table in which each byte that fits the width is its own code.
-fn own_codes(width: Width) -> [u16; 256] {
-  var code_of = [no_code; 256]
-  for byte in 0..1 << width { code_of[byte] = u16(byte) }
-  code_of
+// Packs codes one at a time.
+fn codes_of(data: [u8], width: Width) -> Codes {
+  lanes = 64 / width
+  var words = List.filled(data.size / lanes + 1, u64(0))
+  for at, code in data {
+    words[at / lanes] |= u64(code) << ((lanes - 1 - at % lanes) * width)
+  }
+
+  Codes { width, size: data.size, words }
 }
 
 fn Codes.list(self, start: Size, end: Size) -> List<u8> {
@@ -13,38 +17,17 @@ fn Codes.list(self, start: Size, end: Size) -> List<u8> {
 }
 
 test "the layout, worked by hand" {
-  var codes = Codes.new(3)
-  codes.encode(List.filled(20, u8(0)) + [7, 1, 2], own_codes(3), (_, _) => panic("all have codes"))
-  expect codes.words == [7, 0b001_010 << 57]
+  expect codes_of(List.filled(20, u8(0)) + [7, 1, 2], 3).words == [7, 0b001_010 << 57]
 }
 
-test "codes read back at every width, wherever they're appended or read from" {
+test "codes read back at every width, wherever they're read from" {
   width = each(1..=8)
   data = varied(150, width)
+  codes = codes_of(data, width)
+  expect List.filled_by(codes.size, at => codes.get(at)) == data
   for split in 0..=data.size {
-    var codes = Codes.new(width)
-    for part in [data[..split], data[split..]] {
-      codes.encode(part, own_codes(width), (_, _) => panic("all have codes"))
-    }
-
     expect codes.list(0, split) == data[..split] and codes.list(split, 150) == data[split..]
-    expect List.filled_by(codes.size, at => codes.get(at)) == data
-    expect codes.words.size == 150 / lanes_in(width) + 1
   }
-}
-
-test "a byte with no code is stored as 0, and its word is reported" {
-  var data = List.filled(100, u8(3)), codes = Codes.new(2), reported = List<(Int, Int)>()
-  for at in [0, 70, 99] { data[at] = 255 }
-  codes.encode(data, own_codes(2), (start, end) => reported.push((start, end)))
-  expect reported == [(0, 32), (64, 96), (96, 100)]
-  expect codes.list(0, 100) == data.map(byte => if byte == 255 { u8(0) } else { byte })
-}
-
-fn codes_of(data: [u8], width: Width) -> Codes {
-  var codes = Codes.new(width)
-  codes.encode(data, own_codes(width), (_, _) => panic("all have codes"))
-  codes
 }
 
 fn varied(size: Size, width: Width) -> List<u8> {

@@ -44,13 +44,7 @@ pub fn Sequence.marked_stretches(self) -> List<Stretch> {
 
 // Like extend, but packs each of a to z as its capital, and marks it. That's how genetic data marks
 // its repeats.
-pub fn Sequence.extend_marking_lowercase(edit self, text: [u8]) {
-  for block in text.chunks(block_size) {
-    offset = @size()
-    @extend_symbols(block.upper_ascii())
-    for at, byte in block { @marks.continue_as(offset + at, byte is 'a'..='z') }
-  }
-}
+pub fn Sequence.extend_marking_lowercase(edit self, text: [u8]) { @extend_with(text, :marked) }
 
 // Undoes extend_marking_lowercase. A mark on anything but A to Z doesn't show.
 pub fn Sequence.unpack_lowercasing_marks(self) -> List<u8> {

@@ -26,8 +26,11 @@ pub fn Sequence.append(edit self, other: Sequence) {
   if other.alphabet == @alphabet {
     @append_packed(other, 0, other.size())
   } else {
-    @marks.append(other.marks, 0, other.size(), @size())
-    other.each_block(block => @extend_symbols(block))
+    // The marks are put aside, since extend would end one that's open.
+    var marks = replace(edit @marks, Edges.new())
+    marks.append(other.marks, 0, other.size(), @size())
+    other.each_block(block => @extend(block))
+    @marks = marks
   }
 }
 
@@ -53,11 +56,12 @@ pub fn Sequence.mapped(take self, opposites: Opposites) -> Sequence {
   Sequence { alphabet, codes, exceptions, marks } = take self
   symbols = alphabet.symbols.map(symbol => opposites.get(symbol))
   new_alphabet = Alphabet.of(symbols)
-  code_of = code_table(new_alphabet)
   var new_codes = codes
 
   // allow(slow-guard): The check reads only the table, which is as long as the alphabet.
-  new_codes.translate(symbols.map(symbol => u8(code_of[symbol])))
+  new_codes.translate(
+    symbols.map(symbol => new_alphabet.code(symbol) else panic("it has each opposite"))
+  )
 
   // The filler was translated with the rest.
   for run in exceptions.list { new_codes.clear(run.start, run.end) }

@@ -1,3 +1,4 @@
+import random
 import smallseq { Alphabet, OutOfRange, Sequence, Stretch, pack }
 import ./model { expect_marks, expect_symbols }
 
@@ -51,6 +52,26 @@ test "lowercase text reads back from its marks" (first: List<u8>, second: Text) 
   expect sequence.unpack_lowercasing_marks() == text
   expect_symbols(sequence, text.map(c => if c is 'a'..='z' { c - 32 } else { c }))
   expect_marks(sequence, text.map(c => c is 'a'..='z'))
+}
+
+test "lowercase is marked at every width, in pieces of any size" (seed: u32) {
+  var rng = random.new(seed)
+  alphabet = Alphabet.of(List.filled_by(1 << (1 + rng.below(8)), i => u8.wrap('A' + i)))
+  var sequence = Sequence.new(alphabet), symbols = List<u8>(), flags = List<Bool>()
+  for _ in 0..4 {
+    var piece = List<u8>()
+    for _ in 0..rng.below(8) {
+      piece.grow_by(1 + rng.below(20), "ABZabz`\{@["[rng.below(10)])
+    }
+
+    is_marking = rng.chance(0.7)
+    if is_marking { sequence.extend_marking_lowercase(piece) } else { sequence.extend(piece) }
+    symbols.extend(piece.map(c => if is_marking and c is 'a'..='z' { c - 32 } else { c }))
+    flags.extend(piece.map(c => is_marking and c is 'a'..='z'))
+  }
+
+  expect_symbols(sequence, symbols)
+  expect_marks(sequence, flags)
 }
 
 test "a lowercase stretch that spans blocks is one mark" {

@@ -29,6 +29,20 @@ test "data that's packed in pieces reads back, whole or by ranges" (seed: u32) {
   }
 }
 
+test "data packs the same at every width, wherever it's split" {
+  width = each(1..=8)
+  symbols = List.filled_by(min(1 << width, 255), i => u8(i))
+  var data = List.filled_by(150, i => u8((i * i + i / 3) % symbols.size))
+  for at in [0, 70, 149] { data[at] = 255 }
+  whole = pack_with(data, Alphabet.of(symbols))
+  expect_symbols(whole, data)
+  for split in 0..=data.size {
+    var sequence = pack_with(data[..split], whole.alphabet)
+    sequence.extend(data[split..])
+    expect sequence == whole
+  }
+}
+
 test "a range outside the sequence is refused" {
   (start, end) = each((-1, 2), (3, 2), (0, 5), (5, 5), (Int.min_value(), Int.max_value()))
   sequence = pack_with("ACGT", Alphabet.dna())

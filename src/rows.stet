@@ -1,0 +1,189 @@
+// Vector steps on a row of 32 bytes. Each is inlined into a `simd fn`, with a constant width.
+import masks
+import ./word { Lanes, Width, all_lanes, lanes_in, last_lanes, locate }
+
+pub const row_size = 32
+
+pub type Row = [u8; row_size]
+
+// Up to this width, a row holds the whole alphabet.
+const max_row_width = 5
+
+pub inline fn row_at(data: [u8], at: Size) -> Row {
+  bytes = data[at..at + row_size]
+  var row = [u8(0); row_size]
+  for k in 0..row_size { row[k] = bytes[k] }
+  row
+}
+
+// Turns the first `count` lowercase letters into capitals, and returns a bit for each that it did.
+pub inline fn capitalize(edit row: Row, count: u8) -> u32 {
+  changed = masks.bitmask_x32(k => row[k] -% 'a' < count)
+  for k in 0..row_size {
+    row[k] ^= if row[k] -% 'a' < count { 32 } else { 0 }
+  }
+
+  changed
+}
+
+// Finds the codes of bytes. For a narrow alphabet, `sorted` has the symbols in order, and then
+// copies of the last. For a wide one, `code_of` has each byte's code, or no_code.
+pub type Lookup { sorted: Row, code_of: List<u16>, is_empty: Bool }
+
+// Its low byte is the filler, 0.
+const no_code: u16 = 0x100
+
+// The symbols have to be in order.
+pub inline fn Lookup.of(symbols: [u8], width: Width) -> Lookup {
+  var sorted = [u8(0); row_size], code_of = List<u16>()
+  if width > max_row_width {
+    code_of.grow_to(256, no_code)
+    for code, symbol in symbols { code_of[symbol] = u16(code) }
+  } else if not symbols.is_empty() {
+    sorted = padded(symbols, width)
+  }
+
+  Lookup { sorted, code_of, is_empty: width == 1 and symbols.is_empty() }
+}
+
+// Returns the code of each byte, or 0 if it has none, and a bit for each that has none.
+pub inline fn Lookup.codes_in(self, row: Row, width: Width) -> (Row, u32) {
+  if width <= max_row_width {
+    (codes, missing) = search(row, @sorted, width)
+    return (codes, if @is_empty { u32.max_value() } else { missing })
+  }
+
+  code_of = @code_of[..256]
+  var entries = [u16(0); row_size], codes = [u8(0); row_size]
+  for k in 0..row_size { entries[k] = code_of[row[k]] }
+  for k in 0..row_size { codes[k] = u8.wrap(entries[k]) }
+  (codes, masks.bitmask_x32(k => entries[k] == no_code))
+}
+
+// Returns a row that has a symbol for every code, by repeating the last.
+pub inline fn padded(symbols: [u8], width: Width) -> Row {
+  var row = [u8(0); row_size]
+  if width > 3 {
+    for k in 0..1 << width { row[k] = symbols[min(k, symbols.size - 1)] }
+    return row
+  }
+
+  // This stays in registers. A vector that's loaded from single bytes has to wait for their stores.
+  var eight = u64(0)
+  for k in 0..1 << width { eight |= u64(symbols[min(k, symbols.size - 1)]) << (8 * k) }
+  for k in 0..4 { row.store_le64(8 * k, eight) }
+  row
+}
+
+inline fn search(row: Row, sorted: Row, width: Width) -> (Row, u32) {
+  // This is a binary search in each lane.
+  var codes = [u8(0); row_size]
+  for bit in reverse 0..width {
+    step = u8(1) << bit
+    var probes = [u8(0); row_size]
+    for k in 0..row_size { probes[k] = codes[k] | (step - 1) }
+    probed = symbols_of(probes, sorted, width)
+    for k in 0..row_size {
+      codes[k] |= if probed[k] < row[k] { step } else { 0 }
+    }
+  }
+
+  found = symbols_of(codes, sorted, width)
+  for k in 0..row_size {
+    codes[k] = if found[k] == row[k] { codes[k] } else { 0 }
+  }
+
+  (codes, masks.bitmask_x32(k => found[k] != row[k]))
+}
+
+// Looks up each code. A table of 16 takes one shuffle, and a whole row takes three steps.
+pub inline fn symbols_of(codes: Row, table: Row, width: Width) -> Row {
+  var symbols = [u8(0); row_size], half = [u8(0); 16]
+  if width <= 4 {
+    for k in 0..16 { half[k] = table[k] }
+    for k in 0..row_size { symbols[k] = half[codes[k] & 15] }
+  } else {
+    for k in 0..row_size { symbols[k] = table[codes[k] & 31] }
+  }
+
+  symbols
+}
+
+// Adds codes to a list of words that has only zeros from their place on.
+pub type Writer { index: Size, word: u64, free_bits: Int }
+
+pub inline fn Writer.new(words: [u64], start: Size, width: Width) -> Writer {
+  (index, lane) = locate(start, width)
+  Writer { index, word: words[index], free_bits: (lanes_in(width) - lane) * width }
+}
+
+// Adds the codes of a row, apart from its first few.
+pub inline fn Writer.put_row(
+  edit self,
+  edit words: [u64],
+  codes: Row,
+  skipped: Size,
+  width: Width,
+) {
+  require skipped < row_size
+
+  if width == 2 {
+    return @put(edit words, packed_word(codes), row_size - skipped, width)
+  }
+
+  eights = packed_eights(codes, width)
+
+  // As many eights are put at once as fit in a word.
+  step = if width == 1 { 4 } else if width <= 4 { 2 } else { 1 }
+  for part in 0..4 / step {
+    var joined = eights[part * step]
+    for k in 1..step { joined = (joined <<% (8 * width)) | eights[part * step + k] }
+    count = min(8 * step * (part + 1) - skipped, 8 * step)
+    if count > 0 { @put(edit words, joined, count, width) }
+  }
+}
+
+// Adds the last `count` lanes of a word.
+inline fn Writer.put(edit self, edit words: [u64], lanes: u64, count: Lanes, width: Width) {
+  codes = lanes & last_lanes(count, width)
+  @free_bits -= count * width
+  if @free_bits > 0 {
+    @word |= codes <<% @free_bits
+  } else {
+    words[@index] = @word | (codes >> -@free_bits)
+    @index += 1
+    @free_bits += lanes_in(width) * width
+    @word = ((codes <<% 1) <<% (@free_bits - 1)) & all_lanes(width)
+  }
+}
+
+// Stores the word that isn't full, if it has any codes.
+pub inline fn Writer.finish(self, edit words: [u64], width: Width) {
+  if @free_bits < lanes_in(width) * width { words[@index] = @word }
+}
+
+// Packs a row of two-bit codes into a word.
+inline fn packed_word(codes: Row) -> u64 {
+  // The product has four codes side by side in its top byte.
+  var bytes = [u8(0); 8]
+  for k in 0..8 { bytes[k] = u8((codes.load_le32(4 * k) *% 0x4010_0401) >> 24) }
+  bytes.load_be64(0)
+}
+
+// Packs each eight codes into the low bits of a number, with the first highest.
+inline fn packed_eights(codes: Row, width: Width) -> [u64; 4] {
+  var twos = [u16(0); 16], fours = [u32(0); 8], eights = [u64(0); 4]
+  for k in 0..16 {
+    twos[k] = (u16(codes[2 * k]) <<% width) | u16(codes[2 * k + 1])
+  }
+
+  for k in 0..8 {
+    fours[k] = (u32(twos[2 * k]) <<% (2 * width)) | u32(twos[2 * k + 1])
+  }
+
+  for k in 0..4 {
+    eights[k] = (u64(fours[2 * k]) <<% (4 * width)) | u64(fours[2 * k + 1])
+  }
+
+  eights
+}

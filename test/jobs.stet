@@ -1,0 +1,90 @@
+// Runs sequences that are long enough to be shared among the cores, at every width, and checks each
+// answer against the plain bytes. It's a script because tests use one core and no vectors.
+import random
+import smallseq { Alphabet, Opposites, Sequence }
+
+const size = 5_000_011
+
+fn check(is_right: Bool, what: Str, width: Int) {
+  if not is_right { panic("wrong at {width} bits: {what}") }
+}
+
+// Capitals come first, so that narrow alphabets have letters to mark.
+fn common_symbols(width: Int) -> List<u8> {
+  all = List.filled_by(256, i => u8.wrap('A' + i)).filter(c => c is not 'a'..='z' and c != '?')
+  all.first_items((1 << width) - Int(width > 2))
+}
+
+// Some of its exceptions and lowercase stretches are longer than a job.
+fn sample(edit rng: random.Rng, symbols: [u8]) -> List<u8> {
+  var text = List.filled_by(size, _ => symbols[rng.below(symbols.size)])
+  for (count, longest) in [(1, 1_500_000), (2000, 600), (2000, 2)] {
+    for _ in 0..count {
+      start = rng.below(size - longest)
+      text[start..start + 1 + rng.below(longest)].fill("?n"[rng.below(2)])
+      first = rng.below(size - longest)
+      for edit c in text[first..first + 1 + rng.below(longest)] { c = c.lower_ascii() }
+    }
+  }
+
+  text
+}
+
+fn plain_mismatches(a: [u8], b: [u8]) -> Int {
+  var count = 0
+  for i, symbol in a { count += Int(symbol != b[i]) }
+  count
+}
+
+fn check_width(width: Int) {
+  var rng = random.new(width)
+  symbols = common_symbols(width)
+  alphabet = Alphabet.of(symbols)
+  text = sample(edit rng, symbols)
+  data = text.upper_ascii()
+
+  var whole = Sequence.new(alphabet), by_lines = Sequence.new(alphabet)
+  for piece in [text[..5], text[5..]] { whole.extend_marking_lowercase(piece) }
+  for line in text.chunks(60) { by_lines.extend_marking_lowercase(line) }
+  check(alphabet.width == width and whole == by_lines, "pack", width)
+  check(whole.unpack() == data and whole.unpack_lowercasing_marks() == text, "unpack", width)
+  check(whole.unpack_range(7, size - 3) == data[7..size - 3], "unpack a range", width)
+  check(smallseq.pack(text).unpack() == text, "pack with its own alphabet", width)
+
+  var counts = Map<u8, Int>()
+  for symbol in data[7..] { counts.increment(symbol) }
+  check(whole.counts_in(7, size) == counts, "counts", width)
+  for symbol in "AB?".bytes {
+    check(whole.count_in(symbol, 7, size) == (counts.get(symbol) else 0), "count", width)
+  }
+
+  expected = plain_mismatches(data[9..], data[2..])
+  other = whole.repacked(Alphabet.of("AN?"))
+  check(whole.mismatches(9, size, whole, 2) == expected, "mismatches", width)
+  check(whole.mismatches(9, size, other, 2) == expected, "mismatches across alphabets", width)
+
+  check(whole.reversed().unpack_lowercasing_marks() == text.reversed(), "reverse", width)
+  for pairs in ["ABCD", "A?BN"] {
+    opposites = Opposites.of([(pairs[0], pairs[1]), (pairs[2], pairs[3])])
+    mapped = whole.mapped(opposites)
+    check(mapped.unpack() == data.map(symbol => opposites.get(symbol)), "map", width)
+    check(mapped.mapped(opposites) == whole, "map back", width)
+  }
+
+  var parts = List<Sequence>(), moved = List<u8>(), end = size
+  while end > 0 {
+    start =
+      max(end - if parts.size == 100 { 3_000_000 } else { rng.below([40, 9000][rng.below(2)]) }, 0)
+    parts.push(whole.slice(start, end))
+    moved.extend(text[start..end])
+    end = start
+  }
+
+  var packed = Sequence.new(alphabet)
+  packed.extend_marking_lowercase(moved)
+  check(smallseq.join(parts) == packed, "slice and join", width)
+}
+
+fn main() {
+  for width in 1..=8 { check_width(width) }
+}
