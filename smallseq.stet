@@ -11,8 +11,8 @@ part src/comparing, src/counting, src/marks, src/packing, src/rearranging, src/w
 
 import hint
 import parallel
-import ./src/alphabet as alphabets { symbol_table }
-import ./src/codes { Codes, job_size }
+import ./src/alphabet as alphabets { is_same, symbol_table }
+import ./src/codes { Codes, job_size, max_narrow_width, sum_of_jobs }
 import ./src/edges { Edges }
 import ./src/opposites as opposite_tables
 import ./src/rows { Lookup, Writer, capitalize, row_at, row_size }
@@ -112,7 +112,7 @@ pub fn Sequence.unpack_range(self, start: Int, end: Int) -> List<u8> fails OutOf
   @symbols_in(start, end)
 }
 
-fn Sequence.check_range(self, start: Int, end: Int) fails OutOfRange {
+inline fn Sequence.check_range(self, start: Int, end: Int) fails OutOfRange {
   claim succeeds == (0 <= start <= end <= @size())
 
   if not (0 <= start <= end <= @size()) { fail OutOfRange { start, end, size: @size() } }

@@ -9,6 +9,17 @@ pub type Alphabet { pub readonly symbols: List<u8>, pub readonly width: Width }
 
 pub Alphabet is Equal
 
+// The same as `==`, but with no call for an alphabet of up to eight symbols.
+pub inline fn is_same(ours: Alphabet, theirs: Alphabet) -> Bool {
+  (a, b) = (ours.symbols[..], theirs.symbols[..])
+  if a.size != b.size { return false }
+  if 4 <= a.size <= 8 {
+    return a.load_le32(0) == b.load_le32(0) and a.load_le32(a.size - 4) == b.load_le32(a.size - 4)
+  }
+
+  a == b
+}
+
 // Returns the alphabet of these symbols. Their order doesn't matter, and nor do repeats.
 pub fn Alphabet.of(symbols: [u8]) -> Alphabet {
   var distinct = symbols.sorted()

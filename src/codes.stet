@@ -1,7 +1,8 @@
 // A list of small numbers, packed into words. It knows nothing of symbols or exceptions.
+import parallel
 import ./word {
-  Lanes, Splicer, Width, all_lanes, code_in, count_nonzero, first_lanes, lanes_in, last_lanes,
-  locate, repeated, reverse_lanes, with_constant,
+  Lanes, Splicer, Width, all_lanes, code_in, count_equal, count_nonzero, first_lanes, lanes_in,
+  last_lanes, locate, repeated, reverse_lanes, with_constant,
 }
 
 // The last word is never full, so it may be empty, and its unused lanes are zero. A full word can
@@ -128,15 +129,27 @@ pub fn Codes.clear(edit self, start: Size, end: Size) {
   }
 }
 
+// Adds up a number for each job's part of a range, on all cores if there are several jobs.
+pub inline fn sum_of_jobs(start: Size, end: Size, sum_of: pure fn(Size, Size) -> Size) -> Size {
+  if end - start <= 2 * job_size { return sum_of(start, end) }
+  parallel
+    .filled_by((end - start).ceil_div(job_size), job => {
+      first = start + job * job_size
+      sum_of(first, min(first + job_size, end))
+    })
+    .sum()
+}
+
 // Returns how often a code occurs in a range.
 pub simd fn Codes.count(self, code: u8, start: Size, end: Size) -> Size {
   require start <= end <= @size
 
   span = @span(start, end)
   pattern = repeated(code, @width)
-  tail = (span.tail ^ pattern) & first_lanes(span.tail_lanes, @width)
-  others = count_nonzero_in(span.count, @width, i => span.word(i) ^ pattern)
-  end - start - others - count_nonzero(tail, @width)
+  var others: Int =
+    count_nonzero((span.tail ^ pattern) & first_lanes(span.tail_lanes, @width), @width)
+  for i in 0..span.count { others += count_nonzero(span.word(i) ^ pattern, @width) }
+  end - start - others
 }
 
 // Returns how many codes differ between two ranges of one size.
@@ -151,42 +164,115 @@ pub simd fn Codes.mismatches(
 
   ours = @span(start, start + size)
   theirs = other.span(other_start, other_start + size)
-  in_words = count_nonzero_in(ours.count, @width, i => ours.word(i) ^ theirs.word(i))
-  in_words + count_nonzero(ours.tail ^ theirs.tail, @width)
+  var count: Int = count_nonzero(ours.tail ^ theirs.tail, @width)
+  for i in 0..ours.count {
+    count += count_nonzero(ours.word(i) ^ theirs.word(i), @width)
+  }
+
+  count
 }
 
-// Counts the lanes that aren't zero in a series of words, a vector of them at a time.
-inline fn count_nonzero_in(word_count: Size, width: Width, word_at: fn(Size) -> u64) -> Int {
-  var total = 0, at: Size = 0
-  with_constant(width, constant => {
-    var sums = [0; 4]
-    while at + 4 <= word_count {
-      var row = [u64(0); 4]
-      for k in 0..4 { row[k] = word_at(at + k) }
-      for k in 0..4 { sums[k] += count_nonzero(row[k], constant) }
-      at += 4
+// The same, for ranges that fit in a word. It's small enough to go in a caller's loop.
+pub inline fn Codes.mismatches_in_word(
+  self,
+  start: Size,
+  other: Codes,
+  other_start: Size,
+  size: Lanes,
+) -> Size {
+  require 1 <= size <= lanes_in(@width)
+
+  difference = @word_at(start, @width) ^ other.word_at(other_start, @width)
+  count_nonzero(difference >> ((lanes_in(@width) - size) * @width), @width)
+}
+
+// Up to this width, it's quicker to count each code in a word than to look at each lane.
+pub const max_narrow_width = 3
+
+// Returns how often each code occurs in a range.
+pub simd fn Codes.narrow_tally(self, start: Size, end: Size) -> [Int; 1 << max_narrow_width] {
+  require start <= end <= @size, @width <= max_narrow_width
+
+  span = @span(start, end)
+  var counts = [0; 1 << max_narrow_width]
+  with_constant(@width, width => {
+    if width > max_narrow_width { return }
+
+    // The tail's unused lanes are zeros, so the count of code 0 is worked out from the others.
+    var sums = [0; 1 << max_narrow_width]
+    for code in 1..1 << width { sums[code] = count_equal(span.tail, code, width) }
+    for i in 0..span.count {
+      for code in 1..1 << width { sums[code] += count_equal(span.word(i), code, width) }
     }
 
-    total = sums.sum()
-    for i in at..word_count { total += count_nonzero(word_at(i), constant) }
+    sums[0] = end - start - sums.sum()
+    counts = sums
   })
 
-  total
+  counts
 }
 
-// Adds how often each code occurs in a range to its entry in `counts`.
-pub fn Codes.tally(self, start: Size, end: Size, edit counts: [Int; 256]) {
-  require start <= end <= @size
+// Returns how often each code occurs in a range, at any width.
+pub fn Codes.tally(self, start: Size, end: Size) -> [Int; 256] {
+  var counts = [0; 256]
+  if end - start <= 2 * job_size {
+    @add_tally(start, end, edit counts)
+    return counts
+  }
+
+  parallel.fold(
+    (end - start).ceil_div(job_size),
+    64,
+    counts,
+    (edit sums, job) => {
+      first = start + job * job_size
+      @add_tally(first, min(first + job_size, end), edit sums)
+    },
+    (edit sums, take later) => {
+      for code in 0..256 { sums[code] += later[code] }
+    },
+  )
+}
+
+// With this many words, it pays to set up a table for pairs of codes.
+const min_words_for_pairs = 512
+
+fn Codes.add_tally(self, start: Size, end: Size, edit counts: [Int; 256]) {
+  if @width <= max_narrow_width {
+    for code, count in @narrow_tally(start, end) { counts[code] += count }
+    return
+  }
 
   span = @span(start, end)
   with_constant(@width, width => {
-    for i in 0..span.count {
-      word = span.word(i)
-      for lane in 0..lanes_in(width) { counts[code_in(word, lane, width)] += 1 }
+    if width <= max_narrow_width { return }
+    if width <= 5 and span.count >= min_words_for_pairs {
+      add_pairs(span, width, edit counts)
+    } else {
+      for i in 0..span.count {
+        word = span.word(i)
+        for lane in 0..lanes_in(width) { counts[code_in(word, lane, width)] += 1 }
+      }
     }
   })
 
   for lane in 0..span.tail_lanes { counts[code_in(span.tail, lane, @width)] += 1 }
+}
+
+// Counts the codes of a span's full words two at a time. The width has to be 4 or 5.
+inline fn add_pairs(span: Span, width: Width, edit counts: [Int; 256]) {
+  var pairs = [0; 1024]
+  for i in 0..span.count {
+    word = span.word(i)
+    for k in 0..lanes_in(width) / 2 {
+      pairs[Int((word >> (2 * k * width)) & last_lanes(2, width))] += 1
+    }
+  }
+
+  for pair in 0..1 << (2 * width) {
+    counts[pair >> width] += pairs[pair]
+    counts[pair & ((1 << width) - 1)] += pairs[pair]
+  }
 }
 
 // Looks up as many lanes at once as fit in a byte.
@@ -263,16 +349,12 @@ type Span { words: [u64], splicer: Splicer, count: Size, tail: u64, tail_lanes: 
 inline fn Codes.span(self, start: Size, end: Size) -> Span {
   require start <= end <= @size
 
-  lanes = lanes_in(@width)
-  (first, count, tail_lanes) = (start / lanes, (end - start) / lanes, (end - start) % lanes)
-  tail = @word_at(end - tail_lanes, @width) & first_lanes(tail_lanes, @width)
-  Span {
-    words: @words[first..first + count + 1],
-    splicer: Splicer(start % lanes, @width),
-    count,
-    tail,
-    tail_lanes,
-  }
+  (first, skipped) = locate(start, @width)
+  (count, tail_lanes) = locate(end - start, @width)
+  splicer = Splicer(skipped, @width)
+  words = @words[first..first + count + 1]
+  last = splicer.splice(words[count], @words.get(first + count + 1) else 0)
+  Span { words, splicer, count, tail: last & first_lanes(tail_lanes, @width), tail_lanes }
 }
 
 inline fn Span.word(self, index: Size) -> u64 {

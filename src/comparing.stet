@@ -5,7 +5,7 @@ part of smallseq
 pub Sequence is Equal {
   fn equals(self, other: Sequence) -> Bool {
     if @size() != other.size() or @marks != other.marks { return false }
-    if @alphabet != other.alphabet { return @unpacked_mismatches(0, other, 0, @size()) == 0 }
+    if @alphabet != other.alphabet { return @any_mismatches(0, other, 0, @size()) == 0 }
     @exceptions == other.exceptions and @codes == other.codes
   }
 }
@@ -14,8 +14,13 @@ pub Sequence is Equal {
 // sequence, or in this one. Marks are ignored, and an exception matches only the same symbol.
 //
 // It's fastest if the two have the same alphabet. Otherwise it unpacks them, a block at a time.
-pub fn Sequence.mismatches(self, start: Int, end: Int, other: Sequence, other_start: Int) -> Size
-    fails OutOfRange {
+pub inline fn Sequence.mismatches(
+  self,
+  start: Int,
+  end: Int,
+  other: Sequence,
+  other_start: Int,
+) -> Size fails OutOfRange {
   claim succeeds
     == (0 <= start <= end <= @size() and 0 <= other_start <= other.size() - (end - start))
 
@@ -24,11 +29,38 @@ pub fn Sequence.mismatches(self, start: Int, end: Int, other: Sequence, other_st
 
   // An end that would overflow is out of range, and so is the largest Int.
   other.check_range(other_start, other_start.saturating_add(size))
-  if @alphabet == other.alphabet {
-    @packed_mismatches(start, other, other_start, size)
-  } else {
-    @unpacked_mismatches(start, other, other_start, size)
+  if 1 <= size <= job_size
+      and is_same(@alphabet, other.alphabet)
+      and @exceptions.is_clear(start, end)
+      and other.exceptions.is_clear(other_start, other_start + size) {
+    if size <= lanes_in(@codes.width) {
+      return @codes.mismatches_in_word(start, other.codes, other_start, size)
+    }
+
+    return @codes.mismatches(start, other.codes, other_start, size)
   }
+
+  hint.cold_path()
+  @any_mismatches(start, other, other_start, size)
+}
+
+fn Sequence.any_mismatches(
+  self,
+  start: Size,
+  other: Sequence,
+  other_start: Size,
+  size: Size,
+) -> Size {
+  hint.no_inline()
+
+  is_packed = is_same(@alphabet, other.alphabet)
+  sum_of_jobs(0, size, (first, last) => {
+    if is_packed {
+      @packed_mismatches(start + first, other, other_start + first, last - first)
+    } else {
+      @unpacked_mismatches(start + first, other, other_start + first, last - first)
+    }
+  })
 }
 
 // Splits the ranges wherever a run of either starts or ends. Codes are compared only where neither

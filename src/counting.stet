@@ -1,9 +1,6 @@
 // Counts symbols, a word at a time.
 part of smallseq
 
-// Up to this width, a pass over the words for each symbol is quicker than one pass over the lanes.
-const max_width_for_passes = 4
-
 pub fn Sequence.count(self, symbol: u8) -> Size { @count_between(symbol, 0, @size()) }
 
 pub fn Sequence.count_in(self, symbol: u8, start: Int, end: Int) -> Size fails OutOfRange {
@@ -19,13 +16,24 @@ pub fn Sequence.counts_in(self, start: Int, end: Int) -> Map<u8, Int> fails OutO
   claim succeeds == (0 <= start <= end <= @size())
 
   @check_range(start, end)
-  var by_code = [0; 256], by_symbol = [0; 256]
-  if @alphabet.width <= max_width_for_passes {
-    for code in 0..@alphabet.symbols.size { by_code[code] = @codes.count(u8(code), start, end) }
-  } else {
-    @codes.tally(start, end, edit by_code)
+  if @alphabet.width > max_narrow_width
+      or end - start > job_size
+      or not @exceptions.is_clear(start, end) {
+    return @any_counts(start, end)
   }
 
+  by_code = @codes.narrow_tally(start, end)
+  var counts = Map<u8, Int>()
+  counts.reserve(@alphabet.symbols.size)
+  for code, symbol in @alphabet.symbols {
+    if by_code[code] > 0 { counts[symbol] = by_code[code] }
+  }
+
+  counts
+}
+
+fn Sequence.any_counts(self, start: Size, end: Size) -> Map<u8, Int> {
+  var by_code = @codes.tally(start, end), by_symbol = [0; 256]
   for run in @exceptions.overlapping(start, end) {
     size = run.within(start, end).size()
     by_symbol[run.symbol] += size
@@ -46,7 +54,7 @@ fn Sequence.count_between(self, symbol: u8, start: Size, end: Size) -> Size {
     else return @exceptions.overlapping(start, end)
       .sum(run => if run.symbol == symbol { run.within(start, end).size() } else { 0 })
 
-  packed = @codes.count(code, start, end)
+  packed = sum_of_jobs(start, end, (first, last) => @codes.count(code, first, last))
   if code != filler { return packed }
   packed - @exceptions.overlapping(start, end).sum(run => run.within(start, end).size())
 }

@@ -45,6 +45,20 @@ pub fn Runs.overlapping(self, start: Size, end: Size) -> [Run] {
   @list[@first_ending_after(start)..last]
 }
 
+// Returns true if a range that isn't empty has no run in it.
+pub inline fn Runs.is_clear(self, start: Size, end: Size) -> Bool {
+  if @list.is_empty() { return true }
+
+  // Most ranges end before the first run that reaches their block, so there's nothing to search.
+  run = @list.get(@directory.items_in(block_of(start), @list.size).0) else return true
+  run.start >= end or @is_clear_within_block(start, end)
+}
+
+fn Runs.is_clear_within_block(self, start: Size, end: Size) -> Bool {
+  run = @list.get(@first_ending_after(start)) else return true
+  run.start >= end
+}
+
 pub fn Run.size(self) -> Size { @end - @start }
 
 // Returns the part of a run that's in a range that it overlaps.

@@ -124,6 +124,16 @@ pub inline fn count_nonzero(word: u64, width: Width) -> Lanes {
   nonzero_lanes(word, width).count_ones()
 }
 
+// Counts the lanes that hold a code. It suits a constant code and a narrow width.
+pub inline fn count_equal(word: u64, code: Int, width: Width) -> Lanes {
+  var equal = ones(width)
+  for bit in 0..width {
+    equal &= if (code >> bit) & 1 == 1 { word >> bit } else { ~word >> bit }
+  }
+
+  equal.count_ones()
+}
+
 // Returns the word with its lanes in the opposite order.
 pub inline fn reverse_lanes(word: u64, width: Width) -> u64 {
   claim every lane in 0..64 {

@@ -31,6 +31,16 @@ test "a range can be compared with one that overlaps it" (seed: u32) {
   expect pair.sequence.mismatches(start, end, pair.sequence, other_start) == expected
 }
 
+test "alphabets that differ in any one symbol aren't taken for the same" {
+  count = each(1..=10)
+  symbols = List.filled_by(count, i => u8(2 * i))
+  ours = pack_with(symbols, Alphabet.of(symbols))
+  for changed in 0..count {
+    others = symbols.map(symbol => symbol + u8(Int(symbol) == 2 * changed))
+    expect ours.mismatches(0, count, pack_with(others, Alphabet.of(others)), 0) == 1
+  }
+}
+
 test "different alphabets are compared across blocks" {
   data = List.filled_by(40_000, i => "ACGTN"[(i * i / 7) % 5])
   (ours, theirs) = (pack_with(data, Alphabet.dna()), pack(data))
