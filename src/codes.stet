@@ -12,6 +12,10 @@ pub type Codes { pub readonly width: Width, pub readonly size: Size, words: List
 // Work on many codes is shared among the cores, in jobs of about this many.
 pub const job_size = 1 << 20
 
+// A job that writes words takes this many, which is a huge page. Two cores that start on one page
+// would wait for each other.
+const job_words = 1 << 18
+
 // Returns `size` codes that are all 0.
 pub inline fn Codes.zeros(width: Width, size: Size) -> Codes {
   Codes { width, size, words: List.filled(locate(size, width).0 + 1, 0) }
@@ -25,11 +29,6 @@ pub fn Codes.get(self, at: Size) -> u8 {
 }
 
 pub fn Codes.memory_size(self) -> Size { @words.size * 8 }
-
-// Makes room for `count` more codes.
-pub fn Codes.reserve(edit self, count: Size) {
-  @words.reserve((@size + count) / lanes_in(@width) + 1 - @words.size)
-}
 
 // Appends `count` codes that are all 0.
 pub inline fn Codes.grow(edit self, count: Size) {
@@ -60,57 +59,129 @@ pub fn Codes.decode(self, start: Size, symbol_of: [u8; 256], edit out: [u8]) {
   })
 }
 
-// Appends a range of other codes.
-pub simd fn Codes.append(edit self, source: Codes, start: Size, end: Size) {
-  require source.width == @width, start <= end <= source.size
+// Has `fill` write the codes from `start` on, which are zeros so far, on all cores if there are
+// many. It's given a range of positions, and the words from the one that has the first of them.
+inline fn Codes.fill_from(edit self, start: Size, fill: pure fn(Size, Size, edit [u64])) {
+  (size, index) = (@size, locate(start, @width).0)
+  if size - start <= 2 * job_size { return fill(start, size, edit @words[index..]) }
 
-  @reserve(end - start)
-  head = min(end - start, @free_lanes())
-  @push(source.word_at(start, @width) & first_lanes(head, @width), head)
-  if start + head == end { return }
-
-  // The last word is empty now, so whole words can be stored from there on.
-  span = source.span(start + head, end)
-  first = @words.size - 1
-  @words.grow_by(span.count, 0)
-  for i, edit word in @words[first..first + span.count] { word = span.word(i) }
-  @words[first + span.count] = span.tail
-  @size += end - start - head
+  lanes = lanes_in(@width)
+  @words[index..].parallel_chunks(job_words, (offset, edit words) => {
+    first = (index + offset) * lanes
+    fill(max(first, start), min(first + words.size * lanes, size), edit words)
+  })
 }
 
-pub simd fn Codes.reversed(self) -> Codes {
-  // The codes that don't fill a word are taken from the start, since they'll end up last.
-  lanes = lanes_in(@width)
-  extra = @size % lanes
-  span = @span(extra, @size)
-  var words = List.filled(span.count + 1, u64(0))
-  with_constant(@width, width => {
-    for i in 0..span.count {
-      words[span.count - 1 - i] = reverse_lanes(span.word(i), width)
+pub inline fn Codes.slice(self, start: Size, end: Size) -> Codes {
+  var slice = Codes.zeros(@width, end - start)
+  slice.fill_from(
+    0,
+    (first, last, edit words) => @copy_into(start + first, start + last, 0, edit words),
+  )
+  slice
+}
+
+pub fn Codes.append(edit self, source: Codes) {
+  require source.width == @width
+
+  to = @size
+  @grow(source.size)
+  @fill_from(to, (first, last, edit words) => {
+    source.copy_into(first - to, last - to, locate(first, source.width).1, edit words)
+  })
+}
+
+// Joins lists of one width, of which some may be empty lists of another.
+pub fn Codes.joined(parts: [read Codes], width: Width) -> Codes {
+  var ends = List<Size>(), size: Size = 0
+  for part in parts {
+    size += part.size
+    ends.push(size)
+  }
+
+  var joined = Codes.zeros(width, size)
+  joined.fill_from(0, (first, last, edit words) => {
+    var at = first, next = ends.partition_point(end => end <= first)
+    while at < last {
+      (part, until) = (parts[next], min(ends[next], last))
+      part_start = ends[next] - part.size
+      (index, lane) = locate(at - first, width)
+      if until > at {
+        part.copy_into(at - part_start, until - part_start, lane, edit words[index..])
+      }
+
+      (at, next) = (until, next + 1)
     }
   })
 
-  if extra > 0 {
-    words[span.count] = reverse_lanes(@words[0] >> ((lanes - extra) * @width), @width)
+  joined
+}
+
+// Writes a range into words that have only zeros after the first `lane` lanes.
+simd fn Codes.copy_into(self, start: Size, end: Size, lane: Lanes, edit words: [u64]) {
+  var from = start, first = 0
+  if lane > 0 {
+    head = min(end - start, lanes_in(@width) - lane)
+    words[0] |= (@word_at(start, @width) & first_lanes(head, @width)) >> (lane * @width)
+    (from, first) = (start + head, 1)
   }
 
-  Codes { width: @width, size: @size, words }
+  if from == end { return }
+  span = @span(from, end)
+  for i, edit word in words[first..first + span.count] { word = span.word(i) }
+  if span.tail_lanes > 0 { words[first + span.count] = span.tail }
+}
+
+pub inline fn Codes.reversed(self) -> Codes {
+  var reversed = Codes.zeros(@width, @size)
+  reversed.fill_from(
+    0,
+    (first, last, edit words) => @reverse_into(@size - last, @size - first, edit words),
+  )
+  reversed
+}
+
+simd fn Codes.reverse_into(self, start: Size, end: Size, edit words: [u64]) {
+  with_constant(@width, width => {
+    // The codes that don't fill a word are taken from the start, since they'll end up last.
+    extra = (end - start) % lanes_in(width)
+    span = @span(start + extra, end)
+    for i, edit word in words[..span.count] {
+      word = reverse_lanes(span.word(span.count - 1 - i), width)
+    }
+
+    if extra > 0 {
+      words[span.count] =
+        reverse_lanes(@word_at(start, width) >> ((lanes_in(width) - extra) * width), width)
+    }
+  })
+}
+
+// Flips the same bits in each code.
+pub inline fn Codes.flip(edit self, bits: u8) {
+  pattern = repeated(bits, @width)
+  @edit_words((edit words) => {
+    for edit word in words { word ^= pattern }
+  })
 }
 
 // Replaces each code with its entry in a table, which has to have one for it.
-pub simd fn Codes.translate(edit self, table: [u8]) {
+pub fn Codes.translate(edit self, table: [u8]) {
   require table.size <= 1 << @width, every entry in table { Int(entry) < 1 << @width }
 
-  flipped_bits = table.first() else return
-  if every code, entry in table { entry == u8(code) ^ flipped_bits } {
-    // This is the usual case. It covers DNA's complement, and negating a signal's levels.
-    pattern = repeated(flipped_bits, @width)
-    for edit word in @words { word ^= pattern }
+  width = @width
+  @edit_words((edit words) => translate_words(edit words, table, width))
+}
+
+// Changes the words, on all cores if there are many, and then clears the unused lanes.
+inline fn Codes.edit_words(edit self, change: pure fn(edit [u64])) {
+  if @size <= 2 * job_size {
+    change(edit @words)
   } else {
-    with_constant(@width, width => translate_words(edit @words, table, width))
+    @words.parallel_chunks(job_words, (_, edit words) => change(edit words))
   }
 
-  @words[@words.size - 1] &= first_lanes(@size % lanes_in(@width), @width)
+  @words[@words.size - 1] &= first_lanes(locate(@size, @width).1, @width)
 }
 
 // Sets a range of codes to 0.
@@ -234,8 +305,8 @@ pub fn Codes.tally(self, start: Size, end: Size) -> [Int; 256] {
   )
 }
 
-// With this many words, it pays to set up a table for pairs of codes.
-const min_words_for_pairs = 512
+// With this many words, it pays to set up a table for several codes at once.
+const min_words_for_groups = 512
 
 fn Codes.add_tally(self, start: Size, end: Size, edit counts: [Int; 256]) {
   if @width <= max_narrow_width {
@@ -246,7 +317,7 @@ fn Codes.add_tally(self, start: Size, end: Size, edit counts: [Int; 256]) {
   span = @span(start, end)
   with_constant(@width, width => {
     if width <= max_narrow_width { return }
-    if width <= 5 and span.count >= min_words_for_pairs {
+    if width <= 5 and span.count >= min_words_for_groups {
       add_pairs(span, width, edit counts)
     } else {
       for i in 0..span.count {
@@ -275,16 +346,25 @@ inline fn add_pairs(span: Span, width: Width, edit counts: [Int; 256]) {
   }
 }
 
-// Looks up as many lanes at once as fit in a byte.
-inline fn translate_words(edit words: [u64], table: [u8], width: Width) {
-  group_lanes = 8 / width
+fn translate_words(edit words: [u64], table: [u8], width: Width) {
+  with_constant(width, constant => {
+    if words.size >= min_words_for_groups {
+      translate_groups(edit words, table, constant, 10 / constant)
+    } else {
+      translate_groups(edit words, table, constant, 1)
+    }
+  })
+}
+
+// Looks up several lanes at once, which have to fit in ten bits.
+inline fn translate_groups(edit words: [u64], table: [u8], width: Width, group_lanes: Lanes) {
   group_width = group_lanes * width
-  var group_table = [u8(0); 256]
+  var group_table = [u16(0); 1024]
   for group in 0..1 << group_width {
     for lane in 0..group_lanes {
       // A group with a code that the table lacks is never looked up.
       entry = table.get((group >> (lane * width)) & ((1 << width) - 1)) else break
-      group_table[group] |= entry << (lane * width)
+      group_table[group] |= u16(entry) << (lane * width)
     }
   }
 
@@ -372,17 +452,4 @@ inline fn decode_word(word: u64, symbol_of: [u8; 256], width: Width, edit out: [
 inline fn Codes.word_at(self, start: Size, width: Width) -> u64 {
   (index, lane) = locate(start, width)
   Splicer(lane, width).splice(@words[index], @words.get(index + 1) else 0)
-}
-
-fn Codes.free_lanes(self) -> Lanes { lanes_in(@width) - @size % lanes_in(@width) }
-
-// Appends the first `count` lanes of a word whose other lanes are zero. They have to fit in the
-// last word.
-fn Codes.push(edit self, word: u64, count: Lanes) {
-  require count <= @free_lanes(), word & ~first_lanes(count, @width) == 0
-
-  free = @free_lanes()
-  @words[@words.size - 1] |= word >> ((lanes_in(@width) - free) * @width)
-  if count == free { @words.push(0) }
-  @size += count
 }

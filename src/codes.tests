@@ -43,7 +43,7 @@ test "appending gives the words that packing would, at every pair of alignments"
     for start in 0..=lanes {
       for end in [start, start + 1, start + lanes, data.size] {
         var codes = codes_of(data[..size], width)
-        codes.append(source, start, end)
+        codes.append(source.slice(start, end))
         expect codes == codes_of(data[..size] + data[start..end], width)
       }
     }
@@ -68,6 +68,10 @@ test "translating gives the words that packing would, by a flip of bits or by an
     codes.translate(table)
     expect codes == codes_of(data.map(code => table[code]), width)
   }
+
+  var flipped = codes_of(data, width)
+  flipped.flip(u8(count - 1))
+  expect flipped == codes_of(data.map(code => code ^ u8(count - 1)), width)
 }
 
 test "mismatches are counted at every pair of alignments" {

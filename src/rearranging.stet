@@ -6,25 +6,40 @@ pub fn Sequence.slice(self, start: Int, end: Int) -> Sequence fails OutOfRange {
   claim succeeds == (0 <= start <= end <= @size())
 
   @check_range(start, end)
-  var slice = Sequence.new(@alphabet)
-  slice.append_packed(self, start, end)
-  slice
+  var exceptions = Runs.new(), marks = Edges.new()
+  marks.append(@marks, start, end, 0)
+  if not @exceptions.is_clear(start, end) { exceptions.append(@exceptions, start, end, 0) }
+  Sequence { alphabet: @alphabet, codes: @codes.slice(start, end), exceptions, marks }
 }
 
 // Joins sequences end to end. If they share an alphabet, the result has it too. Otherwise it has
 // the one that suits the whole, since one part's alphabet could make exceptions of all of another.
 pub fn join(parts: [Sequence]) -> Sequence {
-  var joined = Sequence.new(alphabet_to_join(parts))
-  joined.codes.reserve(parts.sum(part => part.size()))
-  for part in parts { joined.append(part) }
-  joined
+  alphabet = alphabet_to_join(parts)
+  if parts.any(part => part.size() > 0 and not is_same(part.alphabet, alphabet)) {
+    var joined = Sequence.new(alphabet)
+    for part in parts { joined.append(part) }
+    return joined
+  }
+
+  var exceptions = Runs.new(), marks = Edges.new(), codes = List<read Codes>(), size: Size = 0
+  for part in parts {
+    exceptions.append(part.exceptions, 0, part.size(), size)
+    marks.append(part.marks, 0, part.size(), size)
+    codes.push(part.codes)
+    size += part.size()
+  }
+
+  Sequence { codes: Codes.joined(codes, alphabet.width), alphabet, exceptions, marks }
 }
 
 // Adds another sequence to the end. The alphabet stays as it is, so if the other's differs, its
 // symbols are packed again.
 pub fn Sequence.append(edit self, other: Sequence) {
-  if other.alphabet == @alphabet {
-    @append_packed(other, 0, other.size())
+  if is_same(other.alphabet, @alphabet) {
+    @exceptions.append(other.exceptions, 0, other.size(), @size())
+    @marks.append(other.marks, 0, other.size(), @size())
+    @codes.append(other.codes)
   } else {
     // The marks are put aside, since extend would end one that's open.
     var marks = replace(edit @marks, Edges.new())
@@ -53,39 +68,46 @@ pub fn Sequence.reversed(self) -> Sequence {
 // Replaces each symbol with its opposite. The result's alphabet is the opposites of this one's, so
 // it's the same alphabet if that has both halves of each pair.
 pub fn Sequence.mapped(take self, opposites: Opposites) -> Sequence {
-  Sequence { alphabet, codes, exceptions, marks } = take self
-  symbols = alphabet.symbols.map(symbol => opposites.get(symbol))
-  new_alphabet = Alphabet.of(symbols)
-  var new_codes = codes
-
-  // allow(slow-guard): The check reads only the table, which is as long as the alphabet.
-  new_codes.translate(
-    symbols.map(symbol => new_alphabet.code(symbol) else panic("it has each opposite"))
-  )
-
-  // The filler was translated with the rest.
-  for run in exceptions.list { new_codes.clear(run.start, run.end) }
-  Sequence {
-    alphabet: new_alphabet,
-    codes: new_codes,
-    exceptions: exceptions.mapped(symbol => opposites.get(symbol)),
-    marks,
+  if flipped_bits(@alphabet, opposites) is some(bits) {
+    @codes.flip(bits)
+  } else {
+    @translate(opposites)
   }
+
+  if not @exceptions.list.is_empty() {
+    // The filler was translated with the rest.
+    for run in @exceptions.list { @codes.clear(run.start, run.end) }
+    @exceptions = @exceptions.mapped(symbol => opposites.get(symbol))
+  }
+
+  self
 }
 
-fn Sequence.append_packed(edit self, source: Sequence, start: Size, end: Size) {
-  require source.alphabet == @alphabet
+// Returns the bits in which every code differs from its opposite's, if there are such bits. That's
+// the usual case. It covers DNA's complement, and negating a signal of 4, 8 or 16 levels.
+inline fn flipped_bits(alphabet: Alphabet, opposites: Opposites) -> u8? {
+  bits = try alphabet.code(opposites.get(try alphabet.symbols.first()))
+  for code, symbol in alphabet.symbols {
+    if alphabet.symbols.get(code ^ Int(bits)) != opposites.get(symbol) { return none }
+  }
 
-  offset = @size()
-  @codes.append(source.codes, start, end)
-  @exceptions.append(source.exceptions, start, end, offset)
-  @marks.append(source.marks, start, end, offset)
+  bits
+}
+
+// Changes the alphabet and the codes to those of the opposites.
+fn Sequence.translate(edit self, opposites: Opposites) {
+  symbols = @alphabet.symbols.map(symbol => opposites.get(symbol))
+  alphabet = Alphabet.of(symbols)
+
+  // allow(slow-guard): The check reads only the table, which is as long as the alphabet.
+  @codes.translate(symbols.map(symbol => alphabet.code(symbol) else panic("it has each opposite")))
+  @alphabet = alphabet
 }
 
 // An empty part has no say, unless they're all empty.
 fn alphabet_to_join(parts: [Sequence]) -> Alphabet {
   first = parts.first_where(part => part.size() > 0) else parts.first() else return Alphabet.of([])
-  if parts.all(part => part.size() == 0 or part.alphabet == first.alphabet) {
+  if parts.all(part => part.size() == 0 or is_same(part.alphabet, first.alphabet)) {
     return first.alphabet
   }
 

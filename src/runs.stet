@@ -45,7 +45,7 @@ pub fn Runs.overlapping(self, start: Size, end: Size) -> [Run] {
   @list[@first_ending_after(start)..last]
 }
 
-// Returns true if a range that isn't empty has no run in it.
+// Returns true if no run is in a range, or reaches across an empty one.
 pub inline fn Runs.is_clear(self, start: Size, end: Size) -> Bool {
   if @list.is_empty() { return true }
 
@@ -129,6 +129,7 @@ pub fn Runs.reversed(self, size: Size) -> Runs {
   }
 
   var reversed = Runs.new()
+  if @list.is_empty() { return reversed }
   reversed.list.reserve(@list.size)
   for run in reverse @list {
     reversed.push(Run { start: size - run.end, end: size - run.start, symbol: run.symbol })

@@ -142,6 +142,12 @@ pub inline fn reverse_lanes(word: u64, width: Width) -> u64 {
     }
   }
 
+  if width == 2 {
+    bytes = word.swap_bytes()
+    nibbles = ((bytes >> 4) & 0x0f0f_0f0f_0f0f_0f0f) | ((bytes & 0x0f0f_0f0f_0f0f_0f0f) << 4)
+    return ((nibbles >> 2) & 0x3333_3333_3333_3333) | ((nibbles & 0x3333_3333_3333_3333) << 2)
+  }
+
   // Reversing the bits puts the lanes in order, but leaves each of them backward.
   mirrored = word.reverse_bits() >> (64 - lanes_in(width) * width)
   var reversed = u64(0)

@@ -3,7 +3,7 @@
 import random
 import smallseq { Alphabet, Opposites, Sequence }
 
-const size = 5_000_011
+const size = 17_000_011
 
 fn check(is_right: Bool, what: Str, width: Int) {
   if not is_right { panic("wrong at {width} bits: {what}") }
