@@ -11,7 +11,7 @@ part src/comparing, src/counting, src/marks, src/packing, src/rearranging, src/w
 
 import hint
 import parallel
-import ./src/alphabet as alphabets { is_same, symbol_table }
+import ./src/alphabet as alphabets { is_same }
 import ./src/codes { Codes, job_size, max_narrow_width, sum_of_jobs }
 import ./src/edges { Edges }
 import ./src/opposites as opposite_tables
@@ -103,13 +103,13 @@ pub fn Sequence.get(self, at: Int) -> u8? {
 // be.
 pub fn Sequence.exception_runs(self) -> [Run] { @exceptions.list }
 
-pub fn Sequence.unpack(self) -> List<u8> { @symbols_in(0, @size()) }
+pub fn Sequence.unpack(self) -> List<u8> { @symbols_in(0, @size(), :kept) }
 
 pub fn Sequence.unpack_range(self, start: Int, end: Int) -> List<u8> fails OutOfRange {
   claim succeeds == (0 <= start <= end <= @size())
 
   @check_range(start, end)
-  @symbols_in(start, end)
+  @symbols_in(start, end, :kept)
 }
 
 inline fn Sequence.check_range(self, start: Int, end: Int) fails OutOfRange {
@@ -118,10 +118,30 @@ inline fn Sequence.check_range(self, start: Int, end: Int) fails OutOfRange {
   if not (0 <= start <= end <= @size()) { fail OutOfRange { start, end, size: @size() } }
 }
 
-fn Sequence.symbols_in(self, start: Size, end: Size) -> List<u8> {
+// A job of unpacking writes this many bytes, which is a huge page.
+const unpack_job_size = 1 << 21
+
+fn Sequence.symbols_in(self, start: Size, end: Size, lowercase: Lowercase) -> List<u8> {
   var out = List.filled(end - start, u8(0))
-  @unpack_into(start, edit out)
+  if out.size <= unpack_job_size {
+    @text_into(start, lowercase, edit out)
+  } else {
+    out.parallel_chunks(
+      unpack_job_size,
+      (at, edit part) => @text_into(start + at, lowercase, edit part),
+    )
+  }
+
   out
+}
+
+fn Sequence.text_into(self, start: Size, lowercase: Lowercase, edit out: [u8]) {
+  if lowercase is :kept { return @unpack_into(start, edit out) }
+  for at in 0..out.size by block_size {
+    edit block = out[at..min(at + block_size, out.size)]
+    @unpack_into(start + at, edit block)
+    lower_marked(@marks, start + at, edit block)
+  }
 }
 
 // Calls `visit` with all of the symbols, a block at a time.
@@ -136,7 +156,7 @@ fn Sequence.each_block(self, visit: fn([u8])) {
 
 fn Sequence.unpack_into(self, start: Size, edit out: [u8]) {
   end = start + out.size
-  @codes.decode(start, symbol_table(@alphabet), edit out)
+  @codes.decode(start, @alphabet.symbols, edit out)
   for whole in @exceptions.overlapping(start, end) {
     run = whole.within(start, end)
     out[run.start - start..run.end - start].fill(run.symbol)

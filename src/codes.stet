@@ -1,5 +1,6 @@
 // A list of small numbers, packed into words. It knows nothing of symbols or exceptions.
 import parallel
+import ./rows { max_row_width, padded, row_size, symbols_of, unpacked_word }
 import ./word {
   Lanes, Splicer, Width, all_lanes, code_in, count_equal, count_nonzero, first_lanes, lanes_in,
   last_lanes, locate, repeated, reverse_lanes, with_constant,
@@ -44,18 +45,35 @@ pub inline fn Codes.grow(edit self, count: Size) {
 pub inline fn Codes.words_from(self, index: Size) -> edit [u64] { @words[index..] }
 
 // Fills `out` with the symbols for the codes from `start` on.
-pub fn Codes.decode(self, start: Size, symbol_of: [u8; 256], edit out: [u8]) {
+pub simd fn Codes.decode(self, start: Size, symbols: [u8], edit out: [u8]) {
   require start + out.size <= @size
 
+  // Then every position is an exception.
+  if symbols.is_empty() { return }
   with_constant(@width, width => {
     lanes = lanes_in(width)
     var at = 0
+    if width <= max_row_width and out.size >= 2 * row_size {
+      // A row may be longer than a word, and then the next word is written over its end.
+      table = padded(symbols, width)
+      span = @span(start, start + out.size - max(row_size - lanes, 0))
+      for i in 0..span.count {
+        for half in 0..lanes.ceil_div(row_size) {
+          codes = unpacked_word(span.word(i) <<% (64 - lanes * width + half * row_size), width)
+          first = i * lanes + half * row_size
+          out[first..first + row_size].copy_from(symbols_of(codes, table, width))
+        }
+      }
+
+      at = span.count * lanes
+    }
+
     while at + lanes <= out.size {
-      decode_word(@word_at(start + at, width), symbol_of, width, edit out[at..at + lanes])
+      decode_word(@word_at(start + at, width), symbols, width, edit out[at..at + lanes])
       at += lanes
     }
 
-    decode_word(@word_at(start + at, width), symbol_of, width, edit out[at..])
+    decode_word(@word_at(start + at, width), symbols, width, edit out[at..])
   })
 }
 
@@ -443,8 +461,8 @@ inline fn Span.word(self, index: Size) -> u64 {
   @splicer.splice(@words[index], @words[index + 1])
 }
 
-inline fn decode_word(word: u64, symbol_of: [u8; 256], width: Width, edit out: [u8]) {
-  for lane in 0..out.size { out[lane] = symbol_of[code_in(word, lane, width)] }
+inline fn decode_word(word: u64, symbols: [u8], width: Width, edit out: [u8]) {
+  for lane in 0..out.size { out[lane] = symbols[code_in(word, lane, width)] }
 }
 
 // Returns a word's worth of codes from any position, with zeros for those past the end. The width

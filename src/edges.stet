@@ -38,7 +38,7 @@ pub inline fn Edges.append(edit self, source: Edges, start: Size, end: Size, to:
 }
 
 // Calls `visit` with the start and end of each marked stretch, as far as it's within a range.
-pub fn Edges.each_stretch(self, start: Size, end: Size, visit: fn(Size, Size)) {
+pub inline fn Edges.each_stretch(self, start: Size, end: Size, visit: fn(Size, Size)) {
   first = @count_through(start)
   var is_marked = is_odd(first), last = start
   @each_edge(first, start, end, at => {

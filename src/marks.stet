@@ -47,11 +47,26 @@ pub fn Sequence.marked_stretches(self) -> List<Stretch> {
 pub fn Sequence.extend_marking_lowercase(edit self, text: [u8]) { @extend_with(text, :marked) }
 
 // Undoes extend_marking_lowercase. A mark on anything but A to Z doesn't show.
-pub fn Sequence.unpack_lowercasing_marks(self) -> List<u8> {
-  var text = @unpack()
-  @marks.each_stretch(0, @size(), (start, end) => {
-    for edit symbol in text[start..end] { symbol = symbol.lower_ascii() }
-  })
+pub fn Sequence.unpack_lowercasing_marks(self) -> List<u8> { @symbols_in(0, @size(), :marked) }
 
-  text
+// Lowercases the marked symbols of some text that's at `start` in its sequence.
+simd fn lower_marked(marks: Edges, start: Size, edit text: [u8]) {
+  marks.each_stretch(start, start + text.size, (first, last) => {
+    edit stretch = text[first - start..last - start]
+    if stretch.size < row_size {
+      for edit symbol in stretch { symbol = symbol.lower_ascii() }
+      return
+    }
+
+    // The last row overlaps the one before, so it's read before that's written.
+    var last_row = row_at(stretch, stretch.size - row_size)
+    for at in 0..stretch.size / row_size {
+      for k in 0..row_size {
+        stretch[at * row_size + k] = stretch[at * row_size + k].lower_ascii()
+      }
+    }
+
+    for k in 0..row_size { last_row[k] = last_row[k].lower_ascii() }
+    stretch[stretch.size - row_size..].copy_from(last_row)
+  })
 }

@@ -1,7 +1,7 @@
 // Packs bytes a row at a time, and finds their exceptions and lowercase in the same pass.
 part of smallseq
 
-// What to do with the letters a to z, and how many of them that turns into capitals.
+// Whether the letters a to z stand for marked capitals, and so how many of them packing changes.
 table Lowercase | letters: u8 {
   kept          | 0
   marked        | 26

@@ -7,7 +7,7 @@ pub const row_size = 32
 pub type Row = [u8; row_size]
 
 // Up to this width, a row holds the whole alphabet.
-const max_row_width = 5
+pub const max_row_width = 5
 
 pub inline fn row_at(data: [u8], at: Size) -> Row {
   bytes = data[at..at + row_size]
@@ -168,6 +168,36 @@ inline fn packed_word(codes: Row) -> u64 {
   var bytes = [u8(0); 8]
   for k in 0..8 { bytes[k] = u8((codes.load_le32(4 * k) *% 0x4010_0401) >> 24) }
   bytes.load_be64(0)
+}
+
+// Returns the codes from the very top of a word on, one in each byte.
+pub inline fn unpacked_word(word: u64, width: Width) -> Row {
+  var groups = [u64(0); 4], codes = [u8(0); row_size]
+  for k in 0..4 {
+    groups[k] = (word <<% min(8 * k * width, 63)) >> (64 - 8 * width)
+  }
+
+  for k in 0..4 {
+    groups[k] = split(groups[k], 4, 0x0000_0000_0000_0001, width)
+  }
+
+  for k in 0..4 {
+    groups[k] = split(groups[k], 2, 0x0000_0001_0000_0001, width)
+  }
+
+  for k in 0..4 {
+    groups[k] = split(groups[k], 1, 0x0001_0001_0001_0001, width)
+  }
+
+  for k in 0..4 { codes.store_le64(8 * k, groups[k]) }
+  codes
+}
+
+// Splits each group of codes into halves of `count`, and moves the second half up by that many
+// bytes. `starts` has each group's lowest bit.
+inline fn split(groups: u64, count: Lanes, starts: u64, width: Width) -> u64 {
+  mask = starts * last_lanes(count, width)
+  ((groups >> (count * width)) & mask) | ((groups & mask) <<% (8 * count))
 }
 
 // Packs each eight codes into the low bits of a number, with the first highest.

@@ -72,6 +72,8 @@ test "lowercase is marked at every width, in pieces of any size" (seed: u32) {
 
   expect_symbols(sequence, symbols)
   expect_marks(sequence, flags)
+  expect sequence.unpack_lowercasing_marks()
+    == List.filled_by(symbols.size, i => symbols[i] + 32 * u8(flags[i]))
 }
 
 test "a lowercase stretch that spans blocks is one mark" {
