@@ -29,6 +29,8 @@ pub fn Codes.get(self, at: Size) -> u8 {
   code_in(@words[index], lane, @width)
 }
 
+pub inline fn Codes.prefetch(self, at: Size) { @words.prefetch(locate(at, @width).0) }
+
 pub fn Codes.memory_size(self) -> Size { @words.size * 8 }
 
 // Appends `count` codes that are all 0.

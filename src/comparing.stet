@@ -37,6 +37,10 @@ pub inline fn Sequence.mismatches(
       return @codes.mismatches_in_word(start, other.codes, other_start, size)
     }
 
+    // A place that's compared is often sliced out next, and then its marks are already on their
+    // way.
+    @marks.prefetch(start)
+    other.marks.prefetch(other_start)
     return @codes.mismatches(start, other.codes, other_start, size)
   }
 

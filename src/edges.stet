@@ -86,7 +86,36 @@ inline fn is_odd(count: Size) -> Bool { count & 1 == 1 }
 // Returns how many edges are at or before a position.
 inline fn Edges.count_through(self, at: Size) -> Size {
   (low, high) = @directory.items_in(block_of(at), @offsets.size)
-  low + @offsets[low..high].partition_point(offset => offset <= u16.wrap(at))
+  offset = u16.wrap(at)
+  if high - low >= guess_size {
+    // A binary search would wait for memory at each of its first steps.
+    first = guess(low, high, offset)
+    near = @offsets[first..first + guess_size]
+    var count = u16(0)
+    for k in 0..guess_size { count += u16(near[k] <= offset) }
+    if (count > 0 or first == low) and (count < guess_size or first + guess_size == high) {
+      return first + count
+    }
+  }
+
+  low + @offsets[low..high].partition_point(edge => edge <= offset)
+}
+
+const guess_size = 32
+
+// Returns the first of the edges that would surround an offset, if its block's were evenly spread.
+inline fn guess(low: Size, high: Size, offset: u16) -> Size {
+  middle = low + (((high - low) * offset) >> block_bits)
+  max(min(middle - guess_size / 2, high - guess_size), low)
+}
+
+// Starts to load the edges near a position, if there are too many to stay in the cache.
+pub inline fn Edges.prefetch(self, at: Size) {
+  if @offsets.size < 1 << 16 { return }
+  (low, high) = @directory.items_in(block_of(at), @offsets.size)
+  first = guess(low, high, u16.wrap(at))
+  @offsets.prefetch(first)
+  @offsets.prefetch(first + guess_size - 1)
 }
 
 // Calls `visit` with each edge that's after `start` and before `end`. `first` is the first one's

@@ -29,6 +29,15 @@ fn marked_plainly(data: [u8], flags: [Bool]) -> Sequence {
   sequence
 }
 
+test "marks are found however unevenly they're spread in a block" {
+  (first, step) = (each(0, 30_000, 65_300), each(2, 7, 300))
+  var sequence = pack_with(List.filled(block + 40_000, u8('C')), Alphabet.dna())
+  for i in 0..100 { sequence.mark(first + i * step, first + i * step + 1) }
+  for at in 0..sequence.size() {
+    expect sequence.is_marked(at) == (first <= at < first + 100 * step and (at - first) % step == 0)
+  }
+}
+
 test "marks and exceptions are found on both sides of each block's start" {
   var rng = random.new(each(0..12))
   var data = List.filled(size, u8('C')), flags = List.filled(size, false)
