@@ -17,7 +17,7 @@ import ./src/edges { Edges }
 import ./src/opposites as opposite_tables
 import ./src/rows { Lookup, Writer, capitalize, row_at, row_size }
 import ./src/runs { Runs }
-import ./src/survey { Survey }
+import ./src/survey { Survey, best_alphabet_for }
 import ./src/word { lanes_in, with_constant }
 
 pub type Width = word.Width
@@ -52,11 +52,7 @@ pub fn pack(data: [u8]) -> Sequence { pack_with(data, choose_alphabet(data)) }
 
 // Returns the alphabet that pack would use. A symbol is left out if its runs cost less than a wider
 // code would, so in short data even a rare symbol may be packed.
-pub fn choose_alphabet(data: [u8]) -> Alphabet {
-  var survey = Survey.new()
-  survey.add(data)
-  survey.best_alphabet()
-}
+pub fn choose_alphabet(data: [u8]) -> Alphabet { best_alphabet_for(data) }
 
 // Packs data with an alphabet of your choice. Symbols outside it become exceptions.
 pub fn pack_with(data: [u8], alphabet: Alphabet) -> Sequence {

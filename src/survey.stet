@@ -3,9 +3,12 @@
 // The cost of a choice is the bits that it takes, in words and runs. On top of that, each exception
 // costs two bits for the windows that it spoils. Without that, a slow signal would have half of its
 // levels kept as runs to save a bit for each symbol.
+import parallel
 import ./alphabet { Alphabet }
+import ./codes { job_size }
+import ./rows { Lookup, max_row_width, row_at, row_size }
 import ./runs { bytes_per_run }
-import ./word { lanes_in }
+import ./word { lanes_in, with_constant }
 
 const run_cost = bytes_per_run * 8
 const exception_cost = 2
@@ -16,12 +19,104 @@ pub type Survey { costs: [Int; 256] = [0; 256], size: Size = 0, last: u8? = none
 pub fn Survey.new() -> Survey { Survey {} }
 
 pub fn Survey.add(edit self, data: [u8]) {
+  var last = if @last is some(symbol) { Int(symbol) } else { -1 }
   for symbol in data {
-    @costs[symbol] += exception_cost + Int(@last != symbol) * run_cost
-    @last = symbol
+    @costs[symbol] += cost_of(Int(symbol) != last)
+    last = symbol
   }
 
   @size += data.size
+  @last = data.last() else @last
+}
+
+inline fn cost_of(starts_run: Bool) -> Int { exception_cost + Int(starts_run) * run_cost }
+
+// Long data is surveyed in full only at the start of each job, for one part in this many.
+const sampling = 16
+
+// Returns the alphabet that a survey of all the data would choose.
+pub fn best_alphabet_for(data: [u8]) -> Alphabet {
+  if data.size > 2 * job_size { return best_in_jobs(data, job_size) }
+  var survey = Survey.new()
+  survey.add(data)
+  survey.best_alphabet()
+}
+
+// A sample shows which symbols are common, and the rest of the data is only searched for the
+// others. That understates the common ones' costs. But if they're all packed even so, then their
+// true costs would only make every other choice worse.
+fn best_in_jobs(data: [u8], each_size: Size) -> Alphabet {
+  sample_size = each_size.ceil_div(sampling)
+  sample =
+    in_jobs(Survey.new(), data, each_size, 0, sample_size, (edit survey, part) => survey.add(part))
+  common = Alphabet.of(
+    List.filled_by(256, i => u8(i)).filter(symbol => sample.costs[symbol] > sample.size / 8)
+  )
+  if common.width <= max_row_width {
+    best = in_jobs(
+      sample,
+      data,
+      each_size,
+      sample_size,
+      each_size,
+      (edit survey, part) => survey.add_except(common, part),
+    ).best_alphabet()
+    if common.symbols.all(symbol => best.symbols.has(symbol)) { return best }
+  }
+
+  in_jobs(sample, data, each_size, sample_size, each_size, (edit survey, part) => survey.add(part))
+    .best_alphabet()
+}
+
+// Returns a survey with more added to it: the range `from..to` of each job's data.
+fn in_jobs(
+  earlier: Survey,
+  data: [u8],
+  each_size: Size,
+  from: Size,
+  to: Size,
+  add: pure fn(edit Survey, [u8]),
+) -> Survey {
+  var total = parallel.fold(
+    data.size.ceil_div(each_size),
+    64,
+    Survey.new(),
+    (edit survey, job) => {
+      start = min(job * each_size + from, data.size)
+      survey.last = data.get(start - 1)
+      add(edit survey, data[start..min(job * each_size + to, data.size)])
+    },
+    (edit survey, take later) => survey.merge(later),
+  )
+
+  total.merge(earlier)
+  total
+}
+
+fn Survey.merge(edit self, other: Survey) {
+  for symbol, cost in other.costs { @costs[symbol] += cost }
+  @size += other.size
+}
+
+// Like add, but it may leave out any of the costs of the common symbols.
+simd fn Survey.add_except(edit self, common: Alphabet, data: [u8]) {
+  whole = data.size - data.size % row_size
+  with_constant(common.width, width => {
+    if width > max_row_width { return }
+    lookup = Lookup.of(common.symbols, width)
+    for start in 0..whole by row_size {
+      var rare = lookup.codes_in(row_at(data, start), width).1
+      while rare != 0 {
+        at = start + rare.trailing_zeros()
+        @costs[data[at]] += cost_of((data.get(at - 1) else @last) != data[at])
+        rare &= rare - 1
+      }
+    }
+  })
+
+  @size += whole
+  @last = data.get(whole - 1) else @last
+  @add(data[whole..])
 }
 
 // Returns the alphabet that costs least. A tie goes to the narrower one, and then to lower symbols.

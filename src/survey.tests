@@ -1,0 +1,53 @@
+import random
+
+fn plain_survey(data: [u8]) -> Survey {
+  var survey = Survey { size: data.size, last: data.last() }
+  for at, symbol in data {
+    survey.costs[symbol] += if at > 0 and data[at - 1] == symbol { 2 } else { 194 }
+  }
+
+  survey
+}
+
+// Stretches that differ in their symbols and the length of their runs, so that a sample can
+// mislead.
+fn uneven_data(edit rng: random.Rng) -> List<u8> {
+  var data = List<u8>()
+  for _ in 0..1 + rng.below(4) {
+    (lowest, count) = (rng.below(6), [1, 2, 4, 5, 20, 40][rng.below(6)])
+    (longest_run, end) = ([1, 1, 8, 300][rng.below(4)], data.size + rng.below(1500))
+    while data.size < end {
+      symbol = if rng.chance(0.003) { 250 + rng.below(6) } else { lowest + rng.below(count) }
+      data.grow_by(1 + rng.below(longest_run), u8(symbol))
+    }
+  }
+
+  data
+}
+
+test "sampling chooses the alphabet that a plain survey does" (seed: u32) {
+  var rng = random.new(seed)
+  data = uneven_data(edit rng)
+  expect best_in_jobs(data, 1 + rng.below(1000)) == plain_survey(data).best_alphabet()
+}
+
+test "only the costs of the common symbols are understated" (seed: u32) {
+  var rng = random.new(seed)
+  data = uneven_data(edit rng)
+  common = Alphabet.of(List.filled_by(rng.below(33), i => u8(i)))
+  split = rng.below(data.size + 1)
+  var full = Survey.new(), partial = Survey.new()
+  for part in [data[..split], data[split..]] {
+    full.add(part)
+    partial.add_except(common, part)
+  }
+
+  expect full == plain_survey(data) and partial.size == data.size
+  for symbol, cost in partial.costs {
+    expect if symbol < common.symbols.size {
+      cost <= full.costs[symbol]
+    } else {
+      cost == full.costs[symbol]
+    }
+  }
+}
