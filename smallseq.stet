@@ -15,7 +15,7 @@ import ./src/alphabet as alphabets { is_same }
 import ./src/codes { Codes, job_size, max_narrow_width, sum_of_jobs }
 import ./src/edges { Edges }
 import ./src/opposites as opposite_tables
-import ./src/rows { Lookup, Writer, capitalize, row_at, row_size }
+import ./src/rows { Lookup, Writer, capitalize, each_row, row_at, row_size }
 import ./src/runs { Runs }
 import ./src/survey { Survey, best_alphabet_for }
 import ./src/word { lanes_in, with_constant }

@@ -58,7 +58,7 @@ pub simd fn Codes.decode(self, start: Size, symbols: [u8], edit out: [u8]) {
     if width <= max_row_width and out.size >= 2 * row_size {
       // A row may be longer than a word, and then the next word is written over its end.
       table = padded(symbols, width)
-      span = @span(start, start + out.size - max(row_size - lanes, 0))
+      span = @span(start, start + out.size - max(row_size - lanes, 0), width)
       for i in 0..span.count {
         for half in 0..lanes.ceil_div(row_size) {
           codes = unpacked_word(span.word(i) <<% (64 - lanes * width + half * row_size), width)
@@ -147,7 +147,7 @@ simd fn Codes.copy_into(self, start: Size, end: Size, lane: Lanes, edit words: [
   }
 
   if from == end { return }
-  span = @span(from, end)
+  span = @span(from, end, @width)
   for i, edit word in words[first..first + span.count] { word = span.word(i) }
   if span.tail_lanes > 0 { words[first + span.count] = span.tail }
 }
@@ -165,7 +165,7 @@ simd fn Codes.reverse_into(self, start: Size, end: Size, edit words: [u64]) {
   with_constant(@width, width => {
     // The codes that don't fill a word are taken from the start, since they'll end up last.
     extra = (end - start) % lanes_in(width)
-    span = @span(start + extra, end)
+    span = @span(start + extra, end, width)
     for i, edit word in words[..span.count] {
       word = reverse_lanes(span.word(span.count - 1 - i), width)
     }
@@ -235,7 +235,7 @@ pub inline fn sum_of_jobs(start: Size, end: Size, sum_of: pure fn(Size, Size) ->
 pub simd fn Codes.count(self, code: u8, start: Size, end: Size) -> Size {
   require start <= end <= @size
 
-  span = @span(start, end)
+  span = @span(start, end, @width)
   pattern = repeated(code, @width)
   var others: Int =
     count_nonzero((span.tail ^ pattern) & first_lanes(span.tail_lanes, @width), @width)
@@ -253,8 +253,8 @@ pub simd fn Codes.mismatches(
 ) -> Size {
   require other.width == @width, start + size <= @size, other_start + size <= other.size
 
-  ours = @span(start, start + size)
-  theirs = other.span(other_start, other_start + size)
+  ours = @span(start, start + size, @width)
+  theirs = other.span(other_start, other_start + size, @width)
   var count: Int = count_nonzero(ours.tail ^ theirs.tail, @width)
   for i in 0..ours.count {
     count += count_nonzero(ours.word(i) ^ theirs.word(i), @width)
@@ -273,8 +273,13 @@ pub inline fn Codes.mismatches_in_word(
 ) -> Size {
   require 1 <= size <= lanes_in(@width)
 
-  difference = @word_at(start, @width) ^ other.word_at(other_start, @width)
-  count_nonzero(difference >> ((lanes_in(@width) - size) * @width), @width)
+  var count: Lanes = 0
+  with_constant(@width, width => {
+    difference = @word_at(start, width) ^ other.word_at(other_start, width)
+    count = count_nonzero(difference >> ((lanes_in(width) - size) * width), width)
+  })
+
+  count
 }
 
 // Up to this width, it's quicker to count each code in a word than to look at each lane.
@@ -284,7 +289,7 @@ pub const max_narrow_width = 3
 pub simd fn Codes.narrow_tally(self, start: Size, end: Size) -> [Int; 1 << max_narrow_width] {
   require start <= end <= @size, @width <= max_narrow_width
 
-  span = @span(start, end)
+  span = @span(start, end, @width)
   var counts = [0; 1 << max_narrow_width]
   with_constant(@width, width => {
     if width > max_narrow_width { return }
@@ -334,7 +339,7 @@ fn Codes.add_tally(self, start: Size, end: Size, edit counts: [Int; 256]) {
     return
   }
 
-  span = @span(start, end)
+  span = @span(start, end, @width)
   with_constant(@width, width => {
     if width <= max_narrow_width { return }
     if width <= 5 and span.count >= min_words_for_groups {
@@ -446,15 +451,16 @@ pub simd fn Codes.windows(self, start: Size, limit: Size, size: Size, edit numbe
 type Span { words: [u64], splicer: Splicer, count: Size, tail: u64, tail_lanes: Lanes }
   where words.size == count + 1
 
-inline fn Codes.span(self, start: Size, end: Size) -> Span {
+// The width is passed so that it can be a constant.
+inline fn Codes.span(self, start: Size, end: Size, width: Width) -> Span {
   require start <= end <= @size
 
-  (first, skipped) = locate(start, @width)
-  (count, tail_lanes) = locate(end - start, @width)
-  splicer = Splicer(skipped, @width)
+  (first, skipped) = locate(start, width)
+  (count, tail_lanes) = locate(end - start, width)
+  splicer = Splicer(skipped, width)
   words = @words[first..first + count + 1]
   last = splicer.splice(words[count], @words.get(first + count + 1) else 0)
-  Span { words, splicer, count, tail: last & first_lanes(tail_lanes, @width), tail_lanes }
+  Span { words, splicer, count, tail: last & first_lanes(tail_lanes, width), tail_lanes }
 }
 
 inline fn Span.word(self, index: Size) -> u64 {

@@ -96,13 +96,11 @@ simd fn encode(
   with_constant(alphabet.width, width => {
     var writer = Writer.new(words, start, width)
     lookup = Lookup.of(alphabet.symbols, width)
-    var done = padding, was_marked = u32(marks.ends_marked())
-    while done < bytes.size {
-      at = min(done, bytes.size - row_size)
-      (skipped, position) = (done - at, start + done - padding)
-      var row = row_at(bytes, at)
-
-      marked = capitalize(edit row, lowercase.letters) >> skipped
+    var was_marked = u32(marks.ends_marked())
+    each_row(bytes, padding, (row, at, skipped) => {
+      position = start + at + skipped - padding
+      var capitals = copy row
+      marked = capitalize(edit capitals, lowercase.letters) >> skipped
       var changes = (marked ^ ((marked <<% 1) | was_marked)) & (u32.max_value() >> skipped)
       was_marked = marked >> (row_size - 1 - skipped)
       while changes != 0 {
@@ -110,21 +108,19 @@ simd fn encode(
         changes &= changes - 1
       }
 
-      (codes, missing) = lookup.codes_in(row, width)
+      (codes, missing) = lookup.codes_in(capitals, width)
       writer.put_row(edit words, codes, skipped, width)
       if missing >> skipped != 0 {
         hint.cold_path()
         add_exceptions(
           edit exceptions,
-          bytes[done..at + row_size],
+          bytes[at + skipped..at + row_size],
           missing >> skipped,
           lowercase,
           position,
         )
       }
-
-      done = at + row_size
-    }
+    })
 
     writer.finish(edit words, width)
   })

@@ -68,31 +68,33 @@ pub fn Sequence.reversed(self) -> Sequence {
 
 // Replaces each symbol with its opposite. The result's alphabet is the opposites of this one's, so
 // it's the same alphabet if that has both halves of each pair.
-pub fn Sequence.mapped(take self, opposites: Opposites) -> Sequence {
+pub inline fn Sequence.mapped(take self, opposites: Opposites) -> Sequence {
   if flipped_bits(@alphabet, opposites) is some(bits) {
     @codes.flip(bits)
   } else {
     @translate(opposites)
   }
 
-  if not @exceptions.list.is_empty() {
-    // The filler was translated with the rest.
-    for run in @exceptions.list { @codes.clear(run.start, run.end) }
-    @exceptions = @exceptions.mapped(symbol => opposites.get(symbol))
-  }
-
+  if not @exceptions.list.is_empty() { @map_exceptions(opposites) }
   self
+}
+
+fn Sequence.map_exceptions(edit self, opposites: Opposites) {
+  // The filler was translated with the rest.
+  for run in @exceptions.list { @codes.clear(run.start, run.end) }
+  @exceptions = @exceptions.mapped(symbol => opposites.get(symbol))
 }
 
 // Returns the bits in which every code differs from its opposite's, if there are such bits. That's
 // the usual case. It covers DNA's complement, and negating a signal of 4, 8 or 16 levels.
 inline fn flipped_bits(alphabet: Alphabet, opposites: Opposites) -> u8? {
-  bits = try alphabet.code(opposites.get(try alphabet.symbols.first()))
+  first_opposite = opposites.get(try alphabet.symbols.first())
+  bits = try alphabet.symbols.find_last_where(symbol => symbol == first_opposite)
   for code, symbol in alphabet.symbols {
-    if alphabet.symbols.get(code ^ Int(bits)) != opposites.get(symbol) { return none }
+    if alphabet.symbols.get(code ^ bits) != opposites.get(symbol) { return none }
   }
 
-  bits
+  u8(bits)
 }
 
 // Changes the alphabet and the codes to those of the opposites.

@@ -16,6 +16,21 @@ pub inline fn row_at(data: [u8], at: Size) -> Row {
   row
 }
 
+// Calls `visit` with each row of the data from `start` on, its place, and how many of its first
+// bytes to skip. Only the last row has any, since it's moved back to end with the data.
+pub inline fn each_row(data: [u8], start: Size, visit: fn(Row, Size, Size)) {
+  require data.size >= row_size
+
+  var at = start
+  while at <= data.size - row_size {
+    visit(row_at(data, at), at, 0)
+    at += row_size
+  }
+
+  last = data.size - row_size
+  if at < data.size { visit(row_at(data, last), last, at - last) }
+}
+
 // Turns the first `count` lowercase letters into capitals, and returns a bit for each that it did.
 pub inline fn capitalize(edit row: Row, count: u8) -> u32 {
   changed = masks.bitmask_x32(k => row[k] -% 'a' < count)
