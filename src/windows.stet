@@ -16,7 +16,8 @@ BadWindowSize is Shown {
   }
 }
 
-// An iterator that accounts for every window once, in order.
+// An iterator that accounts for every window once, in order. Its `where` takes a guard out of the
+// caller's loop.
 pub type Windows {
   codes: read Codes,
   size: Size,
@@ -25,7 +26,7 @@ pub type Windows {
   numbers: List<u64>,  // The current batch.
   first: Size,         // Where its first window starts.
   given: Size,         // How many of it have been returned.
-}
+} where first + numbers.size <= stop
 
 // Returns every window of `size` symbols.
 pub fn Sequence.windows(self, size: Int) -> Windows fails BadWindowSize {
@@ -61,8 +62,9 @@ pub Windows is Iterator {
     }
 
     clear_until = if @runs.first() is some(run) { run.start - @size + 1 } else { @stop }
-    @codes.windows(start, clear_until - start, @size, edit @numbers)
-    (@first, @given) = (start, 1)
+    var numbers = @numbers.take()
+    @codes.windows(start, clear_until - start, @size, edit numbers)
+    (@first, @given, @numbers) = (start, 1, numbers)
     :number(start, @numbers[0])
   }
 }
