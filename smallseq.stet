@@ -114,6 +114,15 @@ inline fn Sequence.check_range(self, start: Int, end: Int) fails OutOfRange {
   if not (0 <= start <= end <= @size()) { fail OutOfRange { start, end, size: @size() } }
 }
 
+// Starts to load a range of a sequence that's too long to stay in the cache, so that its codes and
+// its runs are waited for together. That includes its marks, since a place that's compared is often
+// sliced out next.
+inline fn Sequence.prefetch(self, start: Size, end: Size) {
+  if @size() <= job_size { return }
+  @codes.prefetch(start, end)
+  @marks.prefetch(start)
+}
+
 // A job of unpacking writes this many bytes, which is a huge page.
 const unpack_job_size = 1 << 21
 

@@ -29,7 +29,11 @@ pub fn Codes.get(self, at: Size) -> u8 {
   code_in(@words[index], lane, @width)
 }
 
-pub inline fn Codes.prefetch(self, at: Size) { @words.prefetch(locate(at, @width).0) }
+// Starts to load the ends of a range.
+pub inline fn Codes.prefetch(self, start: Size, end: Size) {
+  @words.prefetch(locate(start, @width).0)
+  @words.prefetch(locate(end, @width).0 + 1)
+}
 
 pub fn Codes.memory_size(self) -> Size { @words.size * 8 }
 

@@ -29,18 +29,20 @@ pub inline fn Sequence.mismatches(
 
   // An end that would overflow is out of range, and so is the largest Int.
   other.check_range(other_start, other_start.saturating_add(size))
+  is_in_word = size <= lanes_in(@codes.width)
+  if not is_in_word {
+    @prefetch(start, end)
+    other.prefetch(other_start, other_start + size)
+  }
+
   if 1 <= size <= job_size
       and is_same(@alphabet, other.alphabet)
       and @exceptions.is_clear(start, end)
       and other.exceptions.is_clear(other_start, other_start + size) {
-    if size <= lanes_in(@codes.width) {
+    if is_in_word {
       return @codes.mismatches_in_word(start, other.codes, other_start, size)
     }
 
-    // A place that's compared is often sliced out next, and then its marks are already on their
-    // way.
-    @marks.prefetch(start)
-    other.marks.prefetch(other_start)
     return @codes.mismatches(start, other.codes, other_start, size)
   }
 

@@ -109,9 +109,8 @@ inline fn guess(low: Size, high: Size, offset: u16) -> Size {
   max(min(middle - guess_size / 2, high - guess_size), low)
 }
 
-// Starts to load the edges near a position, if there are too many to stay in the cache.
+// Starts to load the edges near a position.
 pub inline fn Edges.prefetch(self, at: Size) {
-  if @offsets.size < 1 << 16 { return }
   (low, high) = @directory.items_in(block_of(at), @offsets.size)
   first = guess(low, high, u16.wrap(at))
   @offsets.prefetch(first)

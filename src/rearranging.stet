@@ -6,7 +6,7 @@ pub fn Sequence.slice(self, start: Int, end: Int) -> Sequence fails OutOfRange {
   claim succeeds == (0 <= start <= end <= @size())
 
   @check_range(start, end)
-  @codes.prefetch(start)
+  @codes.prefetch(start, end)
   var exceptions = Runs.new(), marks = Edges.new()
   marks.append(@marks, start, end, 0)
   if not @exceptions.is_clear(start, end) { exceptions.append(@exceptions, start, end, 0) }
