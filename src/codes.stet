@@ -51,36 +51,71 @@ pub inline fn Codes.grow(edit self, count: Size) {
 pub inline fn Codes.words_from(self, index: Size) -> edit [u64] { @words[index..] }
 
 // Fills `out` with the symbols for the codes from `start` on.
-pub simd fn Codes.decode(self, start: Size, symbols: [u8], edit out: [u8]) {
+pub fn Codes.decode(self, start: Size, symbols: [u8], edit out: [u8]) {
   require start + out.size <= @size
 
   // Then every position is an exception.
   if symbols.is_empty() { return }
+  var at: Size = 0
+  if out.size >= 2 * row_size {
+    at = if @width <= max_row_width {
+      @decode_rows(start, symbols, edit out)
+    } else {
+      @decode_words(start, symbols, edit out)
+    }
+  }
+
   with_constant(@width, width => {
-    lanes = lanes_in(width)
-    var at = 0
-    if width <= max_row_width and out.size >= 2 * row_size {
-      // A row may be longer than a word, and then the next word is written over its end.
-      table = padded(symbols, width)
-      span = @span(start, start + out.size - max(row_size - lanes, 0), width)
-      for i in 0..span.count {
-        for half in 0..lanes.ceil_div(row_size) {
-          codes = unpacked_word(span.word(i) <<% (64 - lanes * width + half * row_size), width)
-          first = i * lanes + half * row_size
-          out[first..first + row_size].copy_from(symbols_of(codes, table, width))
-        }
-      }
-
-      at = span.count * lanes
+    while at < out.size {
+      end = min(at + lanes_in(width), out.size)
+      word = @word_at(start + at, width)
+      for lane, edit symbol in out[at..end] { symbol = symbols[code_in(word, lane, width)] }
+      at = end
     }
-
-    while at + lanes <= out.size {
-      decode_word(@word_at(start + at, width), symbols, width, edit out[at..at + lanes])
-      at += lanes
-    }
-
-    decode_word(@word_at(start + at, width), symbols, width, edit out[at..])
   })
+}
+
+// Decodes nearly all of `out` with vectors, and returns how much it did.
+simd fn Codes.decode_rows(self, start: Size, symbols: [u8], edit out: [u8]) -> Size {
+  var done: Size = 0
+  with_constant(@width, width => {
+    if width > max_row_width { return }
+
+    // A row may be longer than a word, and then the next word is written over its end.
+    lanes = lanes_in(width)
+    table = padded(symbols, width)
+    span = @span(start, start + out.size - max(row_size - lanes, 0), width)
+    for i in 0..span.count {
+      for half in 0..lanes.ceil_div(row_size) {
+        codes = unpacked_word(span.word(i) <<% (64 - lanes * width + half * row_size), width)
+        first = i * lanes + half * row_size
+        out[first..first + row_size].copy_from(symbols_of(codes, table, width))
+      }
+    }
+
+    done = span.count * lanes
+  })
+
+  done
+}
+
+// The same for a wide alphabet, a code at a time.
+fn Codes.decode_words(self, start: Size, symbols: [u8], edit out: [u8]) -> Size {
+  // Any code is an index of this table, so the loop needs no guard.
+  var table = [u8(0); 256]
+  table[..symbols.size].copy_from(symbols)
+  span = @span(start, start + out.size, @width)
+  with_constant(@width, width => {
+    if width <= max_row_width { return }
+    lanes = lanes_in(width)
+    for i in 0..span.count {
+      word = span.word(i)
+      edit part = out[i * lanes..(i + 1) * lanes]
+      for lane in 0..lanes { part[lane] = table[code_in(word, lane, width)] }
+    }
+  })
+
+  out.size - span.tail_lanes
 }
 
 // Has `fill` write the codes from `start` on, which are zeros so far, on all cores if there are
@@ -471,10 +506,6 @@ inline fn Span.word(self, index: Size) -> u64 {
   require index < @count
 
   @splicer.splice(@words[index], @words[index + 1])
-}
-
-inline fn decode_word(word: u64, symbols: [u8], width: Width, edit out: [u8]) {
-  for lane in 0..out.size { out[lane] = symbols[code_in(word, lane, width)] }
 }
 
 // Returns a word's worth of codes from any position, with zeros for those past the end. The width

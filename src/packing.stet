@@ -108,8 +108,8 @@ simd fn encode(
         changes &= changes - 1
       }
 
-      (codes, missing) = lookup.codes_in(capitals, width)
-      writer.put_row(edit words, codes, skipped, width)
+      (parts, missing) = lookup.pack(capitals, width)
+      writer.put_row(edit words, parts, skipped, width)
       if missing >> skipped != 0 {
         hint.cold_path()
         add_exceptions(

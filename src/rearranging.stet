@@ -101,9 +101,11 @@ inline fn flipped_bits(alphabet: Alphabet, opposites: Opposites) -> u8? {
 fn Sequence.translate(edit self, opposites: Opposites) {
   symbols = @alphabet.symbols.map(symbol => opposites.get(symbol))
   alphabet = Alphabet.of(symbols)
+  var code_of = [u8(0); 256]
+  for code, symbol in alphabet.symbols { code_of[symbol] = u8(code) }
 
   // allow(slow-guard): The check reads only the table, which is as long as the alphabet.
-  @codes.translate(symbols.map(symbol => alphabet.code(symbol) else panic("it has each opposite")))
+  @codes.translate(symbols.map(symbol => code_of[symbol]))
   @alphabet = alphabet
 }
 

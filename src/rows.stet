@@ -61,13 +61,32 @@ pub inline fn Lookup.of(symbols: [u8], width: Width) -> Lookup {
   Lookup { sorted, code_of, is_empty: width == 1 and symbols.is_empty() }
 }
 
-// Returns the code of each byte, or 0 if it has none, and a bit for each that has none.
-pub inline fn Lookup.codes_in(self, row: Row, width: Width) -> (Row, u32) {
-  if width <= max_row_width {
-    (codes, missing) = search(row, @sorted, width)
-    return (codes, if @is_empty { u32.max_value() } else { missing })
+// A row's codes are packed in parts, each of as many eights as fit in a word.
+inline fn part_size(width: Width) -> Lanes {
+  if width <= 2 { 32 } else if width <= 4 { 16 } else { 8 }
+}
+
+// Returns the codes of a row in parts, and a bit for each byte that has none. Those are packed
+// as 0.
+pub inline fn Lookup.pack(self, row: Row, width: Width) -> ([u64; 4], u32) {
+  var parts = [u64(0); 4]
+  (codes, missing) = if width <= max_row_width { @search(row, width) } else { @look_up(row) }
+  if width == 2 {
+    parts[0] = packed_word(codes)
+  } else if part_size(width) == 8 {
+    parts = packed_eights(codes, width)
+  } else {
+    for k, eight in packed_eights(codes, width) {
+      part = 8 * k / part_size(width)
+      parts[part] = (parts[part] <<% (8 * width)) | eight
+    }
   }
 
+  (parts, missing)
+}
+
+// The same as search, for a wide alphabet.
+inline fn Lookup.look_up(self, row: Row) -> (Row, u32) {
   code_of = @code_of[..256]
   var entries = [u16(0); row_size], codes = [u8(0); row_size]
   for k in 0..row_size { entries[k] = code_of[row[k]] }
@@ -90,25 +109,31 @@ pub inline fn padded(symbols: [u8], width: Width) -> Row {
   row
 }
 
-inline fn search(row: Row, sorted: Row, width: Width) -> (Row, u32) {
-  // This is a binary search in each lane.
-  var codes = [u8(0); row_size]
-  for bit in reverse 0..width {
+// Returns the code of each byte, or 0 if it has none, and a bit for each that has none. The
+// alphabet has to be narrow.
+pub inline fn Lookup.search(self, row: Row, width: Width) -> (Row, u32) {
+  // This is a binary search in each lane. A shuffle reads only 16 bytes, so it first finds a pair
+  // of symbols, and then tries both.
+  var firsts = [u8(0); 16], seconds = [u8(0); 16], pairs = [u8(0); row_size]
+  for k in 0..16 { firsts[k] = @sorted[2 * k] }
+  for k in 0..16 { seconds[k] = @sorted[2 * k + 1] }
+  for bit in reverse 0..width - 1 {
     step = u8(1) << bit
-    var probes = [u8(0); row_size]
-    for k in 0..row_size { probes[k] = codes[k] | (step - 1) }
-    probed = symbols_of(probes, sorted, width)
     for k in 0..row_size {
-      codes[k] |= if probed[k] < row[k] { step } else { 0 }
+      pairs[k] |= if seconds[(pairs[k] | (step - 1)) & 15] < row[k] { step } else { 0 }
     }
   }
 
-  found = symbols_of(codes, sorted, width)
+  var first = [u8(0); row_size], second = [u8(0); row_size], codes = [u8(0); row_size]
+  for k in 0..row_size { first[k] = firsts[pairs[k] & 15] }
+  for k in 0..row_size { second[k] = seconds[pairs[k] & 15] }
   for k in 0..row_size {
-    codes[k] = if found[k] == row[k] { codes[k] } else { 0 }
+    code = pairs[k] +% pairs[k]
+    codes[k] = if first[k] == row[k] { code } else if second[k] == row[k] { code | 1 } else { 0 }
   }
 
-  (codes, masks.bitmask_x32(k => found[k] != row[k]))
+  found = masks.bitmask_x32(k => (first[k] == row[k]) | (second[k] == row[k]))
+  (codes, if @is_empty { u32.max_value() } else { ~found })
 }
 
 // Looks up each code. A table of 16 takes one shuffle, and a whole row takes three steps.
@@ -136,25 +161,14 @@ pub inline fn Writer.new(words: [u64], start: Size, width: Width) -> Writer {
 pub inline fn Writer.put_row(
   edit self,
   edit words: [u64],
-  codes: Row,
+  parts: [u64; 4],
   skipped: Size,
   width: Width,
 ) {
-  require skipped < row_size
-
-  if width == 2 {
-    return @put(edit words, packed_word(codes), row_size - skipped, width)
-  }
-
-  eights = packed_eights(codes, width)
-
-  // As many eights are put at once as fit in a word.
-  step = if width == 1 { 4 } else if width <= 4 { 2 } else { 1 }
-  for part in 0..4 / step {
-    var joined = eights[part * step]
-    for k in 1..step { joined = (joined <<% (8 * width)) | eights[part * step + k] }
-    count = min(8 * step * (part + 1) - skipped, 8 * step)
-    if count > 0 { @put(edit words, joined, count, width) }
+  size = part_size(width)
+  for part in 0..row_size / size {
+    count = min(size * (part + 1) - skipped, size)
+    if count > 0 { @put(edit words, parts[part], count, width) }
   }
 }
 

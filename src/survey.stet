@@ -105,7 +105,7 @@ simd fn Survey.add_except(edit self, common: Alphabet, data: [u8]) {
     if width > max_row_width { return }
     lookup = Lookup.of(common.symbols, width)
     for start in 0..whole by row_size {
-      var rare = lookup.codes_in(row_at(data, start), width).1
+      var rare = lookup.search(row_at(data, start), width).1
       while rare != 0 {
         at = start + rare.trailing_zeros()
         @costs[data[at]] += cost_of((data.get(at - 1) else @last) != data[at])
