@@ -18,6 +18,11 @@ pub inline fn Directory.items_in(self, block: Size, count: Size) -> (Size, Size)
 
 // Records that the last item, which has this index, is now at this position.
 pub inline fn Directory.reach(edit self, at: Size, index: Size) {
+  claim @ends.size == max(old @ends.size, block_of(at))
+  claim every block, count in @ends {
+    count == if block < old @ends.size { (old @ends)[block] } else { index }
+  }
+
   while @ends.size < block_of(at) { @ends.push(index) }
 }
 

@@ -14,6 +14,12 @@ pub type Runs { pub readonly list: List<Run> = [], directory: Directory = Direct
   claim every i in 1..@list.size {
     @list[i - 1].end < @list[i].start or @list[i - 1].symbol != @list[i].symbol
   }
+  claim every block, count in @directory.ends {
+    count < @list.size
+      and block_of(@list[count].end - 1) > block
+      and (count == 0 or block_of(@list[count - 1].end - 1) <= block)
+  }
+  claim every run in @list { block_of(run.end - 1) <= @directory.ends.size }
 
 pub const bytes_per_run = 24
 
@@ -131,7 +137,16 @@ pub fn Runs.reversed(self, size: Size) -> Runs {
   var reversed = Runs.new()
   if @list.is_empty() { return reversed }
   reversed.list.reserve(@list.size)
-  for run in reverse @list {
+  for left, run in reverse @list {
+    invariant reversed.list.size == @list.size - left
+    invariant every i, added in reversed.list {
+      added == Run {
+        start: size - @list[@list.size - 1 - i].end,
+        end: size - @list[@list.size - 1 - i].start,
+        symbol: @list[@list.size - 1 - i].symbol,
+      }
+    }
+
     reversed.push(Run { start: size - run.end, end: size - run.start, symbol: run.symbol })
   }
 
@@ -165,6 +180,10 @@ pub inline fn Cursor.ahead(edit self, at: Size) -> (u8?, Size) {
 }
 
 inline fn Runs.first_ending_after(self, at: Size) -> Size {
+  claim never panics
+  claim result <= @list.size
+  claim every i, run in @list { (i < result) == (run.end <= at) }
+
   (low, high) = @directory.items_in(block_of(at), @list.size)
   low + @list[low..high].partition_point(run => run.end <= at)
 }

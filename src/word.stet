@@ -48,6 +48,8 @@ const reciprocals: [u64; 8] = [
 // Returns the word and the lane that hold a position. It multiplies, since dividing by a width
 // that isn't a constant would take longer than all the rest of a short comparison.
 pub inline fn locate(at: Size, width: Width) -> (Size, Lanes) {
+  claim result == (at / lanes_in(width), at % lanes_in(width)) by { cases width }
+
   index = Int(u64(at).mul_high(reciprocals[width - 1]))
   (index, at - index * lanes_in(width))
 }
@@ -109,9 +111,10 @@ pub inline fn Splicer.splice(self, first: u64, second: u64) -> u64 {
 
 // Returns a word with one bit set for each lane that isn't zero, which is that lane's top bit.
 inline fn nonzero_lanes(word: u64, width: Width) -> u64 {
-  claim every bit in 0..64 {
-    is_set(result, bit)
-      == (bit % width == width - 1 and lane_of(word, lanes_in(width) - 1 - bit / width, width) != 0)
+  claim result <= all_lanes(width)
+  claim every lane in 0..64 {
+    lane_of(result, lane, width)
+      == if lane_of(word, lane, width) == 0 { 0 } else { u64(1) << (width - 1) }
   }
 
   // Adding ones to a lane's lower bits carries into its top bit if any was set, and never further.
@@ -180,8 +183,6 @@ spec fn lane_of(word: u64, lane: Int, width: Width) -> u64 {
   (word >> ((lanes_in(width) - 1 - lane) * width)) & ((u64(1) << width) - 1)
 }
 
-spec fn is_set(word: u64, bit: Int) -> Bool { 0 <= bit < 64 and (word >> bit) & 1 == 1 }
-
 pub proof fn splicing_shifts_lanes(
   first: u64,
   second: u64,
@@ -193,9 +194,11 @@ pub proof fn splicing_shifts_lanes(
   require second <= all_lanes(width)
 
   claim lane_of(Splicer(skipped, width).splice(first, second), lane, width)
-    == if skipped + lane < lanes_in(width) {
-      lane_of(first, skipped + lane, width)
-    } else {
-      lane_of(second, skipped + lane - lanes_in(width), width)
-    }
+      == if skipped + lane < lanes_in(width) {
+        lane_of(first, skipped + lane, width)
+      } else {
+        lane_of(second, skipped + lane - lanes_in(width), width)
+      } by {
+    cases width
+  }
 }
