@@ -443,12 +443,11 @@ inline fn translate_groups(edit words: [u64], table: [u8], width: Width, group_l
   }
 }
 
-// About this many windows are worked out at a time. More would be wasted on a caller who stops
-// early.
-const window_batch = 512
+// Writes the numbers of the windows from `start` on, up to `limit` of them, and returns how many.
+// It works a word at a time, so `numbers` needs room for a word's worth.
+pub simd fn Codes.windows(self, start: Size, limit: Size, size: Size, edit numbers: [u64]) -> Size {
+  var count: Size = 0
 
-// Replaces `numbers` with those of the windows from `start` on: at least one, and up to `limit`.
-pub simd fn Codes.windows(self, start: Size, limit: Size, size: Size, edit numbers: List<u64>) {
   // These shifts are vectorized better if they aren't constants.
   var ups = [0; 8], downs = [0; 8]
   for k in 0..8 { ups[k] = k * @width }
@@ -462,8 +461,8 @@ pub simd fn Codes.windows(self, start: Size, limit: Size, size: Size, edit numbe
     var before = @word_at(start, width) >> ((lanes - size) * width)
     (first, skipped) = locate(start + size - 1, width)
     splicer = Splicer(skipped, width)
-    word_count = min(limit, window_batch).ceil_div(lanes)
-    numbers.grow_to(word_count * lanes, 0)
+    word_count = min(limit.ceil_div(lanes), numbers.size / lanes)
+    count = min(limit, word_count * lanes)
     for i, word in @words[first..first + word_count] {
       ends = splicer.splice(word, @words.get(first + i + 1) else 0)
       var highs = [u64(0); 8], lows = [u64(0); 8]
@@ -482,7 +481,7 @@ pub simd fn Codes.windows(self, start: Size, limit: Size, size: Size, edit numbe
     }
   })
 
-  numbers.truncate(limit)
+  count
 }
 
 // A range of codes as `count` full words, and then a tail of fewer lanes than a word has. Each full

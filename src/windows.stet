@@ -16,17 +16,21 @@ BadWindowSize is Shown {
   }
 }
 
-// An iterator that accounts for every window once, in order. Its `where` takes a guard out of the
-// caller's loop.
+// Up to this many numbers are worked out at a time.
+const batch_size = 256
+
+// An iterator that accounts for every window once, in order. It owns no memory, so that a caller
+// can loop over one twice. Its `where` takes the guards out of that loop.
 pub type Windows {
   codes: read Codes,
   size: Size,
-  stop: Size,          // No window starts here or later.
-  runs: [Run],         // The exceptions that haven't been passed.
-  numbers: List<u64>,  // The current batch.
-  first: Size,         // Where its first window starts.
-  given: Size,         // How many of it have been returned.
-} where first + numbers.size <= stop
+  stop: Size,   // No window starts here or later.
+  runs: [Run],  // The exceptions that haven't been passed.
+  first: Size,  // Where the batch's first window starts.
+  count: Size,  // How many numbers the batch has.
+  given: Size,  // How many of those have been returned.
+  numbers: [u64; batch_size],
+} where count <= batch_size and first + count <= stop
 
 // Returns every window of `size` symbols.
 pub fn Sequence.windows(self, size: Int) -> Windows fails BadWindowSize {
@@ -46,7 +50,7 @@ pub Windows is Iterator {
   inline fn next(edit self) -> Window? {
     // This is compiled into the caller's loop, so it only hands out a number that's ready.
     (first, given) = (@first, @given)
-    if given < @numbers.size {
+    if given < @count {
       @given = given + 1
       return :number(first + given, @numbers[given])
     }
@@ -56,15 +60,13 @@ pub Windows is Iterator {
     if start >= @stop { return none }
     clear_from = @pass_exceptions(start)
     if clear_from > start {
-      @numbers.clear()
-      (@first, @given) = (clear_from, 0)
+      (@first, @count, @given) = (clear_from, 0, 0)
       return :skipped(start, clear_from)
     }
 
     clear_until = if @runs.first() is some(run) { run.start - @size + 1 } else { @stop }
-    var numbers = @numbers.take()
-    @codes.windows(start, clear_until - start, @size, edit numbers)
-    (@first, @given, @numbers) = (start, 1, numbers)
+    count = @codes.windows(start, clear_until - start, @size, edit @numbers)
+    (@first, @count, @given) = (start, count, 1)
     :number(start, @numbers[0])
   }
 }
@@ -79,9 +81,10 @@ fn Sequence.windows_between(self, size: Int, start: Size, end: Size) -> Windows
     size,
     stop,
     runs: @exceptions.overlapping(start, end),
-    numbers: [],
     first: start,
+    count: 0,
     given: 0,
+    numbers: [0; batch_size],
   }
 }
 

@@ -58,6 +58,12 @@ test "windows carry on from one batch of numbers to the next" {
   }
 }
 
+test "one iterator can be gone through twice" {
+  sequence = pack_with("ACGTNACG", Alphabet.dna())
+  windows = sequence.windows(3)
+  expect windows.count() == 4 and windows.list() == plain_windows("ACGTNACG", "ACGT", 3, 0, 8)
+}
+
 test "a bad size or range is refused" {
   sequence = pack_with("ACGT", Alphabet.dna())
   size = each(-1, 0, 33, Int.max_value())
