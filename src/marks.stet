@@ -6,6 +6,7 @@ part of smallseq
 pub fn Sequence.mark(edit self, start: Int, end: Int) fails OutOfRange {
   claim succeeds == (0 <= start <= end <= @size())
   claim identical(self, Sequence { ..old self, marks: @marks })
+  claim if fails { identical(self, old self) }
 
   @check_range(start, end)
   @marks.overwrite(start, end, @size(), true)
@@ -14,6 +15,7 @@ pub fn Sequence.mark(edit self, start: Int, end: Int) fails OutOfRange {
 pub fn Sequence.unmark(edit self, start: Int, end: Int) fails OutOfRange {
   claim succeeds == (0 <= start <= end <= @size())
   claim identical(self, Sequence { ..old self, marks: @marks })
+  claim if fails { identical(self, old self) }
 
   @check_range(start, end)
   @marks.overwrite(start, end, @size(), false)

@@ -67,7 +67,7 @@ fn Sequence.store_in_parallel(edit self, start: Size, data: [u8], lowercase: Low
     )
   })
 
-  for job, findings in found {
+  for job, findings in take found {
     to = aligned + job * job_words * lanes
     @exceptions.append(findings.exceptions, 0, pieces[job].size, to)
     @marks.append(findings.marks, 0, pieces[job].size, to)

@@ -53,6 +53,8 @@ pub fn Runs.overlapping(self, start: Size, end: Size) -> [Run] {
 
 // Returns true if no run is in a range, or reaches across an empty one.
 pub inline fn Runs.is_clear(self, start: Size, end: Size) -> Bool {
+  claim result == every run in @list { run.end <= start or run.start >= end }
+
   if @list.is_empty() { return true }
 
   // Most ranges end before the first run that reaches their block, so there's nothing to search.

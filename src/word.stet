@@ -48,7 +48,7 @@ const reciprocals: [u64; 8] = [
 // Returns the word and the lane that hold a position. It multiplies, since dividing by a width
 // that isn't a constant would take longer than all the rest of a short comparison.
 pub inline fn locate(at: Size, width: Width) -> (Size, Lanes) {
-  claim result == (at / lanes_in(width), at % lanes_in(width)) by { cases width }
+  claim result == (at / lanes_in(width), at % lanes_in(width))
 
   index = Int(u64(at).mul_high(reciprocals[width - 1]))
   (index, at - index * lanes_in(width))
