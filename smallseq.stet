@@ -9,7 +9,6 @@ pub module
 
 part src/comparing, src/counting, src/marks, src/packing, src/rearranging, src/windows
 
-import hint
 import parallel
 import ./src/alphabet as alphabets { is_same }
 import ./src/codes { Codes, job_size, max_narrow_width, sum_of_jobs }

@@ -46,7 +46,6 @@ pub inline fn Sequence.mismatches(
     return @codes.mismatches(start, other.codes, other_start, size)
   }
 
-  hint.cold_path()
   @any_mismatches(start, other, other_start, size)
 }
 
@@ -57,8 +56,6 @@ fn Sequence.any_mismatches(
   other_start: Size,
   size: Size,
 ) -> Size {
-  hint.no_inline()
-
   is_packed = is_same(@alphabet, other.alphabet)
   sum_of_jobs(0, size, (first, last) => {
     if is_packed {

@@ -111,7 +111,6 @@ simd fn encode(
       (parts, missing) = lookup.pack(capitals, width)
       writer.put_row(edit words, parts, skipped, width)
       if missing >> skipped != 0 {
-        hint.cold_path()
         add_exceptions(
           edit exceptions,
           bytes[at + skipped..at + row_size],
@@ -134,8 +133,6 @@ fn add_exceptions(
   lowercase: Lowercase,
   start: Size,
 ) {
-  hint.no_inline()
-
   var left = u64(missing)
   while left != 0 {
     first = left.trailing_zeros()

@@ -55,7 +55,6 @@ pub Windows is Iterator {
       return :number(first + given, @numbers[given])
     }
 
-    hint.cold_path()
     start = first + given
     if start >= @stop { return none }
     clear_from = @pass_exceptions(start)
