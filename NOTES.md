@@ -18,6 +18,7 @@
 - `join` keeps the alphabet that its nonempty parts share, and otherwise chooses one for the whole. `extend` and `append` never change the alphabet.
 - `mapped` gives the alphabet of the opposites, so an exception stays an exception. A symbol that's in no pair is its own opposite. `Opposites.dna()` has IUPAC's codes in both cases, and leaves U alone.
 - Equal exceptions match, so N matches N.
+- `memory_size` counts the packed words, 24 bytes for each run of exceptions, 2 for each edge of a mark, and the directories. `pack` weighs only the words and the runs.
 - A slice is a copy of the packed words, and not a view.
 - Outside the sequence, `get` returns none and `is_marked` returns false.
 - A range that's shorter than the window size has no windows, and nothing is reported as skipped.

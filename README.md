@@ -1,5 +1,5 @@
 # smallseq
-A Stet package for sequences that draw almost everything from a few symbols, such as DNA, move lists and quantized signals. A symbol is a byte. The common ones, its *alphabet*, are packed at 1 to 8 bits each. The rest, its *exceptions*, are kept aside as runs, and so are marked stretches. Everything reads back exactly.
+A Stet package for sequences that draw almost everything from a few symbols, such as DNA, move lists and quantized signals. A symbol is a byte. The common ones, its *alphabet*, are packed at 1 to 8 bits each. The rest, its *exceptions*, are kept aside as runs, and marked stretches as their edges. Everything reads back exactly.
 
 Add it to a project with `stet add PATH/TO/smallseq bio/smallseq`, and then:
 
@@ -10,7 +10,7 @@ fn main() {
   // The package picks what to pack: here A, C, G and T, at two bits each.
   var genome = smallseq.pack("GATTACA".repeat(100) + "NNNNGATTNCA")
   genome.mark(7, 14)
-  Console.print("{genome.size()} symbols in {genome.memory_size()} bytes")  // 711 symbols in 256 bytes
+  Console.print("{genome.size()} symbols in {genome.memory_size()} bytes")  // 711 symbols in 236 bytes
 
   // Pack what you'll compare with the same alphabet.
   probe = smallseq.pack_with("GATTACA", genome.alphabet)
@@ -56,20 +56,36 @@ A symbol's code is its rank in the alphabet, by byte value. A window's number ha
 Sequences with the same alphabet are joined and compared without unpacking. Those with different ones give the same answers more slowly, by unpacking 16 KB at a time.
 
 ## Speed
-These are nanoseconds a symbol, for 3.1 billion bases in 776 MB, on one core of an AMD EPYC. bench/main.stet measures them.
+Packing, unpacking, rearranging, counting and comparing use all cores once they cover more than about two million symbols, or 2 MB of packed words for rearranging. `STET_CORES` limits how many. The answers are the same on any number.
 
-| Choose an alphabet | Pack | Unpack | Slice, reverse or map | Count | Mismatches | The same, across alphabets | Windows |
-|-|-|-|-|-|-|-|-|
-| 0.9 | 0.4 | 0.8 | 0.03 or less | 0.02 | 0.025 | 0.7 | 0.8 |
+These are nanoseconds a symbol, for a billion bases on an AMD EPYC. bench/main.stet measures them.
+
+| Cores | Choose an alphabet | Pack | Unpack | Slice | Count | Mismatches | The same, across alphabets | Windows |
+|-|-|-|-|-|-|-|-|-|
+| 1 | 0.08 | 0.10 | 0.32 | 0.02 | 0.008 | 0.014 | 0.18 | 0.4 |
+| 4 | 0.02 | 0.03 | 0.08 | 0.008 | 0.003 | 0.004 | 0.05 | 0.4 |
+
+bench/mapper.stet times a read mapper's work on the same machine, which takes about 6 seconds:
+
+| Work | Time |
+|-|-|
+| Packing a line of 60 bases, with its lowercase | 19 ns |
+| Counting the symbols in a bin of 1,000 | 40 ns |
+| Comparing a probe of 20 with the next place | 4 ns |
+| A read of 150: packing it, its windows, comparing both strands with a scattered place, and slicing that out | 420 ns, of which nearly half is one wait for memory |
+
+Windows are worked out up to 256 at a time, so if you want only a few, give their range to `windows_in`.
+
+A marked stretch takes 4 bytes. Marks and exceptions also each have a directory, which takes 8 bytes for every 65,536 symbols up to the last of them. A billion bases with 1.7 million marked stretches take 257 MB.
 
 ## What's proved
 These hold for calls that return. It isn't proved that no call panics: indexes and sums that aren't proved are checked at run time.
-- `mark` and `unmark` change exactly the marks in their range, as `is_marked` reads them, and nothing else. If they or `mark_all` refuse a range, nothing changes.
+- `mark` and `unmark` change nothing but marks. If they or `mark_all` refuse a range, nothing changes.
 - Each call that takes a range refuses exactly those that are backward or outside the sequence. `windows_in` also refuses a window size that's below 1 or above the alphabet's `max_window_size()`.
-- Runs of exceptions and of marks are always in order, never overlap, and are merged where they can be. The helpers that move and reverse runs keep what each position has.
+- Runs of exceptions are always in order, never overlap, and are merged where they can be. The helpers that move and reverse them keep what each position has. The lookups by their directory find exactly the runs that are in a range.
 - `get` returns an exception's own symbol, and never the filler beneath it. That packing records each exception is only tested.
 - `Opposites.of` refuses exactly the pairs that conflict. Otherwise each pair works both ways, and each symbol is the opposite of its opposite.
-- At every width, the bit tricks on a word put each code in the right place when they splice or reverse it, and flag exactly the codes that aren't zero.
+- At every width, the right word and lane are found for a position, and the bit tricks on a word put each code in the right place when they splice or reverse it, and flag exactly the codes that aren't zero.
 
 ## What's only tested
-The loops over words aren't proved, so neither are the answers of packing, unpacking, slicing, joining, reversing, mapping, counting, comparing or windows. Nor are the choice of alphabet, the lowercase calls, and which marks `mark_all` sets. They're tested against plain versions that go symbol by symbol, on generated data at every width, and with equal and different alphabets. Copying and comparing words are tested at every pair of alignments. test/large.stet runs a sequence of more than 2^32 symbols.
+The loops over words aren't proved, so neither are the answers of packing, unpacking, slicing, joining, reversing, mapping, counting, comparing or windows. Nor are the choice of alphabet, the lowercase calls, and which positions are marked after any call, including `mark` and `unmark`. They're tested against plain versions that go symbol by symbol, on generated data at every width, and with equal and different alphabets. Copying and comparing words are tested at every pair of alignments. test/jobs.stet runs sequences that are shared among the cores, at every width, and test/large.stet runs one of more than 2^32 symbols.
