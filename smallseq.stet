@@ -10,7 +10,7 @@ pub module
 part src/comparing, src/counting, src/marks, src/packing, src/rearranging, src/windows
 
 import parallel
-import ./src/alphabet as alphabets { is_same }
+import ./src/alphabet as alphabets { is_same, symbol_table }
 import ./src/codes { Codes, job_size, max_narrow_width, sum_of_jobs }
 import ./src/edges { Edges }
 import ./src/opposites as opposite_tables
@@ -160,7 +160,7 @@ fn Sequence.each_block(self, visit: fn([u8])) {
 
 fn Sequence.unpack_into(self, start: Size, edit out: [u8]) {
   end = start + out.size
-  @codes.decode(start, @alphabet.symbols, edit out)
+  @codes.decode(start, symbol_table(@alphabet), edit out)
   for whole in @exceptions.overlapping(start, end) {
     run = whole.within(start, end)
     out[run.start - start..run.end - start].fill(run.symbol)

@@ -54,3 +54,10 @@ pub fn Alphabet.window_symbols(self, number: u64, size: Int) -> List<u8>? {
 
   symbols
 }
+
+// Returns the symbols, padded so that any byte is an index.
+pub fn symbol_table(alphabet: Alphabet) -> [u8; 256] {
+  var symbol_of = [u8(0); 256]
+  symbol_of[..alphabet.symbols.size].copy_from(alphabet.symbols)
+  symbol_of
+}

@@ -1,6 +1,6 @@
 // A list of small numbers, packed into words. It knows nothing of symbols or exceptions.
 import parallel
-import ./rows { max_row_width, padded, row_size, symbols_of, unpacked_word }
+import ./rows { max_row_width, row_at, row_size, symbols_of, unpacked_word }
 import ./word {
   Lanes, Splicer, Width, all_lanes, code_in, count_equal, count_nonzero, first_lanes, lanes_in,
   last_lanes, locate, repeated, reverse_lanes, with_constant,
@@ -51,17 +51,15 @@ pub inline fn Codes.grow(edit self, count: Size) {
 pub inline fn Codes.words_from(self, index: Size) -> edit [u64] { @words[index..] }
 
 // Fills `out` with the symbols for the codes from `start` on.
-pub fn Codes.decode(self, start: Size, symbols: [u8], edit out: [u8]) {
+pub fn Codes.decode(self, start: Size, symbol_of: [u8; 256], edit out: [u8]) {
   require start + out.size <= @size
 
-  // Then every position is an exception.
-  if symbols.is_empty() { return }
   var at: Size = 0
   if out.size >= 2 * row_size {
     at = if @width <= max_row_width {
-      @decode_rows(start, symbols, edit out)
+      @decode_rows(start, symbol_of, edit out)
     } else {
-      @decode_words(start, symbols, edit out)
+      @decode_words(start, symbol_of, edit out)
     }
   }
 
@@ -69,21 +67,21 @@ pub fn Codes.decode(self, start: Size, symbols: [u8], edit out: [u8]) {
     while at < out.size {
       end = min(at + lanes_in(width), out.size)
       word = @word_at(start + at, width)
-      for lane, edit symbol in out[at..end] { symbol = symbols[code_in(word, lane, width)] }
+      for lane, edit symbol in out[at..end] { symbol = symbol_of[code_in(word, lane, width)] }
       at = end
     }
   })
 }
 
 // Decodes nearly all of `out` with vectors, and returns how much it did.
-simd fn Codes.decode_rows(self, start: Size, symbols: [u8], edit out: [u8]) -> Size {
+simd fn Codes.decode_rows(self, start: Size, symbol_of: [u8; 256], edit out: [u8]) -> Size {
   var done: Size = 0
   with_constant(@width, width => {
     if width > max_row_width { return }
 
     // A row may be longer than a word, and then the next word is written over its end.
     lanes = lanes_in(width)
-    table = padded(symbols, width)
+    table = row_at(symbol_of, 0)
     span = @span(start, start + out.size - max(row_size - lanes, 0), width)
     for i in 0..span.count {
       for half in 0..lanes.ceil_div(row_size) {
@@ -100,10 +98,7 @@ simd fn Codes.decode_rows(self, start: Size, symbols: [u8], edit out: [u8]) -> S
 }
 
 // The same for a wide alphabet, a code at a time.
-fn Codes.decode_words(self, start: Size, symbols: [u8], edit out: [u8]) -> Size {
-  // Any code is an index of this table, so the loop needs no guard.
-  var table = [u8(0); 256]
-  table[..symbols.size].copy_from(symbols)
+fn Codes.decode_words(self, start: Size, symbol_of: [u8; 256], edit out: [u8]) -> Size {
   span = @span(start, start + out.size, @width)
   with_constant(@width, width => {
     if width <= max_row_width { return }
@@ -111,7 +106,7 @@ fn Codes.decode_words(self, start: Size, symbols: [u8], edit out: [u8]) -> Size 
     for i in 0..span.count {
       word = span.word(i)
       edit part = out[i * lanes..(i + 1) * lanes]
-      for lane in 0..lanes { part[lane] = table[code_in(word, lane, width)] }
+      for lane in 0..lanes { part[lane] = symbol_of[code_in(word, lane, width)] }
     }
   })
 

@@ -10,8 +10,9 @@ fn codes_of(data: [u8], width: Width) -> Codes {
 }
 
 fn Codes.list(self, start: Size, end: Size) -> List<u8> {
-  var out = List.filled(end - start, u8(0))
-  @decode(start, List.filled_by(1 << @width, code => u8(code)), edit out)
+  var symbol_of = [u8(0); 256], out = List.filled(end - start, u8(0))
+  for code in 0..256 { symbol_of[code] = u8(code) }
+  @decode(start, symbol_of, edit out)
   out
 }
 

@@ -95,7 +95,7 @@ inline fn Lookup.look_up(self, row: Row) -> (Row, u32) {
 }
 
 // Returns a row that has a symbol for every code, by repeating the last.
-pub inline fn padded(symbols: [u8], width: Width) -> Row {
+inline fn padded(symbols: [u8], width: Width) -> Row {
   var row = [u8(0); row_size]
   if width > 3 {
     for k in 0..1 << width { row[k] = symbols[min(k, symbols.size - 1)] }
