@@ -83,6 +83,17 @@ fn check_width(width: Int) {
   var packed = Sequence.new(alphabet)
   packed.extend_marking_lowercase(moved)
   check(smallseq.join(parts) == packed, "slice and join", width)
+
+  // The long part lands at the start, inside the first word, on a word's edge, and far along.
+  for split in [0, 1, 64 / width, 1001, 3_000_001] {
+    var appended = whole.slice(0, split)
+    appended.append(whole.slice(split, size))
+    check(appended == whole and appended.unpack_lowercasing_marks() == text, "append", width)
+  }
+
+  var mixed = whole.slice(0, 1001)
+  mixed.append(other.slice(1001, size))
+  check(mixed == whole and other == whole, "append and == across alphabets", width)
 }
 
 fn main() {

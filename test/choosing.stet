@@ -1,0 +1,73 @@
+// Checks the alphabet of data that's long enough to be sampled, and shared among the cores. It's a
+// script because tests use one core and no vectors.
+import random
+import smallseq { Alphabet, choose_alphabet, join, pack, pack_with }
+
+// The package samples the start of each piece of this size.
+const job_size = 1 << 20
+
+const levels = "abcdefghijklmnopqrst"
+
+fn drawn(edit rng: random.Rng, size: Size, symbols: [u8]) -> List<u8> {
+  List.filled_by(size, _ => symbols[rng.below(symbols.size)])
+}
+
+// Tries every width on all of the data. A run costs 24 bytes, and an exception two bits.
+fn plain_alphabet(data: [u8]) -> Alphabet {
+  var costs = [0; 256]
+  for at, symbol in data {
+    costs[symbol] += if data.get(at - 1) == symbol { 2 } else { 194 }
+  }
+
+  ranked =
+    List.filled_by(256, i => u8(i)).filter(symbol => costs[symbol] > 0).sorted_by(s => -costs[s])
+  width = [1, 2, 3, 4, 5, 6, 7, 8].min_by(width => {
+    left_out = ranked[min(1 << width, ranked.size)..]
+    (data.size / (64 / width) + 1) * 64 + left_out.sum(symbol => costs[symbol])
+  })
+
+  Alphabet.of(ranked.first_items(1 << (width else panic("there are eight widths"))))
+}
+
+fn check(what: Str, data: [u8], symbols: [u8]) {
+  expected = Alphabet.of(symbols)
+  if plain_alphabet(data) != expected { panic("the case is wrong: {what}") }
+  if choose_alphabet(data) != expected or pack(data).alphabet != expected { panic("wrong: {what}") }
+
+  // Parts that differ in their alphabets get the one that suits the whole.
+  (head, rest) = (pack_with(data[..1], Alphabet.of("?")), pack(data[1..]))
+  if join([head, rest]).alphabet != expected { panic("wrong for a join: {what}") }
+}
+
+fn main() {
+  var rng = random.new(1)
+  (bases, signal) = (drawn(edit rng, 1_500_000, "ACGT"), drawn(edit rng, 1_500_000, levels))
+  check("bases, and then a signal", bases + signal, "ACGT" + levels)
+  check("a signal, and then bases", signal + bases, "ACGT" + levels)
+  check("bases with a long gap", concat([bases, "N".repeat(700_000), bases]), "ACGT")
+
+  long = drawn(edit rng, 3 * job_size, "ACGT")
+  check("a signal only in a last, short job", long + signal[..500_000], "ACGT" + levels)
+
+  var unsampled = copy long
+  unsampled[job_size + job_size / 2..][..400_000].copy_from(signal[..400_000])
+  check("a signal that no sample sees", unsampled, "ACGT" + levels)
+
+  var misleading = drawn(edit rng, 3 * job_size, "01")
+  for start in 0..misleading.size by job_size {
+    misleading[start..][..1000].copy_from(long[..1000])
+  }
+
+  check("bases that only the samples see", misleading, "01")
+
+  for size in [2 * job_size, 2 * job_size + 1] {
+    check(
+      "a lone symbol at the end of {size}",
+      concat([drawn(edit rng, size - 1, "ACG"), "N"]),
+      "ACGN",
+    )
+  }
+
+  all = List.filled_by(256, i => u8(i))
+  check("bases, and then every byte", bases + drawn(edit rng, 1_500_000, all), all)
+}
