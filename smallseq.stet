@@ -35,6 +35,10 @@ const block_size = 16_384
 // An exception's symbol is never in the alphabet, and the code beneath it is always the filler.
 // Counting and comparing rely on both.
 pub type Sequence { pub readonly alphabet: Alphabet, codes: Codes, exceptions: Runs, marks: Edges }
+  claim @marks.is_within(@codes.size)
+
+// Is this position marked? `is_marked` is proved to say the same.
+pub spec fn Sequence.has_mark(self, at: Int) -> Bool { 0 <= at < @codes.size and @marks.has(at) }
 
 // The positions from `start` up to but not including `end`.
 pub data Stretch { start: Int, end: Int }

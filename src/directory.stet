@@ -7,6 +7,43 @@ pub const block_bits = 16
 // it's empty for a sequence that fits in one block.
 pub type Directory { pub readonly ends: List<Size> = [] }
 
+// Is this the directory of items at these positions? A list of positions has only one.
+pub spec fn Directory.fits(self, positions: [Int]) -> Bool {
+  (every block, count in @ends {
+    count < positions.size and count == count_through(positions, last_in(block))
+  }) and every at in positions { at <= last_in(@ends.size) }
+}
+
+pub spec fn last_in(block: Int) -> Int { (block + 1) * 65_536 - 1 }
+
+pub spec fn is_rising(positions: [Int]) -> Bool {
+  every j in 0..positions.size {
+    every i in 0..j { positions[i] < positions[j] }
+  }
+}
+
+// How many of the positions are at or before `at`.
+pub spec fn count_through(positions: [Int], at: Int) -> Int {
+  opaque
+
+  claim 0 <= result <= positions.size
+  claim if is_rising(positions) {
+    every i, position in positions { (i < result) == (position <= at) }
+  }
+
+  if positions.size == 0 { return 0 }
+  count_through(positions[..positions.size - 1], at) + Int(positions[positions.size - 1] <= at)
+}
+
+pub proof fn Directory.block_is_found(self, positions: [Int], index: Int) {
+  spec block = positions[index] / 65_536
+
+  require is_rising(positions), @fits(positions), 0 <= index < positions.size, positions[index] >= 0
+
+  claim block <= @ends.size
+  claim every b, count in @ends { (count <= index) == (b < block) }
+}
+
 pub fn Directory.new() -> Directory { Directory {} }
 
 pub inline fn block_of(at: Size) -> Size { at >> block_bits }
@@ -36,6 +73,23 @@ pub fn Directory.replace(
   old_count: Size,
   count: Size,
 ) {
+  spec before = old @ends
+  spec new_size = max(before.size, block_of(end))
+
+  proved require start <= end
+  claim @ends.size <= new_size and (@ends.size == 0 or @ends[@ends.size - 1] != count)
+  claim every block in 0..new_size {
+    earlier = before.get(block) else old_count
+    (@ends.get(block) else count)
+      == if block < block_of(start) {
+        earlier
+      } else if block < block_of(end) {
+        before_end
+      } else {
+        earlier + count - old_count
+      }
+  }
+
   @ends.grow_to(block_of(end), old_count)
   @ends[block_of(start)..block_of(end)].fill(before_end)
   for edit entry in @ends[block_of(end)..] { entry += count - old_count }

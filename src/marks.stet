@@ -7,6 +7,11 @@ pub fn Sequence.mark(edit self, start: Int, end: Int) fails OutOfRange {
   claim succeeds == (0 <= start <= end <= @size())
   claim identical(self, Sequence { ..old self, marks: @marks })
   claim if fails { identical(self, old self) }
+  claim if succeeds {
+    every at: Int {
+      @has_mark(at) == (start <= at < end or (old self).has_mark(at))
+    }
+  }
 
   @check_range(start, end)
   @marks.overwrite(start, end, @size(), true)
@@ -16,6 +21,11 @@ pub fn Sequence.unmark(edit self, start: Int, end: Int) fails OutOfRange {
   claim succeeds == (0 <= start <= end <= @size())
   claim identical(self, Sequence { ..old self, marks: @marks })
   claim if fails { identical(self, old self) }
+  claim if succeeds {
+    every at: Int {
+      @has_mark(at) == (not (start <= at < end) and (old self).has_mark(at))
+    }
+  }
 
   @check_range(start, end)
   @marks.overwrite(start, end, @size(), false)
@@ -24,23 +34,56 @@ pub fn Sequence.unmark(edit self, start: Int, end: Int) fails OutOfRange {
 // Marks stretches that may overlap and be in any order. If one is out of range, none is marked.
 pub fn Sequence.mark_all(edit self, stretches: [Stretch]) fails OutOfRange {
   claim succeeds == stretches.all(stretch => 0 <= stretch.start <= stretch.end <= @size())
+  claim identical(self, Sequence { ..old self, marks: @marks })
   claim if fails { identical(self, old self) }
+  claim if succeeds {
+    every at: Int {
+      @has_mark(at) == (covers(stretches, at) or (old self).has_mark(at))
+    }
+  }
 
   for stretch in stretches { @check_range(stretch.start, stretch.end) }
   var all = @marked_stretches()
   all.extend(stretches)
   all.sort_by_int(stretch => stretch.start)
   @marks = Edges.new()
-  for stretch in all { @marks.overwrite(stretch.start, stretch.end, @size(), true) }
+  for done, stretch in all {
+    invariant @marks.is_within(@size())
+    invariant every at in 0..@size() { @marks.has(at) == covers(all[..done], at) }
+
+    @marks.overwrite(stretch.start, stretch.end, @size(), true)
+  }
+}
+
+// Is this position in one of the stretches?
+pub spec fn covers(stretches: [Stretch], at: Int) -> Bool {
+  any stretch in stretches { stretch.start <= at < stretch.end }
 }
 
 // Returns false for a position outside the sequence.
-pub fn Sequence.is_marked(self, at: Int) -> Bool { 0 <= at < @size() and @marks.is_marked(at) }
+pub fn Sequence.is_marked(self, at: Int) -> Bool {
+  claim result == @has_mark(at)
+
+  0 <= at < @size() and @marks.is_marked(at)
+}
 
 // Returns the marked stretches in order. Each is as long as it can be.
 pub fn Sequence.marked_stretches(self) -> List<Stretch> {
-  var stretches = List<Stretch>()
-  @marks.each_stretch(0, @size(), (start, end) => stretches.push(Stretch { start, end }))
+  claim every at: Int { covers(result, at) == @has_mark(at) }
+  claim every stretch in result { 0 <= stretch.start < stretch.end <= @size() }
+  claim every i in 1..result.size { result[i - 1].end < result[i].start }
+
+  var stretches = List<Stretch>(), walk = @marks.walk(0, @size())
+  while walk.next_stretch() is some((start, end)) {
+    invariant identical(walk.edges, @marks) and walk.end == @size() and walk.at <= @size()
+    invariant every at: Int { covers(stretches, at) == (at < walk.at and @has_mark(at)) }
+    invariant every stretch in stretches { 0 <= stretch.start < stretch.end <= walk.at }
+    invariant every i in 1..stretches.size { stretches[i - 1].end < stretches[i].start }
+    invariant stretches.is_empty() or not @has_mark(walk.at)
+
+    stretches.push(Stretch { start, end })
+  }
+
   stretches
 }
 
@@ -53,22 +96,46 @@ pub fn Sequence.unpack_lowercasing_marks(self) -> List<u8> { @symbols_in(0, @siz
 
 // Lowercases the marked symbols of some text that's at `start` in its sequence.
 simd fn lower_marked(marks: Edges, start: Size, edit text: [u8]) {
-  marks.each_stretch(start, start + text.size, (first, last) => {
-    edit stretch = text[first - start..last - start]
-    if stretch.size < row_size {
-      for edit symbol in stretch { symbol = symbol.lower_ascii() }
-      return
+  claim every i, symbol in old text {
+    text[i] == if marks.has(start + i) { symbol.lower_ascii() } else { symbol }
+  }
+
+  var walk = marks.walk(start, start + text.size)
+  while walk.next_stretch() is some((first, last)) {
+    invariant identical(walk.edges, marks) and walk.end == start + text.size and walk.at >= start
+    invariant every i, symbol in old text {
+      text[i]
+        == if start + i < walk.at and marks.has(start + i) { symbol.lower_ascii() } else { symbol }
     }
 
-    // The last row overlaps the one before, so it's read before that's written.
-    var last_row = row_at(stretch, stretch.size - row_size)
-    for at in 0..stretch.size / row_size {
-      for k in 0..row_size {
-        stretch[at * row_size + k] = stretch[at * row_size + k].lower_ascii()
+    lower_all(edit text[first - start..last - start])
+  }
+}
+
+inline fn lower_all(edit stretch: [u8]) {
+  claim every i, symbol in old stretch { stretch[i] == symbol.lower_ascii() }
+
+  if stretch.size < row_size {
+    for edit symbol in stretch { symbol = symbol.lower_ascii() }
+    return
+  }
+
+  // The last row overlaps the one before, so it's read before that's written.
+  var last_row = row_at(stretch, stretch.size - row_size)
+  for at in 0..stretch.size / row_size {
+    invariant every i, symbol in old stretch {
+      stretch[i] == if i < at * row_size { symbol.lower_ascii() } else { symbol }
+    }
+
+    for k in 0..row_size {
+      invariant every i, symbol in old stretch {
+        stretch[i] == if i < at * row_size + k { symbol.lower_ascii() } else { symbol }
       }
-    }
 
-    for k in 0..row_size { last_row[k] = last_row[k].lower_ascii() }
-    stretch[stretch.size - row_size..].copy_from(last_row)
-  })
+      stretch[at * row_size + k] = stretch[at * row_size + k].lower_ascii()
+    }
+  }
+
+  for k in 0..row_size { last_row[k] = last_row[k].lower_ascii() }
+  stretch[stretch.size - row_size..].copy_from(last_row)
 }
