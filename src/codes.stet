@@ -1,5 +1,6 @@
 // A list of small numbers, packed into words. It knows nothing of symbols or exceptions.
 import parallel
+import ./layout
 import ./rows { max_row_width, row_at, row_size, symbols_of, unpacked_word }
 import ./word {
   Lanes, Splicer, Width, all_lanes, code_in, count_equal, count_nonzero, first_lanes, lanes_in,

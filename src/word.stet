@@ -74,6 +74,7 @@ pub inline fn first_lanes(count: Lanes, width: Width) -> u64 {
 pub inline fn repeated(code: u8, width: Width) -> u64 {
   require Int(code) < 1 << width
 
+  claim is_tidy(result, width)
   claim every lane in 0..64 {
     if lane < lanes_in(width) { lane_of(result, lane, width) == u64(code) }
   }
@@ -83,6 +84,8 @@ pub inline fn repeated(code: u8, width: Width) -> u64 {
 
 pub inline fn code_in(word: u64, lane: Lanes, width: Width) -> u8 {
   require lane < lanes_in(width)
+
+  claim result == lane_of(word, lane, width)
 
   u8((word >> ((lanes_in(width) - 1 - lane) * width)) & last_lanes(1, width))
 }
@@ -124,21 +127,54 @@ inline fn nonzero_lanes(word: u64, width: Width) -> u64 {
 }
 
 pub inline fn count_nonzero(word: u64, width: Width) -> Lanes {
-  nonzero_lanes(word, width).count_ones()
+  claim result == lanes_in(width) - lanes_with(word, 0, lanes_in(width), width)
+
+  flags = nonzero_lanes(word, width)
+  proof flags_are_counted(flags, width - 1, lanes_in(width), width)
+  prove flags & first_lanes(lanes_in(width), width) == flags
+  prove every n in 0..=lanes_in(width) {
+    lanes_with(flags, 0, n, width) == lanes_with(word, 0, n, width)
+  }
+
+  flags.count_ones()
 }
 
 // Counts the lanes that hold a code. It suits a constant code and a narrow width.
 pub inline fn count_equal(word: u64, code: Int, width: Width) -> Lanes {
+  proved require 0 <= code < 1 << width
+  claim result == lanes_with(word, code, lanes_in(width), width)
+
+  flags = equal_lanes(word, code, width)
+  proof flags_are_counted(flags, 0, lanes_in(width), width)
+  prove flags & first_lanes(lanes_in(width), width) == flags
+  prove every n in 0..=lanes_in(width) {
+    lanes_with(flags, 0, n, width) == n - lanes_with(word, code, n, width)
+  }
+
+  flags.count_ones()
+}
+
+// Returns a word with a 1 in each lane that holds a code.
+inline fn equal_lanes(word: u64, code: Int, width: Width) -> u64 {
+  proved require 0 <= code < 1 << width
+  claim result <= all_lanes(width)
+  claim every lane in 0..64 {
+    if lane < lanes_in(width) {
+      lane_of(result, lane, width) == u64(lane_of(word, lane, width) == code)
+    }
+  }
+
   var equal = ones(width)
   for bit in 0..width {
     equal &= if (code >> bit) & 1 == 1 { word >> bit } else { ~word >> bit }
   }
 
-  equal.count_ones()
+  equal
 }
 
 // Returns the word with its lanes in the opposite order.
 pub inline fn reverse_lanes(word: u64, width: Width) -> u64 {
+  claim if is_tidy(word, width) { is_tidy(result, width) }
   claim every lane in 0..64 {
     if lane < lanes_in(width) {
       lane_of(result, lane, width) == lane_of(word, lanes_in(width) - 1 - lane, width)
@@ -178,9 +214,30 @@ pub inline fn with_constant(width: Width, work: fn(Width)) {
 
 // The claims above are written in these terms.
 
-spec fn lane_of(word: u64, lane: Int, width: Width) -> u64 {
+// The code in a lane, or 0 if a word has no such lane.
+pub spec fn lane_of(word: u64, lane: Int, width: Width) -> u64 {
+  opaque
+
+  claim result < 1 << width
+  claim if word == 0 or not (0 <= lane < lanes_in(width)) { result == 0 }
+
   if not (0 <= lane < lanes_in(width)) { return 0 }
   (word >> ((lanes_in(width) - 1 - lane) * width)) & ((u64(1) << width) - 1)
+}
+
+// Are the spare bits at the top of a word zero?
+pub spec fn is_tidy(word: u64, width: Width) -> Bool {
+  opaque
+
+  claim if word == 0 { result }
+
+  word <= all_lanes(width)
+}
+
+// How many of the first `count` lanes hold a code.
+pub spec fn lanes_with(word: u64, code: Int, count: Int, width: Width) -> Int {
+  if count <= 0 { return 0 }
+  lanes_with(word, code, count - 1, width) + Int(lane_of(word, count - 1, width) == code)
 }
 
 pub proof fn splicing_shifts_lanes(
@@ -191,7 +248,7 @@ pub proof fn splicing_shifts_lanes(
   width: Width,
 ) {
   require skipped < lanes_in(width), lane < lanes_in(width)
-  require second <= all_lanes(width)
+  require is_tidy(second, width)
 
   claim lane_of(Splicer(skipped, width).splice(first, second), lane, width)
       == if skipped + lane < lanes_in(width) {
@@ -201,4 +258,124 @@ pub proof fn splicing_shifts_lanes(
       } by {
     cases width
   }
+}
+
+pub proof fn splicing_is_tidy(first: u64, second: u64, skipped: Lanes, width: Width) {
+  require skipped < lanes_in(width)
+  claim is_tidy(Splicer(skipped, width).splice(first, second), width)
+}
+
+pub proof fn same_lanes_are_equal(a: u64, b: u64, width: Width) {
+  require is_tidy(a, width), is_tidy(b, width)
+  require every lane in 0..64 { lane_of(a, lane, width) == lane_of(b, lane, width) }
+  claim a == b by { cases width }
+
+  if width == 1 {
+    prove every k in 0..64 { has_bit(a, k) == has_bit(b, k) } by {
+      prove lane_of(a, 63 - k, 1) == (a >> k) & 1 and lane_of(b, 63 - k, 1) == (b >> k) & 1
+    }
+
+    prove a == b
+  }
+}
+
+pub proof fn bitwise_goes_by_lanes(a: u64, b: u64, width: Width) {
+  claim every lane in 0..64 {
+    lane_of(a | b, lane, width) == lane_of(a, lane, width) | lane_of(b, lane, width)
+      and lane_of(a ^ b, lane, width) == lane_of(a, lane, width) ^ lane_of(b, lane, width)
+  } by {
+    cases width
+  }
+
+  claim if is_tidy(a, width) and is_tidy(b, width) {
+    is_tidy(a | b, width) and is_tidy(a ^ b, width)
+  }
+}
+
+pub proof fn masking_keeps_first(word: u64, count: Lanes, width: Width) {
+  spec kept = word & first_lanes(count, width)
+
+  require count <= lanes_in(width)
+
+  claim is_tidy(kept, width)
+  claim every lane in 0..64 {
+    lane_of(kept, lane, width) == if lane < count { lane_of(word, lane, width) } else { 0 }
+  } by {
+    cases width
+  }
+}
+
+pub proof fn masking_keeps_last(word: u64, count: Lanes, width: Width) {
+  spec kept = word & last_lanes(count, width)
+
+  require count <= lanes_in(width)
+
+  claim is_tidy(kept, width)
+  claim every lane in 0..64 {
+    lane_of(kept, lane, width)
+      == if lane >= lanes_in(width) - count { lane_of(word, lane, width) } else { 0 }
+  } by {
+    cases width
+  }
+}
+
+pub proof fn shifting_right(word: u64, count: Lanes, width: Width) {
+  require count < lanes_in(width), is_tidy(word, width)
+  claim is_tidy(word >> (count * width), width)
+  claim every lane in 0..64 {
+    if lane < lanes_in(width) {
+      lane_of(word >> (count * width), lane, width) == lane_of(word, lane - count, width)
+    }
+  } by {
+    cases width
+  }
+}
+
+pub proof fn shifting_left(word: u64, count: Lanes, width: Width) {
+  require count < lanes_in(width)
+  claim every lane in 0..64 {
+    lane_of(word <<% (count * width), lane, width) == lane_of(word, lane + count, width)
+  } by {
+    cases width
+  }
+}
+
+// If each lane has just one bit that may be set, counting bits counts the lanes that aren't zero.
+proof fn flags_are_counted(flags: u64, bit: Shift, count: Lanes, width: Width) {
+  require bit < width, count <= lanes_in(width)
+  require every lane in 0..64 {
+    lane_of(flags, lane, width) == 0 or lane_of(flags, lane, width) == u64(1) << bit
+  }
+
+  claim (flags & first_lanes(count, width)).count_ones()
+    == count - lanes_with(flags, 0, count, width)
+
+  if count == 0 {
+    prove flags & first_lanes(0, width) == 0
+    return
+  }
+
+  flags_are_counted(flags, bit, count - 1, width)
+  one_more_flag(flags, bit, count - 1, width)
+  one_more_bit(flags & first_lanes(count - 1, width), (lanes_in(width) - count) * width + bit)
+}
+
+proof fn one_more_flag(flags: u64, bit: Shift, lane: Lanes, width: Width) {
+  spec place = (lanes_in(width) - 1 - lane) * width + bit
+  spec earlier = flags & first_lanes(lane, width)
+
+  require bit < width, lane < lanes_in(width)
+  require lane_of(flags, lane, width) == 0 or lane_of(flags, lane, width) == u64(1) << bit
+
+  claim 0 <= place < 64 by { cases width }
+  claim (earlier >> place) & 1 == 0 by { cases width }
+  claim flags & first_lanes(lane + 1, width)
+      == if lane_of(flags, lane, width) == 0 { earlier } else { earlier | (u64(1) << place) } by {
+    cases width
+  }
+}
+
+proof fn one_more_bit(word: u64, place: Shift) {
+  require (word >> place) & 1 == 0
+  claim (word | (u64(1) << place)).count_ones() == word.count_ones() + 1
 }

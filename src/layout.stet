@@ -1,0 +1,208 @@
+// What packed words mean, for the proofs. Nothing here is compiled.
+//
+// Each claim about words says that they're `word_from` some plain list of codes, and each lemma
+// here says what one bit trick does to that list.
+import ./word {
+  Lanes, Splicer, Width, bitwise_goes_by_lanes, first_lanes, is_tidy, lane_of, lanes_in, last_lanes,
+  masking_keeps_first, masking_keeps_last, same_lanes_are_equal, shifting_left, shifting_right,
+  splicing_is_tidy, splicing_shifts_lanes,
+}
+
+// The code at a position, or 0 if there's none that fits in a lane.
+pub spec fn digit(codes: [u8], at: Int, width: Width) -> u64 {
+  if 0 <= at < codes.size and codes[at] < 1 << width { u64(codes[at]) } else { 0 }
+}
+
+// The number that has `count` codes as its digits, with the one at `start` as the highest.
+pub spec fn number_of(codes: [u8], start: Int, count: Int, width: Width) -> u64 {
+  opaque
+
+  if count <= 0 { return 0 }
+  (number_of(codes, start, count - 1, width) <<% width) | digit(codes, start + count - 1, width)
+}
+
+// A word's worth of codes from `start` on, with zeros for those outside the list.
+pub spec fn word_from(codes: [u8], start: Int, width: Width) -> u64 {
+  opaque
+
+  number_of(codes, start, lanes_in(width), width)
+}
+
+// Are these the words that have the codes from `start` on?
+pub spec fn are_words_from(words: [u64], codes: [u8], start: Int, width: Width) -> Bool {
+  every i, word in words { word == word_from(codes, start + i * lanes_in(width), width) }
+}
+
+pub spec fn all_fit(codes: [u8], width: Width) -> Bool {
+  every code in codes { code < 1 << width }
+}
+
+// Are these words the codes and nothing else? Their unused lanes and spare bits are then zero.
+pub spec fn is_packing(words: [u64], codes: [u8], width: Width) -> Bool {
+  words.size == codes.size / lanes_in(width) + 1
+    and all_fit(codes, width)
+    and are_words_from(words, codes, 0, width)
+}
+
+// The first `size` codes that some words hold.
+pub spec fn codes_in(words: [u64], size: Size, width: Width) -> [u8] {
+  opaque
+
+  claim result.size == size and all_fit(result, width)
+
+  range_list(0, size)
+    .map(at => u8(lane_of(words.get(at / lanes_in(width)) else 0, at % lanes_in(width), width)))
+}
+
+pub proof fn lanes_of_number(codes: [u8], start: Int, count: Lanes, width: Width) {
+  spec unused = lanes_in(width) - count
+
+  require count <= lanes_in(width)
+
+  claim is_tidy(number_of(codes, start, count, width), width)
+  claim every lane in 0..lanes_in(width) {
+    lane_of(number_of(codes, start, count, width), lane, width)
+      == if lane < unused { 0 } else { digit(codes, start + lane - unused, width) }
+  }
+
+  unfold number_of(codes, start, count, width)
+  if count == 0 { return }
+  lanes_of_number(codes, start, count - 1, width)
+  adding_a_digit(
+    number_of(codes, start, count - 1, width),
+    digit(codes, start + count - 1, width),
+    width,
+  )
+}
+
+pub proof fn adding_a_digit(word: u64, code: u64, width: Width) {
+  require is_tidy(word, width), lane_of(word, 0, width) == 0, code < 1 << width
+  claim is_tidy((word <<% width) | code, width) by { cases width }
+  claim every lane in 0..64 {
+    lane_of((word <<% width) | code, lane, width)
+      == if lane == lanes_in(width) - 1 { code } else { lane_of(word, lane + 1, width) }
+  } by {
+    cases width
+  }
+}
+
+pub proof fn lanes_of_word(codes: [u8], start: Int, width: Width) {
+  claim is_tidy(word_from(codes, start, width), width)
+  claim every lane in 0..lanes_in(width) {
+    lane_of(word_from(codes, start, width), lane, width) == digit(codes, start + lane, width)
+  }
+
+  unfold word_from(codes, start, width)
+  lanes_of_number(codes, start, lanes_in(width), width)
+}
+
+// A word is known by its lanes.
+pub proof fn is_word_from(word: u64, codes: [u8], start: Int, width: Width) {
+  require is_tidy(word, width)
+  require every lane in 0..lanes_in(width) {
+    lane_of(word, lane, width) == digit(codes, start + lane, width)
+  }
+
+  claim word == word_from(codes, start, width)
+
+  lanes_of_word(codes, start, width)
+  same_lanes_are_equal(word, word_from(codes, start, width), width)
+}
+
+pub proof fn same_digits(a: [u8], a_start: Int, b: [u8], b_start: Int, width: Width) {
+  require every lane in 0..lanes_in(width) {
+    digit(a, a_start + lane, width) == digit(b, b_start + lane, width)
+  }
+
+  claim word_from(a, a_start, width) == word_from(b, b_start, width)
+
+  lanes_of_word(a, a_start, width)
+  is_word_from(word_from(a, a_start, width), b, b_start, width)
+}
+
+pub proof fn outside_is_zero(codes: [u8], width: Width) {
+  claim every start: Int {
+    if start >= codes.size or start <= -lanes_in(width) { word_from(codes, start, width) == 0 }
+  } by {
+    is_word_from(0, codes, start, width)
+  }
+}
+
+pub proof fn zeros_add_nothing(codes: [u8], count: Size, width: Width) {
+  claim every start: Int {
+    word_from(codes + repeated_byte(0, count), start, width) == word_from(codes, start, width)
+  } by {
+    same_digits(codes + repeated_byte(0, count), start, codes, start, width)
+  }
+}
+
+pub proof fn splicing(codes: [u8], start: Int, skipped: Lanes, width: Width) {
+  spec first = word_from(codes, start, width)
+  spec second = word_from(codes, start + lanes_in(width), width)
+  spec spliced = Splicer(skipped, width).splice(first, second)
+
+  require skipped < lanes_in(width)
+
+  claim spliced == word_from(codes, start + skipped, width)
+
+  lanes_of_word(codes, start, width)
+  lanes_of_word(codes, start + lanes_in(width), width)
+  splicing_is_tidy(first, second, skipped, width)
+  prove every lane in 0..lanes_in(width) {
+    lane_of(spliced, lane, width) == digit(codes, start + skipped + lane, width)
+  } by {
+    splicing_shifts_lanes(first, second, skipped, lane, width)
+  }
+
+  is_word_from(spliced, codes, start + skipped, width)
+}
+
+// Masking a word cuts the list short.
+pub proof fn masking(codes: [u8], start: Int, count: Lanes, width: Width) {
+  spec kept = word_from(codes, start, width) & first_lanes(count, width)
+
+  require count <= lanes_in(width), 0 <= start + count <= codes.size
+
+  claim kept == word_from(codes[..start + count], start, width)
+
+  lanes_of_word(codes, start, width)
+  masking_keeps_first(word_from(codes, start, width), count, width)
+  is_word_from(kept, codes[..start + count], start, width)
+}
+
+// Shifting a word right leaves its first codes as a number.
+pub proof fn shifting(codes: [u8], start: Int, count: Lanes, width: Width) {
+  spec shifted = word_from(codes, start, width) >> ((lanes_in(width) - count) * width)
+
+  require 1 <= count <= lanes_in(width)
+
+  claim shifted == number_of(codes, start, count, width)
+
+  lanes_of_word(codes, start, width)
+  lanes_of_number(codes, start, count, width)
+  shifting_right(word_from(codes, start, width), lanes_in(width) - count, width)
+  same_lanes_are_equal(shifted, number_of(codes, start, count, width), width)
+}
+
+pub proof fn joining(a: [u8], b: [u8], start: Int, width: Width) {
+  spec ours = word_from(a, start, width)
+  spec theirs = word_from(b, start - a.size, width)
+
+  claim ours | theirs == word_from(a + b, start, width)
+
+  lanes_of_word(a, start, width)
+  lanes_of_word(b, start - a.size, width)
+  bitwise_goes_by_lanes(ours, theirs, width)
+  is_word_from(ours | theirs, a + b, start, width)
+}
+
+pub proof fn reads_back(words: [u64], codes: [u8], width: Width) {
+  require is_packing(words, codes, width), codes.size <= 1 << 56
+  claim codes_in(words, codes.size, width) == codes
+
+  unfold codes_in(words, codes.size, width)
+  prove every at in 0..codes.size { codes_in(words, codes.size, width)[at] == codes[at] } by {
+    lanes_of_word(codes, at / lanes_in(width) * lanes_in(width), width)
+    cases width
+  }
+}
