@@ -1,15 +1,21 @@
 // A list of small numbers, packed into words. It knows nothing of symbols or exceptions.
 import parallel
-import ./layout
+import ./layout {
+  all_fit, are_words_from, are_zeros, codes_in, digit, is_packing, number_of, word_from,
+}
 import ./rows { max_row_width, row_at, row_size, symbols_of, unpacked_word }
 import ./word {
-  Lanes, Splicer, Width, all_lanes, code_in, count_equal, count_nonzero, first_lanes, lanes_in,
-  last_lanes, locate, repeated, reverse_lanes, with_constant,
+  Lanes, Splicer, Width, all_lanes, code_in, count_equal, count_nonzero, first_lanes, is_tidy,
+  lane_of, lanes_with, lanes_in, last_lanes, locate, repeated, reverse_lanes, with_constant,
 }
 
 // The last word is never full, so it may be empty, and its unused lanes are zero. A full word can
 // therefore always be read together with the one after it.
-pub type Codes { pub readonly width: Width, pub readonly size: Size, words: List<u64> }
+pub type Codes { pub readonly width: Width, pub readonly size: Size, pub readonly words: List<u64> }
+  claim is_packing(@words, codes_in(@words, @size, @width), @width)
+
+// The codes as a plain list.
+pub spec fn Codes.list(self) -> [u8] { codes_in(@words, @size, @width) }
 
 // Work on many codes is shared among the cores, in jobs of about this many.
 pub const job_size = 1 << 20
@@ -20,13 +26,42 @@ const job_words = 1 << 18
 
 // Returns `size` codes that are all 0.
 pub inline fn Codes.zeros(width: Width, size: Size) -> Codes {
-  Codes { width, size, words: List.filled(locate(size, width).0 + 1, 0) }
+  claim result.width == width and result.list() == repeated_byte(0, size)
+
+  Codes.of_words(width, size, zero_words(size, width), proof_only(repeated_byte(0, size)))
+}
+
+inline fn zero_words(size: Size, width: Width) -> List<u64> {
+  claim is_packing(result, repeated_byte(0, size), width)
+  claim are_zeros(result)
+
+  prove every start: Int { word_from(repeated_byte(0, size), start, width) == 0 } by {
+    layout.is_word_from(0, repeated_byte(0, size), start, width)
+  }
+
+  List.filled(locate(size, width).0 + 1, 0)
+}
+
+inline fn Codes.of_words(
+  width: Width,
+  size: Size,
+  take words: List<u64>,
+  list: ProofOnly<List<u8>>,
+) -> Codes {
+  proved require is_packing(words, list, width) and list.size == size
+  claim result.width == width and result.size == size and result.list() == list
+
+  proof layout.reads_back(words, list, width)
+  Codes { width, size, words }
 }
 
 pub fn Codes.get(self, at: Size) -> u8 {
   require at < @size
 
+  claim result == @list()[at]
+
   (index, lane) = locate(at, @width)
+  proof layout.lanes_of_word(@list(), index * lanes_in(@width), @width)
   code_in(@words[index], lane, @width)
 }
 
@@ -40,12 +75,24 @@ pub fn Codes.memory_size(self) -> Size { @words.size * 8 }
 
 // Appends `count` codes that are all 0.
 pub inline fn Codes.grow(edit self, count: Size) {
+  claim @width == old @width and @list() == (old self).list() + repeated_byte(0, count)
+
+  spec grown = @list() + repeated_byte(0, count)
+  proof layout.zeros_add_nothing(@list(), count, @width)
+  proof layout.outside_is_zero(@list(), @width)
   @size += count
   word_count = locate(@size, @width).0 + 1
 
   // A few pushes take less time than a call that fills memory.
   if word_count > @words.size + 4 { @words.grow_to(word_count, 0) }
-  while @words.size < word_count { @words.push(0) }
+  while @words.size < word_count {
+    invariant old @words.size <= @words.size <= word_count
+    invariant every i, word in @words { word == ((old @words).get(i) else 0) }
+
+    @words.push(0)
+  }
+
+  proof layout.reads_back(@words, grown, @width)
 }
 
 // Lends the words from one on, for a caller that fills in zeros. Unused lanes have to stay zero.
@@ -114,102 +161,313 @@ fn Codes.decode_words(self, start: Size, symbol_of: [u8; 256], edit out: [u8]) -
   out.size - span.tail_lanes
 }
 
-// Has `fill` write the codes from `start` on, which are zeros so far, on all cores if there are
-// many. It's given a range of positions, and the words from the one that has the first of them.
-inline fn Codes.fill_from(edit self, start: Size, fill: pure fn(Size, Size, edit [u64])) {
-  (size, index) = (@size, locate(start, @width).0)
-  if size - start <= 2 * job_size { return fill(start, size, edit @words[index..]) }
+// Has `fill` write `size` codes into words that are zeros so far, on all cores if there are many.
+// It's given a range of positions that starts a word, and the words from that one on.
+inline fn fill_words(
+  edit words: [u64],
+  size: Size,
+  width: Width,
+  fill: pure fn(Size, Size, edit [u64]),
+) {
+  if size <= 2 * job_size { return fill(0, size, edit words) }
 
-  lanes = lanes_in(@width)
-  @words[index..].parallel_chunks(job_words, (offset, edit words) => {
-    first = (index + offset) * lanes
-    fill(max(first, start), min(first + words.size * lanes, size), edit words)
+  lanes = lanes_in(width)
+  words.parallel_chunks(job_words, (index, edit part) => {
+    first = index * lanes
+    fill(first, min(first + part.size * lanes, size), edit part)
   })
 }
 
 pub inline fn Codes.slice(self, start: Size, end: Size) -> Codes {
-  var slice = Codes.zeros(@width, end - start)
-  slice.fill_from(
-    0,
-    (first, last, edit words) => @copy_into(start + first, start + last, 0, edit words),
-  )
-  slice
+  proved require start <= end <= @size
+  claim result.width == @width and result.list() == @list()[start..end]
+
+  var words = zero_words(end - start, @width)
+  @copy_range(start, end, edit words)
+  Codes.of_words(@width, end - start, words, proof_only(@list()[start..end]))
+}
+
+inline fn Codes.copy_range(self, start: Size, end: Size, edit words: [u64]) {
+  proved require start <= end <= @size
+  proved require words.size == (end - start) / lanes_in(@width) + 1 and are_zeros(words)
+  claim are_words_from(words, @list()[start..end], 0, @width)
+
+  fill_words(edit words, end - start, @width, (first, last, edit part) => {
+    proof layout.job_has_its_words(@list()[start..end], first, last, part.size, @width)
+    prove @list()[start..end][first..last] == @list()[start + first..start + last]
+    @copy_into(start + first, start + last, 0, edit part)
+  })
 }
 
 pub fn Codes.append(edit self, source: Codes) {
   require source.width == @width
 
-  to = @size
+  claim @width == old @width and @list() == (old self).list() + source.list()
+
+  spec earlier = @list()
+  (to, lanes) = (@size, lanes_in(@width))
+  (index, lane) = locate(to, @width)
   @grow(source.size)
-  @fill_from(to, (first, last, edit words) => {
-    source.copy_into(first - to, last - to, locate(first, source.width).1, edit words)
-  })
+  prove are_words_from(@words, earlier, 0, @width) by {
+    layout.zeros_add_nothing(earlier, source.size, @width)
+  }
+
+  // The last word is filled first, so that the rest start a word.
+  head = if lane == 0 { 0 } else { min(lanes - lane, source.size) }
+  if head > 0 {
+    source.copy_after(0, head, to, edit @words, proof_only(earlier))
+  }
+
+  spec (begun, rest) = (earlier + source.list()[..head], source.list()[head..])
+  prove are_words_from(@words, begun, 0, @width) and begun + rest == earlier + source.list()
+  if head < source.size {
+    next = index + Int(lane > 0)
+    prove begun.size == next * lanes
+    prove @words.size - next == rest.size / lanes + 1 by { cases @width }
+    prove are_zeros(@words[next..]) by { layout.outside_is_zero(begun, @width) }
+    source.copy_range(head, source.size, edit @words[next..])
+    proof layout.joining_at_word(@words, next, begun, rest, @width)
+  }
+
+  proof layout.reads_back(@words, earlier + source.list(), @width)
 }
 
 // Joins lists of one width, of which some may be empty lists of another.
 pub fn Codes.joined(parts: [read Codes], width: Width) -> Codes {
+  proved require every part in parts { part.size == 0 or part.width == width }
+  claim result.width == width and result.list() == joined_lists(parts)
+
   var ends = List<Size>(), size: Size = 0
-  for part in parts {
+  for done, part in parts {
+    invariant size == joined_lists(parts[..done]).size
+      and all_fit(joined_lists(parts[..done]), width)
+    invariant are_ends(ends, parts[..done], joined_lists(parts[..done]))
+
+    prove joined_lists(parts[..done + 1]) == joined_lists(parts[..done]) + part.list()
     size += part.size
     ends.push(size)
   }
 
-  var joined = Codes.zeros(width, size)
-  joined.fill_from(0, (first, last, edit words) => {
-    var at = first, next = ends.partition_point(end => end <= first)
-    while at < last {
-      (part, until) = (parts[next], min(ends[next], last))
-      part_start = ends[next] - part.size
-      (index, lane) = locate(at - first, width)
-      if until > at {
-        part.copy_into(at - part_start, until - part_start, lane, edit words[index..])
-      }
+  var words = zero_words(size, width)
+  join_all(parts, ends, size, width, edit words)
+  Codes.of_words(width, size, words, proof_only(joined_lists(parts)))
+}
 
-      (at, next) = (until, next + 1)
+pub spec fn joined_lists(parts: [read Codes]) -> [u8] { parts.flat_map(part => part.list()) }
+
+// Is this where each part ends in the whole?
+spec fn are_ends(ends: [Int], parts: [read Codes], whole: [u8]) -> Bool {
+  opaque
+
+  ends.size == parts.size
+    and (ends.last() else 0) == whole.size
+    and (every j in 0..ends.size {
+      every i in 0..j { ends[i] <= ends[j] }
+    })
+    and every i, end in ends {
+      end - parts[i].size == (ends.get(i - 1) else 0)
+        and parts[i].size <= end <= whole.size
+        and whole[end - parts[i].size..end] == parts[i].list()
     }
-  })
+}
 
-  joined
+inline fn join_all(parts: [read Codes], ends: [Size], size: Size, width: Width, edit words: [u64]) {
+  proved require every part in parts { part.size == 0 or part.width == width }
+  proved require are_ends(ends, parts, joined_lists(parts)) and size == joined_lists(parts).size
+  proved require words.size == size / lanes_in(width) + 1 and are_zeros(words)
+  claim are_words_from(words, joined_lists(parts), 0, width)
+
+  fill_words(
+    edit words,
+    size,
+    width,
+    (first, last, edit part) => join_into(parts, ends, first, last, width, edit part),
+  )
+}
+
+// Writes a range of the joined parts into words that are zeros.
+inline fn join_into(
+  parts: [read Codes],
+  ends: [Size],
+  first: Size,
+  last: Size,
+  width: Width,
+  edit words: [u64],
+) {
+  spec list = joined_lists(parts)
+
+  proved require every part in parts { part.size == 0 or part.width == width }
+  proved require are_ends(ends, parts, list) and first <= last <= list.size
+  proved require last == list.size or last - first == words.size * lanes_in(width)
+  claim if are_zeros(old words) { are_words_from(words, list, first, width) }
+
+  proof layout.outside_is_zero(list[first..first], width)
+  var at = first, next = ends.partition_point(end => end <= first)
+  while at < last {
+    invariant first <= at <= last and 0 <= next <= ends.size
+    invariant at == last or (ends.get(next - 1) else 0) <= at <= (ends.get(next) else -1)
+    invariant if are_zeros(old words) { are_words_from(words, list[first..at], 0, width) }
+
+    (part, until) = (parts[next], min(ends[next], last))
+    part_start = ends[next] - part.size
+    if until > at {
+      prove list[first..until] == list[first..at] + part.list()[at - part_start..until - part_start]
+      part.copy_after(
+        at - part_start,
+        until - part_start,
+        at - first,
+        edit words,
+        proof_only(list[first..at]),
+      )
+    }
+
+    (at, next) = (until, next + 1)
+  }
+
+  proof layout.job_has_its_words(list, first, last, words.size, width)
+}
+
+// Writes a range into words that have `size` codes so far.
+inline fn Codes.copy_after(
+  self,
+  start: Size,
+  end: Size,
+  size: Size,
+  edit words: [u64],
+  earlier: ProofOnly<List<u8>>,
+) {
+  spec piece = @list()[start..end]
+
+  proved require start <= end <= @size and earlier.size == size
+  claim if are_words_from(old words, earlier, 0, @width) {
+    are_words_from(words, earlier + piece, 0, @width)
+  }
+
+  (index, lane) = locate(size, @width)
+  proof layout.outside_is_zero(earlier, @width)
+  proof layout.outside_is_zero(piece, @width)
+  @copy_into(start, end, lane, edit words[index..])
+  prove if are_words_from(old words, earlier, 0, @width) {
+    every i, word in words {
+      word == (old words)[i] | word_from(piece, i * lanes_in(@width) - size, @width)
+    }
+  }
+
+  prove every i in 0..words.size {
+    word_from(earlier, i * lanes_in(@width), @width)
+        | word_from(piece, i * lanes_in(@width) - size, @width)
+      == word_from(earlier + piece, i * lanes_in(@width), @width)
+  } by {
+    layout.joining(earlier, piece, i * lanes_in(@width), @width)
+  }
 }
 
 // Writes a range into words that have only zeros after the first `lane` lanes.
 simd fn Codes.copy_into(self, start: Size, end: Size, lane: Lanes, edit words: [u64]) {
+  spec lanes = lanes_in(@width)
+  spec piece = @list()[start..end]
+
+  proved require start <= end <= @size and lane < lanes
+  claim if every i, word in old words { word == 0 or (i == 0 and lane > 0) } {
+    every i, word in old words {
+      words[i] == word | word_from(piece, i * lanes - lane, @width)
+    }
+  }
+
+  proof layout.outside_is_zero(piece, @width)
   var from = start, first = 0
   if lane > 0 {
     head = min(end - start, lanes_in(@width) - lane)
+    proof layout.moving_head(@list(), start, end, lane, @width)
     words[0] |= (@word_at(start, @width) & first_lanes(head, @width)) >> (lane * @width)
     (from, first) = (start + head, 1)
   }
 
   if from == end { return }
   span = @span(from, end, @width)
+  proof layout.slicing(piece, from - start, piece.size, @width)
+  prove span.codes == piece[from - start..] and from - start == first * lanes - lane
   for i, edit word in words[first..first + span.count] { word = span.word(i) }
   if span.tail_lanes > 0 { words[first + span.count] = span.tail }
+  prove every i in first..words.size {
+    (old words)[i] != 0 or words[i] == word_from(span.codes, (i - first) * lanes, @width)
+  } by {
+    layout.outside_is_zero(span.codes, @width)
+  }
 }
 
 pub inline fn Codes.reversed(self) -> Codes {
-  var reversed = Codes.zeros(@width, @size)
-  reversed.fill_from(
-    0,
-    (first, last, edit words) => @reverse_into(@size - last, @size - first, edit words),
-  )
-  reversed
+  claim result.width == @width and result.list() == @list().reversed()
+
+  var words = zero_words(@size, @width)
+  @reverse_all(edit words)
+  Codes.of_words(@width, @size, words, proof_only(@list().reversed()))
 }
 
-simd fn Codes.reverse_into(self, start: Size, end: Size, edit words: [u64]) {
-  with_constant(@width, width => {
-    // The codes that don't fill a word are taken from the start, since they'll end up last.
-    extra = (end - start) % lanes_in(width)
-    span = @span(start + extra, end, width)
-    for i, edit word in words[..span.count] {
-      word = reverse_lanes(span.word(span.count - 1 - i), width)
+inline fn Codes.reverse_all(self, edit words: [u64]) {
+  proved require words.size == @size / lanes_in(@width) + 1 and are_zeros(words)
+  claim are_words_from(words, @list().reversed(), 0, @width)
+
+  fill_words(
+    edit words,
+    @size,
+    @width,
+    (first, last, edit part) => @reverse_into(first, last, edit part),
+  )
+}
+
+// Writes a range of the reversed list into words that are zeros.
+simd fn Codes.reverse_into(self, first: Size, last: Size, edit words: [u64]) {
+  spec backward = @list().reversed()
+
+  proved require first <= last <= @size
+  proved require last == @size or last - first == words.size * lanes_in(@width)
+  claim if are_zeros(old words) { are_words_from(words, backward, first, @width) }
+
+  (start, end) = (@size - last, @size - first)
+  with_constant(@width, width => @reverse_range(start, end, edit words, width))
+  prove @list()[start..end].reversed() == backward[first..last]
+  proof layout.job_has_its_words(backward, first, last, words.size, @width)
+}
+
+inline fn Codes.reverse_range(self, start: Size, end: Size, edit words: [u64], width: Width) {
+  spec backward = @list()[start..end].reversed()
+
+  proved require start <= end <= @size and width == @width
+  claim if are_zeros(old words) { are_words_from(words, backward, 0, width) }
+
+  // The codes that don't fill a word are taken from the start, since they'll end up last.
+  extra = (end - start) % lanes_in(width)
+  span = @span(start + extra, end, width)
+  for i, edit word in words[..span.count] {
+    invariant every k, before in old words {
+      words[k] == if k < i { word_from(backward, k * lanes_in(width), width) } else { before }
     }
 
-    if extra > 0 {
-      words[span.count] =
-        reverse_lanes(@word_at(start, width) >> ((lanes_in(width) - extra) * width), width)
-    }
-  })
+    proof layout.reversing(
+      span.codes,
+      (span.count - 1 - i) * lanes_in(width),
+      backward,
+      i * lanes_in(width),
+      width,
+    )
+    word = reverse_lanes(span.word(span.count - 1 - i), width)
+  }
+
+  if extra > 0 {
+    proof layout.reversing_head(
+      @list(),
+      start,
+      extra,
+      backward,
+      span.count * lanes_in(width),
+      width,
+    )
+    words[span.count] =
+      reverse_lanes(@word_at(start, width) >> ((lanes_in(width) - extra) * width), width)
+  }
+
+  proof layout.outside_is_zero(backward, width)
 }
 
 // Flips the same bits in each code.
@@ -482,23 +740,67 @@ pub simd fn Codes.windows(self, start: Size, limit: Size, size: Size, edit numbe
 
 // A range of codes as `count` full words, and then a tail of fewer lanes than a word has. Each full
 // word is spliced from two stored ones, by shifts that are the same for the whole range.
-type Span { words: [u64], splicer: Splicer, count: Size, tail: u64, tail_lanes: Lanes }
-  where words.size == count + 1
+type Span {
+  words: [u64],
+  splicer: Splicer,
+  count: Size,
+  tail: u64,
+  tail_lanes: Lanes,
+  codes: ProofOnly<List<u8>>,
+  width: ProofOnly<Width>,
+} where words.size == count + 1
+  claim @codes.size == @count * lanes_in(@width) + @tail_lanes and @tail_lanes < lanes_in(@width)
+  claim all_fit(@codes, @width)
+  claim @tail == word_from(@codes, @count * lanes_in(@width), @width)
+  claim every i in 0..@count {
+    @splicer.splice(@words[i], @words[i + 1]) == word_from(@codes, i * lanes_in(@width), @width)
+  }
 
 // The width is passed so that it can be a constant.
 inline fn Codes.span(self, start: Size, end: Size, width: Width) -> Span {
   require start <= end <= @size
+
+  proved require width == @width
+  claim result.width == width and result.codes == @list()[start..end]
+  claim result.count == (end - start) / lanes_in(width)
 
   (first, skipped) = locate(start, width)
   (count, tail_lanes) = locate(end - start, width)
   splicer = Splicer(skipped, width)
   words = @words[first..first + count + 1]
   last = splicer.splice(words[count], @words.get(first + count + 1) else 0)
-  Span { words, splicer, count, tail: last & first_lanes(tail_lanes, width), tail_lanes }
+
+  spec codes = @list()[start..end]
+  spec lanes = lanes_in(width)
+  proof layout.outside_is_zero(@list(), width)
+  proof layout.slicing(@list(), start, end, width)
+  prove every i in 0..count {
+    splicer.splice(words[i], words[i + 1]) == word_from(codes, i * lanes, width)
+  } by {
+    layout.splicing(@list(), (first + i) * lanes, skipped, width)
+  }
+
+  prove last & first_lanes(tail_lanes, width) == word_from(codes, count * lanes, width) by {
+    layout.splicing(@list(), (first + count) * lanes, skipped, width)
+    layout.masking(@list(), start + count * lanes, tail_lanes, width)
+    layout.same_digits(@list()[..end], start + count * lanes, codes, count * lanes, width)
+  }
+
+  Span {
+    words,
+    splicer,
+    count,
+    tail: last & first_lanes(tail_lanes, width),
+    tail_lanes,
+    codes: proof_only(codes),
+    width: proof_only(width),
+  }
 }
 
 inline fn Span.word(self, index: Size) -> u64 {
   require index < @count
+
+  claim result == word_from(@codes, index * lanes_in(@width), @width)
 
   @splicer.splice(@words[index], @words[index + 1])
 }
@@ -506,6 +808,11 @@ inline fn Span.word(self, index: Size) -> u64 {
 // Returns a word's worth of codes from any position, with zeros for those past the end. The width
 // is passed so that it can be a constant.
 inline fn Codes.word_at(self, start: Size, width: Width) -> u64 {
+  proved require width == @width
+  claim result == word_from(@list(), start, width)
+
   (index, lane) = locate(start, width)
+  proof layout.outside_is_zero(@list(), width)
+  proof layout.splicing(@list(), index * lanes_in(width), lane, width)
   Splicer(lane, width).splice(@words[index], @words.get(index + 1) else 0)
 }

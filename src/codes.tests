@@ -9,7 +9,7 @@ fn codes_of(data: [u8], width: Width) -> Codes {
   Codes { width, size: data.size, words }
 }
 
-fn Codes.list(self, start: Size, end: Size) -> List<u8> {
+fn Codes.decoded(self, start: Size, end: Size) -> List<u8> {
   var symbol_of = [u8(0); 256], out = List.filled(end - start, u8(0))
   for code in 0..256 { symbol_of[code] = u8(code) }
   @decode(start, symbol_of, edit out)
@@ -26,7 +26,7 @@ test "codes read back at every width, wherever they're read from" {
   codes = codes_of(data, width)
   expect List.filled_by(codes.size, at => codes.get(at)) == data
   for split in 0..=data.size {
-    expect codes.list(0, split) == data[..split] and codes.list(split, 150) == data[split..]
+    expect codes.decoded(0, split) == data[..split] and codes.decoded(split, 150) == data[split..]
   }
 }
 

@@ -4,8 +4,8 @@
 // here says what one bit trick does to that list.
 import ./word {
   Lanes, Splicer, Width, bitwise_goes_by_lanes, first_lanes, is_tidy, lane_of, lanes_in, last_lanes,
-  masking_keeps_first, masking_keeps_last, same_lanes_are_equal, shifting_left, shifting_right,
-  splicing_is_tidy, splicing_shifts_lanes,
+  reverse_lanes, masking_keeps_first, masking_keeps_last, same_lanes_are_equal, shifting_left,
+  shifting_right, splicing_is_tidy, splicing_shifts_lanes,
 }
 
 // The code at a position, or 0 if there's none that fits in a lane.
@@ -31,6 +31,10 @@ pub spec fn word_from(codes: [u8], start: Int, width: Width) -> u64 {
 // Are these the words that have the codes from `start` on?
 pub spec fn are_words_from(words: [u64], codes: [u8], start: Int, width: Width) -> Bool {
   every i, word in words { word == word_from(codes, start + i * lanes_in(width), width) }
+}
+
+pub spec fn are_zeros(words: [u64]) -> Bool {
+  every word in words { word == 0 }
 }
 
 pub spec fn all_fit(codes: [u8], width: Width) -> Bool {
@@ -194,6 +198,101 @@ pub proof fn joining(a: [u8], b: [u8], start: Int, width: Width) {
   lanes_of_word(b, start - a.size, width)
   bitwise_goes_by_lanes(ours, theirs, width)
   is_word_from(ours | theirs, a + b, start, width)
+}
+
+pub proof fn joining_at_word(words: [u64], index: Int, a: [u8], b: [u8], width: Width) {
+  spec lanes = lanes_in(width)
+
+  require 0 <= index <= words.size, a.size == index * lanes
+  require are_words_from(words[..index], a, 0, width), are_words_from(words[index..], b, 0, width)
+
+  claim every i, word in words { word == word_from(a + b, i * lanes, width) } by {
+    if i < index {
+      prove i * lanes + lanes <= a.size
+      same_digits(a, i * lanes, a + b, i * lanes, width)
+    } else {
+      prove word == words[index..][i - index]
+      same_digits(b, (i - index) * lanes, a + b, i * lanes, width)
+    }
+  }
+}
+
+// A slice has the list's own words, apart from those that its ends cut.
+pub proof fn slicing(codes: [u8], start: Int, end: Int, width: Width) {
+  require 0 <= start <= end <= codes.size
+  claim every at: Size {
+    if start + at + lanes_in(width) <= end or end == codes.size {
+      word_from(codes[start..end], at, width) == word_from(codes, start + at, width)
+    }
+  } by {
+    same_digits(codes[start..end], at, codes, start + at, width)
+  }
+}
+
+// A job writes `first..last` of a list to `count` words. Only the last job may leave one unfilled.
+pub proof fn job_has_its_words(codes: [u8], first: Int, last: Int, count: Int, width: Width) {
+  spec lanes = lanes_in(width)
+
+  require 0 <= first <= last <= codes.size
+  require last == codes.size or last - first == count * lanes
+
+  claim every i in 0..count {
+    word_from(codes[first..last], i * lanes, width) == word_from(codes, first + i * lanes, width)
+  } by {
+    prove i * lanes + lanes <= count * lanes
+    same_digits(codes[first..last], i * lanes, codes, first + i * lanes, width)
+  }
+}
+
+// The first codes of a range, moved along so that they start in some lane.
+pub proof fn moving_head(codes: [u8], start: Int, end: Int, lane: Lanes, width: Width) {
+  spec count = min(end - start, lanes_in(width) - lane)
+  spec head = word_from(codes, start, width) & first_lanes(count, width)
+
+  require 0 <= start <= end <= codes.size, lane < lanes_in(width)
+
+  claim head >> (lane * width) == word_from(codes[start..end], -lane, width)
+
+  lanes_of_word(codes, start, width)
+  masking_keeps_first(word_from(codes, start, width), count, width)
+  shifting_right(head, lane, width)
+  is_word_from(head >> (lane * width), codes[start..end], -lane, width)
+}
+
+pub proof fn reversing(codes: [u8], start: Int, backward: [u8], to: Int, width: Width) {
+  spec lanes = lanes_in(width)
+
+  require every lane in 0..lanes {
+    digit(backward, to + lane, width) == digit(codes, start + lanes - 1 - lane, width)
+  }
+
+  claim reverse_lanes(word_from(codes, start, width), width) == word_from(backward, to, width)
+
+  lanes_of_word(codes, start, width)
+  is_word_from(reverse_lanes(word_from(codes, start, width), width), backward, to, width)
+}
+
+// The same for fewer codes than a word has, which end the reversed list.
+pub proof fn reversing_head(
+  codes: [u8],
+  start: Int,
+  count: Lanes,
+  backward: [u8],
+  to: Int,
+  width: Width,
+) {
+  spec head = word_from(codes, start, width) >> ((lanes_in(width) - count) * width)
+
+  require 1 <= count <= lanes_in(width), to + count == backward.size
+  require every lane in 0..count {
+    digit(backward, to + lane, width) == digit(codes, start + count - 1 - lane, width)
+  }
+
+  claim reverse_lanes(head, width) == word_from(backward, to, width)
+
+  shifting(codes, start, count, width)
+  lanes_of_number(codes, start, count, width)
+  is_word_from(reverse_lanes(head, width), backward, to, width)
 }
 
 pub proof fn reads_back(words: [u64], codes: [u8], width: Width) {
