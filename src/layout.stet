@@ -3,9 +3,9 @@
 // Each claim about words says that they're `word_from` some plain list of codes, and each lemma
 // here says what one bit trick does to that list.
 import ./word {
-  Lanes, Splicer, Width, bitwise_goes_by_lanes, first_lanes, is_tidy, lane_of, lanes_in, last_lanes,
-  reverse_lanes, masking_keeps_first, masking_keeps_last, same_lanes_are_equal, shifting_left,
-  shifting_right, splicing_is_tidy, splicing_shifts_lanes,
+  all_lanes, repeated, Lanes, Splicer, Width, bitwise_goes_by_lanes, first_lanes, is_tidy, lane_of,
+  lanes_in, last_lanes, reverse_lanes, masking_keeps_first, masking_keeps_last,
+  same_lanes_are_equal, shifting_left, shifting_right, splicing_is_tidy, splicing_shifts_lanes,
 }
 
 // The code at a position, or 0 if there's none that fits in a lane.
@@ -304,4 +304,115 @@ pub proof fn reads_back(words: [u64], codes: [u8], width: Width) {
     lanes_of_word(codes, at / lanes_in(width) * lanes_in(width), width)
     cases width
   }
+}
+
+// Each code's entry in a table, or 0 if it has none.
+pub spec fn translated(codes: [u8], table: [u8]) -> [u8] {
+  codes.map(code => table.get(code) else 0)
+}
+
+// Does each lane of `after` have the table's entry for that lane of `before`?
+pub spec fn is_translated(before: u64, after: u64, table: [u8], width: Width) -> Bool {
+  opaque
+
+  if is_tidy(before, width) {
+    is_tidy(after, width) and every lane in 0..lanes_in(width) {
+      lane_of(after, lane, width) == (table.get(Int(lane_of(before, lane, width))) else 0)
+    }
+  }
+}
+
+// The same for the last `count` lanes, and with zeros in the others.
+pub spec fn translates_low_lanes(
+  before: u64,
+  after: u64,
+  count: Int,
+  table: [u8],
+  width: Width,
+) -> Bool {
+  every lane in 0..lanes_in(width) {
+    lane_of(after, lane, width)
+      == if lane < lanes_in(width) - count {
+        0
+      } else {
+        table.get(Int(lane_of(before, lane, width))) else 0
+      }
+  }
+}
+
+pub proof fn flipping(word: u64, bits: u8, table: [u8], width: Width) {
+  require bits < 1 << width, table.size == 1 << width
+  require every code, entry in table { entry == u8(code) ^ bits }
+  claim is_translated(word, word ^ repeated(bits, width), table, width)
+
+  bitwise_goes_by_lanes(word, repeated(bits, width), width)
+}
+
+pub proof fn adding_an_entry(entries: u64, entry: u8, done: Lanes, width: Width) {
+  require entry < 1 << width, done < lanes_in(width)
+  claim every lane in 0..64 {
+    lane_of(entries | (u64(entry) <<% (done * width)), lane, width)
+      == lane_of(entries, lane, width)
+        | if lane == lanes_in(width) - 1 - done { u64(entry) } else { 0 }
+  } by {
+    cases width
+  }
+}
+
+pub proof fn adding_a_group(
+  word: u64,
+  entries: u64,
+  group: u64,
+  done: Lanes,
+  count: Lanes,
+  table: [u8],
+  width: Width,
+) {
+  spec rest = word >> (done * width)
+
+  require is_tidy(word, width), done < lanes_in(width), count <= lanes_in(width)
+  require translates_low_lanes(word, entries, done, table, width)
+  require translates_low_lanes(rest & last_lanes(count, width), group, count, table, width)
+
+  claim translates_low_lanes(word, entries | (group <<% (done * width)), done + count, table, width)
+
+  shifting_right(word, done, width)
+  masking_keeps_last(rest, count, width)
+  shifting_left(group, done, width)
+  bitwise_goes_by_lanes(entries, group <<% (done * width), width)
+}
+
+pub proof fn all_groups_are_added(word: u64, entries: u64, count: Int, table: [u8], width: Width) {
+  require count >= lanes_in(width), translates_low_lanes(word, entries, count, table, width)
+  claim is_translated(word, entries & all_lanes(width), table, width)
+
+  prove all_lanes(width) == first_lanes(lanes_in(width), width)
+
+  masking_keeps_first(entries, lanes_in(width), width)
+}
+
+// Translating each word packs the translated codes, once the unused lanes are cleared.
+pub proof fn translating(before: [u64], after: [u64], codes: [u8], table: [u8], width: Width) {
+  spec lanes = lanes_in(width)
+  spec last = before.size - 1
+  spec trimmed = after[last] & first_lanes(codes.size % lanes, width)
+
+  require is_packing(before, codes, width), all_fit(table, width), after.size == before.size
+  require every i, word in before { is_translated(word, after[i], table, width) }
+
+  claim is_packing(after.with_item_at(last, trimmed), translated(codes, table), width)
+
+  prove every i in 0..last {
+    after[i] == word_from(translated(codes, table), i * lanes, width)
+  } by {
+    prove i * lanes + lanes <= codes.size by { cases width }
+    lanes_of_word(codes, i * lanes, width)
+    unfold is_translated(before[i], after[i], table, width)
+    is_word_from(after[i], translated(codes, table), i * lanes, width)
+  }
+
+  lanes_of_word(codes, last * lanes, width)
+  unfold is_translated(before[last], after[last], table, width)
+  masking_keeps_first(after[last], codes.size % lanes, width)
+  is_word_from(trimmed, translated(codes, table), last * lanes, width)
 }

@@ -319,6 +319,27 @@ pub proof fn masking_keeps_last(word: u64, count: Lanes, width: Width) {
   }
 }
 
+pub proof fn masking_clears(word: u64, start: Lanes, end: Lanes, width: Width) {
+  spec before = first_lanes(start, width)
+  spec after = ~first_lanes(end, width)
+
+  require start <= lanes_in(width), end <= lanes_in(width), is_tidy(word, width)
+
+  claim is_tidy(word & after, width) and is_tidy(word & (before | after), width)
+  claim every lane in 0..64 {
+    lane_of(word & after, lane, width) == if lane < end { 0 } else { lane_of(word, lane, width) }
+  } by {
+    cases width
+  }
+
+  claim every lane in 0..64 {
+    lane_of(word & (before | after), lane, width)
+      == if start <= lane < end { 0 } else { lane_of(word, lane, width) }
+  } by {
+    cases width
+  }
+}
+
 pub proof fn shifting_right(word: u64, count: Lanes, width: Width) {
   require count < lanes_in(width), is_tidy(word, width)
   claim is_tidy(word >> (count * width), width)
