@@ -11,7 +11,7 @@ part src/comparing, src/counting, src/marks, src/packing, src/rearranging, src/w
 
 import parallel
 import ./src/alphabet as alphabets { is_same, symbol_table }
-import ./src/codes { Codes, job_size, max_narrow_width, sum_of_jobs }
+import ./src/codes { Codes, by_jobs, is_one_job, job_size, max_narrow_width }
 import ./src/edges { Edges }
 import ./src/opposites as opposite_tables
 import ./src/rows { Lookup, Writer, capitalize, each_row, row_at, row_size }

@@ -56,14 +56,26 @@ fn Sequence.any_mismatches(
   other_start: Size,
   size: Size,
 ) -> Size {
-  is_packed = is_same(@alphabet, other.alphabet)
-  sum_of_jobs(0, size, (first, last) => {
-    if is_packed {
-      @packed_mismatches(start + first, other, other_start + first, last - first)
-    } else {
-      @unpacked_mismatches(start + first, other, other_start + first, last - first)
-    }
-  })
+  if is_one_job(size) { return @mismatches_in_job(start, other, other_start, size) }
+  by_jobs(
+    0,
+    size,
+    (first, last) => @mismatches_in_job(start + first, other, other_start + first, last - first),
+  ).sum()
+}
+
+fn Sequence.mismatches_in_job(
+  self,
+  start: Size,
+  other: Sequence,
+  other_start: Size,
+  size: Size,
+) -> Size {
+  if is_same(@alphabet, other.alphabet) {
+    @packed_mismatches(start, other, other_start, size)
+  } else {
+    @unpacked_mismatches(start, other, other_start, size)
+  }
 }
 
 // Splits the ranges wherever a run of either starts or ends. Codes are compared only where neither

@@ -54,7 +54,7 @@ fn Sequence.count_between(self, symbol: u8, start: Size, end: Size) -> Size {
     else return @exceptions.overlapping(start, end)
       .sum(run => if run.symbol == symbol { run.within(start, end).size() } else { 0 })
 
-  packed = sum_of_jobs(start, end, (first, last) => @codes.count(code, first, last))
+  packed = @codes.count(code, start, end)
   if code != filler { return packed }
   packed - @exceptions.overlapping(start, end).sum(run => run.within(start, end).size())
 }

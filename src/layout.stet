@@ -2,10 +2,12 @@
 //
 // Each claim about words says that they're `word_from` some plain list of codes, and each lemma
 // here says what one bit trick does to that list.
+import ./plain { differences, occurrences }
 import ./word {
-  all_lanes, repeated, Lanes, Splicer, Width, bitwise_goes_by_lanes, first_lanes, is_tidy, lane_of,
-  lanes_in, last_lanes, reverse_lanes, masking_keeps_first, masking_keeps_last,
-  same_lanes_are_equal, shifting_left, shifting_right, splicing_is_tidy, splicing_shifts_lanes,
+  xor_finds_differences, lanes_with, all_lanes, repeated, Lanes, Splicer, Width,
+  bitwise_goes_by_lanes, first_lanes, is_tidy, lane_of, lanes_in, last_lanes, reverse_lanes,
+  masking_keeps_first, masking_keeps_last, same_lanes_are_equal, shifting_left, shifting_right,
+  splicing_is_tidy, splicing_shifts_lanes,
 }
 
 // The code at a position, or 0 if there's none that fits in a lane.
@@ -415,4 +417,128 @@ pub proof fn translating(before: [u64], after: [u64], codes: [u8], table: [u8], 
   unfold is_translated(before[last], after[last], table, width)
   masking_keeps_first(after[last], codes.size % lanes, width)
   is_word_from(trimmed, translated(codes, table), last * lanes, width)
+}
+
+// Counting a word's lanes counts its codes. Lanes past the end of the list look like 0.
+pub proof fn counting(codes: [u8], start: Int, count: Lanes, width: Width) {
+  spec word = word_from(codes, start, width)
+
+  require all_fit(codes, width), 0 <= start <= codes.size, count <= lanes_in(width)
+  decreases count
+
+  claim every code: Int {
+    if code != 0 or start + count <= codes.size {
+      lanes_with(word, code, count, width)
+        == occurrences(codes[start..min(start + count, codes.size)], code)
+    }
+  }
+
+  if count == 0 { return }
+  counting(codes, start, count - 1, width)
+  lanes_of_word(codes, start, width)
+  if start + count <= codes.size {
+    plain.occurrences_add_up(codes, start, start + count - 1, start + count)
+  }
+}
+
+// `flags` has a lane that isn't zero for each of some codes that isn't `code`.
+pub proof fn counting_others(flags: u64, codes: [u8], code: u8, width: Width) {
+  require codes.size <= lanes_in(width)
+  require every lane in 0..lanes_in(width) {
+    (lane_of(flags, lane, width) != 0) == (lane < codes.size and codes[lane] != code)
+  }
+
+  claim lanes_in(width) - lanes_with(flags, 0, lanes_in(width), width)
+    == codes.size - occurrences(codes, code)
+
+  prove every n in 0..=lanes_in(width) {
+    n - lanes_with(flags, 0, n, width)
+      == min(n, codes.size) - occurrences(codes[..min(n, codes.size)], code)
+  }
+}
+
+// Xor with a repeated code leaves zeros where a word has that code.
+pub proof fn counting_by_xor(codes: [u8], start: Int, count: Lanes, code: u8, width: Width) {
+  spec lanes = lanes_in(width)
+  spec flags = word_from(codes, start, width) ^ repeated(code, width)
+  spec kept = if count == lanes { flags } else { flags & first_lanes(count, width) }
+
+  require all_fit(codes, width),
+    0 <= start,
+    start + count <= codes.size,
+    count <= lanes,
+    code < 1 << width
+
+  claim lanes - lanes_with(kept, 0, lanes, width)
+    == count - occurrences(codes[start..start + count], code)
+
+  lanes_of_word(codes, start, width)
+  xor_finds_differences(word_from(codes, start, width), repeated(code, width), width)
+  masking_keeps_first(flags, count, width)
+  counting_others(kept, codes[start..start + count], code, width)
+}
+
+// `flags` has a lane that isn't zero, from `first` on, for each place where two lists differ.
+pub proof fn counting_differences(flags: u64, first: Lanes, a: [u8], b: [u8], width: Width) {
+  require a.size == b.size, first + a.size <= lanes_in(width)
+  require every lane in 0..lanes_in(width) {
+    (lane_of(flags, lane, width) != 0)
+      == (first <= lane < first + a.size and a[lane - first] != b[lane - first])
+  }
+
+  claim lanes_in(width) - lanes_with(flags, 0, lanes_in(width), width) == differences(a, b)
+
+  prove every n in 0..=lanes_in(width) {
+    done = max(min(n - first, a.size), 0)
+    n - lanes_with(flags, 0, n, width) == differences(a[..done], b[..done])
+  } by {
+    if first < n <= first + a.size { plain.one_more_place(a, b, 0, n - first - 1) }
+  }
+}
+
+pub proof fn comparing_by_xor(a: [u8], b: [u8], start: Int, width: Width) {
+  spec lanes = lanes_in(width)
+  spec end = min(start + lanes, a.size)
+  spec flags = word_from(a, start, width) ^ word_from(b, start, width)
+
+  require all_fit(a, width), all_fit(b, width), a.size == b.size, 0 <= start <= a.size
+
+  claim lanes - lanes_with(flags, 0, lanes, width) == differences(a[start..end], b[start..end])
+
+  lanes_of_word(a, start, width)
+  lanes_of_word(b, start, width)
+  xor_finds_differences(word_from(a, start, width), word_from(b, start, width), width)
+  counting_differences(flags, 0, a[start..end], b[start..end], width)
+}
+
+// The same for ranges at any two places, with the lanes after them shifted out.
+pub proof fn comparing_heads(
+  a: [u8],
+  a_start: Int,
+  b: [u8],
+  b_start: Int,
+  count: Lanes,
+  width: Width,
+) {
+  spec lanes = lanes_in(width)
+  spec flags = word_from(a, a_start, width) ^ word_from(b, b_start, width)
+  spec head = flags >> ((lanes - count) * width)
+
+  require all_fit(a, width), all_fit(b, width), 1 <= count <= lanes
+  require 0 <= a_start, a_start + count <= a.size, 0 <= b_start, b_start + count <= b.size
+
+  claim lanes - lanes_with(head, 0, lanes, width)
+    == differences(a[a_start..a_start + count], b[b_start..b_start + count])
+
+  lanes_of_word(a, a_start, width)
+  lanes_of_word(b, b_start, width)
+  xor_finds_differences(word_from(a, a_start, width), word_from(b, b_start, width), width)
+  shifting_right(flags, lanes - count, width)
+  counting_differences(
+    head,
+    lanes - count,
+    a[a_start..a_start + count],
+    b[b_start..b_start + count],
+    width,
+  )
 }
