@@ -1,8 +1,8 @@
 // A list of small numbers, packed into words. It knows nothing of symbols or exceptions.
 import parallel
 import ./layout {
-  is_translated, translated, translates_low_lanes, all_fit, are_words_from, are_zeros, codes_in,
-  digit, is_packing, number_of, word_from,
+  leads_up_to, window_at, is_translated, translated, translates_low_lanes, all_fit, are_words_from,
+  are_zeros, codes_in, digit, is_packing, number_of, word_from,
 }
 import ./plain { differences, occurrences }
 import ./rows { max_row_width, row_at, row_size, symbols_of, unpacked_word }
@@ -105,6 +105,8 @@ pub inline fn Codes.words_from(self, index: Size) -> edit [u64] { @words[index..
 pub fn Codes.decode(self, start: Size, symbol_of: [u8; 256], edit out: [u8]) {
   require start + out.size <= @size
 
+  claim is_decoded(out, out.size, @list()[start..], symbol_of)
+
   var at: Size = 0
   if out.size >= 2 * row_size {
     at = if @width <= max_row_width {
@@ -114,54 +116,109 @@ pub fn Codes.decode(self, start: Size, symbol_of: [u8; 256], edit out: [u8]) {
     }
   }
 
-  with_constant(@width, width => {
-    while at < out.size {
-      end = min(at + lanes_in(width), out.size)
-      word = @word_at(start + at, width)
-      for lane, edit symbol in out[at..end] { symbol = symbol_of[code_in(word, lane, width)] }
-      at = end
-    }
-  })
+  with_constant(@width, width => @decode_rest(start, at, symbol_of, edit out, width))
+}
+
+// Does `out` start with the symbols for the first `count` codes?
+pub spec fn is_decoded(out: [u8], count: Int, codes: [u8], symbol_of: [u8; 256]) -> Bool {
+  count <= min(out.size, codes.size) and every at in 0..count { out[at] == symbol_of[codes[at]] }
+}
+
+inline fn Codes.decode_rest(
+  self,
+  start: Size,
+  done: Size,
+  symbol_of: [u8; 256],
+  edit out: [u8],
+  width: Width,
+) {
+  proved require width == @width and start + out.size <= @size
+  proved require is_decoded(out, done, @list()[start..], symbol_of)
+  claim is_decoded(out, out.size, @list()[start..], symbol_of)
+
+  var at = done
+  while at < out.size {
+    invariant is_decoded(out, at, @list()[start..], symbol_of)
+
+    end = min(at + lanes_in(width), out.size)
+    proof layout.lanes_of_word(@list(), start + at, width)
+    decode_word(@word_at(start + at, width), symbol_of, edit out[at..end], width)
+    at = end
+  }
+}
+
+inline fn decode_word(word: u64, symbol_of: [u8; 256], edit out: [u8], width: Width) {
+  claim every lane, symbol in out { symbol == symbol_of[Int(lane_of(word, lane, width))] }
+
+  for lane, edit symbol in out { symbol = symbol_of[code_in(word, lane, width)] }
 }
 
 // Decodes nearly all of `out` with vectors, and returns how much it did.
 simd fn Codes.decode_rows(self, start: Size, symbol_of: [u8; 256], edit out: [u8]) -> Size {
+  proved require start + out.size <= @size
+  claim is_decoded(out, result, @list()[start..], symbol_of)
+
   var done: Size = 0
   with_constant(@width, width => {
     if width > max_row_width { return }
 
     // A row may be longer than a word, and then the next word is written over its end.
-    lanes = lanes_in(width)
-    table = row_at(symbol_of, 0)
-    span = @span(start, start + out.size - max(row_size - lanes, 0), width)
-    for i in 0..span.count {
-      for half in 0..lanes.ceil_div(row_size) {
-        codes = unpacked_word(span.word(i) <<% (64 - lanes * width + half * row_size), width)
-        first = i * lanes + half * row_size
-        out[first..first + row_size].copy_from(symbols_of(codes, table, width))
-      }
-    }
-
-    done = span.count * lanes
+    span = @span(start, start + out.size - max(row_size - lanes_in(width), 0), width)
+    done = span.decode_rows(symbol_of, edit out, width)
   })
 
   done
 }
 
+inline fn Span.decode_rows(self, symbol_of: [u8; 256], edit out: [u8], width: Width) -> Size {
+  proved require width == @width and width <= max_row_width
+  claim is_decoded(out, result, @codes, symbol_of)
+
+  lanes = lanes_in(width)
+  table = row_at(symbol_of, 0)
+  for i in 0..@count {
+    invariant is_decoded(out, i * lanes, @codes, symbol_of)
+
+    proof @has_word(i)
+    proof layout.lanes_of_word(@codes, i * lanes, width)
+    for half in 0..lanes.ceil_div(row_size) {
+      invariant is_decoded(out, i * lanes + min(half * row_size, lanes), @codes, symbol_of)
+
+      codes = unpacked_word(@word(i), half, width)
+      first = i * lanes + half * row_size
+      prove every k in 0..min(lanes - half * row_size, row_size) { codes[k] == @codes[first + k] }
+      out[first..first + row_size].copy_from(symbols_of(codes, table, width))
+    }
+  }
+
+  @count * lanes
+}
+
 // The same for a wide alphabet, a code at a time.
 fn Codes.decode_words(self, start: Size, symbol_of: [u8; 256], edit out: [u8]) -> Size {
+  proved require @width > max_row_width and start + out.size <= @size
+  claim is_decoded(out, result, @list()[start..], symbol_of)
+
   span = @span(start, start + out.size, @width)
   with_constant(@width, width => {
-    if width <= max_row_width { return }
-    lanes = lanes_in(width)
-    for i in 0..span.count {
-      word = span.word(i)
-      edit part = out[i * lanes..(i + 1) * lanes]
-      for lane in 0..lanes { part[lane] = symbol_of[code_in(word, lane, width)] }
-    }
+    if width > max_row_width { span.decode_words(symbol_of, edit out, width) }
   })
 
   out.size - span.tail_lanes
+}
+
+inline fn Span.decode_words(self, symbol_of: [u8; 256], edit out: [u8], width: Width) {
+  proved require width == @width
+  claim is_decoded(out, @count * lanes_in(width), @codes, symbol_of)
+
+  lanes = lanes_in(width)
+  for i in 0..@count {
+    invariant is_decoded(out, i * lanes, @codes, symbol_of)
+
+    proof @has_word(i)
+    proof layout.lanes_of_word(@codes, i * lanes, width)
+    decode_word(@word(i), symbol_of, edit out[i * lanes..(i + 1) * lanes], width)
+  }
 }
 
 // Has `fill` write `size` codes into words that are zeros so far, on all cores if there are many.
@@ -1072,42 +1129,114 @@ inline fn translated_word(
 // Writes the numbers of the windows from `start` on, up to `limit` of them, and returns how many.
 // It works a word at a time, so `numbers` needs room for a word's worth.
 pub simd fn Codes.windows(self, start: Size, limit: Size, size: Size, edit numbers: [u64]) -> Size {
-  var count: Size = 0
+  proved require 1 <= size <= lanes_in(@width) <= numbers.size
+  claim result <= min(limit, numbers.size) and (result > 0 or limit == 0)
+  claim every i in 0..result { numbers[i] == number_of(@list(), start + i, size, @width) }
 
   // These shifts are vectorized better if they aren't constants.
   var ups = [0; 8], downs = [0; 8]
   for k in 0..8 { ups[k] = k * @width }
   for k in 0..8 { downs[k] = (7 - k) * @width }
+  prove are_shifts(ups, downs, @width)
 
+  var count: Size = 0
   with_constant(@width, width => {
-    lanes = lanes_in(width)
-    mask = last_lanes(size, width)
-
-    // Each window ends in `ends`, and starts there or in the word's worth of codes before it.
-    var before = @word_at(start, width) >> ((lanes - size) * width)
-    (first, skipped) = locate(start + size - 1, width)
-    splicer = Splicer(skipped, width)
-    word_count = min(limit.ceil_div(lanes), numbers.size / lanes)
-    count = min(limit, word_count * lanes)
-    for i, word in @words[first..first + word_count] {
-      ends = splicer.splice(word, @words.get(first + i + 1) else 0)
-      var highs = [u64(0); 8], lows = [u64(0); 8]
-      for k in 0..8 { highs[k] = before <<% ups[k] }
-      for k in 0..8 { lows[k] = ends >> downs[k] }
-      edit out = numbers[i * lanes..(i + 1) * lanes]
-      for group in 0..lanes.ceil_div(8) {
-        lane = min(8 * group, lanes - 8)
-        for k in 0..8 {
-          out[lane + k] =
-            ((highs[k] <<% (lane * width)) | (lows[k] >> ((lanes - 8 - lane) * width))) & mask
-        }
-      }
-
-      before = ends <<% width
-    }
+    count = @windows_by_words(start, limit, size, ups, downs, edit numbers, width)
   })
 
   count
+}
+
+spec fn are_shifts(ups: [Int; 8], downs: [Int; 8], width: Width) -> Bool {
+  every k in 0..8 { ups[k] == k * width and downs[k] == (7 - k) * width }
+}
+
+inline fn Codes.windows_by_words(
+  self,
+  start: Size,
+  limit: Size,
+  size: Size,
+  ups: [Int; 8],
+  downs: [Int; 8],
+  edit numbers: [u64],
+  width: Width,
+) -> Size {
+  proved require width == @width and are_shifts(ups, downs, width)
+  proved require 1 <= size <= lanes_in(width) <= numbers.size
+  claim result <= min(limit, numbers.size) and (result > 0 or limit == 0)
+  claim every i in 0..result { numbers[i] == number_of(@list(), start + i, size, width) }
+
+  lanes = lanes_in(width)
+  mask = last_lanes(size, width)
+
+  // Each window ends in `ends`, and starts there or in the word's worth of codes before it.
+  var before = @word_at(start, width) >> ((lanes - size) * width)
+  proof layout.shifting(@list(), start, size, width)
+  proof layout.lanes_of_number(@list(), start, size, width)
+  (first, skipped) = locate(start + size - 1, width)
+  splicer = Splicer(skipped, width)
+  word_count = min(limit.ceil_div(lanes), numbers.size / lanes)
+  prove word_count * lanes <= numbers.size and (word_count * lanes > 0 or limit == 0) by {
+    cases width
+  }
+
+  for i, word in @words[first..first + word_count] {
+    invariant leads_up_to(before, @list(), start + i * lanes, size, width)
+    invariant every k in 0..i * lanes {
+      k < numbers.size and numbers[k] == number_of(@list(), start + k, size, width)
+    }
+
+    ends = splicer.splice(word, @words.get(first + i + 1) else 0)
+    prove ends == word_from(@list(), start + i * lanes + size - 1, width) by {
+      layout.outside_is_zero(@list(), width)
+      layout.splicing(@list(), (first + i) * lanes, skipped, width)
+    }
+
+    proof layout.sliding(before, @list(), start + i * lanes, size, width)
+    slide(before, ends, ups, downs, mask, edit numbers[i * lanes..(i + 1) * lanes], width)
+    before = ends <<% width
+  }
+
+  min(limit, word_count * lanes)
+}
+
+// Writes the window that ends in each lane of `ends`, eight at a time.
+inline fn slide(
+  before: u64,
+  ends: u64,
+  ups: [Int; 8],
+  downs: [Int; 8],
+  mask: u64,
+  edit out: [u64],
+  width: Width,
+) {
+  proved require are_shifts(ups, downs, width) and out.size == lanes_in(width)
+  claim every lane, number in out { number == window_at(before, ends, lane, mask, width) }
+
+  lanes = lanes_in(width)
+  var highs = [u64(0); 8], lows = [u64(0); 8]
+  for k in 0..8 { highs[k] = before <<% ups[k] }
+  for k in 0..8 { lows[k] = ends >> downs[k] }
+  prove every k in 0..8 {
+    highs[k] == before <<% (k * width) and lows[k] == ends >> ((7 - k) * width)
+  }
+
+  for group in 0..lanes.ceil_div(8) {
+    invariant every done in 0..min(8 * group, lanes) {
+      out[done] == window_at(before, ends, done, mask, width)
+    }
+
+    lane = min(8 * group, lanes - 8)
+    for k in 0..8 {
+      invariant every done in 0..max(8 * group, lane + k) {
+        out[done] == window_at(before, ends, done, mask, width)
+      }
+
+      proof layout.shifting_twice(before, ends, lane, k, mask, width)
+      out[lane + k] =
+        ((highs[k] <<% (lane * width)) | (lows[k] >> ((lanes - 8 - lane) * width))) & mask
+    }
+  }
 }
 
 // A range of codes as `count` full words, and then a tail of fewer lanes than a word has. Each full

@@ -4,7 +4,7 @@
 // here says what one bit trick does to that list.
 import ./plain { differences, occurrences }
 import ./word {
-  xor_finds_differences, lanes_with, all_lanes, repeated, Lanes, Splicer, Width,
+  or_merges_lanes, xor_finds_differences, lanes_with, all_lanes, repeated, Lanes, Splicer, Width,
   bitwise_goes_by_lanes, first_lanes, is_tidy, lane_of, lanes_in, last_lanes, reverse_lanes,
   masking_keeps_first, masking_keeps_last, same_lanes_are_equal, shifting_left, shifting_right,
   splicing_is_tidy, splicing_shifts_lanes,
@@ -541,4 +541,87 @@ pub proof fn comparing_heads(
     b[b_start..b_start + count],
     width,
   )
+}
+
+// The window that ends in some lane of `ends`, and may start in the word before it.
+pub spec fn window_at(before: u64, ends: u64, lane: Int, mask: u64, width: Width) -> u64 {
+  opaque
+
+  if not (0 <= lane < lanes_in(width)) { return 0 }
+  ((before <<% (lane * width)) | (ends >> ((lanes_in(width) - 1 - lane) * width))) & mask
+}
+
+// Does a word end with the window at `start`? Its last code may be left as 0.
+pub spec fn leads_up_to(before: u64, codes: [u8], start: Int, size: Int, width: Width) -> Bool {
+  every lane in lanes_in(width) - size..lanes_in(width) {
+    lane_of(before, lane, width) == digit(codes, start + lane - (lanes_in(width) - size), width)
+      or (lane == lanes_in(width) - 1 and lane_of(before, lane, width) == 0)
+  }
+}
+
+pub proof fn shifting_twice(
+  before: u64,
+  ends: u64,
+  lane: Lanes,
+  k: Lanes,
+  mask: u64,
+  width: Width,
+) {
+  spec high = (before <<% (k * width)) <<% (lane * width)
+  spec low = (ends >> ((7 - k) * width)) >> ((lanes_in(width) - 8 - lane) * width)
+
+  require k < 8, lane + 8 <= lanes_in(width)
+
+  claim (high | low) & mask == window_at(before, ends, lane + k, mask, width)
+
+  prove high == before <<% ((lane + k) * width) by { cases width, k }
+  prove low == ends >> ((lanes_in(width) - 1 - (lane + k)) * width) by { cases width, k }
+  unfold window_at(before, ends, lane + k, mask, width)
+}
+
+pub proof fn sliding(before: u64, codes: [u8], start: Int, size: Lanes, width: Width) {
+  spec lanes = lanes_in(width)
+  spec ends = word_from(codes, start + size - 1, width)
+
+  require 1 <= size <= lanes, leads_up_to(before, codes, start, size, width)
+
+  claim leads_up_to(ends <<% width, codes, start + lanes, size, width) by {
+    lanes_of_word(codes, start + size - 1, width)
+    shifting_left(ends, 1, width)
+  }
+
+  claim every lane in 0..lanes {
+    window_at(before, ends, lane, last_lanes(size, width), width)
+      == number_of(codes, start + lane, size, width)
+  } by {
+    sliding_to(before, codes, start, size, lane, width)
+  }
+}
+
+proof fn sliding_to(before: u64, codes: [u8], start: Int, size: Lanes, lane: Lanes, width: Width) {
+  spec lanes = lanes_in(width)
+  spec ends = word_from(codes, start + size - 1, width)
+  spec high = before <<% (lane * width)
+  spec low = ends >> ((lanes - 1 - lane) * width)
+  spec mask = last_lanes(size, width)
+
+  require 1 <= size <= lanes, lane < lanes, leads_up_to(before, codes, start, size, width)
+
+  claim window_at(before, ends, lane, mask, width) == number_of(codes, start + lane, size, width)
+
+  unfold window_at(before, ends, lane, mask, width)
+  lanes_of_word(codes, start + size - 1, width)
+  lanes_of_number(codes, start + lane, size, width)
+  shifting_left(before, lane, width)
+  shifting_right(ends, lanes - 1 - lane, width)
+  or_merges_lanes(high, low, width)
+  masking_keeps_last(high | low, size, width)
+  prove every k in lanes - size..lanes {
+    lane_of(high | low, k, width) == digit(codes, start + lane + k - (lanes - size), width)
+  } by {
+    prove lane_of(high, k, width) == lane_of(before, k + lane, width)
+    prove lane_of(low, k, width) == lane_of(ends, k - (lanes - 1 - lane), width)
+  }
+
+  same_lanes_are_equal((high | low) & mask, number_of(codes, start + lane, size, width), width)
 }

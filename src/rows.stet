@@ -1,6 +1,6 @@
 // Vector steps on a row of 32 bytes. Each is inlined into a `simd fn`, with a constant width.
 import masks
-import ./word { Lanes, Width, all_lanes, lanes_in, last_lanes, locate }
+import ./word { Lanes, Width, all_lanes, lane_of, lanes_in, last_lanes, locate }
 
 pub const row_size = 32
 
@@ -10,6 +10,8 @@ pub type Row = [u8; row_size]
 pub const max_row_width = 5
 
 pub inline fn row_at(data: [u8], at: Size) -> Row {
+  claim result == data[at..at + row_size]
+
   bytes = data[at..at + row_size]
   var row = [u8(0); row_size]
   for k in 0..row_size { row[k] = bytes[k] }
@@ -138,6 +140,11 @@ pub inline fn Lookup.search(self, row: Row, width: Width) -> (Row, u32) {
 
 // Looks up each code. A table of 16 takes one shuffle, and a whole row takes three steps.
 pub inline fn symbols_of(codes: Row, table: Row, width: Width) -> Row {
+  proved require width <= max_row_width
+  claim every k, code in codes {
+    if code < 1 << width { result[k] == table[code] }
+  }
+
   var symbols = [u8(0); row_size], half = [u8(0); 16]
   if width <= 4 {
     for k in 0..16 { half[k] = table[k] }
@@ -199,8 +206,19 @@ inline fn packed_word(codes: Row) -> u64 {
   bytes.load_be64(0)
 }
 
-// Returns the codes from the very top of a word on, one in each byte.
-pub inline fn unpacked_word(word: u64, width: Width) -> Row {
+// Returns the codes of a word, one in each byte. At one bit they take two rows, and `half` says
+// which.
+pub inline fn unpacked_word(whole: u64, half: Size, width: Width) -> Row {
+  proved require width <= max_row_width and half * row_size < lanes_in(width)
+  claim every k in 0..32 {
+    if half * row_size + k < lanes_in(width) {
+      result[k] == lane_of(whole, half * row_size + k, width)
+    }
+  } by {
+    cases width, half
+  }
+
+  word = whole <<% (64 - lanes_in(width) * width + half * row_size)
   var groups = [u64(0); 4], codes = [u8(0); row_size]
   for k in 0..4 {
     groups[k] = (word <<% min(8 * k * width, 63)) >> (64 - 8 * width)

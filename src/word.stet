@@ -292,6 +292,19 @@ pub proof fn bitwise_goes_by_lanes(a: u64, b: u64, width: Width) {
   }
 }
 
+pub proof fn or_merges_lanes(a: u64, b: u64, width: Width) {
+  claim every lane in 0..64 {
+    (ours, theirs) = (lane_of(a, lane, width), lane_of(b, lane, width))
+    if ours == 0 or theirs == 0 or ours == theirs {
+      lane_of(a | b, lane, width) == max(ours, theirs)
+    }
+  } by {
+    cases width
+  }
+
+  claim if is_tidy(a, width) and is_tidy(b, width) { is_tidy(a | b, width) }
+}
+
 pub proof fn xor_finds_differences(a: u64, b: u64, width: Width) {
   claim every lane in 0..64 {
     (lane_of(a ^ b, lane, width) == 0) == (lane_of(a, lane, width) == lane_of(b, lane, width))
