@@ -1,16 +1,21 @@
 // The symbols that a sequence packs, and the code of each.
+import ./layout { number_of }
+import ./plain { code_for, codes_for, is_ascending }
 import ./word { Width, code_in, last_lanes, lanes_in }
 
 // A symbol's code is its rank in the alphabet. So two alphabets with the same symbols are equal,
 // and the numbers of windows sort as their text does.
 pub type Alphabet { pub readonly symbols: List<u8>, pub readonly width: Width }
-  claim every i in 1..@symbols.size { @symbols[i - 1] < @symbols[i] }
+  claim is_ascending(@symbols)
   claim @symbols.size <= 1 << @width and (@width == 1 or @symbols.size > 1 << (@width - 1))
 
 pub Alphabet is Equal
 
 // The same as `==`, but with no call for an alphabet of up to eight symbols.
 pub inline fn is_same(ours: Alphabet, theirs: Alphabet) -> Bool {
+  claim result == (ours.symbols == theirs.symbols)
+  claim if result { ours.width == theirs.width }
+
   (a, b) = (ours.symbols[..], theirs.symbols[..])
   if a.size != b.size { return false }
   if 4 <= a.size <= 8 {
@@ -22,6 +27,8 @@ pub inline fn is_same(ours: Alphabet, theirs: Alphabet) -> Bool {
 
 // Returns the alphabet of these symbols. Their order doesn't matter, and nor do repeats.
 pub fn Alphabet.of(symbols: [u8]) -> Alphabet {
+  claim every symbol: u8 { result.symbols.has(symbol) == symbols.has(symbol) }
+
   var distinct = symbols.sorted()
   distinct.dedup()
   Alphabet { width: u64(max(distinct.size - 1, 1)).bit_width(), symbols: distinct }
@@ -31,16 +38,37 @@ pub fn Alphabet.of(symbols: [u8]) -> Alphabet {
 pub fn Alphabet.dna() -> Alphabet { Alphabet.of("ACGT") }
 
 // Returns a symbol's code, or none if it would be an exception.
-pub fn Alphabet.code(self, symbol: u8) -> u8? { u8(try @symbols.find(symbol)) }
+pub fn Alphabet.code(self, symbol: u8) -> u8? {
+  claim result == if @symbols.has(symbol) { code_for(@symbols, symbol) } else { none }
+
+  u8(try @symbols.find(symbol))
+}
 
 // The most symbols that a window can have and still fit in a u64.
-pub fn Alphabet.max_window_size(self) -> Size { lanes_in(@width) }
+pub fn Alphabet.max_window_size(self) -> Size {
+  claim result == 64 / @width
+
+  lanes_in(@width)
+}
 
 // Returns the number of the window with these symbols, or none if no window has them.
 pub fn Alphabet.window_number(self, symbols: [u8]) -> u64? {
+  spec codes = codes_for(@symbols, symbols)
+
+  claim (result is not none)
+    == (1 <= symbols.size <= 64 / @width and every symbol in symbols { @symbols.has(symbol) })
+  claim if result is some(number) { number == number_of(codes, 0, symbols.size, @width) }
+
   if not (1 <= symbols.size <= @max_window_size()) { return none }
   var number = u64(0)
-  for symbol in symbols { number = (number << @width) | u64(try @code(symbol)) }
+  for done, symbol in symbols {
+    invariant number == number_of(codes, 0, done, @width)
+    invariant every earlier in symbols[..done] { @symbols.has(earlier) }
+
+    proof unfold number_of(codes, 0, done + 1, @width)
+    number = (number << @width) | u64(try @code(symbol))
+  }
+
   number
 }
 
@@ -57,6 +85,8 @@ pub fn Alphabet.window_symbols(self, number: u64, size: Int) -> List<u8>? {
 
 // Returns the symbols, padded so that any byte is an index.
 pub fn symbol_table(alphabet: Alphabet) -> [u8; 256] {
+  claim every code, symbol in alphabet.symbols { result[code] == symbol }
+
   var symbol_of = [u8(0); 256]
   symbol_of[..alphabet.symbols.size].copy_from(alphabet.symbols)
   symbol_of

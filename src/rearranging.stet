@@ -82,7 +82,7 @@ pub inline fn Sequence.mapped(take self, opposites: Opposites) -> Sequence {
 fn Sequence.map_exceptions(edit self, opposites: Opposites) {
   // The filler was translated with the rest.
   for run in @exceptions.list { @codes.clear(run.start, run.end) }
-  @exceptions = @exceptions.mapped(symbol => opposites.get(symbol))
+  @exceptions = @exceptions.mapped(opposites)
 }
 
 // Returns the bits in which every code differs from its opposite's, if there are such bits. That's

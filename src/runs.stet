@@ -1,5 +1,6 @@
 // A sparse layer over a sequence: some positions have a symbol, and most have none.
 import ./directory { Directory, block_of }
+import ./opposites { Opposites }
 
 // The positions from `start` up to but not including `end`, which all hold one symbol.
 pub data Run { start: Size, end: Size, symbol: u8 }
@@ -21,11 +22,10 @@ pub type Runs { pub readonly list: List<Run> = [], directory: Directory = Direct
   }
   claim every run in @list { block_of(run.end - 1) <= @directory.ends.size }
 
-pub const bytes_per_run = 24
+// The symbol that a position has, if it has one.
+pub spec fn Runs.at(self, at: Int) -> u8? {
+  opaque
 
-pub inline fn Runs.new() -> Runs { Runs {} }
-
-pub fn Runs.get(self, at: Size) -> u8? {
   claim every run in @list {
     if run.start <= at < run.end { result == run.symbol }
   }
@@ -33,6 +33,20 @@ pub fn Runs.get(self, at: Size) -> u8? {
   claim if result is not none {
     any run in @list { run.start <= at < run.end }
   }
+
+  @list.first_where(run => run.start <= at < run.end)?.symbol
+}
+
+pub const bytes_per_run = 24
+
+pub inline fn Runs.new() -> Runs {
+  claim every at: Int { result.at(at) is none }
+
+  Runs {}
+}
+
+pub fn Runs.get(self, at: Size) -> u8? {
+  claim result == @at(at)
 
   run = try @list.get(@first_ending_after(at))
   if run.start <= at { run.symbol } else { none }
@@ -45,6 +59,10 @@ pub fn Runs.overlapping(self, start: Size, end: Size) -> [Run] {
     if max(run.start, start) < min(run.end, end) { result.has(run) }
   }
 
+  claim every j in 0..result.size {
+    every i in 0..j { result[i].end <= result[j].start }
+  }
+
   if start >= end { return @list[..0] }
   var last = @first_ending_after(end)
   if last < @list.size and @list[last].start < end { last += 1 }
@@ -54,6 +72,9 @@ pub fn Runs.overlapping(self, start: Size, end: Size) -> [Run] {
 // Returns true if no run is in a range, or reaches across an empty one.
 pub inline fn Runs.is_clear(self, start: Size, end: Size) -> Bool {
   claim result == every run in @list { run.end <= start or run.start >= end }
+  claim if result {
+    every at in start..end { @at(at) is none }
+  }
 
   if @list.is_empty() { return true }
 
@@ -83,8 +104,8 @@ pub fn Runs.push(edit self, run: Run) {
   require run.start < run.end
   require @list.is_empty() or @list[@list.size - 1].end <= run.start
 
-  claim every at: Size {
-    @get(at) == if run.start <= at < run.end { run.symbol } else { (old self).get(at) }
+  claim every at: Int {
+    @at(at) == if run.start <= at < run.end { run.symbol } else { (old self).at(at) }
   }
 
   if edit @list.last() is some(last) and last.end == run.start and last.symbol == run.symbol {
@@ -100,27 +121,27 @@ pub fn Runs.push(edit self, run: Run) {
 pub fn Runs.append(edit self, source: Runs, start: Size, end: Size, to: Size) {
   require @list.is_empty() or @list[@list.size - 1].end <= to
 
-  claim every at: Size {
-    @get(at)
-      == if to <= at < to + end - start { source.get(at - to + start) } else { (old self).get(at) }
+  claim every at: Int {
+    @at(at)
+      == if to <= at < to + end - start { source.at(at - to + start) } else { (old self).at(at) }
   }
 
   runs = source.overlapping(start, end)
   for done, whole in runs {
-    invariant every at: Size {
-      if at < to or at >= to + end - start { @get(at) == (old self).get(at) }
+    invariant every at: Int {
+      if at < to or at >= to + end - start { @at(at) == (old self).at(at) }
     }
 
-    invariant every at: Size {
-      if to <= at < to + end - start and @get(at) is not none {
-        @get(at) == source.get(at - to + start)
+    invariant every at: Int {
+      if to <= at < to + end - start and @at(at) is not none {
+        @at(at) == source.at(at - to + start)
       }
     }
 
     invariant every added in runs[..done] {
-      every at: Size {
+      every at: Int {
         if to <= at < to + end - start and added.start <= at - to + start < added.end {
-          @get(at) == added.symbol
+          @at(at) == added.symbol
         }
       }
     }
@@ -132,9 +153,7 @@ pub fn Runs.append(edit self, source: Runs, start: Size, end: Size, to: Size) {
 
 // Returns the layer as it would be if a sequence of this size were reversed.
 pub fn Runs.reversed(self, size: Size) -> Runs {
-  claim every at: Size {
-    if at < size { result.get(size - 1 - at) == @get(at) }
-  }
+  claim every at: Int { result.at(at) == @at(size - 1 - at) }
 
   var reversed = Runs.new()
   if @list.is_empty() { return reversed }
@@ -155,25 +174,54 @@ pub fn Runs.reversed(self, size: Size) -> Runs {
   reversed
 }
 
-pub fn Runs.mapped(self, new_symbol: fn(u8) -> u8) -> Runs {
+pub fn Runs.mapped(self, opposites: Opposites) -> Runs {
+  claim every at: Int {
+    result.at(at) == if @at(at) is some(symbol) { opposites.get(symbol) } else { none }
+  }
+
   var mapped = Runs.new()
   mapped.list.reserve(@list.size)
-  for run in @list { mapped.push(Run { ..run, symbol: new_symbol(run.symbol) }) }
+  for done, run in @list {
+    invariant every at: Int {
+      mapped.at(at)
+        == if done > 0 and at < @list[done - 1].end and @at(at) is some(symbol) {
+          opposites.get(symbol)
+        } else {
+          none
+        }
+    }
+
+    mapped.push(Run { ..run, symbol: opposites.get(run.symbol) })
+  }
+
   mapped
 }
 
 // Goes forward through a range of a layer.
-pub type Cursor { rest: [Run], end: Size }
+pub type Cursor { pub readonly runs: read Runs, pub readonly end: Size, next: Size }
+  claim @next <= @runs.list.size
+
+// Has the cursor passed only runs that end by this position?
+pub spec fn Cursor.is_behind(self, at: Int) -> Bool {
+  @next == 0 or @runs.list[@next - 1].end <= at
+}
 
 pub fn Runs.cursor(self, start: Size, end: Size) -> Cursor {
-  Cursor { rest: @list[@first_ending_after(start)..], end }
+  claim identical(result.runs, self) and result.end == end and result.is_behind(start)
+
+  Cursor { runs: self, end, next: @first_ending_after(start) }
 }
 
 // Returns what a position has, and for how many positions in the range that goes on. Each call's
 // position has to be in the range, and no earlier than the last one's.
 pub inline fn Cursor.ahead(edit self, at: Size) -> (u8?, Size) {
-  while not @rest.is_empty() and @rest[0].end <= at { @rest = @rest[1..] }
-  run = @rest.first() else return (none, @end - at)
+  proved require at < @end and @is_behind(at)
+  claim identical(@runs, old @runs) and @end == old @end and @is_behind(at)
+  claim 1 <= result.1 <= @end - at
+  claim every i in at..at + result.1 { @runs.at(i) == result.0 }
+
+  while @next < @runs.list.size and @runs.list[@next].end <= at { @next += 1 }
+  run = @runs.list.get(@next) else return (none, @end - at)
   if at < run.start {
     (none, min(run.start, @end) - at)
   } else {
@@ -188,4 +236,54 @@ inline fn Runs.first_ending_after(self, at: Size) -> Size {
 
   (low, high) = @directory.items_in(block_of(at), @list.size)
   low + @list[low..high].partition_point(run => run.end <= at)
+}
+
+// Two layers that have the same symbols are stored the same way, so `==` can compare them.
+pub proof fn one_way_to_store(a: Runs, b: Runs) {
+  require every at: Int { a.at(at) == b.at(at) }
+  claim a == b
+
+  prove every run in a.list { b.list.has(run) } by { is_in_both(a, b, run) }
+  prove every run in b.list { a.list.has(run) } by { is_in_both(b, a, run) }
+
+  same_members_sorted(a.list, b.list, (x, y) => x.start < y.start)
+  prove a.directory.ends.size <= b.directory.ends.size
+      and b.directory.ends.size <= a.directory.ends.size by {
+    if a.directory.ends.get(b.directory.ends.size) is some(count) {
+      prove b.list.has(a.list[count])
+    }
+
+    if b.directory.ends.get(a.directory.ends.size) is some(count) {
+      prove a.list.has(b.list[count])
+    }
+  }
+
+  prove every block, count in a.directory.ends { count == b.directory.ends[block] }
+}
+
+proof fn is_in_both(a: Runs, b: Runs, run: Run) {
+  require a.list.has(run), every at: Int { a.at(at) == b.at(at) }
+  claim b.list.has(run)
+
+  prove b.at(run.start) == run.symbol
+
+  if b.list.first_where(other => other.start <= run.start < other.end) is some(other) {
+    is_longest(a, run)
+    is_longest(b, other)
+    prove a.at(run.start - 1) == b.at(run.start - 1)
+      and a.at(run.end) == b.at(run.end)
+      and a.at(other.end) == b.at(other.end)
+    prove other == run
+  }
+}
+
+// A run is as long as it can be.
+pub proof fn is_longest(runs: Runs, run: Run) {
+  require runs.list.has(run)
+  claim runs.at(run.start - 1) != run.symbol and runs.at(run.end) != run.symbol
+
+  if runs.list.find(run) is some(i) {
+    prove i == 0 or runs.list[i - 1].end <= run.start
+    prove i + 1 == runs.list.size or run.end <= runs.list[i + 1].start
+  }
 }
