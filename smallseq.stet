@@ -11,10 +11,12 @@ part src/comparing, src/counting, src/marks, src/packing, src/rearranging, src/w
 
 import parallel
 import ./src/alphabet as alphabets { is_same, symbol_table }
-import ./src/codes { Codes, by_jobs, is_one_job, job_size, max_narrow_width }
+import ./src/codes { Codes, zero_words, by_jobs, is_one_job, job_size, max_narrow_width }
 import ./src/edges { Edges }
 import ./src/opposites as opposite_tables
-import ./src/rows { Lookup, Writer, capitalize, each_row, row_at, row_size }
+import ./src/layout { are_words_from, are_zeros, is_packing, number_of, word_from }
+import ./src/plain { code_for, codes_for, differences, exception_at, occurrences }
+import ./src/rows { Lookup, Writer, capitalize, row_at, row_size }
 import ./src/runs { Runs }
 import ./src/survey { Survey, best_alphabet_for }
 import ./src/word { lanes_in, with_constant }
@@ -32,9 +34,22 @@ const filler: u8 = 0
 // Work that needs plain bytes takes this many at a time, so that they stay in the cache.
 const block_size = 16_384
 
-// An exception's symbol is never in the alphabet, and the code beneath it is always the filler.
-// Counting and comparing rely on both.
-pub type Sequence { pub readonly alphabet: Alphabet, codes: Codes, exceptions: Runs, marks: Edges }
+// `symbols` is only there for the proofs, which say what each call does to it. `get` and `unpack`
+// are proved to read it back.
+pub type Sequence {
+  pub readonly alphabet: Alphabet,
+  pub readonly symbols: ProofOnly<List<u8>>,
+  codes: Codes,
+  exceptions: Runs,
+  marks: Edges,
+}
+  // Each symbol in the alphabet has its code, and each other one has the filler.
+  claim @codes.width == @alphabet.width and @codes.list() == codes_for(@alphabet.symbols, @symbols)
+
+  // The runs have just those other symbols, and nothing outside the sequence.
+  claim every at: Int {
+    @exceptions.at(at) == exception_at(@alphabet.symbols, @symbols, at)
+  }
   claim @marks.is_within(@codes.size)
 
 // Is this position marked? `is_marked` is proved to say the same.
@@ -51,7 +66,12 @@ OutOfRange is Shown {
 }
 
 // Packs data with the alphabet that suits it best.
-pub fn pack(data: [u8]) -> Sequence { pack_with(data, choose_alphabet(data)) }
+pub fn pack(data: [u8]) -> Sequence {
+  claim result.symbols == data
+  claim every at: Int { not result.has_mark(at) }
+
+  pack_with(data, choose_alphabet(data))
+}
 
 // Returns the alphabet that pack would use. A symbol is left out if its runs cost less than a wider
 // code would, so in short data even a rare symbol may be packed.
@@ -59,26 +79,35 @@ pub fn choose_alphabet(data: [u8]) -> Alphabet { best_alphabet_for(data) }
 
 // Packs data with an alphabet of your choice. Symbols outside it become exceptions.
 pub fn pack_with(data: [u8], alphabet: Alphabet) -> Sequence {
-  var sequence = Sequence.of_fillers(alphabet, data.size)
-  sequence.store(0, data, :kept)
-  sequence
+  claim result.symbols == data and result.alphabet == alphabet
+  claim every at: Int { not result.has_mark(at) }
+
+  var words = zero_words(data.size, alphabet.width), exceptions = Runs.new(), marks = Edges.new()
+  proof layout.outside_is_zero([], alphabet.width)
+  store(data, alphabet, :kept, 0, edit words, edit exceptions, edit marks, proof_only([]))
+  prove Lowercase.kept.symbols(data) == data
+  codes =
+    Codes.of_words(alphabet.width, data.size, words, proof_only(codes_for(alphabet.symbols, data)))
+  Sequence { alphabet, symbols: proof_only(data), codes, exceptions, marks }
 }
 
 // Returns an empty sequence.
-pub fn Sequence.new(take alphabet: Alphabet) -> Sequence { Sequence.of_fillers(alphabet, 0) }
+pub fn Sequence.new(take alphabet: Alphabet) -> Sequence {
+  claim result.symbols == [] and result.alphabet == alphabet
 
-inline fn Sequence.of_fillers(take alphabet: Alphabet, size: Size) -> Sequence {
-  Sequence {
-    codes: Codes.zeros(alphabet.width, size),
-    exceptions: Runs.new(),
-    marks: Edges.new(),
-    alphabet,
-  }
+  codes = Codes.zeros(alphabet.width, 0)
+  Sequence { alphabet, symbols: proof_only([]), codes, exceptions: Runs.new(), marks: Edges.new() }
 }
 
 // Packs more data onto the end, so that a large input can be read in pieces. The alphabet stays as
 // it is.
-pub fn Sequence.extend(edit self, data: [u8]) { @extend_with(data, :kept) }
+pub fn Sequence.extend(edit self, data: [u8]) {
+  claim @symbols == old @symbols + data and @alphabet == old @alphabet
+  claim every at: Int { @has_mark(at) == (old self).has_mark(at) }
+
+  @extend_with(data, :kept)
+  prove Lowercase.kept.symbols(data) == data
+}
 
 pub fn Sequence.size(self) -> Size { @codes.size }
 

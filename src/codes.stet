@@ -34,7 +34,7 @@ pub inline fn Codes.zeros(width: Width, size: Size) -> Codes {
   Codes.of_words(width, size, zero_words(size, width), proof_only(repeated_byte(0, size)))
 }
 
-inline fn zero_words(size: Size, width: Width) -> List<u64> {
+pub inline fn zero_words(size: Size, width: Width) -> List<u64> {
   claim is_packing(result, repeated_byte(0, size), width)
   claim are_zeros(result)
 
@@ -45,7 +45,7 @@ inline fn zero_words(size: Size, width: Width) -> List<u64> {
   List.filled(locate(size, width).0 + 1, 0)
 }
 
-inline fn Codes.of_words(
+pub inline fn Codes.of_words(
   width: Width,
   size: Size,
   take words: List<u64>,
@@ -98,8 +98,8 @@ pub inline fn Codes.grow(edit self, count: Size) {
   proof layout.reads_back(@words, grown, @width)
 }
 
-// Lends the words from one on, for a caller that fills in zeros. Unused lanes have to stay zero.
-pub inline fn Codes.words_from(self, index: Size) -> edit [u64] { @words[index..] }
+// Lends the words, for a caller that fills in zeros. It has to prove that they're still a packing.
+pub inline fn Codes.lend_words(self) -> edit [u64] { @words[..] }
 
 // Fills `out` with the symbols for the codes from `start` on.
 pub fn Codes.decode(self, start: Size, symbol_of: [u8; 256], edit out: [u8]) {

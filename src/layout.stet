@@ -4,10 +4,10 @@
 // here says what one bit trick does to that list.
 import ./plain { differences, occurrences }
 import ./word {
-  or_merges_lanes, xor_finds_differences, lanes_with, all_lanes, repeated, Lanes, Splicer, Width,
-  bitwise_goes_by_lanes, first_lanes, is_tidy, lane_of, lanes_in, last_lanes, reverse_lanes,
-  masking_keeps_first, masking_keeps_last, same_lanes_are_equal, shifting_left, shifting_right,
-  splicing_is_tidy, splicing_shifts_lanes,
+  shifting_left_is_tidy, shifting_left_twice, or_merges_lanes, xor_finds_differences, lanes_with,
+  all_lanes, repeated, Lanes, Splicer, Width, bitwise_goes_by_lanes, first_lanes, is_tidy, lane_of,
+  lanes_in, last_lanes, reverse_lanes, masking_keeps_first, masking_keeps_last,
+  same_lanes_are_equal, shifting_left, shifting_right, splicing_is_tidy, splicing_shifts_lanes,
 }
 
 // The code at a position, or 0 if there's none that fits in a lane.
@@ -236,7 +236,7 @@ pub proof fn job_has_its_words(codes: [u8], first: Int, last: Int, count: Int, w
   spec lanes = lanes_in(width)
 
   require 0 <= first <= last <= codes.size
-  require last == codes.size or last - first == count * lanes
+  require last == codes.size or last - first >= count * lanes
 
   claim every i in 0..count {
     word_from(codes[first..last], i * lanes, width) == word_from(codes, first + i * lanes, width)
@@ -624,4 +624,73 @@ proof fn sliding_to(before: u64, codes: [u8], start: Int, size: Lanes, lane: Lan
   }
 
   same_lanes_are_equal((high | low) & mask, number_of(codes, start + lane, size, width), width)
+}
+
+pub proof fn is_number_of(word: u64, codes: [u8], width: Width) {
+  require codes.size <= lanes_in(width)
+  require every k, code in codes {
+    lane_of(word, lanes_in(width) - codes.size + k, width) == code
+  }
+
+  claim word & last_lanes(codes.size, width) == number_of(codes, 0, codes.size, width)
+
+  masking_keeps_last(word, codes.size, width)
+  lanes_of_number(codes, 0, codes.size, width)
+  prove every lane in lanes_in(width) - codes.size..lanes_in(width) {
+    lane_of(word, lane, width) == digit(codes, lane - (lanes_in(width) - codes.size), width)
+  }
+
+  same_lanes_are_equal(
+    word & last_lanes(codes.size, width),
+    number_of(codes, 0, codes.size, width),
+    width,
+  )
+}
+
+// Adding up to a word's worth of codes changes the word at `index`, and may spill into the next.
+pub proof fn writing(earlier: [u8], added: [u8], index: Size, width: Width) {
+  spec lanes = lanes_in(width)
+  spec all = earlier + added
+  spec word = word_from(earlier, index * lanes, width)
+  spec number = number_of(added, 0, added.size, width)
+  spec free = (index + 1) * lanes - all.size
+
+  require index * lanes <= earlier.size < (index + 1) * lanes, 1 <= added.size <= lanes
+
+  claim if free > 0 {
+    word_from(all, index * lanes, width) == word | (number <<% (free * width))
+  } else {
+    word_from(all, index * lanes, width) == word | (number >> (-free * width))
+      and word_from(all, (index + 1) * lanes, width)
+        == ((number <<% 1) <<% ((free + lanes) * width - 1)) & all_lanes(width)
+  }
+
+  claim every i: Size {
+    if i < index or i > index + Int(free <= 0) {
+      word_from(all, i * lanes, width) == word_from(earlier, i * lanes, width)
+    }
+  } by {
+    prove if i < index { i * lanes + lanes <= earlier.size } else { i * lanes >= all.size }
+    same_digits(all, i * lanes, earlier, i * lanes, width)
+  }
+
+  lanes_of_number(added, 0, added.size, width)
+  joining(earlier, added, index * lanes, width)
+  if free > 0 {
+    masking_keeps_last(number, added.size, width)
+    same_lanes_are_equal(number & last_lanes(added.size, width), number, width)
+    shifting_left_is_tidy(number, added.size, free, width)
+    shifting_left(number, free, width)
+    is_word_from(number <<% (free * width), added, index * lanes - earlier.size, width)
+  } else {
+    shifting_right(number, -free, width)
+    is_word_from(number >> (-free * width), added, index * lanes - earlier.size, width)
+    shifting_left_twice(number, free + lanes, width)
+    is_word_from(
+      ((number <<% 1) <<% ((free + lanes) * width - 1)) & all_lanes(width),
+      all,
+      (index + 1) * lanes,
+      width,
+    )
+  }
 }

@@ -89,7 +89,15 @@ pub fn Sequence.marked_stretches(self) -> List<Stretch> {
 
 // Like extend, but packs each of a to z as its capital, and marks it. That's how genetic data marks
 // its repeats.
-pub fn Sequence.extend_marking_lowercase(edit self, text: [u8]) { @extend_with(text, :marked) }
+pub fn Sequence.extend_marking_lowercase(edit self, text: [u8]) {
+  spec start = old @symbols.size
+
+  claim @symbols == old @symbols + text.map(c => c.upper_ascii()) and @alphabet == old @alphabet
+  claim every at in 0..start { @has_mark(at) == (old self).has_mark(at) }
+  claim every at, c in text { @has_mark(start + at) == (c is 'a'..='z') }
+
+  @extend_with(text, :marked)
+}
 
 // Undoes extend_marking_lowercase. A mark on anything but A to Z doesn't show.
 pub fn Sequence.unpack_lowercasing_marks(self) -> List<u8> { @symbols_in(0, @size(), :marked) }

@@ -10,7 +10,13 @@ pub fn Sequence.slice(self, start: Int, end: Int) -> Sequence fails OutOfRange {
   var exceptions = Runs.new(), marks = Edges.new()
   marks.append(@marks, start, end, 0)
   if not @exceptions.is_clear(start, end) { exceptions.append(@exceptions, start, end, 0) }
-  Sequence { alphabet: @alphabet, codes: @codes.slice(start, end), exceptions, marks }
+  Sequence {
+    alphabet: @alphabet,
+    symbols: proof_only(@symbols[start..end]),
+    codes: @codes.slice(start, end),
+    exceptions,
+    marks,
+  }
 }
 
 // Joins sequences end to end. If they share an alphabet, the result has it too. Otherwise it has
@@ -31,7 +37,13 @@ pub fn join(parts: [Sequence]) -> Sequence {
     size += part.size()
   }
 
-  Sequence { codes: Codes.joined(codes, alphabet.width), alphabet, exceptions, marks }
+  Sequence {
+    symbols: proof_only(parts.flat_map(part => part.symbols)),
+    codes: Codes.joined(codes, alphabet.width),
+    alphabet,
+    exceptions,
+    marks,
+  }
 }
 
 // Adds another sequence to the end. The alphabet stays as it is, so if the other's differs, its
@@ -60,6 +72,7 @@ pub fn Sequence.repacked(self, alphabet: Alphabet) -> Sequence {
 pub fn Sequence.reversed(self) -> Sequence {
   Sequence {
     alphabet: @alphabet,
+    symbols: proof_only(@symbols.reversed()),
     codes: @codes.reversed(),
     exceptions: @exceptions.reversed(@size()),
     marks: @marks.reversed(@size()),

@@ -384,6 +384,26 @@ pub proof fn shifting_left(word: u64, count: Lanes, width: Width) {
   }
 }
 
+// Shifting left sets no spare bit if the lanes that it drops are zeros.
+pub proof fn shifting_left_is_tidy(word: u64, count: Lanes, shift: Lanes, width: Width) {
+  require count + shift <= lanes_in(width), shift < lanes_in(width)
+  claim is_tidy((word & last_lanes(count, width)) <<% (shift * width), width) by { cases width }
+}
+
+// A shift that's made in two steps can drop all of the lanes.
+pub proof fn shifting_left_twice(word: u64, count: Lanes, width: Width) {
+  spec shifted = ((word <<% 1) <<% (count * width - 1)) & all_lanes(width)
+
+  require 1 <= count <= lanes_in(width)
+
+  claim is_tidy(shifted, width)
+  claim every lane in 0..64 {
+    lane_of(shifted, lane, width) == lane_of(word, lane + count, width)
+  } by {
+    cases width
+  }
+}
+
 // If each lane has just one bit that may be set, counting bits counts the lanes that aren't zero.
 proof fn flags_are_counted(flags: u64, bit: Shift, count: Lanes, width: Width) {
   require bit < width, count <= lanes_in(width)
