@@ -109,7 +109,11 @@ pub fn Sequence.extend(edit self, data: [u8]) {
   prove Lowercase.kept.symbols(data) == data
 }
 
-pub fn Sequence.size(self) -> Size { @codes.size }
+pub fn Sequence.size(self) -> Size {
+  claim result == @symbols.size
+
+  @codes.size
+}
 
 // The bytes that the packed words, the exceptions and the marks take, without any spare capacity.
 pub fn Sequence.memory_size(self) -> Size {
@@ -118,23 +122,50 @@ pub fn Sequence.memory_size(self) -> Size {
 
 // Returns the symbol at a position, or none if that's outside the sequence.
 pub fn Sequence.get(self, at: Int) -> u8? {
+  claim result == @symbols.get(at)
+
   // An exception is never read as the filler beneath it.
   claim every run in @exception_runs() {
     if run.start <= at < min(run.end, @size()) { result == run.symbol }
   }
 
   if not (0 <= at < @size()) { return none }
+  prove @exceptions.at(at) == exception_at(@alphabet.symbols, @symbols, at)
   @exceptions.get(at) else @alphabet.symbols[@codes.get(at)]
 }
 
 // Returns the runs of symbols that are outside the alphabet, in order. Each is as long as it can
 // be.
-pub fn Sequence.exception_runs(self) -> [Run] { @exceptions.list }
+pub fn Sequence.exception_runs(self) -> [Run] {
+  claim every run in result {
+    run.start < run.end <= @size()
+      and not @alphabet.symbols.has(run.symbol)
+      and every at in run.start..run.end {
+        @symbols[at] == run.symbol and @codes.list()[at] == filler
+      }
+  } by {
+    prove @exceptions.at(run.end - 1) == run.symbol
+    prove every at in run.start..run.end { @exceptions.at(at) == run.symbol }
+  }
 
-pub fn Sequence.unpack(self) -> List<u8> { @symbols_in(0, @size(), :kept) }
+  claim every at, symbol in @symbols {
+    @alphabet.symbols.has(symbol) or any run in result { run.start <= at < run.end }
+  } by {
+    prove @exceptions.at(at) == exception_at(@alphabet.symbols, @symbols, at)
+  }
+
+  @exceptions.list
+}
+
+pub fn Sequence.unpack(self) -> List<u8> {
+  claim result == @symbols
+
+  @symbols_in(0, @size(), :kept)
+}
 
 pub fn Sequence.unpack_range(self, start: Int, end: Int) -> List<u8> fails OutOfRange {
   claim succeeds == (0 <= start <= end <= @size())
+  claim if succeeds { result == @symbols[start..end] }
 
   @check_range(start, end)
   @symbols_in(start, end, :kept)
@@ -159,25 +190,50 @@ inline fn Sequence.prefetch(self, start: Size, end: Size) {
 const unpack_job_size = 1 << 21
 
 fn Sequence.symbols_in(self, start: Size, end: Size, lowercase: Lowercase) -> List<u8> {
-  var out = List.filled(end - start, u8(0))
-  if out.size <= unpack_job_size {
-    @text_into(start, lowercase, edit out)
-  } else {
-    out.parallel_chunks(
-      unpack_job_size,
-      (at, edit part) => @text_into(start + at, lowercase, edit part),
-    )
-  }
+  proved require start <= end <= @size()
+  claim result.size == end - start and @is_text(start, lowercase, result)
 
+  var out = List.filled(end - start, u8(0))
+  @text_into(start, lowercase, edit out)
   out
 }
 
-fn Sequence.text_into(self, start: Size, lowercase: Lowercase, edit out: [u8]) {
+// Is this the symbols from `start` on, with the marked ones in lowercase if that's asked for?
+spec fn Sequence.is_text(self, start: Int, lowercase: Lowercase, text: [u8]) -> Bool {
+  0 <= start
+    and start + text.size <= @symbols.size
+    and every i, byte in text { byte == @letter(start + i, lowercase) }
+}
+
+spec fn Sequence.letter(self, at: Int, lowercase: Lowercase) -> u8 {
+  symbol = @symbols.get(at) else 0
+  if lowercase is :marked and @has_mark(at) { symbol.lower_ascii() } else { symbol }
+}
+
+inline fn Sequence.text_into(self, start: Size, lowercase: Lowercase, edit out: [u8]) {
+  proved require start + out.size <= @size()
+  claim @is_text(start, lowercase, out)
+
+  if out.size <= unpack_job_size { return @text_in_job(start, lowercase, edit out) }
+  out.parallel_chunks(
+    unpack_job_size,
+    (at, edit part) => @text_in_job(start + at, lowercase, edit part),
+  )
+}
+
+fn Sequence.text_in_job(self, start: Size, lowercase: Lowercase, edit out: [u8]) {
+  proved require start + out.size <= @size()
+  claim @is_text(start, lowercase, out)
+
   if lowercase is :kept { return @unpack_into(start, edit out) }
-  for at in 0..out.size by block_size {
-    edit block = out[at..min(at + block_size, out.size)]
-    @unpack_into(start + at, edit block)
-    lower_marked(@marks, start + at, edit block)
+  var at: Size = 0
+  while at < out.size {
+    invariant at <= out.size and every i in 0..at { out[i] == @letter(start + i, lowercase) }
+
+    end = min(at + block_size, out.size)
+    @unpack_into(start + at, edit out[at..end])
+    lower_marked(@marks, start + at, edit out[at..end])
+    at = end
   }
 }
 
@@ -192,10 +248,29 @@ fn Sequence.each_block(self, visit: fn([u8])) {
 }
 
 fn Sequence.unpack_into(self, start: Size, edit out: [u8]) {
+  require start + out.size <= @size()
+
+  claim out == @symbols[start..start + out.size]
+
   end = start + out.size
   @codes.decode(start, symbol_table(@alphabet), edit out)
-  for whole in @exceptions.overlapping(start, end) {
+  runs = @exceptions.overlapping(start, end)
+  prove every at in start..end {
+    out[at - start] == @symbols[at] or @exceptions.at(at) is not none
+  }
+
+  for done, whole in runs {
+    invariant every at in start..end {
+      out[at - start] == @symbols[at] or any later in runs[done..] { later.start <= at < later.end }
+    }
+
     run = whole.within(start, end)
+    prove every at in run.start..run.end {
+      @exceptions.at(at) == run.symbol and @symbols[at] == run.symbol
+    }
+
     out[run.start - start..run.end - start].fill(run.symbol)
   }
+
+  prove every i in 0..out.size { out[i] == @symbols[start + i] }
 }

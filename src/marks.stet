@@ -100,7 +100,14 @@ pub fn Sequence.extend_marking_lowercase(edit self, text: [u8]) {
 }
 
 // Undoes extend_marking_lowercase. A mark on anything but A to Z doesn't show.
-pub fn Sequence.unpack_lowercasing_marks(self) -> List<u8> { @symbols_in(0, @size(), :marked) }
+pub fn Sequence.unpack_lowercasing_marks(self) -> List<u8> {
+  claim result.size == @size()
+  claim every at, symbol in @symbols {
+    result[at] == if @has_mark(at) { symbol.lower_ascii() } else { symbol }
+  }
+
+  @symbols_in(0, @size(), :marked)
+}
 
 // Lowercases the marked symbols of some text that's at `start` in its sequence.
 simd fn lower_marked(marks: Edges, start: Size, edit text: [u8]) {
