@@ -11,10 +11,12 @@ part src/comparing, src/counting, src/marks, src/packing, src/rearranging, src/w
 
 import parallel
 import ./src/alphabet as alphabets { is_same, symbol_table }
-import ./src/codes { Codes, zero_words, by_jobs, is_one_job, job_size, max_narrow_width }
+import ./src/codes {
+  joined_lists, Codes, zero_words, by_jobs, is_one_job, job_size, max_narrow_width,
+}
 import ./src/edges { Edges }
 import ./src/opposites as opposite_tables
-import ./src/layout { are_words_from, are_zeros, is_packing, number_of, word_from }
+import ./src/layout { translated, are_words_from, are_zeros, is_packing, number_of, word_from }
 import ./src/plain { code_for, codes_for, differences, exception_at, occurrences }
 import ./src/rows { Lookup, Writer, capitalize, row_at, row_size }
 import ./src/runs { Runs }
@@ -54,6 +56,16 @@ pub type Sequence {
 
 // Is this position marked? `is_marked` is proved to say the same.
 pub spec fn Sequence.has_mark(self, at: Int) -> Bool { 0 <= at < @codes.size and @marks.has(at) }
+
+// Whether each position is marked.
+pub spec fn Sequence.flags(self) -> [Bool] {
+  opaque
+
+  claim result.size == @symbols.size
+  claim every at, flag in result { flag == @has_mark(at) }
+
+  range_list(0, @symbols.size).map(at => @has_mark(at))
+}
 
 // The positions from `start` up to but not including `end`.
 pub data Stretch { start: Int, end: Int }

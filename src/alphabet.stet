@@ -1,5 +1,6 @@
 // The symbols that a sequence packs, and the code of each.
 import ./layout { number_of }
+import ./opposites { Opposites }
 import ./plain { code_for, codes_for, is_ascending }
 import ./word { Width, code_in, last_lanes, lanes_in }
 
@@ -81,6 +82,21 @@ pub fn Alphabet.window_symbols(self, number: u64, size: Int) -> List<u8>? {
   }
 
   symbols
+}
+
+// Returns the alphabet of the symbols' opposites.
+pub fn of_opposites(alphabet: Alphabet, opposites: Opposites) -> Alphabet {
+  claim result.width == alphabet.width and result.symbols.size == alphabet.symbols.size
+  claim every symbol: u8 {
+    result.symbols.has(opposites.get(symbol)) == alphabet.symbols.has(symbol)
+  }
+
+  symbols = alphabet.symbols.map(symbol => opposites.get(symbol))
+  prove every j in 0..symbols.size {
+    every i in 0..j { symbols[i] != symbols[j] }
+  }
+
+  Alphabet { symbols: symbols.sorted(), width: alphabet.width }
 }
 
 // Returns the symbols, padded so that any byte is an index.

@@ -48,3 +48,8 @@ pub fn Opposites.dna() -> Opposites {
 }
 
 pub fn Opposites.get(self, symbol: u8) -> u8 { @opposite_of[symbol] }
+
+// The opposite of each symbol in a list.
+pub spec fn Opposites.of_each(self, symbols: [u8]) -> [u8] {
+  symbols.map(symbol => @opposite_of[symbol])
+}
