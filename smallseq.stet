@@ -12,12 +12,12 @@ part src/comparing, src/counting, src/marks, src/packing, src/rearranging, src/w
 import parallel
 import ./src/alphabet as alphabets { is_same, symbol_table }
 import ./src/codes {
-  joined_lists, Codes, zero_words, by_jobs, is_one_job, job_size, max_narrow_width,
+  job_start, joined_lists, Codes, zero_words, by_jobs, is_one_job, job_size, max_narrow_width,
 }
 import ./src/edges { Edges }
 import ./src/opposites as opposite_tables
 import ./src/layout { translated, are_words_from, are_zeros, is_packing, number_of, word_from }
-import ./src/plain { code_for, codes_for, differences, exception_at, occurrences }
+import ./src/plain { outsiders, code_for, codes_for, differences, exception_at, occurrences }
 import ./src/rows { Lookup, Writer, capitalize, row_at, row_size }
 import ./src/runs { Runs }
 import ./src/survey { Survey, best_alphabet_for }

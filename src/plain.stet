@@ -38,6 +38,11 @@ pub spec fn exception_at(alphabet: [u8], symbols: [u8], at: Int) -> u8? {
 // How often a value occurs in a list.
 pub spec fn occurrences(items: [u8], value: Int) -> Int { items.count(item => item == value) }
 
+// How many symbols are outside an alphabet.
+pub spec fn outsiders(alphabet: [u8], symbols: [u8]) -> Int {
+  symbols.count(symbol => not alphabet.has(symbol))
+}
+
 // In how many places two lists of one size differ.
 pub spec fn differences(a: [u8], b: [u8]) -> Int {
   opaque
@@ -98,4 +103,21 @@ pub proof fn none_or_all_differ(a: [u8], b: [u8]) {
 
   unfold differences(a, b)
   if a.size > 0 { none_or_all_differ(a[..a.size - 1], b[..a.size - 1]) }
+}
+
+// A code occurs as often as its symbol, but the filler is also beneath each outsider.
+pub proof fn codes_count_symbols(alphabet: [u8], symbols: [u8]) {
+  require is_ascending(alphabet), alphabet.size <= 256
+  decreases symbols.size
+  claim every code, symbol in alphabet {
+    occurrences(codes_for(alphabet, symbols), code)
+      == occurrences(symbols, symbol) + if code == 0 { outsiders(alphabet, symbols) } else { 0 }
+  }
+
+  if symbols.last() is some(last) {
+    rest = symbols[..symbols.size - 1]
+    codes_count_symbols(alphabet, rest)
+    prove symbols == rest + [last]
+    prove codes_for(alphabet, symbols) == codes_for(alphabet, rest) + [code_for(alphabet, last)]
+  }
 }

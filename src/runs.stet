@@ -54,19 +54,23 @@ pub fn Runs.get(self, at: Size) -> u8? {
 
 // Returns the runs that have a position in the range. The first and last may reach outside it.
 pub fn Runs.overlapping(self, start: Size, end: Size) -> [Run] {
-  claim every run in result { max(run.start, start) < min(run.end, end) and @list.has(run) }
-  claim every run in @list {
-    if max(run.start, start) < min(run.end, end) { result.has(run) }
-  }
-
-  claim every j in 0..result.size {
-    every i in 0..j { result[i].end <= result[j].start }
-  }
+  claim @are_overlapping(result, start, end)
 
   if start >= end { return @list[..0] }
   var last = @first_ending_after(end)
   if last < @list.size and @list[last].start < end { last += 1 }
   @list[@first_ending_after(start)..last]
+}
+
+// Are these just the runs that have a position in a range, and in order?
+pub spec fn Runs.are_overlapping(self, runs: [Run], start: Int, end: Int) -> Bool {
+  (every run in runs { max(run.start, start) < min(run.end, end) and @list.has(run) })
+    and (every run in @list {
+      if max(run.start, start) < min(run.end, end) { runs.has(run) }
+    })
+    and every j in 0..runs.size {
+      every i in 0..j { runs[i].end <= runs[j].start }
+    }
 }
 
 // Returns true if no run is in a range, or reaches across an empty one.
@@ -275,6 +279,11 @@ proof fn is_in_both(a: Runs, b: Runs, run: Run) {
       and a.at(other.end) == b.at(other.end)
     prove other == run
   }
+}
+
+pub proof fn Runs.holds_its_run(self, run: Run) {
+  require @list.has(run)
+  claim every at in run.start..run.end { @at(at) == run.symbol }
 }
 
 // A run is as long as it can be.
