@@ -27,6 +27,16 @@ pub const job_size = 1 << 20
 // would wait for each other.
 const job_words = 1 << 18
 
+// Two lists of the same codes have the same words, so `==` can compare them.
+pub proof fn one_way_to_store(a: Codes, b: Codes) {
+  require a.width == b.width
+  claim (a == b) == (a.list() == b.list())
+
+  if a.list() == b.list() {
+    prove every i, word in a.words { word == b.words[i] }
+  }
+}
+
 // Returns `size` codes that are all 0.
 pub inline fn Codes.zeros(width: Width, size: Size) -> Codes {
   claim result.width == width and result.list() == repeated_byte(0, size)

@@ -4,9 +4,41 @@ part of smallseq
 // Two sequences are equal if they have the same symbols and marks, whatever their alphabets.
 pub Sequence is Equal {
   fn equals(self, other: Sequence) -> Bool {
-    if @size() != other.size() or @marks != other.marks { return false }
-    if @alphabet != other.alphabet { return @any_mismatches(0, other, 0, @size()) == 0 }
+    claim result == (@symbols == other.symbols and @flags() == other.flags())
+
+    if @size() != other.size() { return false }
+    proof if @flags() == other.flags() { @same_flags_are_same_marks(other) }
+    if @marks != other.marks { return false }
+    prove every at, flag in @flags() { flag == other.flags()[at] }
+    proof plain.none_or_all_differ(@symbols, other.symbols)
+    if not is_same(@alphabet, other.alphabet) { return @any_mismatches(0, other, 0, @size()) == 0 }
+    proof @one_way_to_store(other)
     @exceptions == other.exceptions and @codes == other.codes
+  }
+}
+
+proof fn Sequence.same_flags_are_same_marks(self, other: Sequence) {
+  require @flags() == other.flags()
+  claim every at: Size { @marks.has(at) == other.marks.has(at) }
+
+  prove every at in 0..@size() { @marks.has(at) == other.marks.has(at) } by {
+    prove @flags()[at] == other.flags()[at]
+  }
+
+  edges.agree_everywhere(@marks, other.marks, @size())
+}
+
+proof fn Sequence.one_way_to_store(self, other: Sequence) {
+  require @alphabet.symbols == other.alphabet.symbols, @alphabet.width == other.alphabet.width
+  claim (@exceptions == other.exceptions and @codes == other.codes) == (@symbols == other.symbols)
+
+  codes.one_way_to_store(@codes, other.codes)
+  if @symbols == other.symbols { runs.one_way_to_store(@exceptions, other.exceptions) }
+  if @exceptions == other.exceptions and @codes == other.codes {
+    prove every at, symbol in @symbols { symbol == other.symbols[at] } by {
+      prove @exceptions.at(at) == other.exceptions.at(at)
+        and @codes.list()[at] == other.codes.list()[at]
+    }
   }
 }
 
@@ -23,6 +55,10 @@ pub inline fn Sequence.mismatches(
 ) -> Size fails OutOfRange {
   claim succeeds
     == (0 <= start <= end <= @size() and 0 <= other_start <= other.size() - (end - start))
+  claim if succeeds {
+    result
+      == differences(@symbols[start..end], other.symbols[other_start..other_start + end - start])
+  }
 
   @check_range(start, end)
   size = end - start
@@ -39,6 +75,7 @@ pub inline fn Sequence.mismatches(
       and is_same(@alphabet, other.alphabet)
       and @exceptions.is_clear(start, end)
       and other.exceptions.is_clear(other_start, other_start + size) {
+    proof @codes_differ_as_symbols_do(start, other, other_start, size)
     if is_in_word {
       return @codes.mismatches_in_word(start, other.codes, other_start, size)
     }
@@ -56,12 +93,32 @@ fn Sequence.any_mismatches(
   other_start: Size,
   size: Size,
 ) -> Size {
+  proved require start + size <= @size() and other_start + size <= other.size()
+  claim result
+    == differences(@symbols[start..start + size], other.symbols[other_start..other_start + size])
+
   if is_one_job(size) { return @mismatches_in_job(start, other, other_start, size) }
-  by_jobs(
+  counts = by_jobs(
     0,
     size,
     (first, last) => @mismatches_in_job(start + first, other, other_start + first, last - first),
-  ).sum()
+  )
+
+  spec (a, b) = (@symbols[start..start + size], other.symbols[other_start..other_start + size])
+  prove every job, count in counts {
+    (first, last) = (job_start(job, 0, size), job_start(job + 1, 0, size))
+    count == differences(a[first..last], b[first..last])
+  }
+
+  prove every job in 0..=counts.size {
+    counts[..job].sum() == differences(a[..job_start(job, 0, size)], b[..job_start(job, 0, size)])
+  } by {
+    if job > 0 {
+      plain.differences_add_up(a, b, job_start(job - 1, 0, size), job_start(job, 0, size))
+    }
+  }
+
+  counts.sum()
 }
 
 fn Sequence.mismatches_in_job(
@@ -71,6 +128,10 @@ fn Sequence.mismatches_in_job(
   other_start: Size,
   size: Size,
 ) -> Size {
+  proved require start + size <= @size() and other_start + size <= other.size()
+  claim result
+    == differences(@symbols[start..start + size], other.symbols[other_start..other_start + size])
+
   if is_same(@alphabet, other.alphabet) {
     @packed_mismatches(start, other, other_start, size)
   } else {
@@ -87,15 +148,39 @@ fn Sequence.packed_mismatches(
   other_start: Size,
   size: Size,
 ) -> Size {
+  proved require start + size <= @size() and other_start + size <= other.size()
+  proved require @alphabet.symbols == other.alphabet.symbols
+  claim result
+    == differences(@symbols[start..start + size], other.symbols[other_start..other_start + size])
+
+  spec (a, b) = (@symbols[start..start + size], other.symbols[other_start..other_start + size])
   var ours = @exceptions.cursor(start, start + size)
   var theirs = other.exceptions.cursor(other_start, other_start + size)
   var done = 0, count = 0
   while done < size {
     decreases size - done
+    invariant 0 <= done <= size and count == differences(a[..done], b[..done])
+    invariant identical(ours.runs, @exceptions)
+      and ours.end == start + size
+      and ours.is_behind(start + done)
+    invariant identical(theirs.runs, other.exceptions)
+      and theirs.end == other_start + size
+      and theirs.is_behind(other_start + done)
 
     (our_symbol, our_size) = ours.ahead(start + done)
     (their_symbol, their_size) = theirs.ahead(other_start + done)
     step = min(our_size, their_size)
+    proof plain.differences_add_up(a, b, done, done + step)
+    proof @comparing_stretches(
+      start + done,
+      other,
+      other_start + done,
+      step,
+      our_symbol,
+      their_symbol,
+    )
+    prove a[done..done + step] == @symbols[start + done..start + done + step]
+    prove b[done..done + step] == other.symbols[other_start + done..other_start + done + step]
     if our_symbol != their_symbol {
       // If only one side has an exception, the other's symbol is in the alphabet, and so differs.
       count += step
@@ -116,14 +201,26 @@ fn Sequence.unpacked_mismatches(
   other_start: Size,
   size: Size,
 ) -> Size {
+  proved require start + size <= @size() and other_start + size <= other.size()
+  claim result
+    == differences(@symbols[start..start + size], other.symbols[other_start..other_start + size])
+
+  spec (a, b) = (@symbols[start..start + size], other.symbols[other_start..other_start + size])
   var ours = List.filled(min(size, block_size), u8(0)), theirs = List.filled(ours.size, u8(0))
-  var count = 0
-  for done in 0..size by block_size {
+  var done: Size = 0, count = 0
+  while done < size {
+    invariant done <= size
+      and ours.size == theirs.size
+      and count == differences(a[..done], b[..done])
+
     ours.truncate(size - done)
     theirs.truncate(size - done)
     @unpack_into(start + done, edit ours)
     other.unpack_into(other_start + done, edit theirs)
+    prove ours == a[done..done + ours.size] and theirs == b[done..done + ours.size]
+    proof plain.differences_add_up(a, b, done, done + ours.size)
     count += differing_bytes(ours, theirs)
+    done += ours.size
   }
 
   count
@@ -132,7 +229,81 @@ fn Sequence.unpacked_mismatches(
 simd fn differing_bytes(a: [u8], b: [u8]) -> Size {
   require a.size == b.size
 
+  claim result == differences(a, b)
+
   var count = 0
-  for i, byte in a { count += Int(byte != b[i]) }
+  for i, byte in a {
+    invariant count == differences(a[..i], b[..i])
+
+    proof plain.one_more_place(a, b, 0, i)
+    count += Int(byte != b[i])
+  }
+
   count
+}
+
+// With one alphabet and no exceptions, codes can be compared in place of symbols.
+proof fn Sequence.codes_differ_as_symbols_do(
+  self,
+  start: Size,
+  other: Sequence,
+  other_start: Size,
+  size: Size,
+) {
+  spec (a, b) = (@symbols[start..start + size], other.symbols[other_start..other_start + size])
+  spec ours = @codes.list()[start..start + size]
+  spec theirs = other.codes.list()[other_start..other_start + size]
+
+  require start + size <= @size(), other_start + size <= other.size()
+  require @alphabet.symbols == other.alphabet.symbols
+  require every at in start..start + size { @exceptions.at(at) is none }
+  require every at in other_start..other_start + size { other.exceptions.at(at) is none }
+
+  claim differences(ours, theirs) == differences(a, b)
+
+  prove every i in 0..size { (ours[i] == theirs[i]) == (a[i] == b[i]) } by {
+    prove @exceptions.at(start + i) is none and other.exceptions.at(other_start + i) is none
+  }
+
+  plain.differing_alike(ours, theirs, a, b)
+}
+
+// The differences between two ranges that each have one run's symbol throughout, or no exception.
+proof fn Sequence.comparing_stretches(
+  self,
+  start: Size,
+  other: Sequence,
+  other_start: Size,
+  size: Size,
+  ours: u8?,
+  theirs: u8?,
+) {
+  spec (a, b) = (@symbols[start..start + size], other.symbols[other_start..other_start + size])
+
+  require start + size <= @size(), other_start + size <= other.size()
+  require @alphabet.symbols == other.alphabet.symbols
+  require every at in start..start + size { @exceptions.at(at) == ours }
+  require every at in other_start..other_start + size { other.exceptions.at(at) == theirs }
+
+  claim differences(a, b)
+    == if ours != theirs {
+      size
+    } else if ours is none {
+      differences(
+        @codes.list()[start..start + size],
+        other.codes.list()[other_start..other_start + size],
+      )
+    } else {
+      0
+    }
+
+  if ours is none and theirs is none {
+    @codes_differ_as_symbols_do(start, other, other_start, size)
+  } else {
+    prove every i in 0..size { (a[i] == b[i]) == (ours == theirs) } by {
+      prove @exceptions.at(start + i) == ours and other.exceptions.at(other_start + i) == theirs
+    }
+
+    plain.none_or_all_differ(a, b)
+  }
 }

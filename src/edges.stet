@@ -37,6 +37,18 @@ pub Edges is Equal {
   }
 }
 
+// Marks that agree inside a sequence agree everywhere, since nothing changes after its end.
+pub proof fn agree_everywhere(a: Edges, b: Edges, size: Size) {
+  require a.is_within(size), b.is_within(size), every at in 0..size { a.has(at) == b.has(at) }
+  claim every at: Size { a.has(at) == b.has(at) }
+
+  prove every at: Size {
+    at < size or (a.has(at) == a.has(size - 1) and b.has(at) == b.has(size - 1))
+  }
+
+  prove not a.has(-1) and not b.has(-1)
+}
+
 proof fn stored_alike(a: Edges, b: Edges) {
   require a.offsets == b.offsets, a.directory.ends == b.directory.ends
   claim a.positions == b.positions
