@@ -7,9 +7,8 @@
 
 pub module
 
-part src/comparing, src/counting, src/marks, src/packing, src/rearranging, src/windows
+part src/comparing, src/counting, src/marks, src/rearranging, src/windows
 
-import parallel
 import ./src/alphabet as alphabets { is_same, symbol_table }
 import ./src/codes {
   job_start, joined_lists, Codes, zero_words, by_jobs, is_one_job, job_size, max_narrow_width,
@@ -17,6 +16,7 @@ import ./src/codes {
 import ./src/edges { Edges }
 import ./src/opposites as opposite_tables
 import ./src/layout { translated, are_words_from, are_zeros, is_packing, number_of, word_from }
+import ./src/packing { Lowercase, adds_marks }
 import ./src/plain { outsiders, code_for, codes_for, differences, exception_at, occurrences }
 import ./src/rows { Lookup, Writer, capitalize, row_at, row_size }
 import ./src/runs { Runs }
@@ -96,7 +96,7 @@ pub fn pack_with(data: [u8], alphabet: Alphabet) -> Sequence {
 
   var words = zero_words(data.size, alphabet.width), exceptions = Runs.new(), marks = Edges.new()
   proof layout.outside_is_zero([], alphabet.width)
-  store(data, alphabet, :kept, 0, edit words, edit exceptions, edit marks, proof_only([]))
+  packing.store(data, alphabet, :kept, 0, edit words, edit exceptions, edit marks, proof_only([]))
   prove Lowercase.kept.symbols(data) == data
   codes =
     Codes.of_words(alphabet.width, data.size, words, proof_only(codes_for(alphabet.symbols, data)))
@@ -119,6 +119,14 @@ pub fn Sequence.extend(edit self, data: [u8]) {
 
   @extend_with(data, :kept)
   prove Lowercase.kept.symbols(data) == data
+}
+
+inline fn Sequence.extend_with(edit self, data: [u8], lowercase: Lowercase) {
+  claim @symbols == old @symbols + lowercase.symbols(data) and @alphabet == old @alphabet
+  claim adds_marks(old @marks, @marks, old @symbols.size, data, lowercase)
+
+  @codes.extend(data, @alphabet, lowercase, edit @exceptions, edit @marks)
+  @symbols = proof_only(@symbols + lowercase.symbols(data))
 }
 
 pub fn Sequence.size(self) -> Size {

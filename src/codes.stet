@@ -1,11 +1,15 @@
-// A list of small numbers, packed into words. It knows nothing of symbols or exceptions.
+// A list of small numbers, packed into words.
 import parallel
+import ./alphabet { Alphabet }
+import ./edges { Edges }
 import ./layout {
   leads_up_to, window_at, is_translated, translated, translates_low_lanes, all_fit, are_words_from,
   are_zeros, codes_in, digit, is_packing, number_of, word_from,
 }
-import ./plain { differences, occurrences }
+import ./packing { Lowercase }
+import ./plain { codes_for, differences, occurrences }
 import ./rows { max_row_width, row_at, row_size, symbols_of, unpacked_word }
+import ./runs { Runs }
 import ./word {
   masking_clears, masking_keeps_first, Lanes, Splicer, Width, all_lanes, code_in, count_equal,
   count_nonzero, first_lanes, is_tidy, lane_of, lanes_with, lanes_in, last_lanes, locate, repeated,
@@ -14,7 +18,7 @@ import ./word {
 
 // The last word is never full, so it may be empty, and its unused lanes are zero. A full word can
 // therefore always be read together with the one after it.
-pub type Codes { pub readonly width: Width, pub readonly size: Size, pub readonly words: List<u64> }
+pub type Codes { pub readonly width: Width, pub readonly size: Size, words: List<u64> }
   claim is_packing(@words, codes_in(@words, @size, @width), @width)
 
 // The codes as a plain list.
@@ -87,7 +91,7 @@ pub inline fn Codes.prefetch(self, start: Size, end: Size) {
 pub fn Codes.memory_size(self) -> Size { @words.size * 8 }
 
 // Appends `count` codes that are all 0.
-pub inline fn Codes.grow(edit self, count: Size) {
+inline fn Codes.grow(edit self, count: Size) {
   claim @width == old @width and @list() == (old self).list() + repeated_byte(0, count)
 
   spec grown = @list() + repeated_byte(0, count)
@@ -108,8 +112,42 @@ pub inline fn Codes.grow(edit self, count: Size) {
   proof layout.reads_back(@words, grown, @width)
 }
 
-// Lends the words, for a caller that fills in zeros. It has to prove that they're still a packing.
-pub inline fn Codes.lend_words(self) -> edit [u64] { @words[..] }
+// Packs data onto the end, and adds its exceptions and marks to the layers that go with the codes.
+// It's here because no other module may write to the words.
+pub inline fn Codes.extend(
+  edit self,
+  data: [u8],
+  alphabet: Alphabet,
+  lowercase: Lowercase,
+  edit exceptions: Runs,
+  edit marks: Edges,
+) {
+  spec symbols = lowercase.symbols(data)
+
+  proved require alphabet.width == @width and marks.is_within(@size)
+  claim @width == old @width and @list() == (old self).list() + codes_for(alphabet.symbols, symbols)
+  claim packing.adds_exceptions(old exceptions, exceptions, old @size, symbols, alphabet.symbols)
+  claim packing.adds_marks(old marks, marks, old @size, data, lowercase)
+
+  spec earlier = @list()
+  start = @size
+  @grow(data.size)
+  prove are_words_from(@words, earlier, 0, @width) by {
+    layout.zeros_add_nothing(earlier, data.size, @width)
+  }
+
+  packing.store(
+    data,
+    alphabet,
+    lowercase,
+    start,
+    edit @words,
+    edit exceptions,
+    edit marks,
+    proof_only(earlier),
+  )
+  proof layout.reads_back(@words, earlier + codes_for(alphabet.symbols, symbols), @width)
+}
 
 // Fills `out` with the symbols for the codes from `start` on.
 pub fn Codes.decode(self, start: Size, symbol_of: [u8; 256], edit out: [u8]) {

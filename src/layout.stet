@@ -126,6 +126,16 @@ pub proof fn same_digits(a: [u8], a_start: Int, b: [u8], b_start: Int, width: Wi
   is_word_from(word_from(a, a_start, width), b, b_start, width)
 }
 
+pub proof fn same_number(a: [u8], a_start: Int, b: [u8], b_start: Int, count: Size, width: Width) {
+  require every i in 0..count { digit(a, a_start + i, width) == digit(b, b_start + i, width) }
+  decreases count
+  claim number_of(a, a_start, count, width) == number_of(b, b_start, count, width)
+
+  unfold number_of(a, a_start, count, width)
+  unfold number_of(b, b_start, count, width)
+  if count > 0 { same_number(a, a_start, b, b_start, count - 1, width) }
+}
+
 pub proof fn outside_is_zero(codes: [u8], width: Width) {
   claim every start: Int {
     if start >= codes.size or start <= -lanes_in(width) { word_from(codes, start, width) == 0 }

@@ -1,21 +1,29 @@
 // Packs bytes a row at a time, and finds their exceptions and lowercase in the same pass.
-part of smallseq
+import parallel
+import ./alphabet { Alphabet }
+import ./codes { is_one_job }
+import ./edges { Edges }
+import ./layout { are_words_from, are_zeros, word_from }
+import ./plain { codes_for, exception_at }
+import ./rows { Lookup, Writer, capitalize, row_at, row_size }
+import ./runs { Run, Runs }
+import ./word { Width, lanes_in, with_constant }
 
 // Whether the letters a to z stand for marked capitals, and so how many of them packing changes.
-table Lowercase | letters: u8 {
-  kept          | 0
-  marked        | 26
+pub table Lowercase | letters: u8 {
+  kept              | 0
+  marked            | 26
 }
 
-spec fn Lowercase.marks(self, byte: u8) -> Bool { self is :marked and byte is 'a'..='z' }
+pub spec fn Lowercase.marks(self, byte: u8) -> Bool { self is :marked and byte is 'a'..='z' }
 
 // The symbols that some bytes stand for.
-spec fn Lowercase.symbols(self, data: [u8]) -> [u8] {
+pub spec fn Lowercase.symbols(self, data: [u8]) -> [u8] {
   data.map(byte => if @marks(byte) { byte - 32 } else { byte })
 }
 
 // Is `after` the marks before `start`, and then those of the data?
-spec fn adds_marks(
+pub spec fn adds_marks(
   before: Edges,
   after: Edges,
   start: Int,
@@ -28,7 +36,7 @@ spec fn adds_marks(
 }
 
 // Is `after` the earlier exceptions, and those of some symbols that are at `start`?
-spec fn adds_exceptions(
+pub spec fn adds_exceptions(
   before: Runs,
   after: Runs,
   start: Int,
@@ -40,35 +48,8 @@ spec fn adds_exceptions(
   }
 }
 
-inline fn Sequence.extend_with(edit self, data: [u8], lowercase: Lowercase) {
-  claim @symbols == old @symbols + lowercase.symbols(data) and @alphabet == old @alphabet
-  claim adds_marks(old @marks, @marks, old @symbols.size, data, lowercase)
-
-  spec earlier = @codes.list()
-  start = @size()
-  @codes.grow(data.size)
-  prove are_words_from(@codes.words, earlier, 0, @codes.width) by {
-    layout.zeros_add_nothing(earlier, data.size, @codes.width)
-  }
-
-  store(
-    data,
-    @alphabet,
-    lowercase,
-    start,
-    edit @codes.lend_words(),
-    edit @exceptions,
-    edit @marks,
-    proof_only(earlier),
-  )
-  @symbols = proof_only(@symbols + lowercase.symbols(data))
-  prove codes_for(@alphabet.symbols, @symbols)
-    == earlier + codes_for(@alphabet.symbols, lowercase.symbols(data))
-  proof layout.reads_back(@codes.words, codes_for(@alphabet.symbols, @symbols), @alphabet.width)
-}
-
 // Writes the codes of some data after the `start` earlier ones, and adds its exceptions and marks.
-inline fn store(
+pub inline fn store(
   data: [u8],
   alphabet: Alphabet,
   lowercase: Lowercase,

@@ -175,9 +175,8 @@ pub inline fn Sequence.mapped(take self, opposites: Opposites) -> Sequence {
 
   spec symbols = opposites.of_each(@symbols)
   prove maps_onto(before.alphabet.symbols, @alphabet.symbols, opposites)
-  prove every at, symbol in @symbols {
-    @codes.list()[at] == code_for(@alphabet.symbols, symbols[at])
-      or before.exceptions.at(at) is not none
+  prove every at, symbol in symbols {
+    @codes.list()[at] == code_for(@alphabet.symbols, symbol) or before.exceptions.at(at) is not none
   }
 
   if not @exceptions.list.is_empty() {

@@ -30,10 +30,57 @@ pub type Windows {
   count: Size,  // How many numbers the batch has.
   given: Size,  // How many of those have been returned.
   numbers: [u64; batch_size],
+  symbols: ProofOnly<List<u8>>,
+  alphabet: ProofOnly<Alphabet>,
 } where count <= batch_size and first + count <= stop
+  claim @codes.width == @alphabet.width and @codes.list() == codes_for(@alphabet.symbols, @symbols)
+  claim 1 <= @size <= lanes_in(@codes.width) and @given <= @count
+  claim @first >= @stop or @stop + @size - 1 <= @symbols.size
+  claim every at in @first..@first + @count {
+    is_clear(@alphabet.symbols, @symbols, at, @size)
+      and @numbers[at - @first] == number_of(@codes.list(), at, @size, @codes.width)
+  }
+  claim @first + @count >= @stop
+    or are_ahead(@runs, @alphabet.symbols, @symbols, @first + @count, @stop + @size - 1)
+
+// The windows that are yet to be accounted for start here, and up to but not including `stop`.
+pub spec fn Windows.position(self) -> Int { @first + @given }
+
+// Has an iterator yet to account for any of the windows of this size in a range?
+pub spec fn Windows.is_new(self, sequence: Sequence, size: Int, start: Int, end: Int) -> Bool {
+  @symbols == sequence.symbols
+    and @alphabet == sequence.alphabet
+    and @size == size
+    and @position() == start
+    and @stop == max(end - size + 1, start)
+}
+
+// Is the window at a position free of exceptions?
+pub spec fn is_clear(alphabet: [u8], symbols: [u8], at: Int, size: Int) -> Bool {
+  every i in at..at + size { exception_at(alphabet, symbols, i) is none }
+}
+
+// Are these just the runs of exceptions that reach into a range, and in order?
+spec fn are_ahead(runs: [Run], alphabet: [u8], symbols: [u8], start: Int, end: Int) -> Bool {
+  opaque
+
+  (every run in runs {
+    max(run.start, start) < min(run.end, end)
+      and every at in run.start..run.end { exception_at(alphabet, symbols, at) is not none }
+  })
+    and (every j in 0..runs.size {
+      every i in 0..j { runs[i].end <= runs[j].start }
+    })
+    and every at in start..end {
+      exception_at(alphabet, symbols, at) is none or any run in runs { run.start <= at < run.end }
+    }
+}
 
 // Returns every window of `size` symbols.
 pub fn Sequence.windows(self, size: Int) -> Windows fails BadWindowSize {
+  claim succeeds == (1 <= size <= 64 / @alphabet.width)
+  claim if succeeds { result.is_new(self, size, 0, @size()) }
+
   @windows_between(size, 0, @size())
 }
 
@@ -41,6 +88,7 @@ pub fn Sequence.windows(self, size: Int) -> Windows fails BadWindowSize {
 pub fn Sequence.windows_in(self, size: Int, start: Int, end: Int) -> Windows
     fails BadWindowSize | OutOfRange {
   claim succeeds == (0 <= start <= end <= @size() and 1 <= size <= @alphabet.max_window_size())
+  claim if succeeds { result.is_new(self, size, start, end) }
 
   @check_range(start, end)
   @windows_between(size, start, end)
@@ -48,6 +96,30 @@ pub fn Sequence.windows_in(self, size: Int, start: Int, end: Int) -> Windows
 
 pub Windows is Iterator {
   inline fn next(edit self) -> Window? {
+    spec from = (old self).position()
+
+    claim @symbols == old @symbols and @alphabet == old @alphabet
+    claim @size == old @size and @stop == old @stop
+
+    // Each call takes up where the last one left off, until every window is accounted for.
+    claim (result is none) == (from >= @stop)
+    claim if result is none { @position() == from }
+    claim if result is some(:number(at, number)) {
+      at == from
+        and @position() == at + 1
+        and at + @size <= @symbols.size
+        and is_clear(@alphabet.symbols, @symbols, at, @size)
+        and number == number_of(codes_for(@alphabet.symbols, @symbols), at, @size, @alphabet.width)
+    }
+
+    claim if result is some(:skipped(start, end)) {
+      start == from
+        and @position() == end
+        and start < end <= @stop
+        and (every at in start..end { not is_clear(@alphabet.symbols, @symbols, at, @size) })
+        and (end == @stop or is_clear(@alphabet.symbols, @symbols, end, @size))
+    }
+
     // This is compiled into the caller's loop, so it only hands out a number that's ready.
     (first, given) = (@first, @given)
     if given < @count {
@@ -57,13 +129,20 @@ pub Windows is Iterator {
 
     start = first + given
     if start >= @stop { return none }
-    clear_from = @pass_exceptions(start)
+    (clear_from, passed) =
+      pass_exceptions(@runs, start, @stop, @size, proof_only(@alphabet.symbols), @symbols)
+    @runs = @runs[passed..]
     if clear_from > start {
       (@first, @count, @given) = (clear_from, 0, 0)
+      proof if clear_from < @stop {
+        clear_until_a_run(@runs, @alphabet.symbols, @symbols, clear_from, @stop + @size - 1)
+      }
+
       return :skipped(start, clear_from)
     }
 
     clear_until = if @runs.first() is some(run) { run.start - @size + 1 } else { @stop }
+    proof clear_until_a_run(@runs, @alphabet.symbols, @symbols, start, @stop + @size - 1)
     count = @codes.windows(start, clear_until - start, @size, edit @numbers)
     (@first, @count, @given) = (start, count, 1)
     :number(start, @numbers[0])
@@ -72,28 +151,134 @@ pub Windows is Iterator {
 
 fn Sequence.windows_between(self, size: Int, start: Size, end: Size) -> Windows
     fails BadWindowSize {
+  proved require start <= end <= @size()
+  claim succeeds == (1 <= size <= 64 / @alphabet.width)
+  claim if succeeds { result.is_new(self, size, start, end) }
+
   max_size = @alphabet.max_window_size()
   if not (1 <= size <= max_size) { fail BadWindowSize { size, max_size } }
   stop = max(end - size + 1, start)
+  runs = @exceptions.overlapping(start, end)
+  proof @overlapping_runs_are_ahead(runs, start, end)
   Windows {
     codes: @codes,
     size,
     stop,
-    runs: @exceptions.overlapping(start, end),
+    runs,
     first: start,
     count: 0,
     given: 0,
     numbers: [0; batch_size],
+    symbols: @symbols,
+    alphabet: proof_only(@alphabet),
   }
 }
 
-// Returns where the first window from `start` on that has no exception starts, or else the stop.
-inline fn Windows.pass_exceptions(edit self, start: Size) -> Size {
-  var at = start
-  while not @runs.is_empty() and @runs[0].start < at + @size {
-    at = min(@runs[0].end, @stop)
-    @runs = @runs[1..]
+// Returns where the first window from `start` on that has no exception starts, or else the stop,
+// and how many runs are before it.
+inline fn pass_exceptions(
+  runs: [Run],
+  start: Size,
+  stop: Size,
+  size: Size,
+  alphabet: ProofOnly<List<u8>>,
+  symbols: ProofOnly<List<u8>>,
+) -> (Size, Size) {
+  proved require start < stop
+    and size >= 1
+    and are_ahead(runs, alphabet, symbols, start, stop + size - 1)
+  claim start <= result.0 <= stop and result.1 <= runs.size
+  claim every at in start..result.0 { not is_clear(alphabet, symbols, at, size) }
+  claim result.0 == stop
+    or are_ahead(runs[result.1..], alphabet, symbols, result.0, stop + size - 1)
+  claim result.1 == runs.size or runs[result.1].start >= result.0 + size
+
+  var at = start, passed: Size = 0
+  while passed < runs.size and runs[passed].start < at + size {
+    invariant start <= at <= stop and passed <= runs.size
+    invariant every earlier in start..at { not is_clear(alphabet, symbols, earlier, size) }
+    invariant at == stop or are_ahead(runs[passed..], alphabet, symbols, at, stop + size - 1)
+    invariant at < stop or passed == runs.size or runs[passed].end >= stop
+
+    proof if at < stop {
+      passing_a_run(runs[passed..], alphabet, symbols, at, stop, size)
+    }
+
+    proof unfold are_ahead(runs, alphabet, symbols, start, stop + size - 1)
+    at = min(runs[passed].end, stop)
+    passed += 1
   }
 
-  at
+  (at, passed)
+}
+
+proof fn passing_a_run(
+  runs: [Run],
+  alphabet: [u8],
+  symbols: [u8],
+  start: Int,
+  stop: Int,
+  size: Int,
+) {
+  require are_ahead(runs, alphabet, symbols, start, stop + size - 1)
+  require size >= 1, runs.size > 0, runs[0].start < start + size
+  claim runs[0].end > start
+  claim every at in start..runs[0].end { not is_clear(alphabet, symbols, at, size) } by {
+    unfold are_ahead(runs, alphabet, symbols, start, stop + size - 1)
+    prove exception_at(alphabet, symbols, max(at, runs[0].start)) is not none
+  }
+
+  claim are_ahead(runs[1..], alphabet, symbols, runs[0].end, stop + size - 1)
+
+  unfold are_ahead(runs, alphabet, symbols, start, stop + size - 1)
+}
+
+// There's no exception before the first run, so the range can start anywhere up to there.
+proof fn clear_until_a_run(runs: [Run], alphabet: [u8], symbols: [u8], start: Int, end: Int) {
+  spec until = if runs.size > 0 { runs[0].start } else { end }
+
+  require are_ahead(runs, alphabet, symbols, start, end)
+
+  claim runs.size == 0 or until < end
+  claim every at in start..until { exception_at(alphabet, symbols, at) is none }
+  claim every at in start..=until { are_ahead(runs, alphabet, symbols, at, end) }
+
+  unfold are_ahead(runs, alphabet, symbols, start, end)
+}
+
+proof fn Sequence.overlapping_runs_are_ahead(self, runs: [Run], start: Int, end: Int) {
+  require @exceptions.are_overlapping(runs, start, end)
+  claim are_ahead(runs, @alphabet.symbols, @symbols, start, end)
+
+  prove every run in runs {
+    every at in run.start..run.end { exception_at(@alphabet.symbols, @symbols, at) is not none }
+  } by {
+    @exceptions.holds_its_run(run)
+  }
+
+  prove every at in start..end {
+    exception_at(@alphabet.symbols, @symbols, at) is none
+      or any run in runs { run.start <= at < run.end }
+  } by {
+    prove @exceptions.at(at) == exception_at(@alphabet.symbols, @symbols, at)
+  }
+}
+
+// A window that's given has the number that `window_number` works out from its symbols alone.
+pub proof fn numbers_go_by_symbols(alphabet: Alphabet, symbols: [u8], at: Size, size: Size) {
+  spec codes = codes_for(alphabet.symbols, symbols)
+  spec own_codes = codes_for(alphabet.symbols, symbols[at..at + size])
+
+  require 1 <= size <= 64 / alphabet.width, at + size <= symbols.size
+  require is_clear(alphabet.symbols, symbols, at, size)
+
+  claim if alphabet.window_number(symbols[at..at + size]) returns number {
+    number == number_of(codes, at, size, alphabet.width)
+  }
+
+  prove every i, symbol in symbols[at..at + size] { alphabet.symbols.has(symbol) } by {
+    prove exception_at(alphabet.symbols, symbols, at + i) is none
+  }
+
+  layout.same_number(own_codes, 0, codes, at, size, alphabet.width)
 }
