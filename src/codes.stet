@@ -265,7 +265,9 @@ inline fn Span.decode_words(self, symbol_of: [u8; 256], edit out: [u8], width: W
 
     proof @has_word(i)
     proof layout.lanes_of_word(@codes, i * lanes, width)
-    decode_word(@word(i), symbol_of, edit out[i * lanes..(i + 1) * lanes], width)
+    word = @word(i)
+    edit part = out[i * lanes..(i + 1) * lanes]
+    for lane in 0..lanes { part[lane] = symbol_of[code_in(word, lane, width)] }
   }
 }
 
