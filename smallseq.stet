@@ -174,6 +174,11 @@ pub fn Sequence.exception_runs(self) -> [Run] {
     prove @exceptions.at(at) == exception_at(@alphabet.symbols, @symbols, at)
   }
 
+  claim every i in 1..result.size {
+    (run, next) = (result[i - 1], result[i])
+    run.end < next.start or (run.end == next.start and run.symbol != next.symbol)
+  }
+
   @exceptions.list
 }
 

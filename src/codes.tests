@@ -1,5 +1,7 @@
 // Packs codes one at a time.
 fn codes_of(data: [u8], width: Width) -> Codes {
+  require every code in data { Int(code) < 1 << width }
+
   lanes = 64 / width
   var words = List.filled(data.size / lanes + 1, u64(0))
   for at, code in data {

@@ -21,6 +21,12 @@ pub fn Opposites.of(pairs: [(u8, u8)]) -> Opposites fails ConflictingPairs {
     every (a, b) in pairs { result.get(a) == b and result.get(b) == a }
   }
 
+  claim if succeeds {
+    every symbol: u8 {
+      result.get(symbol) == symbol or any (a, b) in pairs { symbol == a or symbol == b }
+    }
+  }
+
   var opposite_of = [u8(0); 256], is_paired = [false; 256]
   for symbol in 0..256 { opposite_of[symbol] = u8(symbol) }
 
@@ -30,6 +36,9 @@ pub fn Opposites.of(pairs: [(u8, u8)]) -> Opposites fails ConflictingPairs {
     }
 
     invariant every (x, y) in pairs[..at] { is_paired[x] and is_paired[y] and opposite_of[x] == y }
+    invariant every s in 0..256 {
+      not is_paired[s] or any (x, y) in pairs[..at] { s == x or s == y }
+    }
 
     if is_paired[a] and opposite_of[a] != b { fail ConflictingPairs { symbol: a } }
     if is_paired[b] and opposite_of[b] != a { fail ConflictingPairs { symbol: b } }

@@ -94,6 +94,31 @@ fn check_width(width: Int) {
   var mixed = whole.slice(0, 1001)
   mixed.append(other.slice(1001, size))
   check(mixed == whole and other == whole, "append and == across alphabets", width)
+
+  // Work is first shared above 2^21 symbols, and a job that rearranges takes 2^18 words.
+  for edge in [1 << 21, (1 << 18) * (64 / width)] {
+    for length in [edge, edge + 1] { check_last_job(whole.slice(0, length), text[..length]) }
+  }
+}
+
+// The proofs don't rule out a panic, which is likeliest when the last job is empty or tiny.
+fn check_last_job(sequence: Sequence, text: [u8]) {
+  width = sequence.alphabet.width
+  var packed = Sequence.new(sequence.alphabet)
+  packed.extend_marking_lowercase(text)
+  check(packed == sequence and packed.unpack_lowercasing_marks() == text, "last job: pack", width)
+  check(packed.reversed().unpack_lowercasing_marks() == text.reversed(), "last job: reverse", width)
+
+  halves = [packed.slice(0, 1001), packed.slice(1001, text.size)]
+  check(smallseq.join(halves) == packed, "last job: join", width)
+
+  opposites = Opposites.of([('A', '?')])
+  check(packed.mapped(opposites).mapped(opposites) == packed, "last job: map", width)
+
+  expected = text.count(c => c.upper_ascii() == 'A')
+  counted = packed.counts_in(0, text.size).get('A')
+  check(packed.count('A') == expected and counted == expected, "last job: count", width)
+  check(packed.mismatches(0, text.size, sequence, 0) == 0, "last job: mismatches", width)
 }
 
 fn main() {

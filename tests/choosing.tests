@@ -29,6 +29,27 @@ test "symbols that are all common are all packed" {
   expect choose_alphabet(symbols.repeat(20)).symbols == symbols
 }
 
+test "spare codes go to the costliest rare symbols, and a tie to the lower byte" {
+  common = "ACG".repeat(1000)
+  expect choose_alphabet(common + each("YX", "XY")) == Alphabet.of("ACGX")
+  expect choose_alphabet(common + "XYY") == Alphabet.of("ACGY")
+}
+
+test "a tie goes to the narrower width" {
+  // A run of 32 costs 24 bytes and 64 bits, which is the four words that a second bit would add.
+  expect choose_alphabet("AB".repeat(112) + "N".repeat(32)) == Alphabet.of("AB")
+  expect choose_alphabet("AB".repeat(112) + "N".repeat(33)) == Alphabet.of("ABN")
+}
+
+test "memory is the words, the runs, the edges of marks and their directories" {
+  var sequence = pack_with("ACGT".repeat(50_000) + "N", Alphabet.dna())
+  sequence.mark(10, 20)
+  sequence.mark(70_000, 200_001)
+
+  // The run is in the fourth block, and the last of three edges is in the second.
+  expect sequence.memory_size() == (200_001 / 32 + 1) * 8 + (24 + 3 * 8) + (3 * 2 + 8)
+}
+
 fn cost(data: [u8], alphabet: Alphabet) -> Int {
   exception_count = data.count(symbol => not alphabet.symbols.has(symbol))
   pack_with(data, alphabet).memory_size() * 8 + exception_count * 2

@@ -27,3 +27,12 @@ test "a symbol can't have two opposites, but a pair can be repeated" {
   expect Opposites.of([('N', 'N'), ('X', 'N')]) fails ConflictingPairs { symbol: 'N' }
   expect Opposites.of([('A', 'T'), ('T', 'A')]).get('T') == 'A'
 }
+
+test "DNA's opposites are IUPAC's complements in both cases, and nothing else has one" {
+  (bases, complements) = ("ACGTRYKMBVDHacgtrykmbvdh", "TGCAYRMKVBHDtgcayrmkvbhd")
+  opposites = Opposites.dna()
+  for symbol in List.filled_by(256, i => u8(i)) {
+    expect opposites.get(symbol)
+      == if bases.bytes.find(symbol) is some(at) { complements[at] } else { symbol }
+  }
+}

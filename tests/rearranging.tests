@@ -32,6 +32,15 @@ test "sequences can be joined, appended and repacked, whatever their alphabets" 
     and repacked.alphabet == right.sequence.alphabet
 }
 
+test "a sequence can be appended to itself, with a mark that reaches its end" {
+  var sequence = pack_with("NACGTN", Alphabet.dna())
+  sequence.mark(4, 6)
+  sequence.append(copy sequence)
+  sequence.extend("NA")
+  expect sequence.unpack_lowercasing_marks() == "NACGtnNACGtnNA".bytes
+  expect sequence.exception_runs().size == 3
+}
+
 test "a short first part doesn't make exceptions of the rest" {
   text = "GATTACA".repeat(6000)
   joined = join([pack("AA"), pack(text), pack("NNN")])

@@ -70,3 +70,9 @@ test "a bad size or range is refused" {
   expect sequence.windows(size) fails BadWindowSize { size, max_size: 32 }
   expect sequence.windows_in(2, 1, 5) fails OutOfRange { start: 1, end: 5, size: 4 }
 }
+
+test "a refusal says what was wrong" {
+  expect "{BadWindowSize { size: 33, max_size: 32 }}"
+    == "a window needs 1 to 32 symbols of this alphabet, not 33"
+  expect "{OutOfRange { start: 1, end: 5, size: 4 }}" == "1..5 isn't a range within 4 symbols"
+}
