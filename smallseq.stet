@@ -8,20 +8,21 @@
 pub module
 
 part src/comparing, src/counting, src/marks, src/rearranging, src/windows
+part src/proofs/sequence
 
 import ./src/alphabet as alphabets { is_same, symbol_table }
 import ./src/codes {
-  job_start, joined_lists, Codes, zero_words, by_jobs, is_one_job, job_size, max_narrow_width,
+  Codes, by_jobs, is_one_job, job_size, job_start, joined_lists, max_narrow_width, zero_words,
 }
 import ./src/edges { Edges }
+import ./src/layout { number_of }
 import ./src/opposites as opposite_tables
-import ./src/layout { translated, are_words_from, are_zeros, is_packing, number_of, word_from }
 import ./src/packing { Lowercase, adds_marks }
-import ./src/plain { outsiders, code_for, codes_for, differences, exception_at, occurrences }
-import ./src/rows { Lookup, Writer, capitalize, row_at, row_size }
+import ./src/plain { code_for, codes_for, differences, exception_at, occurrences, outsiders }
+import ./src/rows { row_at, row_size }
 import ./src/runs { Runs }
 import ./src/survey { Survey, best_alphabet_for }
-import ./src/word { lanes_in, with_constant }
+import ./src/word { lanes_in }
 
 pub type Width = word.Width
 

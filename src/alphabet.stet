@@ -2,7 +2,7 @@
 import ./layout { number_of }
 import ./opposites { Opposites }
 import ./plain { code_for, codes_for, is_ascending }
-import ./word { Width, code_in, last_lanes, lanes_in }
+import ./word { Width, code_in, lanes_in, last_lanes }
 
 // A symbol's code is its rank in the alphabet. So two alphabets with the same symbols are equal,
 // and the numbers of windows sort as their text does.

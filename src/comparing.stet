@@ -17,31 +17,6 @@ pub Sequence is Equal {
   }
 }
 
-proof fn Sequence.same_flags_are_same_marks(self, other: Sequence) {
-  require @flags() == other.flags()
-  claim every at: Size { @marks.has(at) == other.marks.has(at) }
-
-  prove every at in 0..@size() { @marks.has(at) == other.marks.has(at) } by {
-    prove @flags()[at] == other.flags()[at]
-  }
-
-  edges.agree_everywhere(@marks, other.marks, @size())
-}
-
-proof fn Sequence.one_way_to_store(self, other: Sequence) {
-  require @alphabet.symbols == other.alphabet.symbols, @alphabet.width == other.alphabet.width
-  claim (@exceptions == other.exceptions and @codes == other.codes) == (@symbols == other.symbols)
-
-  codes.one_way_to_store(@codes, other.codes)
-  if @symbols == other.symbols { runs.one_way_to_store(@exceptions, other.exceptions) }
-  if @exceptions == other.exceptions and @codes == other.codes {
-    prove every at, symbol in @symbols { symbol == other.symbols[at] } by {
-      prove @exceptions.at(at) == other.exceptions.at(at)
-        and @codes.list()[at] == other.codes.list()[at]
-    }
-  }
-}
-
 // Counts the places where a range differs from the one of the same size at `other_start` in another
 // sequence, or in this one. Marks are ignored, and an exception matches only the same symbol.
 //
@@ -240,70 +215,4 @@ simd fn differing_bytes(a: [u8], b: [u8]) -> Size {
   }
 
   count
-}
-
-// With one alphabet and no exceptions, codes can be compared in place of symbols.
-proof fn Sequence.codes_differ_as_symbols_do(
-  self,
-  start: Size,
-  other: Sequence,
-  other_start: Size,
-  size: Size,
-) {
-  spec (a, b) = (@symbols[start..start + size], other.symbols[other_start..other_start + size])
-  spec ours = @codes.list()[start..start + size]
-  spec theirs = other.codes.list()[other_start..other_start + size]
-
-  require start + size <= @size(), other_start + size <= other.size()
-  require @alphabet.symbols == other.alphabet.symbols
-  require every at in start..start + size { @exceptions.at(at) is none }
-  require every at in other_start..other_start + size { other.exceptions.at(at) is none }
-
-  claim differences(ours, theirs) == differences(a, b)
-
-  prove every i in 0..size { (ours[i] == theirs[i]) == (a[i] == b[i]) } by {
-    prove @exceptions.at(start + i) is none and other.exceptions.at(other_start + i) is none
-  }
-
-  plain.differing_alike(ours, theirs, a, b)
-}
-
-// The differences between two ranges that each have one run's symbol throughout, or no exception.
-proof fn Sequence.comparing_stretches(
-  self,
-  start: Size,
-  other: Sequence,
-  other_start: Size,
-  size: Size,
-  ours: u8?,
-  theirs: u8?,
-) {
-  spec (a, b) = (@symbols[start..start + size], other.symbols[other_start..other_start + size])
-
-  require start + size <= @size(), other_start + size <= other.size()
-  require @alphabet.symbols == other.alphabet.symbols
-  require every at in start..start + size { @exceptions.at(at) == ours }
-  require every at in other_start..other_start + size { other.exceptions.at(at) == theirs }
-
-  claim differences(a, b)
-    == if ours != theirs {
-      size
-    } else if ours is none {
-      differences(
-        @codes.list()[start..start + size],
-        other.codes.list()[other_start..other_start + size],
-      )
-    } else {
-      0
-    }
-
-  if ours is none and theirs is none {
-    @codes_differ_as_symbols_do(start, other, other_start, size)
-  } else {
-    prove every i in 0..size { (a[i] == b[i]) == (ours == theirs) } by {
-      prove @exceptions.at(start + i) == ours and other.exceptions.at(other_start + i) == theirs
-    }
-
-    plain.none_or_all_differ(a, b)
-  }
 }

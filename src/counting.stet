@@ -143,79 +143,3 @@ spec fn Sequence.exceptions_among(self, symbols: [u8], only: u8?) -> Int {
 spec fn reach(runs: [Run], count: Int, start: Int, end: Int) -> Int {
   if 0 < count <= runs.size { max(start, min(runs[count - 1].end, end)) } else { start }
 }
-
-proof fn Sequence.codes_count_symbols(self, start: Int, end: Int) {
-  spec symbols = @symbols[start..end]
-
-  require 0 <= start <= end <= @symbols.size
-
-  claim every code, symbol in @alphabet.symbols {
-    occurrences(@codes.list()[start..end], code)
-      == occurrences(symbols, symbol)
-        + if code == 0 { outsiders(@alphabet.symbols, symbols) } else { 0 }
-  }
-
-  prove @codes.list()[start..end] == codes_for(@alphabet.symbols, symbols)
-  plain.codes_count_symbols(@alphabet.symbols, symbols)
-}
-
-proof fn Sequence.has_no_outsiders(self, start: Int, end: Int) {
-  require 0 <= start <= end <= @symbols.size, every at in start..end { @exceptions.at(at) is none }
-  claim outsiders(@alphabet.symbols, @symbols[start..end]) == 0
-  claim every symbol: u8 {
-    @alphabet.symbols.has(symbol) or occurrences(@symbols[start..end], symbol) == 0
-  }
-
-  prove every i, symbol in @symbols[start..end] { @alphabet.symbols.has(symbol) } by {
-    prove @exceptions.at(start + i) is none
-  }
-}
-
-// Going on to the end of the next run adds only that run's exceptions.
-proof fn Sequence.passing_a_run(self, runs: [Run], done: Int, start: Int, end: Int) {
-  spec run = runs[done]
-  spec (from, first, to) =
-    (reach(runs, done, start, end), max(run.start, start), reach(runs, done + 1, start, end))
-
-  require 0 <= start <= end <= @symbols.size, 0 <= done < runs.size
-  require @exceptions.are_overlapping(runs, start, end)
-
-  claim to == min(run.end, end)
-  claim outsiders(@alphabet.symbols, @symbols[start..to])
-    == outsiders(@alphabet.symbols, @symbols[start..from]) + to - first
-  claim every symbol: u8 {
-    @alphabet.symbols.has(symbol)
-      or occurrences(@symbols[start..to], symbol)
-        == occurrences(@symbols[start..from], symbol)
-          + if symbol == run.symbol { to - first } else { 0 }
-  }
-
-  prove from <= first < to
-  @has_no_outsiders(from, first)
-  @exceptions.holds_its_run(run)
-  prove exception_at(@alphabet.symbols, @symbols, first) == run.symbol by {
-    prove @exceptions.at(first) == run.symbol
-  }
-
-  prove every i, symbol in @symbols[first..to] { symbol == run.symbol } by {
-    prove @exceptions.at(first + i) == run.symbol
-  }
-
-  prove @symbols[start..to] == @symbols[start..from] + @symbols[from..first] + @symbols[first..to]
-}
-
-proof fn Sequence.passing_the_rest(self, runs: [Run], start: Int, end: Int) {
-  spec from = reach(runs, runs.size, start, end)
-
-  require 0 <= start <= end <= @symbols.size, @exceptions.are_overlapping(runs, start, end)
-
-  claim outsiders(@alphabet.symbols, @symbols[start..end])
-    == outsiders(@alphabet.symbols, @symbols[start..from])
-  claim every symbol: u8 {
-    @alphabet.symbols.has(symbol)
-      or occurrences(@symbols[start..end], symbol) == occurrences(@symbols[start..from], symbol)
-  }
-
-  @has_no_outsiders(from, end)
-  prove @symbols[start..end] == @symbols[start..from] + @symbols[from..end]
-}

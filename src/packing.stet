@@ -1,4 +1,6 @@
 // Packs bytes a row at a time, and finds their exceptions and lowercase in the same pass.
+part proofs/packing
+
 import parallel
 import ./alphabet { Alphabet }
 import ./codes { is_one_job }
@@ -129,7 +131,7 @@ spec fn Findings.has_exceptions_of(self, symbols: [u8], alphabet: [u8]) -> Bool 
   }
 }
 
-// A job of packing writes this many words.
+// A job of packing writes this many words, which is about a million symbols of DNA.
 const job_words = 1 << 15
 
 // Packs data into words that are zeros, on all cores.
@@ -475,22 +477,6 @@ inline fn encode_row(
   }
 }
 
-proof fn capitalizing(byte: u8, lowercase: Lowercase) {
-  claim (byte -% 'a' < lowercase.letters) == lowercase.marks(byte)
-  claim if lowercase.marks(byte) { byte ^ 32 == byte - 32 }
-}
-
-proof fn skipping_bits(bits: u32, skipped: Size) {
-  require skipped < 32
-  claim every k in 0..32 {
-    has_bit32(bits >> skipped, k) == has_bit32(bits, k + skipped)
-  }
-
-  claim if bits >> skipped == 0 {
-    every k in 0..32 { not has_bit32(bits >> skipped, k) }
-  }
-}
-
 // Marks the positions from `start` on that have a bit in `marked`, of which there are 32 less those
 // skipped. `was_marked` is 1 if the position before is marked, and is left so for the next row.
 inline fn add_marks(
@@ -545,21 +531,6 @@ inline fn add_marks(
   prove every at in start + done..start + count { marks.has(at) == marks.has(start + done - 1) }
   was_marked = marked >> (row_size - 1 - skipped)
   prove was_marked == u32(has_bit32(marked, count - 1)) by { cases skipped }
-}
-
-proof fn lowest_bit(bits: u32) {
-  spec lowest = bits.trailing_zeros()
-
-  require bits != 0
-
-  claim 0 <= lowest < 32 and has_bit32(bits, lowest)
-  claim every k in 0..32 {
-    if k < lowest { not has_bit32(bits, k) }
-  }
-
-  claim every k in 0..32 {
-    has_bit32(bits & (bits - 1), k) == (k > lowest and has_bit32(bits, k))
-  }
 }
 
 // Adds the bytes that have a bit in `missing`, where the first is at `start`.

@@ -1,6 +1,8 @@
 // Vector steps on a row of 32 bytes. Each is inlined into a `simd fn`, with a constant width.
+part proofs/rows
+
 import masks
-import ./layout { all_fit, are_words_from, digit, word_from }
+import ./layout { all_fit, are_words_from, word_from }
 import ./plain { code_for, codes_for, is_ascending }
 import ./word { Lanes, Width, all_lanes, lane_of, lanes_in, last_lanes, locate }
 
@@ -236,46 +238,6 @@ spec fn is_narrowed(sorted: Row, byte: u8, pair: u8, bits: Int, width: Width) ->
     and end <= count
     and (pair == 0 or sorted[2 * pair - 1] < byte)
     and (end == count or sorted[2 * end - 1] >= byte)
-}
-
-proof fn narrowing(sorted: Row, byte: u8, pair: u8, bit: Int, width: Width) {
-  spec step = u8(1) << bit
-  spec middle = (pair | (step - 1)) & 15
-
-  require 0 <= bit < 4, is_narrowed(sorted, byte, pair, bit + 1, width)
-
-  claim is_narrowed(
-    sorted,
-    byte,
-    pair | if sorted[2 * middle + 1] < byte { step } else { 0 },
-    bit,
-    width,
-  ) by {
-    cases bit
-  }
-
-  unfold is_narrowed(sorted, byte, pair, bit + 1, width)
-  prove middle == pair + step - 1 and pair | step == pair + step by { cases bit }
-}
-
-proof fn is_found(lookup: Lookup, byte: u8, pair: u8) {
-  spec symbols = lookup.symbols
-  spec width = lookup.width
-  spec first = lookup.sorted[2 * pair]
-  spec second = lookup.sorted[2 * pair + 1]
-
-  require is_narrowed(lookup.sorted, byte, pair, 0, width)
-
-  claim pair < 16
-    and pair & 15 == pair
-    and pair +% pair == 2 * pair
-    and (pair +% pair) | 1 == 2 * pair + 1
-  claim code_for(symbols, byte)
-    == if first == byte { 2 * pair } else if second == byte { 2 * pair + 1 } else { 0 }
-  claim symbols.has(byte) == (symbols.size > 0 and (first == byte or second == byte))
-
-  unfold is_narrowed(lookup.sorted, byte, pair, 0, width)
-  prove 2 * pair + 2 <= 1 << width by { cases width }
 }
 
 // Looks up each code. A table of 16 takes one shuffle, and a whole row takes three steps.

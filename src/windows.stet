@@ -212,58 +212,6 @@ inline fn pass_exceptions(
   (at, passed)
 }
 
-proof fn passing_a_run(
-  runs: [Run],
-  alphabet: [u8],
-  symbols: [u8],
-  start: Int,
-  stop: Int,
-  size: Int,
-) {
-  require are_ahead(runs, alphabet, symbols, start, stop + size - 1)
-  require size >= 1, runs.size > 0, runs[0].start < start + size
-  claim runs[0].end > start
-  claim every at in start..runs[0].end { not is_clear(alphabet, symbols, at, size) } by {
-    unfold are_ahead(runs, alphabet, symbols, start, stop + size - 1)
-    prove exception_at(alphabet, symbols, max(at, runs[0].start)) is not none
-  }
-
-  claim are_ahead(runs[1..], alphabet, symbols, runs[0].end, stop + size - 1)
-
-  unfold are_ahead(runs, alphabet, symbols, start, stop + size - 1)
-}
-
-// There's no exception before the first run, so the range can start anywhere up to there.
-proof fn clear_until_a_run(runs: [Run], alphabet: [u8], symbols: [u8], start: Int, end: Int) {
-  spec until = if runs.size > 0 { runs[0].start } else { end }
-
-  require are_ahead(runs, alphabet, symbols, start, end)
-
-  claim runs.size == 0 or until < end
-  claim every at in start..until { exception_at(alphabet, symbols, at) is none }
-  claim every at in start..=until { are_ahead(runs, alphabet, symbols, at, end) }
-
-  unfold are_ahead(runs, alphabet, symbols, start, end)
-}
-
-proof fn Sequence.overlapping_runs_are_ahead(self, runs: [Run], start: Int, end: Int) {
-  require @exceptions.are_overlapping(runs, start, end)
-  claim are_ahead(runs, @alphabet.symbols, @symbols, start, end)
-
-  prove every run in runs {
-    every at in run.start..run.end { exception_at(@alphabet.symbols, @symbols, at) is not none }
-  } by {
-    @exceptions.holds_its_run(run)
-  }
-
-  prove every at in start..end {
-    exception_at(@alphabet.symbols, @symbols, at) is none
-      or any run in runs { run.start <= at < run.end }
-  } by {
-    prove @exceptions.at(at) == exception_at(@alphabet.symbols, @symbols, at)
-  }
-}
-
 // A window that's given has the number that `window_number` works out from its symbols alone.
 pub proof fn numbers_go_by_symbols(alphabet: Alphabet, symbols: [u8], at: Size, size: Size) {
   spec codes = codes_for(alphabet.symbols, symbols)
