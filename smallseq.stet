@@ -98,7 +98,6 @@ pub fn pack_with(data: [u8], alphabet: Alphabet) -> Sequence {
   var words = zero_words(data.size, alphabet.width), exceptions = Runs.new(), marks = Edges.new()
   proof layout.outside_is_zero([], alphabet.width)
   packing.store(data, alphabet, :kept, 0, edit words, edit exceptions, edit marks, proof_only([]))
-  prove Lowercase.kept.symbols(data) == data
   codes =
     Codes.of_words(alphabet.width, data.size, words, proof_only(codes_for(alphabet.symbols, data)))
   Sequence { alphabet, symbols: proof_only(data), codes, exceptions, marks }
@@ -119,7 +118,6 @@ pub fn Sequence.extend(edit self, data: [u8]) {
   claim every at: Int { @has_mark(at) == (old self).has_mark(at) }
 
   @extend_with(data, :kept)
-  prove Lowercase.kept.symbols(data) == data
 }
 
 inline fn Sequence.extend_with(edit self, data: [u8], lowercase: Lowercase) {
@@ -151,7 +149,6 @@ pub fn Sequence.get(self, at: Int) -> u8? {
   }
 
   if not (0 <= at < @size()) { return none }
-  prove @exceptions.at(at) == exception_at(@alphabet.symbols, @symbols, at)
   @exceptions.get(at) else @alphabet.symbols[@codes.get(at)]
 }
 
@@ -166,13 +163,10 @@ pub fn Sequence.exception_runs(self) -> [Run] {
       }
   } by {
     prove @exceptions.at(run.end - 1) == run.symbol
-    prove every at in run.start..run.end { @exceptions.at(at) == run.symbol }
   }
 
   claim every at, symbol in @symbols {
     @alphabet.symbols.has(symbol) or any run in result { run.start <= at < run.end }
-  } by {
-    prove @exceptions.at(at) == exception_at(@alphabet.symbols, @symbols, at)
   }
 
   claim every i in 1..result.size {
@@ -254,8 +248,6 @@ fn Sequence.text_in_job(self, start: Size, lowercase: Lowercase, edit out: [u8])
   if lowercase is :kept { return @unpack_into(start, edit out) }
   var at: Size = 0
   while at < out.size {
-    invariant at <= out.size and every i in 0..at { out[i] == @letter(start + i, lowercase) }
-
     end = min(at + block_size, out.size)
     @unpack_into(start + at, edit out[at..end])
     lower_marked(@marks, start + at, edit out[at..end])
@@ -281,9 +273,6 @@ fn Sequence.unpack_into(self, start: Size, edit out: [u8]) {
   end = start + out.size
   @codes.decode(start, symbol_table(@alphabet), edit out)
   runs = @exceptions.overlapping(start, end)
-  prove every at in start..end {
-    out[at - start] == @symbols[at] or @exceptions.at(at) is not none
-  }
 
   for done, whole in runs {
     invariant every at in start..end {
@@ -291,12 +280,7 @@ fn Sequence.unpack_into(self, start: Size, edit out: [u8]) {
     }
 
     run = whole.within(start, end)
-    prove every at in run.start..run.end {
-      @exceptions.at(at) == run.symbol and @symbols[at] == run.symbol
-    }
 
     out[run.start - start..run.end - start].fill(run.symbol)
   }
-
-  prove every i in 0..out.size { out[i] == @symbols[start + i] }
 }

@@ -64,9 +64,7 @@ pub fn Alphabet.window_number(self, symbols: [u8]) -> u64? {
   var number = u64(0)
   for done, symbol in symbols {
     invariant number == number_of(codes, 0, done, @width)
-    invariant every earlier in symbols[..done] { @symbols.has(earlier) }
 
-    proof unfold number_of(codes, 0, done + 1, @width)
     number = (number << @width) | u64(try @code(symbol))
   }
 
@@ -92,9 +90,6 @@ pub fn of_opposites(alphabet: Alphabet, opposites: Opposites) -> Alphabet {
   }
 
   symbols = alphabet.symbols.map(symbol => opposites.get(symbol))
-  prove every j in 0..symbols.size {
-    every i in 0..j { symbols[i] != symbols[j] }
-  }
 
   Alphabet { symbols: symbols.sorted(), width: alphabet.width }
 }

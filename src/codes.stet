@@ -70,7 +70,6 @@ pub fn Codes.get(self, at: Size) -> u8 {
   claim result == @list()[at]
 
   (index, lane) = locate(at, @width)
-  proof layout.lanes_of_word(@list(), index * lanes_in(@width), @width)
   code_in(@words[index], lane, @width)
 }
 
@@ -96,7 +95,6 @@ inline fn Codes.grow(edit self, count: Size) {
   if word_count > @words.size + 4 { @words.grow_to(word_count, 0) }
   while @words.size < word_count {
     invariant old @words.size <= @words.size <= word_count
-    invariant every i, word in @words { word == ((old @words).get(i) else 0) }
 
     @words.push(0)
   }

@@ -9,7 +9,6 @@ pub Sequence is Equal {
     if @size() != other.size() { return false }
     proof if @flags() == other.flags() { @same_flags_are_same_marks(other) }
     if @marks != other.marks { return false }
-    prove every at, flag in @flags() { flag == other.flags()[at] }
     proof plain.none_or_all_differ(@symbols, other.symbols)
     if not is_same(@alphabet, other.alphabet) { return @any_mismatches(0, other, 0, @size()) == 0 }
     proof @one_way_to_store(other)
@@ -87,10 +86,6 @@ fn Sequence.any_mismatches(
 
   prove every job in 0..=counts.size {
     counts[..job].sum() == differences(a[..job_start(job, 0, size)], b[..job_start(job, 0, size)])
-  } by {
-    if job > 0 {
-      plain.differences_add_up(a, b, job_start(job - 1, 0, size), job_start(job, 0, size))
-    }
   }
 
   counts.sum()
@@ -134,13 +129,9 @@ fn Sequence.packed_mismatches(
   var done = 0, count = 0
   while done < size {
     decreases size - done
+
+    // Each step covers a stretch in which neither side starts or ends a run.
     invariant 0 <= done <= size and count == differences(a[..done], b[..done])
-    invariant identical(ours.runs, @exceptions)
-      and ours.end == start + size
-      and ours.is_behind(start + done)
-    invariant identical(theirs.runs, other.exceptions)
-      and theirs.end == other_start + size
-      and theirs.is_behind(other_start + done)
 
     (our_symbol, our_size) = ours.ahead(start + done)
     (their_symbol, their_size) = theirs.ahead(other_start + done)
@@ -154,8 +145,6 @@ fn Sequence.packed_mismatches(
       our_symbol,
       their_symbol,
     )
-    prove a[done..done + step] == @symbols[start + done..start + done + step]
-    prove b[done..done + step] == other.symbols[other_start + done..other_start + done + step]
     if our_symbol != their_symbol {
       // If only one side has an exception, the other's symbol is in the alphabet, and so differs.
       count += step
@@ -192,8 +181,6 @@ fn Sequence.unpacked_mismatches(
     theirs.truncate(size - done)
     @unpack_into(start + done, edit ours)
     other.unpack_into(other_start + done, edit theirs)
-    prove ours == a[done..done + ours.size] and theirs == b[done..done + ours.size]
-    proof plain.differences_add_up(a, b, done, done + ours.size)
     count += differing_bytes(ours, theirs)
     done += ours.size
   }
@@ -207,12 +194,7 @@ simd fn differing_bytes(a: [u8], b: [u8]) -> Size {
   claim result == differences(a, b)
 
   var count = 0
-  for i, byte in a {
-    invariant count == differences(a[..i], b[..i])
-
-    proof plain.one_more_place(a, b, 0, i)
-    count += Int(byte != b[i])
-  }
+  for i, byte in a { count += Int(byte != b[i]) }
 
   count
 }

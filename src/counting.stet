@@ -107,7 +107,6 @@ fn Sequence.count_between(self, symbol: u8, start: Size, end: Size) -> Size {
   claim result == occurrences(@symbols[start..end], symbol)
 
   code = @alphabet.code(symbol) else return @count_exceptions(symbol, start, end)
-  proof @codes_count_symbols(start, end)
   packed = @codes.count(code, start, end)
   if code == filler { packed - @count_exceptions(none, start, end) } else { packed }
 }

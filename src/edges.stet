@@ -127,7 +127,6 @@ pub fn Edges.reversed(self, size: Size) -> Edges {
       invariant @is_reversed_from(low + i, reversed, size)
 
       at = (block << block_bits) + offset
-      prove at == @positions[low + i]
       if at > 0 { reversed.push(size - at) }
     }
   }
@@ -190,6 +189,8 @@ inline fn Edges.count_through(self, at: Size) -> Size {
   offset = u16.wrap(at)
   spec answer = count_through(@positions, at)
   prove low <= answer <= high
+
+  // Within one block, offsets are in the order of their positions.
   prove every i in low..high { (@offsets[i] <= offset) == (i < answer) }
 
   if high - low >= guess_size {

@@ -9,7 +9,7 @@ import ./word {
   Lanes, Splicer, Width, all_lanes, bitwise_goes_by_lanes, first_lanes, is_tidy, lane_of, lanes_in,
   lanes_with, last_lanes, masking_keeps_first, masking_keeps_last, or_merges_lanes, repeated,
   reverse_lanes, same_lanes_are_equal, shifting_left, shifting_left_is_tidy, shifting_left_twice,
-  shifting_right, splicing_is_tidy, splicing_shifts_lanes, xor_finds_differences,
+  shifting_right, splicing_shifts_lanes, xor_finds_differences,
 }
 
 // The code at a position, or 0 if there's none that fits in a lane.

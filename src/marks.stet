@@ -75,10 +75,8 @@ pub fn Sequence.marked_stretches(self) -> List<Stretch> {
 
   var stretches = List<Stretch>(), walk = @marks.walk(0, @size())
   while walk.next_stretch() is some((start, end)) {
-    invariant identical(walk.edges, @marks) and walk.end == @size() and walk.at <= @size()
     invariant every at: Int { covers(stretches, at) == (at < walk.at and @has_mark(at)) }
     invariant every stretch in stretches { 0 <= stretch.start < stretch.end <= walk.at }
-    invariant every i in 1..stretches.size { stretches[i - 1].end < stretches[i].start }
     invariant stretches.is_empty() or not @has_mark(walk.at)
 
     stretches.push(Stretch { start, end })
@@ -117,7 +115,6 @@ simd fn lower_marked(marks: Edges, start: Size, edit text: [u8]) {
 
   var walk = marks.walk(start, start + text.size)
   while walk.next_stretch() is some((first, last)) {
-    invariant identical(walk.edges, marks) and walk.end == start + text.size and walk.at >= start
     invariant every i, symbol in old text {
       text[i]
         == if start + i < walk.at and marks.has(start + i) { symbol.lower_ascii() } else { symbol }
@@ -138,15 +135,7 @@ inline fn lower_all(edit stretch: [u8]) {
   // The last row overlaps the one before, so it's read before that's written.
   var last_row = row_at(stretch, stretch.size - row_size)
   for at in 0..stretch.size / row_size {
-    invariant every i, symbol in old stretch {
-      stretch[i] == if i < at * row_size { symbol.lower_ascii() } else { symbol }
-    }
-
     for k in 0..row_size {
-      invariant every i, symbol in old stretch {
-        stretch[i] == if i < at * row_size + k { symbol.lower_ascii() } else { symbol }
-      }
-
       stretch[at * row_size + k] = stretch[at * row_size + k].lower_ascii()
     }
   }

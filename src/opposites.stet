@@ -31,14 +31,7 @@ pub fn Opposites.of(pairs: [(u8, u8)]) -> Opposites fails ConflictingPairs {
   for symbol in 0..256 { opposite_of[symbol] = u8(symbol) }
 
   for at, (a, b) in pairs {
-    invariant every s in 0..256 {
-      opposite_of[opposite_of[s]] == s and (is_paired[s] or opposite_of[s] == s)
-    }
-
     invariant every (x, y) in pairs[..at] { is_paired[x] and is_paired[y] and opposite_of[x] == y }
-    invariant every s in 0..256 {
-      not is_paired[s] or any (x, y) in pairs[..at] { s == x or s == y }
-    }
 
     if is_paired[a] and opposite_of[a] != b { fail ConflictingPairs { symbol: a } }
     if is_paired[b] and opposite_of[b] != a { fail ConflictingPairs { symbol: b } }

@@ -79,10 +79,6 @@ pub inline fn store(
   lanes = lanes_in(alphabet.width)
   index = start.ceil_div(lanes)
   aligned = index * lanes
-  prove start <= aligned < start + lanes
-      and words.size - index == (start + data.size - aligned) / lanes + 1 by {
-    cases alphabet.width
-  }
 
   (head, rest) = (data[..aligned - start], data[aligned - start..])
   encode(head, alphabet, lowercase, start, edit words, edit exceptions, edit marks, earlier)
@@ -154,9 +150,7 @@ fn encode_in_jobs(
   each_size = job_words * lanes_in(alphabet.width)
   nothing = Findings { start: 0, end: 0, exceptions: Runs.new(), marks: Edges.new() }
   var found = List.filled(data.size.ceil_div(each_size), nothing)
-  prove found.size * each_size >= data.size and (found.size - 1) * each_size < data.size by {
-    cases alphabet.width
-  }
+  prove found.size * each_size >= data.size and (found.size - 1) * each_size < data.size
 
   parallel.each_index(found.size, job => {
     invariant every i, word in words {
@@ -181,7 +175,6 @@ fn encode_in_jobs(
   })
 
   proof layout.outside_is_zero(codes, alphabet.width)
-  prove every i in found.size * job_words..words.size { i * lanes_in(alphabet.width) >= data.size }
   found
 }
 
@@ -215,7 +208,6 @@ inline fn encode_job(
     edit marks,
     proof_only([]),
   )
-  prove codes_for(alphabet.symbols, lowercase.symbols(data[start..end])) == codes[start..end]
   proof if end == data.size or end - start >= words.size * lanes_in(alphabet.width) {
     layout.job_has_its_words(codes, start, end, words.size, alphabet.width)
   }
@@ -243,7 +235,6 @@ fn add_found_marks(
       lowercase,
     )
 
-    proof unfold findings.has_marks_of(data, lowercase)
     marks.append(findings.marks, 0, findings.end - findings.start, to + findings.start)
   }
 }
@@ -268,7 +259,6 @@ fn add_found_exceptions(
       alphabet,
     )
 
-    proof unfold findings.has_exceptions_of(symbols, alphabet)
     exceptions.append(findings.exceptions, 0, findings.end - findings.start, to + findings.start)
   }
 }
@@ -301,7 +291,6 @@ simd fn encode(
   padding = max(row_size - data.size, 0)
   if padding > 0 { short[padding..].copy_from(data) }
   bytes = if padding > 0 { short[..] } else { data }
-  prove bytes[padding..] == data
 
   with_constant(alphabet.width, width => {
     lookup = Lookup.of(alphabet.symbols, width)
@@ -361,14 +350,9 @@ inline fn encode_rows(
       lookup.symbols,
     )
     invariant adds_marks(old marks, marks, start, bytes[padding..at], lowercase)
-    invariant was_marked == u32(marks.has(start + at - padding - 1))
 
     prove lowercase.symbols(bytes[at..at + row_size][0..])
       == symbols[at - padding..at - padding + row_size]
-    prove earlier
-        + codes[..at - padding]
-        + codes_for(lookup.symbols, symbols[at - padding..at - padding + row_size])
-      == earlier + codes[..at + row_size - padding]
     encode_row(
       bytes[at..at + row_size],
       0,
@@ -389,8 +373,6 @@ inline fn encode_rows(
   last = bytes.size - row_size
   if at < bytes.size {
     prove lowercase.symbols(bytes[last..][at - last..]) == symbols[at - padding..]
-    prove earlier + codes[..at - padding] + codes_for(lookup.symbols, symbols[at - padding..])
-      == earlier + codes
     encode_row(
       bytes[last..],
       at - last,
@@ -442,11 +424,8 @@ inline fn encode_row(
   prove every k in 0..32 {
     has_bit32(changed, k) == lowercase.marks(bytes[k])
       and capitals[k] == if lowercase.marks(bytes[k]) { bytes[k] - 32 } else { bytes[k] }
-  } by {
-    capitalizing(bytes[k], lowercase)
   }
 
-  proof skipping_bits(changed, skipped)
   add_marks(edit marks, edit was_marked, changed >> skipped, skipped, position)
 
   (parts, missing) = lookup.pack(capitals, width)
@@ -459,11 +438,6 @@ inline fn encode_row(
     earlier,
     proof_only(codes_for(lookup.symbols, capitals)),
   )
-
-  proof skipping_bits(missing, skipped)
-  prove every k, symbol in symbols {
-    has_bit32(missing >> skipped, k) == not lookup.symbols.has(symbol)
-  }
 
   if missing >> skipped != 0 {
     add_exceptions(
@@ -558,7 +532,6 @@ fn add_exceptions(
     invariant every k in 0..32 { has_bit32(left, k) == (k >= done and has_bit32(missing, k)) }
     invariant adds_exceptions(old exceptions, exceptions, start, symbols[..done], alphabet)
 
-    proof lowest_bit(left)
     first = left.trailing_zeros()
     var end = first + 1
     while end < bytes.size and bytes[end] == bytes[first] {
@@ -568,14 +541,10 @@ fn add_exceptions(
     }
 
     symbol = if lowercase is :marked { bytes[first].upper_ascii() } else { bytes[first] }
-    prove every k in first..end { exception_at(alphabet, symbols, k) == symbol }
-    prove every k in done..first { exception_at(alphabet, symbols, k) is none }
     exceptions.push(Run { start: start + first, end: start + end, symbol })
     left = without_low_bits(left, end)
     spec done = end
   }
-
-  prove every k in done..bytes.size { not has_bit32(missing, k) }
 }
 
 inline fn without_low_bits(bits: u32, count: Size) -> u32 {

@@ -40,12 +40,10 @@ pub fn join(parts: [Sequence]) -> Sequence {
     return join_packed(parts, alphabet)
   }
 
-  spec chosen = alphabet
   var joined = Sequence.new(alphabet)
   for done, part in parts {
     invariant joined.symbols == joined_symbols(parts[..done])
       and joined.flags() == joined_flags(parts[..done])
-    invariant joined.alphabet == chosen
 
     joined.append(part)
   }
@@ -77,12 +75,7 @@ fn join_packed(parts: [Sequence], alphabet: Alphabet) -> Sequence {
 
     invariant marks.is_within(size) and every at, flag in flags { marks.has(at) == flag }
     invariant joined_lists(codes) == codes_for(alphabet.symbols, symbols)
-    invariant every each in codes { each.size == 0 or each.width == alphabet.width }
 
-    prove joined_symbols(parts[..done + 1]) == symbols + part.symbols
-    prove joined_flags(parts[..done + 1]) == flags + part.flags()
-    prove codes_for(alphabet.symbols, symbols + part.symbols)
-      == joined_lists(codes) + part.codes.list()
     exceptions.append(part.exceptions, 0, part.size(), size)
     marks.append(part.marks, 0, part.size(), size)
     codes.push(part.codes)
@@ -126,9 +119,6 @@ fn Sequence.extend_from(edit self, other: Sequence) {
 
   var buffer = List.filled(min(other.size(), block_size), u8(0)), done: Size = 0
   while done < other.size() {
-    invariant done <= other.size()
-    invariant @symbols == old @symbols + other.symbols[..done] and @alphabet == old @alphabet
-
     buffer.truncate(other.size() - done)
     other.unpack_into(done, edit buffer)
     @extend(buffer)
@@ -175,9 +165,6 @@ pub inline fn Sequence.mapped(take self, opposites: Opposites) -> Sequence {
 
   spec symbols = opposites.of_each(@symbols)
   prove maps_onto(before.alphabet.symbols, @alphabet.symbols, opposites)
-  prove every at, symbol in symbols {
-    @codes.list()[at] == code_for(@alphabet.symbols, symbol) or before.exceptions.at(at) is not none
-  }
 
   if not @exceptions.list.is_empty() {
     // The filler was translated with the rest.
@@ -202,7 +189,6 @@ fn restore_fillers(edit codes: Codes, exceptions: Runs) {
   }
 
   for done, run in exceptions.list {
-    invariant codes.width == old codes.width and codes.size == old codes.size
     invariant every at, code in (old codes).list() {
       codes.list()[at]
         == if done > 0 and at < exceptions.list[done - 1].end and exceptions.at(at) is not none {

@@ -78,14 +78,7 @@ pub inline fn Lookup.of(symbols: [u8], width: Width) -> Lookup {
   var sorted = [u8(0); row_size], code_of = List<u16>()
   if width > max_row_width {
     code_of.grow_to(256, no_code)
-    for code, symbol in symbols {
-      invariant code_of.size == 256 and every byte, entry in code_of {
-        entry
-          == if symbols[..code].has(u8(byte)) { u16(code_for(symbols, u8(byte))) } else { no_code }
-      }
-
-      code_of[symbol] = u16(code)
-    }
+    for code, symbol in symbols { code_of[symbol] = u16(code) }
   } else if not symbols.is_empty() {
     sorted = padded(symbols, width)
   }
@@ -112,7 +105,6 @@ pub inline fn Lookup.pack(self, row: Row, width: Width) -> ([u64; 4], u32) {
   claim every k in 0..32 { has_bit32(result.1, k) == not @symbols.has(row[k]) }
 
   (codes, missing) = if width <= max_row_width { @search(row, width) } else { @look_up(row) }
-  prove codes == codes_for(@symbols, row)
   (packed_parts(codes, width), missing)
 }
 
@@ -132,8 +124,6 @@ inline fn packed_parts(codes: Row, width: Width) -> [u64; 4] {
       lanes_in(width) - part_size(width) + k % part_size(width),
       width,
     ) == codes[k]
-  } by {
-    cases width
   }
 
   var parts = [u64(0); 4]
@@ -198,10 +188,8 @@ pub inline fn Lookup.search(self, row: Row, width: Width) -> (Row, u32) {
     invariant every k in 0..32 { is_narrowed(@sorted, row[k], pairs[k], bit, width) }
 
     step = u8(1) << bit
-    spec before = pairs
     for k in 0..row_size {
       invariant every j in 0..k { is_narrowed(@sorted, row[j], pairs[j], bit, width) }
-      invariant every j in k..32 { pairs[j] == before[j] }
 
       proof narrowing(@sorted, row[k], pairs[k], bit, width)
       pairs[k] |= if seconds[(pairs[k] | (step - 1)) & 15] < row[k] { step } else { 0 }
@@ -313,19 +301,7 @@ pub inline fn Writer.put_row(
     count = min(size * (part + 1) - skipped, size)
     if count > 0 {
       spec end = size * (part + 1)
-      prove 0 <= end - count and end <= 32 and end - count == max(size * part, skipped) by {
-        cases width
-      }
 
-      prove every k in 0..count {
-        lane_of(parts[part], lanes_in(width) - count + k, width) == row[end - count + k]
-      } by {
-        prove (end - count + k) / size == part and (end - count + k) % size == size - count + k by {
-          cases width
-        }
-      }
-
-      prove codes + row[skipped..end - count] + row[end - count..end] == codes + row[skipped..end]
       @put(
         edit words,
         parts[part],
@@ -403,8 +379,6 @@ pub inline fn unpacked_word(whole: u64, half: Size, width: Width) -> Row {
     if half * row_size + k < lanes_in(width) {
       result[k] == lane_of(whole, half * row_size + k, width)
     }
-  } by {
-    cases width, half
   }
 
   word = whole <<% (64 - lanes_in(width) * width + half * row_size)
@@ -439,11 +413,9 @@ inline fn split(groups: u64, count: Lanes, starts: u64, width: Width) -> u64 {
 // Packs each eight codes into the low bits of a number, with the first highest.
 inline fn packed_eights(codes: Row, width: Width) -> [u64; 4] {
   proved require every k in 0..32 { codes[k] < 1 << width }
-  claim every k in 0..4 { result[k] <= last_lanes(8, width) } by { cases width }
+  claim every k in 0..4 { result[k] <= last_lanes(8, width) }
   claim every k in 0..32 {
     lane_of(result[k / 8], lanes_in(width) - 8 + k % 8, width) == codes[k]
-  } by {
-    cases width
   }
 
   var twos = [u16(0); 16], fours = [u32(0); 8], eights = [u64(0); 4]

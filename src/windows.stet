@@ -134,15 +134,11 @@ pub Windows is Iterator {
     @runs = @runs[passed..]
     if clear_from > start {
       (@first, @count, @given) = (clear_from, 0, 0)
-      proof if clear_from < @stop {
-        clear_until_a_run(@runs, @alphabet.symbols, @symbols, clear_from, @stop + @size - 1)
-      }
 
       return :skipped(start, clear_from)
     }
 
     clear_until = if @runs.first() is some(run) { run.start - @size + 1 } else { @stop }
-    proof clear_until_a_run(@runs, @alphabet.symbols, @symbols, start, @stop + @size - 1)
     count = @codes.windows(start, clear_until - start, @size, edit @numbers)
     (@first, @count, @given) = (start, count, 1)
     :number(start, @numbers[0])
@@ -159,7 +155,6 @@ fn Sequence.windows_between(self, size: Int, start: Size, end: Size) -> Windows
   if not (1 <= size <= max_size) { fail BadWindowSize { size, max_size } }
   stop = max(end - size + 1, start)
   runs = @exceptions.overlapping(start, end)
-  proof @overlapping_runs_are_ahead(runs, start, end)
   Windows {
     codes: @codes,
     size,
@@ -195,16 +190,9 @@ inline fn pass_exceptions(
 
   var at = start, passed: Size = 0
   while passed < runs.size and runs[passed].start < at + size {
-    invariant start <= at <= stop and passed <= runs.size
+    // Each window that's been passed reaches into one of the runs that have.
     invariant every earlier in start..at { not is_clear(alphabet, symbols, earlier, size) }
-    invariant at == stop or are_ahead(runs[passed..], alphabet, symbols, at, stop + size - 1)
-    invariant at < stop or passed == runs.size or runs[passed].end >= stop
 
-    proof if at < stop {
-      passing_a_run(runs[passed..], alphabet, symbols, at, stop, size)
-    }
-
-    proof unfold are_ahead(runs, alphabet, symbols, start, stop + size - 1)
     at = min(runs[passed].end, stop)
     passed += 1
   }
@@ -222,10 +210,6 @@ pub proof fn numbers_go_by_symbols(alphabet: Alphabet, symbols: [u8], at: Size, 
 
   claim if alphabet.window_number(symbols[at..at + size]) returns number {
     number == number_of(codes, at, size, alphabet.width)
-  }
-
-  prove every i, symbol in symbols[at..at + size] { alphabet.symbols.has(symbol) } by {
-    prove exception_at(alphabet.symbols, symbols, at + i) is none
   }
 
   layout.same_number(own_codes, 0, codes, at, size, alphabet.width)

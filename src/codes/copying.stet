@@ -34,7 +34,6 @@ inline fn Codes.copy_range(self, start: Size, end: Size, edit words: [u64]) {
 
   fill_words(edit words, end - start, @width, (first, last, edit part) => {
     proof layout.job_has_its_words(@list()[start..end], first, last, part.size, @width)
-    prove @list()[start..end][first..last] == @list()[start + first..start + last]
     @copy_into(start + first, start + last, 0, edit part)
   })
 }
@@ -63,7 +62,7 @@ pub fn Codes.append(edit self, source: Codes) {
   if head < source.size {
     next = index + Int(lane > 0)
     prove begun.size == next * lanes
-    prove @words.size - next == rest.size / lanes + 1 by { cases @width }
+    prove @words.size - next == rest.size / lanes + 1
     prove are_zeros(@words[next..]) by { layout.outside_is_zero(begun, @width) }
     source.copy_range(head, source.size, edit @words[next..])
     proof layout.joining_at_word(@words, next, begun, rest, @width)
@@ -83,7 +82,6 @@ pub fn Codes.joined(parts: [read Codes], width: Width) -> Codes {
       and all_fit(joined_lists(parts[..done]), width)
     invariant are_ends(ends, parts[..done], joined_lists(parts[..done]))
 
-    prove joined_lists(parts[..done + 1]) == joined_lists(parts[..done]) + part.list()
     size += part.size
     ends.push(size)
   }
@@ -144,14 +142,12 @@ inline fn join_into(
   proof layout.outside_is_zero(list[first..first], width)
   var at = first, next = ends.partition_point(end => end <= first)
   while at < last {
-    invariant first <= at <= last and 0 <= next <= ends.size
     invariant at == last or (ends.get(next - 1) else 0) <= at <= (ends.get(next) else -1)
     invariant if are_zeros(old words) { are_words_from(words, list[first..at], 0, width) }
 
     (part, until) = (parts[next], min(ends[next], last))
     part_start = ends[next] - part.size
     if until > at {
-      prove list[first..until] == list[first..at] + part.list()[at - part_start..until - part_start]
       part.copy_after(
         at - part_start,
         until - part_start,
@@ -266,7 +262,6 @@ simd fn Codes.reverse_into(self, first: Size, last: Size, edit words: [u64]) {
 
   (start, end) = (@size - last, @size - first)
   with_constant(@width, width => @reverse_range(start, end, edit words, width))
-  prove @list()[start..end].reversed() == backward[first..last]
   proof layout.job_has_its_words(backward, first, last, words.size, @width)
 }
 

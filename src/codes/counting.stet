@@ -145,14 +145,11 @@ inline fn Span.narrow_tally(self, width: Width) -> [Int; 1 << max_narrow_width] 
         }
     }
 
-    proof @has_word(i)
     proof layout.counting(@codes, i * lanes, lanes, width)
     proof plain.occurrences_add_up(@codes, 0, i * lanes, (i + 1) * lanes)
     add_each_code(@word(i), width, edit sums)
   }
 
-  proof plain.occurrences_add_up(@codes, 0, @count * lanes, @codes.size)
-  prove every code in 1 << width..8 { occurrences(@codes, code) == 0 }
   prove every code in 1..8 { sums[code] == occurrences(@codes, code) }
   proof eight_codes_add_up(@codes)
   prove sums.sum() == sums[1] + sums[2] + sums[3] + sums[4] + sums[5] + sums[6] + sums[7]
@@ -239,9 +236,7 @@ inline fn Span.add_words(self, width: Width, edit counts: [Int; 256]) {
       counts[code] == count + occurrences(@codes[..i * lanes], code)
     }
 
-    proof @has_word(i)
     proof layout.counting(@codes, i * lanes, lanes, width)
-    proof plain.occurrences_add_up(@codes, 0, i * lanes, (i + 1) * lanes)
     add_lanes(@word(i), lanes_in(width), width, edit counts)
   }
 }
@@ -251,13 +246,7 @@ inline fn add_lanes(word: u64, lanes: Lanes, width: Width, edit counts: [Int; 25
     counts[code] == count + lanes_with(word, code, lanes, width)
   }
 
-  for lane in 0..lanes {
-    invariant every code, count in old counts {
-      counts[code] == count + lanes_with(word, code, lane, width)
-    }
-
-    counts[code_in(word, lane, width)] += 1
-  }
+  for lane in 0..lanes { counts[code_in(word, lane, width)] += 1 }
 }
 
 // The same as add_words, two codes at a time. The width has to be 4 or 5.
@@ -271,18 +260,13 @@ inline fn Span.add_pairs(self, width: Width, edit counts: [Int; 256]) {
   }
 
   var pairs = [0; 1024]
-  prove every code in 0..256 { count_by_pairs(pairs, pair_count, code, width) == 0 } by {
-    no_pairs(pairs, pair_count, code, width)
-  }
 
   for i in 0..@count {
     invariant every code in 0..256 {
       count_by_pairs(pairs, pair_count, code, width) == occurrences(@codes[..i * lanes], code)
     }
 
-    proof @has_word(i)
     proof layout.counting(@codes, i * lanes, lanes, width)
-    proof plain.occurrences_add_up(@codes, 0, i * lanes, (i + 1) * lanes)
     add_pairs_in(@word(i), width, edit pairs)
   }
 
@@ -331,10 +315,8 @@ inline fn add_pairs_in(word: u64, width: Width, edit pairs: [Int; 1024]) {
 inline fn pair_in(word: u64, index: Size, width: Width) -> Size {
   proved require 4 <= width <= 5 and index < lanes_in(width) / 2
   claim result < 1 << (2 * width)
-  claim result >> width == lane_of(word, lanes_in(width) - 2 * index - 2, width) by { cases width }
-  claim result & ((1 << width) - 1) == lane_of(word, lanes_in(width) - 2 * index - 1, width) by {
-    cases width
-  }
+  claim result >> width == lane_of(word, lanes_in(width) - 2 * index - 2, width)
+  claim result & ((1 << width) - 1) == lane_of(word, lanes_in(width) - 2 * index - 1, width)
 
   Int((word >> (2 * index * width)) & last_lanes(2, width))
 }

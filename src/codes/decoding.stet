@@ -38,8 +38,6 @@ inline fn Codes.decode_rest(
 
   var at = done
   while at < out.size {
-    invariant is_decoded(out, at, @list()[start..], symbol_of)
-
     end = min(at + lanes_in(width), out.size)
     proof layout.lanes_of_word(@list(), start + at, width)
     decode_word(@word_at(start + at, width), symbol_of, edit out[at..end], width)
@@ -77,8 +75,6 @@ inline fn Span.decode_rows(self, symbol_of: [u8; 256], edit out: [u8], width: Wi
   lanes = lanes_in(width)
   table = row_at(symbol_of, 0)
   for i in 0..@count {
-    invariant is_decoded(out, i * lanes, @codes, symbol_of)
-
     proof @has_word(i)
     proof layout.lanes_of_word(@codes, i * lanes, width)
     for half in 0..lanes.ceil_div(row_size) {
@@ -86,7 +82,6 @@ inline fn Span.decode_rows(self, symbol_of: [u8; 256], edit out: [u8], width: Wi
 
       codes = unpacked_word(@word(i), half, width)
       first = i * lanes + half * row_size
-      prove every k in 0..min(lanes - half * row_size, row_size) { codes[k] == @codes[first + k] }
       out[first..first + row_size].copy_from(symbols_of(codes, table, width))
     }
   }
@@ -113,8 +108,6 @@ inline fn Span.decode_words(self, symbol_of: [u8; 256], edit out: [u8], width: W
 
   lanes = lanes_in(width)
   for i in 0..@count {
-    invariant is_decoded(out, i * lanes, @codes, symbol_of)
-
     proof @has_word(i)
     proof layout.lanes_of_word(@codes, i * lanes, width)
     word = @word(i)

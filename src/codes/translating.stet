@@ -34,9 +34,6 @@ pub fn Codes.translate(edit self, table: [u8]) {
   claim @width == old @width and @list() == translated((old self).list(), table)
 
   spec before = @list()
-  prove every i, word in @words { is_tidy(word, @width) } by {
-    layout.lanes_of_word(before, i * lanes_in(@width), @width)
-  }
 
   translate_all(edit @words, table, @size, @width)
   proof layout.translating(old @words, @words, before, table, @width)
@@ -91,7 +88,6 @@ pub fn Codes.clear(edit self, start: Size, end: Size) {
     masking_clears((old @words)[i], start % lanes, end % lanes, @width)
     masking_keeps_first((old @words)[i], start % lanes, @width)
     prove if i < first { i * lanes + lanes <= start } else if i > first { i * lanes >= start }
-    prove if i < last { i * lanes + lanes <= end } else if i > last { i * lanes >= end }
     layout.is_word_from(word, cleared, i * lanes, @width)
   }
 
@@ -118,10 +114,6 @@ inline fn translate_groups(edit words: [u64], table: [u8], width: Width, group_l
 
   var group_table = [u16(0); 1024]
   for group in 0..1 << (group_lanes * width) {
-    invariant every done in 0..group {
-      translates_low_lanes(u64(done), u64(group_table[done]), group_lanes, table, width)
-    }
-
     group_table[group] = u16(translated_group(u64(group), table, width, group_lanes))
   }
 
@@ -162,14 +154,14 @@ inline fn translated_word(
 
   var entries = u64(0)
   for group in 0..lanes_in(width).ceil_div(group_lanes) {
+    // The groups are taken from the low end of the word.
     invariant if is_tidy(word, width) {
       translates_low_lanes(word, entries, group * group_lanes, table, width)
     }
 
     done = group * group_lanes
-    prove done < lanes_in(width) and group_lanes <= lanes_in(width) by { cases width }
     codes = (word >> (done * width)) & last_lanes(group_lanes, width)
-    prove codes < 1 << (group_lanes * width) by { cases width }
+    prove codes < 1 << (group_lanes * width)
     proof if is_tidy(word, width) {
       layout.adding_a_group(
         word,
@@ -185,7 +177,6 @@ inline fn translated_word(
     entries |= u64(group_table[Int(codes)]) <<% (done * width)
   }
 
-  prove lanes_in(width).ceil_div(group_lanes) * group_lanes >= lanes_in(width) by { cases width }
   proof if is_tidy(word, width) {
     layout.all_groups_are_added(
       word,

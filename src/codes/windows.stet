@@ -12,7 +12,6 @@ pub simd fn Codes.windows(self, start: Size, limit: Size, size: Size, edit numbe
   var ups = [0; 8], downs = [0; 8]
   for k in 0..8 { ups[k] = k * @width }
   for k in 0..8 { downs[k] = (7 - k) * @width }
-  prove are_shifts(ups, downs, @width)
 
   var count: Size = 0
   with_constant(@width, width => {
@@ -51,15 +50,9 @@ inline fn Codes.windows_by_words(
   (first, skipped) = locate(start + size - 1, width)
   splicer = Splicer(skipped, width)
   word_count = min(limit.ceil_div(lanes), numbers.size / lanes)
-  prove word_count * lanes <= numbers.size and (word_count * lanes > 0 or limit == 0) by {
-    cases width
-  }
 
   for i, word in @words[first..first + word_count] {
     invariant leads_up_to(before, @list(), start + i * lanes, size, width)
-    invariant every k in 0..i * lanes {
-      k < numbers.size and numbers[k] == number_of(@list(), start + k, size, width)
-    }
 
     ends = splicer.splice(word, @words.get(first + i + 1) else 0)
     prove ends == word_from(@list(), start + i * lanes + size - 1, width) by {
@@ -92,15 +85,8 @@ inline fn slide(
   var highs = [u64(0); 8], lows = [u64(0); 8]
   for k in 0..8 { highs[k] = before <<% ups[k] }
   for k in 0..8 { lows[k] = ends >> downs[k] }
-  prove every k in 0..8 {
-    highs[k] == before <<% (k * width) and lows[k] == ends >> ((7 - k) * width)
-  }
 
   for group in 0..lanes.ceil_div(8) {
-    invariant every done in 0..min(8 * group, lanes) {
-      out[done] == window_at(before, ends, done, mask, width)
-    }
-
     lane = min(8 * group, lanes - 8)
     for k in 0..8 {
       invariant every done in 0..max(8 * group, lane + k) {

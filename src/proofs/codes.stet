@@ -5,10 +5,6 @@ part of codes
 pub proof fn one_way_to_store(a: Codes, b: Codes) {
   require a.width == b.width
   claim (a == b) == (a.list() == b.list())
-
-  if a.list() == b.list() {
-    prove every i, word in a.words { word == b.words[i] }
-  }
 }
 
 proof fn eight_codes_add_up(codes: [u8]) {
@@ -22,11 +18,6 @@ proof fn eight_codes_add_up(codes: [u8]) {
       + occurrences(codes, 5)
       + occurrences(codes, 6)
       + occurrences(codes, 7)
-}
-
-proof fn no_pairs(pairs: [Int], size: Int, code: Int, width: Width) {
-  require every count in pairs { count == 0 }
-  claim count_by_pairs(pairs, size, code, width) == 0
 }
 
 proof fn one_more_pair(pairs: [Int], pair: Size, size: Size, width: Width) {

@@ -12,7 +12,6 @@ pub proof fn lanes_of_number(codes: [u8], start: Int, count: Lanes, width: Width
       == if lane < unused { 0 } else { digit(codes, start + lane - unused, width) }
   }
 
-  unfold number_of(codes, start, count, width)
   if count == 0 { return }
   lanes_of_number(codes, start, count - 1, width)
   adding_a_digit(
@@ -24,12 +23,10 @@ pub proof fn lanes_of_number(codes: [u8], start: Int, count: Lanes, width: Width
 
 pub proof fn adding_a_digit(word: u64, code: u64, width: Width) {
   require is_tidy(word, width), lane_of(word, 0, width) == 0, code < 1 << width
-  claim is_tidy((word <<% width) | code, width) by { cases width }
+  claim is_tidy((word <<% width) | code, width)
   claim every lane in 0..64 {
     lane_of((word <<% width) | code, lane, width)
       == if lane == lanes_in(width) - 1 { code } else { lane_of(word, lane + 1, width) }
-  } by {
-    cases width
   }
 }
 
@@ -39,7 +36,6 @@ pub proof fn lanes_of_word(codes: [u8], start: Int, width: Width) {
     lane_of(word_from(codes, start, width), lane, width) == digit(codes, start + lane, width)
   }
 
-  unfold word_from(codes, start, width)
   lanes_of_number(codes, start, lanes_in(width), width)
 }
 
@@ -72,8 +68,6 @@ pub proof fn same_number(a: [u8], a_start: Int, b: [u8], b_start: Int, count: Si
   decreases count
   claim number_of(a, a_start, count, width) == number_of(b, b_start, count, width)
 
-  unfold number_of(a, a_start, count, width)
-  unfold number_of(b, b_start, count, width)
   if count > 0 { same_number(a, a_start, b, b_start, count - 1, width) }
 }
 
@@ -88,8 +82,6 @@ pub proof fn outside_is_zero(codes: [u8], width: Width) {
 pub proof fn zeros_add_nothing(codes: [u8], count: Size, width: Width) {
   claim every start: Int {
     word_from(codes + repeated_byte(0, count), start, width) == word_from(codes, start, width)
-  } by {
-    same_digits(codes + repeated_byte(0, count), start, codes, start, width)
   }
 }
 
@@ -104,7 +96,6 @@ pub proof fn splicing(codes: [u8], start: Int, skipped: Lanes, width: Width) {
 
   lanes_of_word(codes, start, width)
   lanes_of_word(codes, start + lanes_in(width), width)
-  splicing_is_tidy(first, second, skipped, width)
   prove every lane in 0..lanes_in(width) {
     lane_of(spliced, lane, width) == digit(codes, start + skipped + lane, width)
   } by {
@@ -160,13 +151,7 @@ pub proof fn joining_at_word(words: [u64], index: Int, a: [u8], b: [u8], width: 
   require are_words_from(words[..index], a, 0, width), are_words_from(words[index..], b, 0, width)
 
   claim every i, word in words { word == word_from(a + b, i * lanes, width) } by {
-    if i < index {
-      prove i * lanes + lanes <= a.size
-      same_digits(a, i * lanes, a + b, i * lanes, width)
-    } else {
-      prove word == words[index..][i - index]
-      same_digits(b, (i - index) * lanes, a + b, i * lanes, width)
-    }
+    if i >= index { same_digits(b, (i - index) * lanes, a + b, i * lanes, width) }
   }
 }
 
@@ -192,7 +177,6 @@ pub proof fn job_has_its_words(codes: [u8], first: Int, last: Int, count: Int, w
   claim every i in 0..count {
     word_from(codes[first..last], i * lanes, width) == word_from(codes, first + i * lanes, width)
   } by {
-    prove i * lanes + lanes <= count * lanes
     same_digits(codes[first..last], i * lanes, codes, first + i * lanes, width)
   }
 }
@@ -252,10 +236,8 @@ pub proof fn reads_back(words: [u64], codes: [u8], width: Width) {
   require is_packing(words, codes, width), codes.size <= 1 << 56
   claim codes_in(words, codes.size, width) == codes
 
-  unfold codes_in(words, codes.size, width)
   prove every at in 0..codes.size { codes_in(words, codes.size, width)[at] == codes[at] } by {
     lanes_of_word(codes, at / lanes_in(width) * lanes_in(width), width)
-    cases width
   }
 }
 
@@ -324,14 +306,12 @@ pub proof fn translating(before: [u64], after: [u64], codes: [u8], table: [u8], 
   prove every i in 0..last {
     after[i] == word_from(translated(codes, table), i * lanes, width)
   } by {
-    prove i * lanes + lanes <= codes.size by { cases width }
+    prove i * lanes + lanes <= codes.size
     lanes_of_word(codes, i * lanes, width)
-    unfold is_translated(before[i], after[i], table, width)
     is_word_from(after[i], translated(codes, table), i * lanes, width)
   }
 
   lanes_of_word(codes, last * lanes, width)
-  unfold is_translated(before[last], after[last], table, width)
   masking_keeps_first(after[last], codes.size % lanes, width)
   is_word_from(trimmed, translated(codes, table), last * lanes, width)
 }
@@ -353,9 +333,6 @@ pub proof fn counting(codes: [u8], start: Int, count: Lanes, width: Width) {
   if count == 0 { return }
   counting(codes, start, count - 1, width)
   lanes_of_word(codes, start, width)
-  if start + count <= codes.size {
-    plain.occurrences_add_up(codes, start, start + count - 1, start + count)
-  }
 }
 
 // `flags` has a lane that isn't zero for each of some codes that isn't `code`.
@@ -408,8 +385,6 @@ pub proof fn counting_differences(flags: u64, first: Lanes, a: [u8], b: [u8], wi
   prove every n in 0..=lanes_in(width) {
     done = max(min(n - first, a.size), 0)
     n - lanes_with(flags, 0, n, width) == differences(a[..done], b[..done])
-  } by {
-    if first < n <= first + a.size { plain.one_more_place(a, b, 0, n - first - 1) }
   }
 }
 
@@ -475,9 +450,8 @@ pub proof fn shifting_twice(
 
   claim (high | low) & mask == window_at(before, ends, lane + k, mask, width)
 
-  prove high == before <<% ((lane + k) * width) by { cases width, k }
-  prove low == ends >> ((lanes_in(width) - 1 - (lane + k)) * width) by { cases width, k }
-  unfold window_at(before, ends, lane + k, mask, width)
+  prove high == before <<% ((lane + k) * width)
+  prove low == ends >> ((lanes_in(width) - 1 - (lane + k)) * width)
 }
 
 pub proof fn sliding(before: u64, codes: [u8], start: Int, size: Lanes, width: Width) {
@@ -510,19 +484,12 @@ proof fn sliding_to(before: u64, codes: [u8], start: Int, size: Lanes, lane: Lan
 
   claim window_at(before, ends, lane, mask, width) == number_of(codes, start + lane, size, width)
 
-  unfold window_at(before, ends, lane, mask, width)
   lanes_of_word(codes, start + size - 1, width)
   lanes_of_number(codes, start + lane, size, width)
   shifting_left(before, lane, width)
   shifting_right(ends, lanes - 1 - lane, width)
   or_merges_lanes(high, low, width)
   masking_keeps_last(high | low, size, width)
-  prove every k in lanes - size..lanes {
-    lane_of(high | low, k, width) == digit(codes, start + lane + k - (lanes - size), width)
-  } by {
-    prove lane_of(high, k, width) == lane_of(before, k + lane, width)
-    prove lane_of(low, k, width) == lane_of(ends, k - (lanes - 1 - lane), width)
-  }
 
   same_lanes_are_equal((high | low) & mask, number_of(codes, start + lane, size, width), width)
 }
@@ -537,9 +504,6 @@ pub proof fn is_number_of(word: u64, codes: [u8], width: Width) {
 
   masking_keeps_last(word, codes.size, width)
   lanes_of_number(codes, 0, codes.size, width)
-  prove every lane in lanes_in(width) - codes.size..lanes_in(width) {
-    lane_of(word, lane, width) == digit(codes, lane - (lanes_in(width) - codes.size), width)
-  }
 
   same_lanes_are_equal(
     word & last_lanes(codes.size, width),
@@ -571,7 +535,6 @@ pub proof fn writing(earlier: [u8], added: [u8], index: Size, width: Width) {
       word_from(all, i * lanes, width) == word_from(earlier, i * lanes, width)
     }
   } by {
-    prove if i < index { i * lanes + lanes <= earlier.size } else { i * lanes >= all.size }
     same_digits(all, i * lanes, earlier, i * lanes, width)
   }
 

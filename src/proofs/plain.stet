@@ -9,14 +9,6 @@ pub proof fn occurrences_add_up(items: [u8], start: Int, middle: Int, end: Int) 
   }
 }
 
-pub proof fn one_more_place(a: [u8], b: [u8], start: Int, end: Int) {
-  require 0 <= start <= end < a.size, a.size == b.size
-  claim differences(a[start..end + 1], b[start..end + 1])
-    == differences(a[start..end], b[start..end]) + Int(a[end] != b[end])
-
-  unfold differences(a[start..end + 1], b[start..end + 1])
-}
-
 pub proof fn differences_add_up(a: [u8], b: [u8], middle: Int, end: Int) {
   require 0 <= middle <= end <= a.size, a.size == b.size
   decreases end
@@ -25,8 +17,6 @@ pub proof fn differences_add_up(a: [u8], b: [u8], middle: Int, end: Int) {
 
   if end == middle { return }
   differences_add_up(a, b, middle, end - 1)
-  one_more_place(a, b, 0, end - 1)
-  one_more_place(a, b, middle, end - 1)
 }
 
 // Lists that differ in the same places have as many differences.
@@ -36,8 +26,6 @@ pub proof fn differing_alike(a: [u8], b: [u8], c: [u8], d: [u8]) {
   decreases a.size
   claim differences(a, b) == differences(c, d)
 
-  unfold differences(a, b)
-  unfold differences(c, d)
   if a.size > 0 {
     differing_alike(a[..a.size - 1], b[..a.size - 1], c[..a.size - 1], d[..a.size - 1])
   }
@@ -49,7 +37,6 @@ pub proof fn none_or_all_differ(a: [u8], b: [u8]) {
   claim (differences(a, b) == 0) == (a == b)
   claim if every i in 0..a.size { a[i] != b[i] } { differences(a, b) == a.size }
 
-  unfold differences(a, b)
   if a.size > 0 { none_or_all_differ(a[..a.size - 1], b[..a.size - 1]) }
 }
 

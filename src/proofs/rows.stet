@@ -13,12 +13,7 @@ proof fn narrowing(sorted: Row, byte: u8, pair: u8, bit: Int, width: Width) {
     pair | if sorted[2 * middle + 1] < byte { step } else { 0 },
     bit,
     width,
-  ) by {
-    cases bit
-  }
-
-  unfold is_narrowed(sorted, byte, pair, bit + 1, width)
-  prove middle == pair + step - 1 and pair | step == pair + step by { cases bit }
+  )
 }
 
 proof fn is_found(lookup: Lookup, byte: u8, pair: u8) {
@@ -36,7 +31,4 @@ proof fn is_found(lookup: Lookup, byte: u8, pair: u8) {
   claim code_for(symbols, byte)
     == if first == byte { 2 * pair } else if second == byte { 2 * pair + 1 } else { 0 }
   claim symbols.has(byte) == (symbols.size > 0 and (first == byte or second == byte))
-
-  unfold is_narrowed(lookup.sorted, byte, pair, 0, width)
-  prove 2 * pair + 2 <= 1 << width by { cases width }
 }

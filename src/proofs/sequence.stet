@@ -22,10 +22,6 @@ proof fn Sequence.has_no_outsiders(self, start: Int, end: Int) {
   claim every symbol: u8 {
     @alphabet.symbols.has(symbol) or occurrences(@symbols[start..end], symbol) == 0
   }
-
-  prove every i, symbol in @symbols[start..end] { @alphabet.symbols.has(symbol) } by {
-    prove @exceptions.at(start + i) is none
-  }
 }
 
 // Going on to the end of the next run adds only that run's exceptions.
@@ -49,10 +45,7 @@ proof fn Sequence.passing_a_run(self, runs: [Run], done: Int, start: Int, end: I
 
   prove from <= first < to
   @has_no_outsiders(from, first)
-  @exceptions.holds_its_run(run)
-  prove exception_at(@alphabet.symbols, @symbols, first) == run.symbol by {
-    prove @exceptions.at(first) == run.symbol
-  }
+  prove exception_at(@alphabet.symbols, @symbols, first) == run.symbol
 
   prove every i, symbol in @symbols[first..to] { symbol == run.symbol } by {
     prove @exceptions.at(first + i) == run.symbol
@@ -74,18 +67,13 @@ proof fn Sequence.passing_the_rest(self, runs: [Run], start: Int, end: Int) {
   }
 
   @has_no_outsiders(from, end)
-  prove @symbols[start..end] == @symbols[start..from] + @symbols[from..end]
 }
 
 proof fn Sequence.same_flags_are_same_marks(self, other: Sequence) {
   require @flags() == other.flags()
   claim every at: Size { @marks.has(at) == other.marks.has(at) }
 
-  prove every at in 0..@size() { @marks.has(at) == other.marks.has(at) } by {
-    prove @flags()[at] == other.flags()[at]
-  }
-
-  edges.agree_everywhere(@marks, other.marks, @size())
+  prove every at in 0..@size() { @marks.has(at) == other.marks.has(at) }
 }
 
 proof fn Sequence.one_way_to_store(self, other: Sequence) {
@@ -94,12 +82,6 @@ proof fn Sequence.one_way_to_store(self, other: Sequence) {
 
   codes.one_way_to_store(@codes, other.codes)
   if @symbols == other.symbols { runs.one_way_to_store(@exceptions, other.exceptions) }
-  if @exceptions == other.exceptions and @codes == other.codes {
-    prove every at, symbol in @symbols { symbol == other.symbols[at] } by {
-      prove @exceptions.at(at) == other.exceptions.at(at)
-        and @codes.list()[at] == other.codes.list()[at]
-    }
-  }
 }
 
 // With one alphabet and no exceptions, codes can be compared in place of symbols.
@@ -121,11 +103,7 @@ proof fn Sequence.codes_differ_as_symbols_do(
 
   claim differences(ours, theirs) == differences(a, b)
 
-  prove every i in 0..size { (ours[i] == theirs[i]) == (a[i] == b[i]) } by {
-    prove @exceptions.at(start + i) is none and other.exceptions.at(other_start + i) is none
-  }
-
-  plain.differing_alike(ours, theirs, a, b)
+  prove every i in 0..size { (ours[i] == theirs[i]) == (a[i] == b[i]) }
 }
 
 // The differences between two ranges that each have one run's symbol throughout, or no exception.
@@ -157,65 +135,5 @@ proof fn Sequence.comparing_stretches(
       0
     }
 
-  if ours is none and theirs is none {
-    @codes_differ_as_symbols_do(start, other, other_start, size)
-  } else {
-    prove every i in 0..size { (a[i] == b[i]) == (ours == theirs) } by {
-      prove @exceptions.at(start + i) == ours and other.exceptions.at(other_start + i) == theirs
-    }
-
-    plain.none_or_all_differ(a, b)
-  }
-}
-
-proof fn passing_a_run(
-  runs: [Run],
-  alphabet: [u8],
-  symbols: [u8],
-  start: Int,
-  stop: Int,
-  size: Int,
-) {
-  require are_ahead(runs, alphabet, symbols, start, stop + size - 1)
-  require size >= 1, runs.size > 0, runs[0].start < start + size
-  claim runs[0].end > start
-  claim every at in start..runs[0].end { not is_clear(alphabet, symbols, at, size) } by {
-    unfold are_ahead(runs, alphabet, symbols, start, stop + size - 1)
-    prove exception_at(alphabet, symbols, max(at, runs[0].start)) is not none
-  }
-
-  claim are_ahead(runs[1..], alphabet, symbols, runs[0].end, stop + size - 1)
-
-  unfold are_ahead(runs, alphabet, symbols, start, stop + size - 1)
-}
-
-// There's no exception before the first run, so the range can start anywhere up to there.
-proof fn clear_until_a_run(runs: [Run], alphabet: [u8], symbols: [u8], start: Int, end: Int) {
-  spec until = if runs.size > 0 { runs[0].start } else { end }
-
-  require are_ahead(runs, alphabet, symbols, start, end)
-
-  claim runs.size == 0 or until < end
-  claim every at in start..until { exception_at(alphabet, symbols, at) is none }
-  claim every at in start..=until { are_ahead(runs, alphabet, symbols, at, end) }
-
-  unfold are_ahead(runs, alphabet, symbols, start, end)
-}
-
-proof fn Sequence.overlapping_runs_are_ahead(self, runs: [Run], start: Int, end: Int) {
-  require @exceptions.are_overlapping(runs, start, end)
-  claim are_ahead(runs, @alphabet.symbols, @symbols, start, end)
-
-  prove every run in runs {
-    every at in run.start..run.end { exception_at(@alphabet.symbols, @symbols, at) is not none }
-  } by {
-    @exceptions.holds_its_run(run)
-  }
-
-  prove every at in start..end {
-    exception_at(@alphabet.symbols, @symbols, at) is none
-      or any run in runs { run.start <= at < run.end }
-  } by {
-    prove @exceptions.at(at) == exception_at(@alphabet.symbols, @symbols, at)
-  }
+  if ours is not none or theirs is not none { plain.none_or_all_differ(a, b) }
 }

@@ -12,31 +12,36 @@ pub proof fn splicing_shifts_lanes(
   require is_tidy(second, width)
 
   claim lane_of(Splicer(skipped, width).splice(first, second), lane, width)
-      == if skipped + lane < lanes_in(width) {
-        lane_of(first, skipped + lane, width)
-      } else {
-        lane_of(second, skipped + lane - lanes_in(width), width)
-      } by {
+    == if skipped + lane < lanes_in(width) {
+      lane_of(first, skipped + lane, width)
+    } else {
+      lane_of(second, skipped + lane - lanes_in(width), width)
+    }
+
+  // Taken whole, this needs a long search, so it's split into the two shifts and the mask.
+  high = first <<% (skipped * width)
+  low = (second >> 1) >> ((lanes_in(width) - skipped) * width - 1)
+  prove low == if skipped == 0 { 0 } else { second >> ((lanes_in(width) - skipped) * width) } by {
     cases width
   }
-}
 
-pub proof fn splicing_is_tidy(first: u64, second: u64, skipped: Lanes, width: Width) {
-  require skipped < lanes_in(width)
-  claim is_tidy(Splicer(skipped, width).splice(first, second), width)
+  prove Splicer(skipped, width).splice(first, second)
+    == (high | low) & first_lanes(lanes_in(width), width)
+  shifting_left(first, skipped, width)
+  if skipped > 0 { shifting_right(second, lanes_in(width) - skipped, width) }
+  or_merges_lanes(high, low, width)
+  masking_keeps_first(high | low, lanes_in(width), width)
 }
 
 pub proof fn same_lanes_are_equal(a: u64, b: u64, width: Width) {
   require is_tidy(a, width), is_tidy(b, width)
   require every lane in 0..64 { lane_of(a, lane, width) == lane_of(b, lane, width) }
-  claim a == b by { cases width }
+  claim a == b
 
   if width == 1 {
     prove every k in 0..64 { has_bit(a, k) == has_bit(b, k) } by {
       prove lane_of(a, 63 - k, 1) == (a >> k) & 1 and lane_of(b, 63 - k, 1) == (b >> k) & 1
     }
-
-    prove a == b
   }
 }
 
@@ -44,8 +49,6 @@ pub proof fn bitwise_goes_by_lanes(a: u64, b: u64, width: Width) {
   claim every lane in 0..64 {
     lane_of(a | b, lane, width) == lane_of(a, lane, width) | lane_of(b, lane, width)
       and lane_of(a ^ b, lane, width) == lane_of(a, lane, width) ^ lane_of(b, lane, width)
-  } by {
-    cases width
   }
 
   claim if is_tidy(a, width) and is_tidy(b, width) {
@@ -59,8 +62,6 @@ pub proof fn or_merges_lanes(a: u64, b: u64, width: Width) {
     if ours == 0 or theirs == 0 or ours == theirs {
       lane_of(a | b, lane, width) == max(ours, theirs)
     }
-  } by {
-    cases width
   }
 
   claim if is_tidy(a, width) and is_tidy(b, width) { is_tidy(a | b, width) }
@@ -69,8 +70,6 @@ pub proof fn or_merges_lanes(a: u64, b: u64, width: Width) {
 pub proof fn xor_finds_differences(a: u64, b: u64, width: Width) {
   claim every lane in 0..64 {
     (lane_of(a ^ b, lane, width) == 0) == (lane_of(a, lane, width) == lane_of(b, lane, width))
-  } by {
-    cases width
   }
 
   claim if is_tidy(a, width) and is_tidy(b, width) { is_tidy(a ^ b, width) }
@@ -119,8 +118,6 @@ pub proof fn masking_clears(word: u64, start: Lanes, end: Lanes, width: Width) {
   claim every lane in 0..64 {
     lane_of(word & (before | after), lane, width)
       == if start <= lane < end { 0 } else { lane_of(word, lane, width) }
-  } by {
-    cases width
   }
 }
 
@@ -148,7 +145,7 @@ pub proof fn shifting_left(word: u64, count: Lanes, width: Width) {
 // Shifting left sets no spare bit if the lanes that it drops are zeros.
 pub proof fn shifting_left_is_tidy(word: u64, count: Lanes, shift: Lanes, width: Width) {
   require count + shift <= lanes_in(width), shift < lanes_in(width)
-  claim is_tidy((word & last_lanes(count, width)) <<% (shift * width), width) by { cases width }
+  claim is_tidy((word & last_lanes(count, width)) <<% (shift * width), width)
 }
 
 // A shift that's made in two steps can drop all of the lanes.
@@ -175,10 +172,7 @@ proof fn flags_are_counted(flags: u64, bit: Shift, count: Lanes, width: Width) {
   claim (flags & first_lanes(count, width)).count_ones()
     == count - lanes_with(flags, 0, count, width)
 
-  if count == 0 {
-    prove flags & first_lanes(0, width) == 0
-    return
-  }
+  if count == 0 { return }
 
   flags_are_counted(flags, bit, count - 1, width)
   one_more_flag(flags, bit, count - 1, width)
