@@ -12,6 +12,7 @@
 4. An exception never passes for the filler beneath it.
 5. Each window is either given to me with the right number or reported as skipped, and it's skipped only if it contains an exception.
 6. A range outside the sequence is refused, and changes nothing.
+7. Two sequences are equal exactly when they have the same symbols and marks, however they were made.
 
 ## Other rules
 - If the chosen width has codes to spare, they go to rare symbols, which then aren't exceptions. A tie goes to the narrower width, and then to the lower byte.

@@ -79,13 +79,23 @@ Windows are worked out up to 256 at a time, so if you want only a few, give thei
 A marked stretch takes 4 bytes. Marks and exceptions also each have a directory, which takes 8 bytes for every 65,536 symbols up to the last of them. A billion bases with 1.7 million marked stretches take 257 MB.
 
 ## What's proved
-These hold for calls that return. It isn't proved that no call panics: indexes and sums that aren't proved are checked at run time.
-- `mark` and `unmark` change nothing but marks. If they or `mark_all` refuse a range, nothing changes.
-- Each call that takes a range refuses exactly those that are backward or outside the sequence. `windows_in` also refuses a window size that's below 1 or above the alphabet's `max_window_size()`.
-- Runs of exceptions are always in order, never overlap, and are merged where they can be. The helpers that move and reverse them keep what each position has. The lookups by their directory find exactly the runs that are in a range.
-- `get` returns an exception's own symbol, and never the filler beneath it. That packing records each exception is only tested.
-- `Opposites.of` refuses exactly the pairs that conflict. Otherwise each pair works both ways, and each symbol is the opposite of its opposite.
-- At every width, the right word and lane are found for a position, and the bit tricks on a word put each code in the right place when they splice or reverse it, and flag exactly the codes that aren't zero.
+These hold for any data, at every width and alignment, on one core or many, **for calls that return**. The proofs are about the tuned code itself. They compare it with a plain list of a sequence's symbols, which exists only in proofs.
+
+- **Everything reads back.** `pack`, `pack_with` and `extend` store exactly the symbols that they're given, and mark none. `size`, `get`, `unpack` and `unpack_range` return them. `exception_runs` has just the symbols that are outside the alphabet, in order, with each run as long as it can be.
+- **Marks.** `mark`, `unmark` and `mark_all` change exactly the marks in their ranges, and nothing else. `is_marked` and `marked_stretches` read them back, in order, with each stretch as long as it can be. `extend_marking_lowercase` stores a to z as marked capitals, and `unpack_lowercasing_marks` lowercases just the marked symbols.
+- **Rearranging.** `slice`, `join`, `append`, `repacked`, `reversed` and `mapped` give what they would on the plain symbols, and each mark stays with its symbol. `mapped` has the alphabet of the opposites, `repacked` the one that it's given, and `join` the one that its nonempty parts share, if there's one. The others, and `extend`, keep the alphabet.
+- **Counting and comparing.** `count`, `count_in`, `counts_in` and `mismatches` give what going symbol by symbol would, with any alphabets, so an exception never passes for the filler. `==` is true exactly when the symbols and marks are the same.
+- **Windows.** Each step of the iterator takes up where the last one ended, from the range's first window to its last. A window with no exception is given with its codes as its digits, which is its `window_number`. All the others are skipped, in ranges that are as long as they can be.
+- **Refusals.** Each call that takes a range refuses exactly those that are backward or outside the sequence, and then changes nothing. `windows` and `windows_in` also refuse exactly the sizes that are below 1 or don't fit in 64 bits.
+- **Opposites.** `Opposites.of` refuses exactly the pairs that conflict. Otherwise each pair works both ways, and a symbol that's in no pair is its own opposite.
+- **Storage.** Every sequence keeps these rules, and any code that builds or changes one has to prove them. An exception is never in the alphabet, and has the filler beneath it. Runs and marks are in order and inside the sequence, and their directories fit them. A word's unused lanes and spare bits are zero. With a given alphabet, there's only one way to store a sequence.
+
+Each rule is a `claim` at the top of its function or below its type. The plain meanings that they use are beside them, or in src/plain.stet and src/layout.stet, and the lemmas are in src/proofs.
+
+## What's checked at run time
+It isn't proved that a call never panics, or that it ends. An index, a sum or a `require` that the compiler can't prove is checked as it runs, so a slip there would panic, and not give a wrong answer.
 
 ## What's only tested
-The loops over words aren't proved, so neither are the answers of packing, unpacking, slicing, joining, reversing, mapping, counting, comparing or windows. Nor are the choice of alphabet, the lowercase calls, and which positions are marked after any call, including `mark` and `unmark`. They're tested against plain versions that go symbol by symbol, on generated data at every width, and with equal and different alphabets. Copying and comparing words are tested at every pair of alignments. test/jobs.stet runs sequences that are shared among the cores, at every width, and test/large.stet runs one of more than 2^32 symbols.
+- **Which alphabet is chosen** by `pack`, `choose_alphabet`, and `join` when its parts' alphabets differ. A poor choice would cost memory and skip more windows, but everything above would still hold. It's compared with a plain survey, on generated data and, in test/choosing.stet, on data that's long enough to be sampled.
+- `memory_size`, `window_symbols`, the symbols in `Alphabet.dna()` and the pairs in `Opposites.dna()`, the order of the keys from `counts_in`, and the fields and message of a refusal.
+- **That calls return.** Each is also run against a plain version, on generated data at every width, with equal and different alphabets. test/jobs.stet does that with the built code on sequences that are shared among the cores, including long appends and sizes that leave the last job empty. test/large.stet runs one of more than 2^32 symbols.
