@@ -19,8 +19,9 @@ test "a long gap is one run, even if it outnumbers each base" {
 }
 
 test "the levels of a slow signal are all packed" {
-  signal = List.filled_by(4000, i => u8(i / 1000))
-  expect choose_alphabet(signal) == Alphabet.of([0, 1, 2, 3])
+  levels = each(3, 4, 5, 8, 16, 256)
+  signal = List.filled_by(levels * 1000, i => u8(i / 1000))
+  expect choose_alphabet(signal).symbols == List.filled_by(levels, i => u8(i))
 }
 
 test "symbols that are all common are all packed" {
