@@ -12,21 +12,32 @@ fn drawn(edit rng: random.Rng, size: Size, symbols: [u8]) -> List<u8> {
   List.filled_by(size, _ => symbols[rng.below(symbols.size)])
 }
 
-// Tries every width on all of the data. A run costs 24 bytes, and an exception two bits.
+// Tries every width that leaves only rare exceptions on all of the data. A run costs 24 bytes, and
+// an exception two bits.
 fn plain_alphabet(data: [u8]) -> Alphabet {
-  var costs = [0; 256]
+  var costs = [0; 256], counts = [0; 256], runs = [0; 256]
   for at, symbol in data {
     costs[symbol] += if data.get(at - 1) == symbol { 2 } else { 194 }
+    counts[symbol] += 1
+    runs[symbol] += Int(data.get(at - 1) != symbol)
   }
 
   ranked =
     List.filled_by(256, i => u8(i)).filter(symbol => costs[symbol] > 0).sorted_by(s => -costs[s])
-  width = [1, 2, 3, 4, 5, 6, 7, 8].min_by(width => {
+  allowed = [1, 2, 3, 4, 5, 6, 7, 8].filter(width => {
+    left_out = ranked[min(1 << width, ranked.size)..]
+    (count, run_count) = (left_out.sum(s => counts[s]), left_out.sum(s => runs[s]))
+    has_one_gap = left_out.any(gap => (count - counts[gap]) * 16 <= data.size)
+    count * 16 <= data.size
+      or (has_one_gap and count * 2 < data.size and run_count * 16 <= runs.sum())
+  })
+
+  width = allowed.min_by(width => {
     left_out = ranked[min(1 << width, ranked.size)..]
     (data.size / (64 / width) + 1) * 64 + left_out.sum(symbol => costs[symbol])
   })
 
-  Alphabet.of(ranked.first_items(1 << (width else panic("there are eight widths"))))
+  Alphabet.of(ranked.first_items(1 << (width else panic("eight bits leave nothing out"))))
 }
 
 fn check(what: Str, data: [u8], symbols: [u8]) {
@@ -45,6 +56,10 @@ fn main() {
   check("bases, and then a signal", bases + signal, "ACGT" + levels)
   check("a signal, and then bases", signal + bases, "ACGT" + levels)
   check("bases with a long gap", concat([bases, "N".repeat(700_000), bases]), "ACGT")
+
+  slow = List.filled_by(3 * job_size, i => levels[i / 5000 % 8])
+  check("a slow signal", slow, levels[..8])
+  check("bases, and then a longer slow signal", bases + slow, "ACGT" + levels[..8])
 
   long = drawn(edit rng, 3 * job_size, "ACGT")
   check("a signal only in a last, short job", long + signal[..500_000], "ACGT" + levels)

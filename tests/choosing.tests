@@ -1,6 +1,6 @@
 import random
-import smallseq { Alphabet, choose_alphabet, pack, pack_with }
-import ./model { expect_symbols, sample_data }
+import smallseq { Alphabet, choose_alphabet, join, pack, pack_with }
+import ./model { expect_symbols, plain_exceptions, sample_data }
 
 test "any bytes read back" (data: List<u8>) { expect_symbols(pack(data), data) }
 
@@ -22,6 +22,48 @@ test "the levels of a slow signal are all packed" {
   levels = each(3, 4, 5, 8, 16, 256)
   signal = List.filled_by(levels * 1000, i => u8(i / 1000))
   expect choose_alphabet(signal).symbols == List.filled_by(levels, i => u8(i))
+}
+
+// Stretches that differ in their levels, and in how long each level is held.
+fn sample_signal(edit rng: random.Rng) -> List<u8> {
+  var signal = List<u8>()
+  for _ in 0..1 + rng.below(3) {
+    (lowest, levels) = (rng.below(8), 1 + rng.below([6, 40][rng.below(2)]))
+    longest = [1, 30, 1000][rng.below(3)]
+    for _ in 0..1 + rng.below(if longest == 1 { 1000 } else { 20 }) {
+      signal.grow_by(1 + rng.below(longest), u8(lowest + rng.below(levels)))
+    }
+  }
+
+  signal
+}
+
+// Are the exceptions few, apart from the gaps of one symbol? With those they have to be less than
+// half of the data, and few of its runs.
+fn leaves_rare(data: [u8], alphabet: Alphabet) -> Bool {
+  runs = plain_exceptions(data, alphabet.symbols)
+  count = runs.sum(run => run.size())
+  if count * 16 <= data.size { return true }
+  count * 2 < data.size
+    and runs.size * 16 <= plain_exceptions(data, []).size
+    and runs.any(
+      gap => runs.filter(run => run.symbol != gap.symbol).sum(run => run.size()) * 16 <= data.size
+    )
+}
+
+test "only what's rare is kept aside, by pack and by join" (seed: u32) {
+  var rng = random.new(seed)
+  signal = sample_signal(edit rng)
+  expect leaves_rare(signal, pack(signal).alphabet)
+
+  joined = join([pack_with(signal, Alphabet.of([])), pack_with(signal, Alphabet.dna())])
+  expect leaves_rare(signal + signal, joined.alphabet)
+}
+
+test "most of any data can be seen through windows" (seed: u32) {
+  var rng = random.new(seed)
+  signal = sample_signal(edit rng)
+  expect pack(signal).windows(1).filter(window => window is :number(_, _)).size * 2 > signal.size
 }
 
 test "symbols that are all common are all packed" {
