@@ -1,7 +1,8 @@
 # Notes
 
 ## Open questions about the spec
-- **Is a symbol with a few very long runs "common"?** A genome's gaps of N can be a fifth of it. Here it's kept aside as runs unless it's about half of the data or more. A caller who needs a certain alphabet can give one.
+- **Is a symbol with a few very long runs "common"?** A genome's gaps of N can be a fifth of it. Here one such symbol may be kept aside, if the exceptions are then less than half of the data and at most one in 16 of its runs. A caller who needs a certain alphabet can give one.
+- **How rare is "rare"?** Here the other exceptions may be one in 16 of the symbols, all told. So a slow signal with 17 equal levels has one of them kept aside. A stricter limit would skip fewer windows, and take more memory.
 - **Can marks be of several kinds?** Here a position is either marked or not.
 - **Do marks affect comparisons or windows?** Here they don't. Only symbols do.
 
@@ -13,6 +14,7 @@
 5. Each window is either given to me with the right number or reported as skipped, and it's skipped only if it contains an exception.
 6. A range outside the sequence is refused, and changes nothing.
 7. Two sequences are equal exactly when they have the same symbols and marks, however they were made.
+8. When the package picks the alphabet, most of my data is packed, and only what's rare is kept aside.
 
 ## Other rules
 - If the chosen width has codes to spare, they go to rare symbols, which then aren't exceptions. A tie goes to the narrower width, and then to the lower byte.

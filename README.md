@@ -49,7 +49,7 @@ Positions count from 0, and a range goes from `start` up to but not including `e
 | Convert a window | `alphabet.window_number(symbols)`, `alphabet.window_symbols(number, size)` |
 
 ## Alphabets
-`pack` picks the alphabet that takes the least memory, with a small penalty for each exception. A run takes 24 bytes however long it is, so a long gap of N is kept aside, while in short data even a single N may be packed. **If it matters which symbols are exceptions, or you'll compare windows from two sequences, give the alphabet yourself.** One that doesn't suit the data still works, but can take 24 bytes a symbol.
+`pack` picks the width that takes the least memory, with a small penalty for each exception, among those that leave out only what's rare. That's at most one symbol in 16, apart from one symbol's long gaps, and always less than half of the data. A run takes 24 bytes however long it is, so a long gap of N is kept aside, while in short data even a single N may be packed. A slow signal has its levels packed, even though runs would be smaller. **If it matters which symbols are exceptions, or you'll compare windows from two sequences, give the alphabet yourself.** One that doesn't suit the data still works, but can take 24 bytes a symbol.
 
 A symbol's code is its rank in the alphabet, by byte value. A window's number has those codes as its digits, first symbol highest, and has to fit in 64 bits, which is 32 symbols of DNA. Windows that contain an exception are reported as a range of starting positions.
 
@@ -96,6 +96,6 @@ Each rule is a `claim` at the top of its function or below its type. The plain m
 It isn't proved that a call never panics, or that it ends. An index, a sum or a `require` that the compiler can't prove is checked as it runs, so a slip there would panic, and not give a wrong answer.
 
 ## What's only tested
-- **Which alphabet is chosen** by `pack`, `choose_alphabet`, and `join` when its parts' alphabets differ. A poor choice would cost memory and skip more windows, but everything above would still hold. It's compared with a plain survey, on generated data and, in test/choosing.stet, on data that's long enough to be sampled.
+- **Which alphabet is chosen** by `pack`, `choose_alphabet`, and `join` when its parts' alphabets differ. A poor choice would cost memory and skip more windows, but everything that's proved would still hold. That only what's rare is left out is tested on generated signals. The choice is also compared with a plain survey, on generated data and, in test/choosing.stet, on data that's long enough to be sampled.
 - `memory_size`, `window_symbols`, the symbols in `Alphabet.dna()` and the pairs in `Opposites.dna()`, the order of the keys from `counts_in`, and the fields and message of a refusal.
 - **That calls return.** Each is also run against a plain version, on generated data at every width, with equal and different alphabets. test/jobs.stet does that with the built code on sequences that are shared among the cores, including long appends and sizes that leave the last job empty. test/large.stet runs one of more than 2^32 symbols.

@@ -86,8 +86,8 @@ pub fn pack(data: [u8]) -> Sequence {
   pack_with(data, choose_alphabet(data))
 }
 
-// Returns the alphabet that pack would use. A symbol is left out if its runs cost less than a wider
-// code would, so in short data even a rare symbol may be packed.
+// Returns the alphabet that pack would use. Symbols are left out if they're rare and their runs
+// cost less than a wider code would, so in short data even a rare symbol may be packed.
 pub fn choose_alphabet(data: [u8]) -> Alphabet { best_alphabet_for(data) }
 
 // Packs data with an alphabet of your choice. Symbols outside it become exceptions.

@@ -1,8 +1,9 @@
 // Chooses which symbols to pack.
 //
 // The cost of a choice is the bits that it takes, in words and runs. On top of that, each exception
-// costs two bits for the windows that it spoils. Without that, a slow signal would have half of its
-// levels kept as runs to save a bit for each symbol.
+// costs two bits for the windows that it spoils. But long runs cost so little that a slow signal
+// would be cheapest with all but two of its levels kept aside, so a choice also has to leave out
+// only what's rare.
 import parallel
 import ./alphabet { Alphabet }
 import ./codes { job_size }
@@ -13,15 +14,19 @@ import ./word { lanes_in, with_constant }
 const run_cost = bytes_per_run * 8
 const exception_cost = 2
 
-// What it would cost to keep each symbol aside, in the data that's been seen so far.
-pub type Survey { costs: [Int; 256] = [0; 256], size: Size = 0, last: u8? = none }
+// Up to one in this many is rare. Lone exceptions cost too much ever to be more than that.
+const rarity = 16
+
+// For each symbol in the data that's been seen so far, `tallies` has how often it went on with a
+// run, and then how often it started one. So a symbol takes one increment, and no branch.
+pub type Survey { tallies: [[Int; 2]; 256] = [[0; 2]; 256], size: Size = 0, last: u8? = none }
 
 pub fn Survey.new() -> Survey { Survey {} }
 
 pub fn Survey.add(edit self, data: [u8]) {
   var last = if @last is some(symbol) { Int(symbol) } else { -1 }
   for symbol in data {
-    @costs[symbol] += cost_of(Int(symbol) != last)
+    @tally(symbol, Int(symbol) != last)
     last = symbol
   }
 
@@ -29,7 +34,27 @@ pub fn Survey.add(edit self, data: [u8]) {
   @last = data.last() else @last
 }
 
-inline fn cost_of(starts_run: Bool) -> Int { exception_cost + Int(starts_run) * run_cost }
+inline fn Survey.tally(edit self, symbol: u8, starts_run: Bool) {
+  @tallies[symbol][Int(starts_run)] += 1
+}
+
+fn Survey.count(self, symbol: u8) -> Int { @tallies[symbol][0] + @tallies[symbol][1] }
+fn Survey.runs(self, symbol: u8) -> Int { @tallies[symbol][1] }
+
+// What it would cost to keep a symbol aside.
+fn Survey.cost(self, symbol: u8) -> Int {
+  @count(symbol) * exception_cost + @runs(symbol) * run_cost
+}
+
+// Are these symbols a small part of the data? One of them may have long gaps, as a genome's N does,
+// if they're still less than half of the data, and a small part of its runs.
+fn Survey.are_rare(self, symbols: [u8]) -> Bool {
+  count = symbols.sum(symbol => @count(symbol))
+  if count * rarity <= @size { return true }
+  count * 2 < @size
+    and symbols.any(gap => (count - @count(gap)) * rarity <= @size)
+    and symbols.sum(symbol => @runs(symbol)) * rarity <= @tallies.sum(tally => tally[1])
+}
 
 // Long data is surveyed in full only at the start of each job, for one part in this many.
 const sampling = 16
@@ -43,25 +68,29 @@ pub fn best_alphabet_for(data: [u8]) -> Alphabet {
 }
 
 // A sample shows which symbols are common, and the rest of the data is only searched for the
-// others. That understates the common ones' costs. But if they're all packed even so, then their
-// true costs would only make every other choice worse.
+// others. That understates the common ones' costs and runs. But if the cheapest choice of all packs
+// them even so, and is allowed, then their true tallies would only make every other choice worse.
 fn best_in_jobs(data: [u8], each_size: Size) -> Alphabet {
   sample_size = each_size.ceil_div(sampling)
   sample =
     in_jobs(Survey.new(), data, each_size, 0, sample_size, (edit survey, part) => survey.add(part))
   common = Alphabet.of(
-    List.filled_by(256, i => u8(i)).filter(symbol => sample.costs[symbol] > sample.size / 8)
+    List.filled_by(256, i => u8(i)).filter(symbol => sample.cost(symbol) > sample.size / 8)
   )
   if common.width <= max_row_width {
-    best = in_jobs(
+    searched = in_jobs(
       sample,
       data,
       each_size,
       sample_size,
       each_size,
       (edit survey, part) => survey.add_except(common, part),
-    ).best_alphabet()
-    if common.symbols.all(symbol => best.symbols.has(symbol)) { return best }
+    )
+    best = searched.best_alphabet()
+    if best == searched.cheapest_alphabet(_ => true)
+        and common.symbols.all(symbol => best.symbols.has(symbol)) {
+      return best
+    }
   }
 
   in_jobs(sample, data, each_size, sample_size, each_size, (edit survey, part) => survey.add(part))
@@ -94,11 +123,14 @@ fn in_jobs(
 }
 
 fn Survey.merge(edit self, other: Survey) {
-  for symbol, cost in other.costs { @costs[symbol] += cost }
+  for symbol, tally in other.tallies {
+    for kind, count in tally { @tallies[symbol][kind] += count }
+  }
+
   @size += other.size
 }
 
-// Like add, but it may leave out any of the costs of the common symbols.
+// Like add, but it may leave out any of the tallies of the common symbols.
 simd fn Survey.add_except(edit self, common: Alphabet, data: [u8]) {
   whole = data.size - data.size % row_size
   with_constant(common.width, width => {
@@ -108,7 +140,7 @@ simd fn Survey.add_except(edit self, common: Alphabet, data: [u8]) {
       var rare = lookup.search(row_at(data, start), width).1
       while rare != 0 {
         at = start + rare.trailing_zeros()
-        @costs[data[at]] += cost_of((data.get(at - 1) else @last) != data[at])
+        @tally(data[at], (data.get(at - 1) else @last) != data[at])
         rare &= rare - 1
       }
     }
@@ -119,19 +151,23 @@ simd fn Survey.add_except(edit self, common: Alphabet, data: [u8]) {
   @add(data[whole..])
 }
 
-// Returns the alphabet that costs least. A tie goes to the narrower one, and then to lower symbols.
-pub fn Survey.best_alphabet(self) -> Alphabet {
+pub fn Survey.best_alphabet(self) -> Alphabet { @cheapest_alphabet(symbols => @are_rare(symbols)) }
+
+// Each width packs the symbols that would cost most to keep aside. This returns the cheapest
+// width's alphabet, of those that may leave out the rest. A tie goes to the narrower one, and then
+// to lower symbols.
+fn Survey.cheapest_alphabet(self, may_leave_out: fn([u8]) -> Bool) -> Alphabet {
   var ranked = List<u8>()
-  for symbol, cost in @costs {
-    if cost > 0 { ranked.push(u8(symbol)) }
+  for symbol, tally in @tallies {
+    if tally[0] | tally[1] != 0 { ranked.push(u8(symbol)) }
   }
 
-  ranked.sort_by(symbol => -@costs[symbol])
-  var best_width = 1, least_cost = Int.max_value()
+  ranked.sort_by(symbol => -@cost(symbol))
+  var best_width = 8, least_cost = Int.max_value()
   for width in 1..=8 {
     left_out = ranked[min(1 << width, ranked.size)..]
-    cost = (@size / lanes_in(width) + 1) * 64 + left_out.sum(symbol => @costs[symbol])
-    if cost < least_cost { (best_width, least_cost) = (width, cost) }
+    cost = (@size / lanes_in(width) + 1) * 64 + left_out.sum(symbol => @cost(symbol))
+    if cost < least_cost and may_leave_out(left_out) { (best_width, least_cost) = (width, cost) }
   }
 
   Alphabet.of(ranked.first_items(1 << best_width))

@@ -3,7 +3,7 @@ import random
 fn plain_survey(data: [u8]) -> Survey {
   var survey = Survey { size: data.size, last: data.last() }
   for at, symbol in data {
-    survey.costs[symbol] += if at > 0 and data[at - 1] == symbol { 2 } else { 194 }
+    survey.tallies[symbol][if at > 0 and data[at - 1] == symbol { 0 } else { 1 }] += 1
   }
 
   survey
@@ -31,7 +31,7 @@ test "sampling chooses the alphabet that a plain survey does" (seed: u32) {
   expect best_in_jobs(data, 1 + rng.below(1000)) == plain_survey(data).best_alphabet()
 }
 
-test "only the costs of the common symbols are understated" (seed: u32) {
+test "only the tallies of the common symbols are understated" (seed: u32) {
   var rng = random.new(seed)
   data = uneven_data(edit rng)
   common = Alphabet.of(List.filled_by(rng.below(33), i => u8(i)))
@@ -43,11 +43,11 @@ test "only the costs of the common symbols are understated" (seed: u32) {
   }
 
   expect full == plain_survey(data) and partial.size == data.size
-  for symbol, cost in partial.costs {
+  for symbol, tally in partial.tallies {
     expect if symbol < common.symbols.size {
-      cost <= full.costs[symbol]
+      tally[0] <= full.tallies[symbol][0] and tally[1] <= full.tallies[symbol][1]
     } else {
-      cost == full.costs[symbol]
+      tally == full.tallies[symbol]
     }
   }
 }

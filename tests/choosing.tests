@@ -66,6 +66,25 @@ test "most of any data can be seen through windows" (seed: u32) {
   expect pack(signal).windows(1).filter(window => window is :number(_, _)).size * 2 > signal.size
 }
 
+test "the limits of what's rare" {
+  // One symbol in 16, whatever the runs.
+  slow = "A".repeat(7500) + "B".repeat(7500)
+  expect choose_alphabet(slow + "N".repeat(1000)) == Alphabet.of("AB")
+  expect choose_alphabet(slow + "N".repeat(1001)) == Alphabet.of("ABN")
+
+  // More than that in gaps, if they're one run in 16.
+  runs = ("A".repeat(1000) + "B".repeat(1000)).repeat(8)
+  expect choose_alphabet(runs[1000..] + "N".repeat(3000)) == Alphabet.of("AB")
+  expect choose_alphabet(runs[2000..] + "N".repeat(3000)) == Alphabet.of("ABN")
+
+  // The gaps have to be less than half, and only one symbol may have them.
+  bases = "ACGT".repeat(3000)
+  expect choose_alphabet(bases + "N".repeat(11_999)) == Alphabet.dna()
+  expect choose_alphabet(bases + "N".repeat(12_000)) == Alphabet.of("ACGNT")
+  expect choose_alphabet(bases + "N".repeat(3000) + "X".repeat(1000)) == Alphabet.dna()
+  expect choose_alphabet(bases + "N".repeat(3000) + "X".repeat(1001)) == Alphabet.of("ACGNTX")
+}
+
 test "symbols that are all common are all packed" {
   count = each(0, 1, 2, 3, 5, 8, 9, 20, 64, 65, 256)
   symbols = List.filled_by(count, i => u8(i))
@@ -98,17 +117,35 @@ fn cost(data: [u8], alphabet: Alphabet) -> Int {
   pack_with(data, alphabet).memory_size() * 8 + exception_count * 2
 }
 
-test "no other alphabet costs less" (seed: u32) {
+test "no other alphabet costs less, unless its width would leave out too much" (seed: u32) {
   var rng = random.new(seed)
-  data = sample_data(edit rng, "ab")
-  least = cost(data, choose_alphabet(data))
+  var data = sample_data(edit rng, "ab")
+  if rng.chance(0.2) {
+    data = data.first_items(8).flat_map(symbol => List.filled(200, symbol))
+  }
+
+  best = choose_alphabet(data)
   symbols: List<u8> = [0, 1, 2, 'a', 'b', 255]
+  var others = List<Alphabet>()
   for subset in 0..64 {
     var chosen = List<u8>()
     for i, symbol in symbols {
       if (subset >> i) & 1 == 1 { chosen.push(symbol) }
     }
 
-    expect cost(data, Alphabet.of(chosen)) >= least
+    others.push(Alphabet.of(chosen))
   }
+
+  least = cost(data, best)
+  cheaper = others.filter(other => cost(data, other) < least)
+  for other in cheaper {
+    expect other.width != best.width
+    expect cheaper.any(rival => {
+      rival.width == other.width
+        and cost(data, rival) <= cost(data, other)
+        and not leaves_rare(data, rival)
+    })
+  }
+
+  expect leaves_rare(data, best)
 }
