@@ -76,6 +76,8 @@ bench/mapper.stet times a read mapper's work on the same machine, which takes ab
 
 Windows are worked out up to 256 at a time, so if you want only a few, give their range to `windows_in`.
 
+`mark` and `unmark` move the marks that come after their range. So mark many ranges in order or with `mark_all`, and unmark many from the last to the first. Unmarking half a million from the first to the last takes about 10 seconds.
+
 A marked stretch takes 4 bytes. Marks and exceptions also each have a directory, which takes 8 bytes for every 65,536 symbols up to the last of them. A billion bases with 1.7 million marked stretches take 257 MB.
 
 ## What's proved
@@ -99,3 +101,4 @@ It isn't proved that a call never panics, or that it ends. An index, a sum or a 
 - **Which alphabet is chosen** by `pack`, `choose_alphabet`, and `join` when its parts' alphabets differ. A poor choice would cost memory and skip more windows, but everything that's proved would still hold. That only what's rare is left out is tested on generated signals. The choice is also compared with a plain survey, on generated data and, in test/choosing.stet, on data that's long enough to be sampled.
 - `memory_size`, `window_symbols`, the symbols in `Alphabet.dna()` and the pairs in `Opposites.dna()`, the order of the keys from `counts_in`, and the fields and message of a refusal.
 - **That calls return.** Each is also run against a plain version, on generated data at every width, with equal and different alphabets. test/jobs.stet does that with the built code on sequences that are shared among the cores, including long appends and sizes that leave the last job empty. test/large.stet runs one of more than 2^32 symbols.
+- **How long marking takes.** test/marking.stet checks that two million stretches are quick to mark, however they overlap.

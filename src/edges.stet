@@ -153,6 +153,9 @@ pub fn Edges.overwrite(edit self, start: Size, end: Size, size: Size, is_marked:
   if start >= end { return }
   low = if start == 0 { 0 } else { @count_through(start - 1) }
   high = @count_through(end)
+
+  // If nothing changes, the directory isn't stretched to reach the range and then cut back.
+  if low == high and is_odd(low) == is_marked { return }
   var patch = List<u16>()
   if is_odd(low) != is_marked { patch.push(u16.wrap(start)) }
   before_end = low + patch.size

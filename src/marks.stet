@@ -17,6 +17,8 @@ pub fn Sequence.mark(edit self, start: Int, end: Int) fails OutOfRange {
   @marks.overwrite(start, end, @size(), true)
 }
 
+// Unmarks a range. This too moves the marks that come after it, so for many ranges, go from the
+// last to the first.
 pub fn Sequence.unmark(edit self, start: Int, end: Int) fails OutOfRange {
   claim succeeds == (0 <= start <= end <= @size())
   claim identical(self, Sequence { ..old self, marks: @marks })
@@ -47,11 +49,18 @@ pub fn Sequence.mark_all(edit self, stretches: [Stretch]) fails OutOfRange {
   all.extend(stretches)
   all.sort_by_int(stretch => stretch.start)
   @marks = Edges.new()
+
+  // Each stretch is marked only from where the earlier ones reach, so overlaps cost nothing.
+  var reach: Size = 0
   for done, stretch in all {
     invariant @marks.is_within(@size())
     invariant every at in 0..@size() { @marks.has(at) == covers(all[..done], at) }
+    invariant every later in all[done..] {
+      every at in later.start..reach { covers(all[..done], at) }
+    }
 
-    @marks.overwrite(stretch.start, stretch.end, @size(), true)
+    @marks.overwrite(max(stretch.start, reach), stretch.end, @size(), true)
+    reach = max(reach, stretch.end)
   }
 }
 
