@@ -2,7 +2,7 @@
 import ./layout { number_of }
 import ./opposites { Opposites }
 import ./plain { code_for, codes_for, is_ascending }
-import ./word { Width, code_in, lanes_in, last_lanes }
+import ./word { Width, code_in, lane_of, lanes_in, last_lanes }
 
 // A symbol's code is its rank in the alphabet. So two alphabets with the same symbols are equal,
 // and the numbers of windows sort as their text does.
@@ -71,15 +71,50 @@ pub fn Alphabet.window_number(self, symbols: [u8]) -> u64? {
   number
 }
 
+// Are these the symbols of a window with this number?
+pub spec fn Alphabet.is_window(self, symbols: [u8], number: u64) -> Bool {
+  1 <= symbols.size <= 64 / @width
+    and (every symbol in symbols { @symbols.has(symbol) })
+    and number == number_of(codes_for(@symbols, symbols), 0, symbols.size, @width)
+}
+
 // Returns the symbols of a window, or none if no window of that size has that number.
 pub fn Alphabet.window_symbols(self, number: u64, size: Int) -> List<u8>? {
+  claim if result is some(found) { found.size == size and @is_window(found, number) }
+  claim if result is none {
+    every other: List<u8> { other.size != size or not @is_window(other, number) }
+  } by {
+    if other.size == size and @is_window(other, number) { @lanes_are_codes(other, number) }
+  }
+
   if not (1 <= size <= @max_window_size()) or number > last_lanes(size, @width) { return none }
   var symbols = List<u8>()
   for lane in @max_window_size() - size..@max_window_size() {
+    invariant symbols.size == lane - (lanes_in(@width) - size) and @has_codes(number, size, symbols)
+
     symbols.push(try @symbols.get(code_in(number, lane, @width)))
   }
 
+  proof layout.is_number_of(number, codes_for(@symbols, symbols), @width)
+  prove number & last_lanes(size, @width) == number
   symbols
+}
+
+// Do the digits of a window of this size start with the codes of these symbols?
+spec fn Alphabet.has_codes(self, number: u64, size: Int, symbols: [u8]) -> Bool {
+  every k, symbol in symbols {
+    @symbols.has(symbol)
+      and lane_of(number, lanes_in(@width) - size + k, @width) == code_for(@symbols, symbol)
+  }
+}
+
+proof fn Alphabet.lanes_are_codes(self, symbols: [u8], number: u64) {
+  require @is_window(symbols, number)
+
+  claim number <= last_lanes(symbols.size, @width) and @has_codes(number, symbols.size, symbols)
+
+  layout.lanes_of_number(codes_for(@symbols, symbols), 0, symbols.size, @width)
+  layout.is_number_of(number, codes_for(@symbols, symbols), @width)
 }
 
 // Returns the alphabet of the symbols' opposites.
