@@ -86,7 +86,7 @@ These hold for any data, at every width and alignment, on one core or many, **fo
 - **Everything reads back.** `pack`, `pack_with` and `extend` store exactly the symbols that they're given, and mark none. `size`, `get`, `unpack` and `unpack_range` return them. `exception_runs` has just the symbols that are outside the alphabet, in order, with each run as long as it can be.
 - **Marks.** `mark`, `unmark` and `mark_all` change exactly the marks in their ranges, and nothing else. `is_marked` and `marked_stretches` read them back, in order, with each stretch as long as it can be. `extend_marking_lowercase` stores a to z as marked capitals, and `unpack_lowercasing_marks` lowercases just the marked symbols.
 - **Rearranging.** `slice`, `join`, `append`, `repacked`, `reversed` and `mapped` give what they would on the plain symbols, and each mark stays with its symbol. `mapped` has the alphabet of the opposites, `repacked` the one that it's given, and `join` the one that its nonempty parts share, if there's one. The others, and `extend`, keep the alphabet.
-- **Counting and comparing.** `count`, `count_in`, `counts_in` and `mismatches` give what going symbol by symbol would, with any alphabets, so an exception never passes for the filler. `==` is true exactly when the symbols and marks are the same.
+- **Counting and comparing.** `count`, `count_in`, `counts_in` and `mismatches` give what going symbol by symbol would, with any alphabets, so an exception never passes for the filler. `counts_in` has its symbols in order. `==` is true exactly when the symbols and marks are the same.
 - **Windows.** Each step of the iterator takes up where the last one ended, from the range's first window to its last. A window with no exception is given with its codes as its digits, which is its `window_number`. All the others are skipped, in ranges that are as long as they can be. `window_symbols` returns the symbols of a window with that size and number, and none only if there's no such window.
 - **Refusals.** Each call that takes a range refuses exactly those that are backward or outside the sequence, and then changes nothing. `windows` and `windows_in` also refuse exactly the sizes that are below 1 or don't fit in 64 bits.
 - **Opposites.** `Opposites.of` refuses exactly the pairs that conflict. Otherwise each pair works both ways, and a symbol that's in no pair is its own opposite.
@@ -99,6 +99,6 @@ It isn't proved that a call never panics, or that it ends. An index, a sum or a 
 
 ## What's only tested
 - **Which alphabet is chosen** by `pack`, `choose_alphabet`, and `join` when its parts' alphabets differ. A poor choice would cost memory and skip more windows, but everything that's proved would still hold. That only what's rare is left out is tested on generated signals. The choice is also compared with a plain survey, on generated data and, in test/choosing.stet, on data that's long enough to be sampled.
-- `memory_size`, the symbols in `Alphabet.dna()` and the pairs in `Opposites.dna()`, the order of the keys from `counts_in`, and the fields and message of a refusal.
+- `memory_size`, the symbols in `Alphabet.dna()` and the pairs in `Opposites.dna()`, and the fields and message of a refusal.
 - **That calls return.** Each is also run against a plain version, on generated data at every width, with equal and different alphabets. test/jobs.stet does that with the built code on sequences that are shared among the cores, including long appends and sizes that leave the last job empty. test/large.stet runs one of more than 2^32 symbols.
 - **How long marking takes.** test/marking.stet checks that two million stretches are quick to mark, however they overlap.

@@ -22,6 +22,7 @@ pub fn Sequence.count_in(self, symbol: u8, start: Int, end: Int) -> Size fails O
 pub fn Sequence.counts_in(self, start: Int, end: Int) -> Map<u8, Int> fails OutOfRange {
   claim succeeds == (0 <= start <= end <= @size())
   claim if succeeds { are_counts_of(result, @symbols[start..end]) }
+  claim if succeeds { plain.is_ascending(result.keys()) }
 
   @check_range(start, end)
   if @alphabet.width > max_narrow_width
@@ -60,6 +61,7 @@ pub spec fn are_counts_of(counts: Map<u8, Int>, symbols: [u8]) -> Bool {
 fn Sequence.any_counts(self, start: Size, end: Size) -> Map<u8, Int> {
   proved require start <= end <= @size()
   claim are_counts_of(result, @symbols[start..end])
+  claim plain.is_ascending(result.keys())
 
   spec symbols = @symbols[start..end]
   var by_code = @codes.tally(start, end), by_symbol = [0; 256], fillers = 0
