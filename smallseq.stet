@@ -7,6 +7,8 @@
 
 pub module
 
+must terminate
+
 part src/comparing, src/counting, src/marks, src/rearranging, src/windows
 part src/proofs/sequence
 

@@ -84,6 +84,8 @@ pub fn Sequence.marked_stretches(self) -> List<Stretch> {
 
   var stretches = List<Stretch>(), walk = @marks.walk(0, @size())
   while walk.next_stretch() is some((start, end)) {
+    decreases walk.end - walk.at
+
     invariant every at: Int { covers(stretches, at) == (at < walk.at and @has_mark(at)) }
     invariant every stretch in stretches { 0 <= stretch.start < stretch.end <= walk.at }
     invariant stretches.is_empty() or not @has_mark(walk.at)
