@@ -56,7 +56,7 @@ A symbol's code is its rank in the alphabet, by byte value. A window's number ha
 Sequences with the same alphabet are joined and compared without unpacking. Those with different ones give the same answers more slowly, by unpacking 16 KB at a time.
 
 ## Speed
-Packing, unpacking, rearranging, counting and comparing use all cores once they cover more than about two million symbols, or 2 MB of packed words for rearranging. `STET_CORES` limits how many. The answers are the same on any number.
+Packing, unpacking, rearranging, counting and comparing use all cores once they cover more than about two million symbols, or 2 MB of packed words for rearranging. But `repacked`, `append` and `join` use one core where they change a part's alphabet. `STET_CORES` limits the number of cores, and the answers are the same on any number.
 
 These are nanoseconds a symbol, for a billion bases on an AMD EPYC. bench/main.stet measures them.
 
@@ -88,7 +88,7 @@ These hold for any data, at every width and alignment, on one core or many, **fo
 - **Rearranging.** `slice`, `join`, `append`, `repacked`, `reversed` and `mapped` give what they would on the plain symbols, and each mark stays with its symbol. `mapped` has the alphabet of the opposites, `repacked` the one that it's given, and `join` the one that its nonempty parts share, if there's one. The others, and `extend`, keep the alphabet.
 - **Counting and comparing.** `count`, `count_in`, `counts_in` and `mismatches` give what going symbol by symbol would, with any alphabets, so an exception never passes for the filler. `counts_in` has its symbols in order. `==` is true exactly when the symbols and marks are the same.
 - **Windows.** Each step of the iterator takes up where the last one ended, from the range's first window to its last. A window with no exception is given with its codes as its digits, which is its `window_number`. All the others are skipped, in ranges that are as long as they can be. `window_symbols` returns the symbols of a window with that size and number, and none only if there's no such window.
-- **Refusals.** Each call that takes a range refuses exactly those that are backward or outside the sequence, and then changes nothing. `windows` and `windows_in` also refuse exactly the sizes that are below 1 or don't fit in 64 bits.
+- **Refusals.** Each call that takes a range of a sequence refuses exactly those that are backward or outside it, and then changes nothing. `windows` and `windows_in` also refuse exactly the sizes that are below 1 or don't fit in 64 bits.
 - **Opposites.** `Opposites.of` refuses exactly the pairs that conflict. Otherwise each pair works both ways, and a symbol that's in no pair is its own opposite.
 - **Storage.** Every sequence keeps these rules, and any code that builds or changes one has to prove them. An exception is never in the alphabet, and has the filler beneath it. Runs and marks are in order and inside the sequence, and their directories fit them. A word's unused lanes and spare bits are zero. With a given alphabet, there's only one way to store a sequence.
 - **No call loops forever.** That doesn't say how long one takes.
@@ -96,7 +96,7 @@ These hold for any data, at every width and alignment, on one core or many, **fo
 Each rule is a `claim` at the top of its function or below its type. The plain meanings that they use are beside them, or in src/plain.stet and src/layout.stet, and the lemmas are in src/proofs. Proving them all from scratch takes a minute or two on four cores, and that happens once in each project that imports the package and runs `stet prove`.
 
 ## What's checked at run time
-It isn't proved that a call never panics. An index, a sum or a `require` that the compiler can't prove is checked as it runs, so a slip there would panic, and not give a wrong answer.
+It isn't proved that a call never panics. An index, a sum or a `require` that the compiler can't prove is checked as it runs, so a slip there would panic, and not give a wrong answer. `Run.within` also panics if it's given a range that the run doesn't overlap.
 
 ## What's only tested
 - **Which alphabet is chosen** by `pack`, `choose_alphabet`, and `join` when its parts' alphabets differ. A poor choice would cost memory and skip more windows, but everything that's proved would still hold. That only what's rare is left out is tested on generated signals. The choice is also compared with a plain survey, on generated data and, in test/choosing.stet, on data that's long enough to be sampled.
