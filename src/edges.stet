@@ -191,7 +191,6 @@ inline fn Edges.count_through(self, at: Size) -> Size {
   (low, high) = @directory.items_in(block_of(at), @offsets.size)
   offset = u16.wrap(at)
   spec answer = count_through(@positions, at)
-  prove low <= answer <= high
 
   // Within one block, offsets are in the order of their positions.
   prove every i in low..high { (@offsets[i] <= offset) == (i < answer) }

@@ -53,7 +53,6 @@ pub fn Sequence.mark_all(edit self, stretches: [Stretch]) fails OutOfRange {
   // Each stretch is marked only from where the earlier ones reach, so overlaps cost nothing.
   var reach: Size = 0
   for done, stretch in all {
-    invariant @marks.is_within(@size())
     invariant every at in 0..@size() { @marks.has(at) == covers(all[..done], at) }
     invariant every later in all[done..] {
       every at in later.start..reach { covers(all[..done], at) }

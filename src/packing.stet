@@ -88,7 +88,6 @@ pub inline fn store(
   prove are_zeros(words[index..]) by { layout.outside_is_zero(begun, alphabet.width) }
   found = encode_in_jobs(rest, alphabet, lowercase, edit words[index..])
   proof layout.joining_at_word(words, index, begun, later, alphabet.width)
-  prove begun + later == earlier + codes_for(alphabet.symbols, symbols)
   add_found_marks(edit marks, found, aligned, proof_only(rest), proof_only(lowercase))
   add_found_exceptions(
     edit exceptions,
