@@ -1,11 +1,5 @@
 # Notes
 
-## Open questions about the spec
-- **Is a symbol with a few very long runs "common"?** A genome's gaps of N can be a fifth of it. Here one such symbol may be kept aside, if the exceptions are then less than half of the data and at most one in 16 of its runs. A caller who needs a certain alphabet can give one.
-- **How rare is "rare"?** Here the other exceptions may be one in 16 of the symbols, all told. So a slow signal with 17 equal levels has one of them kept aside. A stricter limit would skip fewer windows, and take more memory.
-- **Can marks be of several kinds?** Here a position is either marked or not.
-- **Do marks affect comparisons or windows?** Here they don't. Only symbols do.
-
 ## Rules that must always hold
 1. Every symbol and every mark reads back exactly as I gave it, however rare it is.
 2. Slicing, joining, reversing and mapping give what they would on the unpacked data, and each mark stays with its symbol.
@@ -17,11 +11,13 @@
 8. When the package picks the alphabet, most of my data is packed, and only what's rare is kept aside.
 
 ## Other rules
+- "Rare" means at most one in 16 of the symbols, all told, so a slow signal with 17 equal levels has one of them kept aside. One symbol's long gaps may be kept aside too, if the exceptions are then less than half of the data and at most one in 16 of its runs. A caller who needs a certain alphabet gives one.
+- Marks are of one kind, and don't affect `mismatches`, `windows` or `windows_in`.
 - If the chosen width has codes to spare, they go to rare symbols, which then aren't exceptions. A tie goes to the narrower width, and then to the lower byte.
 - `join` keeps the alphabet that its nonempty parts share, and otherwise chooses one for the whole. `extend` and `append` never change the alphabet.
 - `mapped` gives the alphabet of the opposites, so an exception stays an exception. A symbol that's in no pair is its own opposite. `Opposites.dna()` has IUPAC's codes in both cases, and leaves U alone.
 - Equal exceptions match, so N matches N.
-- `memory_size` counts the packed words, 24 bytes for each run of exceptions, 2 for each edge of a mark, and the directories. `pack` weighs only the words and the runs.
+- `memory_size` counts the packed words, 24 bytes for each run of exceptions, 2 for each edge of a mark, and the directories. `pack` weighs only the words and the runs, also at 24 bytes each. Both count 24 even where a run takes fewer.
 - A slice is a copy of the packed words, and not a view.
 - Outside the sequence, `get` returns none and `is_marked` returns false.
 - A range that's shorter than the window size has no windows, and nothing is reported as skipped.

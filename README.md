@@ -49,7 +49,9 @@ Positions count from 0, and a range goes from `start` up to but not including `e
 | Convert a window | `alphabet.window_number(symbols)`, `alphabet.window_symbols(number, size)` |
 
 ## Alphabets
-`pack` picks the width that takes the least memory, with a small penalty for each exception, among those that leave out only what's rare. That's at most one symbol in 16, apart from one symbol's long gaps, and always less than half of the data. A run takes 24 bytes however long it is, so a long gap of N is kept aside, while in short data even a single N may be packed. A slow signal has its levels packed, even though runs would be smaller. **If it matters which symbols are exceptions, or you'll compare windows from two sequences, give the alphabet yourself.** One that doesn't suit the data still works, but can take 24 bytes a symbol.
+`pack` picks the width that it counts as taking the least memory, with a small penalty for each exception, among those that leave out only what's rare. That's at most one symbol in 16, apart from one symbol's long gaps, and always less than half of the data. A run is counted as 24 bytes however long it is, so a long gap of N is kept aside, while in short data even a single N may be packed. A slow signal has its levels packed, even though runs would be smaller. **If it matters which symbols are exceptions, or you'll compare windows from two sequences, give the alphabet yourself.** One that doesn't suit the data still works, but can take a run for each symbol.
+
+`memory_size` also counts 24 bytes for a run, though one really takes 17 in a native build. So it overstates the memory of a sequence that has many.
 
 A symbol's code is its rank in the alphabet, by byte value. A window's number has those codes as its digits, first symbol highest, and has to fit in 64 bits, which is 32 symbols of DNA. Windows that contain an exception are reported as a range of starting positions.
 

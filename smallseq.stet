@@ -137,6 +137,7 @@ pub fn Sequence.size(self) -> Size {
 }
 
 // The bytes that the packed words, the exceptions and the marks take, without any spare capacity.
+// Each run of exceptions is counted as 24, even where it takes fewer.
 pub fn Sequence.memory_size(self) -> Size {
   @codes.memory_size() + @exceptions.memory_size() + @marks.memory_size()
 }

@@ -39,6 +39,7 @@ pub spec fn Runs.at(self, at: Int) -> u8? {
   @list.first_where(run => run.start <= at < run.end)?.symbol
 }
 
+// What `memory_size` and the choice of alphabet count for a run. One may really take fewer.
 pub const bytes_per_run = 24
 
 pub inline fn Runs.new() -> Runs {
