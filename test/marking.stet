@@ -1,7 +1,8 @@
-// Checks that the time to mark a long sequence grows with the number of stretches, and not with
-// that times the sequence's size. It's a script because that only shows at a genome's size.
+// Checks that the time to mark or unmark a long sequence grows with the number of stretches, and
+// not with its square, or that times the sequence's size. It's a script because that only shows at
+// a genome's size.
 import random
-import smallseq { Alphabet, Sequence, Stretch }
+import smallseq { Sequence, Stretch }
 
 const size = 4_000_000_000
 const spacing = 2000
@@ -29,6 +30,18 @@ fn plain_union(stretches: [Stretch]) -> List<Stretch> {
 
 type Trial { sequence: Sequence, limit: Duration, failures: Size = 0 }
 
+// Repeats a piece up to a size, and sets the limit by how long it takes to mark some stretches.
+fn Trial.new(piece: Str, length: Size, stretches: [Stretch]) -> Trial {
+  packed = smallseq.pack(piece.repeat(1_000_000 / piece.size))
+  var sequence = Sequence.new(packed.alphabet)
+  while sequence.size() < length { sequence.append(packed) }
+  began = Clock.monotonic()
+  sequence.mark_all(stretches)
+
+  // This leaves room for a busy machine. Work that grows with the square takes ten seconds or more.
+  Trial { sequence, limit: (Clock.monotonic() - began) * 10 + 3s }
+}
+
 // Times a change to a sequence that has some marks, and checks the marks that it leaves.
 fn Trial.check(
   edit self,
@@ -37,7 +50,7 @@ fn Trial.check(
   after: [Stretch],
   change: fn(edit Sequence) fails smallseq.OutOfRange,
 ) {
-  @sequence.unmark(0, size)
+  @sequence.unmark(0, @sequence.size())
   @sequence.mark_all(before)
   began = Clock.monotonic()
   change(edit @sequence)
@@ -50,17 +63,28 @@ fn Trial.check(
   if @sequence.marked_stretches() != after { panic("wrong: {what}") }
 }
 
-fn main() -> u8 {
-  piece = smallseq.pack_with("01".repeat(500_000), Alphabet.of("01"))
-  var sequence = Sequence.new(piece.alphabet), rng = random.new(1)
-  while sequence.size() < size { sequence.append(piece) }
+// Unmarks many stretches in the way that README.md recommends.
+fn unmark_many(edit sequence: Sequence, stretches: [Stretch]) {
+  for stretch in reverse stretches.sorted_by(stretch => stretch.start) {
+    sequence.unmark(stretch.start, stretch.end)
+  }
+}
 
+// Unmarks one class of a genome's repeats, and returns how many of the checks were too slow.
+fn try_repeats() -> Size {
+  repeats = List.filled_by(4_000_000, i => Stretch { start: 600 * i, end: 600 * i + 300 })
+  var trial = Trial("ACGT", 2_400_000_000, repeats)
+
+  class = repeats.filter(repeat => repeat.start / 600 % 4 == 0)
+  rest = repeats.filter(repeat => repeat.start / 600 % 4 != 0)
+  trial.check("unmarking every fourth", repeats, rest, (edit s) => unmark_many(edit s, class))
+  trial.failures
+}
+
+// Tries stretches of every shape, and returns how many of the checks were too slow.
+fn try_shapes() -> Size {
   apart = spaced(_ => 300)
-  began = Clock.monotonic()
-  sequence.mark_all(apart)
-
-  // This leaves room for a busy machine. Work that grows with the square takes ten seconds or more.
-  var trial = Trial { sequence, limit: (Clock.monotonic() - began) * 10 + 3s }
+  var trial = Trial("01", size, apart), rng = random.new(1)
 
   all = [Stretch { start: 0, end: size }]
   shapes = [
@@ -96,5 +120,7 @@ fn main() -> u8 {
     for stretch in apart { s.unmark(stretch.start, stretch.end) }
   })
 
-  u8(trial.failures > 0)
+  trial.failures
 }
+
+fn main() -> u8 { u8(try_shapes() + try_repeats() > 0) }
