@@ -18,6 +18,7 @@ fn spaced(length_of: fn(Int) -> Int) -> List<Stretch> {
 fn plain_union(stretches: [Stretch]) -> List<Stretch> {
   var union = List<Stretch>()
   for stretch in stretches.sorted_by(stretch => stretch.start) {
+    if stretch.start == stretch.end { continue }
     if edit union.last() is some(last) and stretch.start <= last.end {
       last.end = max(last.end, stretch.end)
     } else {
@@ -26,6 +27,16 @@ fn plain_union(stretches: [Stretch]) -> List<Stretch> {
   }
 
   union
+}
+
+// The stretches between some that are in order.
+fn plain_gaps(stretches: [Stretch]) -> List<Stretch> {
+  List
+    .filled_by(stretches.size + 1, i => Stretch {
+      start: stretches.get(i - 1)?.end else 0,
+      end: stretches.get(i)?.start else size,
+    })
+    .filter(gap => gap.start < gap.end)
 }
 
 type Trial { sequence: Sequence, limit: Duration, failures: Size = 0 }
@@ -93,12 +104,27 @@ fn try_shapes() -> Size {
     ("that each end a little sooner", spaced(i => max(size - 2 * i * spacing, 1))),
     ("that all reach the end", spaced(_ => size)),
     ("of any length", spaced(_ => 1 + rng.below(1 << rng.below(32)))),
+    ("that are mostly empty", spaced(i => if i % 4 == 0 { 300 } else { 0 })),
+    ("that overlap a mark's start", spaced(_ => 100)),
+    ("inside each mark", apart.map(mark => Stretch { start: mark.start + 1, end: mark.end - 1 })),
+    ("between the marks", plain_gaps(apart)),
   ]
 
   for (shape, stretches) in shapes {
     var shuffled = copy stretches
     rng.shuffle(edit shuffled)
     trial.check("stretches {shape}", [], plain_union(stretches), (edit s) => s.mark_all(shuffled))
+
+    more = plain_union(apart + stretches)
+    trial.check("adding stretches {shape}", apart, more, (edit s) => s.mark_all(shuffled))
+
+    fewer = plain_gaps(plain_union(plain_gaps(apart) + stretches))
+    trial.check(
+      "unmarking stretches {shape}",
+      apart,
+      fewer,
+      (edit s) => unmark_many(edit s, shuffled),
+    )
   }
 
   trial.check("stretches that are all marked already", all, all, (edit s) => s.mark_all(apart))
