@@ -6,9 +6,10 @@
 3. A count of symbols or mismatches is what I'd get by going symbol by symbol, at any alignment and whichever symbols each side packs.
 4. An exception never passes for the filler beneath it.
 5. Each window is either given to me with the right number or reported as skipped, and it's skipped only if it contains an exception.
-6. A range outside the sequence is refused, and changes nothing.
+6. A range outside the sequence is refused, and changes nothing. If one stretch of a list is refused, nothing changes.
 7. Two sequences are equal exactly when they have the same symbols and marks, however they were made.
 8. When the package picks the alphabet, most of my data is packed, and only what's rare is kept aside.
+9. Unmarking many stretches at once leaves exactly the marks that unmarking them one by one would, and the same symbols.
 
 ## Other rules
 - "Rare" means at most one in 16 of the symbols, all told, so a slow signal with 17 equal levels has one of them kept aside. One symbol's long gaps may be kept aside too, if the exceptions are then less than half of the data and at most one in 16 of its runs. A caller who needs a certain alphabet gives one.

@@ -39,7 +39,7 @@ Positions count from 0, and a range goes from `start` up to but not including `e
 | Pack in pieces | `Sequence.new(alphabet)`, and then `extend(data)` |
 | Get an alphabet | `choose_alphabet(data)`, `Alphabet.of("UDLR")`, `Alphabet.dna()` or `sequence.alphabet` |
 | Read | `size()`, `get(at)`, `unpack()`, `unpack_range(start, end)`, `exception_runs()`, `memory_size()` |
-| Mark | `mark(start, end)`, `unmark(start, end)`, `mark_all(stretches)`, `is_marked(at)`, `marked_stretches()` |
+| Mark | `mark(start, end)`, `unmark(start, end)`, `mark_all(stretches)`, `unmark_all(stretches)`, `is_marked(at)`, `marked_stretches()` |
 | Treat lowercase as marks | `extend_marking_lowercase(text)`, `unpack_lowercasing_marks()` |
 | Rearrange | `slice(start, end)`, `join(parts)`, `append(other)`, `reversed()`, `repacked(alphabet)` |
 | Map to opposites | `mapped(Opposites.of([('U', 'D'), ('L', 'R')]))`, or `Opposites.dna()` |
@@ -78,7 +78,9 @@ bench/mapper.stet times a read mapper's work on the same machine, which takes ab
 
 Windows are worked out up to 256 at a time, so if you want only a few, give their range to `windows_in`.
 
-`mark` and `unmark` move the marks that come after their range. So mark many ranges in order or with `mark_all`, and unmark many from the last to the first. Unmarking half a million from the first to the last takes about 10 seconds.
+**To change many ranges, give them all to one call of `mark_all` or `unmark_all`.** They may overlap and be in any order. Each call sorts its stretches and goes over the sequence's marks once, which takes a fraction of a second for four million. If a stretch is refused, the call fails for the first such one in the list, and changes nothing.
+
+A `mark` or `unmark` that changes anything moves all the marks that come after its range. So a loop of them is quick only if few marks come after each range, as when you mark an unmarked sequence in order. Among other marks it slows down with the square, in any order, and a million calls among four million stretches take a minute or more.
 
 A marked stretch takes 4 bytes. Marks and exceptions also each have a directory, which takes 8 bytes for every 65,536 symbols up to the last of them. A billion bases with 1.7 million marked stretches take 257 MB.
 
@@ -86,7 +88,7 @@ A marked stretch takes 4 bytes. Marks and exceptions also each have a directory,
 These hold for any data, at every width and alignment, on one core or many, **for calls that return**. The proofs are about the tuned code itself. They compare it with a plain list of a sequence's symbols, which exists only in proofs.
 
 - **Everything reads back.** `pack`, `pack_with` and `extend` store exactly the symbols that they're given, and mark none. `size`, `get`, `unpack` and `unpack_range` return them. `exception_runs` has just the symbols that are outside the alphabet, in order, with each run as long as it can be.
-- **Marks.** `mark`, `unmark` and `mark_all` change exactly the marks in their ranges, and nothing else. `is_marked` and `marked_stretches` read them back, in order, with each stretch as long as it can be. `extend_marking_lowercase` stores a to z as marked capitals, and `unpack_lowercasing_marks` lowercases just the marked symbols.
+- **Marks.** `mark`, `unmark`, `mark_all` and `unmark_all` change exactly the marks in their ranges, and nothing else. So a list of stretches leaves the marks that its ranges would one by one. `is_marked` and `marked_stretches` read them back, in order, with each stretch as long as it can be. `extend_marking_lowercase` stores a to z as marked capitals, and `unpack_lowercasing_marks` lowercases just the marked symbols.
 - **Rearranging.** `slice`, `join`, `append`, `repacked`, `reversed` and `mapped` give what they would on the plain symbols, and each mark stays with its symbol. `mapped` has the alphabet of the opposites, `repacked` the one that it's given, and `join` the one that its nonempty parts share, if there's one. The others, and `extend`, keep the alphabet.
 - **Counting and comparing.** `count`, `count_in`, `counts_in` and `mismatches` give what going symbol by symbol would, with any alphabets, so an exception never passes for the filler. `counts_in` has its symbols in order. `==` is true exactly when the symbols and marks are the same.
 - **Windows.** Each step of the iterator takes up where the last one ended, from the range's first window to its last. A window with no exception is given with its codes as its digits, which is its `window_number`. All the others are skipped, in ranges that are as long as they can be. `window_symbols` returns the symbols of a window with that size and number, and none only if there's no such window.
@@ -102,6 +104,6 @@ It isn't proved that a call never panics. An index, a sum or a `require` that th
 
 ## What's only tested
 - **Which alphabet is chosen** by `pack`, `choose_alphabet`, and `join` when its parts' alphabets differ. A poor choice would cost memory and skip more windows, but everything that's proved would still hold. That only what's rare is left out is tested on generated signals. The choice is also compared with a plain survey, on generated data and, in test/choosing.stet, on data that's long enough to be sampled.
-- `memory_size`, the symbols in `Alphabet.dna()` and the pairs in `Opposites.dna()`, and the fields and message of a refusal.
+- `memory_size`, the symbols in `Alphabet.dna()` and the pairs in `Opposites.dna()`, and the fields and message of a refusal, including which stretch of a list it names.
 - **That calls don't panic.** Each is also run against a plain version, on generated data at every width, with equal and different alphabets. test/jobs.stet does that with the built code on sequences that are shared among the cores, including long appends and sizes that leave the last job empty. test/large.stet runs one of more than 2^32 symbols.
-- **How long marking takes.** test/marking.stet checks that two million stretches are quick to mark, however they overlap.
+- **How long marking takes.** test/marking.stet checks that millions of stretches are quick to mark and to unmark, however they overlap each other and the marks that are there.

@@ -1,8 +1,8 @@
 // Marks are a second layer, which doesn't affect the symbols.
 part of smallseq
 
-// Marks a range. This moves the marks that come after it, so for many ranges that aren't in order,
-// use mark_all.
+// Marks a range. This moves all the marks that come after it, so for many ranges use mark_all,
+// unless each comes after every mark.
 pub fn Sequence.mark(edit self, start: Int, end: Int) fails OutOfRange {
   claim succeeds == (0 <= start <= end <= @size())
   claim identical(self, Sequence { ..old self, marks: @marks })
@@ -17,8 +17,8 @@ pub fn Sequence.mark(edit self, start: Int, end: Int) fails OutOfRange {
   @marks.overwrite(start, end, @size(), true)
 }
 
-// Unmarks a range. This too moves the marks that come after it, so for many ranges, go from the
-// last to the first.
+// Unmarks a range. This too moves all the marks that come after it, so for many ranges use
+// unmark_all.
 pub fn Sequence.unmark(edit self, start: Int, end: Int) fails OutOfRange {
   claim succeeds == (0 <= start <= end <= @size())
   claim identical(self, Sequence { ..old self, marks: @marks })
@@ -34,6 +34,7 @@ pub fn Sequence.unmark(edit self, start: Int, end: Int) fails OutOfRange {
 }
 
 // Marks stretches that may overlap and be in any order. If one is out of range, none is marked.
+// Each call goes over all the marks, so give it the stretches together.
 pub fn Sequence.mark_all(edit self, stretches: [Stretch]) fails OutOfRange {
   claim succeeds == stretches.all(stretch => 0 <= stretch.start <= stretch.end <= @size())
   claim identical(self, Sequence { ..old self, marks: @marks })
@@ -61,6 +62,49 @@ pub fn Sequence.mark_all(edit self, stretches: [Stretch]) fails OutOfRange {
     @marks.overwrite(max(stretch.start, reach), stretch.end, @size(), true)
     reach = max(reach, stretch.end)
   }
+}
+
+// Unmarks stretches that may overlap and be in any order. If one is out of range, none is unmarked.
+// Each call goes over all the marks, so give it the stretches together.
+pub fn Sequence.unmark_all(edit self, stretches: [Stretch]) fails OutOfRange {
+  claim succeeds == stretches.all(stretch => 0 <= stretch.start <= stretch.end <= @size())
+  claim identical(self, Sequence { ..old self, marks: @marks })
+  claim if fails { identical(self, old self) }
+  claim if succeeds {
+    every at: Int {
+      @has_mark(at) == (not covers(stretches, at) and (old self).has_mark(at))
+    }
+  }
+
+  for stretch in stretches { @check_range(stretch.start, stretch.end) }
+  var sorted = copy stretches
+  sorted.sort_by_int(stretch => stretch.start)
+
+  // The marks between the stretches are copied in one pass, so none is moved twice.
+  var kept = Edges.new(), reach: Size = 0
+  for done, stretch in sorted {
+    invariant reach <= @size() and kept.is_within(reach)
+    invariant every at in 0..reach {
+      kept.has(at) == (not covers(sorted[..done], at) and @marks.has(at))
+    }
+
+    invariant every earlier in sorted[..done] {
+      earlier.start == earlier.end or earlier.end <= reach
+    }
+
+    invariant every later in sorted[done..] {
+      every at in later.start..reach { covers(sorted[..done], at) }
+    }
+
+    start = max(stretch.start, reach)
+    if start >= stretch.end { continue }
+    kept.append(@marks, reach, start, reach)
+    kept.continue_as(start, false)
+    reach = stretch.end
+  }
+
+  kept.append(@marks, reach, @size(), reach)
+  @marks = kept
 }
 
 // Is this position in one of the stretches?

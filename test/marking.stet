@@ -74,13 +74,6 @@ fn Trial.check(
   if @sequence.marked_stretches() != after { panic("wrong: {what}") }
 }
 
-// Unmarks many stretches in the way that README.md recommends.
-fn unmark_many(edit sequence: Sequence, stretches: [Stretch]) {
-  for stretch in reverse stretches.sorted_by(stretch => stretch.start) {
-    sequence.unmark(stretch.start, stretch.end)
-  }
-}
-
 // Unmarks one class of a genome's repeats, and returns how many of the checks were too slow.
 fn try_repeats() -> Size {
   repeats = List.filled_by(4_000_000, i => Stretch { start: 600 * i, end: 600 * i + 300 })
@@ -88,7 +81,18 @@ fn try_repeats() -> Size {
 
   class = repeats.filter(repeat => repeat.start / 600 % 4 == 0)
   rest = repeats.filter(repeat => repeat.start / 600 % 4 != 0)
-  trial.check("unmarking every fourth", repeats, rest, (edit s) => unmark_many(edit s, class))
+  var shuffled = copy class, rng = random.new(1)
+  rng.shuffle(edit shuffled)
+  for (order, list) in [
+    ("forward", class),
+    ("backward", class.reversed()),
+    ("shuffled", shuffled),
+  ] {
+    trial.check("unmarking every fourth, {order}", repeats, rest, (edit s) => s.unmark_all(list))
+  }
+
+  tails = List.filled_by(1_000_000, i => Stretch { start: 600 * (i + 1), end: 2_400_000_000 })
+  trial.check("unmarking to the end", repeats, repeats[..1], (edit s) => s.unmark_all(tails))
   trial.failures
 }
 
@@ -119,12 +123,7 @@ fn try_shapes() -> Size {
     trial.check("adding stretches {shape}", apart, more, (edit s) => s.mark_all(shuffled))
 
     fewer = plain_gaps(plain_union(plain_gaps(apart) + stretches))
-    trial.check(
-      "unmarking stretches {shape}",
-      apart,
-      fewer,
-      (edit s) => unmark_many(edit s, shuffled),
-    )
+    trial.check("unmarking stretches {shape}", apart, fewer, (edit s) => s.unmark_all(shuffled))
   }
 
   trial.check("stretches that are all marked already", all, all, (edit s) => s.mark_all(apart))

@@ -1,6 +1,6 @@
 // Sequences that are long enough to have several blocks in their directories.
 import random
-import smallseq { Alphabet, Sequence, join, pack_with }
+import smallseq { Alphabet, Sequence, Stretch, join, pack_with }
 import ./model { plain_exceptions, plain_stretches }
 
 const block = 65_536
@@ -68,4 +68,26 @@ test "marks and exceptions are found on both sides of each block's start" {
   middle = sequence.slice(start, end)
   expect middle == marked_plainly(data[start..end], flags[start..end])
   expect join([sequence.slice(0, start), middle, sequence.slice(end, size)]) == sequence
+}
+
+test "unmark_all does what unmarking one by one would, on both sides of each block's start" {
+  var rng = random.new(each(0..4))
+  blank = pack_with(List.filled(size, u8('C')), Alphabet.dna())
+  for _ in 0..50 {
+    var at_once = copy blank, stretches = List<Stretch>()
+    for _ in 0..6 {
+      (start, end) = sample_stretch(edit rng)
+      at_once.mark(start, end)
+    }
+
+    var one_by_one = copy at_once
+    for _ in 0..rng.below(5) {
+      (start, end) = sample_stretch(edit rng)
+      one_by_one.unmark(start, end)
+      stretches.push(Stretch { start, end })
+    }
+
+    at_once.unmark_all(stretches)
+    expect at_once == one_by_one
+  }
 }

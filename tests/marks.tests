@@ -1,11 +1,20 @@
 import random
-import smallseq { Alphabet, OutOfRange, Sequence, Stretch, pack }
-import ./model { expect_marks, expect_symbols }
+import smallseq { Alphabet, OutOfRange, Run, Sequence, Stretch, pack }
+import ./model { expect_marks, expect_symbols, sample_pair, sample_range }
 
 const data = "ACGTNNACGTAC"
 
 type Position = Int where 0 <= it <= 12
-type Step = mark(Position, Position) | unmark(Position, Position) | all(List<(Position, Position)>)
+
+type Step =
+  | mark(Position, Position)
+  | unmark(Position, Position)
+  | mark_all(List<(Position, Position)>)
+  | unmark_all(List<(Position, Position)>)
+
+fn stretches_of(pairs: [(Int, Int)]) -> List<Stretch> {
+  pairs.map(((start, end)) => Stretch { start, end })
+}
 
 test "marks agree with a flag for each position" (steps: List<Step>) {
   var sequence = pack(data), flags = List.filled(data.size, false)
@@ -19,9 +28,13 @@ test "marks agree with a flag for each position" (steps: List<Step>) {
         sequence.unmark(min(a, b), max(a, b))
         flags[min(a, b)..max(a, b)].fill(false)
       }
-      :all(pairs) => {
+      :mark_all(pairs) => {
         sequence.mark_all(pairs.map(((a, b)) => Stretch { start: min(a, b), end: max(a, b) }))
         for (a, b) in pairs { flags[min(a, b)..max(a, b)].fill(true) }
+      }
+      :unmark_all(pairs) => {
+        sequence.unmark_all(pairs.map(((a, b)) => Stretch { start: min(a, b), end: max(a, b) }))
+        for (a, b) in pairs { flags[min(a, b)..max(a, b)].fill(false) }
       }
     }
 
@@ -42,6 +55,72 @@ test "a refused range changes no mark" {
   ]) fails OutOfRange { start: 7, end: 6, size: 12 }
 
   expect sequence.marked_stretches() == [Stretch { start: 2, end: 4 }]
+}
+
+test "unmark_all takes stretches that overlap, are empty or cover what isn't marked" {
+  var sequence = pack("ACGT".repeat(5))
+  sequence.mark_all(stretches_of([(2, 8), (10, 18)]))
+  sequence.unmark_all(stretches_of([(14, 16), (0, 3), (5, 5), (7, 12), (11, 13)]))
+  expect sequence.marked_stretches() == stretches_of([(3, 7), (13, 14), (16, 18)])
+  expect_symbols(sequence, "ACGT".repeat(5))
+}
+
+test "unmark_all refuses the first bad stretch in its list, and unmarks nothing" {
+  marked = stretches_of([(2, 8), (10, 18)])
+  var sequence = pack("ACGT".repeat(5))
+  sequence.mark_all(marked)
+  (outside, backward) = (stretches_of([(2, 8), (19, 21), (6, 4)]), stretches_of([(2, 8), (6, 4)]))
+  expect sequence.unmark_all(outside) fails OutOfRange { start: 19, end: 21, size: 20 }
+  expect sequence.marked_stretches() == marked
+  expect sequence.unmark_all(backward) fails OutOfRange { start: 6, end: 4, size: 20 }
+  expect sequence.marked_stretches() == marked
+}
+
+test "unmark_all of no stretches changes nothing" {
+  var sequence = Sequence.new(Alphabet.dna())
+  sequence.extend_marking_lowercase(each("", "ACgtacgtACgtacgtacGT"))
+  before = sequence
+  sequence.unmark_all([])
+  expect sequence == before
+}
+
+test "unmark_all leaves exceptions alone, and the marks that loading the text would" {
+  var sequence = Sequence.new(Alphabet.dna()), loaded = Sequence.new(Alphabet.dna())
+  sequence.extend_marking_lowercase("acgNNnnTTa")
+  sequence.unmark_all(stretches_of([(6, 10), (1, 2)]))
+  expect sequence.unpack_lowercasing_marks() == "aCgNNnNTTA"
+  loaded.extend_marking_lowercase("aCgNNnNTTA")
+  expect sequence == loaded
+  expect sequence.exception_runs() == [Run { start: 3, end: 7, symbol: 'N' }]
+}
+
+test "unmark_all does what unmarking one by one would, or else nothing" (seed: u32) {
+  var rng = random.new(seed)
+  before = sample_pair(edit rng, 1 + rng.below(8)).sequence
+  var stretches = List<Stretch>()
+  for _ in 0..rng.below(6) {
+    (start, end) = sample_range(edit rng, before.size())
+    slip = if rng.chance(0.1) { 1 + rng.below(before.size() + 1) } else { 0 }
+    stretches.push(Stretch {
+      start: start + slip * (rng.below(3) - 1),
+      end: end + slip * rng.below(2),
+    })
+  }
+
+  var at_once = copy before, one_by_one = copy before
+  for stretch in stretches {
+    one_by_one.unmark(stretch.start, stretch.end) catch refusal {
+      at_once.unmark_all(stretches) catch same {
+        expect same == refusal and at_once == before
+        return
+      }
+
+      panic("{refusal}, but unmark_all took it")
+    }
+  }
+
+  at_once.unmark_all(stretches)
+  expect at_once == one_by_one
 }
 
 test "lowercase text reads back from its marks" (first: List<u8>, second: Text) {
