@@ -12,6 +12,12 @@ test "rare symbols are kept as runs" {
   ]
 }
 
+test "a run has its start, end, symbol and size" {
+  sequence = pack_with("ACNNGTNNNA", Alphabet.dna())
+  expect sequence.exception_runs().map(run => (run.start, run.end, run.symbol, run.size()))
+    == [(2, 4, 'N', 2), (6, 9, 'N', 3)]
+}
+
 test "any bytes read back, with any alphabet" (data: List<u8>, symbols: List<u8>) {
   expect_symbols(pack_with(data, Alphabet.of(symbols)), data)
 }
