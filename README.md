@@ -38,11 +38,13 @@ Positions count from 0, and a range goes from `start` up to but not including `e
 | Pack | `pack(data)`, or `pack_with(data, alphabet)` |
 | Pack in pieces | `Sequence.new(alphabet)`, and then `extend(data)` |
 | Get an alphabet | `choose_alphabet(data)`, `Alphabet.of("UDLR")`, `Alphabet.dna()` or `sequence.alphabet` |
+| Look at an alphabet | `alphabet.symbols`, `alphabet.width`, `alphabet.code(symbol)`, `alphabet.max_window_size()` |
 | Read | `size()`, `get(at)`, `unpack()`, `unpack_range(start, end)`, `exception_runs()`, `memory_size()` |
+| Look at a run | `run.start`, `run.end`, `run.symbol`, `run.size()` |
 | Mark | `mark(start, end)`, `unmark(start, end)`, `mark_all(stretches)`, `unmark_all(stretches)`, `is_marked(at)`, `marked_stretches()` |
 | Treat lowercase as marks | `extend_marking_lowercase(text)`, `unpack_lowercasing_marks()` |
 | Rearrange | `slice(start, end)`, `join(parts)`, `append(other)`, `reversed()`, `repacked(alphabet)` |
-| Map to opposites | `mapped(Opposites.of([('U', 'D'), ('L', 'R')]))`, or `Opposites.dna()` |
+| Map to opposites | `mapped(Opposites.of([('U', 'D'), ('L', 'R')]))`, or `Opposites.dna()`, and `opposites.get(symbol)` for one symbol |
 | Count | `count(symbol)`, `count_in(symbol, start, end)`, `counts_in(start, end)` |
 | Compare | `mismatches(start, end, other, other_start)`, which ignores marks, or `==`, which doesn't |
 | Get windows | `windows(size)`, `windows_in(size, start, end)` |

@@ -2,6 +2,18 @@
 # Checks what an importer can call. It runs in the package's folder.
 set -eu
 
+# Exporting a type exports its pub methods, even those that were meant for the package's own use.
+# So each call has to be in README.md's table, and none may stop its caller with a `require`.
+calls=$(stet doc smallseq.stet | sed -n 's| *//.*||; /^pub fn /p')
+table=$(sed -n '/^## Calls/,/^## Alphabets/p' README.md | grep '^|')
+[ -n "$calls" ]
+faults=$(echo "$calls" | while read -r call; do
+  name=$(echo "$call" | sed -E 's/^pub fn ([A-Za-z]+\.)?([a-z_0-9]+).*/\2/')
+  echo "$table" | grep -q "[\`.]$name(" || echo "isn't in README.md's table: $call"
+  case $call in *" require "*) echo "can panic on its arguments: $call" ;; esac
+done)
+[ -z "$faults" ] || { echo "$faults"; exit 1; }
+
 mkdir -p tmp
 cat > tmp/within.stet <<'END'
 import smallseq { Alphabet }
