@@ -102,10 +102,11 @@ These hold for any data, at every width and alignment, on one core or many, **fo
 Each rule is a `claim` at the top of its function or below its type. The plain meanings that they use are beside them, or in src/plain.stet and src/layout.stet, and the lemmas are in src/proofs. Proving them all from scratch takes a minute or two on four cores, and that happens once in each project that imports the package and runs `stet prove`.
 
 ## What's checked at run time
-It isn't proved that a call never panics. An index, a sum or a `require` that the compiler can't prove is checked as it runs, so a slip there would panic, and not give a wrong answer. `Run.within` also panics if it's given a range that the run doesn't overlap.
+It isn't proved that a call never panics. An index, a sum or a `require` that the compiler can't prove is checked as it runs, so a slip there would panic, and not give a wrong answer.
 
 ## What's only tested
 - **Which alphabet is chosen** by `pack`, `choose_alphabet`, and `join` when its parts' alphabets differ. A poor choice would cost memory and skip more windows, but everything that's proved would still hold. That only what's rare is left out is tested on generated signals. The choice is also compared with a plain survey, on generated data and, in test/choosing.stet, on data that's long enough to be sampled.
 - `memory_size`, the symbols in `Alphabet.dna()` and the pairs in `Opposites.dna()`, and the fields and message of a refusal, including which stretch of a list it names.
 - **That calls don't panic.** Each is also run against a plain version, on generated data at every width, with equal and different alphabets. test/jobs.stet does that with the built code on sequences that are shared among the cores, including long appends and sizes that leave the last job empty. test/large.stet runs one of more than 2^32 symbols.
+- **What an importer can call.** test/interface.sh checks that each call is in the table above, and that none has a `require` for its caller to meet.
 - **How long marking takes.** test/marking.stet checks that millions of stretches are quick to mark and to unmark, however they overlap each other and the marks that are there.

@@ -22,7 +22,7 @@ import ./src/opposites as opposite_tables
 import ./src/packing { Lowercase, adds_marks }
 import ./src/plain { code_for, codes_for, differences, exception_at, occurrences, outsiders }
 import ./src/rows { row_at, row_size }
-import ./src/runs { Runs }
+import ./src/runs { Runs, clip }
 import ./src/survey { Survey, best_alphabet_for }
 import ./src/word { lanes_in }
 
@@ -282,7 +282,7 @@ fn Sequence.unpack_into(self, start: Size, edit out: [u8]) {
       out[at - start] == @symbols[at] or any later in runs[done..] { later.start <= at < later.end }
     }
 
-    run = whole.within(start, end)
+    run = clip(whole, start, end)
 
     out[run.start - start..run.end - start].fill(run.symbol)
   }

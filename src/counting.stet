@@ -75,7 +75,7 @@ fn Sequence.any_counts(self, start: Size, end: Size) -> Map<u8, Int> {
     }
 
     proof @passing_a_run(runs, done, start, end)
-    size = run.within(start, end).size()
+    size = clip(run, start, end).size()
     by_symbol[run.symbol] += size
     fillers += size
   }
@@ -125,7 +125,7 @@ fn Sequence.count_exceptions(self, only: u8?, start: Size, end: Size) -> Size {
     invariant count == @exceptions_among(@symbols[start..reach(runs, done, start, end)], only)
 
     proof @passing_a_run(runs, done, start, end)
-    if only is none or only == run.symbol { count += run.within(start, end).size() }
+    if only is none or only == run.symbol { count += clip(run, start, end).size() }
   }
 
   proof @passing_the_rest(runs, start, end)

@@ -97,11 +97,12 @@ fn Runs.is_clear_within_block(self, start: Size, end: Size) -> Bool {
 
 pub fn Run.size(self) -> Size { @end - @start }
 
-// Returns the part of a run that's in a range that it overlaps.
-pub fn Run.within(self, start: Size, end: Size) -> Run {
-  require max(@start, start) < min(@end, end)
+// Returns the part of a run that's in a range that it overlaps. It isn't a method, since importers
+// can call those of Run.
+pub fn clip(run: Run, start: Size, end: Size) -> Run {
+  require max(run.start, start) < min(run.end, end)
 
-  Run { start: max(@start, start), end: min(@end, end), symbol: @symbol }
+  Run { start: max(run.start, start), end: min(run.end, end), symbol: run.symbol }
 }
 
 pub fn Runs.memory_size(self) -> Size { @list.size * bytes_per_run + @directory.memory_size() }
@@ -153,7 +154,7 @@ pub fn Runs.append(edit self, source: Runs, start: Size, end: Size, to: Size) {
       }
     }
 
-    run = whole.within(start, end)
+    run = clip(whole, start, end)
     @push(Run { start: run.start - start + to, end: run.end - start + to, symbol: run.symbol })
   }
 }
