@@ -1,0 +1,25 @@
+#!/bin/sh
+# Checks that a program with `must terminate` can import the package. That takes a project of its
+# own, since stet uses fewer of the package's claims there than it does here.
+set -eu
+
+package=$PWD
+project=$(mktemp -d)
+trap 'rm -rf "$project"' EXIT
+cd "$project"
+stet new . tool empty > /dev/null
+stet add "$package" bio/smallseq > /dev/null
+
+echo 'must terminate' > src/main.stet
+sed -n '/^```stet$/,/^```$/p' "$package/README.md" | grep -v '^```' >> src/main.stet
+stet prove
+stet run > printed
+diff - printed <<'END'
+711 symbols in 236 bytes
+1
+TGNAATCNNNNTGT
+696: 49
+697: 4
+skipped 698..704
+704: 35
+END
