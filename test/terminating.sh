@@ -4,11 +4,22 @@
 set -eu
 
 package=$PWD
+every_call=$package/test/importer/every_call.stet
+names=$(stet doc smallseq.stet | sed -nE 's/^pub fn ([A-Za-z]+\.)?([a-z_0-9]+).*/\2/p')
+[ -n "$names" ]
+for name in $names; do
+  grep -q "\.$name(" "$every_call" || { echo "every_call.stet doesn't call $name"; exit 1; }
+done
+
 project=$(mktemp -d)
 trap 'rm -rf "$project"' EXIT
 cd "$project"
 stet new . tool empty > /dev/null
 stet add "$package" bio/smallseq > /dev/null
+
+sed 's|^import smallseq|import bio/smallseq|' "$every_call" > src/main.stet
+stet prove
+stet run
 
 echo 'must terminate' > src/main.stet
 sed -n '/^```stet$/,/^```$/p' "$package/README.md" | grep -v '^```' >> src/main.stet
