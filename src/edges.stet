@@ -254,6 +254,12 @@ pub inline fn Walk.is_marked(self) -> Bool {
   is_odd(@index)
 }
 
+// This falls with each stretch that's returned. A loop that says `decreases` of it is seen to end
+// from the code alone, which is what an importer with `must terminate` needs.
+pub inline fn Walk.steps_left(self) -> Int {
+  if @at >= @end { 0 } else { max(@edges.offsets.size - @index, 0) + 1 }
+}
+
 // Moves to the next edge, or returns false if the range has no more.
 pub inline fn Walk.step(edit self) -> Bool {
   proved require @at < @end

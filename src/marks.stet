@@ -127,7 +127,7 @@ pub fn Sequence.marked_stretches(self) -> List<Stretch> {
 
   var stretches = List<Stretch>(), walk = @marks.walk(0, @size())
   while walk.next_stretch() is some((start, end)) {
-    decreases walk.end - walk.at
+    decreases walk.steps_left()
 
     invariant every at: Int { covers(stretches, at) == (at < walk.at and @has_mark(at)) }
     invariant every stretch in stretches { 0 <= stretch.start < stretch.end <= walk.at }
@@ -169,6 +169,8 @@ simd fn lower_marked(marks: Edges, start: Size, edit text: [u8]) {
 
   var walk = marks.walk(start, start + text.size)
   while walk.next_stretch() is some((first, last)) {
+    decreases walk.steps_left()
+
     invariant every i, symbol in old text {
       text[i]
         == if start + i < walk.at and marks.has(start + i) { symbol.lower_ascii() } else { symbol }

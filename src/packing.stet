@@ -541,7 +541,10 @@ fn add_exceptions(
 
     symbol = if lowercase is :marked { bytes[first].upper_ascii() } else { bytes[first] }
     exceptions.push(Run { start: start + first, end: start + end, symbol })
-    left = without_low_bits(left, end)
+
+    // The run has the lowest bit anyway, but clearing it shows an importer that the loop ends.
+    proof lowest_bit(left)
+    left = without_low_bits(left & (left - 1), end)
     spec done = end
   }
 }

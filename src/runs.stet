@@ -215,7 +215,10 @@ pub spec fn Cursor.is_behind(self, at: Int) -> Bool {
 }
 
 pub fn Runs.cursor(self, start: Size, end: Size) -> Cursor {
-  claim identical(result.runs, self) and result.end == end and result.is_behind(start)
+  claim identical(result.runs, self) and result.is_behind(start)
+
+  // This stands alone so that it's short enough for an importer's proof that a loop ends.
+  claim result.end == end
 
   Cursor { runs: self, end, next: @first_ending_after(start) }
 }

@@ -95,11 +95,16 @@ pub fn Sequence.windows_in(self, size: Int, start: Int, end: Int) -> Windows
 }
 
 pub Windows is Iterator {
-  inline fn next(edit self) -> Window? {
+  // The optimizer inlines this. If it said `inline`, a caller's proof that its loop ends would go
+  // by the body and not the claims, and that often fails.
+  fn next(edit self) -> Window? {
     spec from = (old self).position()
 
     claim @symbols == old @symbols and @alphabet == old @alphabet
     claim @size == old @size and @stop == old @stop
+
+    // Any loop over the windows ends. An importer's proof can use this, since it names only fields.
+    claim result is none or old @first + old @given < @first + @given <= @stop
 
     // Each call takes up where the last one left off, until every window is accounted for.
     claim (result is none) == (from >= @stop)
