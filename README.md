@@ -97,7 +97,7 @@ These hold for any data, at every width and alignment, on one core or many, **fo
 - **Refusals.** Each call that takes a range of a sequence refuses exactly those that are backward or outside it, and then changes nothing. `windows` and `windows_in` also refuse exactly the sizes that are below 1 or don't fit in 64 bits.
 - **Opposites.** `Opposites.of` refuses exactly the pairs that conflict. Otherwise each pair works both ways, and a symbol that's in no pair is its own opposite.
 - **Storage.** Every sequence keeps these rules, and any code that builds or changes one has to prove them. An exception is never in the alphabet, and has the filler beneath it. Runs and marks are in order and inside the sequence, and their directories fit them. A word's unused lanes and spare bits are zero. With a given alphabet, there's only one way to store a sequence.
-- **No call loops forever.** That doesn't say how long one takes. A program with its own `must terminate` can make any of the calls, and loop over windows. test/terminating.sh proves one that does, in a project of its own.
+- **No call loops forever.** That doesn't say how long one takes. A program with its own `must terminate` can make any of the calls, and loop over windows. test/terminating.sh checks one that does, in a project of its own, and slow/terminating.sh runs `stet prove` there too.
 
 Each rule is a `claim` at the top of its function or below its type. The plain meanings that they use are beside them, or in src/plain.stet and src/layout.stet, and the lemmas are in src/proofs. Proving them all from scratch takes a minute or two on four cores, and that happens once in each project that imports the package and runs `stet prove`.
 

@@ -1,7 +1,18 @@
 #!/bin/sh
 # Checks that a program with `must terminate` can import the package. That takes a project of its
 # own, since stet uses fewer of the package's claims there than it does here.
+#
+# A first `stet prove` there takes about two minutes, so it's only run with --prove, which
+# slow/terminating.sh gives. Without it, each loop still has to be seen to end by `stet check`.
 set -eu
+
+should_prove=${1-}
+
+check_that_it_ends() {
+  stet check -v > report 2>&1 || { cat report; exit 1; }
+  if grep -e 'may-not-terminate' -e 'to show that this ends' report; then exit 1; fi
+  if [ "$should_prove" = --prove ]; then stet prove; fi
+}
 
 package=$PWD
 every_call=$package/test/importer/every_call.stet
@@ -18,12 +29,12 @@ stet new . tool empty > /dev/null
 stet add "$package" bio/smallseq > /dev/null
 
 sed 's|^import smallseq|import bio/smallseq|' "$every_call" > src/main.stet
-stet prove
+check_that_it_ends
 stet run
 
 echo 'must terminate' > src/main.stet
 sed -n '/^```stet$/,/^```$/p' "$package/README.md" | grep -v '^```' >> src/main.stet
-stet prove
+check_that_it_ends
 stet run > printed
 diff - printed <<'END'
 711 symbols in 236 bytes
