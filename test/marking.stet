@@ -119,7 +119,7 @@ fn try_shapes() -> Size {
     rng.shuffle(edit shuffled)
     trial.check("stretches {shape}", [], plain_union(stretches), (edit s) => s.mark_all(shuffled))
 
-    more = plain_union(apart + stretches)
+    more = plain_union((copy apart) + stretches)
     trial.check("adding stretches {shape}", apart, more, (edit s) => s.mark_all(shuffled))
 
     fewer = plain_gaps(plain_union(plain_gaps(apart) + stretches))
