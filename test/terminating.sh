@@ -15,7 +15,7 @@ check_that_it_ends() {
 }
 
 package=$PWD
-every_call=$package/test/importer/every_call.stet
+every_call=$package/test/every_call.stet
 names=$(stet doc smallseq.stet | sed -nE 's/^pub fn ([A-Za-z]+\.)?([a-z_0-9]+).*/\2/p')
 [ -n "$names" ]
 for name in $names; do
