@@ -10,6 +10,10 @@
 7. Two sequences are equal exactly when they have the same symbols and marks, however they were made.
 8. When the package picks the alphabet, most of my data is packed, and only what's rare is kept aside.
 9. Unmarking many stretches at once leaves exactly the marks that unmarking them one by one would, and the same symbols.
+10. What I load, whole or by range, is exactly what I saved there, with the same alphabet.
+11. The same alphabet, symbols and marks have just one saved form, and no other bytes load whole.
+12. Bad bytes never stop my program, or give me a sequence that breaks the other rules.
+13. What's saved today loads in every later release.
 
 ## Other rules
 - "Rare" means at most one in 16 of the symbols, all told, so a slow signal with 17 equal levels has one of them kept aside. One symbol's long gaps may be kept aside too, if the exceptions are then less than half of the data and at most one in 16 of its runs. A caller who needs a certain alphabet gives one.
@@ -23,3 +27,8 @@
 - Outside the sequence, `get` returns none and `is_marked` returns false.
 - A range that's shorter than the window size has no windows, and nothing is reported as skipped.
 - `unpack_lowercasing_marks` can show a mark only on A to Z.
+- Bytes are "not a saved sequence" if they differ from the signature that starts every form. If they only stop short of it, they're damaged, and so are no bytes at all.
+- The version is judged before any checksum, since another version may keep its checksums elsewhere. So a changed byte in the signature or the version is refused as that, and not as damage.
+- A range is judged after the header, so a bad header is refused even if the range is bad too. An empty range fetches nothing more.
+- A summary or a range can't tell that a form is cut short, or has bytes after its end, beyond what it fetches.
+- If a fetch gives more bytes than it was asked for, the rest are ignored.
