@@ -79,6 +79,9 @@ pub inline fn Codes.prefetch(self, start: Size, end: Size) {
   @words.prefetch(locate(end, @width).0 + 1)
 }
 
+// Returns the words that hold any codes.
+pub fn Codes.used_words(self) -> [u64] { @words[..@size.ceil_div(lanes_in(@width))] }
+
 pub fn Codes.memory_size(self) -> Size { @words.size * 8 }
 
 // Appends `count` codes that are all 0.

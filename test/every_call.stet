@@ -49,6 +49,11 @@ fn convert_windows(alphabet: Alphabet) {
   check((alphabet.window_symbols(11, 2) else []) == "GT".bytes, "symbols")
 }
 
+fn save_and_load(genome: Sequence) {
+  saved = genome.save()
+  check(saved.size == 64, "saving")
+}
+
 // These loops are the importer's own, so each way to write one has to be seen to end.
 fn go_through_windows(genome: Sequence, size: Int) {
   var steps = 0, pairs = 0
@@ -72,5 +77,6 @@ fn main() {
   rearrange(genome)
   count_and_compare(genome)
   convert_windows(genome.alphabet)
+  save_and_load(genome)
   go_through_windows(genome, 2)
 }

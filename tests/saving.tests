@@ -1,0 +1,45 @@
+import random
+import smallseq { Alphabet, Sequence, join, pack_with }
+import ./forms { first_release, long_pair, plain_form, with_case, written }
+import ./model { Pair, sample_pair }
+
+fn expect_small(sequence: Sequence) {
+  expect sequence.save().size <= sequence.memory_size() + sequence.memory_size() / 100 + 320
+}
+
+expect with_case("acgNNnnTTaRC").save() == first_release
+
+test "the saved form is what the layout says, and is small" {
+  var rng = random.new(each(0..4))
+  width = each(1..=8)
+  var pairs: List<Pair> = [long_pair(edit rng, width)]
+  for _ in 0..20 { pairs.push(sample_pair(edit rng, width)) }
+  for pair in pairs {
+    form = plain_form(pair.data, pair.flags, pair.sequence.alphabet.symbols)
+    expect pair.sequence.save() == written(form)
+    expect_small(pair.sequence)
+  }
+}
+
+test "the bytes don't depend on how a sequence was made" {
+  var first = pack_with("ACGTNNAC", Alphabet.dna())
+  first.mark(2, 6)
+  expect with_case("TTTACgtnnACTTT").slice(3, 11).save() == first.save()
+
+  var joined = join([pack_with("ACGTN", Alphabet.dna()), pack_with("NAC", Alphabet.dna())])
+  joined.mark(0, 8)
+  joined.unmark(0, 2)
+  joined.unmark(6, 8)
+  expect joined.save() == first.save()
+  expect first.reversed().reversed().save() == first.save()
+  expect first.repacked(Alphabet.of("ACGNT")).save() != first.save()
+}
+
+expect pack_with("GATTACAGAT".repeat(15), Alphabet.dna()).save().size <= 96
+
+test "the form is small even with the largest alphabet, or a run and a mark across every block" {
+  alphabet = Alphabet.of(List.filled_by(each(0, 2, 4, 255, 256), i => u8(i)))
+  var sequence = pack_with(List.filled(each(0, 1, 4097, 2_000_001), u8(255)), alphabet)
+  sequence.mark(0, sequence.size())
+  expect_small(sequence)
+}
