@@ -1,6 +1,10 @@
 // Writes a sequence's saved form, in which each block is a slice.
 part of smallseq
 
+// The most saved bytes that are given or fetched at once. The longest block is under a quarter of
+// this.
+const piece_length = 1 << 20
+
 // Returns bytes that hold the alphabet, the symbols and the marks, and depend on nothing else.
 // LAYOUT.md describes them.
 pub fn Sequence.save(self) -> List<u8> {
@@ -9,6 +13,26 @@ pub fn Sequence.save(self) -> List<u8> {
   out.reserve_exact(bounds[bounds.size - 1] - out.size)
   for number in 0..bounds.size - 1 { @put_block(number, edit out) }
   out
+}
+
+// Gives `put` the same bytes as save returns, in order, in pieces of at most a mebibyte. If `put`
+// fails, that's the last piece.
+pub fn Sequence.save_in_pieces<E>(self, put: fn([u8]) fails E) fails E {
+  bounds = @block_bounds()
+  head = form.head(@alphabet, @size(), bounds)
+  for part in head.chunks(piece_length) { put(part) }
+
+  var piece = List<u8>()
+  for number in 0..bounds.size - 1 {
+    if piece.size + bounds[number + 1] - bounds[number] > piece_length {
+      put(piece)
+      piece.clear()
+    }
+
+    @put_block(number, edit piece)
+  }
+
+  if not piece.is_empty() { put(piece) }
 }
 
 // Returns the offset of each block, and then the form's length.

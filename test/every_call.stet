@@ -51,7 +51,9 @@ fn convert_windows(alphabet: Alphabet) {
 
 fn save_and_load(genome: Sequence) {
   saved = genome.save()
-  check(saved.size == 64, "saving")
+  var pieces = List<u8>()
+  genome.save_in_pieces(piece => pieces.extend(piece))
+  check(saved.size == 64 and pieces == saved, "saving")
 }
 
 // These loops are the importer's own, so each way to write one has to be seen to end.

@@ -43,3 +43,27 @@ test "the form is small even with the largest alphabet, or a run and a mark acro
   sequence.mark(0, sequence.size())
   expect_small(sequence)
 }
+
+test "the pieces make up the whole, and none is empty or too long" {
+  // Each symbol is a run, so the longest of these takes several pieces.
+  sequence = pack_with("xy".repeat(each(0, 1, 250_000)), Alphabet.of("A"))
+  var saved = List<u8>()
+  sequence.save_in_pieces(piece => {
+    expect 0 < piece.size <= 1 << 20
+    saved.extend(piece)
+  })
+
+  expect saved == sequence.save()
+}
+
+type DiskFull {}
+
+test "saving stops at the first piece that can't be stored" {
+  var calls = 0
+  expect with_case("acgt").save_in_pieces(_ => {
+    calls += 1
+    fail DiskFull {}
+  }) fails DiskFull {}
+
+  expect calls == 1
+}
