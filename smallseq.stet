@@ -9,7 +9,7 @@ pub module
 
 must terminate
 
-part src/comparing, src/counting, src/marks, src/rearranging, src/saving, src/windows
+part src/comparing, src/counting, src/loading, src/marks, src/rearranging, src/saving, src/windows
 part src/proofs/sequence
 
 import ./src/alphabet as alphabets { is_same, symbol_table }
@@ -17,7 +17,7 @@ import ./src/codes {
   Codes, by_jobs, is_one_job, job_size, job_start, joined_lists, max_narrow_width, zero_words,
 }
 import ./src/edges { Edges }
-import ./src/form { Shape }
+import ./src/form { Blocks, Header, Shape }
 import ./src/layout { number_of }
 import ./src/opposites as opposite_tables
 import ./src/packing { Lowercase, adds_marks }
@@ -33,6 +33,7 @@ pub type Alphabet = alphabets.Alphabet
 pub type Opposites = opposite_tables.Opposites
 pub type ConflictingPairs = opposite_tables.ConflictingPairs
 pub type Run = runs.Run
+pub type BadForm = form.BadForm
 
 // The code beneath each exception.
 const filler: u8 = 0

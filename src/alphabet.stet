@@ -32,8 +32,20 @@ pub fn Alphabet.of(symbols: [u8]) -> Alphabet {
 
   var distinct = symbols.sorted()
   distinct.dedup()
-  Alphabet { width: u64(max(distinct.size - 1, 1)).bit_width(), symbols: distinct }
+  Alphabet { width: width_for(distinct.size), symbols: distinct }
 }
+
+// The same, or none unless the symbols are in order and have no repeats.
+pub fn of_ascending(symbols: [u8]) -> Alphabet? {
+  for i in 1..symbols.size {
+    if symbols[i - 1] >= symbols[i] { return none }
+  }
+
+  Alphabet { width: width_for(symbols.size), symbols }
+}
+
+// The width of an alphabet with this many symbols.
+pub inline fn width_for(size: Size) -> Width { u64(max(size - 1, 1)).bit_width() }
 
 // A, C, G and T, with the codes 0 to 3.
 pub fn Alphabet.dna() -> Alphabet { Alphabet.of("ACGT") }

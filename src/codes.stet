@@ -1,5 +1,6 @@
 // A list of small numbers, packed into words.
-part codes/copying, codes/counting, codes/decoding, codes/translating, codes/windows, proofs/codes
+part codes/checking, codes/copying, codes/counting, codes/decoding, codes/translating, codes/windows
+part proofs/codes
 
 import parallel
 import ./alphabet { Alphabet }
@@ -15,7 +16,7 @@ import ./runs { Runs }
 import ./word {
   Lanes, Splicer, Width, all_lanes, code_in, count_equal, count_nonzero, first_lanes, is_tidy,
   lane_of, lanes_in, lanes_with, last_lanes, locate, masking_clears, masking_keeps_first, repeated,
-  reverse_lanes, with_constant,
+  reverse_lanes, stray_bits, with_constant,
 }
 
 // The last word is never full, so it may be empty, and its unused lanes are zero. A full word can

@@ -1,9 +1,13 @@
 // The bytes of a saved sequence, as LAYOUT.md describes them. What's saved has to load in every
 // later release, so a change to any of this needs a new version.
+part form/blocks, form/reading
+
 import crc
 import ../smallseq { Stretch }
-import ./alphabet { Alphabet }
-import ./runs { Run }
+import ./alphabet as alphabets { Alphabet }
+import ./codes { Codes, all_pass, edit_words, zero_words }
+import ./edges { Edges }
+import ./runs { Run, Runs }
 import ./word { Width, lanes_in }
 
 const signature: [u8; 8] = [0x89, 's', 'm', 'a', 'l', 's', 'e', 'q']

@@ -128,6 +128,16 @@ inline fn nonzero_lanes(word: u64, width: Width) -> u64 {
   (((word & lower_bits) +% lower_bits) | word) & tops
 }
 
+// Returns 0 only if the word has no spare bit set, and each of its codes is below `limit`.
+pub inline fn stray_bits(word: u64, limit: Int, width: Width) -> u64 {
+  proved require 1 << (width - 1) <= limit <= 1 << width
+
+  // A code is too large if its top bit is set, and its lower bits carry into that as well.
+  tops = ones(width) << (width - 1)
+  carried = (word & (tops - ones(width))) +% ones(width) *% u64((1 << width) - limit)
+  (word & carried & tops) | (word & ~all_lanes(width))
+}
+
 pub inline fn count_nonzero(word: u64, width: Width) -> Lanes {
   claim result == lanes_in(width) - lanes_with(word, 0, lanes_in(width), width)
 

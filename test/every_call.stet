@@ -54,6 +54,7 @@ fn save_and_load(genome: Sequence) {
   var pieces = List<u8>()
   genome.save_in_pieces(piece => pieces.extend(piece))
   check(saved.size == 64 and pieces == saved, "saving")
+  check(smallseq.load(saved) == genome, "loading")
 }
 
 // These loops are the importer's own, so each way to write one has to be seen to end.

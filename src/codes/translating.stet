@@ -22,7 +22,7 @@ inline fn flip_words(edit words: [u64], bits: u8, size: Size, width: Width) {
   claim every i, word in old words { words[i] == word ^ repeated(bits, width) }
 
   pattern = repeated(bits, width)
-  edit_words(edit words, size, (edit part) => {
+  edit_words(edit words, size, (_, edit part) => {
     for edit word in part { word ^= pattern }
   })
 }
@@ -45,15 +45,16 @@ inline fn translate_all(edit words: [u64], table: [u8], size: Size, width: Width
   proved require all_fit(table, width)
   claim every i, word in old words { is_translated(word, words[i], table, width) }
 
-  edit_words(edit words, size, (edit part) => translate_words(edit part, table, width))
+  edit_words(edit words, size, (_, edit part) => translate_words(edit part, table, width))
 }
 
-// Changes the words of `size` codes, on all cores if there are many.
-inline fn edit_words(edit words: [u64], size: Size, change: pure fn(edit [u64])) {
+// Changes the words of `size` codes, on all cores if there are many. `change` is given some of
+// them, and the index of the first.
+pub inline fn edit_words(edit words: [u64], size: Size, change: pure fn(Size, edit [u64])) {
   if is_one_job(size) {
-    change(edit words)
+    change(0, edit words)
   } else {
-    words.parallel_chunks(job_words, (_, edit part) => change(edit part))
+    words.parallel_chunks(job_words, (first, edit part) => change(first, edit part))
   }
 }
 
