@@ -50,7 +50,7 @@ Positions count from 0, and a range goes from `start` up to but not including `e
 | Get windows | `windows(size)`, `windows_in(size, start, end)` |
 | Convert a window | `alphabet.window_number(symbols)`, `alphabet.window_symbols(number, size)` |
 | Save | `save()`, or `save_in_pieces(put)` |
-| Load | `load(bytes)` |
+| Load | `load(bytes)`, `load_range(start, end, fetch)` or `load_summary(fetch)` |
 
 ## Alphabets
 `pack` picks the width that it counts as taking the least memory, with a small penalty for each exception, among those that leave out only what's rare. That's at most one symbol in 16, apart from one symbol's long gaps, and always less than half of the data. A run is counted as 24 bytes however long it is, so a long gap of N is kept aside, while in short data even a single N may be packed. A slow signal has its levels packed, even though runs would be smaller. **If it matters which symbols are exceptions, or you'll compare windows from two sequences, give the alphabet yourself.** One that doesn't suit the data still works, but can take a run for each symbol.

@@ -13,7 +13,7 @@ import ./word { Width, lanes_in }
 const signature: [u8; 8] = [0x89, 's', 'm', 'a', 'l', 's', 'e', 'q']
 const version = 1
 
-const header_length = 32
+pub const header_length = 32
 const checksum_length = 4
 const entry_length = 12
 const run_length = 5
@@ -31,6 +31,8 @@ pub fn Shape.of(alphabet: Alphabet, size: Size) -> Shape {
 }
 
 pub fn Shape.block_count(self) -> Size { @size.ceil_div(block_words * lanes_in(@width)) }
+
+pub fn Shape.block_at(self, position: Size) -> Size { position / (block_words * lanes_in(@width)) }
 
 // The position of a block's first symbol, or the sequence's size if it has no such block.
 pub fn Shape.position(self, block: Size) -> Size {

@@ -55,6 +55,9 @@ fn save_and_load(genome: Sequence) {
   genome.save_in_pieces(piece => pieces.extend(piece))
   check(saved.size == 64 and pieces == saved, "saving")
   check(smallseq.load(saved) == genome, "loading")
+  part = smallseq.load_range(1, 5, (offset, count) => saved[offset..offset + count])
+  summary = smallseq.load_summary((offset, count) => saved[offset..offset + count])
+  check(part == genome.slice(1, 5) and summary.length == 64, "loading a part")
 }
 
 // These loops are the importer's own, so each way to write one has to be seen to end.

@@ -2,7 +2,7 @@
 // that saving never would.
 import crc
 import random
-import smallseq { Alphabet, Run, Sequence, Stretch, pack_with }
+import smallseq { Alphabet, Run, Sequence, Stretch, load_range, pack_with }
 import ./model { Pair, plain_exceptions, plain_stretches, sample }
 
 pub data Block { words: List<u64>, runs: List<Run> = [], stretches: List<Stretch> = [] }
@@ -104,6 +104,15 @@ pub fn with_case(text: [u8]) -> Sequence {
   var sequence = Sequence.new(Alphabet.dna())
   sequence.extend_marking_lowercase(text)
   sequence
+}
+
+// A fetch that stops at the end of the bytes, as a file's would.
+pub fn part_of(bytes: [u8], offset: Size, count: Size) -> List<u8> {
+  bytes[min(offset, bytes.size)..].first_items(count)
+}
+
+pub fn range_of(bytes: [u8], start: Int, end: Int) -> Sequence {
+  load_range(start, end, (offset, count) => part_of(bytes, offset, count))
 }
 
 // `acgNNnnTTaRC`, as the first release saved it. Never change these bytes.
