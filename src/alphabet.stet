@@ -149,3 +149,10 @@ pub fn symbol_table(alphabet: Alphabet) -> [u8; 256] {
   symbol_of[..alphabet.symbols.size].copy_from(alphabet.symbols)
   symbol_of
 }
+
+// Returns whether each byte is in the alphabet.
+pub inline fn member_table(alphabet: Alphabet) -> [Bool; 256] {
+  var is_member = [false; 256]
+  for symbol in alphabet.symbols { is_member[symbol] = true }
+  is_member
+}

@@ -8,7 +8,7 @@ import ./alphabet as alphabets { Alphabet }
 import ./codes { Codes, all_pass, edit_words, zero_words }
 import ./edges { Edges }
 import ./runs { Run, Runs }
-import ./word { Width, lanes_in }
+import ./word { Width, lanes_in, locate }
 
 const signature: [u8; 8] = [0x89, 's', 'm', 'a', 'l', 's', 'e', 'q']
 const version = 1
@@ -30,7 +30,13 @@ pub fn Shape.of(alphabet: Alphabet, size: Size) -> Shape {
   Shape { size, width: alphabet.width, alphabet_size: alphabet.symbols.size }
 }
 
-pub fn Shape.block_count(self) -> Size { @size.ceil_div(block_words * lanes_in(@width)) }
+// The words that this many symbols take.
+inline fn Shape.words_for(self, size: Size) -> Size {
+  (full, extra) = locate(size, @width)
+  full + Int(extra > 0)
+}
+
+pub inline fn Shape.block_count(self) -> Size { @words_for(@size).ceil_div(block_words) }
 
 pub fn Shape.block_at(self, position: Size) -> Size { position / (block_words * lanes_in(@width)) }
 

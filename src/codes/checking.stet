@@ -9,9 +9,12 @@ pub fn Codes.checked(width: Width, size: Size, take words: List<u64>, limit: Int
 
   last = words[words.size - 1]
   if last != last & first_lanes(locate(size, width).1, width) { return none }
-  fit = all_pass(words.size.ceil_div(job_words), size, job => {
-    are_below(words[job * job_words..min((job + 1) * job_words, words.size)], limit, width)
-  })
+
+  // If the codes fill a word and all are in use, as with DNA, then any word will do.
+  fit = (limit == 1 << width and lanes_in(width) * width == 64)
+    or all_pass(words.size.ceil_div(job_words), size, job => {
+      are_below(words[job * job_words..min((job + 1) * job_words, words.size)], limit, width)
+    })
 
   if not fit { return none }
   Codes { width, size, words }
@@ -25,7 +28,8 @@ simd fn are_below(words: [u64], limit: Int, width: Width) -> Bool {
 
 // Are all the codes in a range 0?
 pub inline fn Codes.are_zeros(self, start: Size, end: Size) -> Bool {
-  if end - start == 1 { @get(start) == 0 } else { @count(0, start, end) == end - start }
+  if end - start > lanes_in(@width) { return @count(0, start, end) == end - start }
+  @word_at(start, @width) & first_lanes(end - start, @width) == 0
 }
 
 // Does each number below `count` pass a test? They're shared among the cores if, all told, they

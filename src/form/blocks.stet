@@ -18,7 +18,7 @@ inline fn Blocks.get(self, index: Size) -> Block {
   Block {
     bytes: @bytes[@bounds[index] - @bounds[0]..@bounds[index + 1] - @bounds[0]],
     size,
-    word_count: size.ceil_div(lanes_in(@shape.width)),
+    word_count: @shape.words_for(size),
   }
 }
 
@@ -79,6 +79,8 @@ fn Blocks.is_sound(self, index: Size, alphabet: Alphabet, codes: Codes) -> Bool 
 
 // The block's codes are those from `at` on.
 fn Block.has_sound_runs(self, alphabet: Alphabet, codes: Codes, at: Size) -> Bool {
+  if @run_count() == 0 { return not alphabet.symbols.is_empty() }
+  is_packed = alphabets.member_table(alphabet)
   var reach: Size = 0, last: u8? = none
   for index in 0..@run_count() {
     run = @run(index)
@@ -91,9 +93,7 @@ fn Block.has_sound_runs(self, alphabet: Alphabet, codes: Codes, at: Size) -> Boo
       return false
     }
 
-    if alphabet.symbols.has(run.symbol) or not codes.are_zeros(at + run.start, at + run.end) {
-      return false
-    }
+    if is_packed[run.symbol] or not codes.are_zeros(at + run.start, at + run.end) { return false }
 
     (reach, last) = (run.end, run.symbol)
   }
@@ -114,7 +114,10 @@ fn Block.has_sound_stretches(self) -> Bool {
 
 // The blocks have to be sound. Runs that meet at the start of one are joined as they're pushed.
 pub fn Blocks.exceptions(self) -> Runs {
-  var exceptions = Runs.new()
+  var exceptions = Runs.new(), count: Size = 0
+  for index in 0..@shape.block_count() { count += @get(index).run_count() }
+  if count == 0 { return exceptions }
+  exceptions.reserve(count)
   for index in 0..@shape.block_count() {
     (block, at) = (@get(index), @shape.position(index))
     for i in 0..block.run_count() {
@@ -128,7 +131,10 @@ pub fn Blocks.exceptions(self) -> Runs {
 
 // The blocks have to be sound.
 pub fn Blocks.marks(self) -> Edges {
-  var marks = Edges.new()
+  var marks = Edges.new(), count: Size = 0
+  for index in 0..@shape.block_count() { count += @get(index).stretch_count() }
+  if count == 0 { return marks }
+  marks.reserve(2 * count)
   for index in 0..@shape.block_count() {
     (block, at) = (@get(index), @shape.position(index))
     marks.continue_as(at, block.stretch_count() > 0 and block.stretch(0).start == 0)

@@ -37,7 +37,7 @@ pub fn Header.of(bytes: [u8]) -> Header fails BadForm {
 // is marked.
 fn Shape.could_take(self, first: Size, last: Size, length: Int) -> Bool {
   size = @position(last) - @position(first)
-  least = (last - first) * block_length(0, 0, 0) + size.ceil_div(lanes_in(@width)) * 8
+  least = (last - first) * block_length(0, 0, 0) + @words_for(size) * 8
   least <= length <= least + size * run_length + size.ceil_div(2) * stretch_length
 }
 
@@ -63,6 +63,7 @@ pub fn Header.index_range(self, first: Size, last: Size) -> (Size, Size) {
 pub fn Header.read_bounds(self, first: Size, last: Size, entries: [u8]) -> List<Size>
     fails BadForm {
   var bounds = List<Size>()
+  bounds.reserve_exact(last - first + 1)
   for number in first..last + 1 {
     bound = @read_bound(number, entries[max(number - max(first, 1), 0) * entry_length..])
     if bounds.last() is some(start) and not @shape.could_take(number - 1, number, bound - start) {
