@@ -10,7 +10,7 @@ pub module
 must terminate
 
 part src/comparing, src/counting, src/loading, src/marks, src/rearranging, src/saving, src/windows
-part src/proofs/sequence
+part src/proofs/loading, src/proofs/sequence
 
 import ./src/alphabet as alphabets { is_same, symbol_table }
 import ./src/codes {
@@ -24,6 +24,7 @@ import ./src/packing { Lowercase, adds_marks }
 import ./src/plain { code_for, codes_for, differences, exception_at, occurrences, outsiders }
 import ./src/rows { row_at, row_size }
 import ./src/runs { Runs, clip }
+import ./src/saved
 import ./src/survey { Survey, best_alphabet_for }
 import ./src/word { lanes_in }
 

@@ -37,7 +37,13 @@ pub fn Alphabet.of(symbols: [u8]) -> Alphabet {
 
 // The same, or none unless the symbols are in order and have no repeats.
 pub fn of_ascending(symbols: [u8]) -> Alphabet? {
+  proved require symbols.size <= 256
+  claim (result is not none) == is_ascending(symbols)
+  claim if result is some(alphabet) { alphabet.symbols == symbols }
+
   for i in 1..symbols.size {
+    invariant is_ascending(symbols[..min(i, symbols.size)])
+
     if symbols[i - 1] >= symbols[i] { return none }
   }
 
@@ -45,7 +51,11 @@ pub fn of_ascending(symbols: [u8]) -> Alphabet? {
 }
 
 // The width of an alphabet with this many symbols.
-pub inline fn width_for(size: Size) -> Width { u64(max(size - 1, 1)).bit_width() }
+pub inline fn width_for(size: Size) -> Width {
+  claim size <= 1 << result and (result == 1 or size > 1 << (result - 1))
+
+  u64(max(size - 1, 1)).bit_width()
+}
 
 // A, C, G and T, with the codes 0 to 3.
 pub fn Alphabet.dna() -> Alphabet { Alphabet.of("ACGT") }
@@ -152,6 +162,8 @@ pub fn symbol_table(alphabet: Alphabet) -> [u8; 256] {
 
 // Returns whether each byte is in the alphabet.
 pub inline fn member_table(alphabet: Alphabet) -> [Bool; 256] {
+  claim every byte: u8 { result[byte] == alphabet.symbols.has(byte) }
+
   var is_member = [false; 256]
   for symbol in alphabet.symbols { is_member[symbol] = true }
   is_member

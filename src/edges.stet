@@ -64,7 +64,11 @@ pub inline fn Edges.ends_marked(self) -> Bool {
 
 pub fn Edges.memory_size(self) -> Size { @offsets.size * 2 + @directory.memory_size() }
 
-pub inline fn Edges.reserve(edit self, count: Size) { @offsets.reserve_exact(count) }
+pub inline fn Edges.reserve(edit self, count: Size) {
+  claim identical(self, old self)
+
+  @offsets.reserve_exact(count)
+}
 
 // Adds an edge that comes after all the others.
 pub inline fn Edges.push(edit self, at: Size) {

@@ -3,11 +3,14 @@
 part form/blocks, form/reading
 
 import crc
-import ../smallseq { Stretch }
+import parallel
+import ../smallseq { Stretch, covers }
 import ./alphabet as alphabets { Alphabet }
-import ./codes { Codes, all_pass, edit_words, zero_words }
+import ./codes { Codes, edit_words, is_one_job, zero_words }
 import ./edges { Edges }
 import ./runs { Run, Runs }
+import ./layout
+import ./saved { Body, Outline, runs_in, stretches_in, symbol_in, words_in }
 import ./word { Width, lanes_in, locate }
 
 const signature: [u8; 8] = [0x89, 's', 'm', 'a', 'l', 's', 'e', 'q']
@@ -32,17 +35,42 @@ pub fn Shape.of(alphabet: Alphabet, size: Size) -> Shape {
 
 // The words that this many symbols take.
 inline fn Shape.words_for(self, size: Size) -> Size {
+  claim result == saved.word_count(size, @width)
+
+  proof saved.counting_words(size, @width)
   (full, extra) = locate(size, @width)
   full + Int(extra > 0)
 }
 
-pub inline fn Shape.block_count(self) -> Size { @words_for(@size).ceil_div(block_words) }
+pub inline fn Shape.block_count(self) -> Size {
+  claim result == saved.block_count(@size, @width)
 
-pub fn Shape.block_at(self, position: Size) -> Size { position / (block_words * lanes_in(@width)) }
+  proof saved.counting_words(@size, @width)
+  @words_for(@size).ceil_div(block_words)
+}
+
+pub fn Shape.block_at(self, position: Size) -> Size {
+  claim result == saved.block_at(position, @size, @width)
+
+  position / (block_words * lanes_in(@width))
+}
 
 // The position of a block's first symbol, or the sequence's size if it has no such block.
 pub fn Shape.position(self, block: Size) -> Size {
+  claim result == saved.block_start(block, @size, @width)
+
   min(block * block_words * lanes_in(@width), @size)
+}
+
+fn Shape.size_of(self, block: Size) -> Size {
+  claim result == saved.block_size(block, @size, @width)
+
+  @position(block + 1) - @position(block)
+}
+
+// The shape of a sequence with only the blocks from `first` up to `last`.
+pub fn Shape.only(self, first: Size, last: Size) -> Shape {
+  Shape { ..self, size: @position(last) - @position(first) }
 }
 
 fn Shape.index_offset(self) -> Size { header_length + @alphabet_size + checksum_length }

@@ -107,7 +107,11 @@ pub fn clip(run: Run, start: Size, end: Size) -> Run {
 
 pub fn Runs.memory_size(self) -> Size { @list.size * bytes_per_run + @directory.memory_size() }
 
-pub inline fn Runs.reserve(edit self, count: Size) { @list.reserve_exact(count) }
+pub inline fn Runs.reserve(edit self, count: Size) {
+  claim identical(self, old self)
+
+  @list.reserve_exact(count)
+}
 
 // Adds a run that comes after all the others.
 pub fn Runs.push(edit self, run: Run) {

@@ -5,6 +5,11 @@ part of smallseq
 // this.
 const piece_length = 1 << 20
 
+// Are these the bytes that LAYOUT.md gives for this alphabet, and these symbols and marks?
+pub spec fn Sequence.is_saved_as(self, bytes: [u8]) -> Bool {
+  saved.is_form(bytes, @alphabet, @symbols, @flags())
+}
+
 // Returns bytes that hold the alphabet, the symbols and the marks, and depend on nothing else.
 // LAYOUT.md describes them.
 pub fn Sequence.save(self) -> List<u8> {

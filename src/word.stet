@@ -131,11 +131,31 @@ inline fn nonzero_lanes(word: u64, width: Width) -> u64 {
 // Returns 0 only if the word has no spare bit set, and each of its codes is below `limit`.
 pub inline fn stray_bits(word: u64, limit: Int, width: Width) -> u64 {
   proved require 1 << (width - 1) <= limit <= 1 << width
+  claim (result == 0)
+    == (is_tidy(word, width) and every lane in 0..64 { lane_of(word, lane, width) < limit })
 
-  // A code is too large if its top bit is set, and its lower bits carry into that as well.
+  flags = highest_lanes(word, u8((1 << width) - limit), width)
+  proof if every lane in 0..64 { lane_of(word, lane, width) < limit } {
+    same_lanes_are_equal(flags, 0, width)
+  }
+
+  prove (word & ~all_lanes(width) == 0) == is_tidy(word, width) by { cases width }
+  flags | (word & ~all_lanes(width))
+}
+
+// Returns a word with the top bit set in each lane that has one of the `count` highest codes.
+inline fn highest_lanes(word: u64, count: u8, width: Width) -> u64 {
+  proved require count <= 1 << (width - 1)
+  claim is_tidy(result, width) by { cases width }
+  claim every lane in 0..64 {
+    (lane_of(result, lane, width) == 0) == (lane_of(word, lane, width) + count < 1 << width)
+  } by {
+    cases width
+  }
+
+  // Such a code has its top bit set, and adding `count` to its lower bits carries into that too.
   tops = ones(width) << (width - 1)
-  carried = (word & (tops - ones(width))) +% ones(width) *% u64((1 << width) - limit)
-  (word & carried & tops) | (word & ~all_lanes(width))
+  ((word & (tops - ones(width))) +% ones(width) *% u64(count)) & word & tops
 }
 
 pub inline fn count_nonzero(word: u64, width: Width) -> Lanes {

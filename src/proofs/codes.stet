@@ -40,3 +40,56 @@ proof fn Span.has_word(self, index: Int) {
   require 0 <= index < @count
   claim 0 <= index * lanes_in(@width) and (index + 1) * lanes_in(@width) <= @codes.size
 }
+
+proof fn packing_passes(words: [u64], list: [u8], limit: Int, width: Width) {
+  spec lanes = lanes_in(width)
+  spec last = words[words.size - 1]
+
+  require are_packed_below(words, list, limit, width), limit >= 1
+
+  claim every i, word in words { is_below(word, limit, width) } by {
+    layout.lanes_of_word(list, i * lanes, width)
+  }
+
+  claim last == last & first_lanes(list.size % lanes, width) by {
+    layout.masking(list, list.size / lanes * lanes, list.size % lanes, width)
+  }
+}
+
+proof fn passing_is_packed(words: [u64], size: Size, limit: Int, width: Width) {
+  spec lanes = lanes_in(width)
+  spec list = codes_in(words, size, width)
+
+  require words.size == size / lanes + 1, every word in words { is_below(word, limit, width) }
+  require words[size / lanes] == words[size / lanes] & first_lanes(size % lanes, width)
+
+  claim are_packed_below(words, list, limit, width)
+
+  prove every at, code in list { code == lane_of(words[at / lanes], at % lanes, width) }
+  masking_keeps_first(words[size / lanes], size % lanes, width)
+  prove every i, word in words { word == word_from(list, i * lanes, width) } by {
+    prove every lane in 0..lanes {
+      lane_of(word, lane, width) == layout.digit(list, i * lanes + lane, width)
+    } by {
+      prove (i * lanes + lane) / lanes == i and (i * lanes + lane) % lanes == lane
+      prove (i * lanes + lane < size) == (i < size / lanes or lane < size % lanes) by {
+        cases width
+      }
+    }
+
+    layout.is_word_from(word, list, i * lanes, width)
+  }
+}
+
+proof fn masking_finds_zeros(list: [u8], start: Int, end: Int, width: Width) {
+  spec kept = word_from(list, start, width) & first_lanes(end - start, width)
+
+  require all_fit(list, width), 0 <= start <= end <= list.size, end - start <= lanes_in(width)
+
+  claim (kept == 0) == every at in start..end { list[at] == 0 }
+
+  layout.masking(list, start, end - start, width)
+  layout.lanes_of_word(list[..end], start, width)
+  prove every at in start..end { lane_of(kept, at - start, width) == list[at] }
+  if every at in start..end { list[at] == 0 } { layout.is_word_from(0, list[..end], start, width) }
+}

@@ -1,0 +1,56 @@
+// Lemmas about loading a sequence's own saved form.
+part of smallseq
+
+spec fn Sequence.outline(self, bytes: [u8]) -> saved.Outline {
+  saved.outline_of(bytes, @alphabet, @symbols)
+}
+
+// Does a form have this sequence's header and alphabet, and does its index pass?
+spec fn Sequence.has_head(self, bytes: [u8]) -> Bool {
+  outline = @outline(bytes)
+  outline.is_possible()
+    and outline.is_header(saved.part(bytes, 0, 32))
+    and saved.is_alphabet(saved.part(bytes, 32, outline.entry_offset(0)), @alphabet.symbols)
+    and outline.has_index(bytes, 0, outline.count())
+}
+
+// Do the blocks from `first` up to `last` pass, and read as their part of this sequence?
+spec fn Sequence.has_body(self, bytes: [u8], first: Int, last: Int) -> Bool {
+  outline = @outline(bytes)
+  body = outline.body(bytes, first, last)
+  (start, end) = (outline.start(first), outline.start(last))
+  body.passes(@alphabet.symbols)
+    and body.reads_as(
+      @alphabet.symbols,
+      saved.part(@symbols, start, end),
+      saved.part(@flags(), start, end),
+    )
+}
+
+spec fn Sequence.passes_whole(self, bytes: [u8]) -> Bool {
+  @has_head(bytes) and @has_body(bytes, 0, @outline(bytes).count())
+}
+
+proof fn Sequence.saved_body_passes(self, bytes: [u8], first: Int, last: Int) {
+  spec outline = @outline(bytes)
+  spec (start, end) = (outline.start(first), outline.start(last))
+
+  require @is_saved_as(bytes), 0 <= first <= last <= outline.count()
+
+  claim @has_body(bytes, first, last)
+
+  saved.form_has_body(bytes, @alphabet, @symbols, @flags(), first, last)
+  outline.body(bytes, first, last).holding_is_passing(
+    @alphabet,
+    saved.part(@symbols, start, end),
+    saved.part(@flags(), start, end),
+  )
+}
+
+proof fn Sequence.saved_form_passes(self, bytes: [u8]) {
+  require @is_saved_as(bytes), bytes.size <= 1 << 56
+  claim @passes_whole(bytes)
+
+  saved.form_passes(bytes, @alphabet, @symbols, @flags())
+  @saved_body_passes(bytes, 0, @outline(bytes).count())
+}
