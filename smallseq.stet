@@ -16,6 +16,7 @@ import ./src/alphabet as alphabets { is_same, symbol_table }
 import ./src/codes {
   Codes, by_jobs, is_one_job, job_size, job_start, joined_lists, max_narrow_width, zero_words,
 }
+import ./src/directory { is_rising }
 import ./src/edges { Edges }
 import ./src/form { Blocks, Header, Shape }
 import ./src/layout { number_of }

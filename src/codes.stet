@@ -81,7 +81,12 @@ pub inline fn Codes.prefetch(self, start: Size, end: Size) {
 }
 
 // Returns the words that hold any codes.
-pub fn Codes.used_words(self) -> [u64] { @words[..@size.ceil_div(lanes_in(@width))] }
+pub fn Codes.used_words(self) -> [u64] {
+  claim result.size == @size / lanes_in(@width) + Int(@size % lanes_in(@width) > 0)
+  claim are_words_from(result, @list(), 0, @width)
+
+  @words[..@size.ceil_div(lanes_in(@width))]
+}
 
 pub fn Codes.memory_size(self) -> Size { @words.size * 8 }
 

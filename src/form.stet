@@ -1,6 +1,6 @@
 // The bytes of a saved sequence, as LAYOUT.md describes them. What's saved has to load in every
 // later release, so a change to any of this needs a new version.
-part form/blocks, form/reading
+part form/blocks, form/reading, form/writing
 
 import crc
 import parallel
@@ -81,61 +81,4 @@ pub fn Shape.blocks_offset(self) -> Size {
 
 pub fn block_length(word_count: Size, run_count: Size, stretch_count: Size) -> Size {
   2 + word_count * 8 + run_count * run_length + stretch_count * stretch_length + checksum_length
-}
-
-// Returns all that comes before the blocks. `bounds` has each block's offset, and then the length.
-pub fn head(alphabet: Alphabet, size: Size, bounds: [Size]) -> List<u8> {
-  var out = List<u8>()
-  out.extend(signature)
-  out.put_le16(version)
-  out.put_le16(u16(alphabet.symbols.size))
-  out.put_le64(u64(size))
-  out.put_le64(u64(bounds[bounds.size - 1]))
-  seal(edit out, 0, 0)
-
-  out.extend(alphabet.symbols)
-  seal(edit out, header_length, 0)
-
-  for block in 1..bounds.size - 1 {
-    out.put_le64(u64(bounds[block]))
-    seal(edit out, out.size - 8, block)
-  }
-
-  out
-}
-
-pub fn put_block(
-  edit out: List<u8>,
-  number: Size,
-  words: [u64],
-  runs: [Run],
-  stretches: [Stretch],
-) {
-  offset = out.size
-  out.put_le16(u16(runs.size))
-  out.grow_by(words.size * 8, 0)
-  store_words(words, edit out[offset + 2..])
-  for run in runs {
-    out.put_le16(u16(run.start))
-    out.put_le16(u16(run.end))
-    out.push(run.symbol)
-  }
-
-  for stretch in stretches {
-    out.put_le16(u16(stretch.start))
-    out.put_le16(u16(stretch.end))
-  }
-
-  seal(edit out, offset, number)
-}
-
-fn store_words(words: [u64], edit out: [u8]) {
-  require out.size == words.size * 8
-
-  for i, word in words { out.store_le64(8 * i, word) }
-}
-
-// Adds the checksum of the bytes from `start` on.
-fn seal(edit out: List<u8>, start: Size, seed: Size) {
-  out.put_le32(crc.crc32(u32.wrap(seed), out[start..]))
 }

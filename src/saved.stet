@@ -5,6 +5,7 @@ part proofs/body, proofs/saved
 import crc
 import ../smallseq { Stretch, covers }
 import ./alphabet { Alphabet }
+import ./directory { is_rising }
 import ./layout { all_fit, are_words_from, codes_in, is_packing, word_from }
 import ./plain { code_for, codes_for, exception_at }
 import ./runs { Run }

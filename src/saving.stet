@@ -13,10 +13,21 @@ pub spec fn Sequence.is_saved_as(self, bytes: [u8]) -> Bool {
 // Returns bytes that hold the alphabet, the symbols and the marks, and depend on nothing else.
 // LAYOUT.md describes them.
 pub fn Sequence.save(self) -> List<u8> {
+  claim @is_saved_as(result)
+
   bounds = @block_bounds()
-  var out = form.head(@alphabet, @size(), bounds)
-  out.reserve_exact(bounds[bounds.size - 1] - out.size)
-  for number in 0..bounds.size - 1 { @put_block(number, edit out) }
+  var out = List.filled(bounds[bounds.size - 1], u8(0))
+  proof saved.width_is_known(@alphabet)
+  form.write_head(@alphabet, @size(), bounds, edit out[..bounds[0]])
+  spec head = out[..bounds[0]]
+  for number in 0..bounds.size - 1 {
+    invariant out.size == bounds[bounds.size - 1] and out[..bounds[0]] == head
+    invariant every done in 0..number { @has_block(done, out[bounds[done]..bounds[done + 1]]) }
+
+    @write_block(number, edit out[bounds[number]..bounds[number + 1]])
+  }
+
+  proof saved.parts_make_form(out, bounds, @alphabet, @symbols, @flags())
   out
 }
 
@@ -24,17 +35,22 @@ pub fn Sequence.save(self) -> List<u8> {
 // fails, that's the last piece.
 pub fn Sequence.save_in_pieces<E>(self, put: fn([u8]) fails E) fails E {
   bounds = @block_bounds()
-  head = form.head(@alphabet, @size(), bounds)
+  var head = List.filled(bounds[0], u8(0))
+  proof saved.width_is_known(@alphabet)
+  form.write_head(@alphabet, @size(), bounds, edit head)
   for part in head.chunks(piece_length) { put(part) }
 
   var piece = List<u8>()
   for number in 0..bounds.size - 1 {
-    if piece.size + bounds[number + 1] - bounds[number] > piece_length {
+    length = bounds[number + 1] - bounds[number]
+    if piece.size + length > piece_length {
       put(piece)
       piece.clear()
     }
 
-    @put_block(number, edit piece)
+    at = piece.size
+    piece.grow_by(length, 0)
+    @write_block(number, edit piece[at..])
   }
 
   if not piece.is_empty() { put(piece) }
@@ -42,9 +58,17 @@ pub fn Sequence.save_in_pieces<E>(self, put: fn([u8]) fails E) fails E {
 
 // Returns the offset of each block, and then the form's length.
 fn Sequence.block_bounds(self) -> List<Size> {
+  spec count = saved.block_count(@size(), @alphabet.width)
+
+  claim result.size == count + 1
+    and result[0] == 36 + @alphabet.symbols.size + 12 * max(count - 1, 0)
+  claim is_rising(result)
+
   shape = Shape.of(@alphabet, @size())
   var bounds: List<Size> = [shape.blocks_offset()]
   for number in 0..shape.block_count() {
+    invariant bounds.size == number + 1 and bounds[0] == shape.blocks_offset() and is_rising(bounds)
+
     block = @block(number)
     length = form.block_length(
       block.codes.used_words().size,
@@ -58,18 +82,36 @@ fn Sequence.block_bounds(self) -> List<Size> {
   bounds
 }
 
-fn Sequence.put_block(self, number: Size, edit out: List<u8>) {
-  block = @block(number)
-  form.put_block(
-    edit out,
+spec fn Sequence.has_block(self, number: Int, bytes: [u8]) -> Bool {
+  width = @alphabet.width
+  saved.is_block(
+    bytes,
     number,
-    block.codes.used_words(),
-    block.exception_runs(),
-    block.marked_stretches(),
+    @alphabet,
+    saved.share(@symbols, number, width),
+    saved.share(@flags(), number, width),
   )
 }
 
+fn Sequence.write_block(self, number: Size, edit out: [u8]) {
+  claim @has_block(number, out)
+
+  block = @block(number)
+  (words, runs, stretches) =
+    (block.codes.used_words(), block.exception_runs(), block.marked_stretches())
+  form.write_block(number, words, runs, stretches, edit out)
+  proof saved.counting_words(block.size(), @alphabet.width)
+  prove saved.are_runs_of(runs, @alphabet.symbols, block.symbols)
+  prove saved.are_stretches_of(stretches, block.flags()) by {
+    saved.neighbors_are_enough(stretches, block.size())
+  }
+}
+
 fn Sequence.block(self, number: Size) -> Sequence {
+  claim result.alphabet == @alphabet
+    and result.symbols == saved.share(@symbols, number, @alphabet.width)
+  claim result.flags() == saved.share(@flags(), number, @alphabet.width)
+
   shape = Shape.of(@alphabet, @size())
   @slice(shape.position(number), shape.position(number + 1)) catch _ { never }
 }

@@ -278,3 +278,71 @@ pub proof fn body_makes_form(
     prove outline.body(form, 0, count).blocks[number] == outline.block(form, number)
   }
 }
+
+pub proof fn neighbors_are_enough(stretches: [Stretch], size: Int) {
+  require every stretch in stretches { 0 <= stretch.start < stretch.end <= size }
+  require every i in 1..stretches.size { stretches[i - 1].end < stretches[i].start }
+  decreases stretches.size
+  claim are_stretches_in_order(stretches, size)
+
+  if stretches.size > 0 { neighbors_are_enough(stretches[..stretches.size - 1], size) }
+}
+
+pub spec fn is_entry(entry: [u8], number: Int, offset: Int) -> Bool {
+  opaque
+
+  entry.size == 12 and is_sealed(entry, number) and entry.load_le64(0) == offset
+}
+
+// Is this all that comes before the blocks, if those have these bounds?
+pub spec fn Outline.is_head(self, head: [u8], alphabet: [u8], bounds: [Int]) -> Bool {
+  bounds.size == @count() + 1
+    and head.size == @blocks_offset()
+    and @is_header(part(head, 0, 32))
+    and is_alphabet(part(head, 32, @entry_offset(0)), alphabet)
+    and every number in 1..@count() { is_entry(@entry(head, number), number, bounds[number]) }
+}
+
+pub proof fn parts_make_form(
+  form: [u8],
+  bounds: [Int],
+  alphabet: Alphabet,
+  symbols: [u8],
+  flags: [Bool],
+) {
+  spec outline = outline_of(form, alphabet, symbols)
+  spec width = alphabet.width
+
+  require bounds.size > 0,
+    is_rising(bounds),
+    bounds[0] == outline.blocks_offset(),
+    bounds[bounds.size - 1] == form.size
+  require flags.size == symbols.size, outline.is_head(form[..bounds[0]], alphabet.symbols, bounds)
+  require every number in 0..bounds.size - 1 {
+    is_block(
+      form[bounds[number]..bounds[number + 1]],
+      number,
+      alphabet,
+      share(symbols, number, width),
+      share(flags, number, width),
+    )
+  }
+
+  claim is_form(form, alphabet, symbols, flags)
+
+  prove part(form, 0, 32) == part(form[..bounds[0]], 0, 32)
+  prove part(form, 32, outline.entry_offset(0))
+    == part(form[..bounds[0]], 32, outline.entry_offset(0))
+  prove every number, bound in bounds {
+    outline.bound(form, number) == bound and outline.has_bound(form, number)
+  } by {
+    if 0 < number < outline.count() {
+      prove outline.entry(form, number) == outline.entry(form[..bounds[0]], number)
+      prove is_entry(outline.entry(form, number), number, bound)
+    }
+  }
+
+  prove every number in 0..outline.count() {
+    outline.block(form, number) == form[bounds[number]..bounds[number + 1]]
+  }
+}
