@@ -1,6 +1,6 @@
 // What a saved form means, for the proofs. This is LAYOUT.md in the terms of a claim, with its own
 // copy of each number. Nothing here is compiled.
-part proofs/body, proofs/saved
+part proofs/body, proofs/one_form, proofs/saved
 
 import crc
 import ../smallseq { Stretch, covers }
