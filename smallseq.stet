@@ -9,7 +9,14 @@ pub module
 
 must terminate
 
-part src/comparing, src/counting, src/loading, src/marks, src/rearranging, src/saving, src/windows
+part src/comparing
+part src/counting
+part src/fetching
+part src/loading
+part src/marks
+part src/rearranging
+part src/saving
+part src/windows
 part src/proofs/loading, src/proofs/sequence
 
 import ./src/alphabet as alphabets { is_same, symbol_table }

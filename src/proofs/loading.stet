@@ -14,6 +14,10 @@ spec fn Sequence.has_head(self, bytes: [u8]) -> Bool {
     and outline.has_index(bytes, 0, outline.count())
 }
 
+spec fn Sequence.has_header(self, bytes: [u8], header: Header) -> Bool {
+  header.outline() == @outline(bytes) and @has_head(bytes)
+}
+
 // Do the blocks from `first` up to `last` pass, and read as their part of this sequence?
 spec fn Sequence.has_body(self, bytes: [u8], first: Int, last: Int) -> Bool {
   outline = @outline(bytes)

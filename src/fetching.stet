@@ -1,0 +1,221 @@
+// Reads part of a saved form through the caller's fetch.
+part of smallseq
+
+// What a saved form says of itself. `length` is its number of bytes.
+pub data Summary { size: Size, alphabet: Alphabet, length: Size }
+
+// Reads the start of a saved form. `fetch(offset, count)` has to return that many of its bytes from
+// that offset, or as many as there are. It's asked for under 300 in all.
+pub fn load_summary<E>(fetch: fn(Size, Size) -> List<u8> fails E) -> Summary fails BadForm | E {
+  claim every original: Sequence {
+    every stored: List<u8> {
+      if original.is_saved_as(stored) and is_fetched_from(stored) {
+        succeeds
+          and result.size == original.size()
+          and result.alphabet == original.alphabet
+          and result.length == stored.size
+      }
+    }
+  }
+
+  (header, alphabet) = fetch_header(fetch)
+  Summary { size: header.shape.size, alphabet, length: header.length }
+}
+
+// Returns what slicing the saved sequence would, by fetching only the blocks that the range
+// touches. `fetch` is as for load_summary, and is asked for at most a mebibyte at a time.
+pub fn load_range<E>(start: Int, end: Int, fetch: fn(Size, Size) -> List<u8> fails E) -> Sequence
+    fails BadForm | OutOfRange | E {
+  claim every original: Sequence {
+    every stored: List<u8> {
+      if original.is_saved_as(stored) and is_fetched_from(stored) {
+        succeeds == (0 <= start <= end <= original.size())
+          and if succeeds { result.is_copy_of(original, start, end) }
+      }
+    }
+  }
+
+  (header, alphabet) = fetch_header(fetch)
+  shape = header.shape
+  if not (0 <= start <= end <= shape.size) { fail OutOfRange { start, end, size: shape.size } }
+
+  // No room is reserved, since the header may promise far more than there is.
+  var loaded = Sequence.new(alphabet)
+  if start == end { return loaded }
+  var first = shape.block_at(start)
+  last = shape.block_at(end - 1) + 1
+  proof saved.blocks_are_in_order(shape.size, shape.width)
+  while first < last {
+    spec reached = min(max(header.outline().start(first), start), end)
+
+    invariant shape.block_at(start) <= first <= last
+    invariant loaded.alphabet.symbols.size == shape.alphabet_size
+    invariant every original: Sequence {
+      every stored: List<u8> {
+        if original.is_saved_as(stored) and is_fetched_from(stored) {
+          original.has_header(stored, header) and loaded.is_copy_of(original, start, reached)
+        }
+      }
+    }
+
+    bounds = fetch_bounds(header, first, min(last, first + batch_blocks), fetch)
+    bytes = fetch_exactly((bounds[0], bounds[bounds.size - 1]), fetch)
+    loaded.add_blocks(start, end, header, first, bounds, bytes)
+    first += bounds.size - 1
+  }
+
+  loaded
+}
+
+// Has every fetch so far given the bytes that were asked for, if a form has them?
+pub spec fn is_fetched_from(stored: [u8]) -> Bool {
+  call_fetch never failed and every call_fetch(offset, count, _) returned bytes {
+    if offset + count <= stored.size {
+      bytes.size >= count and bytes[..count] == stored[offset..offset + count]
+    }
+  }
+}
+
+// Each fetch goes through here, so that a claim can name it.
+fn call_fetch<E>(offset: Size, count: Size, fetch: fn(Size, Size) -> List<u8> fails E) -> List<u8>
+    fails E {
+  fetch(offset, count)
+}
+
+fn fetch_exactly<E>(range: (Size, Size), fetch: fn(Size, Size) -> List<u8> fails E) -> List<u8>
+    fails BadForm | E {
+  proved require range.0 <= range.1
+  claim if succeeds { result.size == range.1 - range.0 }
+  claim every stored: List<u8> {
+    if is_fetched_from(stored) and range.1 <= stored.size {
+      succeeds and result == stored[range.0..range.1]
+    }
+  }
+
+  (offset, count) = (range.0, range.1 - range.0)
+  if count == 0 { return [] }
+  var bytes = call_fetch(offset, count, fetch)
+  if bytes.size < count { fail BadForm.damaged }
+  bytes.truncate(count)
+  bytes
+}
+
+fn fetch_header<E>(fetch: fn(Size, Size) -> List<u8> fails E) -> (Header, Alphabet)
+    fails BadForm | E {
+  claim if succeeds { result.1.symbols.size == result.0.shape.alphabet_size }
+  claim every original: Sequence {
+    every stored: List<u8> {
+      if original.is_saved_as(stored) and is_fetched_from(stored) {
+        succeeds and original.has_header(stored, result.0) and result.1 == original.alphabet
+      }
+    }
+  }
+
+  prove every original: Sequence {
+    every stored: List<u8> {
+      if original.is_saved_as(stored) { original.has_head(stored) }
+    }
+  } by {
+    if original.is_saved_as(stored) { original.saved_form_passes(stored) }
+  }
+
+  // Too few bytes aren't refused yet, since they may show that this isn't a saved sequence.
+  start = call_fetch(0, form.header_length, fetch)
+  prove every stored: List<u8> {
+    if is_fetched_from(stored) and stored.size >= 32 {
+      saved.part(start, 0, 32) == saved.part(stored, 0, 32)
+    }
+  }
+
+  header = Header.of(start)
+  (header, form.read_alphabet(fetch_exactly(header.alphabet_range(), fetch)))
+}
+
+// About as many blocks as fit in a piece, if they have few runs and marks.
+const batch_blocks = 256
+
+// Returns the bounds of the blocks from `first` up to `last`, or of as many as fit in a piece.
+fn fetch_bounds<E>(
+  header: Header,
+  first: Size,
+  last: Size,
+  fetch: fn(Size, Size) -> List<u8> fails E,
+) -> List<Size> fails BadForm | E {
+  spec outline = header.outline()
+
+  require first < last
+
+  proved require last <= outline.count()
+  claim if succeeds { result.size >= 2 }
+  claim if succeeds {
+    result.size <= last - first + 1 and header.could_be_bounds(result, first)
+  }
+
+  claim every stored: List<u8> {
+    if is_fetched_from(stored)
+        and stored.size == header.length
+        and outline.has_index(stored, 0, outline.count()) {
+      succeeds and every i, bound in result { bound == outline.bound(stored, first + i) }
+    }
+  }
+
+  entries = fetch_exactly(header.index_range(first, last), fetch)
+  prove every stored: List<u8> {
+    if is_fetched_from(stored) and stored.size == header.length {
+      header.are_entries(entries, stored, first, last)
+    }
+  }
+
+  var bounds = header.read_bounds(first, last, entries)
+  spec all = bounds
+  while bounds.size > 2 and bounds[bounds.size - 1] - bounds[0] > piece_length {
+    invariant 2 <= bounds.size <= all.size and bounds == all[..bounds.size]
+
+    bounds.pop()
+  }
+
+  bounds
+}
+
+// Appends what some blocks have of the range from `start` to `end`.
+fn Sequence.add_blocks(
+  edit self,
+  start: Size,
+  end: Size,
+  header: Header,
+  first: Size,
+  bounds: [Size],
+  bytes: [u8],
+) fails BadForm {
+  spec outline = header.outline()
+  spec last = first + bounds.size - 1
+
+  proved require @alphabet.symbols.size == header.shape.alphabet_size
+  proved require first < last <= outline.count() and header.could_be_bounds(bounds, first)
+  proved require bytes.size == bounds[bounds.size - 1] - bounds[0]
+  proved require start < end and start < outline.start(last) and outline.start(first) < end
+  claim @alphabet == old @alphabet
+  claim every original: Sequence {
+    every stored: List<u8> {
+      if original.is_saved_as(stored)
+          and original.has_header(stored, header)
+          and (every i, bound in bounds { bound == outline.bound(stored, first + i) })
+          and bytes == saved.part(stored, bounds[0], bounds[bounds.size - 1])
+          and (old self).is_copy_of(original, start, max(outline.start(first), start)) {
+        succeeds and @is_copy_of(original, start, min(outline.start(last), end))
+      }
+    }
+  } by {
+    if original.is_saved_as(stored)
+        and original.has_header(stored, header)
+        and (every i, bound in bounds { bound == outline.bound(stored, first + i) }) {
+      header.same_body(stored, first, bounds)
+      original.saved_body_passes(stored, first, last)
+    }
+  }
+
+  proof saved.blocks_are_in_order(header.shape.size, header.shape.width)
+  batch = of_blocks(header, @alphabet, first, bounds, bytes)
+  skipped = header.shape.position(first)
+  @append(batch.slice(max(start - skipped, 0), min(end - skipped, batch.size())) catch _ { never })
+}
