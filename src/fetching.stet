@@ -134,19 +134,20 @@ fn fetch_header<E>(fetch: fn(Size, Size) -> List<u8> fails E) -> (Header, Alphab
 // About as many blocks as fit in a piece, if they have few runs and marks.
 const batch_blocks = 256
 
+// The bounds of at least one block. The type says so, since an importer with `must terminate` has
+// to see load_range's loop end from the code alone.
+type Bounds = List<Size> where it.size >= 2
+
 // Returns the bounds of the blocks from `first` up to `last`, or of as many as fit in a piece.
 fn fetch_bounds<E>(
   header: Header,
   first: Size,
   last: Size,
   fetch: fn(Size, Size) -> List<u8> fails E,
-) -> List<Size> fails BadForm | E {
+) -> Bounds fails BadForm | E {
   spec outline = header.outline()
 
-  require first < last
-
-  proved require last <= outline.count()
-  claim if succeeds { result.size >= 2 }
+  proved require first < last <= outline.count()
   claim if succeeds {
     result.size <= last - first + 1 and header.could_be_bounds(result, first)
   }

@@ -57,19 +57,26 @@ pub fn Shape.block_at(self, position: Size) -> Size {
 
 // The position of a block's first symbol, or the sequence's size if it has no such block.
 pub fn Shape.position(self, block: Size) -> Size {
+  proved require block <= saved.block_count(@size, @width)
+  claim never panics
   claim result == saved.block_start(block, @size, @width)
 
   min(block * block_words * lanes_in(@width), @size)
 }
 
 fn Shape.size_of(self, block: Size) -> Size {
+  proved require block < saved.block_count(@size, @width)
+  claim never panics
   claim result == saved.block_size(block, @size, @width)
 
+  proof saved.cutting(block, @size, @width)
   @position(block + 1) - @position(block)
 }
 
 // The shape of a sequence with only the blocks from `first` up to `last`.
 pub fn Shape.only(self, first: Size, last: Size) -> Shape {
+  proved require first <= last <= saved.block_count(@size, @width)
+
   Shape { ..self, size: @position(last) - @position(first) }
 }
 

@@ -3,6 +3,7 @@ part of smallseq
 
 // Returns the sequence that was saved as just these bytes.
 pub fn load(bytes: [u8]) -> Sequence fails BadForm {
+  claim never panics
   claim if succeeds { result.is_saved_as(bytes) }
   claim every original: Sequence {
     if original.is_saved_as(bytes) { succeeds and result.is_copy_of(original, 0, original.size()) }
@@ -56,6 +57,7 @@ fn of_blocks(
   proved require 0 < bounds.size <= header.outline().count() - first + 1
   proved require header.could_be_bounds(bounds, first)
     and bytes.size == bounds[bounds.size - 1] - bounds[0]
+  claim never panics
   claim succeeds == body.passes(alphabet.symbols)
   claim if succeeds {
     result.alphabet == alphabet and body.reads_as(alphabet.symbols, result.symbols, result.flags())

@@ -94,6 +94,7 @@ spec fn Sequence.has_block(self, number: Int, bytes: [u8]) -> Bool {
 }
 
 fn Sequence.write_block(self, number: Size, edit out: [u8]) {
+  proved require number < saved.block_count(@size(), @alphabet.width)
   claim @has_block(number, out)
 
   block = @block(number)
@@ -108,6 +109,7 @@ fn Sequence.write_block(self, number: Size, edit out: [u8]) {
 }
 
 fn Sequence.block(self, number: Size) -> Sequence {
+  proved require number < saved.block_count(@size(), @alphabet.width)
   claim result.alphabet == @alphabet
     and result.symbols == saved.share(@symbols, number, @alphabet.width)
   claim result.flags() == saved.share(@flags(), number, @alphabet.width)

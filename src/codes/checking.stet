@@ -65,6 +65,6 @@ pub inline fn Codes.are_zeros(self, start: Size, end: Size) -> Bool {
   claim result == every at in start..end { @list()[at] == 0 }
 
   proof if end - start <= lanes_in(@width) { masking_finds_zeros(@list(), start, end, @width) }
-  if end - start > lanes_in(@width) { return @count(0, start, end) == end - start }
+  if end - start > lanes_in(@width) { return @count_in_job(0, start, end) == end - start }
   @word_at(start, @width) & first_lanes(end - start, @width) == 0
 }

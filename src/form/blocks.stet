@@ -12,6 +12,7 @@ pub type Blocks {
   pub readonly body: ProofOnly<Body>,
 }
   claim @body.first == @first and @body.size == @shape.size and @body.width == @shape.width
+  claim @first <= 1 << 45 and @run_count <= @bytes.size and 2 * @stretch_count <= @bytes.size
   claim @body.is_framed() and is_cut(@bytes, @bounds, @body.blocks)
 
 // Are these the blocks between each two bounds? The bytes start at the first bound.
@@ -33,12 +34,15 @@ pub fn Blocks.of(
   proved require body.first == first and body.size == shape.size and body.width == shape.width
   proved require body.blocks.size == saved.block_count(shape.size, shape.width)
   proved require is_cut(bytes, bounds, body.blocks)
+  proved require first <= 1 << 45
+  claim never panics
   claim succeeds == body.is_framed()
   claim if succeeds { result.body == body }
 
   var run_count: Size = 0, stretch_count: Size = 0
   for index in 0..bounds.size - 1 {
     invariant every done in 0..index { saved.is_framed(body.blocks[done], body.word_count(done)) }
+    invariant run_count + 2 * stretch_count <= bounds[index] - bounds[0] <= bytes.size
 
     proof saved.cutting(index, shape.size, shape.width)
     block =
@@ -195,6 +199,7 @@ inline fn Blocks.are_sound(self, alphabet: Alphabet, codes: Codes) -> Bool {
 
 fn Blocks.is_sound(self, index: Size, alphabet: Alphabet, codes: Codes) -> Bool {
   proved require codes.size == @shape.size and index < @body.blocks.size
+  claim never panics
   claim result == @body.is_sound(index, alphabet.symbols, codes.list())
 
   proof saved.cutting(index, @shape.size, @shape.width)
@@ -261,6 +266,7 @@ pub fn Blocks.exceptions(self) -> Runs {
     saved.are_runs_in_order(@body.runs(index), @body.size_of(index))
   }
 
+  claim never panics
   claim every at: Int { result.at(at) == @body.exception_at(at) }
 
   var exceptions = Runs.new()
@@ -282,7 +288,9 @@ inline fn Block.add_runs(self, edit exceptions: Runs, to: Size, size: ProofOnly<
   spec runs = runs_in(@runs)
 
   proved require size >= 0 and saved.are_runs_in_order(runs, size)
+  proved require to + size <= 1 << 56
   proved require every at: Int { at < to or exceptions.at(at) is none }
+  claim never panics
   claim every at: Int {
     exceptions.at(at)
       == if at < to {
@@ -307,6 +315,7 @@ inline fn Block.add_runs(self, edit exceptions: Runs, to: Size, size: ProofOnly<
     }
 
     run = @run(index)
+    proof exceptions.ends_by(to + run.start)
     exceptions.push(Run { start: to + run.start, end: to + run.end, symbol: run.symbol })
   }
 }
@@ -316,6 +325,7 @@ pub fn Blocks.marks(self) -> Edges {
     saved.are_stretches_in_order(@body.stretches(index), @body.size_of(index))
   }
 
+  claim never panics
   claim result.is_within(@body.size)
   claim every at in 0..@body.size { result.has(at) == @body.has_mark(at) }
 
@@ -338,6 +348,8 @@ inline fn Block.add_marks(self, edit marks: Edges, to: Size, size: Size) {
   spec stretches = stretches_in(@stretches)
 
   proved require size > 0 and saved.are_stretches_in_order(stretches, size) and marks.is_within(to)
+  proved require to + size <= 1 << 56
+  claim never panics
   claim marks.is_within(to + size)
   claim every at in 0..to + size {
     marks.has(at) == if at < to { (old marks).has(at) } else { covers(stretches, at - to) }

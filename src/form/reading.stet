@@ -31,6 +31,7 @@ pub spec fn Header.outline(self) -> Outline {
 pub fn Header.of(bytes: [u8]) -> Header fails BadForm {
   spec header = saved.part(bytes, 0, 32)
 
+  claim never panics
   claim if succeeds { result.outline().is_header(header) }
   claim every outline: Outline {
     if outline.is_possible() and outline.is_header(header) {
@@ -58,6 +59,7 @@ fn Shape.could_take(self, first: Size, last: Size, length: Int) -> Bool {
   spec start = saved.block_start(first, @size, @width)
   spec end = saved.block_start(last, @size, @width)
 
+  proved require first <= last <= saved.block_count(@size, @width)
   claim result == saved.could_take(last - first, end - start, @width, length)
 
   size = @position(last) - @position(first)
@@ -71,6 +73,7 @@ pub fn Header.alphabet_range(self) -> (Size, Size) { (header_length, @shape.inde
 // Reads the bytes in that range.
 pub fn read_alphabet(bytes: [u8]) -> Alphabet fails BadForm {
   proved require 4 <= bytes.size <= 260
+  claim never panics
   claim if succeeds { saved.is_alphabet(bytes, result.symbols) }
   claim every alphabet: Alphabet {
     if saved.is_alphabet(bytes, alphabet.symbols) { succeeds }
@@ -82,6 +85,8 @@ pub fn read_alphabet(bytes: [u8]) -> Alphabet fails BadForm {
 
 // Returns the range of the form that says where the blocks from `first` up to `last` are.
 pub fn Header.index_range(self, first: Size, last: Size) -> (Size, Size) {
+  proved require first <= last <= @outline().count()
+  claim never panics
   claim result.0 == @outline().entry_offset(first)
   claim result.1 == @outline().entry_offset(min(last + 1, @outline().count()))
 
@@ -119,6 +124,7 @@ pub fn Header.read_bounds(self, first: Size, last: Size, entries: [u8]) -> List<
   proved require first <= last <= outline.count() and (first == 0 or first < last)
   proved require entries.size
     == outline.entry_offset(min(last + 1, outline.count())) - outline.entry_offset(first)
+  claim never panics
   claim if succeeds {
     result.size == last - first + 1 and @could_be_bounds(result, first)
   }
@@ -187,6 +193,8 @@ fn Header.read_bound(self, number: Size, entries: [u8], first: Size, last: Proof
 
 // Do these bytes end with the checksum of the others?
 fn is_sealed(bytes: [u8], seed: Size) -> Bool {
+  proved require bytes.size >= 4
+  claim never panics
   claim result == saved.is_sealed(bytes, seed)
 
   end = bytes.size - checksum_length

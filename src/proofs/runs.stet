@@ -27,3 +27,11 @@ pub proof fn is_longest(runs: Runs, run: Run) {
   require runs.list.has(run)
   claim runs.at(run.start - 1) != run.symbol and runs.at(run.end) != run.symbol
 }
+
+// If no position from `end` on has a symbol, a run that starts there can be pushed.
+pub proof fn Runs.ends_by(self, end: Int) {
+  require every at: Int { at < end or @at(at) is none }
+  claim @list.is_empty() or @list[@list.size - 1].end <= end
+
+  if @list.last() is some(last) { prove @at(last.end - 1) == last.symbol }
+}
