@@ -61,6 +61,43 @@ A symbol's code is its rank in the alphabet, by byte value. A window's number ha
 
 Sequences with the same alphabet are joined and compared without unpacking. Those with different ones give the same answers more slowly, by unpacking 16 KB at a time.
 
+## Saving and loading
+A saved form has the alphabet, the symbols and the marks, in at most 1% and 320 bytes more than `memory_size`. Its bytes depend on nothing else, so copies can be compared by their hashes. LAYOUT.md describes them, and every later release will load them. The package opens no files:
+
+```stet saving
+import io
+import bio/smallseq { Alphabet, Sequence }
+
+fn main() {
+  var genome = Sequence.new(Alphabet.dna())
+  genome.extend_marking_lowercase("acgNNnnTTaRC")
+  io.save_with("genome.seq", add => genome.save_in_pieces(piece => add(piece)))
+
+  Console.print("{smallseq.load(io.read("genome.seq")) == genome}")  // true
+
+  file = io.open("genome.seq")
+  summary = smallseq.load_summary((offset, count) => fetch(file, offset, count))
+  Console.print("{summary.size} symbols in {summary.length} bytes")  // 12 symbols in 76 bytes
+
+  gene = smallseq.load_range(4, 10, (offset, count) => fetch(file, offset, count))
+  Console.print(gene.unpack_lowercasing_marks().utf8_lossy())  // NnnTTa
+}
+
+// A damaged form may claim bytes that the file doesn't have, so this returns as many as there are.
+fn fetch(file: io.File, offset: Size, count: Size) -> List<u8> {
+  var bytes = List.filled(count, u8(0))
+  bytes.truncate(file.read_at(offset, edit bytes))
+  bytes
+}
+```
+
+- **`save_in_pieces`** gives the same bytes as `save`, at most 1 MiB at a time.
+- **`load`** takes one form and nothing else. It fails with a `BadForm`, which is `:not_a_sequence`, `:unknown_version(number)` or `:damaged`.
+- **`load_summary`** returns the `size`, the `alphabet` and the saved `length`, by two fetches of under 300 bytes in all. If forms are stored end to end, add each one's own start to the offsets, and step by its length.
+- **`load_range`** returns what `slice` would. It fetches the same, and then the blocks that the range touches and their entries in the index. A block is 4 KB of packed words, which is 16,384 bases of DNA, with their runs and marks. So a gene takes four fetches and a few KB. No fetch is over 1 MiB, so a range of the whole loads a sequence without holding its saved form.
+
+Neither fetches beyond an undamaged form's end, and both pass on your fetch's failure. They refuse damage in what they fetch, and too few bytes. The checksums catch accidents, but a stranger can always send another valid sequence, so compare hashes if that matters.
+
 ## Speed
 Packing, unpacking, rearranging, counting and comparing use all cores once they cover more than about two million symbols, or 2 MB of packed words for rearranging. But `repacked`, `append` and `join` use one core where they change a part's alphabet. `STET_CORES` limits the number of cores, and the answers are the same on any number.
 
@@ -80,6 +117,8 @@ bench/mapper.stet times a read mapper's work on the same machine, which takes ab
 | Comparing a probe of 20 with the next place | 4 ns |
 | A read of 150: packing it, its windows, comparing both strands with a scattered place, and slicing that out | 420 ns, of which nearly half is one wait for memory |
 
+A billion bases with 1.7 million marked stretches load in a third of the time that their text takes to pack, on one core or four. Saving and `load_range` use one core. bench/loading.stet compares them on other data. Loading has a fixed cost for its checks, so below about 500 symbols, or in a few thousand that are crowded with exceptions, packing can be quicker.
+
 Windows are worked out up to 256 at a time, so if you want only a few, give their range to `windows_in`.
 
 **To change many ranges, give them all to one call of `mark_all` or `unmark_all`.** They may overlap and be in any order. Each call sorts its stretches and goes over the sequence's marks once, which takes a fraction of a second for four million. If a stretch is refused, the call fails for the first such one in the list, and changes nothing.
@@ -98,17 +137,19 @@ These hold for any data, at every width and alignment, on one core or many, **fo
 - **Windows.** Each step of the iterator takes up where the last one ended, from the range's first window to its last. A window with no exception is given with its codes as its digits, which is its `window_number`. All the others are skipped, in ranges that are as long as they can be. `window_symbols` returns the symbols of a window with that size and number, and none only if there's no such window.
 - **Refusals.** Each call that takes a range of a sequence refuses exactly those that are backward or outside it, and then changes nothing. `windows` and `windows_in` also refuse exactly the sizes that are below 1 or don't fit in 64 bits.
 - **Opposites.** `Opposites.of` refuses exactly the pairs that conflict. Otherwise each pair works both ways, and a symbol that's in no pair is its own opposite.
+- **Saving and loading.** `save` returns the bytes that src/saved.stet describes, which is LAYOUT.md written as a spec, and the same alphabet, symbols and marks have only one such form. `load` accepts exactly those forms, and returns that alphabet and those symbols and marks. It never panics, whatever the bytes. If each fetch gives a saved form's own bytes, `load_summary` returns its size, alphabet and length, and `load_range` succeeds for exactly the ranges that `slice` does, with the same symbols, marks and alphabet. Whatever the bytes, a sequence that's loaded keeps the rules below. proved.stet has the round trips.
 - **Storage.** Every sequence keeps these rules, and any code that builds or changes one has to prove them. An exception is never in the alphabet, and has the filler beneath it. Runs and marks are in order and inside the sequence, and their directories fit them. A word's unused lanes and spare bits are zero. With a given alphabet, there's only one way to store a sequence.
 - **No call loops forever.** That doesn't say how long one takes. A program with its own `must terminate` can make any of the calls, and loop over windows. test/terminating.sh checks one that does, in a project of its own, and slow/terminating.sh runs `stet prove` there too.
 
-Each rule is a `claim` at the top of its function or below its type. The plain meanings that they use are beside them, or in src/plain.stet and src/layout.stet, and the lemmas are in src/proofs. Proving them all from scratch takes a minute or two on four cores. A project that imports the package takes about as long on its first `stet prove`, for the claims that it relies on, and `stet prove deps` there proves the rest.
+Each rule is a `claim` at the top of its function or below its type. The plain meanings that they use are beside them, or in src/plain.stet, src/layout.stet and src/saved.stet, and the lemmas are in src/proofs. Proving them all from scratch takes a minute or two on four cores. A project that imports the package takes about as long on its first `stet prove`, for the claims that it relies on, and `stet prove deps` there proves the rest.
 
 ## What's checked at run time
-It isn't proved that a call never panics. An index, a sum or a `require` that the compiler can't prove is checked as it runs, so a slip there would panic, and not give a wrong answer.
+Apart from `load`, it isn't proved that a call never panics. An index, a sum or a `require` that the compiler can't prove is checked as it runs, so a slip there would panic, and not give a wrong answer.
 
 ## What's only tested
 - **Which alphabet is chosen** by `pack`, `choose_alphabet`, and `join` when its parts' alphabets differ. A poor choice would cost memory and skip more windows, but everything that's proved would still hold. That only what's rare is left out is tested on generated signals. The choice is also compared with a plain survey, on generated data and, in test/choosing.stet, on data that's long enough to be sampled.
 - `memory_size`, the symbols in `Alphabet.dna()` and the pairs in `Opposites.dna()`, and the fields and message of a refusal, including which stretch of a list it names.
 - **That calls don't panic.** Each is also run against a plain version, on generated data at every width, with equal and different alphabets. test/jobs.stet does that with the built code on sequences that are shared among the cores, including long appends and sizes that leave the last job empty. test/large.stet runs one of more than 2^32 symbols.
+- **The rest of saving and loading.** That's the size of a form, that the pieces make up the whole, which refusal is given, what's fetched, that a fetch's failure is passed on, and that a changed byte is refused or doesn't matter. `load_range` reads bytes with the same code as `load`, but that it then slices and appends without a panic is only tested. The bytes are compared with a plain writer that follows LAYOUT.md, and with a form from the first release in tests/golden. tests/forged.tests has forms with right checksums that saving never writes. test/saving.stet saves and loads a billion bases, on one core and on all, and checks that loading is quicker than packing.
 - **What an importer can call.** test/interface.sh checks that each call is in the table above, and that none has a `require` for its caller to meet.
 - **How long marking takes.** test/marking.stet checks that millions of stretches are quick to mark and to unmark, however they overlap each other and the marks that are there.
