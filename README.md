@@ -117,7 +117,7 @@ bench/mapper.stet times a read mapper's work on the same machine, which takes ab
 | Comparing a probe of 20 with the next place | 4 ns |
 | A read of 150: packing it, its windows, comparing both strands with a scattered place, and slicing that out | 420 ns, of which nearly half is one wait for memory |
 
-A billion bases with 1.7 million marked stretches load in a third of the time that their text takes to pack, on one core or four. Saving and `load_range` use one core. bench/loading.stet compares them on other data. Loading has a fixed cost for its checks, so below about 500 symbols, or in a few thousand that are crowded with exceptions, packing can be quicker.
+A billion bases with 1.7 million marked stretches load in a third of the time that their text takes to pack, on one core or four. Saving and `load_range` use one core. bench/loading.stet compares them on other data. Packing can be the quicker for under about 500 symbols, where loading's checks add some 50 ns, or where about half of the symbols are separate exceptions.
 
 Windows are worked out up to 256 at a time, so if you want only a few, give their range to `windows_in`.
 
