@@ -42,8 +42,6 @@ pub fn of_ascending(symbols: [u8]) -> Alphabet? {
   claim if result is some(alphabet) { alphabet.symbols == symbols }
 
   for i in 1..symbols.size {
-    invariant is_ascending(symbols[..min(i, symbols.size)])
-
     if symbols[i - 1] >= symbols[i] { return none }
   }
 

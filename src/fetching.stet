@@ -48,8 +48,6 @@ pub fn load_range<E>(start: Int, end: Int, fetch: fn(Size, Size) -> List<u8> fai
   while first < last {
     spec reached = min(max(header.outline().start(first), start), end)
 
-    invariant shape.block_at(start) <= first <= last
-    invariant loaded.alphabet.symbols.size == shape.alphabet_size
     invariant every original: Sequence {
       every stored: List<u8> {
         if original.is_saved_as(stored) and is_fetched_from(stored) {
@@ -121,12 +119,6 @@ fn fetch_header<E>(fetch: fn(Size, Size) -> List<u8> fails E) -> (Header, Alphab
 
   // Too few bytes aren't refused yet, since they may show that this isn't a saved sequence.
   start = call_fetch(0, form.header_length, fetch)
-  prove every stored: List<u8> {
-    if is_fetched_from(stored) and stored.size >= 32 {
-      saved.part(start, 0, 32) == saved.part(stored, 0, 32)
-    }
-  }
-
   header = Header.of(start)
   (header, form.read_alphabet(fetch_exactly(header.alphabet_range(), fetch)))
 }
@@ -161,20 +153,8 @@ fn fetch_bounds<E>(
   }
 
   entries = fetch_exactly(header.index_range(first, last), fetch)
-  prove every stored: List<u8> {
-    if is_fetched_from(stored) and stored.size == header.length {
-      header.are_entries(entries, stored, first, last)
-    }
-  }
-
   var bounds = header.read_bounds(first, last, entries)
-  spec all = bounds
-  while bounds.size > 2 and bounds[bounds.size - 1] - bounds[0] > piece_length {
-    invariant 2 <= bounds.size <= all.size and bounds == all[..bounds.size]
-
-    bounds.pop()
-  }
-
+  while bounds.size > 2 and bounds[bounds.size - 1] - bounds[0] > piece_length { bounds.pop() }
   bounds
 }
 

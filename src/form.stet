@@ -8,8 +8,8 @@ import ../smallseq { Stretch, covers }
 import ./alphabet as alphabets { Alphabet }
 import ./codes { Codes, edit_words, is_one_job, zero_words }
 import ./edges { Edges }
-import ./runs { Run, Runs }
 import ./layout
+import ./runs { Run, Runs }
 import ./saved { Body, Outline, runs_in, stretches_in, symbol_in, words_in }
 import ./word { Width, lanes_in, locate }
 
@@ -37,7 +37,6 @@ pub fn Shape.of(alphabet: Alphabet, size: Size) -> Shape {
 inline fn Shape.words_for(self, size: Size) -> Size {
   claim result == saved.word_count(size, @width)
 
-  proof saved.counting_words(size, @width)
   (full, extra) = locate(size, @width)
   full + Int(extra > 0)
 }
@@ -45,7 +44,6 @@ inline fn Shape.words_for(self, size: Size) -> Size {
 pub inline fn Shape.block_count(self) -> Size {
   claim result == saved.block_count(@size, @width)
 
-  proof saved.counting_words(@size, @width)
   @words_for(@size).ceil_div(block_words)
 }
 
@@ -69,7 +67,6 @@ fn Shape.size_of(self, block: Size) -> Size {
   claim never panics
   claim result == saved.block_size(block, @size, @width)
 
-  proof saved.cutting(block, @size, @width)
   @position(block + 1) - @position(block)
 }
 

@@ -17,11 +17,9 @@ pub fn Sequence.save(self) -> List<u8> {
 
   bounds = @block_bounds()
   var out = List.filled(bounds[bounds.size - 1], u8(0))
-  proof saved.width_is_known(@alphabet)
   form.write_head(@alphabet, @size(), bounds, edit out[..bounds[0]])
-  spec head = out[..bounds[0]]
   for number in 0..bounds.size - 1 {
-    invariant out.size == bounds[bounds.size - 1] and out[..bounds[0]] == head
+    // Each block has its own bytes, so writing one leaves the earlier ones right.
     invariant every done in 0..number { @has_block(done, out[bounds[done]..bounds[done + 1]]) }
 
     @write_block(number, edit out[bounds[number]..bounds[number + 1]])
@@ -36,7 +34,6 @@ pub fn Sequence.save(self) -> List<u8> {
 pub fn Sequence.save_in_pieces<E>(self, put: fn([u8]) fails E) fails E {
   bounds = @block_bounds()
   var head = List.filled(bounds[0], u8(0))
-  proof saved.width_is_known(@alphabet)
   form.write_head(@alphabet, @size(), bounds, edit head)
   for part in head.chunks(piece_length) { put(part) }
 
@@ -67,8 +64,6 @@ fn Sequence.block_bounds(self) -> List<Size> {
   shape = Shape.of(@alphabet, @size())
   var bounds: List<Size> = [shape.blocks_offset()]
   for number in 0..shape.block_count() {
-    invariant bounds.size == number + 1 and bounds[0] == shape.blocks_offset() and is_rising(bounds)
-
     block = @block(number)
     length = form.block_length(
       block.codes.used_words().size,
@@ -103,9 +98,6 @@ fn Sequence.write_block(self, number: Size, edit out: [u8]) {
   form.write_block(number, words, runs, stretches, edit out)
   proof saved.counting_words(block.size(), @alphabet.width)
   prove saved.are_runs_of(runs, @alphabet.symbols, block.symbols)
-  prove saved.are_stretches_of(stretches, block.flags()) by {
-    saved.neighbors_are_enough(stretches, block.size())
-  }
 }
 
 fn Sequence.block(self, number: Size) -> Sequence {

@@ -139,18 +139,16 @@ pub inline fn stray_bits(word: u64, limit: Int, width: Width) -> u64 {
     same_lanes_are_equal(flags, 0, width)
   }
 
-  prove (word & ~all_lanes(width) == 0) == is_tidy(word, width) by { cases width }
+  prove (word & ~all_lanes(width) == 0) == is_tidy(word, width)
   flags | (word & ~all_lanes(width))
 }
 
 // Returns a word with the top bit set in each lane that has one of the `count` highest codes.
 inline fn highest_lanes(word: u64, count: u8, width: Width) -> u64 {
   proved require count <= 1 << (width - 1)
-  claim is_tidy(result, width) by { cases width }
+  claim is_tidy(result, width)
   claim every lane in 0..64 {
     (lane_of(result, lane, width) == 0) == (lane_of(word, lane, width) + count < 1 << width)
-  } by {
-    cases width
   }
 
   // Such a code has its top bit set, and adding `count` to its lower bits carries into that too.

@@ -50,12 +50,7 @@ simd fn are_below(words: [u64], limit: Int, width: Width) -> Bool {
   claim result == every word in words { is_below(word, limit, width) }
 
   var strays = u64(0)
-  for done, word in words {
-    invariant (strays == 0) == every i in 0..done { is_below(words[i], limit, width) }
-
-    strays |= stray_bits(word, limit, width)
-  }
-
+  for word in words { strays |= stray_bits(word, limit, width) }
   strays == 0
 }
 

@@ -44,7 +44,6 @@ pub fn Blocks.of(
     invariant every done in 0..index { saved.is_framed(body.blocks[done], body.word_count(done)) }
     invariant run_count + 2 * stretch_count <= bounds[index] - bounds[0] <= bytes.size
 
-    proof saved.cutting(index, shape.size, shape.width)
     block =
       Block.of(cut(bytes, bounds, index), shape.words_for(shape.size_of(index))) else fail :damaged
     run_count += block.run_count()
@@ -90,7 +89,6 @@ inline fn Blocks.get(self, index: Size) -> Block {
   claim runs_in(result.runs) == @body.runs(index)
   claim stretches_in(result.stretches) == @body.stretches(index)
 
-  proof saved.cutting(index, @shape.size, @shape.width)
   Block.of(cut(@bytes, @bounds, index), @shape.words_for(@shape.size_of(index))) else never
 }
 
@@ -202,7 +200,6 @@ fn Blocks.is_sound(self, index: Size, alphabet: Alphabet, codes: Codes) -> Bool 
   claim never panics
   claim result == @body.is_sound(index, alphabet.symbols, codes.list())
 
-  proof saved.cutting(index, @shape.size, @shape.width)
   (block, size) = (@get(index), @shape.size_of(index))
   is_sealed(block.bytes, @first + index)
     and block.has_sound_runs(alphabet, codes, @shape.position(index), size)
@@ -234,7 +231,6 @@ fn Block.has_sound_runs(self, alphabet: Alphabet, codes: Codes, at: Size, size: 
       and not is_packed[run.symbol]
       and codes.are_zeros(at + run.start, at + run.end)
 
-    prove fits == saved.run_fits(runs, index, alphabet.symbols, list)
     if not fits { return false }
     (reach, last) = (run.end, run.symbol)
   }
@@ -250,7 +246,6 @@ fn Block.has_sound_stretches(self, size: Size) -> Bool {
   var reach = -1
   for index in 0..@stretch_count() {
     invariant reach == if index == 0 { -1 } else { stretches[index - 1].end }
-    invariant saved.are_stretches_in_order(stretches[..index], size)
 
     stretch = @stretch(index)
     if not (reach < stretch.start < stretch.end <= size) { return false }
@@ -359,7 +354,6 @@ inline fn Block.add_marks(self, edit marks: Edges, to: Size, size: Size) {
   for index in 0..@stretch_count() {
     spec done = if index == 0 { 0 } else { min(stretches[index - 1].end, size - 1) }
 
-    invariant marks.is_within(to + done + 1)
     invariant every at in 0..to + size {
       marks.has(at)
         == if at < to { (old marks).has(at) } else { covers(stretches, min(at - to, done)) }

@@ -150,7 +150,6 @@ pub fn Header.read_bounds(self, first: Size, last: Size, entries: [u8]) -> List<
     }
 
     bound = @read_bound(number, entries, first, proof_only(last))
-    proof if number > first { saved.cutting(number - 1, @shape.size, @shape.width) }
     if bounds.last() is some(start) and not @shape.could_take(number - 1, number, bound - start) {
       fail :damaged
     }
@@ -181,10 +180,6 @@ fn Header.read_bound(self, number: Size, entries: [u8], first: Size, last: Proof
   if number == @shape.block_count() { return @length }
   at = (number - max(first, 1)) * entry_length
   entry = entries[at..at + entry_length]
-  prove every form: List<u8> {
-    if @are_entries(entries, form, first, last) { entry == outline.entry(form, number) }
-  }
-
   if not is_sealed(entry, number) { fail :damaged }
   offset = entry.load_le64(0)
   if offset < u64(@shape.blocks_offset()) or offset > u64(@length) { fail :damaged }
@@ -219,8 +214,5 @@ pub proof fn Header.same_body(self, form: [u8], first: Int, bounds: [Int]) {
     == @outline().body(form, first, last)
 
   spec ours = @body(first, bounds, form[bounds[0]..bounds[bounds.size - 1]])
-  prove every index, block in ours.blocks { block == @outline().block(form, first + index) } by {
-    prove bounds[0] <= bounds[index] <= bounds[index + 1] <= bounds[bounds.size - 1]
-    prove block == form[bounds[index]..bounds[index + 1]]
-  }
+  prove every index, block in ours.blocks { block == @outline().block(form, first + index) }
 }

@@ -16,9 +16,6 @@ pub fn write_head(alphabet: Alphabet, size: Size, bounds: [Size], edit out: [u8]
   write_header(alphabet.symbols.size, size, bounds[bounds.size - 1], edit out[..header_length])
   write_alphabet(alphabet.symbols, edit out[header_length..index_offset])
   write_index(bounds, edit out[index_offset..])
-  prove every number in 1..outline.count() {
-    outline.entry(out, number) == out[index_offset..][12 * (number - 1)..12 * number]
-  }
 }
 
 fn write_header(alphabet_size: Size, size: Size, length: Size, edit out: [u8]) {
@@ -48,10 +45,6 @@ fn write_index(bounds: [Size], edit out: [u8]) {
   }
 
   for number in 1..bounds.size - 1 {
-    invariant every done in 1..min(number, bounds.size - 1) {
-      saved.is_entry(out[12 * (done - 1)..12 * done], done, bounds[done])
-    }
-
     write_entry(
       number,
       bounds[number],
@@ -140,5 +133,4 @@ fn seal(edit bytes: [u8], seed: Size) {
   end = bytes.size - checksum_length
   checksum = crc.crc32(u32.wrap(seed), bytes[..end])
   bytes.store_le32(end, checksum)
-  prove bytes[..end] == (old bytes)[..end]
 }

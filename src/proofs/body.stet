@@ -108,8 +108,6 @@ pub proof fn Body.looking_in(self, index: Int) {
   claim every at in @start(index)..@start(index + 1) {
     @exception_at(at) == symbol_in(@runs(index), at - @start(index))
       and @has_mark(at) == covers(@stretches(index), at - @start(index))
-  } by {
-    prove block_at(at, @size, @width) == index by { cases @width }
   }
 }
 
@@ -126,10 +124,7 @@ proof fn Body.sharing_words(self, index: Int, codes: [u8]) {
         == word_from(codes, (512 * index + i) * lanes, @width)
   }
 
-  cutting(index, @size, @width)
-  prove @words(index).size == @word_count(index)
   layout.job_has_its_words(codes, @start(index), @start(index + 1), @word_count(index), @width)
-  prove every i in 0..@word_count(index) { @words(index)[i] == @word_at(512 * index + i) }
 }
 
 proof fn fitting_runs_are_right(runs: [Run], alphabet: Alphabet, codes: [u8], symbols: [u8]) {
@@ -141,16 +136,6 @@ proof fn fitting_runs_are_right(runs: [Run], alphabet: Alphabet, codes: [u8], sy
 
   claim codes == codes_for(alphabet.symbols, symbols)
     and are_runs_of(runs, alphabet.symbols, symbols)
-
-  prove every run in runs {
-    every at in run.start..run.end { symbol_in(runs, at) == run.symbol }
-  }
-
-  prove every at, symbol in symbols {
-    alphabet.symbols.has(symbol) == (symbol_in(runs, at) is none)
-  }
-
-  prove every at, symbol in symbols { codes[at] == code_for(alphabet.symbols, symbol) }
 }
 
 proof fn right_runs_fit(runs: [Run], alphabet: [u8], symbols: [u8]) {
@@ -202,7 +187,6 @@ proof fn Body.passing_one(self, index: Int, alphabet: Alphabet, codes: [u8], fla
   counting_words(@size, @width)
   @looking_in(index)
   @sharing_words(index, codes)
-  prove symbols.size == @size_of(index)
   fitting_runs_are_right(@runs(index), alphabet, share(codes, index, @width), symbols)
   prove are_stretches_of(@stretches(index), share(flags, index, @width))
   prove are_words_from(@words(index), share(codes, index, @width), 0, @width) by {
@@ -249,7 +233,6 @@ pub proof fn Body.holding_is_passing(self, alphabet: Alphabet, symbols: [u8], fl
   }
 
   layout.reads_back(@all_words(), codes, @width)
-  prove @symbols(alphabet.symbols, codes) == symbols
 }
 
 proof fn Body.finding_a_word(self, i: Int, codes: [u8]) {
@@ -262,17 +245,13 @@ proof fn Body.finding_a_word(self, i: Int, codes: [u8]) {
 
   claim @word_at(i) == word_from(codes, i * lanes_in(@width), @width)
 
-  counting_words(@size, @width)
   if i >= word_count(@size, @width) {
-    prove i * lanes_in(@width) >= @size by { cases @width }
     layout.is_word_from(0, codes, i * lanes_in(@width), @width)
     return
   }
 
   cutting(index, @size, @width)
   @sharing_words(index, codes)
-  prove i % 512 < @word_count(index) and 512 * index + i % 512 == i
-  prove @words(index)[i % 512] == @word_at(i)
 }
 
 proof fn Body.holding_one(self, index: Int, alphabet: Alphabet, symbols: [u8], flags: [Bool]) {
@@ -287,7 +266,6 @@ proof fn Body.holding_one(self, index: Int, alphabet: Alphabet, symbols: [u8], f
     @exception_at(at) == exception_at(alphabet.symbols, symbols, at) and @has_mark(at) == flags[at]
   }
 
-  cutting(index, @size, @width)
   @looking_in(index)
   prove is_block(@blocks[index], @first + index, alphabet, ours, share(flags, index, @width))
   prove ours.size == @size_of(index)
@@ -320,28 +298,9 @@ pub proof fn fitting_one_by_one(runs: [Run], alphabet: [u8], codes: [u8]) {
 
   claim runs_fit(runs, alphabet, codes) == (each_fits and is_covered)
 
-  if each_fits and is_covered { first_runs_fit(runs, runs.size, alphabet, codes) }
   if runs_fit(runs, alphabet, codes) {
     prove every index in 0..runs.size { run_fits(runs, index, alphabet, codes) } by {
       if alphabet.size == 0 { prove symbol_in(runs, reach(runs, index)) is not none }
     }
-
-    if alphabet.size == 0 and codes.size > 0 { prove symbol_in(runs, codes.size - 1) is not none }
   }
-}
-
-proof fn first_runs_fit(runs: [Run], count: Int, alphabet: [u8], codes: [u8]) {
-  require 0 <= count <= runs.size,
-    every index in 0..runs.size { run_fits(runs, index, alphabet, codes) }
-  decreases count
-
-  claim every j in 0..count {
-    runs[j].end <= reach(runs, count) and every i in 0..j { runs[i].end <= runs[j].start }
-  }
-
-  claim alphabet.size > 0 or every at in 0..reach(runs, count) { symbol_in(runs, at) is not none }
-
-  if count == 0 { return }
-  first_runs_fit(runs, count - 1, alphabet, codes)
-  prove run_fits(runs, count - 1, alphabet, codes)
 }

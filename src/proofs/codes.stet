@@ -68,15 +68,6 @@ proof fn passing_is_packed(words: [u64], size: Size, limit: Int, width: Width) {
   prove every at, code in list { code == lane_of(words[at / lanes], at % lanes, width) }
   masking_keeps_first(words[size / lanes], size % lanes, width)
   prove every i, word in words { word == word_from(list, i * lanes, width) } by {
-    prove every lane in 0..lanes {
-      lane_of(word, lane, width) == layout.digit(list, i * lanes + lane, width)
-    } by {
-      prove (i * lanes + lane) / lanes == i and (i * lanes + lane) % lanes == lane
-      prove (i * lanes + lane < size) == (i < size / lanes or lane < size % lanes) by {
-        cases width
-      }
-    }
-
     layout.is_word_from(word, list, i * lanes, width)
   }
 }
@@ -90,6 +81,5 @@ proof fn masking_finds_zeros(list: [u8], start: Int, end: Int, width: Width) {
 
   layout.masking(list, start, end - start, width)
   layout.lanes_of_word(list[..end], start, width)
-  prove every at in start..end { lane_of(kept, at - start, width) == list[at] }
   if every at in start..end { list[at] == 0 } { layout.is_word_from(0, list[..end], start, width) }
 }

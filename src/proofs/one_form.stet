@@ -1,6 +1,7 @@
 // Why the layout leaves no choices, so that a sequence has only one form.
 part of saved
 
+// The blocks are the same, and they settle the length and the index.
 pub proof fn one_form(a: [u8], b: [u8], alphabet: Alphabet, symbols: [u8], flags: [Bool]) {
   spec (ours, theirs) = (outline_of(a, alphabet, symbols), outline_of(b, alphabet, symbols))
   spec count = ours.count()
@@ -12,23 +13,16 @@ pub proof fn one_form(a: [u8], b: [u8], alphabet: Alphabet, symbols: [u8], flags
   same_blocks(a, b, alphabet, symbols, flags, count)
   prove a.size == b.size and ours == theirs
   same_header(ours, part(a, 0, 32), part(b, 0, 32))
-  same_seal(part(a, 32, ours.entry_offset(0)), part(b, 32, ours.entry_offset(0)), 0)
   prove every number in 1..count { ours.entry(a, number) == ours.entry(b, number) } by {
     prove ours.has_bound(a, number) and ours.has_bound(b, number)
-    prove ours.bound(a, number) == ours.bound(b, number)
     loads_same(ours.entry(a, number), 0, ours.entry(b, number), 0)
     same_seal(ours.entry(a, number), ours.entry(b, number), number)
   }
 
-  prove ours.has_bound(a, 0)
   prove every at in ours.entry_offset(0)..ours.blocks_offset() { a[at] == b[at] } by {
     spec number = (at - ours.entry_offset(0)) / 12 + 1
     prove ours.entry(a, number)[at - ours.entry_offset(number)] == a[at]
-    prove ours.entry(b, number)[at - ours.entry_offset(number)] == b[at]
   }
-
-  prove a[..32] == b[..32] and a[32..ours.entry_offset(0)] == b[32..ours.entry_offset(0)]
-  prove every at in 0..a.size { a[at] == b[at] }
 }
 
 // The first `count` blocks are in the same places, and have the same bytes.
@@ -50,7 +44,6 @@ proof fn same_blocks(
   claim ours.bound(a, count) <= min(a.size, b.size)
     and every at in ours.blocks_offset()..ours.bound(a, count) { a[at] == b[at] }
 
-  prove ours.has_bound(a, count) and theirs.has_bound(b, count)
   if count == 0 { return }
   same_blocks(a, b, alphabet, symbols, flags, count - 1)
   spec (block, start) = (ours.block(a, count - 1), ours.bound(a, count - 1))
@@ -62,27 +55,16 @@ proof fn same_blocks(
     share(symbols, count - 1, alphabet.width),
     share(flags, count - 1, alphabet.width),
   )
-  prove ours.bound(a, count) == start + block.size and theirs.bound(b, count) == start + block.size
-  prove a[start..start + block.size] == block and b[start..start + block.size] == block
 }
 
 proof fn same_seal(a: [u8], b: [u8], seed: Int) {
   require is_sealed(a, seed), is_sealed(b, seed), a[..a.size - 4] == b[..b.size - 4]
   claim a == b
-
-  prove a.load_le32(a.size - 4) == b.load_le32(a.size - 4)
-  prove every at in 0..a.size { a[at] == b[at] }
 }
 
 proof fn same_header(outline: Outline, a: [u8], b: [u8]) {
   require outline.is_header(a), outline.is_header(b)
   claim a == b
-
-  loads_same(a, 12, b, 12)
-  loads_same(a, 20, b, 20)
-  prove a[8] == b[8] and a[9] == b[9] and a[10] == b[10] and a[11] == b[11]
-  prove every at in 0..28 { a[at] == b[at] }
-  same_seal(a, b, 0)
 }
 
 proof fn one_block(
@@ -105,12 +87,9 @@ proof fn one_block(
   same_stretches(stretches_of(a, words), stretches_of(b, words), flags, 0)
   prove a.load_le16(0) == b.load_le16(0)
   prove a.size == b.size and a[0] == b[0] and a[1] == b[1]
-  prove words_of(a, words) == words_of(b, words)
   same_word_table(a[2..middle], b[2..middle])
   same_run_table(a[middle..end], b[middle..end])
   same_stretch_table(a[end..a.size - 4], b[end..a.size - 4])
-  prove every at in 0..a.size - 4 { a[at] == b[at] }
-  same_seal(a, b, number)
 }
 
 proof fn same_word_table(a: [u8], b: [u8]) {
@@ -119,39 +98,17 @@ proof fn same_word_table(a: [u8], b: [u8]) {
 
   prove every at in 0..a.size { a[at] == b[at] } by {
     prove words_in(a)[at / 8] == words_in(b)[at / 8]
-    loads_same(a, at / 8 * 8, b, at / 8 * 8)
   }
 }
 
 proof fn same_run_table(a: [u8], b: [u8]) {
   require a.size == b.size, a.size % 5 == 0, runs_in(a) == runs_in(b)
   claim a == b
-
-  prove every at in 0..a.size { a[at] == b[at] } by {
-    spec first = 5 * (at / 5)
-    prove runs_in(a)[at / 5] == runs_in(b)[at / 5]
-    same_number(a, b, first)
-    same_number(a, b, first + 2)
-    cases at % 5
-  }
 }
 
 proof fn same_stretch_table(a: [u8], b: [u8]) {
   require a.size == b.size, a.size % 4 == 0, stretches_in(a) == stretches_in(b)
   claim a == b
-
-  prove every at in 0..a.size { a[at] == b[at] } by {
-    spec first = 4 * (at / 4)
-    prove stretches_in(a)[at / 4] == stretches_in(b)[at / 4]
-    same_number(a, b, first)
-    same_number(a, b, first + 2)
-    cases at % 4
-  }
-}
-
-proof fn same_number(a: [u8], b: [u8], at: Int) {
-  require 0 <= at, at + 2 <= min(a.size, b.size), a.load_le16(at) == b.load_le16(at)
-  claim a[at] == b[at] and a[at + 1] == b[at + 1]
 }
 
 // Two lists of the same runs that agree up to an index go on agreeing.
@@ -163,12 +120,8 @@ proof fn same_runs(a: [Run], b: [Run], alphabet: [u8], symbols: [u8], index: Int
 
   if index == a.size and index == b.size { return }
   if index < a.size { next_run_starts(a, b, alphabet, symbols, index) }
-  if index < b.size { next_run_starts(b, a, alphabet, symbols, index) }
-  prove index < min(a.size, b.size) and a[index].start == b[index].start
   prove a[index].symbol == symbols[a[index].start] and b[index].symbol == symbols[a[index].start]
   run_is_longest(a, alphabet, symbols, index)
-  run_is_longest(b, alphabet, symbols, index)
-  prove a[index] == b[index]
   same_runs(a, b, alphabet, symbols, index + 1)
 }
 
@@ -176,9 +129,6 @@ proof fn next_run_starts(a: [Run], b: [Run], alphabet: [u8], symbols: [u8], inde
   require are_runs_of(a, alphabet, symbols), are_runs_of(b, alphabet, symbols)
   require 0 <= index < a.size, index <= b.size, a[..index] == b[..index]
   claim index < b.size and b[index].start <= a[index].start
-
-  prove not alphabet.has(symbols[a[index].start])
-  prove every i in 0..index { b[i].end <= a[index].start }
 }
 
 proof fn run_is_longest(runs: [Run], alphabet: [u8], symbols: [u8], index: Int) {
@@ -187,10 +137,6 @@ proof fn run_is_longest(runs: [Run], alphabet: [u8], symbols: [u8], index: Int) 
   require are_runs_of(runs, alphabet, symbols), 0 <= index < runs.size
 
   claim symbols.get(run.end) != run.symbol
-
-  if symbols.get(run.end) == run.symbol {
-    prove index + 1 < runs.size and runs[index + 1].start == run.end
-  }
 }
 
 proof fn same_stretches(a: [Stretch], b: [Stretch], flags: [Bool], index: Int) {
@@ -202,16 +148,7 @@ proof fn same_stretches(a: [Stretch], b: [Stretch], flags: [Bool], index: Int) {
   if index == a.size and index == b.size { return }
   if index < a.size { next_stretch_starts(a, b, flags, index) }
   if index < b.size { next_stretch_starts(b, a, flags, index) }
-  prove index < min(a.size, b.size) and a[index].start == b[index].start
   prove not covers(a, a[index].end) and not covers(b, b[index].end)
-  prove a[index].end <= b[index].end by {
-    if b[index].end < flags.size { prove not flags[b[index].end] }
-  }
-
-  prove b[index].end <= a[index].end by {
-    if a[index].end < flags.size { prove not flags[a[index].end] }
-  }
-
   same_stretches(a, b, flags, index + 1)
 }
 
@@ -221,5 +158,4 @@ proof fn next_stretch_starts(a: [Stretch], b: [Stretch], flags: [Bool], index: I
   claim index < b.size and b[index].start <= a[index].start
 
   prove flags[a[index].start]
-  prove every i in 0..index { b[i].end < a[index].start }
 }

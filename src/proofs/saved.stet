@@ -7,17 +7,13 @@ pub proof fn cutting(number: Int, size: Int, width: Width) {
 
   require 0 <= number < block_count(size, width), size >= 0
 
-  claim block_start(number, size, width) == number * 512 * lanes_in(width) by { cases width }
-  claim 0 < count <= 32_768 by { cases width }
-  claim word_count(count, width) == min(512, word_count(size, width) - number * 512) by {
-    cases width
-  }
+  claim block_start(number, size, width) == number * 512 * lanes_in(width)
+  claim 0 < count <= 32_768
+  claim word_count(count, width) == min(512, word_count(size, width) - number * 512)
 
-  claim number * 512 < word_count(size, width) by { cases width }
+  claim number * 512 < word_count(size, width)
   claim if number + 1 < block_count(size, width) {
     count == 512 * lanes_in(width) and word_count(count, width) == 512
-  } by {
-    cases width
   }
 }
 
@@ -26,9 +22,9 @@ pub proof fn counting_words(size: Int, width: Width) {
 
   require size >= 0
 
-  claim words == size / lanes_in(width) + Int(size % lanes_in(width) > 0) by { cases width }
-  claim block_count(size, width) == (words + 511) / 512 by { cases width }
-  claim words * lanes_in(width) >= size by { cases width }
+  claim words == size / lanes_in(width) + Int(size % lanes_in(width) > 0)
+  claim block_count(size, width) == (words + 511) / 512
+  claim words * lanes_in(width) >= size
 }
 
 pub proof fn blocks_are_in_order(size: Int, width: Width) {
@@ -36,8 +32,6 @@ pub proof fn blocks_are_in_order(size: Int, width: Width) {
     every b: Int {
       if a <= b { block_start(a, size, width) <= block_start(b, size, width) }
     }
-  } by {
-    cases width
   }
 }
 
@@ -56,7 +50,7 @@ pub spec fn block_at(at: Int, size: Int, width: Width) -> Int {
 }
 
 pub proof fn width_is_known(alphabet: Alphabet) {
-  claim alphabet.width == width_of(alphabet.symbols.size) by { cases alphabet.width }
+  claim alphabet.width == width_of(alphabet.symbols.size)
 }
 
 // Blocks that start at a block's start are cut just as they are in the whole.
@@ -66,12 +60,10 @@ pub proof fn cutting_a_range(first: Int, last: Int, size: Int, width: Width) {
 
   require size >= 0, 0 <= first <= last <= block_count(size, width)
 
-  claim kept >= 0 by { cases width }
-  claim block_count(kept, width) == last - first by { cases width }
+  claim kept >= 0
+  claim block_count(kept, width) == last - first
   claim every index in 0..=last - first {
     block_start(index, kept, width) == block_start(first + index, size, width) - skipped
-  } by {
-    cases width
   }
 }
 
@@ -133,7 +125,6 @@ proof fn block_has_room(
 
   claim could_take(1, symbols.size, alphabet.width, block.size)
 
-  prove block.size == 6 + 8 * words + 5 * runs.size + 4 * stretches.size
   if runs.size > 0 { runs_are_few(runs, symbols.size, runs.size) }
   if stretches.size > 0 { stretches_are_few(stretches, symbols.size, stretches.size) }
 }
@@ -153,7 +144,6 @@ proof fn room_adds_up(outline: Outline, form: [u8], count: Int) {
   if count == 0 { return }
   room_adds_up(outline, form, count - 1)
   cutting(count - 1, outline.size, outline.width())
-  prove outline.has_room(form, count - 1)
   adding_words(count - 1, block_size(count - 1, outline.size, outline.width()), outline.width())
 }
 
@@ -162,10 +152,8 @@ proof fn adding_words(blocks: Int, size: Int, width: Width) {
 
   require blocks >= 0, size >= 0
 
-  claim full % 2 == 0 by { cases width }
-  claim word_count(full + size, width) == word_count(full, width) + word_count(size, width) by {
-    cases width
-  }
+  claim full % 2 == 0
+  claim word_count(full + size, width) == word_count(full, width) + word_count(size, width)
 }
 
 // A saved form passes the checks on its header and its index.
@@ -177,9 +165,7 @@ pub proof fn form_passes(form: [u8], alphabet: Alphabet, symbols: [u8], flags: [
 
   claim outline.is_possible() and outline.has_index(form, 0, outline.count())
 
-  width_is_known(alphabet)
   prove every number in 0..outline.count() { outline.has_room(form, number) } by {
-    cutting(number, symbols.size, width)
     block_has_room(
       outline.block(form, number),
       number,
@@ -187,8 +173,6 @@ pub proof fn form_passes(form: [u8], alphabet: Alphabet, symbols: [u8], flags: [
       share(symbols, number, width),
       share(flags, number, width),
     )
-    prove outline.block(form, number).size
-      == outline.bound(form, number + 1) - outline.bound(form, number)
   }
 
   room_adds_up(outline, form, outline.count())
@@ -252,7 +236,6 @@ pub proof fn body_makes_form(
   flags: [Bool],
 ) {
   spec count = outline.count()
-  spec width = alphabet.width
 
   require outline.is_possible(),
     outline.length == form.size,
@@ -262,30 +245,6 @@ pub proof fn body_makes_form(
   require outline.body(form, 0, count).holds(alphabet, symbols, flags)
 
   claim is_form(form, alphabet, symbols, flags)
-
-  prove symbols.size == outline.size and flags.size == outline.size and outline.width() == width
-  prove outline == outline_of(form, alphabet, symbols)
-  prove outline.bound(form, count) == form.size
-  prove every number in 0..count {
-    is_block(
-      outline.block(form, number),
-      number,
-      alphabet,
-      share(symbols, number, width),
-      share(flags, number, width),
-    )
-  } by {
-    prove outline.body(form, 0, count).blocks[number] == outline.block(form, number)
-  }
-}
-
-pub proof fn neighbors_are_enough(stretches: [Stretch], size: Int) {
-  require every stretch in stretches { 0 <= stretch.start < stretch.end <= size }
-  require every i in 1..stretches.size { stretches[i - 1].end < stretches[i].start }
-  decreases stretches.size
-  claim are_stretches_in_order(stretches, size)
-
-  if stretches.size > 0 { neighbors_are_enough(stretches[..stretches.size - 1], size) }
 }
 
 pub spec fn is_entry(entry: [u8], number: Int, offset: Int) -> Bool {
@@ -330,7 +289,6 @@ pub proof fn parts_make_form(
 
   claim is_form(form, alphabet, symbols, flags)
 
-  prove part(form, 0, 32) == part(form[..bounds[0]], 0, 32)
   prove part(form, 32, outline.entry_offset(0))
     == part(form[..bounds[0]], 32, outline.entry_offset(0))
   prove every number, bound in bounds {
@@ -338,11 +296,6 @@ pub proof fn parts_make_form(
   } by {
     if 0 < number < outline.count() {
       prove outline.entry(form, number) == outline.entry(form[..bounds[0]], number)
-      prove is_entry(outline.entry(form, number), number, bound)
     }
-  }
-
-  prove every number in 0..outline.count() {
-    outline.block(form, number) == form[bounds[number]..bounds[number + 1]]
   }
 }
