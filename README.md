@@ -149,7 +149,7 @@ Apart from `load`, it isn't proved that a call never panics. An index, a sum or 
 ## What's only tested
 - **Which alphabet is chosen** by `pack`, `choose_alphabet`, and `join` when its parts' alphabets differ. A poor choice would cost memory and skip more windows, but everything that's proved would still hold. That only what's rare is left out is tested on generated signals. The choice is also compared with a plain survey, on generated data and, in test/choosing.stet, on data that's long enough to be sampled.
 - `memory_size`, the symbols in `Alphabet.dna()` and the pairs in `Opposites.dna()`, and the fields and message of a refusal, including which stretch of a list it names.
-- **That calls don't panic.** Each is also run against a plain version, on generated data at every width, with equal and different alphabets. test/jobs.stet does that with the built code on sequences that are shared among the cores, including long appends and sizes that leave the last job empty. test/large.stet runs one of more than 2^32 symbols.
+- **That calls don't panic.** Each is also run against a plain version, on generated data at every width, with equal and different alphabets. test/jobs.stet does that with the built code on sequences that are shared among the cores, including long appends and sizes that leave the last job empty. test/large.stet runs, saves and loads one of more than 2^32 symbols.
 - **The rest of saving and loading.** That's the size of a form, that the pieces make up the whole, which refusal is given, what's fetched, that a fetch's failure is passed on, and that a changed byte is refused or doesn't matter. `load_range` reads bytes with the same code as `load`, but that it then slices and appends without a panic is only tested. The bytes are compared with a plain writer that follows LAYOUT.md, and with a form from the first release in tests/golden. tests/forged.tests has forms with right checksums that saving never writes. test/saving.stet saves and loads a billion bases, on one core and on all, and checks that loading is quicker than packing.
 - **What an importer can call.** test/interface.sh checks that each call is in the table above, and that none has a `require` for its caller to meet.
 - **How long marking takes.** test/marking.stet checks that millions of stretches are quick to mark and to unmark, however they overlap each other and the marks that are there.

@@ -10,6 +10,22 @@ fn check(is_right: Bool, what: Str) {
   if not is_right { panic("wrong: {what}") }
 }
 
+// The index of so many blocks takes several pieces.
+fn check_saving(whole: Sequence, last_piece: Sequence) {
+  saved = whole.save()
+  var at = 0
+  whole.save_in_pieces(piece => {
+    check(piece.size <= 1 << 20 and saved[at..].starts_with(piece), "a saved piece")
+    at += piece.size
+  })
+
+  check(at == saved.size and smallseq.load(saved) == whole, "saving and loading")
+  size = whole.size()
+  part =
+    smallseq.load_range(size - piece_size, size, (offset, count) => saved[offset..offset + count])
+  check(part == last_piece, "loading the last piece")
+}
+
 fn main() {
   var rng = random.new(1)
   var piece = List.filled_by(piece_size, _ => "ACGT"[rng.below(4)])
@@ -44,6 +60,8 @@ fn main() {
   }
 
   check(skipped == 2 * 130 and numbers + skipped == 2 * piece_size - 30, "windows")
+
+  check_saving(whole, packed)
 
   other_strand = whole.reversed().mapped(Opposites.dna())
   expected = packed.reversed().mapped(Opposites.dna())

@@ -1,5 +1,5 @@
 import random
-import smallseq { Alphabet, Run, Sequence, Stretch, load, pack_with }
+import smallseq { Alphabet, BadForm, Run, Sequence, Stretch, load, pack_with }
 import ./forms { first_release, long_pair, with_case }
 import ./model { expect_holds, sample_pair }
 
@@ -72,4 +72,5 @@ test "a form with any one byte changed is refused" {
 }
 
 expect load(">chr1 GATTACAGATTACAGATTACAGATTACA") fails :not_a_sequence
+expect "{BadForm.unknown_version(2)}" == "the saved sequence has version 2, which is unknown"
 expect load("A") fails :not_a_sequence

@@ -1,7 +1,7 @@
 // Loading a range or a summary through a fetch.
 import random
 import smallseq {
-  Alphabet, OutOfRange, Run, Sequence, Stretch, Summary, load, load_range, load_summary, pack_with,
+  Alphabet, BadForm, OutOfRange, Run, Sequence, Stretch, load, load_range, load_summary, pack_with,
 }
 import ./forms { first_release, long_pair, part_of, range_near_blocks, range_of, with_case }
 import ./model { expect_holds, sample_pair, sample_range }
@@ -100,6 +100,7 @@ test "a fetch's failure is passed on, and too few bytes are damage" {
 }
 
 expect load_summary((_, _) => fail Offline {}) fails Offline {}
+expect load_range(0, 1, (_, _) => fail BadForm.unknown_version(9)) fails :unknown_version(9)
 expect load_range(4, 10, (offset, _) => first_release[offset..]) == with_case("NnnTTa")
 expect range_of(">chr1 GATTACAGATTACAGATTACAGATTACA", 0, 1) fails :not_a_sequence
 expect range_of(">chr1", 0, 1) fails :not_a_sequence
