@@ -141,7 +141,7 @@ These hold for any data, at every width and alignment, on one core or many, **fo
 - **Storage.** Every sequence keeps these rules, and any code that builds or changes one has to prove them. An exception is never in the alphabet, and has the filler beneath it. Runs and marks are in order and inside the sequence, and their directories fit them. A word's unused lanes and spare bits are zero. With a given alphabet, there's only one way to store a sequence.
 - **No call loops forever.** That doesn't say how long one takes. A program with its own `must terminate` can make any of the calls, and loop over windows. test/terminating.sh checks one that does, in a project of its own, and slow/terminating.sh runs `stet prove` there too.
 
-Each rule is a `claim` at the top of its function or below its type. The plain meanings that they use are beside them, or in src/plain.stet, src/layout.stet and src/saved.stet, and the lemmas are in src/proofs. Proving them all from scratch takes a minute or two on four cores. A project that imports the package takes about as long on its first `stet prove`, for the claims that it relies on, and `stet prove deps` there proves the rest.
+Each rule is a `claim` at the top of its function or below its type. The plain meanings that they use are beside them, or in src/plain.stet, src/layout.stet and src/saved.stet, and the lemmas are in src/proofs. Proving them all from scratch takes about three minutes on four cores. A project that imports the package takes up to as long on its first `stet prove`, for the claims that it relies on, and `stet prove deps` there proves the rest.
 
 ## What's checked at run time
 Apart from `load`, it isn't proved that a call never panics. An index, a sum or a `require` that the compiler can't prove is checked as it runs, so a slip there would panic, and not give a wrong answer.
