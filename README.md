@@ -48,6 +48,7 @@ Positions count from 0, and a range goes from `start` up to but not including `e
 | Count | `count(symbol)`, `count_in(symbol, start, end)`, `counts_in(start, end)` |
 | Compare | `mismatches(start, end, other, other_start)`, which ignores marks, or `==`, which doesn't |
 | Get windows | `windows(size)`, `windows_in(size, start, end)` |
+| Get windows on both strands | `canonical_windows(size, opposites)`, `canonical_windows_in(size, opposites, start, end)` |
 | Convert a window | `alphabet.window_number(symbols)`, `alphabet.window_symbols(number, size)` |
 | Save | `save()`, or `save_in_pieces(put)` |
 | Load | `load(bytes)`, `load_range(start, end, fetch)` or `load_summary(fetch)` |

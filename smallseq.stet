@@ -16,6 +16,7 @@ part src/loading
 part src/marks
 part src/rearranging
 part src/saving
+part src/strands
 part src/windows
 part src/proofs/loading, src/proofs/sequence
 
@@ -28,6 +29,7 @@ import ./src/edges { Edges }
 import ./src/form { Blocks, Header, Shape }
 import ./src/layout { number_of }
 import ./src/opposites as opposite_tables
+import ./src/other_reading { OtherReading }
 import ./src/packing { Lowercase, adds_marks }
 import ./src/plain { code_for, codes_for, differences, exception_at, occurrences, outsiders }
 import ./src/rows { row_at, row_size }

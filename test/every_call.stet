@@ -76,6 +76,22 @@ fn go_through_windows(genome: Sequence, size: Int) {
   check(steps == 0, "while")
 }
 
+fn go_through_both_strands(genome: Sequence, size: Int, opposites: Opposites) {
+  var steps = 0, pairs = 0
+  for _ in genome.canonical_windows(size, opposites) { steps += 1 }
+  for _ in genome.canonical_windows(size, opposites) {
+    for _ in genome.canonical_windows_in(size + 1, opposites, 0, 6) { pairs += 1 }
+  }
+
+  check(steps == 4 and pairs == 4, "for, on both strands")
+  check(genome.canonical_windows(size, opposites).count() == 4, "count, on both strands")
+  check(genome.canonical_windows(size, opposites).list().size == 4, "list, on both strands")
+
+  var windows = genome.canonical_windows(size, opposites)
+  while windows.next() is not none { steps -= 1 }
+  check(steps == 0, "while, on both strands")
+}
+
 fn main() {
   genome = smallseq.pack_with(data, Alphabet.dna())
   pack_and_read(genome)
@@ -85,4 +101,5 @@ fn main() {
   convert_windows(genome.alphabet)
   save_and_load(genome)
   go_through_windows(genome, 2)
+  go_through_both_strands(genome, 2, Opposites.dna())
 }

@@ -1,7 +1,7 @@
 // Inputs for the tests, and the plain versions that the package is compared with. These work on
 // bytes, one at a time, and call nothing of the package's to get an answer.
 import random
-import smallseq { Alphabet, Opposites, Run, Sequence, Stretch, Window, pack_with }
+import smallseq { Alphabet, CanonicalWindow, Opposites, Run, Sequence, Stretch, Window, pack_with }
 
 // Makes data that's mostly from an alphabet of any width, with single exceptions and runs of them.
 // Alphabets are drawn from few symbols, so that two of them overlap, and one's exceptions are often
@@ -147,6 +147,32 @@ pub fn plain_windows(data: [u8], packed: [u8], size: Int, start: Int, end: Int) 
       var number = u64(0)
       for digit in digits { number = number * base + u64(digit) }
       windows.push(:number(at, number))
+    } else if windows.last() is some(:skipped(first, _)) {
+      windows[windows.size - 1] = :skipped(first, at + 1)
+    } else {
+      windows.push(:skipped(at, at + 1))
+    }
+  }
+
+  windows
+}
+
+// Numbers each window and its other reading from scratch. `opposite_of` has each byte's opposite.
+pub fn plain_canonical_windows(
+  data: [u8],
+  packed: [u8],
+  opposite_of: [u8],
+  size: Int,
+  start: Int,
+  end: Int,
+) -> List<CanonicalWindow> {
+  var windows = List<CanonicalWindow>()
+  for at in start..=end - size {
+    symbols = data[at..at + size]
+    backward = symbols.reversed().map(symbol => opposite_of[symbol])
+    if plain_windows(symbols, packed, size, 0, size)[0] is :number(_, own)
+        and plain_windows(backward, packed, size, 0, size)[0] is :number(_, other) {
+      windows.push(if other < own { :number(at, other, :other) } else { :number(at, own, :own) })
     } else if windows.last() is some(:skipped(first, _)) {
       windows[windows.size - 1] = :skipped(first, at + 1)
     } else {

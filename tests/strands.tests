@@ -1,0 +1,188 @@
+import random
+import smallseq {
+  Alphabet, BadWindowSize, CanonicalWindow, Opposites, OutOfRange, Sequence, pack_with,
+}
+import ./model { marked_pair, plain_canonical_windows, sample, sample_opposites, sample_range }
+
+fn dna_windows(data: [u8], size: Int, symbols: [u8] = "ACGT") -> List<CanonicalWindow> {
+  pack_with(data, Alphabet.of(symbols)).canonical_windows(size, Opposites.dna()).list()
+}
+
+fn each_opposite(opposites: Opposites) -> List<u8> {
+  List.filled_by(256, i => opposites.get(u8(i)))
+}
+
+// Pairs up some of an alphabet's symbols, so that no opposite is outside it.
+fn opposites_within(edit rng: random.Rng, symbols: [u8]) -> Opposites {
+  pool = rng.sample(symbols, symbols.size)
+  count = if rng.chance(0.5) { pool.size / 2 } else { rng.below(pool.size / 2 + 1) }
+  Opposites.of(List.filled_by(count, i => (pool[2 * i], pool[2 * i + 1])))
+}
+
+fn sample_size(edit rng: random.Rng, alphabet: Alphabet) -> Int {
+  max_size = alphabet.max_window_size()
+  [max_size, 1 + rng.below(max_size), 1 + rng.below(3)][rng.below(3)]
+}
+
+test "each window has the smaller of its readings' numbers" {
+  expect dna_windows("GATTACA", 3) == [
+    :number(0, 13, :other),
+    :number(1, 3, :other),
+    :number(2, 48, :other),
+    :number(3, 44, :other),
+    :number(4, 4, :own),
+  ]
+
+  expect pack_with("GATTACA", Alphabet.dna()).windows(3).list()
+    == [:number(0, 35), :number(1, 15), :number(2, 60), :number(3, 49), :number(4, 4)]
+}
+
+test "the other strand has the same numbers, backward" {
+  expect dna_windows("TGTAATC", 3) == [
+    :number(0, 4, :other),
+    :number(1, 44, :own),
+    :number(2, 48, :own),
+    :number(3, 3, :own),
+    :number(4, 13, :own),
+  ]
+}
+
+test "exceptions are skipped, marks are ignored, and a tie is a window's own reading" {
+  var sequence = Sequence.new(Alphabet.dna())
+  sequence.extend_marking_lowercase("acgNNnnTTaRC")
+  expect sequence.canonical_windows(2, Opposites.dna()).list() == [
+    :number(0, 1, :own),
+    :number(1, 6, :own),
+    :skipped(2, 7),
+    :number(7, 0, :other),
+    :number(8, 12, :own),
+    :skipped(9, 11),
+  ]
+
+  expect sequence.canonical_windows_in(2, Opposites.dna(), 5, 10).list()
+    == [:skipped(5, 7), :number(7, 0, :other), :number(8, 12, :own)]
+}
+
+test "both readings can fill all 64 bits" {
+  expect dna_windows("T".repeat(32) + "G", 32)
+    == [:number(0, 0, :other), :number(1, 4611686018427387904, :other)]
+}
+
+test "both readings are numbered in the sequence's own alphabet" {
+  expect dna_windows("TTNGA", 3, "ACGNT")
+    == [:number(0, 192, :other), :number(1, 88, :other), :number(2, 208, :own)]
+}
+
+test "moves and signals have other readings too" {
+  moves = pack_with("UURDL", Alphabet.of("DLRU"))
+  expect moves.canonical_windows(2, Opposites.of([('U', 'D'), ('L', 'R')])).list()
+    == [:number(0, 0, :other), :number(1, 4, :other), :number(2, 8, :own), :number(3, 1, :own)]
+
+  signal = pack_with("31020", Alphabet.of("0123"))
+  expect signal.canonical_windows(3, Opposites.of([])).list()
+    == [:number(0, 7, :other), :number(1, 18, :own), :number(2, 8, :own)]
+}
+
+test "a bad size or range is refused on both strands, and a short range has no windows" {
+  (sequence, dna) = (pack_with("GATTACA", Alphabet.dna()), Opposites.dna())
+  size = each(-1, 0, 33, Int.max_value())
+  expect sequence.canonical_windows(size, dna) fails BadWindowSize { size, max_size: 32 }
+  expect sequence.canonical_windows_in(size, dna, 0, 7) fails BadWindowSize { size, max_size: 32 }
+
+  // As with ordinary windows, the range is judged first.
+  (start, end) = each((3, 8), (5, 4), (-1, 2))
+  expect sequence.canonical_windows_in(3, dna, start, end) fails OutOfRange { start, end, size: 7 }
+  expect sequence.canonical_windows_in(size, dna, start, end) fails OutOfRange {
+    start,
+    end,
+    size: 7,
+  }
+
+  expect sequence.canonical_windows_in(3, dna, 2, 4).list() == []
+  expect dna_windows(each("", "AC", "NN"), 3) == []
+}
+
+test "a window is skipped if its other reading leaves the alphabet" {
+  // The opposite of A is T, and that mustn't pass for the filler, which is A's code.
+  expect dna_windows("CGACC", 2, "ACG")
+    == [:number(0, 6, :own), :skipped(1, 3), :number(3, 5, :own)]
+  expect dna_windows("ACCA", 2, "AC") == [:skipped(0, 3)]
+
+  // One range covers those and the windows with exceptions.
+  expect dna_windows("CANAGGTA", 2, "ACG")
+    == [:skipped(0, 4), :number(4, 5, :other), :skipped(5, 7)]
+}
+
+test "every placing of exceptions and of symbols with no opposite is reported exactly" {
+  (size, dna) = (each(1..=4), Opposites.dna())
+  opposite_of = each_opposite(dna)
+  for placing in 0..3.pow(7) {
+    data = List.filled_by(7, i => ["CG"[i / 2 % 2], 'A', 'N'][placing / 3.pow(i) % 3])
+    sequence = pack_with(data, Alphabet.of("ACG"))
+    for start, end in [7, 6] {
+      expect sequence.canonical_windows_in(size, dna, start, end).list()
+        == plain_canonical_windows(data, "ACG", opposite_of, size, start, end)
+    }
+  }
+}
+
+test "windows on both strands agree with going symbol by symbol" (seed: u32) {
+  var rng = random.new(seed)
+  width = 1 + rng.below(8)
+  (data, alphabet) = sample(edit rng, width)
+  sequence = marked_pair(edit rng, data, alphabet).sequence
+  (start, end) = sample_range(edit rng, data.size)
+  size = sample_size(edit rng, alphabet)
+  for opposites in [
+    sample_opposites(edit rng, width).0,
+    opposites_within(edit rng, alphabet.symbols),
+  ] {
+    expect sequence.canonical_windows_in(size, opposites, start, end).list()
+      == plain_canonical_windows(data, alphabet.symbols, each_opposite(opposites), size, start, end)
+  }
+}
+
+test "a window and its other reading get the same number, or are both skipped" (seed: u32) {
+  var rng = random.new(seed)
+  width = 1 + rng.below(8)
+  (data, alphabet) = sample(edit rng, width)
+  sequence = pack_with(data, alphabet)
+  size = sample_size(edit rng, alphabet)
+  last = data.size - size
+  for opposites in [
+    sample_opposites(edit rng, width).0,
+    opposites_within(edit rng, alphabet.symbols),
+  ] {
+    other_strand = sequence.reversed().mapped(opposites).repacked(alphabet)
+    ours = sequence.canonical_windows(size, opposites).list()
+    theirs = other_strand.canonical_windows(size, opposites).list().reversed()
+    expect ours.size == theirs.size
+    for i, window in ours {
+      match window {
+        :number(at, number, _) => expect theirs[i] is :number(their_at, their_number, _)
+          and (their_at, their_number) == (last - at, number)
+        :skipped(start, end) => expect theirs[i] == :skipped(last + 1 - end, last + 1 - start)
+      }
+    }
+  }
+}
+
+test "other readings carry on from one batch of numbers to the next" {
+  (width, start) = (each(1..=8), each(0, 13))
+  var rng = random.new(width)
+  symbols = List.filled_by(min(1 << width, 255), i => u8(i))
+  var data = List.filled_by(900, _ => u8(rng.below(symbols.size)))
+  data[600] = 255
+  sequence = pack_with(data, Alphabet.of(symbols))
+  opposites = opposites_within(edit rng, symbols)
+  for size in [1, sequence.alphabet.max_window_size()] {
+    expect sequence.canonical_windows_in(size, opposites, start, 900).list()
+      == plain_canonical_windows(data, symbols, each_opposite(opposites), size, start, 900)
+  }
+}
+
+test "one iterator over both strands can be gone through twice" {
+  sequence = pack_with("ACGTNACG", Alphabet.dna())
+  windows = sequence.canonical_windows(3, Opposites.dna())
+  expect windows.count() == 4 and windows.list() == dna_windows("ACGTNACG", 3)
+}
