@@ -25,6 +25,15 @@ fn window_checksum(sequence: Sequence, size: Int) -> Int {
   Int(sum >> 1)
 }
 
+fn canonical_checksum(sequence: Sequence, size: Int, opposites: Opposites) -> Int {
+  var sum = u64(0)
+  for window in sequence.canonical_windows(size, opposites) {
+    if window is :number(_, number, reading) { sum = sum +% number +% u64(reading is :other) }
+  }
+
+  Int(sum >> 1)
+}
+
 simd fn plain_mismatches(a: [u8], b: [u8]) -> Int {
   require a.size == b.size
 
@@ -72,6 +81,11 @@ fn compare(size: Size, common: [u8]) {
       n => plain_mismatches(data[n..], data[..size - n]),
     )
     bench.time("windows", offsets, n => window_checksum(sequence, window_size - n))
+    bench.time(
+      "canonical_windows",
+      offsets,
+      n => canonical_checksum(sequence, window_size - n, opposites),
+    )
   })
 
   for case in report.cases {

@@ -1,7 +1,7 @@
 // Runs a sequence of more than 2^32 symbols through the package, which is more than a human genome.
 // It's made of one piece over and over, so each answer can be worked out from that piece's bytes.
 import random
-import smallseq { Alphabet, Opposites, Sequence }
+import smallseq { Alphabet, CanonicalWindow, Opposites, Sequence }
 
 const piece_size = 1_000_003
 const copies = 4300
@@ -24,6 +24,16 @@ fn check_saving(whole: Sequence, last_piece: Sequence) {
   part =
     smallseq.load_range(size - piece_size, size, (offset, count) => saved[offset..offset + count])
   check(part == last_piece, "loading the last piece")
+}
+
+fn check_both_strands(whole: Sequence, last_piece: Sequence) {
+  (last, dna) = (whole.size() - piece_size, Opposites.dna())
+  expected = last_piece.canonical_windows(31, dna).list().map(window => match window {
+    :number(at, number, reading) => CanonicalWindow.number(last + at, number, reading)
+    :skipped(start, end) => :skipped(last + start, last + end)
+  })
+
+  check(whole.canonical_windows_in(31, dna, last, whole.size()).list() == expected, "both strands")
 }
 
 fn main() {
@@ -61,6 +71,7 @@ fn main() {
 
   check(skipped == 2 * 130 and numbers + skipped == 2 * piece_size - 30, "windows")
 
+  check_both_strands(whole, packed)
   check_saving(whole, packed)
 
   other_strand = whole.reversed().mapped(Opposites.dna())
