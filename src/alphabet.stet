@@ -79,6 +79,7 @@ pub fn Alphabet.window_number(self, symbols: [u8]) -> u64? {
   claim (result is not none)
     == (1 <= symbols.size <= 64 / @width and every symbol in symbols { @symbols.has(symbol) })
   claim if result is some(number) { number == number_of(codes, 0, symbols.size, @width) }
+  claim result == @number_for(symbols)
 
   if not (1 <= symbols.size <= @max_window_size()) { return none }
   var number = u64(0)
@@ -89,6 +90,15 @@ pub fn Alphabet.window_number(self, symbols: [u8]) -> u64? {
   }
 
   number
+}
+
+// The same, for the claims about both strands.
+pub spec fn Alphabet.number_for(self, symbols: [u8]) -> u64? {
+  if 1 <= symbols.size <= 64 / @width and every symbol in symbols { @symbols.has(symbol) } {
+    number_of(codes_for(@symbols, symbols), 0, symbols.size, @width)
+  } else {
+    none
+  }
 }
 
 // Are these the symbols of a window with this number?

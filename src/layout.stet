@@ -111,3 +111,22 @@ pub spec fn leads_up_to(before: u64, codes: [u8], start: Int, size: Int, width: 
       or (lane == lanes_in(width) - 1 and lane_of(before, lane, width) == 0)
   }
 }
+
+// Is this a number of `size` digits, whose highest are the codes from `start` to `end`, last first?
+pub spec fn reads_backward(
+  number: u64,
+  codes: [u8],
+  start: Int,
+  end: Int,
+  size: Int,
+  width: Width,
+) -> Bool {
+  opaque
+
+  is_tidy(number, width) and every lane in 0..lanes_in(width) {
+    place = lane - (lanes_in(width) - size)
+    place >= end - start
+      or lane_of(number, lane, width)
+        == if place < 0 { 0 } else { digit(codes, end - 1 - place, width) }
+  }
+}

@@ -20,10 +20,39 @@ pub type CanonicalWindows {
   ready: Size,  // Those before this are in the batch, and their readings both have numbers.
   others: [u64; batch_size],  // The numbers of their other readings.
 } where windows.first <= position <= ready <= windows.stop and ready - windows.first <= batch_size
+  claim @windows.is_over(@strands()) and @windows.position() == @ready
+  claim every at in @position..@ready {
+    @strands().own_number(at) == @windows.numbers[at - @windows.first]
+      and @strands().other_number(at) == @others[at - @windows.first]
+  }
+
+// What the windows are taken from.
+pub spec fn CanonicalWindows.strands(self) -> Strands { @other.strands }
+
+spec fn Windows.is_over(self, strands: Strands) -> Bool {
+  strands.symbols == @symbols and strands.alphabet == @alphabet and strands.size == @size
+}
+
+// Has an iterator yet to account for any of the windows of this size in a range?
+pub spec fn CanonicalWindows.is_new(
+  self,
+  sequence: Sequence,
+  size: Int,
+  opposites: Opposites,
+  start: Int,
+  end: Int,
+) -> Bool {
+  @windows.is_new(sequence, size, start, end)
+    and @position == start
+    and identical(@strands().opposites, opposites)
+}
 
 // Returns every window of `size` symbols, with the same number as its other reading.
 pub fn Sequence.canonical_windows(self, size: Int, opposites: Opposites) -> CanonicalWindows
     fails BadWindowSize {
+  claim succeeds == (1 <= size <= 64 / @alphabet.width)
+  claim if succeeds { result.is_new(self, size, opposites, 0, @size()) }
+
   CanonicalWindows.new(@windows(size), @alphabet, opposites)
 }
 
@@ -35,6 +64,9 @@ pub fn Sequence.canonical_windows_in(
   start: Int,
   end: Int,
 ) -> CanonicalWindows fails BadWindowSize | OutOfRange {
+  claim succeeds == (0 <= start <= end <= @size() and 1 <= size <= 64 / @alphabet.width)
+  claim if succeeds { result.is_new(self, size, opposites, start, end) }
+
   CanonicalWindows.new(@windows_in(size, start, end), @alphabet, opposites)
 }
 
@@ -43,16 +75,42 @@ fn CanonicalWindows.new(
   alphabet: Alphabet,
   opposites: Opposites,
 ) -> CanonicalWindows {
-  (start, other) = (windows.first, OtherReading.new(alphabet, opposites, windows.size))
+  proved require windows.alphabet == alphabet and windows.given == 0
+
+  (start, other) =
+    (windows.first, OtherReading.new(alphabet, opposites, windows.size, windows.symbols))
   CanonicalWindows { windows, other, position: start, ready: start, others: [0; batch_size] }
 }
 
 pub CanonicalWindows is Iterator {
   fn next(edit self) -> CanonicalWindow? {
+    spec from = old @position
+    spec strands = (old self).strands()
+
+    claim identical(@strands(), strands)
     claim @windows.stop == old @windows.stop
 
     // Any loop over the windows ends. An importer's proof can use this, since it names only fields.
     claim result is none or old @position < @position <= @windows.stop
+
+    // Each call takes up where the last one left off, until every window is accounted for.
+    claim (result is none) == (from >= @windows.stop)
+    claim if result is none { @position == from }
+    claim if result is some(:number(at, number, reading)) {
+      at == from
+        and @position == at + 1
+        and strands.own_number(at) is some(own)
+        and strands.other_number(at) is some(other)
+        and number == min(own, other)
+        and (reading is :own) == (own <= other)
+    }
+
+    claim if result is some(:skipped(start, end)) {
+      start == from
+        and @position == end
+        and (every at in start..end { not strands.is_numbered(at) })
+        and (end == @windows.stop or strands.is_numbered(end))
+    }
 
     // This is compiled into the caller's loop, so it only hands out a window that's ready.
     start = @position
@@ -75,7 +133,22 @@ inline fn CanonicalWindows.give(edit self, at: Size) -> CanonicalWindow {
 // Moves on to the first window whose readings both have numbers, or else to the stop. That window
 // is then ready, and so are those after it in its batch, up to any that has to be skipped.
 fn CanonicalWindows.find_ready(edit self) {
+  spec from = old @position
+  spec strands = (old self).strands()
+
+  proved require @position == @ready
+  claim identical(@strands(), strands) and @windows.stop == old @windows.stop
+  claim from <= @position and every at in from..@position { not strands.is_numbered(at) }
+  claim @position < @ready or @position == @windows.stop
+
+  proof ordinary_windows_are_own_readings(strands)
   while @windows.next() is some(window) {
+    invariant identical(@other.strands, strands)
+      and @windows.is_over(strands)
+      and @windows.stop == old @windows.stop
+    invariant from <= @windows.position()
+      and every at in from..@windows.position() { not strands.is_numbered(at) }
+
     :number(at, own) = window else continue
     @others[at - @windows.first] = @other.move_to(at, own) else continue
     after = @windows.given
@@ -86,4 +159,28 @@ fn CanonicalWindows.find_ready(edit self) {
   }
 
   (@position, @ready) = (@windows.stop, @windows.stop)
+}
+
+proof fn ordinary_windows_are_own_readings(strands: Strands) {
+  spec (alphabet, symbols, size) = (strands.alphabet, strands.symbols, strands.size)
+
+  require 1 <= size <= 64 / alphabet.width
+
+  claim every at in 0..=symbols.size - size {
+    strands.own_number(at)
+      == if is_clear(alphabet.symbols, symbols, at, size) {
+        number_of(codes_for(alphabet.symbols, symbols), at, size, alphabet.width)
+      } else {
+        none
+      }
+  } by {
+    layout.same_number(
+      codes_for(alphabet.symbols, strands.own(at)),
+      0,
+      codes_for(alphabet.symbols, symbols),
+      at,
+      size,
+      alphabet.width,
+    )
+  }
 }

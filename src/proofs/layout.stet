@@ -558,3 +558,59 @@ pub proof fn writing(earlier: [u8], added: [u8], index: Size, width: Width) {
     )
   }
 }
+
+// Any number of the right size has none of the codes, wherever that is.
+pub proof fn starting_backward(
+  number: u64,
+  codes: [u8],
+  start: Int,
+  end: Int,
+  size: Lanes,
+  width: Width,
+) {
+  require start <= end, reads_backward(number, codes, start, end, size, width)
+  claim every at: Int { reads_backward(number, codes, at, at, size, width) }
+}
+
+pub proof fn adding_backward(
+  number: u64,
+  code: u8,
+  codes: [u8],
+  start: Int,
+  end: Int,
+  size: Lanes,
+  width: Width,
+) {
+  spec highest = u64(code) <<% ((size - 1) * width)
+
+  require 1 <= size <= lanes_in(width), start <= end, code == digit(codes, end, width)
+  require reads_backward(number, codes, start, end, size, width)
+
+  claim reads_backward((number >> width) | highest, codes, start, end + 1, size, width)
+
+  shifting_right(number, 1, width)
+  adding_an_entry(number >> width, code, size - 1, width)
+  prove u64(code) & last_lanes(1, width) == u64(code)
+  shifting_left_is_tidy(u64(code), 1, size - 1, width)
+  bitwise_goes_by_lanes(number >> width, highest, width)
+}
+
+pub proof fn finishing_backward(
+  number: u64,
+  codes: [u8],
+  start: Int,
+  end: Int,
+  backward: [u8],
+  width: Width,
+) {
+  require backward.size <= min(lanes_in(width), end - start)
+  require reads_backward(number, codes, start, end, backward.size, width)
+  require every k in 0..backward.size {
+    digit(backward, k, width) == digit(codes, end - 1 - k, width)
+  }
+
+  claim number == number_of(backward, 0, backward.size, width)
+
+  lanes_of_number(backward, 0, backward.size, width)
+  same_lanes_are_equal(number, number_of(backward, 0, backward.size, width), width)
+}
