@@ -1,5 +1,5 @@
 // Rules about several calls. Each function makes them, and is proved to return true.
-import ./smallseq { Sequence, load }
+import ./smallseq { CanonicalWindows, Opposites, Sequence, Strands, load }
 import ./src/saved
 
 // What's saved loads, as an equal sequence with the same alphabet.
@@ -28,4 +28,61 @@ pub fn loads_only_what_saves(bytes: [u8]) -> Bool {
   again = loaded.save()
   proof saved.one_form(again, bytes, loaded.alphabet, loaded.symbols, loaded.flags())
   again == bytes
+}
+
+// Wherever a window's other reading turns up, it gets the same number, and it isn't skipped.
+pub fn readings_share_a_number(
+  edit ours: CanonicalWindows,
+  edit theirs: CanonicalWindows,
+) -> ProofOnly<Bool> {
+  claim result
+
+  spec (a, b) = (ours.strands(), theirs.strands())
+  some(:number(at, number, _)) = ours.next() else return proof_only(true)
+  proof every_reading_swaps(a, at, b)
+  match theirs.next() {
+    some(:number(there, their_number, _)) =>
+      proof_only(not is_other_reading(a, at, b, there) or their_number == number)
+    some(:skipped(start, end)) =>
+      proof_only(every there in start..end { not is_other_reading(a, at, b, there) })
+    none => proof_only(true)
+  }
+}
+
+spec fn is_other_reading(a: Strands, at: Int, b: Strands, there: Int) -> Bool {
+  a.alphabet == b.alphabet and identical(a.opposites, b.opposites) and b.own(there) == a.other(at)
+}
+
+proof fn every_reading_swaps(a: Strands, at: Int, b: Strands) {
+  claim every there: Int {
+    if is_other_reading(a, at, b, there) {
+      b.own_number(there) == a.other_number(at) and b.other_number(there) == a.own_number(at)
+    }
+  } by {
+    prove if is_other_reading(a, at, b, there) { b.other(there) == a.own(at) }
+  }
+}
+
+// A window gets what pairing it up by hand would give it, and is skipped only if that gives
+// nothing.
+pub fn agrees_with_the_other_strand(
+  sequence: Sequence,
+  opposites: Opposites,
+  start: Int,
+  end: Int,
+) -> Bool {
+  claim succeeds
+    == (0 <= start < end <= sequence.size() and end - start <= 64 / sequence.alphabet.width)
+  claim if succeeds { result }
+
+  given = sequence.canonical_windows_in(end - start, opposites, start, end).first()
+  window = sequence.slice(start, end)
+  if sequence.alphabet.window_number(window.unpack()) is some(own)
+      and sequence.alphabet.window_number(window.reversed().mapped(opposites).unpack())
+        is some(other) {
+    return given
+      == if other < own { :number(start, other, :other) } else { :number(start, own, :own) }
+  }
+
+  given == :skipped(start, start + 1)
 }
