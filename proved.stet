@@ -58,13 +58,10 @@ proof fn every_reading_swaps(a: Strands, at: Int, b: Strands) {
     if is_other_reading(a, at, b, there) {
       b.own_number(there) == a.other_number(at) and b.other_number(there) == a.own_number(at)
     }
-  } by {
-    prove if is_other_reading(a, at, b, there) { b.other(there) == a.own(at) }
   }
 }
 
-// A window gets what pairing it up by hand would give it, and is skipped only if that gives
-// nothing.
+// A window gets what making its other strand and numbering both would give, or else is skipped.
 pub fn agrees_with_the_other_strand(
   sequence: Sequence,
   opposites: Opposites,

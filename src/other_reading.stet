@@ -140,8 +140,10 @@ pub simd fn OtherReading.slide(edit self, numbers: [u64], edit others: [u64]) ->
   while count < numbers.size and @opposite_of[u8(numbers[count] & mask)] is some(opposite) {
     invariant count <= numbers.size
       and every at in @paired_from..@end + count { @strands.is_paired(at) }
+
+    // `number` is the last window's other reading, and each one that's been written is right.
     invariant reads_backward(number, codes, @paired_from, @end + count, @size, @width)
-    invariant every i in 0..count { @strands.other_number(start + i) == others[i] }
+      and every i in 0..count { @strands.other_number(start + i) == others[i] }
 
     proof @strands.digits_have_opposites(@opposite_of, start + count, numbers[count])
     prove numbers[count] & mask == lane_of(numbers[count], lanes_in(@width) - 1, @width)
