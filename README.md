@@ -25,6 +25,13 @@ fn main() {
       :skipped(start, end) => Console.print("skipped {start}..{end}")  // skipped 698..704
     }
   }
+
+  // GAT and ATC are one window, read from opposite strands, so here they get one number.
+  for window in smallseq.pack_with("GATC", genome.alphabet).canonical_windows(3, Opposites.dna()) {
+    if window is :number(at, number, reading) {
+      Console.print("{at}: {number}, {reading.name}")  // 0: 13, other and 1: 13, own
+    }
+  }
 }
 ```
 
@@ -61,6 +68,11 @@ Positions count from 0, and a range goes from `start` up to but not including `e
 A symbol's code is its rank in the alphabet, by byte value. A window's number has those codes as its digits, first symbol highest, and has to fit in 64 bits, which is 32 symbols of DNA. Windows that contain an exception are reported as a range of starting positions.
 
 Sequences with the same alphabet are joined and compared without unpacking. Those with different ones give the same answers more slowly, by unpacking 16 KB at a time.
+
+## Windows on both strands
+A window's *other reading* is its symbols in reverse order, each replaced by its opposite. `canonical_windows` numbers both readings in the sequence's own alphabet, and gives `:number(at, number, reading)` with the smaller number. `reading` is `:own` or `:other`, and a tie is `:own`. `at` is always where the window starts in your sequence. Nothing is copied.
+
+A window is skipped if either reading has a symbol that's outside the alphabet. So besides those with exceptions, that's any with a symbol whose opposite isn't in the alphabet. `pack("GACCA")` has no T, and so every window with an A would be skipped. **Give an alphabet that has both halves of each pair,** such as `Alphabet.dna()`, and just the same windows are skipped as by `windows`.
 
 ## Saving and loading
 A saved form has the alphabet, the symbols and the marks, in at most 1% and 320 bytes more than `memory_size`. Its bytes depend on nothing else, so copies can be compared by their hashes. LAYOUT.md describes them, and every later release will load them. The package opens no files:
@@ -120,7 +132,7 @@ bench/mapper.stet times a read mapper's work on the same machine, which takes ab
 
 A billion bases with 1.7 million marked stretches load in a third of the time that their text takes to pack, on one core or four. Saving and `load_range` use one core. bench/loading.stet compares them on other data. Packing can be the quicker for under about 500 symbols, where loading's checks add some 50 ns, or where about half of the symbols are separate exceptions.
 
-Windows are worked out up to 256 at a time, so if you want only a few, give their range to `windows_in`.
+Windows are worked out up to 256 at a time, so if you want only a few, give their range to `windows_in` or `canonical_windows_in`. A window on both strands takes about four times as long as an ordinary one, whatever its size. Those that are skipped for want of an opposite are gone through one by one, and take about five times as long again.
 
 **To change many ranges, give them all to one call of `mark_all` or `unmark_all`.** They may overlap and be in any order. Each call sorts its stretches and goes over the sequence's marks once, which takes a fraction of a second for four million. If a stretch is refused, the call fails for the first such one in the list, and changes nothing.
 
@@ -136,11 +148,12 @@ These hold for any data, at every width and alignment, on one core or many, **fo
 - **Rearranging.** `slice`, `join`, `append`, `repacked`, `reversed` and `mapped` give what they would on the plain symbols, and each mark stays with its symbol. `mapped` has the alphabet of the opposites, `repacked` the one that it's given, and `join` the one that its nonempty parts share, if there's one. The others, and `extend`, keep the alphabet.
 - **Counting and comparing.** `count`, `count_in`, `counts_in` and `mismatches` give what going symbol by symbol would, with any alphabets, so an exception never passes for the filler. `counts_in` has its symbols in order. `==` is true exactly when the symbols and marks are the same.
 - **Windows.** Each step of the iterator takes up where the last one ended, from the range's first window to its last. A window with no exception is given with its codes as its digits, which is its `window_number`. All the others are skipped, in ranges that are as long as they can be. `window_symbols` returns the symbols of a window with that size and number, and none only if there's no such window.
-- **Refusals.** Each call that takes a range of a sequence refuses exactly those that are backward or outside it, and then changes nothing. `windows` and `windows_in` also refuse exactly the sizes that are below 1 or don't fit in 64 bits.
+- **Windows on both strands.** That iterator also accounts for each window once, in order. If both readings have a `window_number`, it gives the smaller, and says `:own` exactly when the window's own is no greater. All the other windows are skipped, in ranges that are as long as they can be. If a window is given a number, then its other reading is given the same one, in any sequence with that alphabet and by the same opposites. proved.stet has that last rule.
+- **Refusals.** Each call that takes a range of a sequence refuses exactly those that are backward or outside it, and then changes nothing. The four calls for windows also refuse exactly the sizes that are below 1 or don't fit in 64 bits.
 - **Opposites.** `Opposites.of` refuses exactly the pairs that conflict. Otherwise each pair works both ways, and a symbol that's in no pair is its own opposite.
 - **Saving and loading.** `save` returns the bytes that src/saved.stet describes, which is LAYOUT.md written as a spec, and the same alphabet, symbols and marks have only one such form. `load` accepts exactly those forms, and returns that alphabet and those symbols and marks. It never panics, whatever the bytes. If each fetch gives a saved form's own bytes, `load_summary` returns its size, alphabet and length, and `load_range` succeeds for exactly the ranges that `slice` does, with the same symbols, marks and alphabet. Whatever the bytes, a sequence that's loaded keeps the rules below. proved.stet has the round trips.
 - **Storage.** Every sequence keeps these rules, and any code that builds or changes one has to prove them. An exception is never in the alphabet, and has the filler beneath it. Runs and marks are in order and inside the sequence, and their directories fit them. A word's unused lanes and spare bits are zero. With a given alphabet, there's only one way to store a sequence.
-- **No call loops forever.** That doesn't say how long one takes. A program with its own `must terminate` can make any of the calls, and loop over windows. test/terminating.sh checks one that does, in a project of its own, and slow/terminating.sh runs `stet prove` there too.
+- **No call loops forever.** That doesn't say how long one takes. A program with its own `must terminate` can make any of the calls, and loop over windows of either kind. test/terminating.sh checks one that does, in a project of its own, and slow/terminating.sh runs `stet prove` there too.
 
 Each rule is a `claim` at the top of its function or below its type. The plain meanings that they use are beside them, or in src/plain.stet, src/layout.stet and src/saved.stet, and the lemmas are in src/proofs. Proving them all from scratch takes about three minutes on four cores. A project that imports the package takes up to as long on its first `stet prove`, for the claims that it relies on, and `stet prove deps` there proves the rest.
 
@@ -153,4 +166,5 @@ Apart from `load`, it isn't proved that a call never panics. An index, a sum or 
 - **That calls don't panic.** Each is also run against a plain version, on generated data at every width, with equal and different alphabets. test/jobs.stet does that with the built code on sequences that are shared among the cores, including long appends and sizes that leave the last job empty. test/large.stet runs, saves and loads one of more than 2^32 symbols.
 - **The rest of saving and loading.** That's the size of a form, that the pieces make up the whole, which refusal is given, what's fetched, that a fetch's failure is passed on, and that a changed byte is refused or doesn't matter. `load_range` reads bytes with the same code as `load`, but that it then slices and appends without a panic is only tested. The bytes are compared with a plain writer that follows LAYOUT.md, and with a form from the first release in tests/golden. tests/forged.tests has forms with right checksums that saving never writes. test/saving.stet saves and loads a billion bases, on one core and on all, and checks that loading is quicker than packing.
 - **What an importer can call.** test/interface.sh checks that each call is in the table above, and that none has a `require` for its caller to meet.
+- **How long windows on both strands take.** test/strands.stet checks that windows of 32 take less than three times as long as windows of 2. It also compares the answers for 100 million bases with the other strand's ordinary windows.
 - **How long marking takes.** test/marking.stet checks that millions of stretches are quick to mark and to unmark, however they overlap each other and the marks that are there.

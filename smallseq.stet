@@ -45,7 +45,7 @@ pub type Opposites = opposite_tables.Opposites
 pub type ConflictingPairs = opposite_tables.ConflictingPairs
 pub type Run = runs.Run
 pub type BadForm = form.BadForm
-pub type Strands = other_reading.Strands
+pub type Strands = other_reading.Strands  // This is only for proofs.
 
 // The code beneath each exception.
 const filler: u8 = 0

@@ -44,4 +44,6 @@ TGNAATCNNNNTGT
 697: 4
 skipped 698..704
 704: 35
+0: 13, other
+1: 13, own
 END
