@@ -141,30 +141,34 @@ A `mark` or `unmark` that changes anything moves all the marks that come after i
 A marked stretch takes 4 bytes. Marks and exceptions also each have a directory, which takes 8 bytes for every 65,536 symbols up to the last of them. A billion bases with 1.7 million marked stretches take 257 MB.
 
 ## What's proved
-These hold for any data, at every width and alignment, on one core or many, **for calls that return**. The proofs are about the tuned code itself. They compare it with a plain list of a sequence's symbols, which exists only in proofs.
+These hold for any data, at every width and alignment, on one core or many, **unless the call panics**. Only `load` is proved never to panic. The proofs are about the tuned code itself. They compare it with a plain list of a sequence's symbols, which exists only in proofs.
 
 - **Everything reads back.** `pack`, `pack_with` and `extend` store exactly the symbols that they're given, and mark none. `size`, `get`, `unpack` and `unpack_range` return them. `exception_runs` has just the symbols that are outside the alphabet, in order, with each run as long as it can be.
 - **Marks.** `mark`, `unmark`, `mark_all` and `unmark_all` change exactly the marks in their ranges, and nothing else. So a list of stretches leaves the marks that its ranges would one by one. `is_marked` and `marked_stretches` read them back, in order, with each stretch as long as it can be. `extend_marking_lowercase` stores a to z as marked capitals, and `unpack_lowercasing_marks` lowercases just the marked symbols.
-- **Rearranging.** `slice`, `join`, `append`, `repacked`, `reversed` and `mapped` give what they would on the plain symbols, and each mark stays with its symbol. `mapped` has the alphabet of the opposites, `repacked` the one that it's given, and `join` the one that its nonempty parts share, if there's one. The others, and `extend`, keep the alphabet.
+- **Rearranging.** `slice`, `join`, `append`, `repacked`, `reversed` and `mapped` give what they would on the plain symbols, and each mark stays with its symbol. `mapped` has the alphabet of the opposites, `repacked` the one that it's given, and `join` the one that its nonempty parts share, if they share one. The others, and `extend`, keep the alphabet.
 - **Counting and comparing.** `count`, `count_in`, `counts_in` and `mismatches` give what going symbol by symbol would, with any alphabets, so an exception never passes for the filler. `counts_in` has its symbols in order. `==` is true exactly when the symbols and marks are the same.
-- **Windows.** Each step of the iterator takes up where the last one ended, from the range's first window to its last. A window with no exception is given with its codes as its digits, which is its `window_number`. All the others are skipped, in ranges that are as long as they can be. `window_symbols` returns the symbols of a window with that size and number, and none only if there's no such window.
-- **Windows on both strands.** That iterator also accounts for each window once, in order. If both readings have a `window_number`, it gives the smaller, and says `:own` exactly when the window's own is no greater. All the other windows are skipped, in ranges that are as long as they can be. If a window is given a number, then its other reading is given the same one, in any sequence with that alphabet and by the same opposites. proved.stet has that last rule.
+- **Windows.** Each window in the range is given or skipped, once and in order. One with no exception is given with its `window_number`, which has its codes as its digits. All the others are skipped, in ranges that are as long as they can be. `window_symbols` turns a number back into its symbols, and returns none only if no window of that size has that number.
+- **Windows on both strands.** These too are each given or skipped, once and in order. If both readings have a `window_number`, you get the smaller, with `:own` exactly when the window's own is no greater. All the others are skipped, in ranges that are as long as they can be. That includes a window with no exception, if one of its opposites isn't in the alphabet. A window and its other reading get the same number, even in two sequences, as long as the alphabet and the opposites are the same.
 - **Refusals.** Each call that takes a range of a sequence refuses exactly those that are backward or outside it, and then changes nothing. The four calls for windows also refuse exactly the sizes that are below 1 or don't fit in 64 bits.
 - **Opposites.** `Opposites.of` refuses exactly the pairs that conflict. Otherwise each pair works both ways, and a symbol that's in no pair is its own opposite.
-- **Saving and loading.** `save` returns the bytes that src/saved.stet describes, which is LAYOUT.md written as a spec, and the same alphabet, symbols and marks have only one such form. `load` accepts exactly those forms, and returns that alphabet and those symbols and marks. It never panics, whatever the bytes. If each fetch gives a saved form's own bytes, `load_summary` returns its size, alphabet and length, and `load_range` succeeds for exactly the ranges that `slice` does, with the same symbols, marks and alphabet. Whatever the bytes, a sequence that's loaded keeps the rules below. proved.stet has the round trips.
-- **Storage.** Every sequence keeps these rules, and any code that builds or changes one has to prove them. An exception is never in the alphabet, and has the filler beneath it. Runs and marks are in order and inside the sequence, and their directories fit them. A word's unused lanes and spare bits are zero. With a given alphabet, there's only one way to store a sequence.
-- **No call loops forever.** That doesn't say how long one takes. A program with its own `must terminate` can make any of the calls, and loop over windows of either kind. test/terminating.sh checks one that does, in a project of its own, and slow/terminating.sh runs `stet prove` there too.
+- **Saving.** `save` returns the bytes that LAYOUT.md describes, as src/saved.stet restates it. The same alphabet, symbols and marks have only one saved form.
+- **Loading.** `load` accepts exactly the bytes that `save` could have returned, and gives back their alphabet, symbols and marks.
+- **Loading a part.** If all of a call's fetches read the same undamaged form, `load_summary` returns its size, alphabet and length. `load_range` then returns what `slice` would, and refuses the same ranges. For any other bytes, it's only proved that a sequence that comes back keeps the rules of storage below.
+- **Storage.** Every sequence keeps these rules, even one that's loaded from a stranger's bytes. An exception is never in the alphabet, and has the filler beneath it. Runs and marks are in order and inside the sequence, and their directories fit them. A word's unused lanes and spare bits are zero. With a given alphabet, there's only one way to store a sequence.
+- **No call loops forever,** unless your own `fetch` or `put` does. Both kinds of window iterator also come to an end. That doesn't say how long either takes.
 
-Each rule is a `claim` at the top of its function or below its type. The plain meanings that they use are beside them, or in src/plain.stet, src/layout.stet and src/saved.stet, and the lemmas are in src/proofs. Proving them all from scratch takes about three minutes on four cores. A project that imports the package takes up to as long on its first `stet prove`, for the claims that it relies on, and `stet prove deps` there proves the rest.
+Each rule is a `claim` at the top of its function or below its type, or in proved.stet if it's about several calls. The plain meanings that they use are beside them, or in src/plain.stet, src/layout.stet and src/saved.stet, and the lemmas are in src/proofs. Proving them all from scratch takes about three minutes on four cores. A project that imports the package takes up to as long on its first `stet prove`, for the claims that it relies on, and `stet prove deps` there proves the rest.
 
 ## What's checked at run time
-Apart from `load`, it isn't proved that a call never panics. An index, a sum or a `require` that the compiler can't prove is checked as it runs, so a slip there would panic, and not give a wrong answer.
+An index, a sum or a `require` that the compiler can't prove is checked as it runs, so a slip there would panic, and not give a wrong answer.
 
 ## What's only tested
 - **Which alphabet is chosen** by `pack`, `choose_alphabet`, and `join` when its parts' alphabets differ. A poor choice would cost memory and skip more windows, but everything that's proved would still hold. That only what's rare is left out is tested on generated signals. The choice is also compared with a plain survey, on generated data and, in test/choosing.stet, on data that's long enough to be sampled.
 - `memory_size`, the symbols in `Alphabet.dna()` and the pairs in `Opposites.dna()`, and the fields and message of a refusal, including which stretch of a list it names.
-- **That calls don't panic.** Each is also run against a plain version, on generated data at every width, with equal and different alphabets. test/jobs.stet does that with the built code on sequences that are shared among the cores, including long appends and sizes that leave the last job empty. test/large.stet runs, saves and loads one of more than 2^32 symbols.
-- **The rest of saving and loading.** That's the size of a form, that the pieces make up the whole, which refusal is given, what's fetched, that a fetch's failure is passed on, and that a changed byte is refused or doesn't matter. `load_range` reads bytes with the same code as `load`, but that it then slices and appends without a panic is only tested. The bytes are compared with a plain writer that follows LAYOUT.md, and with a form from the first release in tests/golden. tests/forged.tests has forms with right checksums that saving never writes. test/saving.stet saves and loads a billion bases, on one core and on all, and checks that loading is quicker than packing.
-- **What an importer can call.** test/interface.sh checks that each call is in the table above, and that none has a `require` for its caller to meet.
+- **That calls other than `load` don't panic.** That includes `load_range` and `load_summary` on bad bytes, though they read them with the same code as `load`. Each call is run against a plain version, on generated data at every width, with equal and different alphabets. test/jobs.stet does that with the built code on sequences that are shared among the cores, including long appends and sizes that leave the last job empty. test/large.stet runs, saves and loads one of more than 2^32 symbols.
+- **That damage is noticed.** With one byte changed, `load` refuses a form, and `load_range` refuses it or gives the right answer. tests/forged.tests has forms with right checksums that saving never writes. But blocks from two forms of the same shape can pass as one form, so don't overwrite a form in place, or let it change between a call's fetches.
+- **That `save_in_pieces` gives the same bytes as `save`.**
+- **The rest of saving and loading.** That's the size of a form, which refusal is given, what's fetched, and that a fetch's failure is passed on. The bytes are compared with a plain writer that follows LAYOUT.md, and with a form from the first release in tests/golden. test/saving.stet saves and loads a billion bases, on one core and on all, and checks that loading is quicker than packing.
+- **What an importer can call.** test/interface.sh checks that each call is in the table above, and that none has a `require` for its caller to meet. test/terminating.sh checks that a program with its own `must terminate` can make every call and loop over either kind of window, and slow/terminating.sh runs `stet prove` on that program.
 - **How long windows on both strands take.** test/strands.stet checks that windows of 32 take less than three times as long as windows of 2. It also compares the answers for 100 million bases with the other strand's ordinary windows.
 - **How long marking takes.** test/marking.stet checks that millions of stretches are quick to mark and to unmark, however they overlap each other and the marks that are there.
