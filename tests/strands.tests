@@ -1,6 +1,6 @@
 import random
 import smallseq {
-  Alphabet, BadWindowSize, CanonicalWindow, Opposites, OutOfRange, Sequence, pack_with,
+  Alphabet, BadWindowSize, CanonicalWindow, Opposites, OutOfRange, Sequence, pack, pack_with,
 }
 import ./model { marked_pair, plain_canonical_windows, sample, sample_opposites, sample_range }
 
@@ -100,6 +100,13 @@ test "a bad size or range is refused on both strands, and a short range has no w
 
   expect sequence.canonical_windows_in(3, dna, 2, 4).list() == []
   expect dna_windows(each("", "AC", "NN"), 3) == []
+}
+
+test "a read whose alphabet lacks an opposite is refused, and doesn't lose its windows" {
+  (text, size) = each(("TTAGGG".repeat(25), 21), ("GATTRCAGGATN", 3), ("GAUUACA", 3))
+  sequence = pack(text)
+  expect sequence.exception_runs() == []
+  expect sequence.canonical_windows(size, Opposites.dna()) fails _
 }
 
 test "a window is skipped if its other reading leaves the alphabet" {
