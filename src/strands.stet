@@ -112,6 +112,13 @@ pub CanonicalWindows is Iterator {
         and (end == @windows.stop or strands.is_numbered(end))
     }
 
+    // No window is lost: just as on one strand, each that's skipped contains an exception.
+    claim if result is some(:skipped(start, end)) {
+      every at in start..end {
+        not is_clear(strands.alphabet.symbols, strands.symbols, at, strands.size)
+      }
+    }
+
     // This is compiled into the caller's loop, so it only hands out a window that's ready.
     start = @position
     if start < @ready { return @give(start) }
