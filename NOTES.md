@@ -1,14 +1,11 @@
 # Notes
 
-## Open question
-**On both strands, what should happen to a window with a symbol whose opposite isn't in the alphabet?** With the alphabet `ACG`, the window `CA` has no exception, but its other reading, `TG`, has no number. I took it for one of the ticket's "windows that can't be numbered", so it's skipped, and rule 14 says so. That's more than rule 5 lets an ordinary window be skipped for. Giving it its own number would break rule 16, since `TG` is skipped, and refusing the call would lose a whole genome to one R that `pack` had a spare code for.
-
 ## Rules that must always hold
 1. Every symbol and every mark reads back exactly as I gave it, however rare it is.
 2. Slicing, joining, reversing and mapping give what they would on the unpacked data, and each mark stays with its symbol.
 3. A count of symbols or mismatches is what I'd get by going symbol by symbol, at any alignment and whichever symbols each side packs.
 4. An exception never passes for the filler beneath it.
-5. Each ordinary window is either given to me with the right number or reported as skipped, and it's skipped only if it contains an exception.
+5. On one strand or both, each window is either given to me with the right number or reported as skipped, and it's skipped only if it contains an exception.
 6. A range outside the sequence is refused, and changes nothing. If one stretch of a list is refused, nothing changes.
 7. Two sequences are equal exactly when they have the same symbols and marks, however they were made.
 8. When the package picks the alphabet, most of my data is packed, and only what's rare is kept aside.
@@ -17,7 +14,7 @@
 11. The same alphabet, symbols and marks have just one saved form, and no other bytes load whole.
 12. Bad bytes never stop my program, or give me a sequence that breaks the other rules.
 13. What's saved today loads in every later release.
-14. On both strands, each window is either given to me or reported as skipped, and it's skipped only if it or its other reading has a symbol that's outside the alphabet.
+14. Windows on both strands are refused if any symbol of the alphabet has its opposite outside it, whether or not that symbol occurs. Otherwise just the same windows are skipped as on one strand.
 15. The number that I'm given there is the smaller of the two readings' numbers, and I'm told rightly which reading had it. A tie counts as its own reading.
 16. A window and its other reading get the same number.
 

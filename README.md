@@ -72,7 +72,13 @@ Sequences with the same alphabet are joined and compared without unpacking. Thos
 ## Windows on both strands
 A window's *other reading* is its symbols in reverse order, each replaced by its opposite. `canonical_windows` numbers both readings in the sequence's own alphabet, and gives `:number(at, number, reading)` with the smaller number. `reading` is `:own` or `:other`, and a tie is `:own`. `at` is always where the window starts in your sequence. Nothing is copied.
 
-A window is skipped if either reading has a symbol that's outside the alphabet. So besides those with exceptions, that's any with a symbol whose opposite isn't in the alphabet. `pack("GACCA")` has no T, and so every window with an A would be skipped. **Give an alphabet that has both halves of each pair,** such as `Alphabet.dna()`, and just the same windows are skipped as by `windows`.
+Just the same windows are skipped as by `windows`, which are those with an exception. That needs **an alphabet with the opposite of each of its symbols,** even of one that doesn't occur. Otherwise the call fails with `MissingOpposite`, which has the lowest such `symbol` and its `opposite`. A bad range is refused before that, and then a bad size.
+
+`pack` knows nothing of opposites, so it gives a read of `TTAGGG` the alphabet `AGT`, and may give a spare code to an R. If a sequence is refused, repack it:
+
+- `sequence.repacked(Alphabet.dna())` suits any DNA. Uncertain bases such as R are then exceptions.
+- To have their windows numbered too, add both halves of each pair, as in `sequence.repacked(Alphabet.of("ACGNRTY"))`. A wider code makes the longest window shorter.
+- **RNA needs its own table,** since `Opposites.dna()` pairs A with T. Use `Opposites.of([('A', 'U'), ('C', 'G')])`, with `Alphabet.of("ACGU")`.
 
 ## Saving and loading
 A saved form has the alphabet, the symbols and the marks, in at most 1% and 320 bytes more than `memory_size`. Its bytes depend on nothing else, so copies can be compared by their hashes. LAYOUT.md describes them, and every later release will load them. The package opens no files:
@@ -132,7 +138,7 @@ bench/mapper.stet times a read mapper's work on the same machine, which takes ab
 
 A billion bases with 1.7 million marked stretches load in a third of the time that their text takes to pack, on one core or four. Saving and `load_range` use one core. bench/loading.stet compares them on other data. Packing can be the quicker for under about 500 symbols, where loading's checks add some 50 ns, or where about half of the symbols are separate exceptions.
 
-Windows are worked out up to 256 at a time, so if you want only a few, give their range to `windows_in` or `canonical_windows_in`. A window on both strands takes about four times as long as an ordinary one, whatever its size. Those that are skipped for want of an opposite are gone through one by one, and take about five times as long again.
+Windows are worked out up to 256 at a time, so if you want only a few, give their range to `windows_in` or `canonical_windows_in`. A window on both strands takes about four times as long as an ordinary one, whatever its size.
 
 **To change many ranges, give them all to one call of `mark_all` or `unmark_all`.** They may overlap and be in any order. Each call sorts its stretches and goes over the sequence's marks once, which takes a fraction of a second for four million. If a stretch is refused, the call fails for the first such one in the list, and changes nothing.
 
@@ -148,8 +154,8 @@ These hold for any data, at every width and alignment, on one core or many, **un
 - **Rearranging.** `slice`, `join`, `append`, `repacked`, `reversed` and `mapped` give what they would on the plain symbols, and each mark stays with its symbol. `mapped` has the alphabet of the opposites, `repacked` the one that it's given, and `join` the one that its nonempty parts share, if they share one. The others, and `extend`, keep the alphabet.
 - **Counting and comparing.** `count`, `count_in`, `counts_in` and `mismatches` give what going symbol by symbol would, with any alphabets, so an exception never passes for the filler. `counts_in` has its symbols in order. `==` is true exactly when the symbols and marks are the same.
 - **Windows.** Each window in the range is given or skipped, once and in order. One with no exception is given with its `window_number`, which has its codes as its digits. All the others are skipped, in ranges that are as long as they can be. `window_symbols` turns a number back into its symbols, and returns none only if no window of that size has that number.
-- **Windows on both strands.** These too are each given or skipped, once and in order. If both readings have a `window_number`, you get the smaller, with `:own` exactly when the window's own is no greater. All the others are skipped, in ranges that are as long as they can be. That includes a window with no exception, if one of its opposites isn't in the alphabet. A window and its other reading get the same number, even in two sequences, as long as the alphabet and the opposites are the same.
-- **Refusals.** Each call that takes a range of a sequence refuses exactly those that are backward or outside it, and then changes nothing. The four calls for windows also refuse exactly the sizes that are below 1 or don't fit in 64 bits.
+- **Windows on both strands.** These too are each given or skipped, once and in order. One with no exception is given the smaller of its readings' `window_number`s, with `:own` exactly when its own is no greater. All the others are skipped, in ranges that are as long as they can be. A window and its other reading get the same number, even in two sequences, as long as the alphabet and the opposites are the same.
+- **Refusals.** Each call that takes a range of a sequence refuses exactly those that are backward or outside it, and then changes nothing. The four calls for windows also refuse the sizes that are below 1 or don't fit in 64 bits, and the two for both strands refuse an alphabet that lacks an opposite. They refuse nothing else.
 - **Opposites.** `Opposites.of` refuses exactly the pairs that conflict. Otherwise each pair works both ways, and a symbol that's in no pair is its own opposite.
 - **Saving.** `save` returns the bytes that LAYOUT.md describes, as src/saved.stet restates it. The same alphabet, symbols and marks have only one saved form.
 - **Loading.** `load` accepts exactly the bytes that `save` could have returned, and gives back their alphabet, symbols and marks.
@@ -164,7 +170,7 @@ An index, a sum or a `require` that the compiler can't prove is checked as it ru
 
 ## What's only tested
 - **Which alphabet is chosen** by `pack`, `choose_alphabet`, and `join` when its parts' alphabets differ. A poor choice would cost memory and skip more windows, but everything that's proved would still hold. That only what's rare is left out is tested on generated signals. The choice is also compared with a plain survey, on generated data and, in test/choosing.stet, on data that's long enough to be sampled.
-- `memory_size`, the symbols in `Alphabet.dna()` and the pairs in `Opposites.dna()`, and the fields and message of a refusal, including which stretch of a list it names.
+- `memory_size`, the symbols in `Alphabet.dna()` and the pairs in `Opposites.dna()`, and the kind, fields and message of a refusal. That includes which comes first, which stretch of a list it names, and which missing opposite.
 - **That calls other than `load` don't panic.** That includes `load_range` and `load_summary` on bad bytes, though they read them with the same code as `load`. Each call is run against a plain version, on generated data at every width, with equal and different alphabets. test/jobs.stet does that with the built code on sequences that are shared among the cores, including long appends and sizes that leave the last job empty. test/large.stet runs, saves and loads one of more than 2^32 symbols.
 - **That damage is noticed.** With one byte changed, `load` refuses a form, and `load_range` refuses it or gives the right answer. tests/forged.tests has forms with right checksums that saving never writes. But blocks from two forms of the same shape can pass as one form, so don't overwrite a form in place, or let it change between a call's fetches.
 - **That `save_in_pieces` gives the same bytes as `save`.**

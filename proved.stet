@@ -1,5 +1,5 @@
 // Rules about several calls. Each function makes them, and is proved to return true.
-import ./smallseq { CanonicalWindows, Opposites, Sequence, Strands, load }
+import ./smallseq { CanonicalWindows, Opposites, Sequence, Strands, has_exception, load }
 import ./src/saved
 
 // What's saved loads, as an equal sequence with the same alphabet.
@@ -61,7 +61,8 @@ proof fn every_reading_swaps(a: Strands, at: Int, b: Strands) {
   }
 }
 
-// A window gets what making its other strand and numbering both would give, or else is skipped.
+// A window gets what making its other strand and numbering both would give. It's skipped only if it
+// has no number of its own.
 pub fn agrees_with_the_other_strand(
   sequence: Sequence,
   opposites: Opposites,
@@ -69,17 +70,27 @@ pub fn agrees_with_the_other_strand(
   end: Int,
 ) -> Bool {
   claim succeeds
-    == (0 <= start < end <= sequence.size() and end - start <= 64 / sequence.alphabet.width)
+    == (0 <= start < end <= sequence.size()
+      and end - start <= 64 / sequence.alphabet.width
+      and opposites.stay_within(sequence.alphabet.symbols))
   claim if succeeds { result }
 
   given = sequence.canonical_windows_in(end - start, opposites, start, end).first()
   window = sequence.slice(start, end)
-  if sequence.alphabet.window_number(window.unpack()) is some(own)
-      and sequence.alphabet.window_number(window.reversed().mapped(opposites).unpack())
-        is some(other) {
-    return given
-      == if other < own { :number(start, other, :other) } else { :number(start, own, :own) }
+  spec strands = Strands {
+    symbols: sequence.symbols,
+    alphabet: sequence.alphabet,
+    opposites,
+    size: end - start,
   }
 
-  given == :skipped(start, start + 1)
+  prove strands.own(start) == window.symbols
+  prove strands.other(start) == opposites.of_each(window.symbols.reversed())
+  prove has_exception(strands, start) == (strands.own_number(start) is none)
+  prove (given is some(:number(_, _, _))) == not has_exception(strands, start)
+  own = sequence.alphabet.window_number(window.unpack())
+    else return given == :skipped(start, start + 1)
+  other =
+    sequence.alphabet.window_number(window.reversed().mapped(opposites).unpack()) else return false
+  given == if other < own { :number(start, other, :other) } else { :number(start, own, :own) }
 }

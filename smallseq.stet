@@ -43,6 +43,7 @@ pub type Width = word.Width
 pub type Alphabet = alphabets.Alphabet
 pub type Opposites = opposite_tables.Opposites
 pub type ConflictingPairs = opposite_tables.ConflictingPairs
+pub type MissingOpposite = other_reading.MissingOpposite
 pub type Run = runs.Run
 pub type BadForm = form.BadForm
 pub type Strands = other_reading.Strands  // This is only for proofs.

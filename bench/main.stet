@@ -56,6 +56,7 @@ fn compare(size: Size, common: [u8]) {
   sequence = smallseq.pack(data)
   other = sequence.repacked(Alphabet.of(concat([common, "?"])))
   opposites = Opposites.dna()
+  no_pairs = Opposites.of([])  // Windows on both strands accept this with any alphabet.
   window_size = sequence.alphabet.max_window_size()
   Console.print(
     "{size} symbols at {sequence.alphabet.width} bits, in {sequence.memory_size()} bytes"
@@ -84,7 +85,7 @@ fn compare(size: Size, common: [u8]) {
     bench.time(
       "canonical_windows",
       offsets,
-      n => canonical_checksum(sequence, window_size - n, opposites),
+      n => canonical_checksum(sequence, window_size - n, no_pairs),
     )
   })
 

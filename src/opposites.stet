@@ -51,6 +51,11 @@ pub fn Opposites.dna() -> Opposites {
 
 pub fn Opposites.get(self, symbol: u8) -> u8 { @opposite_of[symbol] }
 
+// Does each of these symbols have its opposite among them?
+pub spec fn Opposites.stay_within(self, symbols: [u8]) -> Bool {
+  every symbol in symbols { symbols.has(@opposite_of[symbol]) }
+}
+
 // The opposite of each symbol in a list.
 pub spec fn Opposites.of_each(self, symbols: [u8]) -> [u8] {
   symbols.map(symbol => @opposite_of[symbol])

@@ -24,138 +24,133 @@ pub spec fn Strands.other_number(self, at: Int) -> u64? {
   @alphabet.number_for(@other(at))
 }
 
-pub spec fn Strands.is_numbered(self, at: Int) -> Bool {
-  @own_number(at) is not none and @other_number(at) is not none
-}
-
 // The code of each symbol's opposite.
 spec fn Strands.opposite_codes(self) -> [u8] {
   codes_for(@alphabet.symbols, @opposites.of_each(@symbols))
 }
 
-// Is there a symbol here, with its opposite in the alphabet?
-spec fn Strands.is_paired(self, at: Int) -> Bool {
-  0 <= at < @symbols.size and @alphabet.symbols.has(@opposites.get(@symbols[at]))
+// This symbol is in the alphabet and its opposite isn't, so other readings can't all be numbered.
+// It's the lowest such symbol.
+pub data MissingOpposite { symbol: u8, opposite: u8 }
+
+MissingOpposite is Shown {
+  fn text(self) -> Text {
+    "the alphabet has the symbol {@symbol}, but not its opposite {@opposite}"
+  }
 }
 
 pub type OtherReading {
-  opposite_of: [u8?; 256],  // The code of each code's opposite, if that's in the alphabet.
+  opposite_of: [u8; 256],  // The code of each code's opposite.
   width: Width,
   size: Lanes,
-  end: Size,          // Where the last window ended.
-  paired_from: Size,  // Its symbols from here on have their opposites in the alphabet.
-  number: u64,        // Those opposites' codes, with the last as the highest of `size` digits.
+  end: Size,    // Where the last window ended.
+  number: u64,  // Its opposites' codes, with the last as the highest of `size` digits.
   pub readonly strands: ProofOnly<Strands>,
 } where 1 <= size and size * width <= 64
   claim @width == @strands.alphabet.width and @size == @strands.size
   claim is_table(@opposite_of, @strands)
-  claim @paired_from <= @end and every at in @paired_from..@end { @strands.is_paired(at) }
-  claim @paired_from <= max(@end - @size, 0) or not @strands.is_paired(@paired_from - 1)
-  claim reads_backward(@number, @strands.opposite_codes(), @paired_from, @end, @size, @width)
+  claim reads_backward(
+    @number,
+    @strands.opposite_codes(),
+    max(@end - @size, 0),
+    @end,
+    @size,
+    @width,
+  )
 
-spec fn is_table(opposite_of: [u8?; 256], strands: Strands) -> Bool {
-  every code, symbol in strands.alphabet.symbols {
-    opposite = strands.opposites.get(symbol)
-    opposite_of[code]
-      == if strands.alphabet.symbols.has(opposite) {
-        code_for(strands.alphabet.symbols, opposite)
-      } else {
-        none
-      }
-  }
+spec fn is_table(opposite_of: [u8; 256], strands: Strands) -> Bool {
+  strands.opposites.stay_within(strands.alphabet.symbols)
+    and every code, symbol in strands.alphabet.symbols {
+      opposite_of[code] == code_for(strands.alphabet.symbols, strands.opposites.get(symbol))
+    }
 }
 
-// Was the last window this one, and did its other reading have a number?
-pub spec fn OtherReading.is_at(self, at: Int) -> Bool { @end == at + @size and @paired_from <= at }
+// Was the last window this one?
+pub spec fn OtherReading.is_at(self, at: Int) -> Bool { 0 <= at and @end == at + @size }
 
 pub fn OtherReading.new(
   alphabet: Alphabet,
   opposites: Opposites,
   size: Lanes,
   symbols: ProofOnly<List<u8>>,
-) -> OtherReading {
-  claim identical(result.strands, Strands { symbols, alphabet, opposites, size })
+) -> OtherReading fails MissingOpposite {
+  claim succeeds == opposites.stay_within(alphabet.symbols)
+  claim if succeeds {
+    identical(result.strands, Strands { symbols, alphabet, opposites, size })
+  }
 
-  var opposite_of: [u8?; 256] = [none; 256]
-  for code, symbol in alphabet.symbols { opposite_of[code] = alphabet.code(opposites.get(symbol)) }
+  var opposite_of = [u8(0); 256]
+  for code, symbol in alphabet.symbols {
+    opposite = opposites.get(symbol)
+    opposite_of[code] = alphabet.code(opposite) else fail MissingOpposite { symbol, opposite }
+  }
+
   OtherReading {
     opposite_of,
     width: alphabet.width,
     size,
     end: 0,
-    paired_from: 0,
     number: 0,
     strands: proof_only(Strands { symbols, alphabet, opposites, size }),
   }
 }
 
-// Moves to a window, given its own number. Returns the number of its other reading, or none if that
-// has a symbol that's outside the alphabet. Of the very next window, only the last symbol is read.
-pub inline fn OtherReading.move_to(edit self, at: Size, own: u64) -> u64? {
+// Moves to a window, given its own number, and returns the number of its other reading. Of the very
+// next window, only the last symbol is read.
+pub inline fn OtherReading.move_to(edit self, at: Size, own: u64) -> u64 {
   proved require @strands.own_number(at) == own
-  claim identical(@strands, old @strands) and result == @strands.other_number(at)
-  claim result is none or @is_at(at)
+  claim identical(@strands, old @strands) and @strands.other_number(at) == result
+  claim @is_at(at)
 
   spec codes = @strands.opposite_codes()
   proof @strands.digits_have_opposites(@opposite_of, at, own)
-  proof layout.starting_backward(@number, codes, @paired_from, @end, @size, @width)
+  proof layout.starting_backward(@number, codes, max(@end - @size, 0), @end, @size, @width)
   end = at + @size
-  (from, paired_from) = if @end == end - 1 { (@end, @paired_from) } else { (at, at) }
-  @paired_from = paired_from
+  from = if @end == end - 1 { @end } else { at }
   for position in from..end {
-    invariant @paired_from <= position
-      and every done in @paired_from..position { @strands.is_paired(done) }
-    invariant @paired_from <= at or not @strands.is_paired(@paired_from - 1)
-    invariant reads_backward(@number, codes, @paired_from, position, @size, @width)
+    invariant reads_backward(@number, codes, at, position, @size, @width)
 
-    if @opposite_of[code_in(own, lanes_in(@width) - (end - position), @width)] is some(opposite) {
-      proof layout.adding_backward(@number, opposite, codes, @paired_from, position, @size, @width)
-      @number = with_highest(@number, opposite, @size, @width)
-    } else {
-      proof layout.starting_backward(@number, codes, @paired_from, position, @size, @width)
-      @paired_from = position + 1
-    }
+    opposite = @opposite_of[code_in(own, lanes_in(@width) - (end - position), @width)]
+    proof layout.adding_backward(@number, opposite, codes, at, position, @size, @width)
+    @number = with_highest(@number, opposite, @size, @width)
   }
 
   @end = end
-  proof @strands.is_other_number(@number, @paired_from, at)
-  if @paired_from <= at { @number } else { none }
+  proof @strands.is_other_number(@number, at)
+  @number
 }
 
-// Goes on through the windows that follow, given their own numbers, for as long as their other
-// readings have numbers too. Writes those, and returns how many.
-pub simd fn OtherReading.slide(edit self, numbers: [u64], edit others: [u64]) -> Size {
+// Goes on through the windows that follow, given their own numbers, and writes the numbers of their
+// other readings.
+pub simd fn OtherReading.slide(edit self, numbers: [u64], edit others: [u64]) {
   spec start = old @end - old @size + 1
 
   require numbers.size <= others.size
 
   proved require @is_at(start - 1)
   proved require every i, own in numbers { @strands.own_number(start + i) == own }
-  claim identical(@strands, old @strands) and result <= numbers.size
-  claim every i in 0..result { @strands.other_number(start + i) == others[i] }
+  claim identical(@strands, old @strands)
+  claim every i in 0..numbers.size { @strands.other_number(start + i) == others[i] }
 
   spec codes = @strands.opposite_codes()
   mask = last_lanes(1, @width)
-  var number = @number, count: Size = 0
-  while count < numbers.size and @opposite_of[u8(numbers[count] & mask)] is some(opposite) {
-    invariant count <= numbers.size
-      and every at in @paired_from..@end + count { @strands.is_paired(at) }
-
+  var number = @number
+  for done, own in numbers {
     // `number` is the last window's other reading, and each one that's been written is right.
-    invariant reads_backward(number, codes, @paired_from, @end + count, @size, @width)
-      and every i in 0..count { @strands.other_number(start + i) == others[i] }
+    invariant reads_backward(number, codes, start + done - 1, @end + done, @size, @width)
+      and every i in 0..done { @strands.other_number(start + i) == others[i] }
 
-    proof @strands.digits_have_opposites(@opposite_of, start + count, numbers[count])
-    prove numbers[count] & mask == lane_of(numbers[count], lanes_in(@width) - 1, @width)
-    proof layout.adding_backward(number, opposite, codes, @paired_from, @end + count, @size, @width)
+    proof @strands.digits_have_opposites(@opposite_of, start + done, own)
+    prove own & mask == lane_of(own, lanes_in(@width) - 1, @width)
+    opposite = @opposite_of[u8(own & mask)]
+    proof layout.starting_backward(number, codes, start + done - 1, @end + done, @size, @width)
+    proof layout.adding_backward(number, opposite, codes, start + done, @end + done, @size, @width)
     number = with_highest(number, opposite, @size, @width)
-    proof @strands.is_other_number(number, @paired_from, start + count)
-    others[count] = number
-    count += 1
+    proof @strands.is_other_number(number, start + done)
+    others[done] = number
   }
 
-  (@number, @end) = (number, @end + count)
-  count
+  (@number, @end) = (number, @end + numbers.size)
 }
 
 // Drops a number's lowest digit, and gives it a new highest one.
@@ -163,39 +158,37 @@ inline fn with_highest(number: u64, code: u8, size: Lanes, width: Width) -> u64 
   (number >> width) | (u64(code) <<% ((size - 1) * width))
 }
 
-proof fn Strands.digits_have_opposites(self, opposite_of: [u8?; 256], at: Int, own: u64) {
+proof fn Strands.digits_have_opposites(self, opposite_of: [u8; 256], at: Int, own: u64) {
   spec width = @alphabet.width
 
   require is_table(opposite_of, self), @own_number(at) == own
 
   claim 0 <= at and at + @size <= @symbols.size
   claim every position in at..at + @size {
-    opposite_of[Int(lane_of(own, lanes_in(width) - (at + @size - position), width))]
-      == if @is_paired(position) { @opposite_codes()[position] } else { none }
+    @alphabet.symbols.has(@opposites.get(@symbols[position]))
+      and opposite_of[Int(lane_of(own, lanes_in(width) - (at + @size - position), width))]
+        == @opposite_codes()[position]
   }
 
   layout.lanes_of_number(codes_for(@alphabet.symbols, @own(at)), 0, @size, width)
 }
 
-proof fn Strands.is_other_number(self, number: u64, paired_from: Int, at: Int) {
+proof fn Strands.is_other_number(self, number: u64, at: Int) {
   require 1 <= @size <= lanes_in(@alphabet.width), 0 <= at, at + @size <= @symbols.size
-  require paired_from <= at + @size,
-    every position in paired_from..at + @size { @is_paired(position) }
-  require paired_from <= at or not @is_paired(paired_from - 1)
-  require reads_backward(number, @opposite_codes(), paired_from, at + @size, @size, @alphabet.width)
-
-  claim @other_number(at) == if paired_from <= at { number } else { none }
-
-  if paired_from <= at {
-    layout.finishing_backward(
-      number,
-      @opposite_codes(),
-      paired_from,
-      at + @size,
-      codes_for(@alphabet.symbols, @other(at)),
-      @alphabet.width,
-    )
-  } else {
-    prove not @alphabet.symbols.has(@other(at)[at + @size - paired_from])
+  require every position in at..at + @size {
+    @alphabet.symbols.has(@opposites.get(@symbols[position]))
   }
+
+  require reads_backward(number, @opposite_codes(), at, at + @size, @size, @alphabet.width)
+
+  claim @other_number(at) == number
+
+  layout.finishing_backward(
+    number,
+    @opposite_codes(),
+    at,
+    at + @size,
+    codes_for(@alphabet.symbols, @other(at)),
+    @alphabet.width,
+  )
 }

@@ -7,8 +7,7 @@ pub type Reading = own | other
 pub type CanonicalWindow =
   // A window's position, the smaller of its readings' numbers, and which had it. A tie is `:own`.
   | number(Size, u64, Reading)
-  // Each window that starts in this range has a reading with a symbol that's outside the alphabet.
-  // The range is as long as it can be.
+  // Each window that starts in this range contains an exception. The range is as long as it can be.
   | skipped(Size, Size)
 
 // An iterator that accounts for every window once, in order. Like `Windows`, it owns no memory,
@@ -16,8 +15,8 @@ pub type CanonicalWindow =
 pub type CanonicalWindows {
   windows: Windows,
   other: OtherReading,
-  position: Size,  // The windows that are yet to be accounted for start here.
-  ready: Size,  // Those before this are in the batch, and their readings both have numbers.
+  position: Size,             // The windows that are yet to be accounted for start here.
+  ready: Size,                // Those before this are in the batch.
   others: [u64; batch_size],  // The numbers of their other readings.
 } where windows.first <= position <= ready <= windows.stop and ready - windows.first <= batch_size
   claim @windows.is_over(@strands()) and @windows.position() == @ready
@@ -31,6 +30,11 @@ pub spec fn CanonicalWindows.strands(self) -> Strands { @other.strands }
 
 spec fn Windows.is_over(self, strands: Strands) -> Bool {
   strands.symbols == @symbols and strands.alphabet == @alphabet and strands.size == @size
+}
+
+// Does the window at a position contain an exception?
+pub spec fn has_exception(strands: Strands, at: Int) -> Bool {
+  not is_clear(strands.alphabet.symbols, strands.symbols, at, strands.size)
 }
 
 // Has an iterator yet to account for any of the windows of this size in a range?
@@ -47,10 +51,11 @@ pub spec fn CanonicalWindows.is_new(
     and identical(@strands().opposites, opposites)
 }
 
-// Returns every window of `size` symbols, with the same number as its other reading.
+// Returns every window of `size` symbols, with the same number as its other reading. The alphabet
+// has to have the opposite of each of its symbols, even of one that doesn't occur.
 pub fn Sequence.canonical_windows(self, size: Int, opposites: Opposites) -> CanonicalWindows
-    fails BadWindowSize {
-  claim succeeds == (1 <= size <= 64 / @alphabet.width)
+    fails BadWindowSize | MissingOpposite {
+  claim succeeds == (1 <= size <= 64 / @alphabet.width and opposites.stay_within(@alphabet.symbols))
   claim if succeeds { result.is_new(self, size, opposites, 0, @size()) }
 
   CanonicalWindows.new(@windows(size), @alphabet, opposites)
@@ -63,8 +68,11 @@ pub fn Sequence.canonical_windows_in(
   opposites: Opposites,
   start: Int,
   end: Int,
-) -> CanonicalWindows fails BadWindowSize | OutOfRange {
-  claim succeeds == (0 <= start <= end <= @size() and 1 <= size <= 64 / @alphabet.width)
+) -> CanonicalWindows fails BadWindowSize | MissingOpposite | OutOfRange {
+  claim succeeds
+    == (0 <= start <= end <= @size()
+      and 1 <= size <= 64 / @alphabet.width
+      and opposites.stay_within(@alphabet.symbols))
   claim if succeeds { result.is_new(self, size, opposites, start, end) }
 
   CanonicalWindows.new(@windows_in(size, start, end), @alphabet, opposites)
@@ -74,7 +82,7 @@ fn CanonicalWindows.new(
   take windows: Windows,
   alphabet: Alphabet,
   opposites: Opposites,
-) -> CanonicalWindows {
+) -> CanonicalWindows fails MissingOpposite {
   proved require windows.alphabet == alphabet and windows.given == 0
 
   (start, other) =
@@ -105,18 +113,12 @@ pub CanonicalWindows is Iterator {
         and (reading is :own) == (own <= other)
     }
 
+    // No window is lost: just as on one strand, each that's skipped contains an exception.
     claim if result is some(:skipped(start, end)) {
       start == from
         and @position == end
-        and (every at in start..end { not strands.is_numbered(at) })
-        and (end == @windows.stop or strands.is_numbered(end))
-    }
-
-    // No window is lost: just as on one strand, each that's skipped contains an exception.
-    claim if result is some(:skipped(start, end)) {
-      every at in start..end {
-        not is_clear(strands.alphabet.symbols, strands.symbols, at, strands.size)
-      }
+        and (every at in start..end { has_exception(strands, at) })
+        and (end == @windows.stop or not has_exception(strands, end))
     }
 
     // This is compiled into the caller's loop, so it only hands out a window that's ready.
@@ -137,15 +139,15 @@ inline fn CanonicalWindows.give(edit self, at: Size) -> CanonicalWindow {
   :number(at, min(own, other), if own <= other { :own } else { :other })
 }
 
-// Moves on to the first window whose readings both have numbers, or else to the stop. That window
-// is then ready, and so are those after it in its batch, up to any that has to be skipped.
+// Moves on to the first window that has no exception, or else to the stop. That window is then
+// ready, and so is the rest of its batch.
 fn CanonicalWindows.find_ready(edit self) {
   spec from = old @position
   spec strands = (old self).strands()
 
   proved require @position == @ready
   claim identical(@strands(), strands) and @windows.stop == old @windows.stop
-  claim from <= @position and every at in from..@position { not strands.is_numbered(at) }
+  claim from <= @position and every at in from..@position { has_exception(strands, at) }
   claim @position < @ready or @position == @windows.stop
 
   proof ordinary_windows_are_own_readings(strands)
@@ -154,14 +156,14 @@ fn CanonicalWindows.find_ready(edit self) {
       and @windows.is_over(strands)
       and @windows.stop == old @windows.stop
     invariant from <= @windows.position()
-      and every at in from..@windows.position() { not strands.is_numbered(at) }
+      and every at in from..@windows.position() { has_exception(strands, at) }
 
     :number(at, own) = window else continue
-    @others[at - @windows.first] = @other.move_to(at, own) else continue
+    @others[at - @windows.first] = @other.move_to(at, own)
     after = @windows.given
-    count = @other.slide(@windows.numbers[after..@windows.count], edit @others[after..])
-    @windows.given += count
-    (@position, @ready) = (at, at + 1 + count)
+    @other.slide(@windows.numbers[after..@windows.count], edit @others[after..])
+    @windows.given = @windows.count
+    (@position, @ready) = (at, @windows.first + @windows.count)
     return
   }
 

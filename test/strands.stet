@@ -10,7 +10,7 @@ fn check(is_right: Bool, what: Str) {
 }
 
 // Pairs up the ordinary windows of both strands, a piece at a time. A window that's skipped on one
-// strand is skipped on the other, since each base's opposite is in the alphabet.
+// strand is skipped on the other.
 fn check_answers(genome: Sequence, window_size: Int) {
   var windows = genome.canonical_windows(window_size, Opposites.dna()), done = 0
   for start in 0..size by 100_000 {
@@ -75,8 +75,8 @@ fn main() {
   check_answers(genome, 31)
   check_time(genome)
 
-  // Here a third of the symbols have no opposite in the alphabet.
+  // Here a third of the symbols are exceptions.
   text.truncate(size / 10)
   text.retain(base => base != 'T')
-  check_time(smallseq.pack_with(text, Alphabet.of("ACG")))
+  check_time(smallseq.pack_with(text, Alphabet.of("CG")))
 }

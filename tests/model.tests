@@ -157,7 +157,14 @@ pub fn plain_windows(data: [u8], packed: [u8], size: Int, start: Int, end: Int) 
   windows
 }
 
-// Numbers each window and its other reading from scratch. `opposite_of` has each byte's opposite.
+// The lowest packed symbol whose opposite isn't packed, and that opposite.
+pub fn plain_missing_opposite(packed: [u8], opposite_of: [u8]) -> (u8, u8)? {
+  symbol = try packed.filter(symbol => not packed.has(opposite_of[symbol])).min()
+  (symbol, opposite_of[symbol])
+}
+
+// Skips what one strand does, and numbers each other reading from scratch. `opposite_of` has each
+// byte's opposite.
 pub fn plain_canonical_windows(
   data: [u8],
   packed: [u8],
@@ -166,19 +173,13 @@ pub fn plain_canonical_windows(
   start: Int,
   end: Int,
 ) -> List<CanonicalWindow> {
-  var windows = List<CanonicalWindow>()
-  for at in start..=end - size {
-    symbols = data[at..at + size]
-    backward = symbols.reversed().map(symbol => opposite_of[symbol])
-    if plain_windows(symbols, packed, size, 0, size)[0] is :number(_, own)
-        and plain_windows(backward, packed, size, 0, size)[0] is :number(_, other) {
-      windows.push(if other < own { :number(at, other, :other) } else { :number(at, own, :own) })
-    } else if windows.last() is some(:skipped(first, _)) {
-      windows[windows.size - 1] = :skipped(first, at + 1)
-    } else {
-      windows.push(:skipped(at, at + 1))
+  plain_windows(data, packed, size, start, end).map(window => match window {
+    :skipped(first, last) => CanonicalWindow.skipped(first, last)
+    :number(at, own) => {
+      backward = data[at..at + size].reversed().map(symbol => opposite_of[symbol])
+      :number(_, other) =
+        plain_windows(backward, packed, size, 0, size)[0] else panic("an opposite is missing")
+      if other < own { :number(at, other, :other) } else { :number(at, own, :own) }
     }
-  }
-
-  windows
+  })
 }

@@ -1,8 +1,12 @@
 import random
 import smallseq {
-  Alphabet, BadWindowSize, CanonicalWindow, Opposites, OutOfRange, Sequence, pack, pack_with,
+  Alphabet, BadWindowSize, CanonicalWindow, MissingOpposite, Opposites, OutOfRange, Sequence, pack,
+  pack_with,
 }
-import ./model { marked_pair, plain_canonical_windows, sample, sample_opposites, sample_range }
+import ./model {
+  marked_pair, plain_canonical_windows, plain_missing_opposite, sample, sample_opposites,
+  sample_range,
+}
 
 fn dna_windows(data: [u8], size: Int, symbols: [u8] = "ACGT") -> List<CanonicalWindow> {
   pack_with(data, Alphabet.of(symbols)).canonical_windows(size, Opposites.dna()).list()
@@ -17,6 +21,12 @@ fn opposites_within(edit rng: random.Rng, symbols: [u8]) -> Opposites {
   pool = rng.sample(symbols, symbols.size)
   count = if rng.chance(0.5) { pool.size / 2 } else { rng.below(pool.size / 2 + 1) }
   Opposites.of(List.filled_by(count, i => (pool[2 * i], pool[2 * i + 1])))
+}
+
+// Repacks a sequence so that no opposite is missing, as README.md says to.
+fn with_opposites(sequence: Sequence, opposites: Opposites) -> Sequence {
+  symbols = sequence.alphabet.symbols
+  sequence.repacked(Alphabet.of(symbols + symbols.map(symbol => opposites.get(symbol))))
 }
 
 fn sample_size(edit rng: random.Rng, alphabet: Alphabet) -> Int {
@@ -103,32 +113,93 @@ test "a bad size or range is refused on both strands, and a short range has no w
 }
 
 test "a read whose alphabet lacks an opposite is refused, and doesn't lose its windows" {
-  (text, size) = each(("TTAGGG".repeat(25), 21), ("GATTRCAGGATN", 3), ("GAUUACA", 3))
+  (text, size, symbols, symbol, opposite) = each(
+    ("TTAGGG".repeat(25), 21, "AGT", u8('G'), u8('C')),
+    ("GATTRCAGGATN", 3, "ACGNRT", 'R', 'Y'),
+    ("GAUUACA", 3, "ACGU", 'A', 'T'),
+  )
   sequence = pack(text)
-  expect sequence.exception_runs() == []
-  expect sequence.canonical_windows(size, Opposites.dna()) fails _
+  expect sequence.alphabet == Alphabet.of(symbols) and sequence.exception_runs() == []
+  expect sequence.canonical_windows(size, Opposites.dna()) fails MissingOpposite {
+    symbol,
+    opposite,
+  }
 }
 
-test "a window is skipped if its other reading leaves the alphabet" {
-  // The opposite of A is T, and that mustn't pass for the filler, which is A's code.
-  expect dna_windows("CGACC", 2, "ACG")
-    == [:number(0, 6, :own), :skipped(1, 3), :number(3, 5, :own)]
-  expect dna_windows("ACCA", 2, "AC") == [:skipped(0, 3)]
-
-  // One range covers those and the windows with exceptions.
-  expect dna_windows("CANAGGTA", 2, "ACG")
-    == [:skipped(0, 4), :number(4, 5, :other), :skipped(5, 7)]
+test "a read that's repacked has all its windows" {
+  read = pack("TTAGGG".repeat(25)).repacked(Alphabet.dna())
+  windows = read.canonical_windows(21, Opposites.dna()).list()
+  expect windows.size == 130 and windows.all(window => window is :number(_, _, _))
+  expect windows[0] == :number(0, 3321894471024, :other)
 }
 
-test "every placing of exceptions and of symbols with no opposite is reported exactly" {
-  (size, dna) = (each(1..=4), Opposites.dna())
+test "RNA has its windows with a table of its own" {
+  rna = Opposites.of([('A', 'U'), ('C', 'G')])
+  expect pack_with("GAUUACA", Alphabet.of("ACGU")).canonical_windows(3, rna).list() == [
+    :number(0, 13, :other),
+    :number(1, 3, :other),
+    :number(2, 48, :other),
+    :number(3, 44, :other),
+    :number(4, 4, :own),
+  ]
+}
+
+test "an uncertain base is either packed with its opposite or an exception" {
+  windows = dna_windows("GATTRCAGGATN", 3, "ACGNRTY")
+  expect windows.size == 10 and windows.all(window => window is :number(_, _, _))
+  expect windows[2..5] == [:number(2, 364, :own), :number(3, 176, :other), :number(4, 264, :own)]
+
+  expect dna_windows("GATTRCAGGATN", 3) == [
+    :number(0, 13, :other),
+    :number(1, 3, :other),
+    :skipped(2, 5),
+    :number(5, 18, :own),
+    :number(6, 10, :own),
+    :number(7, 40, :own),
+    :number(8, 13, :other),
+    :skipped(9, 10),
+  ]
+}
+
+test "the lowest symbol with a missing opposite is refused, whether or not it occurs" {
+  (text, dna) = (each("CGTCG", "CGACC", "ACCA", "CANAGGTA", ""), Opposites.dna())
+  sequence = pack_with(text, Alphabet.of(each("ACG", "AC")))
+  expect sequence.canonical_windows(2, dna) fails MissingOpposite { symbol: 'A', opposite: 'T' }
+
+  at = min(text.size, 2)
+  expect sequence.canonical_windows_in(2, dna, at, at) fails MissingOpposite {
+    symbol: 'A',
+    opposite: 'T',
+  }
+}
+
+test "an exception needs no opposite in the alphabet" {
+  expect dna_windows("CGTCG", 2, "CG") == [:number(0, 1, :own), :skipped(1, 3), :number(3, 1, :own)]
+  expect dna_windows("GATT", 2, "") == [:skipped(0, 3)]
+}
+
+test "a bad range is refused before a bad size, and that before a missing opposite" {
+  (sequence, dna) = (pack_with("CGTCG", Alphabet.of("ACG")), Opposites.dna())
+  expect sequence.canonical_windows_in(0, dna, 3, 8) fails OutOfRange { start: 3, end: 8, size: 5 }
+
+  size = each(0, 33)
+  expect sequence.canonical_windows_in(size, dna, 0, 5) fails BadWindowSize { size, max_size: 32 }
+  expect sequence.canonical_windows(size, dna) fails BadWindowSize { size, max_size: 32 }
+  expect sequence.windows(2).list() == [:number(0, 6), :skipped(1, 3), :number(3, 6)]
+}
+
+expect "{MissingOpposite { symbol: 'G', opposite: 'C' }}"
+  == "the alphabet has the symbol 71, but not its opposite 67"
+
+test "every placing of exceptions is reported exactly on both strands" {
+  (size, symbols, dna) = (each(1..=4), each("CG", "ACGT"), Opposites.dna())
   opposite_of = each_opposite(dna)
   for placing in 0..3.pow(7) {
     data = List.filled_by(7, i => ["CG"[i / 2 % 2], 'A', 'N'][placing / 3.pow(i) % 3])
-    sequence = pack_with(data, Alphabet.of("ACG"))
+    sequence = pack_with(data, Alphabet.of(symbols))
     for start, end in [7, 6] {
       expect sequence.canonical_windows_in(size, dna, start, end).list()
-        == plain_canonical_windows(data, "ACG", opposite_of, size, start, end)
+        == plain_canonical_windows(data, symbols, opposite_of, size, start, end)
     }
   }
 }
@@ -137,15 +208,26 @@ test "windows on both strands agree with going symbol by symbol" (seed: u32) {
   var rng = random.new(seed)
   width = 1 + rng.below(8)
   (data, alphabet) = sample(edit rng, width)
-  sequence = marked_pair(edit rng, data, alphabet).sequence
   (start, end) = sample_range(edit rng, data.size)
-  size = sample_size(edit rng, alphabet)
   for opposites in [
     sample_opposites(edit rng, width).0,
     opposites_within(edit rng, alphabet.symbols),
   ] {
+    var sequence = marked_pair(edit rng, data, alphabet).sequence
+    opposite_of = each_opposite(opposites)
+    if plain_missing_opposite(alphabet.symbols, opposite_of) is some((symbol, opposite)) {
+      size = sample_size(edit rng, alphabet)
+      expect sequence.canonical_windows_in(size, opposites, start, end) fails MissingOpposite {
+        symbol,
+        opposite,
+      }
+
+      sequence = with_opposites(sequence, opposites)
+    }
+
+    size = sample_size(edit rng, sequence.alphabet)
     expect sequence.canonical_windows_in(size, opposites, start, end).list()
-      == plain_canonical_windows(data, alphabet.symbols, each_opposite(opposites), size, start, end)
+      == plain_canonical_windows(data, sequence.alphabet.symbols, opposite_of, size, start, end)
   }
 }
 
@@ -153,16 +235,16 @@ test "a window and its other reading get the same number, or are both skipped" (
   var rng = random.new(seed)
   width = 1 + rng.below(8)
   (data, alphabet) = sample(edit rng, width)
-  sequence = pack_with(data, alphabet)
-  size = sample_size(edit rng, alphabet)
-  last = data.size - size
   for opposites in [
     sample_opposites(edit rng, width).0,
     opposites_within(edit rng, alphabet.symbols),
   ] {
-    other_strand = sequence.reversed().mapped(opposites).repacked(alphabet)
+    sequence = with_opposites(pack_with(data, alphabet), opposites)
+    size = sample_size(edit rng, sequence.alphabet)
+    last = data.size - size
     ours = sequence.canonical_windows(size, opposites).list()
-    theirs = other_strand.canonical_windows(size, opposites).list().reversed()
+    theirs =
+      sequence.reversed().mapped(opposites).canonical_windows(size, opposites).list().reversed()
     expect ours.size == theirs.size
     for i, window in ours {
       match window {
