@@ -1,3 +1,4 @@
+import crc
 import random
 import smallseq { Alphabet, Sequence, join, pack_with }
 import ./forms { first_release, long_pair, plain_form, with_case, written }
@@ -8,6 +9,16 @@ fn expect_small(sequence: Sequence) {
 }
 
 expect with_case("acgNNnnTTaRC").save() == first_release
+
+// Never change these bytes. test/hashing.sh checks that README.md's hash tells them apart.
+const gattaca: [u8] = embed "golden/gattaca.seq"
+const ccccccc: [u8] = embed "golden/ccccccc.seq"
+
+test "different sequences can save to forms with the same CRC-32" {
+  (text, form) = each(("GATTACA", gattaca), ("CCCCCCC", ccccccc))
+  expect pack_with(text, Alphabet.dna()).save() == form
+  expect form.size == 54 and crc.crc32(0, form) == 0x90216644
+}
 
 test "the saved form is what the layout says, and is small" {
   var rng = random.new(each(0..4))
