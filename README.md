@@ -81,7 +81,11 @@ Just the same windows are skipped as by `windows`, which are those with an excep
 - **RNA needs its own table,** since `Opposites.dna()` pairs A with T. Use `Opposites.of([('A', 'U'), ('C', 'G')])`, with `Alphabet.of("ACGU")`.
 
 ## Saving and loading
-A saved form has the alphabet, the symbols and the marks, in at most 1% and 320 bytes more than `memory_size`. Its bytes depend on nothing else, so copies can be compared by their hashes. LAYOUT.md describes them, and every later release will load them. The package opens no files:
+A saved form has the alphabet, the symbols and the marks, in at most 1% and 320 bytes more than `memory_size`. Its bytes depend on nothing else, so copies can be compared by their SHA-256, which `sha256sum` prints. LAYOUT.md describes them, and every later release will load them.
+
+**Don't compare copies by CRC-32,** which is the sum that zip and gzip list. Each part of a form ends with its own CRC-32, so that of the whole depends only on the parts' lengths. `GATTACA` and `CCCCCCC` get the same one, and a corrected genome would pass for the old one.
+
+The package opens no files:
 
 ```stet saving
 import io
@@ -115,7 +119,7 @@ fn fetch(file: io.File, offset: Size, count: Size) -> List<u8> {
 - **`load_summary`** returns the `size`, the `alphabet` and the saved `length`, by two fetches of under 300 bytes in all. If forms are stored end to end, add each one's own start to the offsets, and step by its length.
 - **`load_range`** returns what `slice` would. It fetches the same, and then the blocks that the range touches and their entries in the index. A block is 4 KB of packed words, which is 16,384 bases of DNA, with their runs and marks. So a gene takes four fetches and a few KB. No fetch is over 1 MiB, so a range of the whole loads a sequence without holding its saved form.
 
-Neither fetches beyond an undamaged form's end, and both pass on your fetch's failure. They refuse damage in what they fetch, and too few bytes. The checksums catch accidents, but a stranger can always send another valid sequence, so compare hashes if that matters.
+Neither fetches beyond an undamaged form's end, and both pass on your fetch's failure. They refuse damage in what they fetch, and too few bytes. The checksums catch accidents, but a stranger can always send another valid sequence, so compare SHA-256 hashes if that matters.
 
 ## Speed
 Packing, unpacking, rearranging, counting and comparing use all cores once they cover more than about two million symbols, or 2 MB of packed words for rearranging. But `repacked`, `append` and `join` use one core where they change a part's alphabet. `STET_CORES` limits the number of cores, and the answers are the same on any number.
@@ -174,7 +178,7 @@ An index, a sum or a `require` that the compiler can't prove is checked as it ru
 - **That calls other than `load` don't panic.** That includes `load_range` and `load_summary` on bad bytes, though they read them with the same code as `load`. Each call is run against a plain version, on generated data at every width, with equal and different alphabets. test/jobs.stet does that with the built code on sequences that are shared among the cores, including long appends and sizes that leave the last job empty. test/large.stet runs, saves and loads one of more than 2^32 symbols.
 - **That damage is noticed.** With one byte changed, `load` refuses a form, and `load_range` refuses it or gives the right answer. tests/forged.tests has forms with right checksums that saving never writes. But blocks from two forms of the same shape can pass as one form, so don't overwrite a form in place, or let it change between a call's fetches.
 - **That `save_in_pieces` gives the same bytes as `save`.**
-- **The rest of saving and loading.** That's the size of a form, which refusal is given, what's fetched, and that a fetch's failure is passed on. The bytes are compared with a plain writer that follows LAYOUT.md, and with a form from the first release in tests/golden. test/saving.stet saves and loads a billion bases, on one core and on all, and checks that loading is quicker than packing.
+- **The rest of saving and loading.** That's the size of a form, which refusal is given, what's fetched, and that a fetch's failure is passed on. The bytes are compared with a plain writer that follows LAYOUT.md, and with forms from earlier releases in tests/golden. test/hashing.sh checks that SHA-256 tells apart two that have the same CRC-32. test/saving.stet saves and loads a billion bases, on one core and on all, and checks that loading is quicker than packing.
 - **What an importer can call.** test/interface.sh checks that each call is in the table above, and that none has a `require` for its caller to meet. test/terminating.sh checks that a program with its own `must terminate` can make every call and loop over either kind of window, and slow/terminating.sh runs `stet prove` on that program.
 - **How long windows on both strands take.** test/strands.stet checks that windows of 32 take less than three times as long as windows of 2. It also compares the answers for 100 million bases with the other strand's ordinary windows.
 - **How long marking takes.** test/marking.stet checks that millions of stretches are quick to mark and to unmark, however they overlap each other and the marks that are there.
