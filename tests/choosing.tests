@@ -1,5 +1,5 @@
 import random
-import smallseq { Alphabet, choose_alphabet, join, pack, pack_with }
+import smallseq { Alphabet, Run, Sequence, choose_alphabet, join, pack, pack_with }
 import ./model { expect_symbols, plain_exceptions, sample_data }
 
 test "any bytes read back" (data: List<u8>) { expect_symbols(pack(data), data) }
@@ -148,4 +148,30 @@ test "no other alphabet costs less, unless its width would leave out too much" (
   }
 
   expect leaves_rare(data, best)
+}
+
+// Packs text with its lowercase as marks, and lets the package pick the alphabet.
+fn pack_marking_lowercase(text: [u8]) -> Sequence {
+  var sequence = Sequence.new(choose_alphabet(text))
+  sequence.extend_marking_lowercase(text)
+  sequence
+}
+
+test "lowercase text is packed as its capitals" {
+  text = "gattaca".repeat(100_000)
+  sequence = pack_marking_lowercase(text)
+  expect sequence.alphabet == Alphabet.dna() and sequence.memory_size() == 175_010
+
+  // The ordinary choice tells the cases apart.
+  expect choose_alphabet(text) == Alphabet.of("acgt")
+}
+
+test "text in both cases takes no wider a code" {
+  expect pack_marking_lowercase("GATTACAgattaca".repeat(50_000)).alphabet == Alphabet.dna()
+}
+
+test "a gap in both cases is one run" {
+  sequence = pack_marking_lowercase("Nn".repeat(5000) + "acGT".repeat(25_000))
+  expect sequence.alphabet == Alphabet.dna()
+  expect sequence.exception_runs() == [Run { start: 0, end: 10_000, symbol: 'N' }]
 }
