@@ -175,3 +175,29 @@ test "a gap in both cases is one run" {
   expect sequence.alphabet == Alphabet.dna()
   expect sequence.exception_runs() == [Run { start: 0, end: 10_000, symbol: 'N' }]
 }
+
+// A signal whose levels are letters, or the bytes around them, with any share in lowercase.
+fn sample_text(edit rng: random.Rng) -> List<u8> {
+  lowest = [u8('A'), '<', 'V', 'v', 0xc0][rng.below(5)]
+  share = [0.0, 0.01, 0.5, 1.0][rng.below(4)]
+  var text = sample_signal(edit rng)
+  for edit symbol in text {
+    symbol += lowest
+    if rng.chance(share) { symbol = symbol.lower_ascii() }
+  }
+
+  text
+}
+
+test "most of any text is packed when its lowercase is marks, just as its capitals would be" (
+  seed: u32,
+) {
+  var rng = random.new(seed)
+  text = sample_text(edit rng)
+  sequence = pack_marking_lowercase(text)
+  expect sequence.exception_runs().sum(run => run.size()) * 2 < text.size
+
+  capitals = text.map(byte => if byte is 'a'..='z' { byte - 32 } else { byte })
+  expect leaves_rare(capitals, sequence.alphabet)
+  expect sequence.alphabet == choose_alphabet(capitals)
+}
