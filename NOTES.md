@@ -8,7 +8,7 @@
 5. On one strand or both, each window is either given to me with the right number or reported as skipped, and it's skipped only if it contains an exception.
 6. A range outside the sequence is refused, and changes nothing. If one stretch of a list is refused, nothing changes.
 7. Two sequences are equal exactly when they have the same symbols and marks, however they were made.
-8. When the package picks the alphabet, most of my data is packed, and only what's rare is kept aside.
+8. When the package picks the alphabet, most of my data is packed, also when its lowercase becomes marks, and only what's rare is kept aside.
 9. Unmarking many stretches at once leaves exactly the marks that unmarking them one by one would, and the same symbols.
 10. What I load, whole or by range, is exactly what I saved there, with the same alphabet.
 11. The same alphabet, symbols and marks have just one saved form, and no other bytes load whole.

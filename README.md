@@ -49,7 +49,7 @@ Positions count from 0, and a range goes from `start` up to but not including `e
 | Read | `size()`, `get(at)`, `unpack()`, `unpack_range(start, end)`, `exception_runs()`, `memory_size()` |
 | Look at a run | `run.start`, `run.end`, `run.symbol`, `run.size()` |
 | Mark | `mark(start, end)`, `unmark(start, end)`, `mark_all(stretches)`, `unmark_all(stretches)`, `is_marked(at)`, `marked_stretches()` |
-| Treat lowercase as marks | `extend_marking_lowercase(text)`, `unpack_lowercasing_marks()` |
+| Treat lowercase as marks | `choose_alphabet_marking_lowercase(text)`, `extend_marking_lowercase(text)`, `unpack_lowercasing_marks()` |
 | Rearrange | `slice(start, end)`, `join(parts)`, `append(other)`, `reversed()`, `repacked(alphabet)` |
 | Map to opposites | `mapped(Opposites.of([('U', 'D'), ('L', 'R')]))`, or `Opposites.dna()`, and `opposites.get(symbol)` for one symbol |
 | Count | `count(symbol)`, `count_in(symbol, start, end)`, `counts_in(start, end)` |
@@ -62,6 +62,8 @@ Positions count from 0, and a range goes from `start` up to but not including `e
 
 ## Alphabets
 `pack` picks the width that it counts as taking the least memory, with a small penalty for each exception, among those that leave out only what's rare. That's at most one symbol in 16, apart from one symbol's long gaps, and always less than half of the data. A run is counted as 24 bytes however long it is, so a long gap of N is kept aside, while in short data even a single N may be packed. A slow signal has its levels packed, even though runs would be smaller. **If it matters which symbols are exceptions, or you'll compare windows from two sequences, give the alphabet yourself.** One that doesn't suit the data still works, but can take a run for each symbol.
+
+`pack` and `choose_alphabet` tell the cases apart. **For text whose lowercase will be marks, use `choose_alphabet_marking_lowercase`,** which gives the alphabet that would be chosen if a to z were capitals. Start with `Sequence.new` of that, and then call `extend_marking_lowercase(text)`.
 
 `memory_size` also counts 24 bytes for a run, though one really takes 17 in a native build. So it overstates the memory of a sequence that has many.
 
@@ -173,7 +175,7 @@ Each rule is a `claim` at the top of its function or below its type, or in prove
 An index, a sum or a `require` that the compiler can't prove is checked as it runs, so a slip there would panic, and not give a wrong answer.
 
 ## What's only tested
-- **Which alphabet is chosen** by `pack`, `choose_alphabet`, and `join` when its parts' alphabets differ. A poor choice would cost memory and skip more windows, but everything that's proved would still hold. That only what's rare is left out is tested on generated signals. The choice is also compared with a plain survey, on generated data and, in test/choosing.stet, on data that's long enough to be sampled.
+- **Which alphabet is chosen** by `pack`, `choose_alphabet`, `choose_alphabet_marking_lowercase`, and `join` when its parts' alphabets differ. A poor choice would cost memory and skip more windows, but everything that's proved would still hold. That most of the data is packed, and only what's rare is left out, is tested on generated signals and text. The choice is also compared with a plain survey, on generated data and, in test/choosing.stet, on data that's long enough to be sampled.
 - `memory_size`, the symbols in `Alphabet.dna()` and the pairs in `Opposites.dna()`, and the kind, fields and message of a refusal. That includes which comes first, which stretch of a list it names, and which missing opposite.
 - **That calls other than `load` don't panic.** That includes `load_range` and `load_summary` on bad bytes, though they read them with the same code as `load`. Each call is run against a plain version, on generated data at every width, with equal and different alphabets. test/jobs.stet does that with the built code on sequences that are shared among the cores, including long appends and sizes that leave the last job empty. test/large.stet runs, saves and loads one of more than 2^32 symbols.
 - **That damage is noticed.** With one byte changed, `load` refuses a form, and `load_range` refuses it or gives the right answer. tests/forged.tests has forms with right checksums that saving never writes. But blocks from two forms of the same shape can pass as one form, so don't overwrite a form in place, or let it change between a call's fetches.

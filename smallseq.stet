@@ -105,7 +105,13 @@ pub fn pack(data: [u8]) -> Sequence {
 
 // Returns the alphabet that pack would use. Symbols are left out if they're rare and their runs
 // cost less than a wider code would, so in short data even a rare symbol may be packed.
-pub fn choose_alphabet(data: [u8]) -> Alphabet { best_alphabet_for(data) }
+pub fn choose_alphabet(data: [u8]) -> Alphabet { best_alphabet_for(data, :kept) }
+
+// Returns an alphabet for text that will go to extend_marking_lowercase. It's the one that would be
+// chosen if a to z were capitals.
+pub fn choose_alphabet_marking_lowercase(text: [u8]) -> Alphabet {
+  best_alphabet_for(text, :marked)
+}
 
 // Packs data with an alphabet of your choice. Symbols outside it become exceptions.
 pub fn pack_with(data: [u8], alphabet: Alphabet) -> Sequence {

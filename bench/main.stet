@@ -66,6 +66,11 @@ fn compare(size: Size, common: [u8]) {
   offsets = timing.inputs<Size>([7])
   report = timing.run(timing.Options { rounds: 3 }, (edit bench) => {
     bench.time("choose_alphabet", offsets, n => smallseq.choose_alphabet(data[n..]))
+    bench.time(
+      "the same, marking lowercase",
+      offsets,
+      n => smallseq.choose_alphabet_marking_lowercase(data[n..]),
+    )
     bench.time("pack_with", offsets, n => smallseq.pack_with(data[n..], sequence.alphabet))
     bench.time("unpack_range", offsets, n => sequence.unpack_range(n, size))
     bench.time("slice", offsets, n => sequence.slice(n, size))

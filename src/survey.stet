@@ -7,6 +7,7 @@
 import parallel
 import ./alphabet { Alphabet }
 import ./codes { job_size }
+import ./packing { Lowercase }
 import ./rows { Lookup, max_row_width, row_at, row_size }
 import ./runs { bytes_per_run }
 import ./word { lanes_in, with_constant }
@@ -56,24 +57,40 @@ fn Survey.are_rare(self, symbols: [u8]) -> Bool {
     and symbols.sum(symbol => @runs(symbol)) * rarity <= @tallies.sum(tally => tally[1])
 }
 
+// Capitals are copied this many at a time, so that they stay in the cache.
+const capitals_size = 16_384
+
+// Calls `visit` with the symbols that some bytes stand for, in one piece or several.
+inline fn each_piece(data: [u8], lowercase: Lowercase, visit: fn([u8])) {
+  if lowercase is :kept { return visit(data) }
+  for piece in data.chunks(capitals_size) { visit(piece.upper_ascii()) }
+}
+
 // Long data is surveyed in full only at the start of each job, for one part in this many.
 const sampling = 16
 
 // Returns the alphabet that a survey of all the data would choose.
-pub fn best_alphabet_for(data: [u8]) -> Alphabet {
-  if data.size > 2 * job_size { return best_in_jobs(data, job_size) }
+pub fn best_alphabet_for(data: [u8], lowercase: Lowercase) -> Alphabet {
+  if data.size > 2 * job_size { return best_in_jobs(data, lowercase, job_size) }
   var survey = Survey.new()
-  survey.add(data)
+  each_piece(data, lowercase, piece => survey.add(piece))
   survey.best_alphabet()
 }
 
 // A sample shows which symbols are common, and the rest of the data is only searched for the
 // others. That understates the common ones' costs and runs. But if the cheapest choice of all packs
 // them even so, and is allowed, then their true tallies would only make every other choice worse.
-fn best_in_jobs(data: [u8], each_size: Size) -> Alphabet {
+fn best_in_jobs(data: [u8], lowercase: Lowercase, each_size: Size) -> Alphabet {
   sample_size = each_size.ceil_div(sampling)
-  sample =
-    in_jobs(Survey.new(), data, each_size, 0, sample_size, (edit survey, part) => survey.add(part))
+  sample = in_jobs(
+    Survey.new(),
+    data,
+    lowercase,
+    each_size,
+    0,
+    sample_size,
+    (edit survey, part) => survey.add(part),
+  )
   common = Alphabet.of(
     List.filled_by(256, i => u8(i)).filter(symbol => sample.cost(symbol) > sample.size / 8)
   )
@@ -81,6 +98,7 @@ fn best_in_jobs(data: [u8], each_size: Size) -> Alphabet {
     searched = in_jobs(
       sample,
       data,
+      lowercase,
       each_size,
       sample_size,
       each_size,
@@ -93,14 +111,22 @@ fn best_in_jobs(data: [u8], each_size: Size) -> Alphabet {
     }
   }
 
-  in_jobs(sample, data, each_size, sample_size, each_size, (edit survey, part) => survey.add(part))
-    .best_alphabet()
+  in_jobs(
+    sample,
+    data,
+    lowercase,
+    each_size,
+    sample_size,
+    each_size,
+    (edit survey, part) => survey.add(part),
+  ).best_alphabet()
 }
 
 // Returns a survey with more added to it: the range `from..to` of each job's data.
 fn in_jobs(
   earlier: Survey,
   data: [u8],
+  lowercase: Lowercase,
   each_size: Size,
   from: Size,
   to: Size,
@@ -112,8 +138,10 @@ fn in_jobs(
     Survey.new(),
     (edit survey, job) => {
       start = min(job * each_size + from, data.size)
-      survey.last = data.get(start - 1)
-      add(edit survey, data[start..min(job * each_size + to, data.size)])
+      end = min(job * each_size + to, data.size)
+      before = data.get(start - 1)
+      survey.last = if lowercase is :marked { before?.upper_ascii() } else { before }
+      each_piece(data[start..end], lowercase, piece => add(edit survey, piece))
     },
     (edit survey, take later) => survey.merge(later),
   )

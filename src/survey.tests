@@ -28,7 +28,15 @@ fn uneven_data(edit rng: random.Rng) -> List<u8> {
 test "sampling chooses the alphabet that a plain survey does" (seed: u32) {
   var rng = random.new(seed)
   data = uneven_data(edit rng)
-  expect best_in_jobs(data, 1 + rng.below(1000)) == plain_survey(data).best_alphabet()
+  expect best_in_jobs(data, :kept, 1 + rng.below(1000)) == plain_survey(data).best_alphabet()
+}
+
+test "sampling takes lowercase for capitals, in runs that cross jobs too" (seed: u32) {
+  var rng = random.new(seed)
+  capitals = uneven_data(edit rng).map(symbol => if symbol < 26 { 'A' + symbol } else { symbol })
+  text = capitals.map(symbol => if rng.chance(0.5) { symbol.lower_ascii() } else { symbol })
+  expect best_in_jobs(text, :marked, 1 + rng.below(1 << rng.below(11)))
+    == plain_survey(capitals).best_alphabet()
 }
 
 test "only the tallies of the common symbols are understated" (seed: u32) {

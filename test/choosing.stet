@@ -1,7 +1,9 @@
 // Checks the alphabet of data that's long enough to be sampled, and shared among the cores. It's a
 // script because tests use one core and no vectors.
 import random
-import smallseq { Alphabet, choose_alphabet, join, pack, pack_with }
+import smallseq {
+  Alphabet, choose_alphabet, choose_alphabet_marking_lowercase, join, pack, pack_with,
+}
 
 // The package samples the start of each piece of this size.
 const job_size = 1 << 20
@@ -44,6 +46,17 @@ fn check(what: Str, data: [u8], symbols: [u8]) {
   expected = Alphabet.of(symbols)
   if plain_alphabet(data) != expected { panic("the case is wrong: {what}") }
   if choose_alphabet(data) != expected or pack(data).alphabet != expected { panic("wrong: {what}") }
+
+  // Each run here is in both cases.
+  text = List.filled_by(data.size, i => if i % 2 == 0 {
+    data[i].lower_ascii()
+  } else {
+    data[i].upper_ascii()
+  })
+
+  if choose_alphabet_marking_lowercase(text) != plain_alphabet(data.upper_ascii()) {
+    panic("wrong for lowercase: {what}")
+  }
 
   // Parts that differ in their alphabets get the one that suits the whole.
   (head, rest) = (pack_with(data[..1], Alphabet.of("?")), pack(data[1..]))

@@ -20,7 +20,7 @@ fn pack_and_read(genome: Sequence) {
 }
 
 fn change_marks() {
-  var genome = Sequence.new(Alphabet.dna())
+  var genome = Sequence.new(smallseq.choose_alphabet_marking_lowercase("acGTACGTAC"))
   genome.extend_marking_lowercase("acGTACGTAC")
   genome.mark(3, 5)
   genome.unmark(0, 1)

@@ -1,5 +1,8 @@
 import random
-import smallseq { Alphabet, Run, Sequence, choose_alphabet, join, pack, pack_with }
+import smallseq {
+  Alphabet, Run, Sequence, choose_alphabet, choose_alphabet_marking_lowercase, join, pack,
+  pack_with,
+}
 import ./model { expect_symbols, plain_exceptions, sample_data }
 
 test "any bytes read back" (data: List<u8>) { expect_symbols(pack(data), data) }
@@ -152,7 +155,7 @@ test "no other alphabet costs less, unless its width would leave out too much" (
 
 // Packs text with its lowercase as marks, and lets the package pick the alphabet.
 fn pack_marking_lowercase(text: [u8]) -> Sequence {
-  var sequence = Sequence.new(choose_alphabet(text))
+  var sequence = Sequence.new(choose_alphabet_marking_lowercase(text))
   sequence.extend_marking_lowercase(text)
   sequence
 }
