@@ -88,6 +88,43 @@ test "the limits of what's rare" {
   expect choose_alphabet(bases + "N".repeat(3000) + "X".repeat(1001)) == Alphabet.of("ACGNTX")
 }
 
+// A million samples, which are `1` at the start of each 100,000. One in each `period` is lost.
+fn two_levels(on_for: Int, period: Int) -> List<u8> {
+  List.filled_by(1_000_000, i => if i % period == period / 2 {
+    u8('?')
+  } else if i % 100_000 < on_for {
+    '1'
+  } else {
+    '0'
+  })
+}
+
+test "a slow signal with a rare glitch has just its levels packed" {
+  signal = two_levels(15_000, 500)
+  sequence = pack(signal)
+  expect sequence.alphabet == Alphabet.of("01") and sequence.memory_size() == 173_128
+
+  parts = [pack_with(signal[..1], Alphabet.of("1")), pack_with(signal[1..], Alphabet.of("01?"))]
+  expect join(parts).alphabet == Alphabet.of("01")
+  expect choose_alphabet_marking_lowercase(signal) == Alphabet.of("01")
+}
+
+test "so does one with eight levels" {
+  sequence = pack(List.filled_by(1_000_000, i => if i % 600 == 300 {
+    u8('?')
+  } else {
+    "01234567"[i / 1000 % 8]
+  }))
+
+  expect sequence.alphabet == Alphabet.of("01234567") and sequence.memory_size() == 421_088
+}
+
+test "the commonest symbols aren't chosen where they'd cost more" {
+  expect choose_alphabet(two_levels(15_000, 100)) == Alphabet.of("01?")
+  expect choose_alphabet(two_levels(10_000, 500)) == Alphabet.of("0?")
+  expect choose_alphabet("ACGT".repeat(137_500) + "N".repeat(450_000)) == Alphabet.dna()
+}
+
 test "symbols that are all common are all packed" {
   count = each(0, 1, 2, 3, 5, 8, 9, 20, 64, 65, 256)
   symbols = List.filled_by(count, i => u8(i))
