@@ -14,8 +14,8 @@ fn drawn(edit rng: random.Rng, size: Size, symbols: [u8]) -> List<u8> {
   List.filled_by(size, _ => symbols[rng.below(symbols.size)])
 }
 
-// Tries every width that leaves only rare exceptions on all of the data. A run costs 24 bytes, and
-// an exception two bits.
+// Tries every width with the costliest symbols, and then with the commonest, on all of the data. A
+// run costs 24 bytes, and an exception two bits.
 fn plain_alphabet(data: [u8]) -> Alphabet {
   var costs = [0; 256], counts = [0; 256], runs = [0; 256]
   for at, symbol in data {
@@ -24,22 +24,35 @@ fn plain_alphabet(data: [u8]) -> Alphabet {
     runs[symbol] += Int(data.get(at - 1) != symbol)
   }
 
-  ranked =
-    List.filled_by(256, i => u8(i)).filter(symbol => costs[symbol] > 0).sorted_by(s => -costs[s])
-  allowed = [1, 2, 3, 4, 5, 6, 7, 8].filter(width => {
-    left_out = ranked[min(1 << width, ranked.size)..]
-    (count, run_count) = (left_out.sum(s => counts[s]), left_out.sum(s => runs[s]))
-    has_one_gap = left_out.any(gap => (count - counts[gap]) * 16 <= data.size)
-    count * 16 <= data.size
-      or (has_one_gap and count * 2 < data.size and run_count * 16 <= runs.sum())
-  })
+  present = List.filled_by(256, i => u8(i)).filter(symbol => costs[symbol] > 0)
+  var candidates = List<(Int, Alphabet)>()
+  for may_have_gaps in [true, false] {
+    ranked = present.sorted_by(s => if may_have_gaps { -costs[s] } else { -counts[s] })
+    for width in 1..=8 {
+      left_out = ranked[min(1 << width, ranked.size)..]
+      (count, run_count) = (left_out.sum(s => counts[s]), left_out.sum(s => runs[s]))
+      has_one_gap = may_have_gaps and left_out.any(gap => (count - counts[gap]) * 16 <= data.size)
+      if count * 16 <= data.size
+          or (has_one_gap and count * 2 < data.size and run_count * 16 <= runs.sum()) {
+        cost = (data.size / (64 / width) + 1) * 64 + left_out.sum(symbol => costs[symbol])
+        candidates.push((cost, Alphabet.of(ranked.first_items(1 << width))))
+      }
+    }
+  }
 
-  width = allowed.min_by(width => {
-    left_out = ranked[min(1 << width, ranked.size)..]
-    (data.size / (64 / width) + 1) * 64 + left_out.sum(symbol => costs[symbol])
-  })
+  // The first of the cheapest wins.
+  (candidates.min_by(candidate => candidate.0) else panic("eight bits leave nothing out")).1
+}
 
-  Alphabet.of(ranked.first_items(1 << (width else panic("eight bits leave nothing out"))))
+// A slow signal with one sample in 500 lost.
+fn glitchy(size: Size, on_for: Int) -> List<u8> {
+  List.filled_by(size, i => if i % 500 == 250 {
+    u8('?')
+  } else if i % 100_000 < on_for {
+    '1'
+  } else {
+    '0'
+  })
 }
 
 fn check(what: Str, data: [u8], symbols: [u8]) {
@@ -73,6 +86,8 @@ fn main() {
   slow = List.filled_by(3 * job_size, i => levels[i / 5000 % 8])
   check("a slow signal", slow, levels[..8])
   check("bases, and then a longer slow signal", bases + slow, "ACGT" + levels[..8])
+  check("a slow signal with a rare glitch", glitchy(10_000_000, 15_000), "01")
+  check("a level that's taken for a gap", glitchy(10_000_000, 10_000), "0?")
 
   long = drawn(edit rng, 3 * job_size, "ACGT")
   check("a signal only in a last, short job", long + signal[..500_000], "ACGT" + levels)

@@ -190,6 +190,79 @@ test "no other alphabet costs less, unless its width would leave out too much" (
   expect leaves_rare(data, best)
 }
 
+// How often a symbol occurs, and in how many runs.
+data Share { symbol: u8, count: Size, runs: Size }
+
+// A signal that's `0` between the runs of the other symbols.
+fn signal_of(size: Size, shares: [Share]) -> List<u8> {
+  var signal = List<u8>()
+  for share in shares {
+    for run in 0..share.runs {
+      signal.grow_by((share.count + run) / share.runs, share.symbol)
+      signal.push('0')
+    }
+  }
+
+  expect signal.size <= size
+  signal.grow_to(size, '0')
+  signal
+}
+
+// Returns a signal, and its levels. Each level is commoner than each glitch, and the glitches are
+// at most one sample in 16, but they often have more runs.
+fn glitchy_signal(edit rng: random.Rng) -> (List<u8>, List<u8>) {
+  var levels: List<u8> = ['0'], shares = List<Share>()
+  for i in 1..[2, 2, 3, 4, 8][rng.below(5)] {
+    levels.push('0' + u8(i))
+    shares.push(Share { symbol: '0' + u8(i), count: 450 + rng.below(300), runs: 1 + rng.below(6) })
+  }
+
+  for i in 0..1 + rng.below(2) {
+    runs = 1 + rng.below(30)
+    shares.push(Share { symbol: "?!"[i], count: runs + rng.below(170), runs })
+  }
+
+  (signal_of(6400, shares), levels)
+}
+
+test "a signal with rare glitches never costs more than packing just its levels" (seed: u32) {
+  var rng = random.new(seed)
+  (signal, levels) = glitchy_signal(edit rng)
+  best = choose_alphabet(signal)
+  expect cost(signal, best) <= cost(signal, Alphabet.of(levels))
+  expect leaves_rare(signal, best)
+}
+
+test "the commonest symbols may leave out one in 16, and have to be strictly cheaper" {
+  (count, runs, symbols) =
+    each((1000, 40, "01"), (1001, 40, "01?"), (319, 80, "01"), (320, 80, "01?"))
+  shares = [Share { symbol: '1', count: 2000, runs: 20 }, Share { symbol: '?', count, runs }]
+  expect choose_alphabet(signal_of(16_000, shares)) == Alphabet.of(symbols)
+}
+
+test "among equally common symbols, the lower byte goes first" {
+  shares = [
+    Share { symbol: '2', count: 600, runs: each(9, 10, 11) },
+    Share { symbol: '1', count: 600, runs: 10 },
+    Share { symbol: '?', count: 30, runs: 30 },
+  ]
+
+  expect choose_alphabet(signal_of(16_000, shares)) == Alphabet.of("01")
+}
+
+test "among equally cheap sets of the commonest symbols, the narrower wins" {
+  // With 160 of each, `2` and `3` cost the 16,000 bits that a second bit would add.
+  (count, symbols) = each((160, "01"), (161, "0123"))
+  shares = [
+    Share { symbol: '1', count: 1100, runs: 20 },
+    Share { symbol: '2', count: 160, runs: 40 },
+    Share { symbol: '3', count, runs: 40 },
+    Share { symbol: '?', count: 35, runs: 35 },
+  ]
+
+  expect choose_alphabet(signal_of(16_000, shares)) == Alphabet.of(symbols)
+}
+
 // Packs text with its lowercase as marks, and lets the package pick the alphabet.
 fn pack_marking_lowercase(text: [u8]) -> Sequence {
   var sequence = Sequence.new(choose_alphabet_marking_lowercase(text))
