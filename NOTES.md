@@ -21,7 +21,8 @@
 ## Other rules
 - "Rare" means at most one in 16 of the symbols, all told, so a slow signal with 17 equal levels has one of them kept aside. One symbol's long gaps may be kept aside too, if the exceptions are then less than half of the data and at most one in 16 of its runs. A caller who needs a certain alphabet gives one.
 - Marks are of one kind, and don't affect `mismatches` or any windows.
-- If the chosen width has codes to spare, they go to rare symbols, which then aren't exceptions. A tie goes to the narrower width, and then to the lower byte.
+- If the chosen width has codes to spare, they go to rare symbols, which then aren't exceptions.
+- Wherever an alphabet is chosen, the commonest symbols win only if they're strictly cheaper than the best choice of the costliest. Other ties in cost go to the narrower width. Among equally costly or equally common symbols, the lower byte goes first.
 - `join` keeps the alphabet that its nonempty parts share, and otherwise chooses one for the whole. `extend` and `append` never change the alphabet.
 - `mapped` gives the alphabet of the opposites, so an exception stays an exception. A symbol that's in no pair is its own opposite. `Opposites.dna()` has IUPAC's codes in both cases, and leaves U alone.
 - Equal exceptions match, so N matches N.

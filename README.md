@@ -61,7 +61,14 @@ Positions count from 0, and a range goes from `start` up to but not including `e
 | Load | `load(bytes)`, `load_range(start, end, fetch)` or `load_summary(fetch)` |
 
 ## Alphabets
-`pack` picks the width that it counts as taking the least memory, with a small penalty for each exception, among those that leave out only what's rare. That's at most one symbol in 16, apart from one symbol's long gaps, and always less than half of the data. A run is counted as 24 bytes however long it is, so a long gap of N is kept aside, while in short data even a single N may be packed. A slow signal has its levels packed, even though runs would be smaller. **If it matters which symbols are exceptions, or you'll compare windows from two sequences, give the alphabet yourself.** One that doesn't suit the data still works, but can take a run for each symbol.
+`pack` takes the cheapest of a few candidates, counting their memory and a small penalty for each exception. At each width it tries two:
+
+- The symbols that would cost most to keep aside, if they leave out only what's rare. That's at most one symbol in 16, apart from one symbol's long gaps, and always less than half of the data.
+- The commonest symbols, if they leave out at most one symbol in 16.
+
+Some other alphabet may be cheaper still. A run is counted as 24 bytes however long it is, so a long gap of N is kept aside, while in short data even a single N may be packed. **A level with long runs can be taken for a gap.** So a signal that's on for a tenth of the time, with a glitch in one sample of 500, can have its glitch packed and that level kept aside.
+
+**If it matters which symbols are exceptions, or you'll compare windows from two sequences, give the alphabet yourself.** One that doesn't suit the data still works, but can take a run for each symbol.
 
 `pack` and `choose_alphabet` tell the cases apart. **For text whose lowercase will be marks, use `choose_alphabet_marking_lowercase`,** which gives the alphabet that would be chosen if a to z were capitals. Start with `Sequence.new` of that, and then call `extend_marking_lowercase(text)`.
 
@@ -175,7 +182,7 @@ Each rule is a `claim` at the top of its function or below its type, or in prove
 An index, a sum or a `require` that the compiler can't prove is checked as it runs, so a slip there would panic, and not give a wrong answer.
 
 ## What's only tested
-- **Which alphabet is chosen** by `pack`, `choose_alphabet`, `choose_alphabet_marking_lowercase`, and `join` when its parts' alphabets differ. A poor choice would cost memory and skip more windows, but everything that's proved would still hold. That most of the data is packed, and only what's rare is left out, is tested on generated signals and text. The choice is also compared with a plain survey, on generated data and, in test/choosing.stet, on data that's long enough to be sampled.
+- **Which alphabet is chosen** by `pack`, `choose_alphabet`, `choose_alphabet_marking_lowercase`, and `join` when its parts' alphabets differ. A poor choice would cost memory and skip more windows, but everything that's proved would still hold. That most of the data is packed, and only what's rare is left out, is tested on generated signals and text. So is that a signal with rare glitches costs no more than packing just its levels. The choice is also compared with a plain survey, on generated data and, in test/choosing.stet, on data that's long enough to be sampled, on one core and on all.
 - `memory_size`, the symbols in `Alphabet.dna()` and the pairs in `Opposites.dna()`, and the kind, fields and message of a refusal. That includes which comes first, which stretch of a list it names, and which missing opposite.
 - **That calls other than `load` don't panic.** That includes `load_range` and `load_summary` on bad bytes, though they read them with the same code as `load`. Each call is run against a plain version, on generated data at every width, with equal and different alphabets. test/jobs.stet does that with the built code on sequences that are shared among the cores, including long appends and sizes that leave the last job empty. test/large.stet runs, saves and loads one of more than 2^32 symbols.
 - **That damage is noticed.** With one byte changed, `load` refuses a form, and `load_range` refuses it or gives the right answer. tests/forged.tests has forms with right checksums that saving never writes. But blocks from two forms of the same shape can pass as one form, so don't overwrite a form in place, or let it change between a call's fetches.

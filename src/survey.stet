@@ -47,11 +47,16 @@ fn Survey.cost(self, symbol: u8) -> Int {
   @count(symbol) * exception_cost + @runs(symbol) * run_cost
 }
 
-// Are these symbols a small part of the data? One of them may have long gaps, as a genome's N does,
-// if they're still less than half of the data, and a small part of its runs.
+// Are these symbols a small part of the data?
+fn Survey.are_few(self, symbols: [u8]) -> Bool {
+  symbols.sum(symbol => @count(symbol)) * rarity <= @size
+}
+
+// The same, but one of them may have long gaps, as a genome's N does, if they're still less than
+// half of the data, and a small part of its runs.
 fn Survey.are_rare(self, symbols: [u8]) -> Bool {
+  if @are_few(symbols) { return true }
   count = symbols.sum(symbol => @count(symbol))
-  if count * rarity <= @size { return true }
   count * 2 < @size
     and symbols.any(gap => (count - @count(gap)) * rarity <= @size)
     and symbols.sum(symbol => @runs(symbol)) * rarity <= @tallies.sum(tally => tally[1])
@@ -104,8 +109,7 @@ fn best_in_jobs(data: [u8], lowercase: Lowercase, each_size: Size) -> Alphabet {
       each_size,
       (edit survey, part) => survey.add_except(common, part),
     )
-    best = searched.best_alphabet()
-    if best == searched.cheapest_alphabet(_ => true)
+    if searched.unbeatable(searched.costliest_first()) is some(best)
         and common.symbols.all(symbol => best.symbols.has(symbol)) {
       return best
     }
@@ -179,18 +183,40 @@ simd fn Survey.add_except(edit self, common: Alphabet, data: [u8]) {
   @add(data[whole..])
 }
 
-pub fn Survey.best_alphabet(self) -> Alphabet { @cheapest_alphabet(symbols => @are_rare(symbols)) }
+// At any width, it's cheapest to pack the symbols that would cost most to keep aside. But a
+// glitch's many runs can outrank a level that has to be packed, so the commonest symbols are
+// tried too.
+pub fn Survey.best_alphabet(self) -> Alphabet {
+  costliest = @costliest_first()
+  if @unbeatable(costliest) is some(best) { return best }
+  commonest = costliest.sorted_by(symbol => (-@count(symbol), symbol))
+  by_cost = @cheapest(costliest, symbols => @are_rare(symbols))
+  by_count = @cheapest(commonest, symbols => @are_few(symbols))
+  Alphabet.of(if by_count.cost < by_cost.cost { by_count.packed } else { by_cost.packed })
+}
 
-// Each width packs the symbols that would cost most to keep aside. This returns the cheapest
-// width's alphabet, of those that may leave out the rest. A tie goes to the narrower one, and then
-// to lower symbols.
-fn Survey.cheapest_alphabet(self, may_leave_out: fn([u8]) -> Bool) -> Alphabet {
+// The symbols that occur. A tie goes to the lower one.
+fn Survey.costliest_first(self) -> List<u8> {
   var ranked = List<u8>()
   for symbol, tally in @tallies {
     if tally[0] | tally[1] != 0 { ranked.push(u8(symbol)) }
   }
 
   ranked.sort_by(symbol => -@cost(symbol))
+  ranked
+}
+
+// Returns the cheapest alphabet of all, if it leaves out only what's rare.
+fn Survey.unbeatable(self, costliest: [u8]) -> Alphabet? {
+  packed = @cheapest(costliest, _ => true).packed
+  if @are_rare(costliest[packed.size..]) { Alphabet.of(packed) } else { none }
+}
+
+data Choice { packed: [u8], cost: Int }
+
+// Each width packs the first of the ranked symbols. This returns the cheapest width's choice, of
+// those that may leave out the rest. A tie goes to the narrower one.
+fn Survey.cheapest(self, ranked: [u8], may_leave_out: fn([u8]) -> Bool) -> Choice {
   var best_width = 8, least_cost = Int.max_value()
   for width in 1..=8 {
     left_out = ranked[min(1 << width, ranked.size)..]
@@ -198,5 +224,5 @@ fn Survey.cheapest_alphabet(self, may_leave_out: fn([u8]) -> Bool) -> Alphabet {
     if cost < least_cost and may_leave_out(left_out) { (best_width, least_cost) = (width, cost) }
   }
 
-  Alphabet.of(ranked.first_items(1 << best_width))
+  Choice { packed: ranked.first_items(1 << best_width), cost: least_cost }
 }
