@@ -128,7 +128,29 @@ fn try_shapes() -> Size {
 
   trial.check("stretches that are all marked already", all, all, (edit s) => s.mark_all(apart))
 
-  // A single call may take as long as it needs to move the marks after it. These move none.
+  // A loop of single calls would be slow for these, and README.md says to do this instead.
+  last = [Stretch { start: size - 10, end: size - 5 }]
+  trial.check(
+    "stretches far before a mark",
+    last,
+    (copy apart) + last,
+    (edit s) => s.mark_all(apart),
+  )
+  trial.check("marking places and clearing them", [], [], (edit s) => {
+    s.mark_all(apart)
+    s.unmark_all(apart)
+  })
+
+  trial.check("marking a slice of each place", last, last, (edit s) => {
+    for stretch in apart {
+      var place = s.slice(stretch.start, stretch.end)
+      place.mark(0, place.size())
+      if not place.is_marked(0) { panic("wrong: a slice's mark") }
+    }
+  })
+
+  // A single call may take as long as it needs to move the marks after it, and to reach the last
+  // one. These move none, and are next to the last or change nothing.
   trial.check("marking in order", [], apart, (edit s) => {
     for stretch in apart { s.mark(stretch.start, stretch.end) }
   })
