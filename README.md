@@ -155,7 +155,12 @@ Windows are worked out up to 256 at a time, so if you want only a few, give thei
 
 **To change many ranges, give them all to one call of `mark_all` or `unmark_all`.** They may overlap and be in any order. Each call sorts its stretches and goes over the sequence's marks once, which takes a fraction of a second for four million. If a stretch is refused, the call fails for the first such one in the list, and changes nothing.
 
-A `mark` or `unmark` that changes anything moves all the marks that come after its range. So a loop of them is quick only if few marks come after each range, as when you mark an unmarked sequence in order. Among other marks it slows down with the square, in any order, and a million calls among four million stretches take a minute or more.
+A `mark` or `unmark` that changes anything has two costs:
+
+- **It moves all the marks that come after its range.** Among other marks, a loop of them slows down with the square, in any order. A million calls among four million stretches take a minute or more.
+- **It takes a step for every 65,536 symbols of its range, and between the range and the last mark outside it,** whether that's before or after. With no such mark, count from the sequence's start. So in three billion bases, marking and at once clearing a million places all along takes about 20 seconds, against under 0.1 near the start. Just marking them in order takes about 7 seconds if one mark comes after them, and under 0.1 if none does.
+
+So a loop is quick only if each range is near the last mark and has few marks after it, as when you mark an unmarked sequence in order. Otherwise gather the ranges for one `mark_all` or `unmark_all`, which takes those steps just once. If you need a mark only for a moment, `slice` that place out and mark the slice.
 
 A marked stretch takes 4 bytes. Marks and exceptions also each have a directory, which takes 8 bytes for every 65,536 symbols up to the last of them. A billion bases with 1.7 million marked stretches take 257 MB.
 
@@ -190,4 +195,4 @@ An index, a sum or a `require` that the compiler can't prove is checked as it ru
 - **The rest of saving and loading.** That's the size of a form, which refusal is given, what's fetched, and that a fetch's failure is passed on. The bytes are compared with a plain writer that follows LAYOUT.md, and with forms from earlier releases in tests/golden. test/hashing.sh checks that SHA-256 tells apart two that have the same CRC-32. test/saving.stet saves and loads a billion bases, on one core and on all, and checks that loading is quicker than packing.
 - **What an importer can call.** test/interface.sh checks that each call is in the table above, and that none has a `require` for its caller to meet. test/terminating.sh checks that a program with its own `must terminate` can make every call and loop over either kind of window, and slow/terminating.sh runs `stet prove` on that program.
 - **How long windows on both strands take.** test/strands.stet checks that windows of 32 take less than three times as long as windows of 2. It also compares the answers for 100 million bases with the other strand's ordinary windows.
-- **How long marking takes.** test/marking.stet checks that millions of stretches are quick to mark and to unmark, however they overlap each other and the marks that are there.
+- **How long marking takes.** test/marking.stet checks that millions of stretches are quick to mark and to unmark, however they overlap each other and the marks that are there, and however far they are from the last mark. That's with `mark_all` and `unmark_all`, or on slices.

@@ -64,7 +64,8 @@ pub inline fn Directory.reach(edit self, at: Size, index: Size) {
 }
 
 // Records that the items from `start` to `end` inclusive were replaced by ones that are at just
-// those two positions. `before_end` of all the items now come before `end`.
+// those two positions. `before_end` of all the items now come before `end`. This goes over each
+// block of the range, and each between it and the last item, however few items there are.
 pub fn Directory.replace(
   edit self,
   start: Size,

@@ -1,8 +1,10 @@
 // Marks are a second layer, which doesn't affect the symbols.
 part of smallseq
 
-// Marks a range. This moves all the marks that come after it, so for many ranges use mark_all,
-// unless each comes after every mark.
+// Marks a range. This moves all the marks that come after it. It also takes a step for every 65,536
+// symbols of the range, and between it and the last mark, or the start if there's none. So for many
+// ranges use mark_all, unless they're in order and after every mark. For a mark that's needed only
+// for a moment, mark a slice.
 pub fn Sequence.mark(edit self, start: Int, end: Int) fails OutOfRange {
   claim succeeds == (0 <= start <= end <= @size())
   claim identical(self, Sequence { ..old self, marks: @marks })
@@ -17,8 +19,9 @@ pub fn Sequence.mark(edit self, start: Int, end: Int) fails OutOfRange {
   @marks.overwrite(start, end, @size(), true)
 }
 
-// Unmarks a range. This too moves all the marks that come after it, so for many ranges use
-// unmark_all.
+// Unmarks a range. Like mark, this moves all the marks that come after it, and takes a step for
+// every 65,536 symbols of the range, and between it and the last mark that's left, or the start if
+// there's none. So for many ranges use unmark_all.
 pub fn Sequence.unmark(edit self, start: Int, end: Int) fails OutOfRange {
   claim succeeds == (0 <= start <= end <= @size())
   claim identical(self, Sequence { ..old self, marks: @marks })
