@@ -84,6 +84,7 @@ pub fn agrees_with_the_other_strand(
     size: end - start,
   }
 
+  // The iterator's two readings are the slice and its other strand.
   prove strands.own(start) == window.symbols
   prove strands.other(start) == opposites.of_each(window.symbols.reversed())
   prove has_exception(strands, start) == (strands.own_number(start) is none)

@@ -104,7 +104,6 @@ pub inline fn OtherReading.move_to(edit self, at: Size, own: u64) -> u64 {
 
   spec codes = @strands.opposite_codes()
   proof @strands.digits_have_opposites(@opposite_of, at, own)
-  proof layout.starting_backward(@number, codes, max(@end - @size, 0), @end, @size, @width)
   end = at + @size
   from = if @end == end - 1 { @end } else { at }
   for position in from..end {
@@ -141,9 +140,7 @@ pub simd fn OtherReading.slide(edit self, numbers: [u64], edit others: [u64]) {
       and every i in 0..done { @strands.other_number(start + i) == others[i] }
 
     proof @strands.digits_have_opposites(@opposite_of, start + done, own)
-    prove own & mask == lane_of(own, lanes_in(@width) - 1, @width)
     opposite = @opposite_of[u8(own & mask)]
-    proof layout.starting_backward(number, codes, start + done - 1, @end + done, @size, @width)
     proof layout.adding_backward(number, opposite, codes, start + done, @end + done, @size, @width)
     number = with_highest(number, opposite, @size, @width)
     proof @strands.is_other_number(number, start + done)

@@ -152,9 +152,6 @@ fn CanonicalWindows.find_ready(edit self) {
 
   proof ordinary_windows_are_own_readings(strands)
   while @windows.next() is some(window) {
-    invariant identical(@other.strands, strands)
-      and @windows.is_over(strands)
-      and @windows.stop == old @windows.stop
     invariant from <= @windows.position()
       and every at in from..@windows.position() { has_exception(strands, at) }
 

@@ -559,21 +559,6 @@ pub proof fn writing(earlier: [u8], added: [u8], index: Size, width: Width) {
   }
 }
 
-// Any number of the right size has none of the codes, wherever that is. One that has some of them
-// also has the last few.
-pub proof fn starting_backward(
-  number: u64,
-  codes: [u8],
-  start: Int,
-  end: Int,
-  size: Lanes,
-  width: Width,
-) {
-  require start <= end, reads_backward(number, codes, start, end, size, width)
-  claim every at: Int { reads_backward(number, codes, at, at, size, width) }
-  claim every later in start..=end { reads_backward(number, codes, later, end, size, width) }
-}
-
 pub proof fn adding_backward(
   number: u64,
   code: u8,
