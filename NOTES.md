@@ -3,34 +3,28 @@
 ## Rules that must always hold
 1. Every symbol and every mark reads back exactly as I gave it, however rare it is.
 2. Slicing, joining, reversing and mapping give what they would on the unpacked data, and each mark stays with its symbol.
-3. A count of symbols or mismatches is what I'd get by going symbol by symbol, at any alignment and whichever symbols each side packs.
-4. An exception never passes for the filler beneath it.
-5. On one strand or both, each window is either given to me with the right number or reported as skipped, and it's skipped only if it contains an exception.
+3. A count of symbols or mismatches is what I'd get by going symbol by symbol, at any alignment and whichever symbols each side packs. An exception never passes for the filler beneath it.
+4. On one strand or both, each window is either given to me with the right number or reported as skipped, and it's skipped exactly if it contains an exception. So both strands are refused if any symbol of the alphabet has its opposite outside it, whether or not that symbol occurs.
+5. On both strands, a window and its other reading get the same number, which is the smaller of the two readings' numbers. I'm told rightly which reading had it, and a tie counts as its own reading.
 6. A range outside the sequence is refused, and changes nothing. If one stretch of a list is refused, nothing changes.
 7. Two sequences are equal exactly when they have the same symbols and marks, however they were made.
 8. When the package picks the alphabet, most of my data is packed, also when its lowercase becomes marks, and only what's rare is kept aside.
 9. Unmarking many stretches at once leaves exactly the marks that unmarking them one by one would, and the same symbols.
-10. What I load, whole or by range, is exactly what I saved there, with the same alphabet.
+10. What I load, whole or by range, in this release or any later one, is exactly what I saved there, with the same alphabet.
 11. The same alphabet, symbols and marks have just one saved form, and no other bytes load whole.
 12. Bad bytes never stop my program, or give me a sequence that breaks the other rules.
-13. What's saved today loads in every later release.
-14. Windows on both strands are refused if any symbol of the alphabet has its opposite outside it, whether or not that symbol occurs. Otherwise just the same windows are skipped as on one strand.
-15. The number that I'm given there is the smaller of the two readings' numbers, and I'm told rightly which reading had it. A tie counts as its own reading.
-16. A window and its other reading get the same number.
 
 ## Other rules
-- "Rare" means at most one in 16 of the symbols, all told, so a slow signal with 17 equal levels has one of them kept aside. One symbol's long gaps may be kept aside too, if the exceptions are then less than half of the data and at most one in 16 of its runs. A caller who needs a certain alphabet gives one.
-- Marks are of one kind, and don't affect `mismatches` or any windows.
+- One symbol's long gaps count as rare only if the exceptions are then at most one in 16 of the data's runs.
 - If the chosen width has codes to spare, they go to rare symbols, which then aren't exceptions.
 - Wherever an alphabet is chosen, the commonest symbols win only if they're strictly cheaper than the best choice of the costliest. Other ties in cost go to the narrower width. Among equally costly or equally common symbols, the lower byte goes first.
-- `join` keeps the alphabet that its nonempty parts share, and otherwise chooses one for the whole. `extend` and `append` never change the alphabet.
-- `mapped` gives the alphabet of the opposites, so an exception stays an exception. A symbol that's in no pair is its own opposite. `Opposites.dna()` has IUPAC's codes in both cases, and leaves U alone.
-- Equal exceptions match, so N matches N.
-- `memory_size` counts the packed words, 24 bytes for each run of exceptions, 2 for each edge of a mark, and the directories. `pack` weighs only the words and the runs, also at 24 bytes each. Both count 24 even where a run takes fewer.
+- If the parts of a `join` are all empty, it has the first one's alphabet.
+- An exception stays an exception when it's `mapped`. `Opposites.dna()` has IUPAC's codes in both cases, and leaves U alone.
+- Marks are of one kind, and don't affect any windows. `unpack_lowercasing_marks` can show one only on A to Z.
+- `memory_size` counts the packed words, the runs, 2 bytes for each edge of a mark, and the directories. `pack` weighs only the words and the runs.
 - A slice is a copy of the packed words, and not a view.
 - Outside the sequence, `get` returns none and `is_marked` returns false.
 - A range that's shorter than the window size has no windows, and nothing is reported as skipped.
-- `unpack_lowercasing_marks` can show a mark only on A to Z.
 - Bytes are "not a saved sequence" if they differ from the signature that starts every form. If they only stop short of it, they're damaged, and so are no bytes at all.
 - The version is judged before any checksum, since another version may keep its checksums elsewhere. So a changed byte in the signature or the version is refused as that, and not as damage.
 - A range is judged after the header, so a bad header is refused even if the range is bad too. An empty range fetches nothing more.
