@@ -125,6 +125,17 @@ test "the commonest symbols aren't chosen where they'd cost more" {
   expect choose_alphabet("ACGT".repeat(137_500) + "N".repeat(450_000)) == Alphabet.dna()
 }
 
+test "the commonest symbols may leave out only one in 16, even where the rest is a gap" {
+  data = "ABC".repeat(200_000) + "D".repeat(150_000) + "N".repeat(100_000) + "A?".repeat(2000)
+  expect choose_alphabet(data) == Alphabet.of("?ABCDN")
+}
+
+test "a slow signal with 17 equal levels has the last one kept aside" {
+  sequence = pack(List.filled_by(17_000, i => u8('A' + i / 1000)))
+  expect sequence.alphabet == Alphabet.of("ABCDEFGHIJKLMNOP") and sequence.memory_size() == 8528
+  expect sequence.exception_runs() == [Run { start: 16_000, end: 17_000, symbol: 'Q' }]
+}
+
 test "symbols that are all common are all packed" {
   count = each(0, 1, 2, 3, 5, 8, 9, 20, 64, 65, 256)
   symbols = List.filled_by(count, i => u8(i))

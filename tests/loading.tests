@@ -72,5 +72,8 @@ test "a form with any one byte changed is refused" {
 }
 
 expect load(">chr1 GATTACAGATTACAGATTACAGATTACA") fails :not_a_sequence
-expect "{BadForm.unknown_version(2)}" == "the saved sequence has version 2, which is unknown"
 expect load("A") fails :not_a_sequence
+
+expect "{BadForm.unknown_version(2)}" == "the saved sequence has version 2, which is unknown"
+expect "{BadForm.damaged}" == "the saved sequence is damaged"
+expect "{BadForm.not_a_sequence}" == "these bytes aren't a saved sequence"

@@ -14,6 +14,12 @@ test "an alphabet with half of a pair becomes one with the other half" {
   expect complement.alphabet == Alphabet.of("GT")
 }
 
+test "DNA's opposites leave RNA's U alone" {
+  complement = pack_with("GAUUACA", Alphabet.of("ACGU")).reversed().mapped(Opposites.dna())
+  expect complement.unpack() == "TGTUUTC".bytes
+  expect complement.alphabet == Alphabet.of("CGTU") and complement.exception_runs() == []
+}
+
 test "mapping agrees with looking up each symbol" (seed: u32) {
   var rng = random.new(seed)
   width = 1 + rng.below(8)
@@ -26,6 +32,15 @@ test "a symbol can't have two opposites, but a pair can be repeated" {
   expect Opposites.of([('A', 'T'), ('A', 'U')]) fails ConflictingPairs { symbol: 'A' }
   expect Opposites.of([('N', 'N'), ('X', 'N')]) fails ConflictingPairs { symbol: 'N' }
   expect Opposites.of([('A', 'T'), ('T', 'A')]).get('T') == 'A'
+}
+
+test "a refusal of pairs names the symbol" {
+  _ = Opposites.of([('A', 'T'), ('A', 'U')]) catch refusal {
+    expect "{refusal}" == "the symbol 65 has two different opposites"
+    return
+  }
+
+  expect false
 }
 
 test "DNA's opposites are IUPAC's complements in both cases, and nothing else has one" {

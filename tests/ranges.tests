@@ -33,6 +33,35 @@ test "a range that's backward or outside is refused" {
   expect false
 }
 
+test "the header and the alphabet are enough for a summary, or an empty range" {
+  head = first_release[..40]
+  summary = load_summary((offset, count) => part_of(head, offset, count))
+  expect summary.size == 12 and summary.alphabet == Alphabet.dna() and summary.length == 76
+
+  var fetches = List<(Size, Size)>()
+  part = load_range(6, 6, (offset, count) => {
+    fetches.push((offset, count))
+    part_of(head, offset, count)
+  })
+
+  expect part.size() == 0 and part.alphabet == Alphabet.dna() and fetches == [(0, 32), (32, 8)]
+  expect range_of(head, 0, 1) fails :damaged
+}
+
+test "a bad header is refused before a bad range" {
+  expect strict_range(first_release, 7, 6) fails OutOfRange { start: 7, end: 6, size: 12 }
+  expect range_of(">chr1", 7, 6) fails :not_a_sequence
+
+  var bytes = copy first_release, fetches = 0
+  bytes[12] = 13
+  expect load_range(7, 6, (offset, count) => {
+    fetches += 1
+    part_of(bytes, offset, count)
+  }) fails :damaged
+
+  expect fetches == 1
+}
+
 test "a range of a short sequence has its symbols and marks" {
   var rng = random.new(each(0..20))
   pair = sample_pair(edit rng, each(1..=8))

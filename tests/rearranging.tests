@@ -55,6 +55,29 @@ test "empty parts don't change the alphabet" {
   expect join([]).size() == 0
 }
 
+test "if all the parts are empty, the first has its way" {
+  (bases, moves) = (pack_with("", Alphabet.dna()), pack_with("", Alphabet.of("DLRU")))
+  expect join([bases, moves]).alphabet == Alphabet.dna()
+  expect join([moves, bases]).alphabet == Alphabet.of("DLRU")
+}
+
+test "a sequence that starts as a join of nothing packs none of what's added" {
+  var sequence = join([])
+  sequence.append(pack("GATTACA"))
+  expect sequence.alphabet == Alphabet.of("")
+  expect sequence.exception_runs().size == 6 and sequence.memory_size() == 152
+}
+
+test "nor does one that starts as a gap, until it's repacked" {
+  var sequence = pack("N".repeat(10_000))
+  sequence.extend("GATTACA")
+  expect sequence.alphabet == Alphabet.of("N")
+  expect sequence.exception_runs().size == 6 and sequence.memory_size() == 1400
+
+  repacked = sequence.repacked(Alphabet.dna())
+  expect repacked.exception_runs().size == 1 and repacked.memory_size() == 2528
+}
+
 test "a slice outside the sequence is refused" {
   expect pack("ACGT").slice(2, 5) fails OutOfRange { start: 2, end: 5, size: 4 }
 }

@@ -83,6 +83,13 @@ test "both readings are numbered in the sequence's own alphabet" {
     == [:number(0, 192, :other), :number(1, 88, :other), :number(2, 208, :own)]
 }
 
+test "so one window can get two numbers, if pack picks the alphabets" {
+  dna = Opposites.dna()
+  expect pack("ATTA").canonical_windows(3, dna).list()
+    == [:number(0, 1, :other), :number(1, 4, :other)]
+  expect pack("GATTAC").canonical_windows(3, dna).list()[1] == :number(1, 3, :other)
+}
+
 test "moves and signals have other readings too" {
   moves = pack_with("UURDL", Alphabet.of("DLRU"))
   expect moves.canonical_windows(2, Opposites.of([('U', 'D'), ('L', 'R')])).list()
