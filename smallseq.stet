@@ -52,7 +52,7 @@ pub type Strands = other_reading.Strands  // This is only for proofs.
 const filler: u8 = 0
 
 // Work that needs plain bytes takes this many at a time, so that they stay in the cache.
-const block_size = 16_384
+const buffer_size = 16_384
 
 // `symbols` is only there for the proofs, which say what each call does to it. `get` and `unpack`
 // are proved to read it back.
@@ -272,17 +272,17 @@ fn Sequence.text_in_job(self, start: Size, lowercase: Lowercase, edit out: [u8])
   if lowercase is :kept { return @unpack_into(start, edit out) }
   var at: Size = 0
   while at < out.size {
-    end = min(at + block_size, out.size)
+    end = min(at + buffer_size, out.size)
     @unpack_into(start + at, edit out[at..end])
     lower_marked(@marks, start + at, edit out[at..end])
     at = end
   }
 }
 
-// Calls `visit` with all of the symbols, a block at a time.
-fn Sequence.each_block(self, visit: fn([u8])) {
-  var buffer = List.filled(min(@size(), block_size), u8(0))
-  for start in 0..@size() by block_size {
+// Calls `visit` with all of the symbols, a buffer at a time.
+fn Sequence.each_buffer(self, visit: fn([u8])) {
+  var buffer = List.filled(min(@size(), buffer_size), u8(0))
+  for start in 0..@size() by buffer_size {
     buffer.truncate(@size() - start)
     @unpack_into(start, edit buffer)
     visit(buffer)

@@ -30,9 +30,9 @@ pub spec fn Codes.list(self) -> [u8] { codes_in(@words, @size, @width) }
 // Work on many codes is shared among the cores, in jobs of about this many.
 pub const job_size = 1 << 20
 
-// A job that writes words takes this many, which is a huge page. Two cores that start on one page
+// A job that copies or changes words takes a huge page of them. Two cores that start on one page
 // would wait for each other.
-const job_words = 1 << 18
+const huge_page_words = 1 << 18
 
 // Returns `size` codes that are all 0.
 pub inline fn Codes.zeros(width: Width, size: Size) -> Codes {

@@ -19,7 +19,7 @@ pub Sequence is Equal {
 // Counts the places where a range differs from the one of the same size at `other_start` in another
 // sequence, or in this one. Marks are ignored, and an exception matches only the same symbol.
 //
-// It's fastest if the two have the same alphabet. Otherwise it unpacks them, a block at a time.
+// It's fastest if the two have the same alphabet. Otherwise it unpacks them, a buffer at a time.
 pub inline fn Sequence.mismatches(
   self,
   start: Int,
@@ -170,7 +170,7 @@ fn Sequence.unpacked_mismatches(
     == differences(@symbols[start..start + size], other.symbols[other_start..other_start + size])
 
   spec (a, b) = (@symbols[start..start + size], other.symbols[other_start..other_start + size])
-  var ours = List.filled(min(size, block_size), u8(0)), theirs = List.filled(ours.size, u8(0))
+  var ours = List.filled(min(size, buffer_size), u8(0)), theirs = List.filled(ours.size, u8(0))
   var done: Size = 0, count = 0
   while done < size {
     invariant done <= size

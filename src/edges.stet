@@ -1,13 +1,13 @@
 // Which positions of a sequence are marked, kept as the edges where that changes.
 part proofs/edges
 
-import ./directory { Directory, block_bits, block_of, count_through, is_rising, last_in }
+import ./directory { Directory, zone_bits, zone_of, count_through, is_rising, last_in }
 
 // A position is marked if an odd number of edges are at or before it. The edges are in order, and
 // each is at a position that's in the sequence, so a mark that reaches the end has no closing edge.
 // There's therefore only one way to store a set of marks.
 //
-// An edge is kept as its offset in its block, so a marked stretch takes four bytes. Its whole
+// An edge is kept as its offset in its zone, so a marked stretch takes four bytes. Its whole
 // position is only there for the proofs.
 pub type Edges {
   offsets: List<u16> = [],
@@ -125,14 +125,14 @@ pub fn Edges.reversed(self, size: Size) -> Edges {
   if @is_empty() { return reversed }
   reversed.offsets.reserve_exact(@offsets.size + 1)
   reversed.continue_as(0, @ends_marked())
-  for block in reverse 0..@directory.ends.size + 1 {
-    invariant @is_reversed_from(count_through(@positions, last_in(block - 1)), reversed, size)
+  for zone in reverse 0..@directory.ends.size + 1 {
+    invariant @is_reversed_from(count_through(@positions, last_in(zone - 1)), reversed, size)
 
-    (low, high) = @directory.items_in(block, @offsets.size)
+    (low, high) = @directory.items_in(zone, @offsets.size)
     for i, offset in reverse @offsets[low..high] {
       invariant @is_reversed_from(low + i, reversed, size)
 
-      at = (block << block_bits) + offset
+      at = (zone << zone_bits) + offset
       if at > 0 { reversed.push(size - at) }
     }
   }
@@ -194,11 +194,11 @@ inline fn is_odd(count: Size) -> Bool { count & 1 == 1 }
 inline fn Edges.count_through(self, at: Size) -> Size {
   claim result == count_through(@positions, at)
 
-  (low, high) = @directory.items_in(block_of(at), @offsets.size)
+  (low, high) = @directory.items_in(zone_of(at), @offsets.size)
   offset = u16.wrap(at)
   spec answer = count_through(@positions, at)
 
-  // Within one block, offsets are in the order of their positions.
+  // Within one zone, offsets are in the order of their positions.
   prove every i in low..high { (@offsets[i] <= offset) == (i < answer) }
 
   if high - low >= guess_size {
@@ -222,15 +222,15 @@ inline fn Edges.count_through(self, at: Size) -> Size {
 
 const guess_size = 32
 
-// Returns the first of the edges that would surround an offset, if its block's were evenly spread.
+// Returns the first of the edges that would surround an offset, if its zone's were evenly spread.
 inline fn guess(low: Size, high: Size, offset: u16) -> Size {
-  middle = low + (((high - low) * offset) >> block_bits)
+  middle = low + (((high - low) * offset) >> zone_bits)
   max(min(middle - guess_size / 2, high - guess_size), low)
 }
 
 // Starts to load the edges near a position.
 pub inline fn Edges.prefetch(self, at: Size) {
-  (low, high) = @directory.items_in(block_of(at), @offsets.size)
+  (low, high) = @directory.items_in(zone_of(at), @offsets.size)
   first = guess(low, high, u16.wrap(at))
   @offsets.prefetch(first)
   @offsets.prefetch(first + guess_size - 1)
@@ -242,15 +242,15 @@ pub type Walk {
   pub readonly at: Size,
   pub readonly end: Size,
   index: Size,  // The next edge.
-  block: Size,  // That edge is in this block or a later one.
+  zone: Size,   // That edge is in this zone or a later one.
 }
   claim @at >= @end or @index == count_through(@edges.positions, @at)
-  claim count_through(@edges.positions, last_in(@block - 1)) <= @index
+  claim count_through(@edges.positions, last_in(@zone - 1)) <= @index
 
 pub inline fn Edges.walk(self, start: Size, end: Size) -> Walk {
   claim identical(result.edges, self) and result.at == start and result.end == end
 
-  Walk { edges: self, at: start, end, index: @count_through(start), block: block_of(start) }
+  Walk { edges: self, at: start, end, index: @count_through(start), zone: zone_of(start) }
 }
 
 pub inline fn Walk.is_marked(self) -> Bool {
@@ -279,14 +279,14 @@ pub inline fn Walk.step(edit self) -> Bool {
   claim every i in old @at..if result { @at } else { @end } { @edges.has(i) == @edges.has(old @at) }
 
   offset = @edges.offsets.get(@index) else return false
-  while @edges.directory.ends.get(@block) is some(count) and count <= @index {
-    invariant count_through(@edges.positions, last_in(@block - 1)) <= @index
+  while @edges.directory.ends.get(@zone) is some(count) and count <= @index {
+    invariant count_through(@edges.positions, last_in(@zone - 1)) <= @index
 
-    if @block >= block_of(@end) { return false }
-    @block += 1
+    if @zone >= zone_of(@end) { return false }
+    @zone += 1
   }
 
-  at = (@block << block_bits) + offset
+  at = (@zone << zone_bits) + offset
   prove at == @edges.positions[@index]
   if at >= @end { return false }
   (@at, @index) = (at, @index + 1)

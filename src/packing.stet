@@ -127,7 +127,7 @@ spec fn Findings.has_exceptions_of(self, symbols: [u8], alphabet: [u8]) -> Bool 
 }
 
 // A job of packing writes this many words, which is about a million symbols of DNA.
-const job_words = 1 << 15
+const packing_job_words = 1 << 15
 
 // Packs data into words that are zeros, on all cores.
 fn encode_in_jobs(
@@ -146,7 +146,7 @@ fn encode_in_jobs(
     findings.has_marks_of(data, lowercase) and findings.has_exceptions_of(symbols, alphabet.symbols)
   }
 
-  each_size = job_words * lanes_in(alphabet.width)
+  each_size = packing_job_words * lanes_in(alphabet.width)
   nothing = Findings { start: 0, end: 0, exceptions: Runs.new(), marks: Edges.new() }
   var found = List.filled(data.size.ceil_div(each_size), nothing)
   prove found.size * each_size >= data.size and (found.size - 1) * each_size < data.size
@@ -154,7 +154,7 @@ fn encode_in_jobs(
   parallel.each_index(found.size, job => {
     invariant every i, word in words {
       word
-        == if i < job * job_words {
+        == if i < job * packing_job_words {
           word_from(codes, i * lanes_in(alphabet.width), alphabet.width)
         } else {
           0
@@ -169,8 +169,14 @@ fn encode_in_jobs(
     }
 
     (start, end) = (job * each_size, min((job + 1) * each_size, data.size))
-    found[job] =
-      encode_job(data, start, end, alphabet, lowercase, edit words.chunk_up_to(job, job_words))
+    found[job] = encode_job(
+      data,
+      start,
+      end,
+      alphabet,
+      lowercase,
+      edit words.chunk_up_to(job, packing_job_words),
+    )
   })
 
   proof layout.outside_is_zero(codes, alphabet.width)

@@ -113,11 +113,11 @@ pub fn Sequence.append(edit self, other: Sequence) {
   @marks = marks
 }
 
-// Packs another sequence's symbols again, a block at a time.
+// Packs another sequence's symbols again, a buffer at a time.
 fn Sequence.extend_from(edit self, other: Sequence) {
   claim @symbols == old @symbols + other.symbols and @alphabet == old @alphabet
 
-  var buffer = List.filled(min(other.size(), block_size), u8(0)), done: Size = 0
+  var buffer = List.filled(min(other.size(), buffer_size), u8(0)), done: Size = 0
   while done < other.size() {
     buffer.truncate(other.size() - done)
     other.unpack_into(done, edit buffer)
@@ -259,6 +259,6 @@ fn alphabet_to_join(parts: [Sequence]) -> Alphabet {
   }
 
   var survey = Survey.new()
-  for part in parts { part.each_block(block => survey.add(block)) }
+  for part in parts { part.each_buffer(symbols => survey.add(symbols)) }
   survey.best_alphabet()
 }

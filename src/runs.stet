@@ -1,7 +1,7 @@
 // A sparse layer over a sequence: some positions have a symbol, and most have none.
 part proofs/runs
 
-import ./directory { Directory, block_of }
+import ./directory { Directory, zone_of }
 import ./opposites { Opposites }
 
 // The positions from `start` up to but not including `end`, which all hold one symbol.
@@ -17,12 +17,12 @@ pub type Runs { pub readonly list: List<Run> = [], directory: Directory = Direct
   claim every i in 1..@list.size {
     @list[i - 1].end < @list[i].start or @list[i - 1].symbol != @list[i].symbol
   }
-  claim every block, count in @directory.ends {
+  claim every zone, count in @directory.ends {
     count < @list.size
-      and block_of(@list[count].end - 1) > block
-      and (count == 0 or block_of(@list[count - 1].end - 1) <= block)
+      and zone_of(@list[count].end - 1) > zone
+      and (count == 0 or zone_of(@list[count - 1].end - 1) <= zone)
   }
-  claim every run in @list { block_of(run.end - 1) <= @directory.ends.size }
+  claim every run in @list { zone_of(run.end - 1) <= @directory.ends.size }
 
 // The symbol that a position has, if it has one.
 pub spec fn Runs.at(self, at: Int) -> u8? {
@@ -85,12 +85,12 @@ pub inline fn Runs.is_clear(self, start: Size, end: Size) -> Bool {
 
   if @list.is_empty() { return true }
 
-  // Most ranges end before the first run that reaches their block, so there's nothing to search.
-  run = @list.get(@directory.items_in(block_of(start), @list.size).0) else return true
-  run.start >= end or @is_clear_within_block(start, end)
+  // Most ranges end before the first run that reaches their zone, so there's nothing to search.
+  run = @list.get(@directory.items_in(zone_of(start), @list.size).0) else return true
+  run.start >= end or @is_clear_within_zone(start, end)
 }
 
-fn Runs.is_clear_within_block(self, start: Size, end: Size) -> Bool {
+fn Runs.is_clear_within_zone(self, start: Size, end: Size) -> Bool {
   run = @list.get(@first_ending_after(start)) else return true
   run.start >= end
 }
@@ -251,6 +251,6 @@ inline fn Runs.first_ending_after(self, at: Size) -> Size {
   claim result <= @list.size
   claim every i, run in @list { (i < result) == (run.end <= at) }
 
-  (low, high) = @directory.items_in(block_of(at), @list.size)
+  (low, high) = @directory.items_in(zone_of(at), @list.size)
   low + @list[low..high].partition_point(run => run.end <= at)
 }

@@ -159,7 +159,7 @@ test "memory is the words, the runs, the edges of marks and their directories" {
   sequence.mark(10, 20)
   sequence.mark(70_000, 200_001)
 
-  // The run is in the fourth block, and the last of three edges is in the second.
+  // The run is in the fourth zone, and the last of three edges is in the second.
   expect sequence.memory_size() == (200_001 / 32 + 1) * 8 + (24 + 3 * 8) + (3 * 2 + 8)
 }
 

@@ -41,7 +41,7 @@ test "alphabets that differ in any one symbol aren't taken for the same" {
   }
 }
 
-test "different alphabets are compared across blocks" {
+test "different alphabets are compared across buffers" {
   data = List.filled_by(40_000, i => "ACGTN"[(i * i / 7) % 5])
   (ours, theirs) = (pack_with(data, Alphabet.dna()), pack(data))
   expect ours.alphabet != theirs.alphabet and ours == theirs

@@ -1,15 +1,15 @@
-// Sequences that are long enough to have several blocks in their directories.
+// Sequences that are long enough to have several zones in their directories.
 import random
 import smallseq { Alphabet, Sequence, Stretch, join, pack_with }
 import ./model { plain_exceptions, plain_stretches }
 
-const block = 65_536
-const size = 4 * block
+const zone = 65_536
+const size = 4 * zone
 
-// Most of these are at or beside the start of a block.
+// Most of these are at or beside the start of a zone.
 fn sample_position(edit rng: random.Rng) -> Size {
   if rng.chance(0.2) { return rng.below(size + 1) }
-  (rng.below(5) * block + rng.below(5) - 2).clamp(0, size)
+  (rng.below(5) * zone + rng.below(5) - 2).clamp(0, size)
 }
 
 fn sample_stretch(edit rng: random.Rng) -> (Size, Size) {
@@ -29,16 +29,16 @@ fn marked_plainly(data: [u8], flags: [Bool]) -> Sequence {
   sequence
 }
 
-test "marks are found however unevenly they're spread in a block" {
+test "marks are found however unevenly they're spread in a zone" {
   (first, step) = (each(0, 30_000, 65_300), each(2, 7, 300))
-  var sequence = pack_with(List.filled(block + 40_000, u8('C')), Alphabet.dna())
+  var sequence = pack_with(List.filled(zone + 40_000, u8('C')), Alphabet.dna())
   for i in 0..100 { sequence.mark(first + i * step, first + i * step + 1) }
   for at in 0..sequence.size() {
     expect sequence.is_marked(at) == (first <= at < first + 100 * step and (at - first) % step == 0)
   }
 }
 
-test "marks and exceptions are found on both sides of each block's start" {
+test "marks and exceptions are found on both sides of each zone's start" {
   var rng = random.new(each(0..12))
   var data = List.filled(size, u8('C')), flags = List.filled(size, false)
   for _ in 0..4 {
@@ -70,7 +70,7 @@ test "marks and exceptions are found on both sides of each block's start" {
   expect join([sequence.slice(0, start), middle, sequence.slice(end, size)]) == sequence
 }
 
-test "unmark_all does what unmarking one by one would, on both sides of each block's start" {
+test "unmark_all does what unmarking one by one would, on both sides of each zone's start" {
   var rng = random.new(each(0..4))
   blank = pack_with(List.filled(size, u8('C')), Alphabet.dna())
   for _ in 0..50 {

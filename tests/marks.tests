@@ -155,7 +155,7 @@ test "lowercase is marked at every width, in pieces of any size" (seed: u32) {
     == List.filled_by(symbols.size, i => symbols[i] + 32 * u8(flags[i]))
 }
 
-test "a lowercase stretch that spans blocks is one mark" {
+test "a lowercase stretch that spans buffers is one mark" {
   var sequence = Sequence.new(Alphabet.dna())
   sequence.extend_marking_lowercase("AC" + "acgt".repeat(10_000) + "nN")
   expect sequence.marked_stretches() == [Stretch { start: 2, end: 40_003 }]

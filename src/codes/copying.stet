@@ -12,7 +12,7 @@ inline fn fill_words(
   if is_one_job(size) { return fill(0, size, edit words) }
 
   lanes = lanes_in(width)
-  words.parallel_chunks(job_words, (index, edit part) => {
+  words.parallel_chunks(huge_page_words, (index, edit part) => {
     first = index * lanes
     fill(first, min(first + part.size * lanes, size), edit part)
   })

@@ -54,7 +54,7 @@ pub inline fn edit_words(edit words: [u64], size: Size, change: pure fn(Size, ed
   if is_one_job(size) {
     change(0, edit words)
   } else {
-    words.parallel_chunks(job_words, (first, edit part) => change(first, edit part))
+    words.parallel_chunks(huge_page_words, (first, edit part) => change(first, edit part))
   }
 }
 

@@ -6,8 +6,8 @@ proof fn stored_alike(a: Edges, b: Edges) {
   claim a.positions == b.positions
 
   prove every i in 0..a.positions.size { a.positions[i] == b.positions[i] } by {
-    a.directory.block_is_found(a.positions, i)
-    b.directory.block_is_found(b.positions, i)
+    a.directory.zone_is_found(a.positions, i)
+    b.directory.zone_is_found(b.positions, i)
     if a.directory.ends.get(min(a.positions[i], b.positions[i]) / 65_536) is some(count) {
       cases count <= i
     }
