@@ -175,13 +175,13 @@ These hold for any data, at every width and alignment, on one core or many, **un
 - **Windows on both strands.** These too are each given or skipped, once and in order. One with no exception is given the smaller of its readings' `window_number`s, with `:own` exactly when its own is no greater. All the others are skipped, in ranges that are as long as they can be. A window and its other reading get the same number, even in two sequences, as long as the alphabet and the opposites are the same.
 - **Refusals.** Each call that takes a range of a sequence refuses exactly those that are backward or outside it, and then changes nothing. The four calls for windows also refuse the sizes that are below 1 or don't fit in 64 bits, and the two for both strands refuse an alphabet that lacks an opposite. They refuse nothing else.
 - **Opposites.** `Opposites.of` refuses exactly the pairs that conflict. Otherwise each pair works both ways, and a symbol that's in no pair is its own opposite.
-- **Saving.** `save` returns the bytes that LAYOUT.md describes, as src/saved.stet restates it. The same alphabet, symbols and marks have only one saved form.
+- **Saving.** `save` returns the bytes that LAYOUT.md describes, as src/form_spec.stet restates it. The same alphabet, symbols and marks have only one saved form.
 - **Loading.** `load` accepts exactly the bytes that `save` could have returned, and gives back their alphabet, symbols and marks.
 - **Loading a part.** If all of a call's fetches read the same undamaged form, `load_summary` returns its size, alphabet and length. `load_range` then returns what `slice` would, and refuses the same ranges. For any other bytes, it's only proved that a sequence that comes back keeps the rules of storage below.
 - **Storage.** Every sequence keeps these rules, even one that's loaded from a stranger's bytes. An exception is never in the alphabet, and has the filler beneath it. Runs and marks are in order and inside the sequence, and their directories fit them. A word's unused lanes and spare bits are zero. With a given alphabet, there's only one way to store a sequence.
 - **No call loops forever,** unless your own `fetch` or `put` does. Both kinds of window iterator also come to an end. That doesn't say how long either takes.
 
-Each rule is a `claim` at the top of its function or below its type, or in proved.stet if it's about several calls. The plain meanings that they use are beside them, or in src/plain.stet, src/layout.stet and src/saved.stet, and the lemmas are in src/proofs. Proving them all from scratch takes about three minutes on four cores. A project that imports the package takes up to as long on its first `stet prove`, for the claims that it relies on, and `stet prove deps` there proves the rest.
+Each rule is a `claim` at the top of its function or below its type, or in proved.stet if it's about several calls. The plain meanings that they use are beside them, or in src/plain.stet, src/word_spec.stet and src/form_spec.stet, and the lemmas are in src/proofs. Proving them all from scratch takes about three minutes on four cores. A project that imports the package takes up to as long on its first `stet prove`, for the claims that it relies on, and `stet prove deps` there proves the rest.
 
 ## What's checked at run time
 An index, a sum or a `require` that the compiler can't prove is checked as it runs, so a slip there would panic, and not give a wrong answer.

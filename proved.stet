@@ -1,6 +1,6 @@
 // Rules about several calls. Each function makes them, and is proved to return true.
 import ./smallseq { CanonicalWindows, Opposites, Sequence, Strands, has_exception, load }
-import ./src/saved
+import ./src/form_spec
 
 // What's saved loads, as an equal sequence with the same alphabet.
 pub fn loads_back(original: Sequence) -> Bool {
@@ -16,7 +16,7 @@ pub fn saves_alike(a: Sequence, b: Sequence) -> Bool {
 
   if a != b or a.alphabet != b.alphabet { return true }
   (ours, theirs) = (a.save(), b.save())
-  proof saved.one_form(ours, theirs, a.alphabet, a.symbols, a.flags())
+  proof form_spec.one_form(ours, theirs, a.alphabet, a.symbols, a.flags())
   ours == theirs
 }
 
@@ -26,7 +26,7 @@ pub fn loads_only_what_saves(bytes: [u8]) -> Bool {
 
   loaded = load(bytes) catch _ { return true }
   again = loaded.save()
-  proof saved.one_form(again, bytes, loaded.alphabet, loaded.symbols, loaded.flags())
+  proof form_spec.one_form(again, bytes, loaded.alphabet, loaded.symbols, loaded.flags())
   again == bytes
 }
 

@@ -27,16 +27,16 @@ import ./src/codes {
 import ./src/directory { is_rising }
 import ./src/edges { Edges }
 import ./src/form { Blocks, Header, Shape }
-import ./src/layout { number_of }
+import ./src/form_spec
 import ./src/opposites as opposite_tables
 import ./src/other_reading { OtherReading }
 import ./src/packing { Lowercase, adds_marks }
 import ./src/plain { code_for, codes_for, differences, exception_at, occurrences, outsiders }
 import ./src/rows { row_at, row_size }
 import ./src/runs { Runs, clip }
-import ./src/saved
 import ./src/survey { Survey, best_alphabet_for }
 import ./src/word { lanes_in }
+import ./src/word_spec { number_of }
 
 pub type Width = word.Width
 
@@ -119,7 +119,7 @@ pub fn pack_with(data: [u8], alphabet: Alphabet) -> Sequence {
   claim every at: Int { not result.has_mark(at) }
 
   var words = zero_words(data.size, alphabet.width), exceptions = Runs.new(), marks = Edges.new()
-  proof layout.outside_is_zero([], alphabet.width)
+  proof word_spec.outside_is_zero([], alphabet.width)
   packing.store(data, alphabet, :kept, 0, edit words, edit exceptions, edit marks, proof_only([]))
   codes =
     Codes.of_words(alphabet.width, data.size, words, proof_only(codes_for(alphabet.symbols, data)))

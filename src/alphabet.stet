@@ -1,8 +1,8 @@
 // The symbols that a sequence packs, and the code of each.
-import ./layout { number_of }
 import ./opposites { Opposites }
 import ./plain { code_for, codes_for, is_ascending }
 import ./word { Width, code_in, lane_of, lanes_in, last_lanes }
+import ./word_spec { number_of }
 
 // A symbol's code is its rank in the alphabet. So two alphabets with the same symbols are equal,
 // and the numbers of windows sort as their text does.
@@ -125,7 +125,7 @@ pub fn Alphabet.window_symbols(self, number: u64, size: Int) -> List<u8>? {
     symbols.push(try @symbols.get(code_in(number, lane, @width)))
   }
 
-  proof layout.is_number_of(number, codes_for(@symbols, symbols), @width)
+  proof word_spec.is_number_of(number, codes_for(@symbols, symbols), @width)
   prove number & last_lanes(size, @width) == number
   symbols
 }
@@ -143,8 +143,8 @@ proof fn Alphabet.lanes_are_codes(self, symbols: [u8], number: u64) {
 
   claim number <= last_lanes(symbols.size, @width) and @has_codes(number, symbols.size, symbols)
 
-  layout.lanes_of_number(codes_for(@symbols, symbols), 0, symbols.size, @width)
-  layout.is_number_of(number, codes_for(@symbols, symbols), @width)
+  word_spec.lanes_of_number(codes_for(@symbols, symbols), 0, symbols.size, @width)
+  word_spec.is_number_of(number, codes_for(@symbols, symbols), @width)
 }
 
 // Returns the alphabet of the symbols' opposites.

@@ -5,10 +5,6 @@ part proofs/codes
 import parallel
 import ./alphabet { Alphabet }
 import ./edges { Edges }
-import ./layout {
-  all_fit, are_words_from, are_zeros, codes_in, is_packing, is_translated, leads_up_to, number_of,
-  translated, translates_low_lanes, window_at, word_from,
-}
 import ./packing { Lowercase }
 import ./plain { codes_for, differences, occurrences }
 import ./rows { max_row_width, row_at, row_size, symbols_of, unpacked_word }
@@ -17,6 +13,10 @@ import ./word {
   Lanes, Splicer, Width, all_lanes, code_in, count_equal, count_nonzero, first_lanes, is_tidy,
   lane_of, lanes_in, lanes_with, last_lanes, locate, masking_clears, masking_keeps_first, repeated,
   reverse_lanes, stray_bits, with_constant,
+}
+import ./word_spec {
+  all_fit, are_words_from, are_zeros, codes_in, is_packing, is_translated, leads_up_to, number_of,
+  translated, translates_low_lanes, window_at, word_from,
 }
 
 // The last word is never full, so it may be empty, and its unused lanes are zero. A full word can
@@ -46,7 +46,7 @@ pub inline fn zero_words(size: Size, width: Width) -> List<u64> {
   claim are_zeros(result)
 
   prove every start: Int { word_from(repeated_byte(0, size), start, width) == 0 } by {
-    layout.is_word_from(0, repeated_byte(0, size), start, width)
+    word_spec.is_word_from(0, repeated_byte(0, size), start, width)
   }
 
   List.filled(locate(size, width).0 + 1, 0)
@@ -61,7 +61,7 @@ pub inline fn Codes.of_words(
   proved require is_packing(words, list, width) and list.size == size
   claim result.width == width and result.size == size and result.list() == list
 
-  proof layout.reads_back(words, list, width)
+  proof word_spec.reads_back(words, list, width)
   Codes { width, size, words }
 }
 
@@ -95,8 +95,8 @@ inline fn Codes.grow(edit self, count: Size) {
   claim @width == old @width and @list() == (old self).list() + repeated_byte(0, count)
 
   spec grown = @list() + repeated_byte(0, count)
-  proof layout.zeros_add_nothing(@list(), count, @width)
-  proof layout.outside_is_zero(@list(), @width)
+  proof word_spec.zeros_add_nothing(@list(), count, @width)
+  proof word_spec.outside_is_zero(@list(), @width)
   @size += count
   word_count = locate(@size, @width).0 + 1
 
@@ -108,7 +108,7 @@ inline fn Codes.grow(edit self, count: Size) {
     @words.push(0)
   }
 
-  proof layout.reads_back(@words, grown, @width)
+  proof word_spec.reads_back(@words, grown, @width)
 }
 
 // Packs data onto the end, and adds its exceptions and marks to the layers that go with the codes.
@@ -132,7 +132,7 @@ pub inline fn Codes.extend(
   start = @size
   @grow(data.size)
   prove are_words_from(@words, earlier, 0, @width) by {
-    layout.zeros_add_nothing(earlier, data.size, @width)
+    word_spec.zeros_add_nothing(earlier, data.size, @width)
   }
 
   packing.store(
@@ -145,7 +145,7 @@ pub inline fn Codes.extend(
     edit marks,
     proof_only(earlier),
   )
-  proof layout.reads_back(@words, earlier + codes_for(alphabet.symbols, symbols), @width)
+  proof word_spec.reads_back(@words, earlier + codes_for(alphabet.symbols, symbols), @width)
 }
 
 // Is a range too short to be worth sharing among the cores?
@@ -199,18 +199,18 @@ inline fn Codes.span(self, start: Size, end: Size, width: Width) -> Span {
 
   spec codes = @list()[start..end]
   spec lanes = lanes_in(width)
-  proof layout.outside_is_zero(@list(), width)
-  proof layout.slicing(@list(), start, end, width)
+  proof word_spec.outside_is_zero(@list(), width)
+  proof word_spec.slicing(@list(), start, end, width)
   prove every i in 0..count {
     splicer.splice(words[i], words[i + 1]) == word_from(codes, i * lanes, width)
   } by {
-    layout.splicing(@list(), (first + i) * lanes, skipped, width)
+    word_spec.splicing(@list(), (first + i) * lanes, skipped, width)
   }
 
   prove last & first_lanes(tail_lanes, width) == word_from(codes, count * lanes, width) by {
-    layout.splicing(@list(), (first + count) * lanes, skipped, width)
-    layout.masking(@list(), start + count * lanes, tail_lanes, width)
-    layout.same_digits(@list()[..end], start + count * lanes, codes, count * lanes, width)
+    word_spec.splicing(@list(), (first + count) * lanes, skipped, width)
+    word_spec.masking(@list(), start + count * lanes, tail_lanes, width)
+    word_spec.same_digits(@list()[..end], start + count * lanes, codes, count * lanes, width)
   }
 
   Span {
@@ -239,7 +239,7 @@ inline fn Codes.word_at(self, start: Size, width: Width) -> u64 {
   claim result == word_from(@list(), start, width)
 
   (index, lane) = locate(start, width)
-  proof layout.outside_is_zero(@list(), width)
-  proof layout.splicing(@list(), index * lanes_in(width), lane, width)
+  proof word_spec.outside_is_zero(@list(), width)
+  proof word_spec.splicing(@list(), index * lanes_in(width), lane, width)
   Splicer(lane, width).splice(@words[index], @words.get(index + 1) else 0)
 }

@@ -18,7 +18,7 @@ fn Codes.decoded(self, start: Size, end: Size) -> List<u8> {
   out
 }
 
-test "the layout, worked by hand" {
+test "packed words, worked by hand" {
   expect codes_of(List.filled(20, u8(0)) + [7, 1, 2], 3).words == [7, 0b001_010 << 57]
 }
 

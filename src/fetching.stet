@@ -44,7 +44,7 @@ pub fn load_range<E>(start: Int, end: Int, fetch: fn(Size, Size) -> List<u8> fai
   if start == end { return loaded }
   var first = shape.block_at(start)
   last = shape.block_at(end - 1) + 1
-  proof saved.blocks_are_in_order(shape.size, shape.width)
+  proof form_spec.blocks_are_in_order(shape.size, shape.width)
   while first < last {
     spec reached = min(max(header.outline().start(first), start), end)
 
@@ -181,7 +181,7 @@ fn Sequence.add_blocks(
       if original.is_saved_as(stored)
           and original.has_header(stored, header)
           and (every i, bound in bounds { bound == outline.bound(stored, first + i) })
-          and bytes == saved.part(stored, bounds[0], bounds[bounds.size - 1])
+          and bytes == form_spec.part(stored, bounds[0], bounds[bounds.size - 1])
           and (old self).is_copy_of(original, start, max(outline.start(first), start)) {
         succeeds and @is_copy_of(original, start, min(outline.start(last), end))
       }
@@ -195,7 +195,7 @@ fn Sequence.add_blocks(
     }
   }
 
-  proof saved.blocks_are_in_order(header.shape.size, header.shape.width)
+  proof form_spec.blocks_are_in_order(header.shape.size, header.shape.width)
   batch = of_blocks(header, @alphabet, first, bounds, bytes)
   skipped = header.shape.position(first)
   @append(batch.slice(max(start - skipped, 0), min(end - skipped, batch.size())) catch _ { never })

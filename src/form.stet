@@ -8,10 +8,10 @@ import ../smallseq { Stretch, covers }
 import ./alphabet as alphabets { Alphabet }
 import ./codes { Codes, edit_words, is_one_job, zero_words }
 import ./edges { Edges }
-import ./layout
+import ./form_spec { Body, Outline, runs_in, stretches_in, symbol_in, words_in }
 import ./runs { Run, Runs }
-import ./saved { Body, Outline, runs_in, stretches_in, symbol_in, words_in }
 import ./word { Width, lanes_in, locate }
+import ./word_spec
 
 const signature: [u8; 8] = [0x89, 's', 'm', 'a', 'l', 's', 'e', 'q']
 const version = 1
@@ -35,44 +35,44 @@ pub fn Shape.of(alphabet: Alphabet, size: Size) -> Shape {
 
 // The words that this many symbols take.
 inline fn Shape.words_for(self, size: Size) -> Size {
-  claim result == saved.word_count(size, @width)
+  claim result == form_spec.word_count(size, @width)
 
   (full, extra) = locate(size, @width)
   full + Int(extra > 0)
 }
 
 pub inline fn Shape.block_count(self) -> Size {
-  claim result == saved.block_count(@size, @width)
+  claim result == form_spec.block_count(@size, @width)
 
   @words_for(@size).ceil_div(block_words)
 }
 
 pub fn Shape.block_at(self, position: Size) -> Size {
-  claim result == saved.block_at(position, @size, @width)
+  claim result == form_spec.block_at(position, @size, @width)
 
   position / (block_words * lanes_in(@width))
 }
 
 // The position of a block's first symbol, or the sequence's size if it has no such block.
 pub fn Shape.position(self, block: Size) -> Size {
-  proved require block <= saved.block_count(@size, @width)
+  proved require block <= form_spec.block_count(@size, @width)
   claim never panics
-  claim result == saved.block_start(block, @size, @width)
+  claim result == form_spec.block_start(block, @size, @width)
 
   min(block * block_words * lanes_in(@width), @size)
 }
 
 fn Shape.size_of(self, block: Size) -> Size {
-  proved require block < saved.block_count(@size, @width)
+  proved require block < form_spec.block_count(@size, @width)
   claim never panics
-  claim result == saved.block_size(block, @size, @width)
+  claim result == form_spec.block_size(block, @size, @width)
 
   @position(block + 1) - @position(block)
 }
 
 // The shape of a sequence with only the blocks from `first` up to `last`.
 pub fn Shape.only(self, first: Size, last: Size) -> Shape {
-  proved require first <= last <= saved.block_count(@size, @width)
+  proved require first <= last <= form_spec.block_count(@size, @width)
 
   Shape { ..self, size: @position(last) - @position(first) }
 }

@@ -22,7 +22,7 @@ pub fn load(bytes: [u8]) -> Sequence fails BadForm {
   bounds = header.read_bounds(0, count, within(bytes, header.index_range(0, count)))
   proof header.same_body(bytes, 0, bounds)
   loaded = of_blocks(header, alphabet, 0, bounds, bytes[bounds[0]..bounds[count]])
-  proof saved.body_makes_form(
+  proof form_spec.body_makes_form(
     bytes,
     header.outline(),
     loaded.alphabet,
@@ -66,8 +66,8 @@ fn of_blocks(
   claim if succeeds { body.holds(alphabet, result.symbols, result.flags()) }
 
   last = first + bounds.size - 1
-  proof saved.width_is_known(alphabet)
-  proof saved.cutting_a_range(first, last, header.shape.size, alphabet.width)
+  proof form_spec.width_is_known(alphabet)
+  proof form_spec.cutting_a_range(first, last, header.shape.size, alphabet.width)
   blocks = Blocks.of(header.shape.only(first, last), first, bounds, bytes, proof_only(body))
   codes = blocks.codes(alphabet)
   proof body.passing_is_holding(alphabet)

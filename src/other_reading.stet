@@ -1,9 +1,9 @@
 // Keeps the number of a window's other reading, as the window slides along a sequence.
 import ./alphabet { Alphabet }
-import ./layout { number_of, reads_backward }
 import ./opposites { Opposites }
 import ./plain { code_for, codes_for }
 import ./word { Lanes, Width, code_in, lane_of, lanes_in, last_lanes }
+import ./word_spec { number_of, reads_backward }
 
 // The windows of one size in some symbols, and what their readings plainly are.
 pub spec data Strands { symbols: List<u8>, alphabet: Alphabet, opposites: Opposites, size: Int }
@@ -110,7 +110,7 @@ pub inline fn OtherReading.move_to(edit self, at: Size, own: u64) -> u64 {
     invariant reads_backward(@number, codes, at, position, @size, @width)
 
     opposite = @opposite_of[code_in(own, lanes_in(@width) - (end - position), @width)]
-    proof layout.adding_backward(@number, opposite, codes, at, position, @size, @width)
+    proof word_spec.adding_backward(@number, opposite, codes, at, position, @size, @width)
     @number = with_highest(@number, opposite, @size, @width)
   }
 
@@ -141,7 +141,15 @@ pub simd fn OtherReading.slide(edit self, numbers: [u64], edit others: [u64]) {
 
     proof @strands.digits_have_opposites(@opposite_of, start + done, own)
     opposite = @opposite_of[u8(own & mask)]
-    proof layout.adding_backward(number, opposite, codes, start + done, @end + done, @size, @width)
+    proof word_spec.adding_backward(
+      number,
+      opposite,
+      codes,
+      start + done,
+      @end + done,
+      @size,
+      @width,
+    )
     number = with_highest(number, opposite, @size, @width)
     proof @strands.is_other_number(number, start + done)
     others[done] = number
@@ -167,7 +175,7 @@ proof fn Strands.digits_have_opposites(self, opposite_of: [u8; 256], at: Int, ow
         == @opposite_codes()[position]
   }
 
-  layout.lanes_of_number(codes_for(@alphabet.symbols, @own(at)), 0, @size, width)
+  word_spec.lanes_of_number(codes_for(@alphabet.symbols, @own(at)), 0, @size, width)
 }
 
 proof fn Strands.is_other_number(self, number: u64, at: Int) {
@@ -180,7 +188,7 @@ proof fn Strands.is_other_number(self, number: u64, at: Int) {
 
   claim @other_number(at) == number
 
-  layout.finishing_backward(
+  word_spec.finishing_backward(
     number,
     @opposite_codes(),
     at,

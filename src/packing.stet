@@ -5,11 +5,11 @@ import parallel
 import ./alphabet { Alphabet }
 import ./codes { is_one_job }
 import ./edges { Edges }
-import ./layout { are_words_from, are_zeros, word_from }
 import ./plain { codes_for, exception_at }
 import ./rows { Lookup, Writer, capitalize, row_at, row_size }
 import ./runs { Run, Runs }
 import ./word { Width, lanes_in, with_constant }
+import ./word_spec { are_words_from, are_zeros, word_from }
 
 // Whether the letters a to z stand for marked capitals, and so how many of them packing changes.
 pub table Lowercase | letters: u8 {
@@ -85,9 +85,9 @@ pub inline fn store(
 
   spec begun = earlier + codes_for(alphabet.symbols, lowercase.symbols(head))
   spec later = codes_for(alphabet.symbols, lowercase.symbols(rest))
-  prove are_zeros(words[index..]) by { layout.outside_is_zero(begun, alphabet.width) }
+  prove are_zeros(words[index..]) by { word_spec.outside_is_zero(begun, alphabet.width) }
   found = encode_in_jobs(rest, alphabet, lowercase, edit words[index..])
-  proof layout.joining_at_word(words, index, begun, later, alphabet.width)
+  proof word_spec.joining_at_word(words, index, begun, later, alphabet.width)
   add_found_marks(edit marks, found, aligned, proof_only(rest), proof_only(lowercase))
   add_found_exceptions(
     edit exceptions,
@@ -179,7 +179,7 @@ fn encode_in_jobs(
     )
   })
 
-  proof layout.outside_is_zero(codes, alphabet.width)
+  proof word_spec.outside_is_zero(codes, alphabet.width)
   found
 }
 
@@ -202,7 +202,7 @@ inline fn encode_job(
   }
 
   var exceptions = Runs.new(), marks = Edges.new()
-  proof layout.outside_is_zero([], alphabet.width)
+  proof word_spec.outside_is_zero([], alphabet.width)
   encode(
     data[start..end],
     alphabet,
@@ -214,7 +214,7 @@ inline fn encode_job(
     proof_only([]),
   )
   proof if end == data.size or end - start >= words.size * lanes_in(alphabet.width) {
-    layout.job_has_its_words(codes, start, end, words.size, alphabet.width)
+    word_spec.job_has_its_words(codes, start, end, words.size, alphabet.width)
   }
 
   Findings { start, end, exceptions, marks }

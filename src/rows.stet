@@ -2,9 +2,9 @@
 part proofs/rows
 
 import masks
-import ./layout { all_fit, are_words_from, word_from }
 import ./plain { code_for, codes_for, is_ascending }
 import ./word { Lanes, Width, all_lanes, lane_of, lanes_in, last_lanes, locate }
+import ./word_spec { all_fit, are_words_from, word_from }
 
 pub const row_size = 32
 
@@ -336,8 +336,8 @@ inline fn Writer.put(
   codes = lanes & last_lanes(count, width)
   proof if is_ready {
     unfold @has_written(words, earlier, width)
-    layout.is_number_of(lanes, added, width)
-    layout.writing(earlier, added, @index, width)
+    word_spec.is_number_of(lanes, added, width)
+    word_spec.writing(earlier, added, @index, width)
   }
 
   @free_bits -= count * width

@@ -7,7 +7,7 @@ const piece_length = 1 << 20
 
 // Are these the bytes that LAYOUT.md gives for this alphabet, and these symbols and marks?
 pub spec fn Sequence.is_saved_as(self, bytes: [u8]) -> Bool {
-  saved.is_form(bytes, @alphabet, @symbols, @flags())
+  form_spec.is_form(bytes, @alphabet, @symbols, @flags())
 }
 
 // Returns bytes that hold the alphabet, the symbols and the marks, and depend on nothing else.
@@ -25,7 +25,7 @@ pub fn Sequence.save(self) -> List<u8> {
     @write_block(number, edit out[bounds[number]..bounds[number + 1]])
   }
 
-  proof saved.parts_make_form(out, bounds, @alphabet, @symbols, @flags())
+  proof form_spec.parts_make_form(out, bounds, @alphabet, @symbols, @flags())
   out
 }
 
@@ -55,7 +55,7 @@ pub fn Sequence.save_in_pieces<E>(self, put: fn([u8]) fails E) fails E {
 
 // Returns the offset of each block, and then the form's length.
 fn Sequence.block_bounds(self) -> List<Size> {
-  spec count = saved.block_count(@size(), @alphabet.width)
+  spec count = form_spec.block_count(@size(), @alphabet.width)
 
   claim result.size == count + 1
     and result[0] == 36 + @alphabet.symbols.size + 12 * max(count - 1, 0)
@@ -79,32 +79,32 @@ fn Sequence.block_bounds(self) -> List<Size> {
 
 spec fn Sequence.has_block(self, number: Int, bytes: [u8]) -> Bool {
   width = @alphabet.width
-  saved.is_block(
+  form_spec.is_block(
     bytes,
     number,
     @alphabet,
-    saved.share(@symbols, number, width),
-    saved.share(@flags(), number, width),
+    form_spec.share(@symbols, number, width),
+    form_spec.share(@flags(), number, width),
   )
 }
 
 fn Sequence.write_block(self, number: Size, edit out: [u8]) {
-  proved require number < saved.block_count(@size(), @alphabet.width)
+  proved require number < form_spec.block_count(@size(), @alphabet.width)
   claim @has_block(number, out)
 
   block = @block(number)
   (words, runs, stretches) =
     (block.codes.used_words(), block.exception_runs(), block.marked_stretches())
   form.write_block(number, words, runs, stretches, edit out)
-  proof saved.counting_words(block.size(), @alphabet.width)
-  prove saved.are_runs_of(runs, @alphabet.symbols, block.symbols)
+  proof form_spec.counting_words(block.size(), @alphabet.width)
+  prove form_spec.are_runs_of(runs, @alphabet.symbols, block.symbols)
 }
 
 fn Sequence.block(self, number: Size) -> Sequence {
-  proved require number < saved.block_count(@size(), @alphabet.width)
+  proved require number < form_spec.block_count(@size(), @alphabet.width)
   claim result.alphabet == @alphabet
-    and result.symbols == saved.share(@symbols, number, @alphabet.width)
-  claim result.flags() == saved.share(@flags(), number, @alphabet.width)
+    and result.symbols == form_spec.share(@symbols, number, @alphabet.width)
+  claim result.flags() == form_spec.share(@flags(), number, @alphabet.width)
 
   shape = Shape.of(@alphabet, @size())
   @slice(shape.position(number), shape.position(number + 1)) catch _ { never }

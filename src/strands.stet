@@ -180,7 +180,7 @@ proof fn ordinary_windows_are_own_readings(strands: Strands) {
         none
       }
   } by {
-    layout.same_number(
+    word_spec.same_number(
       codes_for(alphabet.symbols, strands.own(at)),
       0,
       codes_for(alphabet.symbols, symbols),

@@ -217,5 +217,5 @@ pub proof fn numbers_go_by_symbols(alphabet: Alphabet, symbols: [u8], at: Size, 
     number == number_of(codes, at, size, alphabet.width)
   }
 
-  layout.same_number(own_codes, 0, codes, at, size, alphabet.width)
+  word_spec.same_number(own_codes, 0, codes, at, size, alphabet.width)
 }

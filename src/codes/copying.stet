@@ -33,7 +33,7 @@ inline fn Codes.copy_range(self, start: Size, end: Size, edit words: [u64]) {
   claim are_words_from(words, @list()[start..end], 0, @width)
 
   fill_words(edit words, end - start, @width, (first, last, edit part) => {
-    proof layout.job_has_its_words(@list()[start..end], first, last, part.size, @width)
+    proof word_spec.job_has_its_words(@list()[start..end], first, last, part.size, @width)
     @copy_into(start + first, start + last, 0, edit part)
   })
 }
@@ -48,7 +48,7 @@ pub fn Codes.append(edit self, source: Codes) {
   (index, lane) = locate(to, @width)
   @grow(source.size)
   prove are_words_from(@words, earlier, 0, @width) by {
-    layout.zeros_add_nothing(earlier, source.size, @width)
+    word_spec.zeros_add_nothing(earlier, source.size, @width)
   }
 
   // The last word is filled first, so that the rest start a word.
@@ -63,12 +63,12 @@ pub fn Codes.append(edit self, source: Codes) {
     next = index + Int(lane > 0)
     prove begun.size == next * lanes
     prove @words.size - next == rest.size / lanes + 1
-    prove are_zeros(@words[next..]) by { layout.outside_is_zero(begun, @width) }
+    prove are_zeros(@words[next..]) by { word_spec.outside_is_zero(begun, @width) }
     source.copy_range(head, source.size, edit @words[next..])
-    proof layout.joining_at_word(@words, next, begun, rest, @width)
+    proof word_spec.joining_at_word(@words, next, begun, rest, @width)
   }
 
-  proof layout.reads_back(@words, earlier + source.list(), @width)
+  proof word_spec.reads_back(@words, earlier + source.list(), @width)
 }
 
 // Joins lists of one width, of which some may be empty lists of another.
@@ -139,7 +139,7 @@ inline fn join_into(
   proved require last == list.size or last - first == words.size * lanes_in(width)
   claim if are_zeros(old words) { are_words_from(words, list, first, width) }
 
-  proof layout.outside_is_zero(list[first..first], width)
+  proof word_spec.outside_is_zero(list[first..first], width)
   var at = first, next = ends.partition_point(end => end <= first)
   while at < last {
     invariant at == last or (ends.get(next - 1) else 0) <= at <= (ends.get(next) else -1)
@@ -160,7 +160,7 @@ inline fn join_into(
     (at, next) = (until, next + 1)
   }
 
-  proof layout.job_has_its_words(list, first, last, words.size, width)
+  proof word_spec.job_has_its_words(list, first, last, words.size, width)
 }
 
 // Writes a range into words that have `size` codes so far.
@@ -180,8 +180,8 @@ inline fn Codes.copy_after(
   }
 
   (index, lane) = locate(size, @width)
-  proof layout.outside_is_zero(earlier, @width)
-  proof layout.outside_is_zero(piece, @width)
+  proof word_spec.outside_is_zero(earlier, @width)
+  proof word_spec.outside_is_zero(piece, @width)
   @copy_into(start, end, lane, edit words[index..])
   prove if are_words_from(old words, earlier, 0, @width) {
     every i, word in words {
@@ -194,7 +194,7 @@ inline fn Codes.copy_after(
         | word_from(piece, i * lanes_in(@width) - size, @width)
       == word_from(earlier + piece, i * lanes_in(@width), @width)
   } by {
-    layout.joining(earlier, piece, i * lanes_in(@width), @width)
+    word_spec.joining(earlier, piece, i * lanes_in(@width), @width)
   }
 }
 
@@ -210,25 +210,25 @@ simd fn Codes.copy_into(self, start: Size, end: Size, lane: Lanes, edit words: [
     }
   }
 
-  proof layout.outside_is_zero(piece, @width)
+  proof word_spec.outside_is_zero(piece, @width)
   var from = start, first = 0
   if lane > 0 {
     head = min(end - start, lanes_in(@width) - lane)
-    proof layout.moving_head(@list(), start, end, lane, @width)
+    proof word_spec.moving_head(@list(), start, end, lane, @width)
     words[0] |= (@word_at(start, @width) & first_lanes(head, @width)) >> (lane * @width)
     (from, first) = (start + head, 1)
   }
 
   if from == end { return }
   span = @span(from, end, @width)
-  proof layout.slicing(piece, from - start, piece.size, @width)
+  proof word_spec.slicing(piece, from - start, piece.size, @width)
   prove span.codes == piece[from - start..] and from - start == first * lanes - lane
   for i, edit word in words[first..first + span.count] { word = span.word(i) }
   if span.tail_lanes > 0 { words[first + span.count] = span.tail }
   prove every i in first..words.size {
     (old words)[i] != 0 or words[i] == word_from(span.codes, (i - first) * lanes, @width)
   } by {
-    layout.outside_is_zero(span.codes, @width)
+    word_spec.outside_is_zero(span.codes, @width)
   }
 }
 
@@ -262,7 +262,7 @@ simd fn Codes.reverse_into(self, first: Size, last: Size, edit words: [u64]) {
 
   (start, end) = (@size - last, @size - first)
   with_constant(@width, width => @reverse_range(start, end, edit words, width))
-  proof layout.job_has_its_words(backward, first, last, words.size, @width)
+  proof word_spec.job_has_its_words(backward, first, last, words.size, @width)
 }
 
 inline fn Codes.reverse_range(self, start: Size, end: Size, edit words: [u64], width: Width) {
@@ -279,7 +279,7 @@ inline fn Codes.reverse_range(self, start: Size, end: Size, edit words: [u64], w
       words[k] == if k < i { word_from(backward, k * lanes_in(width), width) } else { before }
     }
 
-    proof layout.reversing(
+    proof word_spec.reversing(
       span.codes,
       (span.count - 1 - i) * lanes_in(width),
       backward,
@@ -290,7 +290,7 @@ inline fn Codes.reverse_range(self, start: Size, end: Size, edit words: [u64], w
   }
 
   if extra > 0 {
-    proof layout.reversing_head(
+    proof word_spec.reversing_head(
       @list(),
       start,
       extra,
@@ -302,5 +302,5 @@ inline fn Codes.reverse_range(self, start: Size, end: Size, edit words: [u64], w
       reverse_lanes(@word_at(start, width) >> ((lanes_in(width) - extra) * width), width)
   }
 
-  proof layout.outside_is_zero(backward, width)
+  proof word_spec.outside_is_zero(backward, width)
 }

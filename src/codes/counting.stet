@@ -34,13 +34,13 @@ simd fn Codes.count_in_job(self, code: u8, start: Size, end: Size) -> Size {
   pattern = repeated(code, @width)
   var others: Int =
     count_nonzero((span.tail ^ pattern) & first_lanes(span.tail_lanes, @width), @width)
-  proof layout.counting_by_xor(span.codes, span.count * lanes, span.tail_lanes, code, @width)
+  proof word_spec.counting_by_xor(span.codes, span.count * lanes, span.tail_lanes, code, @width)
   spec in_tail = others
   for i in 0..span.count {
     invariant others == in_tail + i * lanes - occurrences(span.codes[..i * lanes], code)
 
     proof span.has_word(i)
-    proof layout.counting_by_xor(span.codes, i * lanes, lanes, code, @width)
+    proof word_spec.counting_by_xor(span.codes, i * lanes, lanes, code, @width)
     proof plain.occurrences_add_up(span.codes, 0, i * lanes, (i + 1) * lanes)
     others += count_nonzero(span.word(i) ^ pattern, @width)
   }
@@ -66,13 +66,13 @@ pub simd fn Codes.mismatches(
   ours = @span(start, start + size, @width)
   theirs = other.span(other_start, other_start + size, @width)
   var count: Int = count_nonzero(ours.tail ^ theirs.tail, @width)
-  proof layout.comparing_by_xor(ours.codes, theirs.codes, ours.count * lanes, @width)
+  proof word_spec.comparing_by_xor(ours.codes, theirs.codes, ours.count * lanes, @width)
   spec in_tail = count
   for i in 0..ours.count {
     invariant count == in_tail + differences(ours.codes[..i * lanes], theirs.codes[..i * lanes])
 
     proof ours.has_word(i)
-    proof layout.comparing_by_xor(ours.codes, theirs.codes, i * lanes, @width)
+    proof word_spec.comparing_by_xor(ours.codes, theirs.codes, i * lanes, @width)
     proof plain.differences_add_up(ours.codes, theirs.codes, i * lanes, (i + 1) * lanes)
     count += count_nonzero(ours.word(i) ^ theirs.word(i), @width)
   }
@@ -97,7 +97,7 @@ pub inline fn Codes.mismatches_in_word(
   claim result
     == differences(@list()[start..start + size], other.list()[other_start..other_start + size])
 
-  proof layout.comparing_heads(@list(), start, other.list(), other_start, size, @width)
+  proof word_spec.comparing_heads(@list(), start, other.list(), other_start, size, @width)
   var count: Lanes = 0
   with_constant(@width, width => {
     difference = @word_at(start, width) ^ other.word_at(other_start, width)
@@ -133,7 +133,7 @@ inline fn Span.narrow_tally(self, width: Width) -> [Int; 1 << max_narrow_width] 
   spec lanes = lanes_in(width)
   spec tail = @codes[@count * lanes..]
   var sums = [0; 1 << max_narrow_width]
-  proof layout.counting(@codes, @count * lanes, lanes, width)
+  proof word_spec.counting(@codes, @count * lanes, lanes, width)
   add_each_code(@tail, width, edit sums)
   for i in 0..@count {
     invariant every code, sum in sums {
@@ -145,7 +145,7 @@ inline fn Span.narrow_tally(self, width: Width) -> [Int; 1 << max_narrow_width] 
         }
     }
 
-    proof layout.counting(@codes, i * lanes, lanes, width)
+    proof word_spec.counting(@codes, i * lanes, lanes, width)
     proof plain.occurrences_add_up(@codes, 0, i * lanes, (i + 1) * lanes)
     add_each_code(@word(i), width, edit sums)
   }
@@ -216,7 +216,7 @@ fn Codes.tally_in_job(self, start: Size, end: Size) -> [Int; 256] {
   })
 
   spec whole = span.count * lanes_in(@width)
-  proof layout.counting(span.codes, whole, span.tail_lanes, @width)
+  proof word_spec.counting(span.codes, whole, span.tail_lanes, @width)
   proof plain.occurrences_add_up(span.codes, 0, whole, end - start)
   add_lanes(span.tail, span.tail_lanes, @width, edit counts)
   counts
@@ -236,7 +236,7 @@ inline fn Span.add_words(self, width: Width, edit counts: [Int; 256]) {
       counts[code] == count + occurrences(@codes[..i * lanes], code)
     }
 
-    proof layout.counting(@codes, i * lanes, lanes, width)
+    proof word_spec.counting(@codes, i * lanes, lanes, width)
     add_lanes(@word(i), lanes_in(width), width, edit counts)
   }
 }
@@ -266,7 +266,7 @@ inline fn Span.add_pairs(self, width: Width, edit counts: [Int; 256]) {
       count_by_pairs(pairs, pair_count, code, width) == occurrences(@codes[..i * lanes], code)
     }
 
-    proof layout.counting(@codes, i * lanes, lanes, width)
+    proof word_spec.counting(@codes, i * lanes, lanes, width)
     add_pairs_in(@word(i), width, edit pairs)
   }
 

@@ -39,7 +39,7 @@ inline fn Codes.decode_rest(
   var at = done
   while at < out.size {
     end = min(at + lanes_in(width), out.size)
-    proof layout.lanes_of_word(@list(), start + at, width)
+    proof word_spec.lanes_of_word(@list(), start + at, width)
     decode_word(@word_at(start + at, width), symbol_of, edit out[at..end], width)
     at = end
   }
@@ -76,7 +76,7 @@ inline fn Span.decode_rows(self, symbol_of: [u8; 256], edit out: [u8], width: Wi
   table = row_at(symbol_of, 0)
   for i in 0..@count {
     proof @has_word(i)
-    proof layout.lanes_of_word(@codes, i * lanes, width)
+    proof word_spec.lanes_of_word(@codes, i * lanes, width)
     for half in 0..lanes.ceil_div(row_size) {
       invariant is_decoded(out, i * lanes + min(half * row_size, lanes), @codes, symbol_of)
 
@@ -109,7 +109,7 @@ inline fn Span.decode_words(self, symbol_of: [u8; 256], edit out: [u8], width: W
   lanes = lanes_in(width)
   for i in 0..@count {
     proof @has_word(i)
-    proof layout.lanes_of_word(@codes, i * lanes, width)
+    proof word_spec.lanes_of_word(@codes, i * lanes, width)
     word = @word(i)
     edit part = out[i * lanes..(i + 1) * lanes]
     for lane in 0..lanes { part[lane] = symbol_of[code_in(word, lane, width)] }

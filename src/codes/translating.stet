@@ -8,13 +8,13 @@ pub inline fn Codes.flip(edit self, bits: u8) {
   spec (before, table) = (@list(), range_list(0, 1 << @width).map(code => u8(code) ^ bits))
   flip_words(edit @words, bits, @size, @width)
   prove every i, word in old @words { is_translated(word, @words[i], table, @width) } by {
-    layout.lanes_of_word(before, i * lanes_in(@width), @width)
-    layout.flipping(word, bits, table, @width)
+    word_spec.lanes_of_word(before, i * lanes_in(@width), @width)
+    word_spec.flipping(word, bits, table, @width)
   }
 
-  proof layout.translating(old @words, @words, before, table, @width)
+  proof word_spec.translating(old @words, @words, before, table, @width)
   clear_unused_lanes(edit @words, @size, @width)
-  proof layout.reads_back(@words, translated(before, table), @width)
+  proof word_spec.reads_back(@words, translated(before, table), @width)
   prove translated(before, table) == before.map(code => code ^ bits)
 }
 
@@ -36,9 +36,9 @@ pub fn Codes.translate(edit self, table: [u8]) {
   spec before = @list()
 
   translate_all(edit @words, table, @size, @width)
-  proof layout.translating(old @words, @words, before, table, @width)
+  proof word_spec.translating(old @words, @words, before, table, @width)
   clear_unused_lanes(edit @words, @size, @width)
-  proof layout.reads_back(@words, translated(before, table), @width)
+  proof word_spec.reads_back(@words, translated(before, table), @width)
 }
 
 inline fn translate_all(edit words: [u64], table: [u8], size: Size, width: Width) {
@@ -85,14 +85,14 @@ pub fn Codes.clear(edit self, start: Size, end: Size) {
   }
 
   prove every i, word in @words { word == word_from(cleared, i * lanes, @width) } by {
-    layout.lanes_of_word(codes, i * lanes, @width)
+    word_spec.lanes_of_word(codes, i * lanes, @width)
     masking_clears((old @words)[i], start % lanes, end % lanes, @width)
     masking_keeps_first((old @words)[i], start % lanes, @width)
     prove if i < first { i * lanes + lanes <= start } else if i > first { i * lanes >= start }
-    layout.is_word_from(word, cleared, i * lanes, @width)
+    word_spec.is_word_from(word, cleared, i * lanes, @width)
   }
 
-  proof layout.reads_back(@words, cleared, @width)
+  proof word_spec.reads_back(@words, cleared, @width)
 }
 
 fn translate_words(edit words: [u64], table: [u8], width: Width) {
@@ -132,7 +132,7 @@ inline fn translated_group(group: u64, table: [u8], width: Width, group_lanes: L
     invariant translates_low_lanes(group, entries, lane, table, width)
 
     entry = table.get(code_in(group, lanes_in(width) - 1 - lane, width)) else 0
-    proof layout.adding_an_entry(entries, entry, lane, width)
+    proof word_spec.adding_an_entry(entries, entry, lane, width)
     entries |= u64(entry) <<% (lane * width)
   }
 
@@ -164,7 +164,7 @@ inline fn translated_word(
     codes = (word >> (done * width)) & last_lanes(group_lanes, width)
     prove codes < 1 << (group_lanes * width)
     proof if is_tidy(word, width) {
-      layout.adding_a_group(
+      word_spec.adding_a_group(
         word,
         entries,
         u64(group_table[Int(codes)]),
@@ -179,7 +179,7 @@ inline fn translated_word(
   }
 
   proof if is_tidy(word, width) {
-    layout.all_groups_are_added(
+    word_spec.all_groups_are_added(
       word,
       entries,
       lanes_in(width).ceil_div(group_lanes) * group_lanes,

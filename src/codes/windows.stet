@@ -45,8 +45,8 @@ inline fn Codes.windows_by_words(
 
   // Each window ends in `ends`, and starts there or in the word's worth of codes before it.
   var before = @word_at(start, width) >> ((lanes - size) * width)
-  proof layout.shifting(@list(), start, size, width)
-  proof layout.lanes_of_number(@list(), start, size, width)
+  proof word_spec.shifting(@list(), start, size, width)
+  proof word_spec.lanes_of_number(@list(), start, size, width)
   (first, skipped) = locate(start + size - 1, width)
   splicer = Splicer(skipped, width)
   word_count = min(limit.ceil_div(lanes), numbers.size / lanes)
@@ -56,11 +56,11 @@ inline fn Codes.windows_by_words(
 
     ends = splicer.splice(word, @words.get(first + i + 1) else 0)
     prove ends == word_from(@list(), start + i * lanes + size - 1, width) by {
-      layout.outside_is_zero(@list(), width)
-      layout.splicing(@list(), (first + i) * lanes, skipped, width)
+      word_spec.outside_is_zero(@list(), width)
+      word_spec.splicing(@list(), (first + i) * lanes, skipped, width)
     }
 
-    proof layout.sliding(before, @list(), start + i * lanes, size, width)
+    proof word_spec.sliding(before, @list(), start + i * lanes, size, width)
     slide(before, ends, ups, downs, mask, edit numbers[i * lanes..(i + 1) * lanes], width)
     before = ends <<% width
   }
@@ -93,7 +93,7 @@ inline fn slide(
         out[done] == window_at(before, ends, done, mask, width)
       }
 
-      proof layout.shifting_twice(before, ends, lane, k, mask, width)
+      proof word_spec.shifting_twice(before, ends, lane, k, mask, width)
       out[lane + k] =
         ((highs[k] <<% (lane * width)) | (lows[k] >> ((lanes - 8 - lane) * width))) & mask
     }

@@ -32,7 +32,7 @@ pub fn Blocks.of(
   body: ProofOnly<Body>,
 ) -> Blocks fails BadForm {
   proved require body.first == first and body.size == shape.size and body.width == shape.width
-  proved require body.blocks.size == saved.block_count(shape.size, shape.width)
+  proved require body.blocks.size == form_spec.block_count(shape.size, shape.width)
   proved require is_cut(bytes, bounds, body.blocks)
   proved require first <= 1 << 45
   claim never panics
@@ -41,7 +41,10 @@ pub fn Blocks.of(
 
   var run_count: Size = 0, stretch_count: Size = 0
   for index in 0..bounds.size - 1 {
-    invariant every done in 0..index { saved.is_framed(body.blocks[done], body.word_count(done)) }
+    invariant every done in 0..index {
+      form_spec.is_framed(body.blocks[done], body.word_count(done))
+    }
+
     invariant run_count + 2 * stretch_count <= bounds[index] - bounds[0] <= bytes.size
 
     block =
@@ -61,13 +64,13 @@ inline fn cut(bytes: [u8], bounds: [Size], index: Size) -> [u8] {
 type Block { bytes: [u8], words: [u8], runs: [u8], stretches: [u8] }
 
 inline fn Block.of(bytes: [u8], word_count: Size) -> Block? {
-  claim (result is not none) == saved.is_framed(bytes, word_count)
+  claim (result is not none) == form_spec.is_framed(bytes, word_count)
   claim if result is some(block) {
     block.bytes == bytes
       and block.words.size == 8 * word_count
-      and words_in(block.words) == saved.words_of(bytes, word_count)
-      and runs_in(block.runs) == saved.runs_of(bytes, word_count)
-      and stretches_in(block.stretches) == saved.stretches_of(bytes, word_count)
+      and words_in(block.words) == form_spec.words_of(bytes, word_count)
+      and runs_in(block.runs) == form_spec.runs_of(bytes, word_count)
+      and stretches_in(block.stretches) == form_spec.stretches_of(bytes, word_count)
   }
 
   words_end = 2 + word_count * 8
@@ -134,7 +137,8 @@ fn Blocks.words(self) -> List<u64> {
 }
 
 inline fn Blocks.fill(self, edit words: [u64]) {
-  proved require words.size == @shape.size / lanes_in(@shape.width) + 1 and layout.are_zeros(words)
+  proved require words.size == @shape.size / lanes_in(@shape.width) + 1
+    and word_spec.are_zeros(words)
   claim every i, word in words { word == @body.word_at(i) }
 
   edit_words(edit words, @shape.size, (first, edit part) => @load_words(first, edit part))
@@ -143,21 +147,21 @@ inline fn Blocks.fill(self, edit words: [u64]) {
 // Fills words that are zeros with those from `first` on. They start a block, and end one too unless
 // they're the last.
 fn Blocks.load_words(self, first: Size, edit words: [u64]) {
-  spec total = saved.word_count(@shape.size, @shape.width)
+  spec total = form_spec.word_count(@shape.size, @shape.width)
 
   proved require first % 512 == 0 and (words.size % 512 == 0 or first + words.size >= total)
-  claim if layout.are_zeros(old words) {
+  claim if word_spec.are_zeros(old words) {
     every i, word in words { word == @body.word_at(first + i) }
   }
 
-  proof saved.counting_words(@shape.size, @shape.width)
+  proof form_spec.counting_words(@shape.size, @shape.width)
   end = min(words.size, @shape.words_for(@shape.size) - first)
   for index in 0..end.ceil_div(block_words) {
     invariant every i, word in words {
       word == if i < min(index * 512, end) { @body.word_at(first + i) } else { (old words)[i] }
     }
 
-    proof saved.cutting(first / 512 + index, @shape.size, @shape.width)
+    proof form_spec.cutting(first / 512 + index, @shape.size, @shape.width)
     (table, at) = (@get(first / block_words + index).words, index * block_words)
     load_words(table, edit words[at..at + table.size / 8])
   }
@@ -212,16 +216,16 @@ fn Block.has_sound_runs(self, alphabet: Alphabet, codes: Codes, at: Size, size: 
   spec list = codes.list()[at..at + size]
 
   proved require size > 0 and at + size <= codes.size
-  claim result == saved.runs_fit(runs, alphabet.symbols, list)
+  claim result == form_spec.runs_fit(runs, alphabet.symbols, list)
 
-  proof saved.fitting_one_by_one(runs, alphabet.symbols, list)
+  proof form_spec.fitting_one_by_one(runs, alphabet.symbols, list)
   if @run_count() == 0 { return not alphabet.symbols.is_empty() }
   is_packed = alphabets.member_table(alphabet)
   var reach: Size = 0, last: u8? = none
   for index in 0..@run_count() {
-    invariant reach == saved.reach(runs, index)
+    invariant reach == form_spec.reach(runs, index)
     invariant last == if index == 0 { none } else { runs[index - 1].symbol }
-    invariant every done in 0..index { saved.run_fits(runs, done, alphabet.symbols, list) }
+    invariant every done in 0..index { form_spec.run_fits(runs, done, alphabet.symbols, list) }
 
     run = @run(index)
 
@@ -241,7 +245,7 @@ fn Block.has_sound_runs(self, alphabet: Alphabet, codes: Codes, at: Size, size: 
 fn Block.has_sound_stretches(self, size: Size) -> Bool {
   spec stretches = stretches_in(@stretches)
 
-  claim result == saved.are_stretches_in_order(stretches, size)
+  claim result == form_spec.are_stretches_in_order(stretches, size)
 
   var reach = -1
   for index in 0..@stretch_count() {
@@ -258,7 +262,7 @@ fn Block.has_sound_stretches(self, size: Size) -> Bool {
 // Runs that meet at the start of a block are joined as they're pushed.
 pub fn Blocks.exceptions(self) -> Runs {
   proved require every index in 0..@body.blocks.size {
-    saved.are_runs_in_order(@body.runs(index), @body.size_of(index))
+    form_spec.are_runs_in_order(@body.runs(index), @body.size_of(index))
   }
 
   claim never panics
@@ -271,7 +275,7 @@ pub fn Blocks.exceptions(self) -> Runs {
       exceptions.at(at) == if at < @body.start(index) { @body.exception_at(at) } else { none }
     }
 
-    proof saved.cutting(index, @shape.size, @shape.width)
+    proof form_spec.cutting(index, @shape.size, @shape.width)
     proof @body.looking_in(index)
     @get(index).add_runs(edit exceptions, @shape.position(index), proof_only(@body.size_of(index)))
   }
@@ -282,7 +286,7 @@ pub fn Blocks.exceptions(self) -> Runs {
 inline fn Block.add_runs(self, edit exceptions: Runs, to: Size, size: ProofOnly<Int>) {
   spec runs = runs_in(@runs)
 
-  proved require size >= 0 and saved.are_runs_in_order(runs, size)
+  proved require size >= 0 and form_spec.are_runs_in_order(runs, size)
   proved require to + size <= 1 << 56
   proved require every at: Int { at < to or exceptions.at(at) is none }
   claim never panics
@@ -302,7 +306,7 @@ inline fn Block.add_runs(self, edit exceptions: Runs, to: Size, size: ProofOnly<
       exceptions.at(at)
         == if at < to {
           (old exceptions).at(at)
-        } else if at < to + saved.reach(runs, index) {
+        } else if at < to + form_spec.reach(runs, index) {
           symbol_in(runs, at - to)
         } else {
           none
@@ -317,7 +321,7 @@ inline fn Block.add_runs(self, edit exceptions: Runs, to: Size, size: ProofOnly<
 
 pub fn Blocks.marks(self) -> Edges {
   proved require every index in 0..@body.blocks.size {
-    saved.are_stretches_in_order(@body.stretches(index), @body.size_of(index))
+    form_spec.are_stretches_in_order(@body.stretches(index), @body.size_of(index))
   }
 
   claim never panics
@@ -330,7 +334,7 @@ pub fn Blocks.marks(self) -> Edges {
     invariant marks.is_within(@body.start(index))
     invariant every at in 0..@body.start(index) { marks.has(at) == @body.has_mark(at) }
 
-    proof saved.cutting(index, @shape.size, @shape.width)
+    proof form_spec.cutting(index, @shape.size, @shape.width)
     proof @body.looking_in(index)
     @get(index).add_marks(edit marks, @shape.position(index), @shape.size_of(index))
   }
@@ -342,7 +346,9 @@ pub fn Blocks.marks(self) -> Edges {
 inline fn Block.add_marks(self, edit marks: Edges, to: Size, size: Size) {
   spec stretches = stretches_in(@stretches)
 
-  proved require size > 0 and saved.are_stretches_in_order(stretches, size) and marks.is_within(to)
+  proved require size > 0
+    and form_spec.are_stretches_in_order(stretches, size)
+    and marks.is_within(to)
   proved require to + size <= 1 << 56
   claim never panics
   claim marks.is_within(to + size)

@@ -16,7 +16,7 @@ BadForm is Shown {
 
 // The length is one that a form of this shape could have, so it's in proportion to the size.
 pub type Header { pub readonly shape: Shape, pub readonly length: Size }
-  claim @shape.width == saved.width_of(@shape.alphabet_size)
+  claim @shape.width == form_spec.width_of(@shape.alphabet_size)
   claim Outline {
     alphabet_size: @shape.alphabet_size,
     size: @shape.size,
@@ -29,7 +29,7 @@ pub spec fn Header.outline(self) -> Outline {
 
 // Reads the header that some bytes start with.
 pub fn Header.of(bytes: [u8]) -> Header fails BadForm {
-  spec header = saved.part(bytes, 0, 32)
+  spec header = form_spec.part(bytes, 0, 32)
 
   claim never panics
   claim if succeeds { result.outline().is_header(header) }
@@ -56,11 +56,11 @@ pub fn Header.of(bytes: [u8]) -> Header fails BadForm {
 // Could a range of blocks take this many bytes? At most, each symbol is a run, and every other one
 // is marked.
 fn Shape.could_take(self, first: Size, last: Size, length: Int) -> Bool {
-  spec start = saved.block_start(first, @size, @width)
-  spec end = saved.block_start(last, @size, @width)
+  spec start = form_spec.block_start(first, @size, @width)
+  spec end = form_spec.block_start(last, @size, @width)
 
-  proved require first <= last <= saved.block_count(@size, @width)
-  claim result == saved.could_take(last - first, end - start, @width, length)
+  proved require first <= last <= form_spec.block_count(@size, @width)
+  claim result == form_spec.could_take(last - first, end - start, @width, length)
 
   size = @position(last) - @position(first)
   least = (last - first) * block_length(0, 0, 0) + @words_for(size) * 8
@@ -74,9 +74,9 @@ pub fn Header.alphabet_range(self) -> (Size, Size) { (header_length, @shape.inde
 pub fn read_alphabet(bytes: [u8]) -> Alphabet fails BadForm {
   proved require 4 <= bytes.size <= 260
   claim never panics
-  claim if succeeds { saved.is_alphabet(bytes, result.symbols) }
+  claim if succeeds { form_spec.is_alphabet(bytes, result.symbols) }
   claim every alphabet: Alphabet {
-    if saved.is_alphabet(bytes, alphabet.symbols) { succeeds }
+    if form_spec.is_alphabet(bytes, alphabet.symbols) { succeeds }
   }
 
   if not is_sealed(bytes, 0) { fail :damaged }
@@ -101,7 +101,7 @@ pub fn Header.index_range(self, first: Size, last: Size) -> (Size, Size) {
 pub spec fn Header.are_entries(self, entries: [u8], form: [u8], first: Int, last: Int) -> Bool {
   outline = @outline()
   end = outline.entry_offset(min(last + 1, outline.count()))
-  end <= form.size and entries == saved.part(form, outline.entry_offset(first), end)
+  end <= form.size and entries == form_spec.part(form, outline.entry_offset(first), end)
 }
 
 // Could these be the offsets of the blocks from `first` on, and then the end of the last?
@@ -111,8 +111,8 @@ pub spec fn Header.could_be_bounds(self, bounds: [Int], first: Int) -> Bool {
       every i in 0..j { bounds[i] < bounds[j] }
     })
     and every i in 1..bounds.size {
-      size = saved.block_size(first + i - 1, @shape.size, @shape.width)
-      saved.could_take(1, size, @shape.width, bounds[i] - bounds[i - 1])
+      size = form_spec.block_size(first + i - 1, @shape.size, @shape.width)
+      form_spec.could_take(1, size, @shape.width, bounds[i] - bounds[i - 1])
     }
 }
 
@@ -190,7 +190,7 @@ fn Header.read_bound(self, number: Size, entries: [u8], first: Size, last: Proof
 fn is_sealed(bytes: [u8], seed: Size) -> Bool {
   proved require bytes.size >= 4
   claim never panics
-  claim result == saved.is_sealed(bytes, seed)
+  claim result == form_spec.is_sealed(bytes, seed)
 
   end = bytes.size - checksum_length
   bytes.load_le32(end) == crc.crc32(u32.wrap(seed), bytes[..end])
@@ -199,7 +199,7 @@ fn is_sealed(bytes: [u8], seed: Size) -> Bool {
 // The blocks that some bytes are cut into by their bounds.
 pub spec fn Header.body(self, first: Int, bounds: [Int], bytes: [u8]) -> Body {
   blocks = range_list(0, bounds.size - 1)
-    .map(index => saved.part(bytes, bounds[index] - bounds[0], bounds[index + 1] - bounds[0]))
+    .map(index => form_spec.part(bytes, bounds[index] - bounds[0], bounds[index + 1] - bounds[0]))
   size = @outline().start(first + bounds.size - 1) - @outline().start(first)
   Body { blocks, first, size, width: @shape.width }
 }

@@ -32,7 +32,7 @@ fn write_header(alphabet_size: Size, size: Size, length: Size, edit out: [u8]) {
 
 fn write_alphabet(symbols: [u8], edit out: [u8]) {
   proved require out.size == symbols.size + 4
-  claim saved.is_alphabet(out, symbols)
+  claim form_spec.is_alphabet(out, symbols)
 
   out[..symbols.size].copy_from(symbols)
   seal(edit out, 0)
@@ -41,7 +41,7 @@ fn write_alphabet(symbols: [u8], edit out: [u8]) {
 fn write_index(bounds: [Size], edit out: [u8]) {
   proved require out.size == 12 * max(bounds.size - 2, 0)
   claim every number in 1..bounds.size - 1 {
-    saved.is_entry(out[12 * (number - 1)..12 * number], number, bounds[number])
+    form_spec.is_entry(out[12 * (number - 1)..12 * number], number, bounds[number])
   }
 
   for number in 1..bounds.size - 1 {
@@ -55,7 +55,7 @@ fn write_index(bounds: [Size], edit out: [u8]) {
 
 fn write_entry(number: Size, offset: Size, edit out: [u8]) {
   proved require out.size == 12
-  claim saved.is_entry(out, number, offset)
+  claim form_spec.is_entry(out, number, offset)
 
   out.store_le64(0, u64(offset))
   seal(edit out, number)
@@ -64,10 +64,10 @@ fn write_entry(number: Size, offset: Size, edit out: [u8]) {
 pub fn write_block(number: Size, words: [u64], runs: [Run], stretches: [Stretch], edit out: [u8]) {
   require out.size == block_length(words.size, runs.size, stretches.size)
 
-  claim saved.is_framed(out, words.size) and saved.is_sealed(out, number)
-  claim saved.words_of(out, words.size) == words
-  claim saved.runs_of(out, words.size) == runs
-  claim saved.stretches_of(out, words.size) == stretches
+  claim form_spec.is_framed(out, words.size) and form_spec.is_sealed(out, number)
+  claim form_spec.words_of(out, words.size) == words
+  claim form_spec.runs_of(out, words.size) == runs
+  claim form_spec.stretches_of(out, words.size) == stretches
 
   words_end = 2 + words.size * 8
   runs_end = words_end + runs.size * run_length
@@ -127,7 +127,7 @@ fn write_stretches(stretches: [Stretch], edit table: [u8]) {
 
 // Ends some bytes with the checksum of the others.
 fn seal(edit bytes: [u8], seed: Size) {
-  claim saved.is_sealed(bytes, seed)
+  claim form_spec.is_sealed(bytes, seed)
   claim every at in 0..bytes.size - 4 { bytes[at] == (old bytes)[at] }
 
   end = bytes.size - checksum_length

@@ -1,5 +1,5 @@
 // What loading reads from some blocks and checks, and why that's just what the layout asks.
-part of saved
+part of form_spec
 
 // The word that loading puts at an index.
 pub spec fn Body.word_at(self, index: Int) -> u64 {
@@ -124,7 +124,7 @@ proof fn Body.sharing_words(self, index: Int, codes: [u8]) {
         == word_from(codes, (512 * index + i) * lanes, @width)
   }
 
-  layout.job_has_its_words(codes, @start(index), @start(index + 1), @word_count(index), @width)
+  word_spec.job_has_its_words(codes, @start(index), @start(index + 1), @word_count(index), @width)
 }
 
 proof fn fitting_runs_are_right(runs: [Run], alphabet: Alphabet, codes: [u8], symbols: [u8]) {
@@ -232,7 +232,7 @@ pub proof fn Body.holding_is_passing(self, alphabet: Alphabet, symbols: [u8], fl
     @finding_a_word(i, codes)
   }
 
-  layout.reads_back(@all_words(), codes, @width)
+  word_spec.reads_back(@all_words(), codes, @width)
 }
 
 proof fn Body.finding_a_word(self, i: Int, codes: [u8]) {
@@ -246,7 +246,7 @@ proof fn Body.finding_a_word(self, i: Int, codes: [u8]) {
   claim @word_at(i) == word_from(codes, i * lanes_in(@width), @width)
 
   if i >= word_count(@size, @width) {
-    layout.is_word_from(0, codes, i * lanes_in(@width), @width)
+    word_spec.is_word_from(0, codes, i * lanes_in(@width), @width)
     return
   }
 

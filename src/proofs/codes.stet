@@ -48,11 +48,11 @@ proof fn packing_passes(words: [u64], list: [u8], limit: Int, width: Width) {
   require are_packed_below(words, list, limit, width), limit >= 1
 
   claim every i, word in words { is_below(word, limit, width) } by {
-    layout.lanes_of_word(list, i * lanes, width)
+    word_spec.lanes_of_word(list, i * lanes, width)
   }
 
   claim last == last & first_lanes(list.size % lanes, width) by {
-    layout.masking(list, list.size / lanes * lanes, list.size % lanes, width)
+    word_spec.masking(list, list.size / lanes * lanes, list.size % lanes, width)
   }
 }
 
@@ -68,7 +68,7 @@ proof fn passing_is_packed(words: [u64], size: Size, limit: Int, width: Width) {
   prove every at, code in list { code == lane_of(words[at / lanes], at % lanes, width) }
   masking_keeps_first(words[size / lanes], size % lanes, width)
   prove every i, word in words { word == word_from(list, i * lanes, width) } by {
-    layout.is_word_from(word, list, i * lanes, width)
+    word_spec.is_word_from(word, list, i * lanes, width)
   }
 }
 
@@ -79,7 +79,9 @@ proof fn masking_finds_zeros(list: [u8], start: Int, end: Int, width: Width) {
 
   claim (kept == 0) == every at in start..end { list[at] == 0 }
 
-  layout.masking(list, start, end - start, width)
-  layout.lanes_of_word(list[..end], start, width)
-  if every at in start..end { list[at] == 0 } { layout.is_word_from(0, list[..end], start, width) }
+  word_spec.masking(list, start, end - start, width)
+  word_spec.lanes_of_word(list[..end], start, width)
+  if every at in start..end { list[at] == 0 } {
+    word_spec.is_word_from(0, list[..end], start, width)
+  }
 }

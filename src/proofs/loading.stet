@@ -1,16 +1,16 @@
 // Lemmas about loading a sequence's own saved form.
 part of smallseq
 
-spec fn Sequence.outline(self, bytes: [u8]) -> saved.Outline {
-  saved.outline_of(bytes, @alphabet, @symbols)
+spec fn Sequence.outline(self, bytes: [u8]) -> form_spec.Outline {
+  form_spec.outline_of(bytes, @alphabet, @symbols)
 }
 
 // Does a form have this sequence's header and alphabet, and does its index pass?
 spec fn Sequence.has_head(self, bytes: [u8]) -> Bool {
   outline = @outline(bytes)
   outline.is_possible()
-    and outline.is_header(saved.part(bytes, 0, 32))
-    and saved.is_alphabet(saved.part(bytes, 32, outline.entry_offset(0)), @alphabet.symbols)
+    and outline.is_header(form_spec.part(bytes, 0, 32))
+    and form_spec.is_alphabet(form_spec.part(bytes, 32, outline.entry_offset(0)), @alphabet.symbols)
     and outline.has_index(bytes, 0, outline.count())
 }
 
@@ -26,8 +26,8 @@ spec fn Sequence.has_body(self, bytes: [u8], first: Int, last: Int) -> Bool {
   body.passes(@alphabet.symbols)
     and body.reads_as(
       @alphabet.symbols,
-      saved.part(@symbols, start, end),
-      saved.part(@flags(), start, end),
+      form_spec.part(@symbols, start, end),
+      form_spec.part(@flags(), start, end),
     )
 }
 
@@ -43,11 +43,11 @@ proof fn Sequence.saved_body_passes(self, bytes: [u8], first: Int, last: Int) {
 
   claim @has_body(bytes, first, last)
 
-  saved.form_has_body(bytes, @alphabet, @symbols, @flags(), first, last)
+  form_spec.form_has_body(bytes, @alphabet, @symbols, @flags(), first, last)
   outline.body(bytes, first, last).holding_is_passing(
     @alphabet,
-    saved.part(@symbols, start, end),
-    saved.part(@flags(), start, end),
+    form_spec.part(@symbols, start, end),
+    form_spec.part(@flags(), start, end),
   )
 }
 
@@ -55,6 +55,6 @@ proof fn Sequence.saved_form_passes(self, bytes: [u8]) {
   require @is_saved_as(bytes), bytes.size <= 1 << 56
   claim @passes_whole(bytes)
 
-  saved.form_passes(bytes, @alphabet, @symbols, @flags())
+  form_spec.form_passes(bytes, @alphabet, @symbols, @flags())
   @saved_body_passes(bytes, 0, @outline(bytes).count())
 }

@@ -1,5 +1,5 @@
 // Why the layout leaves no choices, so that a sequence has only one form.
-part of saved
+part of form_spec
 
 // The blocks are the same, and they settle the length and the index.
 pub proof fn one_form(a: [u8], b: [u8], alphabet: Alphabet, symbols: [u8], flags: [Bool]) {

@@ -2,7 +2,7 @@
 //
 // Each claim about words says that they're `word_from` some plain list of codes, and each lemma
 // here says what one bit trick does to that list.
-part proofs/layout
+part proofs/word_spec
 
 import ./plain { differences, occurrences }
 import ./word {

@@ -1,5 +1,5 @@
 // Lemmas about saved forms.
-part of saved
+part of form_spec
 
 // A block starts a word, and all but the last are full.
 pub proof fn cutting(number: Int, size: Int, width: Width) {

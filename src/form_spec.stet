@@ -1,15 +1,15 @@
 // What a saved form means, for the proofs. This is LAYOUT.md in the terms of a claim, with its own
 // copy of each number. Nothing here is compiled.
-part proofs/body, proofs/one_form, proofs/saved
+part proofs/body, proofs/form_spec, proofs/one_form
 
 import crc
 import ../smallseq { Stretch, covers }
 import ./alphabet { Alphabet }
 import ./directory { is_rising }
-import ./layout { all_fit, are_words_from, codes_in, is_packing, word_from }
 import ./plain { code_for, codes_for, exception_at }
 import ./runs { Run }
 import ./word { Width, lanes_in }
+import ./word_spec { all_fit, are_words_from, codes_in, is_packing, word_from }
 
 // Some of a list, or nothing if the range isn't within it.
 pub spec fn part<T: Exact>(items: [T], start: Int, end: Int) -> [T] {

@@ -1,5 +1,5 @@
 // Lemmas about what each bit trick does to a list of codes.
-part of layout
+part of word_spec
 
 pub proof fn lanes_of_number(codes: [u8], start: Int, count: Lanes, width: Width) {
   spec unused = lanes_in(width) - count
