@@ -3,7 +3,8 @@ import random
 fn plain_survey(data: [u8]) -> Survey {
   var survey = Survey { size: data.size, last: data.last() }
   for at, symbol in data {
-    survey.tallies[symbol][if at > 0 and data[at - 1] == symbol { 0 } else { 1 }] += 1
+    starts_run = at == 0 or data[at - 1] != symbol
+    survey.tallies[symbol].counts[Int(starts_run)] += 1
   }
 
   survey
@@ -28,15 +29,16 @@ fn uneven_data(edit rng: random.Rng) -> List<u8> {
 test "sampling chooses the alphabet that a plain survey does" (seed: u32) {
   var rng = random.new(seed)
   data = uneven_data(edit rng)
-  expect best_in_jobs(data, :kept, 1 + rng.below(1000)) == plain_survey(data).best_alphabet()
+  jobs = Jobs { data, lowercase: :kept, each_size: 1 + rng.below(1000) }
+  expect jobs.best_alphabet() == plain_survey(data).best_alphabet()
 }
 
 test "sampling takes lowercase for capitals, in runs that cross jobs too" (seed: u32) {
   var rng = random.new(seed)
   capitals = uneven_data(edit rng).map(symbol => if symbol < 26 { 'A' + symbol } else { symbol })
   text = capitals.map(symbol => if rng.chance(0.5) { symbol.lower_ascii() } else { symbol })
-  expect best_in_jobs(text, :marked, 1 + rng.below(1 << rng.below(11)))
-    == plain_survey(capitals).best_alphabet()
+  jobs = Jobs { data: text, lowercase: :marked, each_size: 1 + rng.below(1 << rng.below(11)) }
+  expect jobs.best_alphabet() == plain_survey(capitals).best_alphabet()
 }
 
 test "only the tallies of the common symbols are understated" (seed: u32) {
@@ -53,7 +55,8 @@ test "only the tallies of the common symbols are understated" (seed: u32) {
   expect full == plain_survey(data) and partial.size == data.size
   for symbol, tally in partial.tallies {
     expect if symbol < common.symbols.size {
-      tally[0] <= full.tallies[symbol][0] and tally[1] <= full.tallies[symbol][1]
+      tally.repeats() <= full.tallies[symbol].repeats()
+        and tally.runs() <= full.tallies[symbol].runs()
     } else {
       tally == full.tallies[symbol]
     }
