@@ -60,6 +60,15 @@ pub inline fn Sequence.mismatches(
   @any_mismatches(start, other, other_start, size)
 }
 
+// Starts to load a range of a sequence that's too long to stay in the cache, so that its codes and
+// its runs are waited for together. That includes its marks, since a place that's compared is often
+// sliced out next.
+inline fn Sequence.prefetch(self, start: Size, end: Size) {
+  if @size() <= job_size { return }
+  @codes.prefetch(start, end)
+  @marks.prefetch(start)
+}
+
 fn Sequence.any_mismatches(
   self,
   start: Size,

@@ -153,52 +153,3 @@ pub fn Sequence.extend_marking_lowercase(edit self, text: [u8]) {
 
   @extend_with(text, :marked)
 }
-
-// Undoes extend_marking_lowercase. A mark on anything but A to Z doesn't show.
-pub fn Sequence.unpack_lowercasing_marks(self) -> List<u8> {
-  claim result.size == @size()
-  claim every at, symbol in @symbols {
-    result[at] == if @has_mark(at) { symbol.lower_ascii() } else { symbol }
-  }
-
-  @symbols_in(0, @size(), :marked)
-}
-
-// Lowercases the marked symbols of some text that's at `start` in its sequence.
-simd fn lower_marked(marks: Edges, start: Size, edit text: [u8]) {
-  claim every i, symbol in old text {
-    text[i] == if marks.has(start + i) { symbol.lower_ascii() } else { symbol }
-  }
-
-  var walk = marks.walk(start, start + text.size)
-  while walk.next_stretch() is some((first, last)) {
-    decreases walk.steps_left()
-
-    invariant every i, symbol in old text {
-      text[i]
-        == if start + i < walk.at and marks.has(start + i) { symbol.lower_ascii() } else { symbol }
-    }
-
-    lower_all(edit text[first - start..last - start])
-  }
-}
-
-inline fn lower_all(edit stretch: [u8]) {
-  claim every i, symbol in old stretch { stretch[i] == symbol.lower_ascii() }
-
-  if stretch.size < row_size {
-    for edit symbol in stretch { symbol = symbol.lower_ascii() }
-    return
-  }
-
-  // The last row overlaps the one before, so it's read before that's written.
-  var last_row = row_at(stretch, stretch.size - row_size)
-  for at in 0..stretch.size / row_size {
-    for k in 0..row_size {
-      stretch[at * row_size + k] = stretch[at * row_size + k].lower_ascii()
-    }
-  }
-
-  for k in 0..row_size { last_row[k] = last_row[k].lower_ascii() }
-  stretch[stretch.size - row_size..].copy_from(last_row)
-}
