@@ -117,13 +117,7 @@ pub fn Sequence.append(edit self, other: Sequence) {
 fn Sequence.extend_from(edit self, other: Sequence) {
   claim @symbols == old @symbols + other.symbols and @alphabet == old @alphabet
 
-  var buffer = List.filled(min(other.size(), buffer_size), u8(0)), done: Size = 0
-  while done < other.size() {
-    buffer.truncate(other.size() - done)
-    other.unpack_into(done, edit buffer)
-    @extend(buffer)
-    done += buffer.size
-  }
+  other.each_buffer(symbols => @extend(symbols))
 }
 
 // Returns the same symbols and marks, packed with another alphabet.

@@ -79,11 +79,12 @@ fn Sequence.text_in_job(self, start: Size, lowercase: Lowercase, edit out: [u8])
 
 // Calls `visit` with all of the symbols, a buffer at a time.
 fn Sequence.each_buffer(self, visit: fn([u8])) {
-  var buffer = List.filled(min(@size(), buffer_size), u8(0))
-  for start in 0..@size() by buffer_size {
-    buffer.truncate(@size() - start)
-    @unpack_into(start, edit buffer)
+  var buffer = List.filled(min(@size(), buffer_size), u8(0)), done: Size = 0
+  while done < @size() {
+    buffer.truncate(@size() - done)
+    @unpack_into(done, edit buffer)
     visit(buffer)
+    done += buffer.size
   }
 }
 
