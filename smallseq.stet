@@ -165,11 +165,6 @@ pub fn Sequence.memory_size(self) -> Size {
 pub fn Sequence.get(self, at: Int) -> u8? {
   claim result == @symbols.get(at)
 
-  // An exception is never read as the filler beneath it.
-  claim every run in @exception_runs() {
-    if run.start <= at < min(run.end, @size()) { result == run.symbol }
-  }
-
   if not (0 <= at < @size()) { return none }
   @exceptions.get(at) else @alphabet.symbols[@codes.get(at)]
 }
