@@ -72,27 +72,9 @@ pub fn Alphabet.max_window_size(self) -> Size {
   lanes_in(@width)
 }
 
-// Returns the number of the window with these symbols, or none if no window has them.
-pub fn Alphabet.window_number(self, symbols: [u8]) -> u64? {
-  spec codes = codes_for(@symbols, symbols)
-
-  claim (result is not none)
-    == (1 <= symbols.size <= 64 / @width and every symbol in symbols { @symbols.has(symbol) })
-  claim if result is some(number) { number == number_of(codes, 0, symbols.size, @width) }
-  claim result == @number_for(symbols)
-
-  if not (1 <= symbols.size <= @max_window_size()) { return none }
-  var number = u64(0)
-  for done, symbol in symbols {
-    invariant number == number_of(codes, 0, done, @width)
-
-    number = (number << @width) | u64(try @code(symbol))
-  }
-
-  number
-}
-
-// The same, for the claims about both strands.
+// A window's number has its codes as its digits. Symbols have none if they're too few or too many
+// for a window, or if one is outside the alphabet. Every claim about a window's number goes by
+// this.
 pub spec fn Alphabet.number_for(self, symbols: [u8]) -> u64? {
   if 1 <= symbols.size <= 64 / @width and every symbol in symbols { @symbols.has(symbol) } {
     number_of(codes_for(@symbols, symbols), 0, symbols.size, @width)
@@ -101,20 +83,28 @@ pub spec fn Alphabet.number_for(self, symbols: [u8]) -> u64? {
   }
 }
 
-// Are these the symbols of a window with this number?
-pub spec fn Alphabet.is_window(self, symbols: [u8], number: u64) -> Bool {
-  1 <= symbols.size <= 64 / @width
-    and (every symbol in symbols { @symbols.has(symbol) })
-    and number == number_of(codes_for(@symbols, symbols), 0, symbols.size, @width)
+// Returns the number of the window with these symbols, or none if no window has them.
+pub fn Alphabet.window_number(self, symbols: [u8]) -> u64? {
+  claim result == @number_for(symbols)
+
+  if not (1 <= symbols.size <= @max_window_size()) { return none }
+  var number = u64(0)
+  for done, symbol in symbols {
+    invariant number == number_of(codes_for(@symbols, symbols), 0, done, @width)
+
+    number = (number << @width) | u64(try @code(symbol))
+  }
+
+  number
 }
 
 // Returns the symbols of a window, or none if no window of that size has that number.
 pub fn Alphabet.window_symbols(self, number: u64, size: Int) -> List<u8>? {
-  claim if result is some(found) { found.size == size and @is_window(found, number) }
+  claim if result is some(found) { found.size == size and @number_for(found) == number }
   claim if result is none {
-    every other: List<u8> { other.size != size or not @is_window(other, number) }
+    every other: List<u8> { other.size != size or @number_for(other) != number }
   } by {
-    if other.size == size and @is_window(other, number) { @lanes_are_codes(other, number) }
+    if other.size == size and @number_for(other) == number { @lanes_are_codes(other, number) }
   }
 
   if not (1 <= size <= @max_window_size()) or number > last_lanes(size, @width) { return none }
@@ -139,7 +129,7 @@ spec fn Alphabet.has_codes(self, number: u64, size: Int, symbols: [u8]) -> Bool 
 }
 
 proof fn Alphabet.lanes_are_codes(self, symbols: [u8], number: u64) {
-  require @is_window(symbols, number)
+  require @number_for(symbols) == number
 
   claim number <= last_lanes(symbols.size, @width) and @has_codes(number, symbols.size, symbols)
 
