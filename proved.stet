@@ -1,6 +1,7 @@
 // Rules about several calls. Each function makes them, and is proved to return true.
-import ./smallseq { CanonicalWindows, Opposites, Sequence, Strands, has_exception, load }
+import ./smallseq { CanonicalWindows, Opposites, Sequence, load }
 import ./src/form_spec
+import ./src/strand_spec { BothStrands, Strand }
 
 // What's saved loads, as an equal sequence with the same alphabet.
 pub fn loads_back(original: Sequence) -> Bool {
@@ -39,25 +40,13 @@ pub fn readings_share_a_number(
 
   spec (a, b) = (ours.strands(), theirs.strands())
   some(:number(at, number, _)) = ours.next() else return proof_only(true)
-  proof every_reading_swaps(a, at, b)
+  proof a.readings_swap(at, b)
   match theirs.next() {
     some(:number(there, their_number, _)) =>
-      proof_only(not is_other_reading(a, at, b, there) or their_number == number)
+      proof_only(not a.is_other_reading(at, b, there) or their_number == number)
     some(:skipped(start, end)) =>
-      proof_only(every there in start..end { not is_other_reading(a, at, b, there) })
+      proof_only(every there in start..end { not a.is_other_reading(at, b, there) })
     none => proof_only(true)
-  }
-}
-
-spec fn is_other_reading(a: Strands, at: Int, b: Strands, there: Int) -> Bool {
-  a.alphabet == b.alphabet and identical(a.opposites, b.opposites) and b.own(there) == a.other(at)
-}
-
-proof fn every_reading_swaps(a: Strands, at: Int, b: Strands) {
-  claim every there: Int {
-    if is_other_reading(a, at, b, there) {
-      b.own_number(there) == a.other_number(at) and b.other_number(there) == a.own_number(at)
-    }
   }
 }
 
@@ -77,18 +66,14 @@ pub fn agrees_with_the_other_strand(
 
   given = sequence.canonical_windows_in(end - start, opposites, start, end).first()
   window = sequence.slice(start, end)
-  spec strands = Strands {
-    symbols: sequence.symbols,
-    alphabet: sequence.alphabet,
-    opposites,
-    size: end - start,
-  }
+  spec strand = Strand { symbols: sequence.symbols, alphabet: sequence.alphabet, size: end - start }
+  spec strands = BothStrands { own: strand, opposites }
 
   // The iterator's two readings are the slice and its other strand.
-  prove strands.own(start) == window.symbols
-  prove strands.other(start) == opposites.of_each(window.symbols.reversed())
-  prove has_exception(strands, start) == (strands.own_number(start) is none)
-  prove (given is some(:number(_, _, _))) == not has_exception(strands, start)
+  prove strand.window(start) == window.symbols
+  prove strands.other_window(start) == opposites.of_each(window.symbols.reversed())
+  prove strand.has_exception(start) == (strand.number(start) is none)
+  prove (given is some(:number(_, _, _))) == not strand.has_exception(start)
   own = sequence.alphabet.window_number(window.unpack())
     else return given == :skipped(start, start + 1)
   other =

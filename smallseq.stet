@@ -35,9 +35,10 @@ import ./src/packing { Lowercase, adds_marks }
 import ./src/plain { code_for, codes_for, differences, exception_at, occurrences, outsiders }
 import ./src/rows { row_at, row_size }
 import ./src/runs { Runs, clip }
+import ./src/strand_spec { BothStrands, Strand }
 import ./src/survey { Survey, best_alphabet_for }
 import ./src/word { lanes_in }
-import ./src/word_spec { number_of }
+import ./src/word_spec
 
 pub type Width = word.Width
 
@@ -47,7 +48,6 @@ pub type ConflictingPairs = opposite_tables.ConflictingPairs
 pub type MissingOpposite = other_reading.MissingOpposite
 pub type Run = runs.Run
 pub type BadForm = form.BadForm
-pub type Strands = other_reading.Strands  // This is only for proofs.
 
 // The code beneath each exception.
 const filler: u8 = 0

@@ -19,23 +19,14 @@ pub type CanonicalWindows {
   ready: Size,                // Those before this are in the batch.
   others: [u64; batch_size],  // The numbers of their other readings.
 } where windows.first <= position <= ready <= windows.stop and ready - windows.first <= batch_size
-  claim @windows.is_over(@strands()) and @windows.position() == @ready
+  claim @windows.strand == @strands().own and @windows.position() == @ready
   claim every at in @position..@ready {
-    @strands().own_number(at) == @windows.numbers[at - @windows.first]
+    @strands().own.number(at) == @windows.numbers[at - @windows.first]
       and @strands().other_number(at) == @others[at - @windows.first]
   }
 
 // What the windows are taken from.
-pub spec fn CanonicalWindows.strands(self) -> Strands { @other.strands }
-
-spec fn Windows.is_over(self, strands: Strands) -> Bool {
-  strands.symbols == @symbols and strands.alphabet == @alphabet and strands.size == @size
-}
-
-// Does the window at a position contain an exception?
-pub spec fn has_exception(strands: Strands, at: Int) -> Bool {
-  not is_clear(strands.alphabet.symbols, strands.symbols, at, strands.size)
-}
+internal spec fn CanonicalWindows.strands(self) -> BothStrands { @other.strands }
 
 // Has an iterator yet to account for any of the windows of this size in a range?
 pub spec fn CanonicalWindows.is_new(
@@ -83,10 +74,10 @@ fn CanonicalWindows.new(
   alphabet: Alphabet,
   opposites: Opposites,
 ) -> CanonicalWindows fails MissingOpposite {
-  proved require windows.alphabet == alphabet and windows.given == 0
+  proved require windows.strand.alphabet == alphabet and windows.given == 0
 
-  (start, other) =
-    (windows.first, OtherReading.new(alphabet, opposites, windows.size, windows.symbols))
+  start = windows.first
+  other = OtherReading.new(alphabet, opposites, windows.size, windows.strand)
   CanonicalWindows { windows, other, position: start, ready: start, others: [0; batch_size] }
 }
 
@@ -107,7 +98,7 @@ pub CanonicalWindows is Iterator {
     claim if result is some(:number(at, number, reading)) {
       at == from
         and @position == at + 1
-        and strands.own_number(at) is some(own)
+        and strands.own.number(at) is some(own)
         and strands.other_number(at) is some(other)
         and number == min(own, other)
         and (reading is :own) == (own <= other)
@@ -117,8 +108,8 @@ pub CanonicalWindows is Iterator {
     claim if result is some(:skipped(start, end)) {
       start == from
         and @position == end
-        and (every at in start..end { has_exception(strands, at) })
-        and (end == @windows.stop or not has_exception(strands, end))
+        and (every at in start..end { strands.own.has_exception(at) })
+        and (end == @windows.stop or not strands.own.has_exception(end))
     }
 
     // This is compiled into the caller's loop, so it only hands out a window that's ready.
@@ -147,13 +138,12 @@ fn CanonicalWindows.find_ready(edit self) {
 
   proved require @position == @ready
   claim identical(@strands(), strands) and @windows.stop == old @windows.stop
-  claim from <= @position and every at in from..@position { has_exception(strands, at) }
+  claim from <= @position and every at in from..@position { strands.own.has_exception(at) }
   claim @position < @ready or @position == @windows.stop
 
-  proof ordinary_windows_are_own_readings(strands)
   while @windows.next() is some(window) {
     invariant from <= @windows.position()
-      and every at in from..@windows.position() { has_exception(strands, at) }
+      and every at in from..@windows.position() { strands.own.has_exception(at) }
 
     :number(at, own) = window else continue
     @others[at - @windows.first] = @other.move_to(at, own)
@@ -165,28 +155,4 @@ fn CanonicalWindows.find_ready(edit self) {
   }
 
   (@position, @ready) = (@windows.stop, @windows.stop)
-}
-
-proof fn ordinary_windows_are_own_readings(strands: Strands) {
-  spec (alphabet, symbols, size) = (strands.alphabet, strands.symbols, strands.size)
-
-  require 1 <= size <= 64 / alphabet.width
-
-  claim every at in 0..=symbols.size - size {
-    strands.own_number(at)
-      == if is_clear(alphabet.symbols, symbols, at, size) {
-        number_of(codes_for(alphabet.symbols, symbols), at, size, alphabet.width)
-      } else {
-        none
-      }
-  } by {
-    word_spec.same_number(
-      codes_for(alphabet.symbols, strands.own(at)),
-      0,
-      codes_for(alphabet.symbols, symbols),
-      at,
-      size,
-      alphabet.width,
-    )
-  }
 }

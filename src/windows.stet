@@ -30,40 +30,32 @@ pub type Windows {
   count: Size,  // How many numbers the batch has.
   given: Size,  // How many of those have been returned.
   numbers: [u64; batch_size],
-  symbols: ProofOnly<List<u8>>,
-  alphabet: ProofOnly<Alphabet>,
+  strand: ProofOnly<Strand>,
 } where count <= batch_size and first + count <= stop
-  claim @codes.width == @alphabet.width and @codes.list() == codes_for(@alphabet.symbols, @symbols)
-  claim 1 <= @size <= lanes_in(@codes.width) and @given <= @count
-  claim @first >= @stop or @stop + @size - 1 <= @symbols.size
+  claim @codes.width == @strand.alphabet.width
+    and @codes.list() == codes_for(@strand.alphabet.symbols, @strand.symbols)
+  claim @size == @strand.size and 1 <= @size <= lanes_in(@codes.width) and @given <= @count
+  claim @first >= @stop or @stop + @size - 1 <= @strand.symbols.size
   claim every at in @first..@first + @count {
-    is_clear(@alphabet.symbols, @symbols, at, @size)
-      and @numbers[at - @first] == number_of(@codes.list(), at, @size, @codes.width)
+    not @strand.has_exception(at) and @strand.number(at) == @numbers[at - @first]
   }
-  claim @first + @count >= @stop
-    or are_ahead(@runs, @alphabet.symbols, @symbols, @first + @count, @stop + @size - 1)
+  claim @first + @count >= @stop or are_ahead(@runs, @strand, @first + @count, @stop + @size - 1)
 
 // The windows that are yet to be accounted for start here, and up to but not including `stop`.
 pub spec fn Windows.position(self) -> Int { @first + @given }
 
 // Has an iterator yet to account for any of the windows of this size in a range?
 pub spec fn Windows.is_new(self, sequence: Sequence, size: Int, start: Int, end: Int) -> Bool {
-  @symbols == sequence.symbols
-    and @alphabet == sequence.alphabet
-    and @size == size
+  @strand == Strand { symbols: sequence.symbols, alphabet: sequence.alphabet, size }
     and @position() == start
     and @stop == max(end - size + 1, start)
 }
 
-// Is the window at a position free of exceptions?
-pub spec fn is_clear(alphabet: [u8], symbols: [u8], at: Int, size: Int) -> Bool {
-  every i in at..at + size { exception_at(alphabet, symbols, i) is none }
-}
-
 // Are these just the runs of exceptions that reach into a range, and in order?
-spec fn are_ahead(runs: [Run], alphabet: [u8], symbols: [u8], start: Int, end: Int) -> Bool {
+spec fn are_ahead(runs: [Run], strand: Strand, start: Int, end: Int) -> Bool {
   opaque
 
+  (alphabet, symbols) = (strand.alphabet.symbols, strand.symbols)
   (every run in runs {
     max(run.start, start) < min(run.end, end)
       and every at in run.start..run.end { exception_at(alphabet, symbols, at) is not none }
@@ -100,8 +92,7 @@ pub Windows is Iterator {
   fn next(edit self) -> Window? {
     spec from = (old self).position()
 
-    claim @symbols == old @symbols and @alphabet == old @alphabet
-    claim @size == old @size and @stop == old @stop
+    claim @strand == old @strand and @stop == old @stop
 
     // Any loop over the windows ends. An importer's proof can use this, since it names only fields.
     claim result is none or old @first + old @given < @first + @given <= @stop
@@ -112,17 +103,16 @@ pub Windows is Iterator {
     claim if result is some(:number(at, number)) {
       at == from
         and @position() == at + 1
-        and at + @size <= @symbols.size
-        and is_clear(@alphabet.symbols, @symbols, at, @size)
-        and number == number_of(codes_for(@alphabet.symbols, @symbols), at, @size, @alphabet.width)
+        and not @strand.has_exception(at)
+        and @strand.number(at) == number
     }
 
     claim if result is some(:skipped(start, end)) {
       start == from
         and @position() == end
         and start < end <= @stop
-        and (every at in start..end { not is_clear(@alphabet.symbols, @symbols, at, @size) })
-        and (end == @stop or is_clear(@alphabet.symbols, @symbols, end, @size))
+        and (every at in start..end { @strand.has_exception(at) })
+        and (end == @stop or not @strand.has_exception(end))
     }
 
     // This is compiled into the caller's loop, so it only hands out a number that's ready.
@@ -134,8 +124,7 @@ pub Windows is Iterator {
 
     start = first + given
     if start >= @stop { return none }
-    (clear_from, passed) =
-      pass_exceptions(@runs, start, @stop, @size, proof_only(@alphabet.symbols), @symbols)
+    (clear_from, passed) = pass_exceptions(@runs, start, @stop, @size, @strand)
     @runs = @runs[passed..]
     if clear_from > start {
       (@first, @count, @given) = (clear_from, 0, 0)
@@ -144,6 +133,7 @@ pub Windows is Iterator {
     }
 
     clear_until = if @runs.first() is some(run) { run.start - @size + 1 } else { @stop }
+    proof @strand.numbers_go_by_codes()
     count = @codes.windows(start, clear_until - start, @size, edit @numbers)
     (@first, @count, @given) = (start, count, 1)
     :number(start, @numbers[0])
@@ -169,8 +159,7 @@ fn Sequence.windows_between(self, size: Int, start: Size, end: Size) -> Windows
     count: 0,
     given: 0,
     numbers: [0; batch_size],
-    symbols: @symbols,
-    alphabet: proof_only(@alphabet),
+    strand: proof_only(Strand { symbols: @symbols, alphabet: @alphabet, size }),
   }
 }
 
@@ -181,41 +170,23 @@ inline fn pass_exceptions(
   start: Size,
   stop: Size,
   size: Size,
-  alphabet: ProofOnly<List<u8>>,
-  symbols: ProofOnly<List<u8>>,
+  strand: ProofOnly<Strand>,
 ) -> (Size, Size) {
-  proved require start < stop
-    and size >= 1
-    and are_ahead(runs, alphabet, symbols, start, stop + size - 1)
+  proved require start < stop and size >= 1 and size == strand.size
+  proved require are_ahead(runs, strand, start, stop + size - 1)
   claim start <= result.0 <= stop and result.1 <= runs.size
-  claim every at in start..result.0 { not is_clear(alphabet, symbols, at, size) }
-  claim result.0 == stop
-    or are_ahead(runs[result.1..], alphabet, symbols, result.0, stop + size - 1)
+  claim every at in start..result.0 { strand.has_exception(at) }
+  claim result.0 == stop or are_ahead(runs[result.1..], strand, result.0, stop + size - 1)
   claim result.1 == runs.size or runs[result.1].start >= result.0 + size
 
   var at = start, passed: Size = 0
   while passed < runs.size and runs[passed].start < at + size {
     // Each window that's been passed reaches into one of the runs that have.
-    invariant every earlier in start..at { not is_clear(alphabet, symbols, earlier, size) }
+    invariant every earlier in start..at { strand.has_exception(earlier) }
 
     at = min(runs[passed].end, stop)
     passed += 1
   }
 
   (at, passed)
-}
-
-// A window that's given has the number that `window_number` works out from its symbols alone.
-pub proof fn numbers_go_by_symbols(alphabet: Alphabet, symbols: [u8], at: Size, size: Size) {
-  spec codes = codes_for(alphabet.symbols, symbols)
-  spec own_codes = codes_for(alphabet.symbols, symbols[at..at + size])
-
-  require 1 <= size <= 64 / alphabet.width, at + size <= symbols.size
-  require is_clear(alphabet.symbols, symbols, at, size)
-
-  claim if alphabet.window_number(symbols[at..at + size]) returns number {
-    number == number_of(codes, at, size, alphabet.width)
-  }
-
-  word_spec.same_number(own_codes, 0, codes, at, size, alphabet.width)
 }
