@@ -1,4 +1,6 @@
 // The symbols that a sequence packs, and the code of each.
+part proofs/alphabet
+
 import ./opposites { Opposites }
 import ./plain { code_for, codes_for, is_ascending }
 import ./word { Width, code_in, lane_of, lanes_in, last_lanes }
@@ -126,15 +128,6 @@ spec fn Alphabet.has_codes(self, number: u64, size: Int, symbols: [u8]) -> Bool 
     @symbols.has(symbol)
       and lane_of(number, lanes_in(@width) - size + k, @width) == code_for(@symbols, symbol)
   }
-}
-
-proof fn Alphabet.lanes_are_codes(self, symbols: [u8], number: u64) {
-  require @number_for(symbols) == number
-
-  claim number <= last_lanes(symbols.size, @width) and @has_codes(number, symbols.size, symbols)
-
-  word_spec.lanes_of_number(codes_for(@symbols, symbols), 0, symbols.size, @width)
-  word_spec.is_number_of(number, codes_for(@symbols, symbols), @width)
 }
 
 // Returns the alphabet of the symbols' opposites.

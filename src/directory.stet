@@ -1,5 +1,6 @@
 // Narrows a search by position in a sorted list to the items in one zone, so that it takes a step
 // or two however long the list is. A zone is 65,536 positions.
+part proofs/directory
 
 pub const zone_bits = 16
 
@@ -33,15 +34,6 @@ pub spec fn count_through(positions: [Int], at: Int) -> Int {
 
   if positions.size == 0 { return 0 }
   count_through(positions[..positions.size - 1], at) + Int(positions[positions.size - 1] <= at)
-}
-
-pub proof fn Directory.zone_is_found(self, positions: [Int], index: Int) {
-  spec zone = positions[index] / 65_536
-
-  require is_rising(positions), @fits(positions), 0 <= index < positions.size, positions[index] >= 0
-
-  claim zone <= @ends.size
-  claim every b, count in @ends { (count <= index) == (b < zone) }
 }
 
 pub fn Directory.new() -> Directory { Directory {} }

@@ -1,6 +1,7 @@
 // The bytes of a saved sequence, as LAYOUT.md describes them. What's saved has to load in every
 // later release, so a change to any of this needs a new version.
 part form/blocks, form/reading, form/writing
+part proofs/form
 
 import crc
 import parallel
