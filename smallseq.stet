@@ -27,7 +27,7 @@ import ./src/codes {
 }
 import ./src/directory { is_rising }
 import ./src/edges { Edges }
-import ./src/form { Blocks, Header, Shape }
+import ./src/form { Blocks, ByteRange, Header, Shape }
 import ./src/form_spec
 import ./src/opposites as opposite_tables
 import ./src/other_reading { OtherReading }

@@ -57,7 +57,7 @@ pub fn load_range<E>(start: Int, end: Int, fetch: fn(Size, Size) -> List<u8> fai
     }
 
     bounds = fetch_bounds(header, first, min(last, first + batch_blocks), fetch)
-    bytes = fetch_exactly((bounds[0], bounds[bounds.size - 1]), fetch)
+    bytes = fetch_exactly(ByteRange { start: bounds[0], end: bounds[bounds.size - 1] }, fetch)
     loaded.add_blocks(start, end, header, first, bounds, bytes)
     first += bounds.size - 1
   }
@@ -80,19 +80,19 @@ fn call_fetch<E>(offset: Size, count: Size, fetch: fn(Size, Size) -> List<u8> fa
   fetch(offset, count)
 }
 
-fn fetch_exactly<E>(range: (Size, Size), fetch: fn(Size, Size) -> List<u8> fails E) -> List<u8>
+fn fetch_exactly<E>(range: ByteRange, fetch: fn(Size, Size) -> List<u8> fails E) -> List<u8>
     fails BadForm | E {
-  proved require range.0 <= range.1
-  claim if succeeds { result.size == range.1 - range.0 }
+  proved require range.start <= range.end
+  claim if succeeds { result.size == range.end - range.start }
   claim every stored: List<u8> {
-    if is_fetched_from(stored) and range.1 <= stored.size {
-      succeeds and result == stored[range.0..range.1]
+    if is_fetched_from(stored) and range.end <= stored.size {
+      succeeds and result == stored[range.start..range.end]
     }
   }
 
-  (offset, count) = (range.0, range.1 - range.0)
+  count = range.end - range.start
   if count == 0 { return [] }
-  var bytes = call_fetch(offset, count, fetch)
+  var bytes = call_fetch(range.start, count, fetch)
   if bytes.size < count { fail BadForm.damaged }
   bytes.truncate(count)
   bytes

@@ -40,7 +40,7 @@ pub spec fn Sequence.is_copy_of(self, other: Sequence, start: Int, end: Int) -> 
     and @flags() == other.flags()[start..end]
 }
 
-inline fn within(bytes: [u8], range: (Size, Size)) -> [u8] { bytes[range.0..range.1] }
+inline fn within(bytes: [u8], range: ByteRange) -> [u8] { bytes[range.start..range.end] }
 
 // Returns the symbols and marks of the blocks from `first` on. `bounds` is from read_bounds, and
 // the bytes are those between its ends.

@@ -67,8 +67,13 @@ fn Shape.could_take(self, first: Size, last: Size, length: Int) -> Bool {
   least <= length <= least + size * run_length + size.ceil_div(2) * stretch_length
 }
 
+// The bytes of a form from the offset `start` up to but not including `end`.
+pub data ByteRange { start: Size, end: Size }
+
 // Returns the range of the form that has the alphabet.
-pub fn Header.alphabet_range(self) -> (Size, Size) { (header_length, @shape.index_offset()) }
+pub fn Header.alphabet_range(self) -> ByteRange {
+  ByteRange { start: header_length, end: @shape.index_offset() }
+}
 
 // Reads the bytes in that range.
 pub fn read_alphabet(bytes: [u8]) -> Alphabet fails BadForm {
@@ -84,17 +89,17 @@ pub fn read_alphabet(bytes: [u8]) -> Alphabet fails BadForm {
 }
 
 // Returns the range of the form that says where the blocks from `first` up to `last` are.
-pub fn Header.index_range(self, first: Size, last: Size) -> (Size, Size) {
+pub fn Header.index_range(self, first: Size, last: Size) -> ByteRange {
   proved require first <= last <= @outline().count()
   claim never panics
-  claim result.0 == @outline().entry_offset(first)
-  claim result.1 == @outline().entry_offset(min(last + 1, @outline().count()))
+  claim result.start == @outline().entry_offset(first)
+  claim result.end == @outline().entry_offset(min(last + 1, @outline().count()))
 
   entry_count = max(@shape.block_count() - 1, 0)
-  (
-    @shape.index_offset() + max(first - 1, 0) * entry_length,
-    @shape.index_offset() + min(last, entry_count) * entry_length,
-  )
+  ByteRange {
+    start: @shape.index_offset() + max(first - 1, 0) * entry_length,
+    end: @shape.index_offset() + min(last, entry_count) * entry_length,
+  }
 }
 
 // Are these the bytes in that range of a form?
