@@ -7,14 +7,12 @@ pub data Summary { size: Size, alphabet: Alphabet, length: Size }
 // Reads the start of a saved form. `fetch(offset, count)` has to return that many of its bytes from
 // that offset, or as many as there are. It's asked for under 300 in all.
 pub fn load_summary<E>(fetch: fn(Size, Size) -> List<u8> fails E) -> Summary fails BadForm | E {
-  claim every original: Sequence {
-    every stored: List<u8> {
-      if original.is_saved_as(stored) and is_fetched_from(stored) {
-        succeeds
-          and result.size == original.size()
-          and result.alphabet == original.alphabet
-          and result.length == stored.size
-      }
+  claim every source: Source {
+    if source.is_fetched() {
+      succeeds
+        and result.size == source.original.size()
+        and result.alphabet == source.original.alphabet
+        and result.length == source.stored.size
     }
   }
 
@@ -26,12 +24,10 @@ pub fn load_summary<E>(fetch: fn(Size, Size) -> List<u8> fails E) -> Summary fai
 // touches. `fetch` is as for load_summary, and is asked for at most a mebibyte at a time.
 pub fn load_range<E>(start: Int, end: Int, fetch: fn(Size, Size) -> List<u8> fails E) -> Sequence
     fails BadForm | OutOfRange | E {
-  claim every original: Sequence {
-    every stored: List<u8> {
-      if original.is_saved_as(stored) and is_fetched_from(stored) {
-        succeeds == (0 <= start <= end <= original.size())
-          and if succeeds { result.is_copy_of(original, start, end) }
-      }
+  claim every source: Source {
+    if source.is_fetched() {
+      succeeds == (0 <= start <= end <= source.original.size())
+        and if succeeds { result.is_copy_of(source.original, start, end) }
     }
   }
 
@@ -48,11 +44,10 @@ pub fn load_range<E>(start: Int, end: Int, fetch: fn(Size, Size) -> List<u8> fai
   while first < last {
     spec reached = min(max(header.outline().start(first), start), end)
 
-    invariant every original: Sequence {
-      every stored: List<u8> {
-        if original.is_saved_as(stored) and is_fetched_from(stored) {
-          original.has_header(stored, header) and loaded.is_copy_of(original, start, reached)
-        }
+    invariant start < header.outline().start(first + 1)
+    invariant every source: Source {
+      if source.is_fetched() {
+        source.has_header(header) and loaded.is_copy_of(source.original, start, reached)
       }
     }
 
@@ -64,6 +59,15 @@ pub fn load_range<E>(start: Int, end: Int, fetch: fn(Size, Size) -> List<u8> fai
 
   loaded
 }
+
+// A sequence and some stored bytes. It's only for the claims, which say what a call returns if it
+// fetches from a source that's undamaged.
+data Source { original: Sequence, stored: List<u8> }
+
+spec fn Source.is_undamaged(self) -> Bool { @original.is_saved_as(@stored) }
+
+// Is this source undamaged, and has every fetch so far read from it?
+spec fn Source.is_fetched(self) -> Bool { @is_undamaged() and is_fetched_from(@stored) }
 
 // Has every fetch so far given the bytes that were asked for, if a form has them?
 pub spec fn is_fetched_from(stored: [u8]) -> Bool {
@@ -101,21 +105,13 @@ fn fetch_exactly<E>(range: ByteRange, fetch: fn(Size, Size) -> List<u8> fails E)
 fn fetch_header<E>(fetch: fn(Size, Size) -> List<u8> fails E) -> (Header, Alphabet)
     fails BadForm | E {
   claim if succeeds { result.1.symbols.size == result.0.shape.alphabet_size }
-  claim every original: Sequence {
-    every stored: List<u8> {
-      if original.is_saved_as(stored) and is_fetched_from(stored) {
-        succeeds and original.has_header(stored, result.0) and result.1 == original.alphabet
-      }
+  claim every source: Source {
+    if source.is_fetched() {
+      succeeds and source.has_header(result.0) and result.1 == source.original.alphabet
     }
   }
 
-  prove every original: Sequence {
-    every stored: List<u8> {
-      if original.is_saved_as(stored) { original.has_head(stored) }
-    }
-  } by {
-    if original.is_saved_as(stored) { original.saved_form_passes(stored) }
-  }
+  proof every_source_has_a_head()
 
   // Too few bytes aren't refused yet, since they may show that this isn't a saved sequence.
   start = call_fetch(0, form.header_length, fetch)
@@ -176,23 +172,14 @@ fn Sequence.add_blocks(
   proved require bytes.size == bounds[bounds.size - 1] - bounds[0]
   proved require start < end and start < outline.start(last) and outline.start(first) < end
   claim @alphabet == old @alphabet
-  claim every original: Sequence {
-    every stored: List<u8> {
-      if original.is_saved_as(stored)
-          and original.has_header(stored, header)
-          and (every i, bound in bounds { bound == outline.bound(stored, first + i) })
-          and bytes == form_spec.part(stored, bounds[0], bounds[bounds.size - 1])
-          and (old self).is_copy_of(original, start, max(outline.start(first), start)) {
-        succeeds and @is_copy_of(original, start, min(outline.start(last), end))
-      }
+  claim every source: Source {
+    if source.has_bounds(header, first, bounds)
+        and bytes == form_spec.part(source.stored, bounds[0], bounds[bounds.size - 1])
+        and (old self).is_copy_of(source.original, start, max(outline.start(first), start)) {
+      succeeds and @is_copy_of(source.original, start, min(outline.start(last), end))
     }
   } by {
-    if original.is_saved_as(stored)
-        and original.has_header(stored, header)
-        and (every i, bound in bounds { bound == outline.bound(stored, first + i) }) {
-      header.same_body(stored, first, bounds)
-      original.saved_body_passes(stored, first, last)
-    }
+    source.blocks_pass(header, first, bounds)
   }
 
   proof form_spec.blocks_are_in_order(header.shape.size, header.shape.width)

@@ -14,10 +14,6 @@ spec fn Sequence.has_head(self, bytes: [u8]) -> Bool {
     and outline.has_index(bytes, 0, outline.count())
 }
 
-spec fn Sequence.has_header(self, bytes: [u8], header: Header) -> Bool {
-  header.outline() == @outline(bytes) and @has_head(bytes)
-}
-
 // Do the blocks from `first` up to `last` pass, and read as their part of this sequence?
 spec fn Sequence.has_body(self, bytes: [u8], first: Int, last: Int) -> Bool {
   outline = @outline(bytes)
@@ -57,4 +53,41 @@ proof fn Sequence.saved_form_passes(self, bytes: [u8]) {
 
   form_spec.form_passes(bytes, @alphabet, @symbols, @flags())
   @saved_body_passes(bytes, 0, @outline(bytes).count())
+}
+
+// ## Fetching
+
+spec fn Source.has_header(self, header: Header) -> Bool {
+  header.outline() == @original.outline(@stored) and @original.has_head(@stored)
+}
+
+// Is this source undamaged, with this header, and with these bounds for its blocks from `first` on?
+spec fn Source.has_bounds(self, header: Header, first: Int, bounds: [Int]) -> Bool {
+  @is_undamaged()
+    and @has_header(header)
+    and every i, bound in bounds { bound == header.outline().bound(@stored, first + i) }
+}
+
+proof fn every_source_has_a_head() {
+  claim every source: Source {
+    if source.is_undamaged() { source.original.has_head(source.stored) }
+  } by {
+    if source.is_undamaged() { source.original.saved_form_passes(source.stored) }
+  }
+}
+
+// The bytes between a source's bounds are its blocks, and they pass.
+proof fn Source.blocks_pass(self, header: Header, first: Int, bounds: [Int]) {
+  spec last = first + bounds.size - 1
+
+  require 0 <= first <= last <= header.outline().count(), header.could_be_bounds(bounds, first)
+
+  claim if @has_bounds(header, first, bounds) {
+    header.body(first, bounds, @stored[bounds[0]..bounds[bounds.size - 1]])
+        == header.outline().body(@stored, first, last)
+      and @original.has_body(@stored, first, last)
+  } by {
+    header.same_body(@stored, first, bounds)
+    @original.saved_body_passes(@stored, first, last)
+  }
 }
