@@ -2,13 +2,13 @@
 import random
 import smallseq { Alphabet, Run, Sequence, Stretch, load, load_range, load_summary, pack_with }
 import ./forms {
-  Block, Form, first_release, long_pair, part_of, plain_form, range_of, sealed, written,
+  Block, Form, first_release, long_pair, part_of, plain_form, lenient_range, sealed, written,
 }
 import ./model { expect_holds, sample_pair }
 
 fn expect_damaged(bytes: [u8], size: Int) {
   expect load(bytes) fails :damaged
-  expect range_of(bytes, 0, size) fails :damaged
+  expect lenient_range(bytes, 0, size) fails :damaged
 }
 
 fn form_of(data: [u8], alphabet: [u8]) -> Form {
@@ -114,7 +114,7 @@ test "an alphabet has to be in order, with no symbol twice" {
 test "the next version is refused as unknown" {
   bytes = written(Form { ..form_of("GATTACA", "ACGT"), version: 2 })
   expect load(bytes) fails :unknown_version(2)
-  expect range_of(bytes, 0, 7) fails :unknown_version(2)
+  expect lenient_range(bytes, 0, 7) fails :unknown_version(2)
   expect load_summary((offset, count) => part_of(bytes, offset, count)) fails :unknown_version(2)
 }
 
@@ -156,7 +156,7 @@ test "an entry has to have its block's offset" {
   offset: u64 = each(0, 64, right - 4, right + 4, u64(bytes.size), 1 << 40, u64.max_value())
   bytes[at..at + 12].copy_from(sealed(offset.le_bytes(), number))
   expect_damaged(bytes, 40_000)
-  expect range_of(bytes, number * 16_384, 40_000) fails :damaged
+  expect lenient_range(bytes, number * 16_384, 40_000) fails :damaged
 }
 
 // Changes a few bytes of a form with one block, and puts its checksums right.
@@ -189,14 +189,14 @@ test "a tampered form is refused, unless it's just what a sound sequence saves a
   for _ in 0..40 {
     bytes = tampered(edit rng, sequence.save())
     loaded = load(bytes) catch :damaged {
-      expect range_of(bytes, 0, max(Int.wrap(bytes.load_le64(12)), 0)) fails :damaged
+      expect lenient_range(bytes, 0, max(Int.wrap(bytes.load_le64(12)), 0)) fails :damaged
       continue
     }
 
     data = loaded.unpack()
     flags = List.filled_by(data.size, at => loaded.is_marked(at))
     expect bytes == written(plain_form(data, flags, loaded.alphabet.symbols))
-    expect range_of(bytes, 0, data.size) == loaded and loaded.save() == bytes
+    expect lenient_range(bytes, 0, data.size) == loaded and loaded.save() == bytes
     expect_holds(loaded, data, flags)
   }
 }

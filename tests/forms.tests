@@ -100,18 +100,13 @@ pub fn long_pair(edit rng: random.Rng, width: Int) -> Pair {
   Pair { sequence, data, flags }
 }
 
-pub fn with_case(text: [u8]) -> Sequence {
-  var sequence = Sequence.new(Alphabet.dna())
-  sequence.extend_marking_lowercase(text)
-  sequence
-}
-
 // A fetch that stops at the end of the bytes, as a file's would.
 pub fn part_of(bytes: [u8], offset: Size, count: Size) -> List<u8> {
   bytes[min(offset, bytes.size)..].first_items(count)
 }
 
-pub fn range_of(bytes: [u8], start: Int, end: Int) -> Sequence {
+// Loads a range through that fetch, where strict_range would panic.
+pub fn lenient_range(bytes: [u8], start: Int, end: Int) -> Sequence {
   load_range(start, end, (offset, count) => part_of(bytes, offset, count))
 }
 

@@ -1,7 +1,7 @@
 import random
 import smallseq { Alphabet, BadForm, Run, Sequence, Stretch, load, pack_with }
-import ./forms { first_release, long_pair, with_case }
-import ./model { expect_holds, sample_pair }
+import ./forms { first_release, long_pair }
+import ./model { expect_holds, sample_pair, with_case }
 
 test "what the first release saved loads, and works as it did" {
   var loaded = load(first_release)

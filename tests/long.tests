@@ -1,7 +1,7 @@
 // Sequences that are long enough to have several zones in their directories.
 import random
 import smallseq { Alphabet, Sequence, Stretch, join, pack_with }
-import ./model { plain_exceptions, plain_stretches }
+import ./model { plain_exceptions, plain_stretches, with_case }
 
 const zone = 65_536
 const size = 4 * zone
@@ -19,14 +19,7 @@ fn sample_stretch(edit rng: random.Rng) -> (Size, Size) {
 }
 
 fn marked_plainly(data: [u8], flags: [Bool]) -> Sequence {
-  var sequence = Sequence.new(Alphabet.dna())
-  sequence.extend_marking_lowercase(List.filled_by(data.size, i => if flags[i] {
-    data[i].lower_ascii()
-  } else {
-    data[i]
-  }))
-
-  sequence
+  with_case(List.filled_by(data.size, i => if flags[i] { data[i].lower_ascii() } else { data[i] }))
 }
 
 test "marks are found however unevenly they're spread in a zone" {

@@ -1,6 +1,6 @@
 import random
 import smallseq { Alphabet, OutOfRange, Run, Sequence, Stretch, pack }
-import ./model { expect_marks, expect_symbols, sample_pair, sample_range }
+import ./model { expect_marks, expect_symbols, sample_pair, sample_range, with_case }
 
 const data = "ACGTNNACGTAC"
 
@@ -77,20 +77,17 @@ test "unmark_all refuses the first bad stretch in its list, and unmarks nothing"
 }
 
 test "unmark_all of no stretches changes nothing" {
-  var sequence = Sequence.new(Alphabet.dna())
-  sequence.extend_marking_lowercase(each("", "ACgtacgtACgtacgtacGT"))
+  var sequence = with_case(each("", "ACgtacgtACgtacgtacGT"))
   before = sequence
   sequence.unmark_all([])
   expect sequence == before
 }
 
 test "unmark_all leaves exceptions alone, and the marks that loading the text would" {
-  var sequence = Sequence.new(Alphabet.dna()), loaded = Sequence.new(Alphabet.dna())
-  sequence.extend_marking_lowercase("acgNNnnTTa")
+  var sequence = with_case("acgNNnnTTa")
   sequence.unmark_all(stretches_of([(6, 10), (1, 2)]))
   expect sequence.unpack_lowercasing_marks() == "aCgNNnNTTA"
-  loaded.extend_marking_lowercase("aCgNNnNTTA")
-  expect sequence == loaded
+  expect sequence == with_case("aCgNNnNTTA")
   expect sequence.exception_runs() == [Run { start: 3, end: 7, symbol: 'N' }]
 }
 
@@ -124,8 +121,7 @@ test "unmark_all does what unmarking one by one would, or else nothing" (seed: u
 }
 
 test "lowercase text reads back from its marks" (first: List<u8>, second: Text) {
-  var sequence = Sequence.new(Alphabet.dna())
-  sequence.extend_marking_lowercase(first)
+  var sequence = with_case(first)
   sequence.extend_marking_lowercase(second)
   text = concat([first, second])
   expect sequence.unpack_lowercasing_marks() == text
@@ -156,8 +152,7 @@ test "lowercase is marked at every width, in pieces of any size" (seed: u32) {
 }
 
 test "a lowercase stretch that spans buffers is one mark" {
-  var sequence = Sequence.new(Alphabet.dna())
-  sequence.extend_marking_lowercase("AC" + "acgt".repeat(10_000) + "nN")
+  sequence = with_case("AC" + "acgt".repeat(10_000) + "nN")
   expect sequence.marked_stretches() == [Stretch { start: 2, end: 40_003 }]
   expect sequence.exception_runs().size == 1
 }

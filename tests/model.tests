@@ -80,6 +80,13 @@ pub fn expect_marks(sequence: Sequence, flags: [Bool]) {
   expect sequence.marked_stretches() == plain_stretches(flags)
 }
 
+// Packs DNA with its lowercase as marks.
+pub fn with_case(text: [u8]) -> Sequence {
+  var sequence = Sequence.new(Alphabet.dna())
+  sequence.extend_marking_lowercase(text)
+  sequence
+}
+
 // A sequence beside the plain symbols and marks that it should hold.
 pub data Pair { sequence: Sequence, data: List<u8>, flags: List<Bool> }
 

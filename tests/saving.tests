@@ -1,8 +1,8 @@
 import crc
 import random
 import smallseq { Alphabet, Sequence, join, pack_with }
-import ./forms { first_release, long_pair, plain_form, with_case, written }
-import ./model { Pair, sample_pair }
+import ./forms { first_release, long_pair, plain_form, written }
+import ./model { Pair, sample_pair, with_case }
 
 fn expect_small(sequence: Sequence) {
   expect sequence.save().size <= sequence.memory_size() + sequence.memory_size() / 100 + 320

@@ -5,7 +5,7 @@ import smallseq {
 }
 import ./model {
   marked_pair, plain_canonical_windows, plain_missing_opposite, sample, sample_opposites,
-  sample_range,
+  sample_range, with_case,
 }
 
 fn dna_windows(data: [u8], size: Int, symbols: [u8] = "ACGT") -> List<CanonicalWindow> {
@@ -58,8 +58,7 @@ test "the other strand has the same numbers, backward" {
 }
 
 test "exceptions are skipped, marks are ignored, and a tie is a window's own reading" {
-  var sequence = Sequence.new(Alphabet.dna())
-  sequence.extend_marking_lowercase("acgNNnnTTaRC")
+  sequence = with_case("acgNNnnTTaRC")
   expect sequence.canonical_windows(2, Opposites.dna()).list() == [
     :number(0, 1, :own),
     :number(1, 6, :own),

@@ -3,8 +3,8 @@ import random
 import smallseq {
   Alphabet, BadForm, OutOfRange, Run, Sequence, Stretch, load, load_range, load_summary, pack_with,
 }
-import ./forms { first_release, long_pair, part_of, range_near_blocks, range_of, with_case }
-import ./model { expect_holds, sample_pair, sample_range }
+import ./forms { first_release, long_pair, part_of, range_near_blocks, lenient_range }
+import ./model { expect_holds, sample_pair, sample_range, with_case }
 
 // This panics at a fetch beyond the end of the bytes.
 fn strict_range(bytes: [u8], start: Int, end: Int) -> Sequence {
@@ -45,12 +45,12 @@ test "the header and the alphabet are enough for a summary, or an empty range" {
   })
 
   expect part.size() == 0 and part.alphabet == Alphabet.dna() and fetches == [(0, 32), (32, 8)]
-  expect range_of(head, 0, 1) fails :damaged
+  expect lenient_range(head, 0, 1) fails :damaged
 }
 
 test "a bad header is refused before a bad range" {
   expect strict_range(first_release, 7, 6) fails OutOfRange { start: 7, end: 6, size: 12 }
-  expect range_of(">chr1", 7, 6) fails :not_a_sequence
+  expect lenient_range(">chr1", 7, 6) fails :not_a_sequence
 
   var bytes = copy first_release, fetches = 0
   bytes[12] = 13
@@ -131,8 +131,8 @@ test "a fetch's failure is passed on, and too few bytes are damage" {
 expect load_summary((_, _) => fail Offline {}) fails Offline {}
 expect load_range(0, 1, (_, _) => fail BadForm.unknown_version(9)) fails :unknown_version(9)
 expect load_range(4, 10, (offset, _) => first_release[offset..]) == with_case("NnnTTa")
-expect range_of(">chr1 GATTACAGATTACAGATTACAGATTACA", 0, 1) fails :not_a_sequence
-expect range_of(">chr1", 0, 1) fails :not_a_sequence
+expect lenient_range(">chr1 GATTACAGATTACAGATTACAGATTACA", 0, 1) fails :not_a_sequence
+expect lenient_range(">chr1", 0, 1) fails :not_a_sequence
 
 test "with one block, any changed byte is fetched and refused" {
   for at in 0..first_release.size {
@@ -199,7 +199,7 @@ test "sequences that are saved end to end are found by their lengths" {
     expect fetched < 300
     alone = file[at..at + summary.length]
     size = summary.size
-    for loaded in [load(alone), strict_range(alone, 0, size), range_of(file[at..], 0, size)] {
+    for loaded in [load(alone), strict_range(alone, 0, size), lenient_range(file[at..], 0, size)] {
       expect loaded == sequence and loaded.alphabet == sequence.alphabet
     }
 
