@@ -55,7 +55,7 @@ fn glitchy(size: Size, on_for: Int) -> List<u8> {
   })
 }
 
-fn check(what: Str, data: [u8], symbols: [u8]) {
+fn check_choice(what: Str, data: [u8], symbols: [u8]) {
   expected = Alphabet.of(symbols)
   if plain_alphabet(data) != expected { panic("the case is wrong: {what}") }
   if choose_alphabet(data) != expected or pack(data).alphabet != expected { panic("wrong: {what}") }
@@ -79,32 +79,32 @@ fn check(what: Str, data: [u8], symbols: [u8]) {
 fn main() {
   var rng = random.new(1)
   (bases, signal) = (drawn(edit rng, 1_500_000, "ACGT"), drawn(edit rng, 1_500_000, levels))
-  check("bases, and then a signal", bases + signal, "ACGT" + levels)
-  check("a signal, and then bases", signal + bases, "ACGT" + levels)
-  check("bases with a long gap", concat([bases, "N".repeat(700_000), bases]), "ACGT")
+  check_choice("bases, and then a signal", bases + signal, "ACGT" + levels)
+  check_choice("a signal, and then bases", signal + bases, "ACGT" + levels)
+  check_choice("bases with a long gap", concat([bases, "N".repeat(700_000), bases]), "ACGT")
 
   slow = List.filled_by(3 * job_size, i => levels[i / 5000 % 8])
-  check("a slow signal", slow, levels[..8])
-  check("bases, and then a longer slow signal", bases + slow, "ACGT" + levels[..8])
-  check("a slow signal with a rare glitch", glitchy(10_000_000, 15_000), "01")
-  check("a level that's taken for a gap", glitchy(10_000_000, 10_000), "0?")
+  check_choice("a slow signal", slow, levels[..8])
+  check_choice("bases, and then a longer slow signal", bases + slow, "ACGT" + levels[..8])
+  check_choice("a slow signal with a rare glitch", glitchy(10_000_000, 15_000), "01")
+  check_choice("a level that's taken for a gap", glitchy(10_000_000, 10_000), "0?")
 
   long = drawn(edit rng, 3 * job_size, "ACGT")
-  check("a signal only in a last, short job", long + signal[..500_000], "ACGT" + levels)
+  check_choice("a signal only in a last, short job", long + signal[..500_000], "ACGT" + levels)
 
   var unsampled = copy long
   unsampled[job_size + job_size / 2..][..400_000].copy_from(signal[..400_000])
-  check("a signal that no sample sees", unsampled, "ACGT" + levels)
+  check_choice("a signal that no sample sees", unsampled, "ACGT" + levels)
 
   var misleading = drawn(edit rng, 3 * job_size, "01")
   for start in 0..misleading.size by job_size {
     misleading[start..][..1000].copy_from(long[..1000])
   }
 
-  check("bases that only the samples see", misleading, "01")
+  check_choice("bases that only the samples see", misleading, "01")
 
   for size in [2 * job_size, 2 * job_size + 1] {
-    check(
+    check_choice(
       "a lone symbol at the end of {size}",
       concat([drawn(edit rng, size - 1, "ACG"), "N"]),
       "ACGN",
@@ -112,5 +112,5 @@ fn main() {
   }
 
   all = List.filled_by(256, i => u8(i))
-  check("bases, and then every byte", bases + drawn(edit rng, 1_500_000, all), all)
+  check_choice("bases, and then every byte", bases + drawn(edit rng, 1_500_000, all), all)
 }

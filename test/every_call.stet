@@ -3,12 +3,9 @@
 must terminate
 
 import smallseq { Alphabet, Opposites, Sequence, Stretch }
+import ./support/helpers { check }
 
 const data = "ACNNGTNNNA"
-
-fn check(is_right: Bool, what: Str) {
-  if not is_right { panic("wrong: {what}") }
-}
 
 fn pack_and_read(genome: Sequence) {
   var pieces = Sequence.new(smallseq.choose_alphabet(data))

@@ -2,13 +2,10 @@
 // It's made of one piece over and over, so each answer can be worked out from that piece's bytes.
 import random
 import smallseq { Alphabet, CanonicalWindow, Opposites, Sequence }
+import ./support/helpers { check, strict_range }
 
 const piece_size = 1_000_003
 const copies = 4300
-
-fn check(is_right: Bool, what: Str) {
-  if not is_right { panic("wrong: {what}") }
-}
 
 // The index of so many blocks takes several pieces.
 fn check_saving(whole: Sequence, last_piece: Sequence) {
@@ -21,9 +18,7 @@ fn check_saving(whole: Sequence, last_piece: Sequence) {
 
   check(at == saved.size and smallseq.load(saved) == whole, "saving and loading")
   size = whole.size()
-  part =
-    smallseq.load_range(size - piece_size, size, (offset, count) => saved[offset..offset + count])
-  check(part == last_piece, "loading the last piece")
+  check(strict_range(saved, size - piece_size, size) == last_piece, "loading the last piece")
 }
 
 fn check_both_strands(whole: Sequence, last_piece: Sequence) {

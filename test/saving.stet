@@ -4,19 +4,12 @@ import codec
 import random
 import sha256
 import smallseq { Alphabet, Run, Sequence, Stretch, load, load_range }
+import ./support/helpers { check, strict_range }
 
 const billion = 1_000_000_000
 
 // This was worked out from LAYOUT.md by a program in another language.
 const genome_hash = "af59bc885ce2132948bc8e050459e6129924fc81424214fade93ae878685b0e5"
-
-fn check(is_right: Bool, what: Str) {
-  if not is_right { panic("wrong: {what}") }
-}
-
-fn range_of(saved: [u8], start: Int, end: Int) -> Sequence {
-  load_range(start, end, (offset, count) => saved[offset..offset + count])
-}
 
 fn is_refused(saved: [u8]) -> Bool {
   _ = load(saved) catch problem { return problem is :damaged }
@@ -46,8 +39,8 @@ fn check_width(width: Int) {
   for size in [(1 << 21) + 1, (1 << 18) * lanes - 1, (1 << 18) * lanes, data.size] {
     part = whole.slice(0, size)
     saved = part.save()
-    check(load(saved) == part and range_of(saved, 0, size) == part, "loading at {width} bits")
-    check(range_of(saved, 7, size - 3) == part.slice(7, size - 3), "a range at {width} bits")
+    check(load(saved) == part and strict_range(saved, 0, size) == part, "loading at {width} bits")
+    check(strict_range(saved, 7, size - 3) == part.slice(7, size - 3), "a range at {width} bits")
   }
 
   var saved = whole.save()

@@ -2,12 +2,9 @@
 // ordinary windows, and that long windows take no longer than short ones.
 import random
 import smallseq { Alphabet, CanonicalWindow, Opposites, Sequence }
+import ./support/helpers { check }
 
 const size = 100_000_000
-
-fn check(is_right: Bool, what: Str) {
-  if not is_right { panic("wrong: {what}") }
-}
 
 // Pairs up the ordinary windows of both strands, a piece at a time. A window that's skipped on one
 // strand is skipped on the other.

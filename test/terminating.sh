@@ -28,7 +28,10 @@ cd "$project"
 stet new . tool empty > /dev/null
 stet add "$package" bio/smallseq > /dev/null
 
-sed 's|^import smallseq|import bio/smallseq|' "$every_call" > src/main.stet
+mkdir src/support
+as_importer() { sed 's|^import smallseq|import bio/smallseq|' "$1"; }
+as_importer "$every_call" > src/main.stet
+as_importer "$package/test/support/helpers.stet" > src/support/helpers.stet
 check_that_it_ends
 stet run
 

@@ -3,13 +3,9 @@ import random
 import smallseq {
   Alphabet, BadForm, OutOfRange, Run, Sequence, Stretch, load, load_range, load_summary, pack_with,
 }
-import ./forms { first_release, long_pair, part_of, range_near_blocks, lenient_range }
+import ../test/support/helpers { strict_range }
+import ./forms { first_release, lenient_range, long_pair, part_of, range_near_blocks }
 import ./model { expect_holds, sample_pair, sample_range, with_case }
-
-// This panics at a fetch beyond the end of the bytes.
-fn strict_range(bytes: [u8], start: Int, end: Int) -> Sequence {
-  load_range(start, end, (offset, count) => bytes[offset..offset + count])
-}
 
 test "a range has the runs and marks that begin before it" {
   part = strict_range(first_release, 4, 10)

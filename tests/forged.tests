@@ -2,7 +2,7 @@
 import random
 import smallseq { Alphabet, Run, Sequence, Stretch, load, load_range, load_summary, pack_with }
 import ./forms {
-  Block, Form, first_release, long_pair, part_of, plain_form, lenient_range, sealed, written,
+  Block, Form, first_release, lenient_range, long_pair, part_of, plain_form, sealed, written,
 }
 import ./model { expect_holds, sample_pair }
 
