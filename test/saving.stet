@@ -1,5 +1,5 @@
 // Saves and loads sequences that are shared among the cores, which tests don't do, and then a
-// billion bases. test/saving_on_one_core.sh runs it again on one core.
+// billion bases. test/on_one_core.sh runs it again on one core.
 import codec
 import random
 import sha256
