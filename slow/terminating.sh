@@ -1,3 +1,6 @@
 #!/bin/sh
 # Runs `stet prove` on importers that have `must terminate`. Run it in the package's folder.
-exec test/terminating.sh --prove
+set -eu
+
+test/terminating.sh --prove
+test/examples.sh --prove

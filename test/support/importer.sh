@@ -1,0 +1,19 @@
+# What the scripts that look at the package as an importer share. They start in its folder.
+package=$PWD
+
+# Moves to a new project that has added the package, and is removed on exit.
+start_importer() {
+  project=$(mktemp -d)
+  trap 'rm -rf "$project"' EXIT
+  cd "$project"
+  stet new . tool empty > /dev/null
+  stet add "$package" bio/smallseq > /dev/null
+}
+
+# Checks that each loop of that project is seen to end. Given --prove, it also runs `stet prove`,
+# which can take minutes the first time, so only slow/terminating.sh asks for that.
+check_that_it_ends() {
+  stet check -v > report 2>&1 || { cat report; exit 1; }
+  if grep -e 'may-not-terminate' -e 'to show that this ends' report; then exit 1; fi
+  if [ "${1-}" = --prove ]; then stet prove; fi
+}
