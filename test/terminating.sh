@@ -5,7 +5,7 @@
 set -eu
 . test/support/importer.sh
 
-names=$(stet doc smallseq.stet | sed -nE 's/^pub fn ([A-Za-z]+\.)?([a-z_0-9]+).*/\2/p')
+names=$(public_calls | call_names)
 [ -n "$names" ]
 for name in $names; do
   grep -q "\.$name(" test/every_call.stet || { echo "every_call.stet doesn't call $name"; exit 1; }

@@ -17,3 +17,12 @@ check_that_it_ends() {
   if grep -e 'may-not-terminate' -e 'to show that this ends' report; then exit 1; fi
   if [ "${1-}" = --prove ]; then stet prove; fi
 }
+
+# Prints the signature of each call that an importer can make, with any `require`. Without -v, stet
+# doc would give the later ones only by name.
+public_calls() {
+  stet doc smallseq.stet -v | sed -nE 's| *//.*||; s/^pub ([a-z]+ )?fn //p'
+}
+
+# Prints the name in each signature that it reads, without its type.
+call_names() { sed -E 's/^([A-Za-z]+\.)?([a-z_0-9]+).*/\2/'; }
