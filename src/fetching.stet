@@ -182,7 +182,6 @@ fn Sequence.add_blocks(
     source.blocks_pass(header, first, bounds)
   }
 
-  proof form_spec.blocks_are_in_order(header.shape.size, header.shape.width)
   batch = of_blocks(header, @alphabet, first, bounds, bytes)
   skipped = header.shape.position(first)
   @append(batch.slice(max(start - skipped, 0), min(end - skipped, batch.size())) catch _ { never })

@@ -267,7 +267,6 @@ proof fn Body.holding_one(self, index: Int, alphabet: Alphabet, symbols: [u8], f
   }
 
   @looking_in(index)
-  prove is_block(@blocks[index], @first + index, alphabet, ours, share(flags, index, @width))
   prove ours.size == @size_of(index)
     and share(codes, index, @width) == codes_for(alphabet.symbols, ours)
   right_runs_fit(@runs(index), alphabet.symbols, ours)

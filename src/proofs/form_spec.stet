@@ -289,8 +289,6 @@ pub proof fn parts_make_form(
 
   claim is_form(form, alphabet, symbols, flags)
 
-  prove part(form, 32, outline.entry_offset(0))
-    == part(form[..bounds[0]], 32, outline.entry_offset(0))
   prove every number, bound in bounds {
     outline.bound(form, number) == bound and outline.has_bound(form, number)
   } by {

@@ -120,7 +120,6 @@ proof fn same_runs(a: [Run], b: [Run], alphabet: [u8], symbols: [u8], index: Int
 
   if index == a.size and index == b.size { return }
   if index < a.size { next_run_starts(a, b, alphabet, symbols, index) }
-  prove a[index].symbol == symbols[a[index].start] and b[index].symbol == symbols[a[index].start]
   run_is_longest(a, alphabet, symbols, index)
   same_runs(a, b, alphabet, symbols, index + 1)
 }

@@ -21,9 +21,7 @@ pub proof fn splicing_shifts_lanes(
   // Taken whole, this needs a long search, so it's split into the two shifts and the mask.
   high = first <<% (skipped * width)
   low = (second >> 1) >> ((lanes_in(width) - skipped) * width - 1)
-  prove low == if skipped == 0 { 0 } else { second >> ((lanes_in(width) - skipped) * width) } by {
-    cases width
-  }
+  prove low == if skipped == 0 { 0 } else { second >> ((lanes_in(width) - skipped) * width) }
 
   prove Splicer(skipped, width).splice(first, second)
     == (high | low) & first_lanes(lanes_in(width), width)
