@@ -105,7 +105,7 @@ pub fn part_of(bytes: [u8], offset: Size, count: Size) -> List<u8> {
   bytes[min(offset, bytes.size)..].first_items(count)
 }
 
-// Loads a range through that fetch, where strict_range would panic.
+// Loads a range through that fetch, which gives too few bytes where strict_range would fail.
 pub fn lenient_range(bytes: [u8], start: Int, end: Int) -> Sequence {
   load_range(start, end, (offset, count) => part_of(bytes, offset, count))
 }
